@@ -1,0 +1,30 @@
+// A mark is the text that names one place in one outgoing copy. It stands for a secret as its
+// placeholder, and labels a list item as its tag.
+import codec
+import sha256
+
+// The member of a list item that holds its tag.
+pub const tag_name = "_item_tag"
+
+// Escaping for HTML, a URL or JSON leaves these characters alone.
+const opening = "__redacted_"
+const closing = "_redacted__"
+
+const seed_size = 16
+const shown_id_size = 12
+
+// A place's id depends only on the copy's seed and the way to that place. So it says nothing of
+// the value there, and a receipt can make every mark again from the seed.
+pub type PlaceId { digest: [u8; 32] }
+
+pub fn new_seed() -> List<u8> { Random.bytes(seed_size) }
+
+pub fn PlaceId.at_top(seed: [u8]) -> PlaceId { PlaceId { digest: sha256.sha256(seed) } }
+
+pub fn PlaceId.member(self, name: Str) -> PlaceId {
+  PlaceId { digest: sha256.sha256(concat([@digest, name])) }
+}
+
+pub fn PlaceId.item(self, index: Int) -> PlaceId { @member("{index}") }
+
+pub fn PlaceId.mark(self) -> Text { "{opening}{codec.hex(@digest[..shown_id_size])}{closing}" }

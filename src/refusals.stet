@@ -1,0 +1,22 @@
+// Why a record couldn't be redacted, or an edit couldn't be saved.
+import json { Json }
+import ./locations { Location }
+
+pub table Reason | message: Str {
+  reserved_name  | "has the name that's reserved for the tags of list items"
+}
+
+// `path` is a JSON Pointer. A refusal holds no hidden value, so it can be sent to the viewer.
+pub data Refused { reason: Reason, path: Text }
+
+pub Refused is Json
+
+pub Refused is Shown {
+  fn text(self) -> Text {
+    "{if @path.is_empty() { "the record" } else { @path }} {@reason.message}"
+  }
+}
+
+pub fn refused(reason: Reason, location: Location) -> Refused {
+  Refused { reason, path: location.pointer() }
+}
