@@ -2,7 +2,11 @@
 
 pub module
 
+import json { Tree }
+import ./src/marks
 import ./src/patterns
+import ./src/receipts
+import ./src/refusals
 import ./src/rules
 
 // Says what to hide. Make one with `Rule.secret` or `Rule.omit`.
@@ -11,3 +15,20 @@ pub type Rule = rules.Rule
 // A rule's path couldn't be read.
 pub type BadPath = patterns.BadPath
 pub type Mistake = patterns.Mistake
+
+// What `restore` needs to know about an outgoing copy. It can be stored as JSON. Keep it from the
+// viewer, who could otherwise change its rules, or test guesses at the secrets against it.
+pub type Receipt = receipts.Receipt
+
+// The copy for the viewer, `outgoing`, and its `receipt`.
+pub type Redacted = receipts.Redacted
+
+// Why a call failed, and where. It holds no hidden value, so it can be sent to the viewer.
+pub type Refused = refusals.Refused
+pub type Reason = refusals.Reason
+
+// Makes a copy of `record` that's safe to show, and a receipt for it. Each call has its own
+// placeholders, which no other receipt accepts.
+pub fn redact(record: Tree, rules: [Rule]) -> Redacted fails Refused uses Random {
+  receipts.redact(record, rules, marks.new_seed())
+}

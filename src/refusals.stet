@@ -4,6 +4,8 @@ import ./locations { Location }
 
 pub table Reason | message: Str {
   reserved_name  | "has the name that's reserved for the tags of list items"
+  too_large      | "is 1 GiB or more as JSON"
+  record_changed | "has changed since this copy of it was made"
 }
 
 // `path` is a JSON Pointer. A refusal holds no hidden value, so it can be sent to the viewer.

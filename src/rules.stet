@@ -1,9 +1,12 @@
 // Rules say which values are hidden, and a Cursor follows them down through a record.
+import json { Json }
 import ./patterns { BadPath, Pattern, Step }
 
 pub type Treatment = secret | omitted
 
 pub type Rule { treatment: Treatment, pattern: Pattern }
+
+pub Rule is Json
 
 // Shows each value at `path` as a placeholder. The viewer may keep it, replace it or remove it.
 pub fn Rule.secret(path: Str) -> Rule fails BadPath {

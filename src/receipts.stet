@@ -1,0 +1,38 @@
+// What the server keeps while a copy is out for editing.
+import json { Json, Tree }
+import sha256
+import ./hiding
+import ./refusals { Refused, refused }
+import ./rules { Rule }
+
+// It holds none of the record's values, and its size doesn't depend on the record's.
+pub type Receipt { pub readonly rules: List<Rule>, seed: List<u8>, fingerprint: [u8; 32] }
+
+pub Receipt is Json
+
+// `outgoing` is for the viewer, and `receipt` stays on the server.
+pub data Redacted { outgoing: Tree, receipt: Receipt }
+
+pub fn redact(record: Tree, rules: [Rule], seed: [u8]) -> Redacted fails Refused {
+  Redacted {
+    outgoing: hiding.outgoing_copy(record, rules, seed),
+    receipt: Receipt { rules, seed, fingerprint: fingerprint(record, seed) },
+  }
+}
+
+// Returns the copy that went out with a receipt. Marks name places and not values, so in any other
+// version of the record they could lead to another item's secret.
+pub fn sent_copy(receipt: Receipt, original: Tree) -> Tree fails Refused {
+  if fingerprint(original, receipt.seed) != receipt.fingerprint {
+    fail refused(:record_changed, :top)
+  }
+
+  hiding.outgoing_copy(original, receipt.rules, receipt.seed)
+}
+
+// A database may reorder members and respell numbers, so neither of those counts.
+fn fingerprint(record: Tree, seed: [u8]) -> [u8; 32] fails Refused {
+  // A Tree's JSON is always valid, so only its size can be at fault.
+  normal = json.normalize(record.json()) catch _ { fail refused(:too_large, :top) }
+  sha256.sha256(concat([seed, normal]))
+}
