@@ -6,6 +6,8 @@ pub table Reason | message: Str {
   reserved_name  | "has the name that's reserved for the tags of list items"
   too_large      | "is 1 GiB or more as JSON"
   record_changed | "has changed since this copy of it was made"
+  duplicate_item | "is a second copy of a list item"
+  untagged_item  | "needs either the tag that it was sent with, or the tag \"new\""
 }
 
 // `path` is a JSON Pointer. A refusal holds no hidden value, so it can be sent to the viewer.

@@ -1,0 +1,90 @@
+// Follows a list's items through moves, insertions and deletions. It goes by their marks alone, and
+// never guesses from a position or a likeness.
+import json { Tree }
+import ./locations { Location }
+import ./marks { tag_name }
+import ./refusals { Refused, refused }
+import ./rules { Cursor }
+
+// Returns the index in `sent` that each edited item came from, or none for a new item. `cursor` is
+// the items', and `location` is the list's.
+pub fn follow(edited: [Tree], sent: [Tree], cursor: Cursor, location: Location) -> List<Int?>
+    fails Refused {
+  sent_marks = sent.map(item => marks_on(item, cursor))
+  origins = find_origins(edited.map(item => marks_on(item, cursor)), sent_marks, location)
+
+  // A page that drops a tag seems to delete one item and add another, which would silently lose the
+  // omitted fields. Whether the item really had any mustn't affect the answer.
+  if cursor.may_reach(:omitted) and has_deletion(origins, sent_marks) {
+    for index, item in edited {
+      if origins[index] is none and lacks_tag(item) {
+        fail refused(:untagged_item, location.item(index))
+      }
+    }
+  }
+
+  origins
+}
+
+// Returns the marks that say which item this is. A placeholder inside an object isn't one of them,
+// since it may have been pasted there. A list has nowhere to put a tag, so it goes by its items'.
+fn marks_on(item: Tree, cursor: Cursor) -> List<Text> {
+  match item {
+    :null | :bool(_) | :number(_) => []
+    :text(text) => if cursor.has(:secret) { [text] } else { [] }
+    :object(_) => if item.get(tag_name) is some(:text(tag)) { [tag] } else { [] }
+    :list(items) => items.flat_map(inner => marks_on(inner, cursor.items()))
+  }
+}
+
+// Each item is given as the marks that it carries.
+fn find_origins(edited: [List<Text>], sent: [List<Text>], location: Location) -> List<Int?>
+    fails Refused {
+  owners = owners_of_marks(sent)
+  var origins = List<Int?>(), taken = Set<Int>()
+  for index, carried in edited {
+    origin = first_owner(carried, owners)
+    if origin is some(owner) {
+      if taken.has(owner) { fail refused(:duplicate_item, location.item(index)) }
+      taken.add(owner)
+    }
+
+    origins.push(origin)
+  }
+
+  origins
+}
+
+fn owners_of_marks(sent: [List<Text>]) -> Map<Text, Int> {
+  var owners = Map<Text, Int>()
+  for index, carried in sent {
+    for mark in carried { owners[mark] = index }
+  }
+
+  owners
+}
+
+fn first_owner(carried: [Text], owners: Map<Text, Int>) -> Int? {
+  for mark in carried {
+    if owners.get(mark) is some(owner) { return owner }
+  }
+
+  none
+}
+
+fn has_deletion(origins: [Int?], sent: [List<Text>]) -> Bool {
+  remaining = Set.of(origins.filter_map(origin => origin))
+  for index, carried in sent {
+    if not carried.is_empty() and not remaining.has(index) { return true }
+  }
+
+  false
+}
+
+fn lacks_tag(item: Tree) -> Bool {
+  match item {
+    :null | :bool(_) | :number(_) | :text(_) => false
+    :object(_) => item.get(tag_name) is none
+    :list(items) => items.any(inner => lacks_tag(inner))
+  }
+}
