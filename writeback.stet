@@ -4,6 +4,7 @@ pub module
 
 import json { Tree }
 import ./src/marks
+import ./src/merging
 import ./src/patterns
 import ./src/receipts
 import ./src/refusals
@@ -31,4 +32,11 @@ pub type Reason = refusals.Reason
 // placeholders, which no other receipt accepts.
 pub fn redact(record: Tree, rules: [Rule]) -> Redacted fails Refused uses Random {
   receipts.redact(record, rules, marks.new_seed())
+}
+
+// Returns the record to save, which is `edited` with the hidden values of `original` put back.
+// Pass the record as it's stored now, so that an edit of an outdated copy is refused.
+pub fn restore(receipt: Receipt, edited: Tree, original: Tree) -> Tree fails Refused {
+  sent = receipts.sent_copy(receipt, original)
+  merging.merge(edited, sent, original, receipt.rules)
 }

@@ -1,23 +1,21 @@
 // Makes the outgoing copy of a record.
 import json { Fields, Tree }
-import ./locations { Location }
-import ./marks { PlaceId, tag_name }
-import ./refusals { Refused, refused }
+import ./marks { PlaceId, usual_tag_name }
 import ./rules { Cursor, Rule }
 
-type Place { cursor: Cursor, id: PlaceId, location: Location, is_item: Bool = false }
+// `tag_name` is the member that holds a list item's tag.
+pub data OutgoingCopy { tree: Tree, tag_name: Text }
+
+type TagNameTaken {}
+
+type Place { cursor: Cursor, id: PlaceId, is_item: Bool, tag_name: Str }
 
 fn Place.member(self, name: Str) -> Place {
-  Place { cursor: @cursor.member(name), id: @id.member(name), location: @location.member(name) }
+  Place { ..self, cursor: @cursor.member(name), id: @id.member(name), is_item: false }
 }
 
 fn Place.item(self, index: Int) -> Place {
-  Place {
-    cursor: @cursor.items(),
-    id: @id.item(index),
-    location: @location.item(index),
-    is_item: true,
-  }
+  Place { ..self, cursor: @cursor.items(), id: @id.item(index), is_item: true }
 }
 
 // This goes by the rules and not by what the item holds, or a tag would give an omitted field away.
@@ -26,11 +24,21 @@ fn Place.needs_tag(self) -> Bool {
 }
 
 // The same arguments always give the same copy.
-pub fn outgoing_copy(record: Tree, rules: [Rule], seed: [u8]) -> Tree fails Refused {
-  hide(record, Place { cursor: Cursor.at_top(rules), id: PlaceId.at_top(seed), location: :top })
+pub fn outgoing_copy(record: Tree, rules: [Rule], seed: [u8]) -> OutgoingCopy {
+  id = PlaceId.at_top(seed)
+  tagged_copy(record, rules, id, usual_tag_name)
+    else tagged_copy(record, rules, id, usual_tag_name + id.mark())
+    else panic("a record can't have a mark from a seed that was drawn after it")
 }
 
-fn hide(value: Tree, place: Place) -> Tree fails Refused {
+// Returns none if the viewer would see a member of the record's own that's called `tag_name`.
+fn tagged_copy(record: Tree, rules: [Rule], id: PlaceId, tag_name: Str) -> OutgoingCopy? {
+  top = Place { cursor: Cursor.at_top(rules), id, is_item: false, tag_name }
+  tree = hide(record, top) catch TagNameTaken(_) { return none }
+  OutgoingCopy { tree, tag_name }
+}
+
+fn hide(value: Tree, place: Place) -> Tree fails TagNameTaken {
   match value {
     :null => value  // A secret that isn't set has nothing to hide.
     _ if place.cursor.has(:secret) => :text(place.id.mark())
@@ -40,21 +48,22 @@ fn hide(value: Tree, place: Place) -> Tree fails Refused {
   }
 }
 
-fn hide_items(items: [Tree], place: Place) -> Tree fails Refused {
+fn hide_items(items: [Tree], place: Place) -> Tree fails TagNameTaken {
   var shown = List<Tree>()
   for index, item in items { shown.push(hide(item, place.item(index))) }
   :list(shown)
 }
 
-fn hide_members(fields: Fields, place: Place) -> Tree fails Refused {
+fn hide_members(fields: Fields, place: Place) -> Tree fails TagNameTaken {
   var shown = List<(Str, Tree)>()
   for index, name in fields.names {
     member = place.member(name)
-    if name == tag_name { fail refused(:reserved_name, member.location) }
-    if not member.cursor.has(:omitted) { shown.push((name, hide(fields.values[index], member))) }
+    if member.cursor.has(:omitted) { continue }
+    if name == place.tag_name { fail TagNameTaken {} }
+    shown.push((name, hide(fields.values[index], member)))
   }
 
-  if place.needs_tag() { shown.push((tag_name, :text(place.id.mark()))) }
+  if place.needs_tag() { shown.push((place.tag_name, :text(place.id.mark()))) }
 
   json.from_members(shown)
 }

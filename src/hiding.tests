@@ -1,5 +1,5 @@
 fn copy_of(record: Str, rules: [Rule], seed: Str = "seed") -> Tree {
-  outgoing_copy(json.parse(record).tree(), rules, seed)
+  outgoing_copy(json.parse(record).tree(), rules, seed).tree
 }
 
 // Returns the copy as JSON, with # for each mark.
@@ -47,9 +47,8 @@ test "equal secrets get different placeholders, and so does each copy" {
   expect first.root().item(0).text() != second.root().item(0).text()
 }
 
-test "a record can't use the tag's name" {
-  expect copy_of(`{"a":[{"_item_tag":1}]}`, []) fails Refused {
-    reason: :reserved_name,
-    path: "/a/0/_item_tag",
-  }
+test "tags get another name only if the viewer sees the usual one in the record" {
+  record = json.parse(`[{"_item_tag":1}]`).tree()
+  expect outgoing_copy(record, [], "seed").tag_name != "_item_tag"
+  expect outgoing_copy(record, [Rule.omit("/_item_tag")], "seed").tag_name == "_item_tag"
 }

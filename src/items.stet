@@ -2,22 +2,27 @@
 // never guesses from a position or a likeness.
 import json { Tree }
 import ./locations { Location }
-import ./marks { tag_name }
 import ./refusals { Refused, refused }
 import ./rules { Cursor }
 
 // Returns the index in `sent` that each edited item came from, or none for a new item. `cursor` is
 // the items', and `location` is the list's.
-pub fn follow(edited: [Tree], sent: [Tree], cursor: Cursor, location: Location) -> List<Int?>
-    fails Refused {
-  sent_marks = sent.map(item => marks_on(item, cursor))
-  origins = find_origins(edited.map(item => marks_on(item, cursor)), sent_marks, location)
+pub fn follow(
+  edited: [Tree],
+  sent: [Tree],
+  cursor: Cursor,
+  tag_name: Str,
+  location: Location,
+) -> List<Int?> fails Refused {
+  sent_marks = sent.map(item => marks_on(item, cursor, tag_name))
+  edited_marks = edited.map(item => marks_on(item, cursor, tag_name))
+  origins = find_origins(edited_marks, sent_marks, location)
 
   // A page that drops a tag seems to delete one item and add another, which would silently lose the
   // omitted fields. Whether the item really had any mustn't affect the answer.
   if cursor.may_reach(:omitted) and has_deletion(origins, sent_marks) {
     for index, item in edited {
-      if origins[index] is none and lacks_tag(item) {
+      if origins[index] is none and lacks_tag(item, tag_name) {
         fail refused(:untagged_item, location.item(index))
       }
     }
@@ -28,12 +33,12 @@ pub fn follow(edited: [Tree], sent: [Tree], cursor: Cursor, location: Location) 
 
 // Returns the marks that say which item this is. A placeholder inside an object isn't one of them,
 // since it may have been pasted there. A list has nowhere to put a tag, so it goes by its items'.
-fn marks_on(item: Tree, cursor: Cursor) -> List<Text> {
+fn marks_on(item: Tree, cursor: Cursor, tag_name: Str) -> List<Text> {
   match item {
     :null | :bool(_) | :number(_) => []
     :text(text) => if cursor.has(:secret) { [text] } else { [] }
     :object(_) => if item.get(tag_name) is some(:text(tag)) { [tag] } else { [] }
-    :list(items) => items.flat_map(inner => marks_on(inner, cursor.items()))
+    :list(items) => items.flat_map(inner => marks_on(inner, cursor.items(), tag_name))
   }
 }
 
@@ -81,10 +86,10 @@ fn has_deletion(origins: [Int?], sent: [List<Text>]) -> Bool {
   false
 }
 
-fn lacks_tag(item: Tree) -> Bool {
+fn lacks_tag(item: Tree, tag_name: Str) -> Bool {
   match item {
     :null | :bool(_) | :number(_) | :text(_) => false
     :object(_) => item.get(tag_name) is none
-    :list(items) => items.any(inner => lacks_tag(inner))
+    :list(items) => items.any(inner => lacks_tag(inner, tag_name))
   }
 }

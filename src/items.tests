@@ -3,7 +3,7 @@ import ./rules { Rule }
 fn origins_of(edited: Str, sent: Str, rule: Rule) -> List<Int?> {
   only_rule = [rule]
   cursor = Cursor.at_top(only_rule).items()
-  follow(json.decode<List<Tree>>(edited), json.decode<List<Tree>>(sent), cursor, :top)
+  follow(json.decode<List<Tree>>(edited), json.decode<List<Tree>>(sent), cursor, "_item_tag", :top)
 }
 
 const three = `[{"_item_tag":"a"},{"_item_tag":"b"},{"_item_tag":"c"}]`

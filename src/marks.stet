@@ -3,8 +3,11 @@
 import codec
 import sha256
 
-// The member of a list item that holds its tag.
-pub const tag_name = "_item_tag"
+// The member of a list item that holds its tag, unless the record has its own use for that name.
+pub const usual_tag_name = "_item_tag"
+
+// The tag that a page may give to an item that it adds.
+pub const new_item_tag = "new"
 
 // Escaping for HTML, a URL or JSON leaves these characters alone.
 const opening = "__redacted_"

@@ -1,7 +1,7 @@
 // What the server keeps while a copy is out for editing.
 import json { Json, Tree }
 import sha256
-import ./hiding
+import ./hiding { OutgoingCopy }
 import ./refusals { Refused, refused }
 import ./rules { Rule }
 
@@ -10,19 +10,19 @@ pub type Receipt { pub readonly rules: List<Rule>, seed: List<u8>, fingerprint: 
 
 pub Receipt is Json
 
-// `outgoing` is for the viewer, and `receipt` stays on the server.
-pub data Redacted { outgoing: Tree, receipt: Receipt }
+// `outgoing` is for the viewer, and `receipt` stays on the server. `tag_name` is the member that
+// holds a list item's tag, which is "_item_tag" unless the record itself has that name.
+pub data Redacted { outgoing: Tree, receipt: Receipt, tag_name: Text }
 
 pub fn redact(record: Tree, rules: [Rule], seed: [u8]) -> Redacted fails Refused {
-  Redacted {
-    outgoing: hiding.outgoing_copy(record, rules, seed),
-    receipt: Receipt { rules, seed, fingerprint: fingerprint(record, seed) },
-  }
+  receipt = Receipt { rules, seed, fingerprint: fingerprint(record, seed) }
+  OutgoingCopy { tree, tag_name } = hiding.outgoing_copy(record, rules, seed)
+  Redacted { outgoing: tree, receipt, tag_name }
 }
 
 // Returns the copy that went out with a receipt. Marks name places and not values, so in any other
 // version of the record they could lead to another item's secret.
-pub fn sent_copy(receipt: Receipt, original: Tree) -> Tree fails Refused {
+pub fn sent_copy(receipt: Receipt, original: Tree) -> OutgoingCopy fails Refused {
   if fingerprint(original, receipt.seed) != receipt.fingerprint {
     fail refused(:record_changed, :top)
   }

@@ -5,16 +5,16 @@ const record = `{"port":25,"keys":["hunter2","swordfish"]}`
 fn redacted() -> Redacted { redact(tree(record), [Rule.secret("/keys/*")], "seed") }
 
 test "a stored receipt makes the same copy again" {
-  Redacted { outgoing, receipt } = redacted()
+  Redacted { outgoing, receipt, .. } = redacted()
   stored = json.encode(receipt)
   expect not stored.contains("hunter2")
-  expect sent_copy(json.decode<Receipt>(stored), tree(record)) == outgoing
+  expect sent_copy(json.decode<Receipt>(stored), tree(record)).tree == outgoing
 }
 
 test "the marks don't depend on the order of members or the spelling of numbers" {
-  Redacted { outgoing, receipt } = redacted()
+  Redacted { outgoing, receipt, .. } = redacted()
   reloaded = tree(`{"keys":["hunter2","swordfish"],"port":25.0}`)
-  expect sent_copy(receipt, reloaded).get("keys") == outgoing.get("keys")
+  expect sent_copy(receipt, reloaded).tree.get("keys") == outgoing.get("keys")
 }
 
 test "a receipt doesn't fit a record that has changed" {

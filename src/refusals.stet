@@ -2,12 +2,13 @@
 import json { Json }
 import ./locations { Location }
 
-pub table Reason | message: Str {
-  reserved_name  | "has the name that's reserved for the tags of list items"
-  too_large      | "is 1 GiB or more as JSON"
-  record_changed | "has changed since this copy of it was made"
-  duplicate_item | "is a second copy of a list item"
-  untagged_item  | "needs either the tag that it was sent with, or the tag \"new\""
+pub table Reason  | message: Str {
+  too_large       | "is 1 GiB or more as JSON"
+  record_changed  | "has changed since this copy of it was made"
+  duplicate_item  | "is a second copy of a list item"
+  untagged_item   | "needs either the tag that it was sent with, or the tag \"new\""
+  foreign_item    | "has a tag from another list, or from another copy"
+  forbidden_field | "can't be written by this viewer"
 }
 
 // `path` is a JSON Pointer. A refusal holds no hidden value, so it can be sent to the viewer.

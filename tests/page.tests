@@ -1,0 +1,37 @@
+// A settings page for the tests to drive. Its paths are written like servers/0/host.
+import json { Tree }
+import writeback { Receipt, Rule }
+
+pub type Page { original: Tree, receipt: Receipt, pub form: Tree }
+
+pub fn Page.new(record: Str, rules: [Rule]) -> Page {
+  original = json.parse_with(record, json.Options { max_depth: 10_000 }).tree()
+  redacted = writeback.redact(original, rules)
+  Page { original, receipt: redacted.receipt, form: redacted.outgoing }
+}
+
+pub fn Page.get(edit self, path: Str) -> Tree {
+  @form.edit_at(path.split('/').list(), value => copy value) else panic("nothing is there")
+}
+
+pub fn Page.put(edit self, path: Str, take value: Tree) {
+  expect @form.put_at(path.split('/').list(), value)
+}
+
+pub fn Page.enter(edit self, path: Str, value_json: Str) {
+  @put(path, json.parse(value_json).tree())
+}
+
+pub fn Page.cut(edit self, path: Str) -> Tree {
+  @form.remove_at(path.split('/').list()) else panic("nothing is there")
+}
+
+pub fn Page.delete(edit self, path: Str) { _ = @cut(path) }
+
+pub fn Page.append(edit self, path: Str, take value: Tree) {
+  expect @form.push_at(path.split('/').list(), value)
+}
+
+pub fn Page.move_to_end(edit self, list: Str, index: Int) { @append(list, @cut("{list}/{index}")) }
+
+pub fn Page.save(self) -> Text { writeback.restore(@receipt, @form, @original).json() }

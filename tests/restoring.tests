@@ -1,0 +1,103 @@
+import json
+import writeback { Refused, Rule }
+import ./page { Page }
+
+fn account() -> Page {
+  Page(`{"user":"ann","role":"admin","key":"k"}`, [Rule.secret("/key"), Rule.omit("/role")])
+}
+
+fn servers() -> Page {
+  Page(`{"live":[{"key":"a","owner":1},{"key":"b","owner":2},{"key":"c"}],"spare":[]}`, [
+    Rule.secret("/*/*/key"),
+    Rule.omit("/*/*/owner"),
+  ])
+}
+
+test "an unedited copy restores the original exactly" (sample: json.Sample) {
+  record = `{"z":1.0,"note":1e2,"any":` + sample.tree().json() + "}"
+  secret = Rule.secret(each("/any", "/any/*", "/any/*/*"))
+  expect Page(record, [secret, Rule.omit("/note")]).save() == record
+}
+
+test "a record may have its own use for the tag's name" {
+  var page = Page(`{"any":[{"_item_tag":null},{"_item_tag":"new"}]}`, [Rule.secret("/any/*/*")])
+  page.move_to_end("any", 0)
+  expect page.save() == `{"any":[{"_item_tag":"new"},{"_item_tag":null}]}`
+}
+
+test "a secret can be kept, replaced or removed" {
+  var page = account()
+  page.enter("user", `"bob"`)
+  expect page.save() == `{"user":"bob","role":"admin","key":"k"}`
+  page.enter("key", `"typed"`)
+  expect page.save() == `{"user":"bob","role":"admin","key":"typed"}`
+  page.delete("key")
+  page.delete("user")
+  expect page.save() == `{"role":"admin"}`
+}
+
+test "an omitted field can't be written, whether or not the record has it" {
+  var page = servers()
+  path = each("live/0/owner", "live/2/owner")
+  page.enter(path, each("1", "9", "null"))
+  expect page.save() fails Refused { reason: :forbidden_field, path: "/{path}" }
+}
+
+test "a new item can't bring an omitted field" {
+  var page = servers()
+  page.enter("spare", `[{"owner":1}]`)
+  expect page.save() fails Refused { reason: :forbidden_field, path: "/spare/0/owner" }
+}
+
+test "items that look alike keep their own values through a move and a deletion" {
+  var page = servers()
+  page.move_to_end("live", 1)
+  page.delete("live/0")
+  expect page.save() == `{"live":[{"key":"c"},{"key":"b","owner":2}],"spare":[]}`
+}
+
+test "a new item inherits nothing from the one that it replaces" {
+  var page = servers()
+  page.enter("live/0", `{"_item_tag":"new"}`)
+  expect page.save() == `{"live":[{},{"key":"b","owner":2},{"key":"c"}],"spare":[]}`
+}
+
+test "a page that drops a tag doesn't lose the omitted fields" {
+  var page = servers()
+  page.delete("live/1/_item_tag")
+  expect page.save() fails Refused { reason: :untagged_item, path: "/live/1" }
+}
+
+test "a duplicated item is refused" {
+  var page = servers()
+  page.append("live", page.get("live/0"))
+  expect page.save() fails Refused { reason: :duplicate_item, path: "/live/3" }
+}
+
+test "an item can't move to another list" {
+  var page = servers()
+  page.append("spare", page.cut("live/0"))
+  expect page.save() fails Refused { reason: :foreign_item, path: "/spare/0" }
+}
+
+test "an item from another copy is refused" {
+  var page = servers(), other = servers()
+  page.put("live/0", other.get("live/0"))
+  expect page.save() fails Refused { reason: :foreign_item, path: "/live/0" }
+}
+
+test "a list of secrets can be reordered, shortened and added to" {
+  var page = Page(`{"keys":["a","b",{"c":1}]}`, [Rule.secret("/keys/*")])
+  page.move_to_end("keys", 0)
+  page.enter("keys/0", `"typed"`)
+  expect page.save() == `{"keys":["typed",{"c":1},"a"]}`
+}
+
+test "lists inside lists are followed too" {
+  var page = Page(`{"rows":[[{"n":1},{"n":2}],[{"n":3}]]}`, [Rule.omit("/rows/n")])
+  page.move_to_end("rows/0", 0)
+  page.move_to_end("rows", 0)
+  expect page.save() == `{"rows":[[{"n":3}],[{"n":2},{"n":1}]]}`
+  page.append("rows/0", page.cut("rows/1/1"))
+  expect page.save() fails Refused { reason: :foreign_item, path: "/rows/0/1" }
+}
