@@ -9,6 +9,7 @@ import ./src/patterns
 import ./src/receipts
 import ./src/refusals
 import ./src/rules
+import ./src/strays
 
 // Says what to hide. Make one with `Rule.secret` or `Rule.omit`.
 pub type Rule = rules.Rule
@@ -38,5 +39,7 @@ pub fn redact(record: Tree, rules: [Rule]) -> Redacted fails Refused uses Random
 // Pass the record as it's stored now, so that an edit of an outdated copy is refused.
 pub fn restore(receipt: Receipt, edited: Tree, original: Tree) -> Tree fails Refused {
   sent = receipts.sent_copy(receipt, original)
-  merging.merge(edited, sent, original, receipt.rules)
+  restored = merging.merge(edited, sent, original, receipt.rules)
+  strays.refuse_any(restored, original)
+  restored
 }

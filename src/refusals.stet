@@ -2,13 +2,14 @@
 import json { Json }
 import ./locations { Location }
 
-pub table Reason  | message: Str {
-  too_large       | "is 1 GiB or more as JSON"
-  record_changed  | "has changed since this copy of it was made"
-  duplicate_item  | "is a second copy of a list item"
-  untagged_item   | "needs either the tag that it was sent with, or the tag \"new\""
-  foreign_item    | "has a tag from another list, or from another copy"
-  forbidden_field | "can't be written by this viewer"
+pub table Reason        | message: Str {
+  too_large             | "is 1 GiB or more as JSON"
+  record_changed        | "has changed since this copy of it was made"
+  misplaced_placeholder | "holds a placeholder that wasn't sent there, or part of one"
+  duplicate_item        | "is a second copy of a list item"
+  untagged_item         | "needs either the tag that it was sent with, or the tag \"new\""
+  foreign_item          | "has a tag from another list, or from another copy"
+  forbidden_field       | "can't be written by this viewer"
 }
 
 // `path` is a JSON Pointer. A refusal holds no hidden value, so it can be sent to the viewer.

@@ -1,0 +1,75 @@
+import json
+import writeback { Refused, Rule }
+import ./page { Page }
+
+fn settings() -> Page {
+  Page(`{"servers":[{"key":"a"},{"key":"b"}],"keys":["c"],"title":"x"}`, [
+    Rule.secret("/servers/*/key"),
+    Rule.secret("/keys/*"),
+  ])
+}
+
+fn misplaced(path: Str) -> Refused { Refused { reason: :misplaced_placeholder, path: "/{path}" } }
+
+test "a placeholder that's pasted anywhere else is refused" {
+  var page = settings()
+  path = each("title", "added", "servers/0/label", "servers/1/key", "keys/0", "a/b/c")
+  page.put(
+    path,
+    if each(true, false) { page.cut("servers/0/key") } else { page.get("servers/0/key") },
+  )
+  expect page.save() fails misplaced(path)
+}
+
+test "two items can't swap their placeholders" {
+  var page = settings()
+  first = page.get("servers/0/key")
+  page.put("servers/0/key", page.get("servers/1/key"))
+  page.put("servers/1/key", first)
+  expect page.save() fails misplaced("servers/0/key")
+}
+
+test "an item without its tag can't keep its secret" {
+  var page = settings()
+  page.delete("servers/1/_item_tag")
+  expect page.save() fails misplaced("servers/1/key")
+}
+
+test "a placeholder from another copy is refused" {
+  var page = settings(), other = settings()
+  page.put("keys/0", other.get("keys/0"))
+  expect page.save() fails misplaced("keys/0")
+}
+
+test "a placeholder that's been typed into, cut or put inside other text is refused" {
+  var page = settings()
+  mark = page.get("keys/0").root().text()
+  damaged: List<Text> = [
+    "{mark}x",
+    " {mark}",
+    mark[1..],
+    mark[..mark.size - 1],
+    mark[..11],
+    "{mark[..20]}x{mark[20..]}",
+    mark.upper_ascii(),
+    "smtp://ann:{mark.percent_encode()}@mail.example",
+  ]
+
+  page.put("keys/0", :text(each(damaged)))
+  expect page.save() fails misplaced("keys/0")
+}
+
+test "a placeholder can't become a member's name" {
+  var page = settings()
+  mark = page.get("keys/0").root().text()
+  page.enter(mark, "1")
+  expect page.save() fails misplaced(mark)
+}
+
+test "text in the original that only looks like a placeholder is kept" {
+  record = `{"help":["see __redacted_ below"],"a_redacted__":1,"key":"__redacted__"}`
+  var page = Page(record, [Rule.secret("/key")])
+  expect page.save() == record
+  page.append("help", page.get("key"))
+  expect page.save() fails misplaced("help/1")
+}
