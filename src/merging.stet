@@ -1,6 +1,7 @@
 // Puts the hidden values back into an edited copy, by walking it alongside the copy that was sent
 // and the original.
 import json { Fields, Tree }
+import ./bindings { Kept, Versions }
 import ./hiding { OutgoingCopy }
 import ./items
 import ./locations { Location }
@@ -49,49 +50,68 @@ pub fn merge(edited: Tree, sent: OutgoingCopy, original: Tree, rules: [Rule]) ->
     fails Refused {
   source = Source { original, sent: sent.tree }
   top = Place { source, cursor: Cursor.at_top(rules), location: :top, tag_name: sent.tag_name }
-  merge_value(edited, top)
+  var kept = Kept {}
+  merge_value(edited, top, edit kept)
 }
 
-fn merge_value(edited: Tree, place: Place) -> Tree fails Refused {
-  match edited {
-    :text(_) if place.source is some(source) and edited == source.sent => source.original
-    :null | :bool(_) | :number(_) | :text(_) => edited
-    :list(list) => merge_items(list, place)
-    :object(fields) => merge_members(fields, place)
+// Each of the functions below adds the hidden values that it puts back to `kept`.
+fn merge_value(edited: Tree, place: Place, edit kept: Kept) -> Tree fails Refused {
+  var kept_here = Kept {}
+  merged = match edited {
+    :null | :bool(_) | :number(_) => edited
+    :text(_) => merge_text(edited, place, edit kept_here)
+    :list(list) => merge_items(list, place, edit kept_here)
+    :object(fields) => merge_members(fields, place, edit kept_here)
   }
+
+  if place.source is some(source) {
+    versions = Versions { original: source.original, sent: source.sent, edited, merged }
+    kept_here.check_bindings(versions, place.cursor, place.location)
+  }
+
+  kept.add_all(kept_here)
+  merged
 }
 
-fn merge_items(edited: [Tree], place: Place) -> Tree fails Refused {
+fn merge_text(edited: Tree, place: Place, edit kept: Kept) -> Tree {
+  source = place.source else return edited
+  if not place.cursor.has(:secret) or edited != source.sent { return edited }
+  kept.add(source.original, place.cursor, :placeholder(place.location))
+  source.original
+}
+
+fn merge_items(edited: [Tree], place: Place, edit kept: Kept) -> Tree fails Refused {
   sent = if place.source is some(source) { items_of(source.sent) } else { [] }
   origins = items.follow(edited, sent, place.cursor.items(), place.tag_name, place.location)
   var merged = List<Tree>()
   for index, item in edited {
-    merged.push(merge_value(item, place.item(index, origins[index])))
+    merged.push(merge_value(item, place.item(index, origins[index]), edit kept))
   }
 
   :list(merged)
 }
 
-fn merge_members(edited: Fields, place: Place) -> Tree fails Refused {
+fn merge_members(edited: Fields, place: Place, edit kept: Kept) -> Tree fails Refused {
   var members = List<(Str, Tree)>()
   for index, name in edited.names {
+    value = edited.values[index]
     if name == place.tag_name {
-      if not place.accepts_tag(edited.values[index]) { fail refused(:foreign_item, place.location) }
-
-      continue
+      if not place.accepts_tag(value) { fail refused(:foreign_item, place.location) }
+    } else {
+      member = place.member(name)
+      if member.cursor.has(:omitted) { fail refused(:forbidden_field, member.location) }
+      members.push((name, merge_value(value, member, edit kept)))
     }
-
-    member = place.member(name)
-    if member.cursor.has(:omitted) { fail refused(:forbidden_field, member.location) }
-    members.push((name, merge_value(edited.values[index], member)))
   }
 
   if place.source is some(source) and source.original is :object(original) {
     for index, name in original.names {
-      if place.cursor.member(name).has(:omitted) {
-        // It goes back to its old position, or to the end if the object is now too short for that.
-        members.insert(min(index, members.size), (name, original.values[index]))
-      }
+      cursor = place.cursor.member(name)
+      if not cursor.has(:omitted) { continue }
+
+      // It goes back to its old position, or to the end if the object is now too short for that.
+      members.insert(min(index, members.size), (name, original.values[index]))
+      kept.add(original.values[index], cursor, :omission)
     }
   }
 

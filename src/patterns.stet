@@ -26,6 +26,13 @@ pub fn parse(path: Str) -> Pattern fails BadPath {
   parse_steps(path)
 }
 
+// Reads a path that begins either at the top, or beside the last member that `neighbor` names.
+pub fn parse_beside(path: Str, neighbor: [Step]) -> Pattern fails BadPath {
+  if path.starts_with("/") { return parse_steps(path) }
+  parent_size = neighbor.find_last_where(step => step is :name(_)) else 0
+  neighbor[..parent_size] + parse_steps(path)
+}
+
 fn parse_steps(path: Str) -> Pattern fails BadPath {
   var steps = List<Step>(), name = "", spelling = "", is_escaped = false
   for char in "{path.trim_prefix("/")}/".chars {

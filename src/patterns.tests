@@ -23,6 +23,13 @@ test "the syntax of other path languages is refused" {
   expect parse(path) fails BadPath { mistake: :unknown_syntax, .. }
 }
 
+test "a relative path begins beside the last name" {
+  expect parse_beside("tls/host", parse("/servers/*/key")) == parse("/servers/*/tls/host")
+  expect parse_beside("url", parse("/hooks/*/headers/*")) == parse("/hooks/*/url")
+  expect parse_beside("url", parse("/*")) == parse("/url")
+  expect parse_beside("/proxy", parse("/servers/*/key")) == parse("/proxy")
+}
+
 test "a name leads into its own member, and into every item" {
   pattern = parse("/smtp/password")
   expect inside_member(pattern, "smtp") == pattern[1..]

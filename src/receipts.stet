@@ -4,6 +4,7 @@ import sha256
 import ./hiding { OutgoingCopy }
 import ./refusals { Refused, refused }
 import ./rules { Rule }
+import ./values
 
 // It holds none of the record's values, and its size doesn't depend on the record's.
 pub type Receipt { pub readonly rules: List<Rule>, seed: List<u8>, fingerprint: [u8; 32] }
@@ -30,9 +31,6 @@ pub fn sent_copy(receipt: Receipt, original: Tree) -> OutgoingCopy fails Refused
   hiding.outgoing_copy(original, receipt.rules, receipt.seed)
 }
 
-// A database may reorder members and respell numbers, so neither of those counts.
 fn fingerprint(record: Tree, seed: [u8]) -> [u8; 32] fails Refused {
-  // A Tree's JSON is always valid, so only its size can be at fault.
-  normal = json.normalize(record.json()) catch _ { fail refused(:too_large, :top) }
-  sha256.sha256(concat([seed, normal]))
+  sha256.sha256(concat([seed, values.normal_form(record)]))
 }

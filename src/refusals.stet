@@ -10,6 +10,8 @@ pub table Reason        | message: Str {
   untagged_item         | "needs either the tag that it was sent with, or the tag \"new\""
   foreign_item          | "has a tag from another list, or from another copy"
   forbidden_field       | "can't be written by this viewer"
+  stale_secret          | "has to be entered again, as a field that it's bound to has changed"
+  locked_field          | "can't be changed by this viewer"
 }
 
 // `path` is a JSON Pointer. A refusal holds no hidden value, so it can be sent to the viewer.

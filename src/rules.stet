@@ -1,36 +1,58 @@
 // Rules say which values are hidden, and a Cursor follows them down through a record.
-import json { Json }
+import json { Json, Tree }
 import ./patterns { BadPath, Pattern, Step }
+import ./values
 
 pub type Treatment = secret | omitted
 
-pub type Rule { treatment: Treatment, pattern: Pattern }
+// A field that a hidden value is bound to. Its path has its first `shared` steps in common with the
+// rule's, and those lead to the same item. `field` is the rest of it.
+data Binding { shared: Size, field: Pattern }
+
+pub type Rule { treatment: Treatment, pattern: Pattern, bindings: List<Binding> }
 
 pub Rule is Json
 
-// Shows each value at `path` as a placeholder. The viewer may keep it, replace it or remove it.
-pub fn Rule.secret(path: Str) -> Rule fails BadPath {
-  Rule { treatment: :secret, pattern: patterns.parse(path) }
+// Shows each value at `path` as a placeholder. The viewer may replace it or remove it, and may keep
+// it only while the fields in `bound_to` stay as they were.
+pub fn Rule.secret(path: Str, bound_to: [Str] = []) -> Rule fails BadPath {
+  parse_rule(:secret, path, bound_to)
 }
 
-// Leaves each field at `path` out of the copy. The viewer can neither read it nor write it.
-pub fn Rule.omit(path: Str) -> Rule fails BadPath {
-  pattern = patterns.parse(path)
+// Leaves each field at `path` out of the copy. The viewer can neither read it nor write it, and so
+// can't change the fields in `bound_to` while it's there.
+pub fn Rule.omit(path: Str, bound_to: [Str] = []) -> Rule fails BadPath {
+  rule = parse_rule(:omitted, path, bound_to)
 
   // An item that was left out would have no place to go back to, once its list had been edited.
-  if pattern.last() is some(:wildcard) { fail BadPath { path, mistake: :omits_every_item } }
-  Rule { treatment: :omitted, pattern }
+  if rule.pattern.last() is some(:wildcard) { fail BadPath { path, mistake: :omits_every_item } }
+  rule
 }
 
+fn parse_rule(treatment: Treatment, path: Str, bound_to: [Str]) -> Rule fails BadPath {
+  pattern = patterns.parse(path)
+  bindings = bound_to.map(field => bind(pattern, patterns.parse_beside(field, pattern)))
+  Rule { treatment, pattern, bindings }
+}
+
+fn bind(hidden: [Step], field: [Step]) -> Binding {
+  var shared = 0
+  while shared < min(hidden.size, field.size) and hidden[shared] == field[shared] { shared += 1 }
+  Binding { shared, field: field[shared..] }
+}
+
+// A rule's position in the list of rules.
+pub type RuleIndex = Size
+
 // A rule whose path has matched so far, and the steps that it has left.
-type Lead { rule: read Rule, rest: [Step] }
+type Lead { index: RuleIndex, rule: read Rule, rest: [Step] }
 
 // The rules that apply at one place in a record, or may apply further down.
 pub type Cursor { leads: List<Lead> }
 
 pub fn Cursor.at_top(rules: [Rule]) -> Cursor {
   var leads = List<Lead>()
-  for rule in rules { leads.push(Lead { rule, rest: rule.pattern }) }
+  for index, rule in rules { leads.push(Lead { index, rule, rest: rule.pattern }) }
   Cursor { leads }
 }
 
@@ -61,3 +83,26 @@ pub fn Cursor.has(self, treatment: Treatment) -> Bool {
 pub fn Cursor.may_reach(self, treatment: Treatment) -> Bool {
   @leads.any(lead => lead.rule.treatment == treatment)
 }
+
+// Returns the rules that hide the value here or a part of it, since keeping a value keeps its
+// parts.
+pub fn Cursor.rules_within(self, value: Tree) -> List<RuleIndex> {
+  @leads.filter(lead => values.select(value, lead.rest) is not none).map(lead => lead.index)
+}
+
+// Returns those of a rule's bound fields whose paths part from its own here, as paths from here.
+pub fn Cursor.bound_fields(self, rule: RuleIndex, is_list: Bool) -> List<Pattern> {
+  lead = @leads.first_where(each => each.index == rule) else panic("the rule reaches this place")
+  var fields = List<Pattern>()
+  for binding in lead.rule.bindings {
+    is_at_fork = binding.shared == lead.rule.pattern.size - lead.rest.size
+
+    // Two names both pass into a list's items, and part inside the one that has the hidden value.
+    parts_in_item = is_list and begins_with_name(lead.rest) and begins_with_name(binding.field)
+    if is_at_fork and not parts_in_item { fields.push(binding.field) }
+  }
+
+  fields
+}
+
+fn begins_with_name(pattern: [Step]) -> Bool { pattern.first() is some(:name(_)) }

@@ -1,0 +1,42 @@
+// Picks out parts of JSON values, and compares them.
+import json { Tree }
+import ./patterns { Step }
+import ./refusals { Refused, refused }
+
+// Returns one spelling for a value. Browsers and databases reorder members and respell numbers, so
+// neither of those makes a different value.
+pub fn normal_form(value: Tree) -> Text fails Refused {
+  // A Tree's JSON is always valid, so only its size can be at fault.
+  json.normalize(value.json()) catch _ { fail refused(:too_large, :top) }
+}
+
+// Returns `value` with only the parts that `pattern` leads to, or none if it leads to nothing. An
+// item that has no such part becomes a null, so that the others keep their positions.
+pub fn select(value: Tree, pattern: [Step]) -> Tree? {
+  rest_in_items = patterns.inside_items(pattern) else return value
+  match value {
+    :null | :bool(_) | :number(_) | :text(_) => none
+    :list(items) => {
+      parts = items.map(item => select(item, rest_in_items))
+      if parts.all(part => part is none) { none } else { :list(parts.map(part => part else :null)) }
+    }
+    :object(fields) => {
+      var parts = List<(Str, Tree)>()
+      for index, name in fields.names {
+        rest = patterns.inside_member(pattern, name) else continue
+        if select(fields.values[index], rest) is some(part) { parts.push((name, part)) }
+      }
+
+      if parts.is_empty() { none } else { json.from_members(parts) }
+    }
+  }
+}
+
+// Whether `pattern` leads to the same values in both, in the same places.
+pub fn agree_at(before: Tree, after: Tree, pattern: [Step]) -> Bool fails Refused {
+  match (select(before, pattern), select(after, pattern)) {
+    (some(was), some(now)) => normal_form(was) == normal_form(now)
+    (none, none) => true
+    else => false
+  }
+}
