@@ -1,0 +1,88 @@
+// Tries records and rules of any shape. With only two names, the rules often match and overlap.
+import json { Tree }
+import random { Rng }
+import writeback { Rule }
+
+const names: List<Text> = ["a", "b"]
+
+fn any_tree(edit rng: Rng, depth: Int) -> Tree {
+  if depth == 0 or rng.below(6) == 0 {
+    return [Tree.null, json.from_int(rng.below(100)), Tree.text("text")][rng.below(3)]
+  }
+
+  if rng.below(3) == 0 {
+    return :list(List.filled_by(rng.below(4), _ => any_tree(edit rng, depth - 1)))
+  }
+
+  var object = json.from_members([])
+  for _ in 0..3 {
+    expect object.put(names[rng.below(2)], any_tree(edit rng, depth - 1))
+  }
+
+  object
+}
+
+fn any_path(edit rng: Rng) -> Text {
+  List.filled_by(1 + rng.below(3), _ => "/{["a", "b", "*"][rng.below(3)]}").join("")
+}
+
+fn any_rule(edit rng: Rng) -> Rule {
+  path = any_path(edit rng)
+  field = any_path(edit rng)
+  if path.ends_with("*") or rng.below(2) == 0 {
+    Rule.secret(path, [field])
+  } else {
+    Rule.omit(path, [field])
+  }
+}
+
+fn parts_of(value: Tree) -> List<Tree> {
+  var parts: List<Tree> = [value]
+  if value is :list(items) { parts.append(items.flat_map(item => parts_of(item))) }
+  if value is :object(fields) {
+    parts.append(fields.values.flat_map(member => parts_of(member)))
+  }
+
+  parts
+}
+
+// Shuffles lists, and pastes some of `parts` over the values.
+fn scramble(edit value: Tree, parts: [Tree], edit rng: Rng) {
+  if rng.below(12) == 0 {
+    value = parts[rng.below(parts.size)]
+    return
+  }
+
+  match edit value {
+    :null | :bool(_) | :number(_) | :text(_) => {}
+    :list(items) => {
+      rng.shuffle(edit items)
+      for edit item in items { scramble(edit item, parts, edit rng) }
+    }
+    :object(fields) => fields.edit_each((_, edit member) => scramble(edit member, parts, edit rng))
+  }
+}
+
+test "an unedited copy restores the original under any rules" (seed: u32) {
+  var rng = random.new(seed)
+  for _ in 0..20 {
+    original = any_tree(edit rng, 4)
+    redacted = writeback.redact(original, List.filled_by(3, _ => any_rule(edit rng)))
+    expect writeback.restore(redacted.receipt, redacted.outgoing, original) == original
+  }
+}
+
+test "no mark is saved, however the copy is scrambled" {
+  var rng = random.new(1), saved_count = 0
+  for _ in 0..2000 {
+    original = any_tree(edit rng, 4)
+    var redacted = writeback.redact(original, List.filled_by(2, _ => any_rule(edit rng)))
+    scramble(edit redacted.outgoing, parts_of(redacted.outgoing), edit rng)
+    saved = writeback.restore(redacted.receipt, redacted.outgoing, original) catch _ { continue }
+    expect not saved.json().contains("redacted") and not saved.json().contains("_item_tag")
+    saved_count += 1
+  }
+
+  // Both outcomes have to be common for this to show anything.
+  expect 400 < saved_count < 1600
+}
