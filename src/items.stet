@@ -34,11 +34,20 @@ pub fn follow(
 // Returns the marks that say which item this is. A placeholder inside an object isn't one of them,
 // since it may have been pasted there. A list has nowhere to put a tag, so it goes by its items'.
 fn marks_on(item: Tree, cursor: Cursor, tag_name: Str) -> List<Text> {
+  var marks = List<Text>()
+  add_marks(item, cursor, tag_name, edit marks)
+  marks
+}
+
+fn add_marks(item: Tree, cursor: Cursor, tag_name: Str, edit marks: List<Text>) {
   match item {
-    :null | :bool(_) | :number(_) => []
-    :text(text) => if cursor.has(:secret) { [text] } else { [] }
-    :object(_) => if item.get(tag_name) is some(:text(tag)) { [tag] } else { [] }
-    :list(items) => items.flat_map(inner => marks_on(inner, cursor.items(), tag_name))
+    :null | :bool(_) | :number(_) => {}
+    :text(text) => if cursor.has(:secret) { marks.push(text) }
+    :object(_) => if item.get(tag_name) is some(:text(tag)) { marks.push(tag) }
+    :list(items) => {
+      inside = cursor.items()
+      for inner in items { add_marks(inner, inside, tag_name, edit marks) }
+    }
   }
 }
 

@@ -58,7 +58,7 @@ pub fn merge(edited: Tree, sent: OutgoingCopy, original: Tree, rules: [Rule]) ->
 fn merge_value(edited: Tree, place: Place, edit kept: Kept) -> Tree fails Refused {
   var kept_here = Kept {}
   merged = match edited {
-    :null | :bool(_) | :number(_) => edited
+    :null | :bool(_) | :number(_) => copy edited  // Or `merged` would be copied at each level.
     :text(_) => merge_text(edited, place, edit kept_here)
     :list(list) => merge_items(list, place, edit kept_here)
     :object(fields) => merge_members(fields, place, edit kept_here)

@@ -17,8 +17,14 @@ pub fn select(value: Tree, pattern: [Step]) -> Tree? {
   match value {
     :null | :bool(_) | :number(_) | :text(_) => none
     :list(items) => {
-      parts = items.map(item => select(item, rest_in_items))
-      if parts.all(part => part is none) { none } else { :list(parts.map(part => part else :null)) }
+      var parts = List<Tree>(), is_found = false
+      for item in items {
+        part = select(item, rest_in_items)
+        if part is not none { is_found = true }
+        parts.push(take part else :null)
+      }
+
+      if is_found { :list(parts) } else { none }
     }
     :object(fields) => {
       var parts = List<(Str, Tree)>()

@@ -1,0 +1,50 @@
+// Sends large and awkward records through the built package. Work that grew with the square of a
+// record's size would take many minutes.
+import json { Tree }
+import writeback { Rule }
+
+const item_count = 100_000
+const deepest_json = 10_000
+
+data WrongRecord { case_name: Text }
+
+fn parse(text: Str) -> Tree {
+  json.parse_with(text, json.Options { max_depth: deepest_json }).tree()
+}
+
+fn reverse_servers(edit record: Tree) {
+  _ = record.edit_at(["servers"], servers => if edit servers is :list(items) { items.reverse() })
+}
+
+fn round_trip(case_name: Str, text: Str, rules: [Rule]) {
+  var record = parse(text)
+  start = Clock.monotonic()
+  var redacted = writeback.redact(record, rules)
+  reverse_servers(edit redacted.outgoing)
+  restored = writeback.restore(redacted.receipt, redacted.outgoing, record)
+  Console.print("{case_name}: {text.size} bytes in {Clock.monotonic() - start}")
+
+  reverse_servers(edit record)
+  if restored.json() != record.json() { fail WrongRecord { case_name } }
+}
+
+fn main() {
+  long_text = "x".repeat(1_000_000)
+  items = List.filled_by(item_count, n => "\{\"host\":\"h{n}\",\"key\":\"k{n}\",\"owner\":{n}}")
+  list = "[{items.join(",")}]"
+  members = List.filled_by(item_count, n => "\"{n}\":{items[n]}").join(",")
+  rules = [Rule.secret("/*/*/key", bound_to: ["host", "/proxy"]), Rule.omit("/*/*/owner")]
+  round_trip(
+    "a list bound to a long field",
+    "\{\"proxy\":\"{long_text}\",\"servers\":{list}}",
+    rules,
+  )
+  round_trip("a list under a long name", "\{\"{long_text}\":{list}}", rules)
+  round_trip("a wide object", "\{\"servers\":\{{members}}}", rules)
+
+  levels = deepest_json - 1
+  key_rule = [Rule.secret("/key", bound_to: ["host"])]
+  round_trip("deep lists", "[".repeat(levels) + items[0] + "]".repeat(levels), key_rule)
+  round_trip("a list in deep lists", "[".repeat(98) + list + "]".repeat(98), key_rule)
+  round_trip("deep objects", `{"a":`.repeat(levels) + items[0] + "}".repeat(levels), key_rule)
+}
