@@ -38,6 +38,8 @@ pub fn redact(record: Tree, rules: [Rule]) -> Redacted fails Refused uses Random
 // Returns the record to save, which is `edited` with the hidden values of `original` put back.
 // Pass the record as it's stored now, so that an edit of an outdated copy is refused.
 pub fn restore(receipt: Receipt, edited: Tree, original: Tree) -> Tree fails Refused {
+  claim if succeeds { strays.adds_no_mark(result, original) }
+
   sent = receipts.sent_copy(receipt, original)
   restored = merging.merge(edited, sent, original, receipt.rules)
   strays.refuse_any(restored, original)

@@ -54,9 +54,32 @@ fn add_marks(item: Tree, cursor: Cursor, tag_name: Str, edit marks: List<Text>) 
 // Each item is given as the marks that it carries.
 fn find_origins(edited: [List<Text>], sent: [List<Text>], location: Location) -> List<Int?>
     fails Refused {
+  claim if succeeds { result.size == edited.size }
+
+  // An item comes only from one whose mark it carries, and is new only if there's no such item.
+  claim if succeeds {
+    every index, origin in result {
+      match origin {
+        some(owner) => 0 <= owner < sent.size
+          and any mark in edited[index] { sent[owner].has(mark) }
+        none => every mark in edited[index] {
+          every carried in sent { not carried.has(mark) }
+        }
+      }
+    }
+  }
+
+  // No two items come from the same one.
+  claim if succeeds { are_distinct(result) }
+
   owners = owners_of_marks(sent)
   var origins = List<Int?>(), taken = Set<Int>()
   for index, carried in edited {
+    invariant are_distinct(origins)
+    invariant every earlier in origins {
+      if earlier is some(owner) { taken.has(owner) }
+    }
+
     origin = first_owner(carried, owners)
     if origin is some(owner) {
       if taken.has(owner) { fail refused(:duplicate_item, location.item(index)) }
@@ -70,6 +93,11 @@ fn find_origins(edited: [List<Text>], sent: [List<Text>], location: Location) ->
 }
 
 fn owners_of_marks(sent: [List<Text>]) -> Map<Text, Int> {
+  claim every mark, owner in result { 0 <= owner < sent.size and sent[owner].has(mark) }
+  claim every carried in sent {
+    every mark in carried { result.has(mark) }
+  }
+
   var owners = Map<Text, Int>()
   for index, carried in sent {
     for mark in carried { owners[mark] = index }
@@ -79,6 +107,12 @@ fn owners_of_marks(sent: [List<Text>]) -> Map<Text, Int> {
 }
 
 fn first_owner(carried: [Text], owners: Map<Text, Int>) -> Int? {
+  claim if result is none {
+    every mark in carried { not owners.has(mark) }
+  } else {
+    any mark in carried { owners.get(mark) == result }
+  }
+
   for mark in carried {
     if owners.get(mark) is some(owner) { return owner }
   }
@@ -100,5 +134,11 @@ fn lacks_tag(item: Tree, tag_name: Str) -> Bool {
     :null | :bool(_) | :number(_) | :text(_) => false
     :object(_) => item.get(tag_name) is none
     :list(items) => items.any(inner => lacks_tag(inner, tag_name))
+  }
+}
+
+pub spec fn are_distinct(origins: [Int?]) -> Bool {
+  every later in 0..origins.size {
+    every earlier in 0..later { origins[later] is none or origins[later] != origins[earlier] }
   }
 }

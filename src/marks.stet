@@ -30,7 +30,11 @@ pub fn PlaceId.member(self, name: Str) -> PlaceId {
 
 pub fn PlaceId.item(self, index: Int) -> PlaceId { @member("{index}") }
 
-pub fn PlaceId.mark(self) -> Text { "{opening}{codec.hex(@digest[..shown_id_size])}{closing}" }
+pub fn PlaceId.mark(self) -> Text {
+  claim resembles_mark(result)
+
+  "{opening}{codec.hex(@digest[..shown_id_size])}{closing}"
+}
 
 // Either end of a mark is enough, in either case, since a viewer may have deleted part of it and a
 // form may have put it in capitals.
