@@ -1,6 +1,7 @@
 // Follows a list's items through moves, insertions and deletions. It goes by their marks alone, and
 // never guesses from a position or a likeness.
 import json { Tree }
+import ./faithfulness { carries, share_a_mark }
 import ./locations { Location }
 import ./refusals { Refused, refused }
 import ./rules { Cursor }
@@ -14,6 +15,15 @@ pub fn follow(
   tag_name: Str,
   location: Location,
 ) -> List<Int?> fails Refused {
+  claim if succeeds { result.size == edited.size and are_distinct(result) }
+  claim if succeeds {
+    every index, origin in result {
+      if origin is some(owner) {
+        0 <= owner < sent.size and share_a_mark(edited[index], sent[owner], tag_name)
+      }
+    }
+  }
+
   sent_marks = sent.map(item => marks_on(item, cursor, tag_name))
   edited_marks = edited.map(item => marks_on(item, cursor, tag_name))
   origins = find_origins(edited_marks, sent_marks, location)
@@ -34,12 +44,16 @@ pub fn follow(
 // Returns the marks that say which item this is. A placeholder inside an object isn't one of them,
 // since it may have been pasted there. A list has nowhere to put a tag, so it goes by its items'.
 fn marks_on(item: Tree, cursor: Cursor, tag_name: Str) -> List<Text> {
+  claim every mark in result { carries(item, mark, tag_name) }
+
   var marks = List<Text>()
   add_marks(item, cursor, tag_name, edit marks)
   marks
 }
 
 fn add_marks(item: Tree, cursor: Cursor, tag_name: Str, edit marks: List<Text>) {
+  claim every mark in marks { (old marks).has(mark) or carries(item, mark, tag_name) }
+
   match item {
     :null | :bool(_) | :number(_) => {}
     :text(text) => if cursor.has(:secret) { marks.push(text) }

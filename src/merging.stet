@@ -2,6 +2,7 @@
 // and the original.
 import json { Fields, Tree }
 import ./bindings { Kept, Versions }
+import ./faithfulness { History, is_faithful, is_faithful_member }
 import ./hiding { OutgoingCopy }
 import ./items
 import ./locations { Location }
@@ -48,6 +49,10 @@ fn Place.accepts_tag(self, tag: Tree) -> Bool {
 // `sent` has to be the copy that `rules` made of `original`.
 pub fn merge(edited: Tree, sent: OutgoingCopy, original: Tree, rules: [Rule]) -> Tree
     fails Refused {
+  claim if succeeds {
+    is_faithful(result, edited, History { sent: sent.tree, original, tag_name: sent.tag_name })
+  }
+
   source = Source { original, sent: sent.tree }
   top = Place { source, cursor: Cursor.at_top(rules), location: :top, tag_name: sent.tag_name }
   var kept = Kept {}
@@ -56,6 +61,8 @@ pub fn merge(edited: Tree, sent: OutgoingCopy, original: Tree, rules: [Rule]) ->
 
 // Each of the functions below adds the hidden values that it puts back to `kept`.
 fn merge_value(edited: Tree, place: Place, edit kept: Kept) -> Tree fails Refused {
+  claim if succeeds { place.admits(result, edited) }
+
   var kept_here = Kept {}
   merged = match edited {
     :null | :bool(_) | :number(_) => copy edited  // Or `merged` would be copied at each level.
@@ -80,20 +87,42 @@ fn merge_text(edited: Tree, place: Place, edit kept: Kept) -> Tree {
   source.original
 }
 
-fn merge_items(edited: [Tree], place: Place, edit kept: Kept) -> Tree fails Refused {
+fn merge_items(edited: List<Tree>, place: Place, edit kept: Kept) -> Tree fails Refused {
+  claim if succeeds { place.admits(result, :list(edited)) }
+
   sent = if place.source is some(source) { items_of(source.sent) } else { [] }
   origins = items.follow(edited, sent, place.cursor.items(), place.tag_name, place.location)
   var merged = List<Tree>()
   for index, item in edited {
+    invariant merged.size == index
+    invariant every done in 0..index {
+      is_faithful(
+        merged[done],
+        edited[done],
+        place.history().of_item(edited[done], origins[done] else -1),
+      )
+    }
+
     merged.push(merge_value(item, place.item(index, origins[index]), edit kept))
   }
 
   :list(merged)
 }
 
-fn merge_members(edited: Fields, place: Place, edit kept: Kept) -> Tree fails Refused {
+fn merge_members(edited: Box<Fields>, place: Place, edit kept: Kept) -> Tree fails Refused {
+  claim if succeeds { place.admits(result, :object(edited)) }
+
   var members = List<(Str, Tree)>()
   for index, name in edited.names {
+    invariant every entry in members {
+      is_faithful_member(entry.0, entry.1, edited, place.history())
+    }
+
+    invariant every done in edited.names[..index] {
+      done == place.tag_name
+        or not place.cursor.member(done).has(:omitted) and any entry in members { entry.0 == done }
+    }
+
     value = edited.values[index]
     if name == place.tag_name {
       if not place.accepts_tag(value) { fail refused(:foreign_item, place.location) }
@@ -106,6 +135,14 @@ fn merge_members(edited: Fields, place: Place, edit kept: Kept) -> Tree fails Re
 
   if place.source is some(source) and source.original is :object(original) {
     for index, name in original.names {
+      invariant every entry in members {
+        is_faithful_member(entry.0, entry.1, edited, place.history())
+      }
+
+      invariant every done in edited.names {
+        done == place.tag_name or any entry in members { entry.0 == done }
+      }
+
       cursor = place.cursor.member(name)
       if not cursor.has(:omitted) { continue }
 
@@ -116,4 +153,15 @@ fn merge_members(edited: Fields, place: Place, edit kept: Kept) -> Tree fails Re
   }
 
   json.from_members(members)
+}
+
+spec fn Place.admits(self, saved: Tree, edited: Tree) -> Bool {
+  is_faithful(saved, edited, @history())
+}
+
+spec fn Place.history(self) -> History {
+  match @source {
+    some(source) => History { sent: source.sent, original: source.original, tag_name: @tag_name }
+    none => History { sent: :null, original: :null, tag_name: @tag_name }
+  }
 }
