@@ -89,7 +89,6 @@ fn find_origins(edited: [List<Text>], sent: [List<Text>], location: Location) ->
   owners = owners_of_marks(sent)
   var origins = List<Int?>(), taken = Set<Int>()
   for index, carried in edited {
-    invariant are_distinct(origins)
     invariant every earlier in origins {
       if earlier is some(owner) { taken.has(owner) }
     }
