@@ -3,6 +3,7 @@
 pub module
 
 import json { Tree }
+import ./src/faithfulness { History, is_faithful }
 import ./src/marks
 import ./src/merging
 import ./src/patterns
@@ -38,7 +39,17 @@ pub fn redact(record: Tree, rules: [Rule]) -> Redacted fails Refused uses Random
 // Returns the record to save, which is `edited` with the hidden values of `original` put back.
 // Pass the record as it's stored now, so that an edit of an outdated copy is refused.
 pub fn restore(receipt: Receipt, edited: Tree, original: Tree) -> Tree fails Refused {
+  // No placeholder is saved.
   claim if succeeds { strays.adds_no_mark(result, original) }
+
+  // The edits are saved, and a hidden value returns only to its own place in its own item.
+  claim if succeeds {
+    receipts.sent_copy(receipt, original) returns shown and is_faithful(result, edited, History {
+      sent: shown.tree,
+      original,
+      tag_name: shown.tag_name,
+    })
+  }
 
   sent = receipts.sent_copy(receipt, original)
   restored = merging.merge(edited, sent, original, receipt.rules)
