@@ -12,3 +12,19 @@
 4. A placeholder is never saved as though it were a real value, wherever I paste it.
 5. I never see a hidden value, in the copy or in a refusal, and I can't write a field that I can't see.
 6. My edits are saved as I made them, or I'm told why not.
+
+## Other rules that a user would notice
+- A secret that's null is shown as null, and binds nothing. An empty string is hidden like any other value.
+- A secret that's missing from the edited copy is removed. One that's replaced is replaced whole, with any omitted fields inside it.
+- A field that's both secret and omitted is omitted. A list's items can't be omitted, though the list can.
+- A placeholder that's copied elsewhere is refused, and never copies its secret, even within one item.
+- A member is known by its name, so renaming one deletes it and adds another. Its secrets have to be typed again, and its omitted fields are lost.
+- A list that's directly inside another has no tag, and is known by the first item that it still has.
+- A new item needs no tag, unless an item is also deleted from a list in which fields are omitted.
+- Adding or removing a bound field is a change, and null isn't the same as absent. Text is compared exactly. The order of members and the spelling of numbers don't count, there or in telling whether the stored record has changed.
+- If a binding covers several items of a list, their order and their number count too.
+- If one secret is bound to another, typing that other one is a change even if it's the same, so that a guess can't be tested.
+- New text that has `__redacted_` or `_redacted__` in it, in either case, counts as a placeholder. One that has lost both of those can't be recognized.
+- A `locked_field` path is spelled as the binding is, and stops before a `*` that covers several values.
+- Members are saved in the order that they came back in, with omitted ones at their old positions.
+- A receipt keeps the rules that it was made with, and works for as long as the record is unchanged. Drop it when the viewer's rights change.

@@ -1,2 +1,84 @@
 # writeback
-Hides the secrets in a JSON record, and puts them back in the right places when an edited copy returns.
+Hides the secrets in a JSON record, and puts them back in the right places when an edited copy returns. It's for a settings page that shows passwords as placeholders, leaves out fields that the viewer can't see, and sends the whole record back.
+
+Add it with `stet add DIR local/writeback`, where DIR is this folder. Its placeholders are random, so then put the indented line `may use Random` below its entry in your package.stet.
+
+```stet
+import json
+import local/writeback { Rule }
+
+const rules: List<Rule> = [
+  Rule.secret("/servers/*/password", bound_to: ["host"]),
+  Rule.omit("/servers/*/owner"),
+]
+
+fn main() {
+  stored = `{"servers":[{"name":"mail","host":"a.example","password":"hunter2","owner":"ann"}]}`
+  original = json.parse(stored).tree()
+
+  // Send `outgoing` to the page, and keep `receipt` on the server.
+  redacted = writeback.redact(original, rules)
+  sent = redacted.outgoing.json()
+  Console.print(sent)
+
+  for reply in [sent.replace("mail", "post"), sent.replace("a.example", "evil.example")] {
+    edited = json.parse(reply).tree()
+    restored = writeback.restore(redacted.receipt, edited, original) catch refused {
+      Console.print("{refused}")
+      continue
+    }
+
+    Console.print(restored.json())
+  }
+}
+```
+That prints the following, where each … is 24 random hex digits.
+```
+{"servers":[{"name":"mail","host":"a.example","password":"__redacted_…_redacted__","_item_tag":"__redacted_…_redacted__"}]}
+{"servers":[{"name":"post","host":"a.example","password":"hunter2","owner":"ann"}]}
+/servers/0/password has to be entered again, as a field that it's bound to has changed
+```
+demo/main.stet also stores a receipt, reorders a list and pastes a placeholder.
+
+## Rules
+`Rule.secret` shows a value of any type as a placeholder, which the viewer may keep, replace or remove. `Rule.omit` leaves a field out, and the viewer can't write it.
+
+- A path begins with `/`, and `*` stands for every item of a list or member of an object. A name that meets a list applies to each of its items.
+- `\` makes the next character part of a name, as in `/ports/\443/key`. List positions and other languages' syntax, such as `**` or `[0]`, fail with `BadPath`.
+- A path in `bound_to` is either beside the hidden field, as `host` and `tls/name` are, or from the top, as `/proxy` is. As far as it begins like the rule's own path, it means the same item. So `/groups/*/users/*/key` can be bound to its own group's address with `/groups/*/url`.
+- A path needn't match anything, since fields may be optional. So **a misspelled name hides or binds nothing**: test your rules on a real record.
+
+## What the server and the page have to do
+- **Keep the receipt private,** in the session of the viewer that it was made for. `json.encode` and `json.decode<Receipt>` store and read it. It has the rules, a random seed and a hash of the record, and no secrets.
+- **Pass `restore` the record as it's stored now,** and save the result in the same transaction.
+- **Send each list item's `_item_tag` back with it.** Give `"_item_tag": "new"` to an item that the page adds or duplicates. Tags are never saved. If the record itself shows a member of that name, tags get another, which is in `redacted.tag_name`.
+
+## Refusals
+`restore` fails with the first problem that it finds, as `Refused { reason, path }`. The path is a JSON Pointer into the edited copy. A refusal holds no hidden value, and can be sent to the page as text or JSON.
+
+| Reason | What happened |
+|-|-|
+| `stale_secret` | This placeholder was kept, but a field that it's bound to has changed. |
+| `locked_field` | This field has changed, and an omitted value is bound to it. |
+| `misplaced_placeholder` | A placeholder was pasted here, typed into, or taken from another copy, or its item has lost its tag. |
+| `forbidden_field` | The copy sets a field that's omitted. |
+| `duplicate_item` | This item is a copy of an earlier one, tag and all. |
+| `foreign_item` | This item's tag is from another list or another copy. |
+| `untagged_item` | This item has no tag while another has gone, so omitted fields might be lost by mistake. |
+| `record_changed` | The record has changed since the copy was made. Load the page again. |
+| `too_large` | The record is 1 GiB or more as JSON. This is the only way that `redact` fails. |
+
+## What's proved
+These hold for every record that `restore` returns:
+- It has each value that the viewer sent back, in the same place, apart from tags and placeholders. All else in it comes from the same place in the original, where a list item's place is that of the item whose tag or placeholder it carries.
+- No string or member name in it has the opening or the closing of a placeholder, unless the original had that very text. That's checked on every call. What's proved is that the check misses nothing at any depth, and that it recognizes each placeholder that's made.
+
+It's also proved that the step that matches up a list never gives two items the same original.
+
+## What's only tested
+- An unedited copy restores the original exactly, and a fair edit is accepted with all of its hidden values.
+- A hidden value isn't kept after a field that it's bound to has changed.
+- The outgoing copy and the refusals show nothing hidden, and an omitted field can't be written.
+- Each item and each secret gets its own tag or placeholder, and a receipt fits only its own record. Both rely on SHA-256.
+
+The tests compare generated edits with a model, and try generated records and rules. test/large.stet makes the round trip with 100,000 items (5 MB), which takes about a second, and with 10,000 levels of nesting.
