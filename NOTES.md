@@ -1,9 +1,7 @@
 # Notes
 
 ## Open questions
-- **May the outgoing copy have a member that the record doesn't?** We assume so. Each object in a list that a rule reaches gets an `_item_tag`, which the page has to send back. Without one, swapping two placeholders looks just like swapping two items and editing their other fields.
-- **When a bound field changes, is the secret dropped or the edit refused?** We refuse the edit, so that nothing is lost silently. The viewer can type the secret again, or remove it.
-- **May a viewer delete something that holds fields they can't see?** We assume so. Omitted fields go with the item or object that held them.
+None.
 
 ## Rules that must always hold
 1. If I change nothing, the record comes back exactly as it was.
@@ -14,6 +12,9 @@
 6. My edits are saved as I made them, or I'm told why not.
 
 ## Other rules that a user would notice
+- List items may carry a tag that the record doesn't have. Each object in a list that a rule reaches gets one, and the page has to send it back.
+- Changing a bound field refuses the edit, and never drops the hidden value. The viewer can type a secret again, or remove it.
+- Omitted fields go with the item or object that held them, so a viewer may delete something that holds fields they can't see.
 - A secret that's null is shown as null, and binds nothing. An empty string is hidden like any other value.
 - A secret that's missing from the edited copy is removed. One that's replaced is replaced whole, with any omitted fields inside it.
 - A field that's both secret and omitted is omitted. A list's items can't be omitted, though the list can.
