@@ -98,3 +98,100 @@ test "a binding can't be used to test a guess at another secret" {
   page.enter("pin", each("1234", "9999"))
   expect page.save() fails stale("/key")
 }
+
+// Each pair of paths spells the way to a server differently.
+fn any_spelling() -> (Text, Text) {
+  each(
+    ("/servers/*/password", "/servers/host"),
+    ("/servers/password", "/servers/*/host"),
+    ("/*/*/password", "/servers/*/host"),
+    ("/servers/*/password", "/*/*/host"),
+  )
+}
+
+const two_servers =
+  `{"servers":[{"id":0,"host":"h0","password":"p0"},` + `{"id":1,"host":"h1","password":"p1"}]}`
+
+fn swap_servers_but_not_hosts(edit page: Page) {
+  page.move_to_end("servers", 0)
+  page.enter("servers/0/host", `"h0"`)
+  page.enter("servers/1/host", `"h1"`)
+}
+
+test "moving items doesn't get around a binding, however it's spelled" {
+  (path, field) = any_spelling()
+  var page = Page(two_servers, [Rule.secret(path, [field])])
+  swap_servers_but_not_hosts(edit page)
+  expect page.save() fails stale("/servers/0/password")
+}
+
+test "moving items doesn't unlock a field, however the binding is spelled" {
+  (path, field) = any_spelling()
+  var page = Page(two_servers, [Rule.omit(path, [field])])
+  swap_servers_but_not_hosts(edit page)
+  locked = if field.starts_with("/*") { "" } else { "/servers/0/host" }
+  expect page.save() fails Refused { reason: :locked_field, path: locked }
+}
+
+test "items that are only moved keep their hidden values, however the binding is spelled" {
+  (path, field) = any_spelling()
+  var page = Page(two_servers, [each(Rule.secret(path, [field]), Rule.omit(path, [field]))])
+  page.move_to_end("servers", 0)
+  expect page.save()
+    == `{"servers":[{"id":1,"host":"h1","password":"p1"},{"id":0,"host":"h0","password":"p0"}]}`
+}
+
+test "a change to one item doesn't make another's secret stale" {
+  (path, field) = any_spelling()
+  var page = Page(two_servers, [Rule.secret(path, [field])])
+  page.enter("servers/1/host", `"h2"`)
+  page.enter("servers/1/password", `"q"`)
+  expect page.save()
+    == `{"servers":[{"id":0,"host":"h0","password":"p0"},{"id":1,"host":"h2","password":"q"}]}`
+}
+
+const proxied_server = `{"servers":[{"host":"a","password":"p","proxy":{"host":"x"}}]}`
+
+test "a wildcard that stands for a list's items doesn't also stand for their members" {
+  var page = Page(proxied_server, [Rule.secret("/servers/password", ["/servers/*/host"])])
+  page.enter("servers/0/proxy/host", `"y"`)
+  expect page.save() == `{"servers":[{"host":"a","password":"p","proxy":{"host":"y"}}]}`
+}
+
+test "a wildcard beside a hidden field stands for the members of its item" {
+  rule = Rule.secret(each("/servers/*/password", "/servers/password"), ["*/host"])
+  var page = Page(proxied_server, [rule])
+  page.enter("servers/0/proxy/host", `"y"`)
+  expect page.save() fails stale("/servers/0/password")
+  page.enter("servers/0/proxy/host", `"x"`)
+  page.enter("servers/0/host", `"b"`)
+  expect page.save() == `{"servers":[{"host":"b","password":"p","proxy":{"host":"x"}}]}`
+}
+
+test "a binding covers all of a list that doesn't hold the secret" {
+  record = `{"servers":[{"host":"h0"},{"host":"h1"}],"backups":[{"password":"p"}]}`
+  var page = Page(record, [Rule.secret("/*/*/password", ["/servers/*/host"])])
+  match each(0..3) {
+    0 => page.enter("servers/1/host", `"h2"`)
+    1 => page.move_to_end("servers", 0)
+    else => page.delete("servers/1")
+  }
+
+  expect page.save() fails stale("/backups/0/password")
+}
+
+test "one binding means an item to a secret inside the list, and all of it to one outside" {
+  record = `{"live":[{"host":"a","key":1},{"host":"b","key":2}],"spare":[{"key":3}]}`
+  var page = Page(record, [Rule.secret("/*/*/key", ["/live/*/host"])])
+  page.move_to_end("live", 0)
+  expect page.save() fails stale("/spare/0/key")
+  page.enter("spare/0/key", "4")
+  expect page.save() == `{"live":[{"host":"b","key":2},{"host":"a","key":1}],"spare":[{"key":4}]}`
+}
+
+test "a bound path that ends at the secret's own list covers all of it" {
+  rule = Rule.secret(each("/servers/*/password", "/servers/password"), ["/servers"])
+  var page = Page(two_servers, [rule])
+  page.move_to_end("servers", 0)
+  expect page.save() fails stale("/servers/0/password")
+}
