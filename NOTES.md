@@ -6,10 +6,11 @@ None.
 ## Rules that must always hold
 1. If I change nothing, the record comes back exactly as it was.
 2. A hidden value stays with its own list item, however I move, add or delete items. It never ends up on another.
-3. A hidden value isn't kept once a field that it's bound to has changed.
+3. A hidden value isn't kept once a field that it's bound to has changed, however the items were moved and however the paths are spelled.
 4. A placeholder is never saved as though it were a real value, wherever I paste it.
 5. I never see a hidden value, in the copy or in a refusal, and I can't write a field that I can't see.
 6. My edits are saved as I made them, or I'm told why not.
+7. Moving items never makes me enter again a secret that's bound only to fields of its own item.
 
 ## Other rules that a user would notice
 - List items may carry a tag that the record doesn't have. Each object in a list that a rule reaches gets one, and the page has to send it back.
@@ -23,9 +24,8 @@ None.
 - A list that's directly inside another has no tag, and is known by the first item that it still has.
 - A new item needs no tag, unless an item is also deleted from a list in which fields are omitted.
 - Adding or removing a bound field is a change, and null isn't the same as absent. Text is compared exactly. The order of members and the spelling of numbers don't count, there or in telling whether the stored record has changed.
-- If a binding covers several items of a list, their order and their number count too.
 - If one secret is bound to another, typing that other one is a change even if it's the same, so that a guess can't be tested.
 - New text that has `__redacted_` or `_redacted__` in it, in either case, counts as a placeholder. One that has lost both of those can't be recognized.
-- A `locked_field` path is spelled as the binding is, and stops before a `*` that covers several values.
+- A `locked_field` path is spelled as the binding is, but with the position of the hidden value's own item, and stops before a `*` that covers several values.
 - Members are saved in the order that they came back in, with omitted ones at their old positions.
 - A receipt keeps the rules that it was made with, and works for as long as the record is unchanged. Drop it when the viewer's rights change.

@@ -9,6 +9,7 @@ import ./locations { Location }
 import ./marks { new_item_tag }
 import ./refusals { Refused, refused }
 import ./rules { Cursor, Rule }
+import ./values { items_of }
 
 // What an edited value used to be, in the record and as the viewer saw it.
 type Source { original: read Tree, sent: read Tree }
@@ -19,10 +20,6 @@ fn Source.member(self, name: Str) -> Source? {
 
 fn Source.item(self, index: Int) -> Source {
   Source { original: items_of(@original)[index], sent: items_of(@sent)[index] }
-}
-
-fn items_of(value: Tree) -> [Tree] {
-  if value is :list(list) { list } else { [] }
 }
 
 // A place in the edited copy. One that the viewer added has no source, and so gets no hidden value.
@@ -55,28 +52,26 @@ pub fn merge(edited: Tree, sent: OutgoingCopy, original: Tree, rules: [Rule]) ->
 
   source = Source { original, sent: sent.tree }
   top = Place { source, cursor: Cursor.at_top(rules), location: :top, tag_name: sent.tag_name }
-  var kept = Kept {}
+  var kept = Kept()
   merge_value(edited, top, edit kept)
 }
 
-// Each of the functions below adds the hidden values that it puts back to `kept`.
+// Each of the functions below records the hidden values that it puts back in an empty `kept`.
 fn merge_value(edited: Tree, place: Place, edit kept: Kept) -> Tree fails Refused {
   claim if succeeds { place.admits(result, edited) }
 
-  var kept_here = Kept {}
   merged = match edited {
     :null | :bool(_) | :number(_) => copy edited  // Or `merged` would be copied at each level.
-    :text(_) => merge_text(edited, place, edit kept_here)
-    :list(list) => merge_items(list, place, edit kept_here)
-    :object(fields) => merge_members(fields, place, edit kept_here)
+    :text(_) => merge_text(edited, place, edit kept)
+    :list(list) => merge_items(list, place, edit kept)
+    :object(fields) => merge_members(fields, place, edit kept)
   }
 
   if place.source is some(source) {
     versions = Versions { original: source.original, sent: source.sent, edited, merged }
-    kept_here.check_bindings(versions, place.cursor, place.location)
+    kept.check_bindings(versions, place.cursor, place.location)
   }
 
-  kept.add_all(kept_here)
   merged
 }
 
@@ -103,7 +98,9 @@ fn merge_items(edited: List<Tree>, place: Place, edit kept: Kept) -> Tree fails 
       )
     }
 
-    merged.push(merge_value(item, place.item(index, origins[index]), edit kept))
+    var kept_inside = Kept()
+    merged.push(merge_value(item, place.item(index, origins[index]), edit kept_inside))
+    if origins[index] is some(origin) { kept.add_item(index, origin, kept_inside) }
   }
 
   :list(merged)
@@ -129,7 +126,9 @@ fn merge_members(edited: Box<Fields>, place: Place, edit kept: Kept) -> Tree fai
     } else {
       member = place.member(name)
       if member.cursor.has(:omitted) { fail refused(:forbidden_field, member.location) }
-      members.push((name, merge_value(value, member, edit kept)))
+      var kept_inside = Kept()
+      members.push((name, merge_value(value, member, edit kept_inside)))
+      kept.add_member(name, kept_inside)
     }
   }
 
@@ -148,7 +147,9 @@ fn merge_members(edited: Box<Fields>, place: Place, edit kept: Kept) -> Tree fai
 
       // It goes back to its old position, or to the end if the object is now too short for that.
       members.insert(min(index, members.size), (name, original.values[index]))
-      kept.add(original.values[index], cursor, :omission)
+      var kept_inside = Kept()
+      kept_inside.add(original.values[index], cursor, :omission)
+      kept.add_member(name, kept_inside)
     }
   }
 

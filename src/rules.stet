@@ -6,8 +6,9 @@ import ./values
 pub type Treatment = secret | omitted
 
 // A field that a hidden value is bound to. Its path has its first `shared` steps in common with the
-// rule's, and those lead to the same item. `field` is the rest of it.
-data Binding { shared: Size, field: Pattern }
+// rule's, and those lead to the same item. `field` is the rest of it. A path that `is_beside` the
+// hidden field begins in the object that holds it, so a wildcard there never stands for items.
+data Binding { shared: Size, field: Pattern, is_beside: Bool = false }
 
 pub type Rule { treatment: Treatment, pattern: Pattern, bindings: List<Binding> }
 
@@ -31,21 +32,35 @@ pub fn Rule.omit(path: Str, bound_to: [Str] = []) -> Rule fails BadPath {
 
 fn parse_rule(treatment: Treatment, path: Str, bound_to: [Str]) -> Rule fails BadPath {
   pattern = patterns.parse(path)
-  bindings = bound_to.map(field => bind(pattern, patterns.parse_beside(field, pattern)))
+  bindings = bound_to.map(field => bind(pattern, field))
   Rule { treatment, pattern, bindings }
 }
 
-fn bind(hidden: [Step], field: [Step]) -> Binding {
+fn bind(hidden: [Step], path: Str) -> Binding fails BadPath {
+  field = patterns.parse_beside(path, hidden)
   var shared = 0
   while shared < min(hidden.size, field.size) and hidden[shared] == field[shared] { shared += 1 }
-  Binding { shared, field: field[shared..] }
+  Binding { shared, field: field[shared..], is_beside: not path.starts_with("/") }
 }
 
 // A rule's position in the list of rules.
 pub type RuleIndex = Size
 
-// A rule whose path has matched so far, and the steps that it has left.
-type Lead { index: RuleIndex, rule: read Rule, rest: [Step] }
+// A rule whose path has matched so far, and the steps that it has left. It `has_skipped_list` if it
+// has gone into a list's items since it last used up a step.
+type Lead { index: RuleIndex, rule: read Rule, rest: [Step], has_skipped_list: Bool = false }
+
+// Whether a binding's `field` begins at this place.
+fn Lead.is_at_fork(self, binding: Binding, is_list: Bool) -> Bool {
+  if binding.shared != @rule.pattern.size - @rest.size { return false }
+  step = binding.field.first() else return true
+
+  // A wildcard stands for the items of the first list that the rule's own path skips.
+  if step is :wildcard and not binding.is_beside { return not @has_skipped_list }
+
+  // Otherwise, if both paths skip a list, they part inside the item that has the hidden value.
+  not (is_list and begins_with_name(@rest))
+}
 
 // The rules that apply at one place in a record, or may apply further down.
 pub type Cursor { leads: List<Lead> }
@@ -59,7 +74,9 @@ pub fn Cursor.at_top(rules: [Rule]) -> Cursor {
 pub fn Cursor.member(self, name: Str) -> Cursor {
   var leads = List<Lead>()
   for lead in @leads {
-    if patterns.inside_member(lead.rest, name) is some(rest) { leads.push(Lead { ..lead, rest }) }
+    if patterns.inside_member(lead.rest, name) is some(rest) {
+      leads.push(Lead { ..lead, rest, has_skipped_list: false })
+    }
   }
 
   Cursor { leads }
@@ -68,7 +85,9 @@ pub fn Cursor.member(self, name: Str) -> Cursor {
 pub fn Cursor.items(self) -> Cursor {
   var leads = List<Lead>()
   for lead in @leads {
-    if patterns.inside_items(lead.rest) is some(rest) { leads.push(Lead { ..lead, rest }) }
+    if patterns.inside_items(lead.rest) is some(rest) {
+      leads.push(Lead { ..lead, rest, has_skipped_list: begins_with_name(lead.rest) })
+    }
   }
 
   Cursor { leads }
@@ -95,11 +114,7 @@ pub fn Cursor.bound_fields(self, rule: RuleIndex, is_list: Bool) -> List<Pattern
   lead = @leads.first_where(each => each.index == rule) else panic("the rule reaches this place")
   var fields = List<Pattern>()
   for binding in lead.rule.bindings {
-    is_at_fork = binding.shared == lead.rule.pattern.size - lead.rest.size
-
-    // Two names both pass into a list's items, and part inside the one that has the hidden value.
-    parts_in_item = is_list and begins_with_name(lead.rest) and begins_with_name(binding.field)
-    if is_at_fork and not parts_in_item { fields.push(binding.field) }
+    if lead.is_at_fork(binding, is_list) { fields.push(binding.field) }
   }
 
   fields

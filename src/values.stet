@@ -39,10 +39,36 @@ pub fn select(value: Tree, pattern: [Step]) -> Tree? {
 }
 
 // Whether `pattern` leads to the same values in both, in the same places.
-pub fn agree_at(before: Tree, after: Tree, pattern: [Step]) -> Bool fails Refused {
-  match (select(before, pattern), select(after, pattern)) {
-    (some(was), some(now)) => normal_form(was) == normal_form(now)
+pub fn agree_at(before: read Tree?, after: read Tree?, pattern: [Step]) -> Bool fails Refused {
+  match (select_if_there(before, pattern), select_if_there(after, pattern)) {
+    (some(was), some(now)) => was == now or normal_form(was) == normal_form(now)
     (none, none) => true
     else => false
   }
+}
+
+fn select_if_there(value: read Tree?, pattern: [Step]) -> Tree? { select(try value, pattern) }
+
+// Returns the names of the members in which two objects don't agree at `pattern`.
+pub fn changed_members(before: Tree, after: Tree, pattern: [Step]) -> List<Text> fails Refused {
+  var changed = List<Text>()
+  for name in names_of(before) {
+    rest = patterns.inside_member(pattern, name) else continue
+    if not agree_at(before.get(name), after.get(name), rest) { changed.push(name) }
+  }
+
+  for name in names_of(after) {
+    rest = patterns.inside_member(pattern, name) else continue
+    if before.get(name) is none and not agree_at(none, after.get(name), rest) { changed.push(name) }
+  }
+
+  changed
+}
+
+fn names_of(value: Tree) -> [Text] {
+  if value is :object(fields) { fields.names } else { [] }
+}
+
+pub fn items_of(value: Tree) -> [Tree] {
+  if value is :list(list) { list } else { [] }
 }

@@ -42,9 +42,18 @@ fn main() {
   round_trip("a list under a long name", "\{\"{long_text}\":{list}}", rules)
   round_trip("a wide object", "\{\"servers\":\{{members}}}", rules)
 
+  respelled = [Rule.secret("/servers/*/key", bound_to: ["/*/*/host"])]
+  round_trip("a list with a respelled binding", "\{\"servers\":{list}}", respelled)
+  round_trip("a wide object with a respelled binding", "\{\"servers\":\{{members}}}", respelled)
+
   levels = deepest_json - 1
   key_rule = [Rule.secret("/key", bound_to: ["host"])]
   round_trip("deep lists", "[".repeat(levels) + items[0] + "]".repeat(levels), key_rule)
+  round_trip(
+    "deep lists with a respelled binding",
+    "[".repeat(levels) + items[0] + "]".repeat(levels),
+    [Rule.secret("/key", bound_to: ["/*/host"])],
+  )
   round_trip("a list in deep lists", "[".repeat(98) + list + "]".repeat(98), key_rule)
   round_trip("deep objects", `{"a":`.repeat(levels) + items[0] + "}".repeat(levels), key_rule)
 }

@@ -1,4 +1,5 @@
-import writeback { Refused, Rule }
+import json
+import writeback { Receipt, Refused, Rule }
 import ./page { Page }
 
 fn stale(path: Str) -> Refused { Refused { reason: :stale_secret, path } }
@@ -194,4 +195,21 @@ test "a bound path that ends at the secret's own list covers all of it" {
   var page = Page(two_servers, [rule])
   page.move_to_end("servers", 0)
   expect page.save() fails stale("/servers/0/password")
+}
+
+test "a stored receipt that doesn't say where its bound paths begin still works" {
+  receipt = json.decode<Receipt>(
+    `{"rules":[{"treatment":"secret","pattern":[{"name":"key"}],`
+      + `"bindings":[{"shared":0,"field":["wildcard",{"name":"host"}]}]}],`
+      + `"seed":"I5hcHiM7+JqwSQBSbRj4XQ==",`
+      + `"fingerprint":"8wOfx2sUvV3b17tYwNzrRVPzYih6HI9sHtRoQ/UGrrU="}`
+  )
+  original = json.parse(`[{"host":"a","key":1},{"host":"b","key":2}]`).tree()
+  reply = `[{"host":"b","key":"__redacted_a966f99df326d4bd4452a95a_redacted__",`
+    + `"_item_tag":"__redacted_0cd0088097d91e4f82d94788_redacted__"}]`
+  expect writeback.restore(receipt, json.parse(reply).tree(), original).json()
+    == `[{"host":"b","key":2}]`
+
+  redirected = json.parse(reply.replace(`"b"`, `"a"`)).tree()
+  expect writeback.restore(receipt, redirected, original) fails stale("/0/key")
 }
