@@ -101,3 +101,37 @@ test "lists inside lists are followed too" {
   page.append("rows/0", page.cut("rows/1/1"))
   expect page.save() fails Refused { reason: :foreign_item, path: "/rows/0/1" }
 }
+
+fn database() -> Page {
+  Page(`{"db":{"host":"a","token":"t","tls":{"key":"k"}}}`, [
+    Rule.secret("/db"),
+    each(Rule.omit("/db/token"), Rule.omit("/db/token", ["host"])),
+    Rule.omit("/db/tls/key"),
+  ])
+}
+
+test "a secret is replaced whole, and the omitted fields that go with it lock nothing" {
+  var page = database()
+  typed = each(`{"host":"b","tls":{}}`, `{}`)
+  page.enter("db", typed)
+  expect page.save() == `{"db":` + typed + "}"
+}
+
+test "a secret's new value can't set an omitted field" {
+  var page = database()
+  (typed, path) = each((`{"token":"b"}`, "/db/token"), (`{"tls":{"key":"b"}}`, "/db/tls/key"))
+  page.enter("db", typed)
+  expect page.save() fails Refused { reason: :forbidden_field, path }
+}
+
+test "a secret that's a list's item is replaced whole, by a new item" {
+  rules = [Rule.secret("/*"), Rule.omit("/*/token")]
+  var page = Page(`[{"host":"a","token":"t"}]`, rules)
+  placeholder = page.get("0")
+  page.enter("0", `{"host":"b"}`)
+  expect page.save() fails Refused { reason: :untagged_item, path: "/0" }
+  page.put("0/_item_tag", placeholder)
+  expect page.save() fails Refused { reason: :foreign_item, path: "/0" }
+  page.enter("0/_item_tag", `"new"`)
+  expect page.save() == `[{"host":"b"}]`
+}
