@@ -50,14 +50,41 @@ pub spec fn is_faithful(saved: Tree, edited: Tree, history: History) -> Bool {
   }
 }
 
+// A member that the viewer didn't send comes back only to an object that they were shown. One that
+// they typed over a placeholder gets nothing.
 pub spec fn is_faithful_member(name: Str, saved: Tree, edited: Fields, history: History) -> Bool {
   if name == history.tag_name or not edited.names.has(name) {
-    return history.original.has_member(name, saved)
+    return history.sent is :object(_) and history.original.has_member(name, saved)
   }
 
   any index, value in edited.values {
     edited.names[index] == name and is_faithful(saved, value, history.of_member(name))
   }
+}
+
+// Whether all that's in `saved`, at any depth, is something that the viewer wrote there.
+spec fn is_all_typed(saved: Tree, edited: Tree) -> Bool {
+  match edited {
+    :null | :bool(_) | :number(_) | :text(_) => saved == edited
+    :list(items) => saved is :list(saved_items)
+      and saved_items.size == items.size
+      and every index, item in items { is_all_typed(saved_items[index], item) }
+    :object(fields) => saved is :object(_) and every name: Text {
+      if saved.member_named(name) is some(value) {
+        any index, typed in fields.values {
+          fields.names[index] == name and is_all_typed(value, typed)
+        }
+      }
+    }
+  }
+}
+
+// Nothing of a secret is saved once its placeholder has been replaced. The same goes for a value
+// that the viewer added, as each part of the replacement is.
+pub proof fn replacing_keeps_nothing(saved: Tree, edited: Tree, history: History) {
+  spec is_new = history.sent is :null or history.sent is :text(_) and edited != history.sent
+
+  claim if is_new and is_faithful(saved, edited, history) { is_all_typed(saved, edited) }
 }
 
 pub spec fn share_a_mark(edited: Tree, sent: Tree, tag_name: Str) -> Bool {

@@ -157,6 +157,13 @@ fn Viewer.reply(edit self, original: Tree, sent: Tree, displaced: Tree, move: Mo
         return Reply { edited: :text("typed"), saved: :text("typed") }
       }
 
+      if @rng.below(8) == 0 {
+        return Reply {
+          edited: json.parse(`{"_item_tag":"new"}`).tree(),
+          saved: json.from_members([]),
+        }
+      }
+
       @kept.push(KeptValue { value: original, move, is_placeholder: true })
       Reply { edited: sent, saved: original }
     }
