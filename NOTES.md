@@ -11,13 +11,14 @@ None.
 5. I never see a hidden value, in the copy or in a refusal, and I can't write a field that I can't see.
 6. My edits are saved as I made them, or I'm told why not.
 7. Moving items never makes me enter again a secret that's bound only to fields of its own item.
+8. Nothing of a secret that I replaced is saved.
 
 ## Other rules that a user would notice
 - List items may carry a tag that the record doesn't have. Each object in a list that a rule reaches gets one, and the page has to send it back.
 - Changing a bound field refuses the edit, and never drops the hidden value. The viewer can type a secret again, or remove it.
 - Omitted fields go with the item or object that held them, so a viewer may delete something that holds fields they can't see.
 - A secret that's null is shown as null, and binds nothing. An empty string is hidden like any other value.
-- A secret that's missing from the edited copy is removed. One that's replaced is replaced whole, with any omitted fields inside it.
+- A secret that's missing from the edited copy is removed. One that's replaced is replaced whole, with any omitted fields inside it. Those then lock nothing, and the new value still can't set one.
 - A field that's both secret and omitted is omitted. A list's items can't be omitted, though the list can.
 - A placeholder that's copied elsewhere is refused, and never copies its secret, even within one item.
 - A member is known by its name, so renaming one deletes it and adds another. Its secrets have to be typed again, and its omitted fields are lost.

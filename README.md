@@ -73,6 +73,7 @@ demo/main.stet also stores a receipt, reorders a list and pastes a placeholder.
 ## What's proved
 These hold for every record that `restore` returns:
 - It has each value that the viewer sent back, in the same place, apart from tags and placeholders. All else in it comes from the same place in the original, where a list item's place is that of the item whose tag or placeholder it carries.
+- Where the viewer replaced a placeholder, it has only what they wrote there, and no part of the old secret.
 - No string or member name in it has the opening or the closing of a placeholder, unless the original had that very text. That's checked on every call. What's proved is that the check misses nothing at any depth, and that it recognizes each placeholder that's made.
 
 It's also proved that the step that matches up a list never gives two items the same original.

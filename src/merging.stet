@@ -132,7 +132,10 @@ fn merge_members(edited: Box<Fields>, place: Place, edit kept: Kept) -> Tree fai
     }
   }
 
-  if place.source is some(source) and source.original is :object(original) {
+  // An object that was sent as a placeholder has been replaced, and its omitted fields go with it.
+  if place.source is some(source)
+      and source.sent is :object(_)
+      and source.original is :object(original) {
     for index, name in original.names {
       invariant every entry in members {
         is_faithful_member(entry.0, entry.1, edited, place.history())
