@@ -1,7 +1,7 @@
 # Notes
 
 ## Open questions
-None.
+- **Should an object that's typed over a secret list item need a tag?** We assume so, where fields of the items are omitted. It counts as deleting one item and adding another, so it's refused as `untagged_item` until it has the tag `new`.
 
 ## Rules that must always hold
 1. If I change nothing, the record comes back exactly as it was.
@@ -30,3 +30,4 @@ None.
 - A `locked_field` path is spelled as the binding is, but with the position of the hidden value's own item, and stops before a `*` that covers several values.
 - Members are saved in the order that they came back in, with omitted ones at their old positions.
 - A receipt keeps the rules that it was made with, and works for as long as the record is unchanged. Drop it when the viewer's rights change.
+- If a stored receipt doesn't say that a bound path is beside its hidden field, the path is read as from the top. That matters only for one that begins with `*`.

@@ -80,9 +80,9 @@ It's also proved that the step that matches up a list never gives two items the 
 
 ## What's only tested
 - An unedited copy restores the original exactly, and a fair edit is accepted with all of its hidden values.
-- A hidden value isn't kept after a field that it's bound to has changed.
+- A hidden value isn't kept after a field that it's bound to has changed, and moving its own item isn't a change.
 - The outgoing copy and the refusals show nothing hidden, and an omitted field can't be written.
 - The outgoing copy has the original's visible values and items in their places, which the first proof above takes for granted.
 - Each item and each secret gets its own tag or placeholder, and a receipt fits only its own record. Both rely on SHA-256.
 
-The tests compare generated edits with a model, and try generated records and rules. test/large.stet makes the round trip with 100,000 items (5 MB), which takes about a second, and with 10,000 levels of nesting.
+The tests compare generated edits with models, on generated records and with paths of any spelling. test/large.stet makes the round trip with 100,000 items (5 MB), which takes about a second, and with 10,000 levels of nesting.
