@@ -1,6 +1,7 @@
 // Rules say which values are hidden, and a Cursor follows them down through a record.
 import json { Json, Tree }
 import ./patterns { BadPath, Pattern, Step }
+import ./scopes { Scope }
 import ./values
 
 pub type Treatment = secret | omitted
@@ -10,7 +11,11 @@ pub type Treatment = secret | omitted
 // hidden field begins in the object that holds it, so a wildcard there never stands for items.
 data Binding { shared: Size, field: Pattern, is_beside: Bool = false }
 
-pub type Rule { treatment: Treatment, pattern: Pattern, bindings: List<Binding> }
+pub type Rule {
+  internal readonly treatment: Treatment,
+  internal readonly pattern: Pattern,
+  bindings: List<Binding>,
+}
 
 pub Rule is Json
 
@@ -50,6 +55,12 @@ pub type RuleIndex = Size
 // has gone into a list's items since it last used up a step.
 type Lead { index: RuleIndex, rule: read Rule, rest: [Step], has_skipped_list: Bool = false }
 
+spec fn Lead.is_in(self, scope: Scope) -> Bool {
+  @index < scope.rules.size
+    and @rule == scope.rules[@index]
+    and scope.route.rest_of(@rule.pattern) == some(@rest)
+}
+
 // Whether a binding's `field` begins at this place.
 fn Lead.is_at_fork(self, binding: Binding, is_list: Bool) -> Bool {
   if binding.shared != @rule.pattern.size - @rest.size { return false }
@@ -63,15 +74,24 @@ fn Lead.is_at_fork(self, binding: Binding, is_list: Bool) -> Bool {
 }
 
 // The rules that apply at one place in a record, or may apply further down.
-pub type Cursor { leads: List<Lead> }
+pub type Cursor { leads: List<Lead>, pub readonly scope: ProofOnly<Scope> }
+  // It has a lead for each rule that reaches the place, and for no other.
+  claim every lead in @leads { lead.is_in(@scope) }
+  claim every index, rule in @scope.rules {
+    @scope.route.rest_of(rule.pattern) is none or any lead in @leads { lead.index == index }
+  }
 
 pub fn Cursor.at_top(rules: [Rule]) -> Cursor {
+  claim result.scope == Scope { rules, route: :top }
+
   var leads = List<Lead>()
   for index, rule in rules { leads.push(Lead { index, rule, rest: rule.pattern }) }
-  Cursor { leads }
+  Cursor { leads, scope: proof_only(Scope { rules, route: :top }) }
 }
 
 pub fn Cursor.member(self, name: Str) -> Cursor {
+  claim result.scope == @scope.member(name)
+
   var leads = List<Lead>()
   for lead in @leads {
     if patterns.inside_member(lead.rest, name) is some(rest) {
@@ -79,10 +99,12 @@ pub fn Cursor.member(self, name: Str) -> Cursor {
     }
   }
 
-  Cursor { leads }
+  Cursor { leads, scope: proof_only(@scope.member(name)) }
 }
 
 pub fn Cursor.items(self) -> Cursor {
+  claim result.scope == @scope.items()
+
   var leads = List<Lead>()
   for lead in @leads {
     if patterns.inside_items(lead.rest) is some(rest) {
@@ -90,16 +112,20 @@ pub fn Cursor.items(self) -> Cursor {
     }
   }
 
-  Cursor { leads }
+  Cursor { leads, scope: proof_only(@scope.items()) }
 }
 
 // Whether a rule gives the value here this treatment.
 pub fn Cursor.has(self, treatment: Treatment) -> Bool {
+  claim result == @scope.has(treatment)
+
   @leads.any(lead => lead.rest.is_empty() and lead.rule.treatment == treatment)
 }
 
 // Whether a rule could give this treatment to the value here, or to one inside it.
 pub fn Cursor.may_reach(self, treatment: Treatment) -> Bool {
+  claim result == @scope.may_reach(treatment)
+
   @leads.any(lead => lead.rule.treatment == treatment)
 }
 

@@ -1,0 +1,50 @@
+// What the rules say about one place in a record. These definitions are for claims, and use none of
+// the code that they judge.
+import ./patterns { Step }
+import ./rules { Rule, Treatment }
+
+// The way from the top of a record to a place in it. Rules don't tell a list's items apart.
+pub spec type Route = top | member(Route, Text) | item(Route)
+
+// What's left of a path at the end of the route, or none if it doesn't lead that far.
+pub spec fn Route.rest_of(self, path: [Step]) -> [Step]? {
+  match self {
+    :top => path
+    :member(parent, name) => past_member(try parent.rest_of(path), name)
+    :item(parent) => past_item(try parent.rest_of(path))
+  }
+}
+
+pub spec fn past_member(path: [Step], name: Str) -> [Step]? {
+  if path.size == 0 or path[0] is :name(wanted) and wanted != name { return none }
+  path[1..]
+}
+
+pub spec fn past_item(path: [Step]) -> [Step]? {
+  if path.size == 0 { return none }
+  if path[0] is :wildcard { path[1..] } else { path }
+}
+
+pub spec data Scope { rules: List<Rule>, route: Route }
+
+pub spec fn Scope.member(self, name: Str) -> Scope {
+  Scope { ..self, route: :member(@route, name) }
+}
+
+pub spec fn Scope.items(self) -> Scope { Scope { ..self, route: :item(@route) } }
+
+// Whether the path of such a rule ends here.
+pub spec fn Scope.has(self, treatment: Treatment) -> Bool {
+  opaque
+  any rule in @rules {
+    rule.treatment == treatment and @route.rest_of(rule.pattern) is some(rest) and rest.size == 0
+  }
+}
+
+// Whether the path of such a rule ends here or passes through.
+pub spec fn Scope.may_reach(self, treatment: Treatment) -> Bool {
+  opaque
+  any rule in @rules {
+    rule.treatment == treatment and @route.rest_of(rule.pattern) is not none
+  }
+}
