@@ -3,6 +3,7 @@
 pub module
 
 import json { Tree }
+import ./src/concealment { is_copy }
 import ./src/faithfulness { History, is_faithful }
 import ./src/marks
 import ./src/merging
@@ -33,6 +34,20 @@ pub type Reason = refusals.Reason
 // Makes a copy of `record` that's safe to show, and a receipt for it. Each call has its own
 // placeholders, which no other receipt accepts.
 pub fn redact(record: Tree, rules: [Rule]) -> Redacted fails Refused uses Random {
+  // The copy has each visible value in its place, and only marks that come from the seed besides.
+  claim if succeeds {
+    view = receipts.view_of(result.receipt, record)
+    result.receipt.rules == rules
+      and is_copy(result.outgoing, record, view)
+      and result.tag_name == view.tag_name
+  }
+
+  // It's this very copy that `restore` compares an edit with.
+  claim if succeeds {
+    sent = receipts.sent_copy(result.receipt, record)
+    sent.tree == result.outgoing and sent.tag_name == result.tag_name
+  }
+
   receipts.redact(record, rules, marks.new_seed())
 }
 

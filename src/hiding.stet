@@ -1,7 +1,9 @@
 // Makes the outgoing copy of a record.
 import json { Fields, Tree }
+import ./concealment { View, is_copy, shows_name }
 import ./marks { PlaceId, usual_tag_name }
 import ./rules { Cursor, Rule }
+import ./scopes { Scope }
 
 // `tag_name` is the member that holds a list item's tag.
 pub data OutgoingCopy { tree: Tree, tag_name: Text }
@@ -9,6 +11,7 @@ pub data OutgoingCopy { tree: Tree, tag_name: Text }
 type TagNameTaken {}
 
 type Place { cursor: Cursor, id: PlaceId, is_item: Bool, tag_name: Str }
+  claim @is_item == (@cursor.scope.route is :item(_))
 
 fn Place.member(self, name: Str) -> Place {
   Place { ..self, cursor: @cursor.member(name), id: @id.member(name), is_item: false }
@@ -25,9 +28,13 @@ fn Place.needs_tag(self) -> Bool {
 
 // The same arguments always give the same copy.
 pub fn outgoing_copy(record: Tree, rules: [Rule], seed: [u8]) -> OutgoingCopy {
+  spec view = View.at_top(record, Scope.at_top(rules), PlaceId.at_top(seed))
+
+  claim result.tag_name == view.tag_name and is_copy(result.tree, record, view)
+
   id = PlaceId.at_top(seed)
   tagged_copy(record, rules, id, usual_tag_name)
-    else tagged_copy(record, rules, id, usual_tag_name + id.mark())
+    else tagged_copy(record, rules, id, id.spare_tag_name())
     else panic("a record can't have a mark from a seed that was drawn after it")
 }
 
@@ -39,6 +46,9 @@ fn tagged_copy(record: Tree, rules: [Rule], id: PlaceId, tag_name: Str) -> Outgo
 }
 
 fn hide(value: Tree, place: Place) -> Tree fails TagNameTaken {
+  claim if succeeds { is_copy(result, value, place.view()) }
+  claim fails == shows_name(value, place.cursor.scope, place.tag_name)
+
   match value {
     :null => value  // A secret that isn't set has nothing to hide.
     _ if place.cursor.has(:secret) => :text(place.id.mark())
@@ -48,15 +58,32 @@ fn hide(value: Tree, place: Place) -> Tree fails TagNameTaken {
   }
 }
 
-fn hide_items(items: [Tree], place: Place) -> Tree fails TagNameTaken {
+fn hide_items(items: List<Tree>, place: Place) -> Tree fails TagNameTaken {
+  proved require not place.cursor.scope.has(:secret)
+  claim if succeeds { is_copy(result, :list(items), place.view()) }
+  claim fails == shows_name(:list(items), place.cursor.scope, place.tag_name)
+
   var shown = List<Tree>()
   for index, item in items { shown.push(hide(item, place.item(index))) }
   :list(shown)
 }
 
-fn hide_members(fields: Fields, place: Place) -> Tree fails TagNameTaken {
+fn hide_members(fields: Box<Fields>, place: Place) -> Tree fails TagNameTaken {
+  proved require not place.cursor.scope.has(:secret)
+  claim if succeeds { is_copy(result, :object(fields), place.view()) }
+  claim fails == shows_name(:object(fields), place.cursor.scope, place.tag_name)
+
   var shown = List<(Str, Tree)>()
   for index, name in fields.names {
+    invariant shown.map(entry => entry.0) == place.cursor.scope.visible(fields.names[..index])
+    invariant json.have_distinct_names(shown)
+    invariant every entry in shown {
+      entry.0 != place.tag_name and any done in 0..index {
+        entry.0 == fields.names[done]
+          and is_copy(entry.1, fields.values[done], place.view().member(entry.0))
+      }
+    }
+
     member = place.member(name)
     if member.cursor.has(:omitted) { continue }
     if name == place.tag_name { fail TagNameTaken {} }
@@ -67,3 +94,5 @@ fn hide_members(fields: Fields, place: Place) -> Tree fails TagNameTaken {
 
   json.from_members(shown)
 }
+
+spec fn Place.view(self) -> View { View { scope: @cursor.scope, id: @id, tag_name: @tag_name } }

@@ -36,6 +36,9 @@ pub fn PlaceId.mark(self) -> Text {
   "{opening}{codec.hex(@digest[..shown_id_size])}{closing}"
 }
 
+// What tags are called in a record that has its own use for their usual name.
+pub fn PlaceId.spare_tag_name(self) -> Text { usual_tag_name + @mark() }
+
 // Either end of a mark is enough, in either case, since a viewer may have deleted part of it and a
 // form may have put it in capitals.
 pub fn resembles_mark(text: Str) -> Bool {

@@ -1,9 +1,12 @@
 // What the server keeps while a copy is out for editing.
 import json { Json, Tree }
 import sha256
+import ./concealment { View }
 import ./hiding { OutgoingCopy }
+import ./marks { PlaceId }
 import ./refusals { Refused, refused }
 import ./rules { Rule }
+import ./scopes { Scope }
 import ./values
 
 // It holds none of the record's values, and its size doesn't depend on the record's.
@@ -33,4 +36,8 @@ pub fn sent_copy(receipt: Receipt, original: Tree) -> OutgoingCopy fails Refused
 
 fn fingerprint(record: Tree, seed: [u8]) -> [u8; 32] fails Refused {
   sha256.sha256(concat([seed, values.normal_form(record)]))
+}
+
+pub spec fn view_of(receipt: Receipt, record: Tree) -> View {
+  View.at_top(record, Scope.at_top(receipt.rules), PlaceId.at_top(receipt.seed))
 }

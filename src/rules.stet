@@ -82,11 +82,11 @@ pub type Cursor { leads: List<Lead>, pub readonly scope: ProofOnly<Scope> }
   }
 
 pub fn Cursor.at_top(rules: [Rule]) -> Cursor {
-  claim result.scope == Scope { rules, route: :top }
+  claim result.scope == Scope.at_top(rules)
 
   var leads = List<Lead>()
   for index, rule in rules { leads.push(Lead { index, rule, rest: rule.pattern }) }
-  Cursor { leads, scope: proof_only(Scope { rules, route: :top }) }
+  Cursor { leads, scope: proof_only(Scope.at_top(rules)) }
 }
 
 pub fn Cursor.member(self, name: Str) -> Cursor {

@@ -27,6 +27,8 @@ pub spec fn past_item(path: [Step]) -> [Step]? {
 
 pub spec data Scope { rules: List<Rule>, route: Route }
 
+pub spec fn Scope.at_top(rules: [Rule]) -> Scope { Scope { rules, route: :top } }
+
 pub spec fn Scope.member(self, name: Str) -> Scope {
   Scope { ..self, route: :member(@route, name) }
 }
@@ -47,4 +49,12 @@ pub spec fn Scope.may_reach(self, treatment: Treatment) -> Bool {
   any rule in @rules {
     rule.treatment == treatment and @route.rest_of(rule.pattern) is not none
   }
+}
+
+pub spec fn Scope.omits(self, name: Str) -> Bool { @member(name).has(:omitted) }
+
+pub spec fn Scope.visible(self, names: [Text]) -> [Text] { names.filter(name => not @omits(name)) }
+
+pub spec fn Scope.needs_tag(self) -> Bool {
+  @route is :item(_) and (@may_reach(:secret) or @may_reach(:omitted))
 }
