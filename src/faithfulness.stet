@@ -1,6 +1,7 @@
 // What it means for a saved record to have the viewer's edits, and hidden values only where they
 // belong. These definitions are for claims, and use none of the code that they judge.
 import json { Fields, Tree }
+import ./rosters { share_a_mark }
 
 // What an edited value used to be. For one that the viewer added, both trees are null.
 pub spec data History { sent: Tree, original: Tree, tag_name: Text }
@@ -85,20 +86,4 @@ pub proof fn replacing_keeps_nothing(saved: Tree, edited: Tree, history: History
   spec is_new = history.sent is :null or history.sent is :text(_) and edited != history.sent
 
   claim if is_new and is_faithful(saved, edited, history) { is_all_typed(saved, edited) }
-}
-
-pub spec fn share_a_mark(edited: Tree, sent: Tree, tag_name: Str) -> Bool {
-  any mark: Text {
-    carries(edited, mark, tag_name) and carries(sent, mark, tag_name)
-  }
-}
-
-// Whether a list item is this mark, has it as its tag, or is a list of which an item carries it.
-pub spec fn carries(item: Tree, mark: Str, tag_name: Str) -> Bool {
-  match item {
-    :null | :bool(_) | :number(_) => false
-    :text(text) => text == mark
-    :object(_) => item.member_named(tag_name) is some(:text(tag)) and tag == mark
-    :list(items) => any inner in items { carries(inner, mark, tag_name) }
-  }
 }

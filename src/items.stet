@@ -1,9 +1,9 @@
 // Follows a list's items through moves, insertions and deletions. It goes by their marks alone, and
 // never guesses from a position or a likeness.
 import json { Tree }
-import ./faithfulness { carries, share_a_mark }
 import ./locations { Location }
 import ./refusals { Refused, refused }
+import ./rosters { Roster, are_unambiguous, marks_carried, origin_among, share_a_mark }
 import ./rules { Cursor }
 
 // Returns the index in `sent` that each edited item came from, or none for a new item. `cursor` is
@@ -15,6 +15,13 @@ pub fn follow(
   tag_name: Str,
   location: Location,
 ) -> List<Int?> fails Refused {
+  spec roster = Roster { sent, scope: cursor.scope, tag_name }
+
+  claim are_unambiguous(roster.marks())
+  claim if succeeds {
+    every index, item in edited { result[index] == roster.origin_of(item) }
+  }
+
   claim if succeeds { result.size == edited.size and are_distinct(result) }
   claim if succeeds {
     every index, origin in result {
@@ -44,7 +51,7 @@ pub fn follow(
 // Returns the marks that say which item this is. A placeholder inside an object isn't one of them,
 // since it may have been pasted there. A list has nowhere to put a tag, so it goes by its items'.
 fn marks_on(item: Tree, cursor: Cursor, tag_name: Str) -> List<Text> {
-  claim every mark in result { carries(item, mark, tag_name) }
+  claim result == marks_carried(item, cursor.scope, tag_name)
 
   var marks = List<Text>()
   add_marks(item, cursor, tag_name, edit marks)
@@ -52,7 +59,7 @@ fn marks_on(item: Tree, cursor: Cursor, tag_name: Str) -> List<Text> {
 }
 
 fn add_marks(item: Tree, cursor: Cursor, tag_name: Str, edit marks: List<Text>) {
-  claim every mark in marks { (old marks).has(mark) or carries(item, mark, tag_name) }
+  claim marks == old marks + marks_carried(item, cursor.scope, tag_name)
 
   match item {
     :null | :bool(_) | :number(_) => {}
@@ -68,19 +75,10 @@ fn add_marks(item: Tree, cursor: Cursor, tag_name: Str, edit marks: List<Text>) 
 // Each item is given as the marks that it carries.
 fn find_origins(edited: [List<Text>], sent: [List<Text>], location: Location) -> List<Int?>
     fails Refused {
+  claim are_unambiguous(sent)
   claim if succeeds { result.size == edited.size }
-
-  // An item comes only from one whose mark it carries, and is new only if there's no such item.
   claim if succeeds {
-    every index, origin in result {
-      match origin {
-        some(owner) => 0 <= owner < sent.size
-          and any mark in edited[index] { sent[owner].has(mark) }
-        none => every mark in edited[index] {
-          every carried in sent { not carried.has(mark) }
-        }
-      }
-    }
+    every index, origin in result { origin == origin_among(edited[index], sent) }
   }
 
   // No two items come from the same one.
@@ -93,7 +91,7 @@ fn find_origins(edited: [List<Text>], sent: [List<Text>], location: Location) ->
       if earlier is some(owner) { taken.has(owner) }
     }
 
-    origin = first_owner(carried, owners)
+    origin = first_owner(carried, owners, proof_only(sent))
     if origin is some(owner) {
       if taken.has(owner) { fail refused(:duplicate_item, location.item(index)) }
       taken.add(owner)
@@ -106,6 +104,7 @@ fn find_origins(edited: [List<Text>], sent: [List<Text>], location: Location) ->
 }
 
 fn owners_of_marks(sent: [List<Text>]) -> Map<Text, Int> {
+  claim are_unambiguous(sent)
   claim every mark, owner in result { 0 <= owner < sent.size and sent[owner].has(mark) }
   claim every carried in sent {
     every mark in carried { result.has(mark) }
@@ -113,18 +112,21 @@ fn owners_of_marks(sent: [List<Text>]) -> Map<Text, Int> {
 
   var owners = Map<Text, Int>()
   for index, carried in sent {
-    for mark in carried { owners[mark] = index }
+    for mark in carried {
+      // A hidden value could otherwise go to the wrong item.
+      if owners.put(mark, index) is not none { panic("SHA-256 gives each place its own mark") }
+    }
   }
 
   owners
 }
 
-fn first_owner(carried: [Text], owners: Map<Text, Int>) -> Int? {
-  claim if result is none {
-    every mark in carried { not owners.has(mark) }
-  } else {
-    any mark in carried { owners.get(mark) == result }
+fn first_owner(carried: [Text], owners: Map<Text, Int>, sent: ProofOnly<List<List<Text>>>) -> Int? {
+  proved require every mark: Text {
+    owners.get(mark) == sent.find_where(marks => marks.has(mark))
   }
+
+  claim result == origin_among(carried, sent)
 
   for mark in carried {
     if owners.get(mark) is some(owner) { return owner }

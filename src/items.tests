@@ -1,3 +1,5 @@
+import sim
+import tasks
 import ./rules { Rule }
 
 fn origins_of(edited: Str, sent: Str, rule: Rule) -> List<Int?> {
@@ -50,4 +52,11 @@ test "an item is plainly new if it says so, or if nothing was deleted" {
   rule = Rule.omit("/*/owner")
   expect origins_of(`[{"_item_tag":"new"}]`, three, rule) == [none]
   expect origins_of(`[{},{"_item_tag":"a"}]`, `[{"_item_tag":"a"},7]`, rule) == [none, 0]
+}
+
+test "two items that were sent with one mark are never taken for each other" {
+  sim.allow_panics(1)
+  expect tasks.isolated(
+    () => origins_of(`["a"]`, `["a","a"]`, Rule.secret("/*"))
+  ) fails tasks.StopReport { .. }
 }
