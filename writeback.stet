@@ -57,13 +57,20 @@ pub fn restore(receipt: Receipt, edited: Tree, original: Tree) -> Tree fails Ref
   // No placeholder is saved.
   claim if succeeds { strays.adds_no_mark(result, original) }
 
-  // The edits are saved, and a hidden value returns only to its own place in its own item.
+  // The edit is judged against a true copy of the original.
+  claim if receipts.sent_copy(receipt, original) returns shown {
+    view = receipts.view_of(receipt, original)
+    is_copy(shown.tree, original, view) and shown.tag_name == view.tag_name
+  }
+
+  // Just the edits are saved, and each hidden value that's kept is in its own place in its own
+  // item.
   claim if succeeds {
-    receipts.sent_copy(receipt, original) returns shown and is_faithful(result, edited, History {
-      sent: shown.tree,
-      original,
-      tag_name: shown.tag_name,
-    })
+    is_faithful(
+      result,
+      edited,
+      History.at_top(receipts.sent_copy(receipt, original), original, receipt.rules),
+    )
   }
 
   sent = receipts.sent_copy(receipt, original)

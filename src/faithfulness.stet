@@ -1,66 +1,107 @@
 // What it means for a saved record to have the viewer's edits, and hidden values only where they
 // belong. These definitions are for claims, and use none of the code that they judge.
-import json { Fields, Tree }
-import ./rosters { share_a_mark }
+import json { Tree }
+import ./hiding { OutgoingCopy }
+import ./rules { Rule }
+import ./rosters { Roster, are_unambiguous }
+import ./scopes { Scope }
 
 // What an edited value used to be. For one that the viewer added, both trees are null.
-pub spec data History { sent: Tree, original: Tree, tag_name: Text }
+pub spec data History { sent: Tree, original: Tree, scope: Scope, tag_name: Text }
 
-spec fn History.of_new_value(self) -> History { History { ..self, sent: :null, original: :null } }
-
-spec fn History.of_member(self, name: Str) -> History {
-  sent = @sent.member_named(name) else return @of_new_value()
-  original = @original.member_named(name) else return @of_new_value()
-  History { ..self, sent, original }
+pub spec fn History.at_top(sent: OutgoingCopy, original: Tree, rules: [Rule]) -> History {
+  History { sent: sent.tree, original, scope: Scope.at_top(rules), tag_name: sent.tag_name }
 }
 
-// An item has a history only if it carries a mark of the one that was sent at `origin`.
-pub spec fn History.of_item(self, item: Tree, origin: Int) -> History {
-  if @sent is :list(sent)
-      and @original is :list(original)
-      and 0 <= origin < min(sent.size, original.size)
-      and share_a_mark(item, sent[origin], @tag_name) {
-    History { ..self, sent: sent[origin], original: original[origin] }
-  } else {
-    @of_new_value()
-  }
+pub spec fn History.of_member(self, name: Str) -> History {
+  added = History { ..self, sent: :null, original: :null, scope: @scope.member(name) }
+  sent = @sent.member_named(name) else return added
+  original = @original.member_named(name) else return added
+  History { ..added, sent, original }
 }
 
-// Whether `saved` has all that the viewer sent back but the tags, and the rest of it came from the
-// same place in the same item of the original.
+pub spec fn History.roster(self) -> Roster {
+  Roster { sent: items_in(@sent), scope: @scope.items(), tag_name: @tag_name }
+}
+
+// An item has the history of the one whose mark it carries.
+pub spec fn History.of_item(self, item: Tree) -> History {
+  added = History { ..self, sent: :null, original: :null, scope: @scope.items() }
+  origin = @roster().origin_of(item) else return added
+  original = items_in(@original).get(origin) else return added
+  History { ..added, sent: items_in(@sent)[origin], original }
+}
+
+// Whether `edited` is the placeholder that was sent here.
+pub spec fn History.is_placeholder(self, edited: Tree) -> Bool {
+  @scope.has(:secret) and edited is :text(_) and edited == @sent
+}
+
+// Omitted fields come back only to an object that the viewer was shown. One that they typed over a
+// placeholder gets nothing.
+pub spec fn History.holder(self) -> Tree {
+  if @sent is :object(_) { @original } else { :null }
+}
+
+pub spec fn History.omitted_value(self, name: Str) -> Tree? {
+  if @scope.omits(name) { @holder().member_named(name) } else { none }
+}
+
+// Whether `saved` is just what the viewer sent back, without its tags, with its own secret for each
+// placeholder that was kept, and with each object's own omitted fields.
 pub spec fn is_faithful(saved: Tree, edited: Tree, history: History) -> Bool {
   match edited {
-    :null | :bool(_) | :number(_) => saved == edited
-    :text(_) => saved == edited or edited == history.sent and saved == history.original
+    :null | :bool(_) | :number(_) | :text(_) => saved
+      == if history.is_placeholder(edited) { history.original } else { edited }
     :list(items) => saved is :list(saved_items)
       and saved_items.size == items.size
+      and are_unambiguous(history.roster().marks())
       and every index, item in items {
-        any origin: Int {
-          is_faithful(saved_items[index], item, history.of_item(item, origin))
-        }
+        not history.roster().is_repeat(items, index)
+          and is_faithful(saved_items[index], item, history.of_item(item))
       }
-    :object(fields) => saved is :object(_)
-      and (every name in fields.names {
-        name == history.tag_name or saved.member_named(name) is not none
+    :object(fields) => saved is :object(saved_fields)
+      and saved_fields.names == saved_names(fields.names, history)
+      and (every name in names_in(history.holder()) {
+        if history.omitted_value(name) is some(value) { saved.member_named(name) == value }
       })
-      and every name: Text {
-        if saved.member_named(name) is some(value) {
-          is_faithful_member(name, value, fields, history)
-        }
+      and every index, name in fields.names {
+        name == history.tag_name
+          or not history.scope.omits(name)
+            and saved.member_named(name) is some(value)
+            and is_faithful(value, fields.values[index], history.of_member(name))
       }
   }
 }
 
-// A member that the viewer didn't send comes back only to an object that they were shown. One that
-// they typed over a placeholder gets nothing.
-pub spec fn is_faithful_member(name: Str, saved: Tree, edited: Fields, history: History) -> Bool {
-  if name == history.tag_name or not edited.names.has(name) {
-    return history.sent is :object(_) and history.original.has_member(name, saved)
+pub spec fn saved_names(edited: [Text], history: History) -> [Text] {
+  with_omitted(without_tag(edited, history.tag_name), names_in(history.holder()), history.scope)
+}
+
+pub spec fn without_tag(names: [Text], tag_name: Str) -> [Text] {
+  names.filter(name => name != tag_name)
+}
+
+// Each omitted name goes back to its old position, or to the end if there are now too few for that.
+pub spec fn with_omitted(edited: [Text], original: [Text], scope: Scope) -> [Text] {
+  claim every name in result { edited.has(name) or original.has(name) and scope.omits(name) }
+  claim every name in edited { result.has(name) }
+  claim every name in original {
+    if scope.omits(name) { result.has(name) }
   }
 
-  any index, value in edited.values {
-    edited.names[index] == name and is_faithful(saved, value, history.of_member(name))
-  }
+  name = original.last() else return edited
+  names = with_omitted(edited, original[..original.size - 1], scope)
+  position = min(original.size - 1, names.size)
+  if scope.omits(name) { names[..position] + [name] + names[position..] } else { names }
+}
+
+pub spec fn items_in(value: Tree) -> [Tree] {
+  if value is :list(items) { items } else { [] }
+}
+
+pub spec fn names_in(value: Tree) -> [Text] {
+  if value is :object(fields) { fields.names } else { [] }
 }
 
 // Whether all that's in `saved`, at any depth, is something that the viewer wrote there.

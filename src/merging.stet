@@ -2,7 +2,7 @@
 // and the original.
 import json { Fields, Tree }
 import ./bindings { Kept, Versions }
-import ./faithfulness { History, is_faithful, is_faithful_member }
+import ./faithfulness { History, is_faithful, with_omitted, without_tag }
 import ./hiding { OutgoingCopy }
 import ./items
 import ./locations { Location }
@@ -47,7 +47,7 @@ fn Place.accepts_tag(self, tag: Tree) -> Bool {
 pub fn merge(edited: Tree, sent: OutgoingCopy, original: Tree, rules: [Rule]) -> Tree
     fails Refused {
   claim if succeeds {
-    is_faithful(result, edited, History { sent: sent.tree, original, tag_name: sent.tag_name })
+    is_faithful(result, edited, History.at_top(sent, original, rules))
   }
 
   source = Source { original, sent: sent.tree }
@@ -91,11 +91,7 @@ fn merge_items(edited: List<Tree>, place: Place, edit kept: Kept) -> Tree fails 
   for index, item in edited {
     invariant merged.size == index
     invariant every done in 0..index {
-      is_faithful(
-        merged[done],
-        edited[done],
-        place.history().of_item(edited[done], origins[done] else -1),
-      )
+      is_faithful(merged[done], edited[done], place.history().of_item(edited[done]))
     }
 
     var kept_inside = Kept()
@@ -111,13 +107,11 @@ fn merge_members(edited: Box<Fields>, place: Place, edit kept: Kept) -> Tree fai
 
   var members = List<(Str, Tree)>()
   for index, name in edited.names {
+    invariant members.map(entry => entry.0) == without_tag(edited.names[..index], place.tag_name)
+    invariant json.have_distinct_names(members)
     invariant every entry in members {
-      is_faithful_member(entry.0, entry.1, edited, place.history())
-    }
-
-    invariant every done in edited.names[..index] {
-      done == place.tag_name
-        or not place.cursor.member(done).has(:omitted) and any entry in members { entry.0 == done }
+      not place.cursor.scope.omits(entry.0)
+        and place.admits_member(entry.0, entry.1, :object(edited))
     }
 
     value = edited.values[index]
@@ -137,13 +131,13 @@ fn merge_members(edited: Box<Fields>, place: Place, edit kept: Kept) -> Tree fai
       and source.sent is :object(_)
       and source.original is :object(original) {
     for index, name in original.names {
-      invariant every entry in members {
-        is_faithful_member(entry.0, entry.1, edited, place.history())
-      }
-
-      invariant every done in edited.names {
-        done == place.tag_name or any entry in members { entry.0 == done }
-      }
+      invariant members.map(entry => entry.0) == with_omitted(
+        without_tag(edited.names, place.tag_name),
+        original.names[..index],
+        place.cursor.scope,
+      )
+      invariant json.have_distinct_names(members)
+      invariant every entry in members { place.admits_member(entry.0, entry.1, :object(edited)) }
 
       cursor = place.cursor.member(name)
       if not cursor.has(:omitted) { continue }
@@ -164,8 +158,12 @@ spec fn Place.admits(self, saved: Tree, edited: Tree) -> Bool {
 }
 
 spec fn Place.history(self) -> History {
-  match @source {
-    some(source) => History { sent: source.sent, original: source.original, tag_name: @tag_name }
-    none => History { sent: :null, original: :null, tag_name: @tag_name }
-  }
+  added = History { sent: :null, original: :null, scope: @cursor.scope, tag_name: @tag_name }
+  source = @source else return added
+  History { ..added, sent: source.sent, original: source.original }
+}
+
+spec fn Place.admits_member(self, name: Str, saved: Tree, edited: Tree) -> Bool {
+  if @cursor.scope.omits(name) { return @history().omitted_value(name) == saved }
+  edited.member_named(name) is some(value) and is_faithful(saved, value, @history().of_member(name))
 }
