@@ -26,7 +26,7 @@
 - A new item needs no tag, unless an item is also deleted from a list in which fields are omitted.
 - Adding or removing a bound field is a change, and null isn't the same as absent. Text is compared exactly. The order of members and the spelling of numbers don't count, there or in telling whether the stored record has changed.
 - If one secret is bound to another, typing that other one is a change even if it's the same, so that a guess can't be tested.
-- New text that has `__redacted_` or `_redacted__` in it, in either case, counts as a placeholder. One that has lost both of those can't be recognized.
+- New text that has `__redacted_` or `_redacted__` in it, in either case, counts as a placeholder, even if a hidden value has that very text. One that has lost both of those can't be recognized.
 - A `locked_field` path is spelled as the binding is, but with the position of the hidden value's own item, and stops before a `*` that covers several values.
 - Members are saved in the order that they came back in, with omitted ones at their old positions.
 - A receipt keeps the rules that it was made with, and works for as long as the record is unchanged. Drop it when the viewer's rights change.

@@ -75,6 +75,6 @@ pub fn restore(receipt: Receipt, edited: Tree, original: Tree) -> Tree fails Ref
 
   sent = receipts.sent_copy(receipt, original)
   restored = merging.merge(edited, sent, original, receipt.rules)
-  strays.refuse_any(restored, original)
+  strays.refuse_any(restored, edited, sent, original, proof_only(receipt.rules))
   restored
 }

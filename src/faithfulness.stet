@@ -128,3 +128,18 @@ pub proof fn replacing_keeps_nothing(saved: Tree, edited: Tree, history: History
 
   claim if is_new and is_faithful(saved, edited, history) { is_all_typed(saved, edited) }
 }
+
+// A member that's saved is one that the viewer sent back, unless it's omitted. Then it's the
+// original's, whatever they sent.
+pub proof fn members_are_edited_or_omitted(saved: Tree, edited: Tree, history: History) {
+  require is_faithful(saved, edited, history)
+  claim if edited is :object(_) and saved is :object(fields) {
+    every index, name in fields.names {
+      if history.scope.omits(name) {
+        history.original.has_member(name, fields.values[index])
+      } else {
+        name != history.tag_name and names_in(edited).has(name)
+      }
+    }
+  }
+}

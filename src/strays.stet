@@ -1,17 +1,49 @@
 // Finds the marks that are left in a record once its hidden values are back. The viewer has pasted
 // those somewhere else, typed into them or brought them from another copy.
 import json { Tree }
+import ./faithfulness { History, is_faithful, items_in }
+import ./values { items_of }
+import ./hiding { OutgoingCopy }
+import ./rules { Rule }
 import ./locations { Location }
 import ./marks { resembles_mark }
 import ./refusals { Refused, refused }
 
-// Text that the original already had is real data, whatever it looks like.
-pub fn refuse_any(restored: Tree, original: Tree) fails Refused {
-  claim succeeds == adds_no_mark(restored, original)
+// Text that the viewer was shown as the original's is real data, whatever it looks like. Text that
+// was hidden doesn't count, or the answer would tell them whether they had guessed it.
+pub fn refuse_any(
+  restored: Tree,
+  edited: Tree,
+  sent: OutgoingCopy,
+  original: Tree,
+  rules: ProofOnly<List<Rule>>,
+) fails Refused {
+  spec history = History.at_top(sent, original, rules)
 
-  var real = Set<Text>()
-  collect_lookalikes(original, edit real)
-  check(restored, real, :top)
+  proved require is_faithful(restored, edited, history)
+  claim if succeeds { adds_no_mark(restored, original) }
+  claim if succeeds {
+    every stray: Writing { not stray.is_stray(restored, edited, history) }
+  }
+
+  claim if fails refusal {
+    any stray: Writing {
+      stray.is_stray(restored, edited, history) and stray.explains(refusal)
+    }
+  }
+
+  var real = lookalikes_in(original)
+  if not real.is_empty() { real = real.intersection(lookalikes_in(sent.tree)) }
+  search = Search { real, tag_name: sent.tag_name }
+  search.check(restored, edited, :top, proof_only(history)) catch stray {
+    fail refused(:misplaced_placeholder, stray.location)
+  }
+}
+
+fn lookalikes_in(value: Tree) -> Set<Text> {
+  var found = Set<Text>()
+  collect_lookalikes(value, edit found)
+  found
 }
 
 fn collect_lookalikes(value: Tree, edit found: Set<Text>) {
@@ -30,30 +62,104 @@ fn collect_lookalikes(value: Tree, edit found: Set<Text>) {
   }
 }
 
-fn check(value: Tree, real: Set<Text>, location: Location) fails Refused {
-  claim succeeds == every text: Text {
-    if mentions(value, text) and resembles_mark(text) { real.has(text) }
+type Search { real: Set<Text>, tag_name: Str }
+
+fn Search.check(self, restored: Tree, edited: Tree, location: Location, history: ProofOnly<History>)
+    fails Writing {
+  proved require is_faithful(restored, edited, history) and history.tag_name == @tag_name
+  claim if succeeds {
+    every text: Text {
+      if mentions(restored, text) and @rejects(text) { mentions(history.original, text) }
+    }
   }
 
-  match value {
+  claim if succeeds {
+    every found: Writing {
+      if found.is_in(restored, edited, location, @tag_name) { not @rejects(found.text) }
+    }
+  }
+
+  claim if fails found {
+    found.is_in(restored, edited, location, @tag_name) and @rejects(found.text)
+  }
+
+  proof faithfulness.members_are_edited_or_omitted(restored, edited, history)
+  match edited {
     :null | :bool(_) | :number(_) => {}
-    :text(text) => check_text(text, real, location)
-    :list(items) => for index, item in items { check(item, real, location.item(index)) }
+    :text(text) => if restored == edited { @check_text(text, location) }
+    :list(items) => for index, item in items {
+      saved = items_of(restored)[index]
+      @check(saved, item, location.item(index), proof_only(history.of_item(item)))
+    }
     :object(fields) => for index, name in fields.names {
+      invariant every done in fields.names[..index] {
+        if done != @tag_name and restored.member_named(done) is some(value) {
+          not @rejects(done) and every text: Text {
+            if mentions(value, text) and @rejects(text) { mentions(history.original, text) }
+          }
+        }
+      }
+
+      if name == @tag_name { continue }
+      saved = restored.get(name) else panic("each member but the tag is saved")
       member = location.member(name)
-      check_text(name, real, member)
-      check(fields.values[index], real, member)
+      @check_text(name, member)
+      @check(saved, fields.values[index], member, proof_only(history.of_member(name)))
     }
   }
 }
 
-fn check_text(text: Str, real: Set<Text>, location: Location) fails Refused {
-  if resembles_mark(text) and not real.has(text) { fail refused(:misplaced_placeholder, location) }
+fn Search.check_text(self, text: Str, location: Location) fails Writing {
+  if @rejects(text) { fail Writing { text, location } }
 }
+
+fn Search.rejects(self, text: Str) -> Bool { resembles_mark(text) and not @real.has(text) }
 
 pub spec fn adds_no_mark(restored: Tree, original: Tree) -> Bool {
   every text: Text {
     if mentions(restored, text) and resembles_mark(text) { mentions(original, text) }
+  }
+}
+
+// A string or a member's name, and its place in the edited copy.
+pub data Writing { text: Text, location: Location }
+
+// Whether it looks like a mark, but isn't a placeholder in its own place, a tag, or visible text of
+// the original's.
+pub spec fn Writing.is_stray(self, restored: Tree, edited: Tree, history: History) -> Bool {
+  @is_in(restored, edited, :top, history.tag_name)
+    and resembles_mark(@text)
+    and not (mentions(history.sent, @text) and mentions(history.original, @text))
+}
+
+pub spec fn Writing.explains(self, refusal: Refused) -> Bool {
+  refusal == refused(:misplaced_placeholder, @location)
+}
+
+// Whether it's within `edited`, which is at `location`, and is restored as it stands.
+spec fn Writing.is_in(
+  self,
+  restored: Tree,
+  edited: Tree,
+  location: Location,
+  tag_name: Str,
+) -> Bool {
+  claim if result { mentions(edited, @text) and mentions(restored, @text) }
+
+  match edited {
+    :null | :bool(_) | :number(_) => false
+    :text(text) => text == @text and location == @location and restored == edited
+    :list(items) => any index, item in items {
+      items_in(restored).get(index) is some(saved)
+        and @is_in(saved, item, location.item(index), tag_name)
+    }
+    :object(fields) => any index, name in fields.names {
+      member = location.member(name)
+      name != tag_name
+        and restored.member_named(name) is some(saved)
+        and (name == @text and member == @location
+          or @is_in(saved, fields.values[index], member, tag_name))
+    }
   }
 }
 

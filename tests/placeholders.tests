@@ -73,3 +73,12 @@ test "text in the original that only looks like a placeholder is kept" {
   page.append("help", page.get("key"))
   expect page.save() fails misplaced("help/1")
 }
+
+test "a hidden value that looks like a placeholder can't be found out by guessing" {
+  rule = each(Rule.secret("/key"), Rule.omit("/key"))
+  var page = Page(`{"title":"x","key":"__redacted_7"}`, [rule])
+  guess = each("__redacted_6", "__redacted_7")
+  path = each("title", guess)
+  page.put(path, :text(guess))
+  expect page.save() fails misplaced(path)
+}
