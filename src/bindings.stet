@@ -11,12 +11,12 @@ pub data Versions { original: read Tree, sent: read Tree, edited: read Tree, mer
 
 // The viewer's versions are compared too, so that a secret that's typed again always counts as
 // changed. Otherwise the answer would tell the viewer whether they had guessed it.
-fn Versions.has_changed(self) -> Bool fails Refused {
+fn Versions.has_changed(self) -> Bool {
   not (values.agree_at(@sent, @edited, []) and values.agree_at(@original, @merged, []))
 }
 
 // The same for an object, member by member.
-fn Versions.changed_members(self, field: [Step]) -> List<Text> fails Refused {
+fn Versions.changed_members(self, field: [Step]) -> List<Text> {
   values.changed_members(@sent, @edited, field) + values.changed_members(@original, @merged, field)
 }
 
@@ -105,7 +105,7 @@ fn Kept.first_stale(
   field: [Step],
   versions: Versions,
   location: Location,
-) -> Stale? fails Refused {
+) -> Stale? {
   first = try @first_by_rule.get(rule)
   field_in_item = patterns.inside_items(field) else {
     return if versions.has_changed() { Stale { means: first, changed: location } } else { none }
@@ -131,7 +131,7 @@ fn Kept.first_stale_in_members(
   field: [Step],
   versions: Versions,
   location: Location,
-) -> Stale? fails Refused {
+) -> Stale? {
   changed_names = versions.changed_members(field)
   for member in @members {
     means = member.kept.first_by_rule.get(rule) else continue

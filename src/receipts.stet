@@ -35,7 +35,8 @@ pub fn sent_copy(receipt: Receipt, original: Tree) -> OutgoingCopy fails Refused
 }
 
 fn fingerprint(record: Tree, seed: [u8]) -> [u8; 32] fails Refused {
-  sha256.sha256(concat([seed, values.normal_form(record)]))
+  form = values.normal_form(record) else fail refused(:too_large, :top)
+  sha256.sha256(concat([seed, form]))
 }
 
 pub spec fn view_of(receipt: Receipt, record: Tree) -> View {

@@ -132,7 +132,7 @@ pub fn Cursor.may_reach(self, treatment: Treatment) -> Bool {
 // Returns the rules that hide the value here or a part of it, since keeping a value keeps its
 // parts.
 pub fn Cursor.rules_within(self, value: Tree) -> List<RuleIndex> {
-  @leads.filter(lead => values.select(value, lead.rest) is not none).map(lead => lead.index)
+  @leads.filter(lead => values.has_any_at(value, lead.rest)).map(lead => lead.index)
 }
 
 // Returns those of a rule's bound fields whose paths part from its own here, as paths from here.

@@ -1,68 +1,94 @@
 // Picks out parts of JSON values, and compares them.
 import json { Tree }
 import ./patterns { Step }
-import ./refusals { Refused, refused }
+import ./agreement { agree, agree_in_member, leads_somewhere }
 
 // Returns one spelling for a value. Browsers and databases reorder members and respell numbers, so
-// neither of those makes a different value.
-pub fn normal_form(value: Tree) -> Text fails Refused {
+// neither of those makes a different value. Returns none for a value that's too large.
+pub fn normal_form(value: Tree) -> Text? {
   // A Tree's JSON is always valid, so only its size can be at fault.
-  json.normalize(value.json()) catch _ { fail refused(:too_large, :top) }
+  json.normalize(value.json()) catch _ { return none }
 }
 
-// Returns `value` with only the parts that `pattern` leads to, or none if it leads to nothing. An
-// item that has no such part becomes a null, so that the others keep their positions.
-pub fn select(value: Tree, pattern: [Step]) -> Tree? {
-  rest_in_items = patterns.inside_items(pattern) else return value
+pub fn has_any_at(value: Tree, pattern: [Step]) -> Bool {
+  claim result == leads_somewhere(value, pattern)
+
+  rest_in_items = patterns.inside_items(pattern) else return true
   match value {
-    :null | :bool(_) | :number(_) | :text(_) => none
-    :list(items) => {
-      var parts = List<Tree>(), is_found = false
-      for item in items {
-        part = select(item, rest_in_items)
-        if part is not none { is_found = true }
-        parts.push(take part else :null)
-      }
-
-      if is_found { :list(parts) } else { none }
+    :null | :bool(_) | :number(_) | :text(_) => {}
+    :list(items) => for item in items {
+      if has_any_at(item, rest_in_items) { return true }
     }
-    :object(fields) => {
-      var parts = List<(Str, Tree)>()
-      for index, name in fields.names {
-        rest = patterns.inside_member(pattern, name) else continue
-        if select(fields.values[index], rest) is some(part) { parts.push((name, part)) }
-      }
-
-      if parts.is_empty() { none } else { json.from_members(parts) }
+    :object(fields) => for index, name in fields.names {
+      rest = patterns.inside_member(pattern, name) else continue
+      if has_any_at(fields.values[index], rest) { return true }
     }
   }
+
+  false
 }
 
 // Whether `pattern` leads to the same values in both, in the same places.
-pub fn agree_at(before: read Tree?, after: read Tree?, pattern: [Step]) -> Bool fails Refused {
-  match (select_if_there(before, pattern), select_if_there(after, pattern)) {
-    (some(was), some(now)) => was == now or normal_form(was) == normal_form(now)
-    (none, none) => true
-    else => false
+pub fn agree_at(before: Tree, after: Tree, pattern: [Step]) -> Bool {
+  claim result == agree(before, after, pattern)
+
+  rest_in_items = patterns.inside_items(pattern)
+    else return before == after or normal_form(before) is some(form) and normal_form(after) == form
+
+  if before is :list(items) and after is :list(others) and items.size == others.size {
+    for index, item in items {
+      if not agree_at(item, others[index], rest_in_items) { return false }
+    }
+
+    true
+  } else if before is :object(_) and after is :object(_) {
+    changed_members(before, after, pattern).is_empty()
+  } else {
+    not has_any_at(before, pattern) and not has_any_at(after, pattern)
   }
 }
 
-fn select_if_there(value: read Tree?, pattern: [Step]) -> Tree? { select(try value, pattern) }
-
 // Returns the names of the members in which two objects don't agree at `pattern`.
-pub fn changed_members(before: Tree, after: Tree, pattern: [Step]) -> List<Text> fails Refused {
-  var changed = List<Text>()
-  for name in names_of(before) {
-    rest = patterns.inside_member(pattern, name) else continue
-    if not agree_at(before.get(name), after.get(name), rest) { changed.push(name) }
+pub fn changed_members(before: Tree, after: Tree, pattern: [Step]) -> List<Text> {
+  claim every name: Text {
+    result.has(name) == not agree_in_member(before, after, pattern, name)
   }
 
-  for name in names_of(after) {
-    rest = patterns.inside_member(pattern, name) else continue
-    if before.get(name) is none and not agree_at(none, after.get(name), rest) { changed.push(name) }
+  var changed = List<Text>()
+  for index, name in names_of(before) {
+    invariant every found in changed { not agree_in_member(before, after, pattern, found) }
+    invariant every done in names_of(before)[..index] {
+      changed.has(done) or agree_in_member(before, after, pattern, done)
+    }
+
+    if has_changed(before, after, pattern, name) { changed.push(name) }
+  }
+
+  for index, name in names_of(after) {
+    invariant every found in changed { not agree_in_member(before, after, pattern, found) }
+    invariant every done in names_of(before) {
+      changed.has(done) or agree_in_member(before, after, pattern, done)
+    }
+
+    invariant every done in names_of(after)[..index] {
+      changed.has(done) or agree_in_member(before, after, pattern, done)
+    }
+
+    if before.get(name) is none and has_changed(before, after, pattern, name) { changed.push(name) }
   }
 
   changed
+}
+
+fn has_changed(before: Tree, after: Tree, pattern: [Step], name: Str) -> Bool {
+  claim result == not agree_in_member(before, after, pattern, name)
+
+  rest = patterns.inside_member(pattern, name) else return false
+  match (before.get(name), after.get(name)) {
+    (some(was), some(now)) => not agree_at(was, now, rest)
+    (some(only), none) | (none, some(only)) => has_any_at(only, rest)
+    (none, none) => false
+  }
 }
 
 fn names_of(value: Tree) -> [Text] {

@@ -1,0 +1,43 @@
+// What it means for a field to be unchanged. These definitions are for claims, and all that they
+// share with the code is `normal_form`.
+import json { Tree }
+import ./patterns { Step }
+import ./scopes { past_item, past_member }
+import ./values { normal_form }
+
+pub spec fn is_same(before: Tree, after: Tree) -> Bool {
+  before == after or normal_form(before) is some(form) and normal_form(after) == form
+}
+
+pub spec fn leads_somewhere(value: Tree, path: [Step]) -> Bool {
+  rest_in_items = past_item(path) else return true
+  match value {
+    :null | :bool(_) | :number(_) | :text(_) => false
+    :list(items) => any item in items { leads_somewhere(item, rest_in_items) }
+    :object(fields) => any index, name in fields.names {
+      past_member(path, name) is some(rest) and leads_somewhere(fields.values[index], rest)
+    }
+  }
+}
+
+// Whether `path` leads to the same values in both, in the same places, through lists of the same
+// size.
+pub spec fn agree(before: Tree, after: Tree, path: [Step]) -> Bool {
+  rest_in_items = past_item(path) else return is_same(before, after)
+  if before is :list(items) and after is :list(others) and items.size == others.size {
+    every index, item in items { agree(item, others[index], rest_in_items) }
+  } else if before is :object(_) and after is :object(_) {
+    every name: Text { agree_in_member(before, after, path, name) }
+  } else {
+    not leads_somewhere(before, path) and not leads_somewhere(after, path)
+  }
+}
+
+pub spec fn agree_in_member(before: Tree, after: Tree, path: [Step], name: Str) -> Bool {
+  rest = past_member(path, name) else return true
+  match (before.member_named(name), after.member_named(name)) {
+    (some(was), some(now)) => agree(was, now, rest)
+    (some(only), none) | (none, some(only)) => not leads_somewhere(only, rest)
+    (none, none) => true
+  }
+}
