@@ -11,6 +11,7 @@ import ./src/patterns
 import ./src/receipts
 import ./src/refusals
 import ./src/rules
+import ./src/staleness { Part }
 import ./src/strays
 
 // Says what to hide. Make one with `Rule.secret` or `Rule.omit`.
@@ -71,6 +72,12 @@ pub fn restore(receipt: Receipt, edited: Tree, original: Tree) -> Tree fails Ref
       edited,
       History.at_top(receipts.sent_copy(receipt, original), original, receipt.rules),
     )
+  }
+
+  // No hidden value is kept after a field that it's bound to has changed.
+  claim if succeeds {
+    history = History.at_top(receipts.sent_copy(receipt, original), original, receipt.rules)
+    Part { edited, history }.honors_bindings(result)
   }
 
   sent = receipts.sent_copy(receipt, original)

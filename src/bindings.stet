@@ -4,6 +4,8 @@ import ./locations { Location }
 import ./patterns { Step }
 import ./refusals { Refused, refused }
 import ./rules { Cursor, RuleIndex }
+import ./faithfulness { items_in }
+import ./staleness { Part }
 import ./values { items_of }
 
 // One value at each stage of its round trip.
@@ -20,7 +22,6 @@ fn Versions.changed_members(self, field: [Step]) -> List<Text> {
   values.changed_members(@sent, @edited, field) + values.changed_members(@original, @merged, field)
 }
 
-// Returns none for an omitted member, which comes back just as it was.
 fn Versions.member(self, name: Str) -> Versions? {
   Versions {
     original: try @original.get(name),
@@ -48,37 +49,79 @@ pub type Kept {
   first_by_rule: Map<RuleIndex, Means> = Map(),
   items: List<KeptItem> = [],
   members: List<KeptMember> = [],
+  pub readonly part: ProofOnly<Part>,
 }
+  // All that it records was really kept.
+  claim every rule, means in @first_by_rule { @part.keeps(rule, means) }
+  claim every item in @items {
+    @part.item(item.index) == item.kept.part
+      and item.kept.is_complete()
+      and item.kept.part.edited is some(value)
+      and @part.history.roster().origin_of(value) == item.origin
+  }
+  claim every member in @members {
+    @part.member(member.name) == member.kept.part
+      and member.kept.is_complete()
+      and member.is_omitted == (member.kept.part.edited is none)
+  }
 
 type KeptItem { index: Int, origin: Int, kept: Kept }
-type KeptMember { name: Text, kept: Kept }
+type KeptMember { name: Text, is_omitted: Bool, kept: Kept }
 
-pub fn Kept.new() -> Kept { Kept {} }
+pub fn Kept.new(part: ProofOnly<Part>) -> Kept { Kept { part } }
 
 pub fn Kept.add(edit self, value: Tree, cursor: Cursor, means: Means) {
+  proved require @part.means() == means
+    and value == @part.history.original
+    and cursor.scope == @part.history.scope
+  claim @part == old @part and @is_complete()
+
   for rule in cursor.rules_within(value) { _ = @first_by_rule.get_or_insert(rule, means) }
 }
 
-pub fn Kept.add_item(edit self, index: Int, origin: Int, take kept: Kept) {
+pub fn Kept.add_item(edit self, index: Int, origin: Int?, take kept: Kept) {
+  proved require @part.item(index) == kept.part and kept.is_complete()
+  proved require kept.part.edited is some(value)
+    and @part.history.roster().origin_of(value) == origin
+  claim @extends(old self) and @covers_item(index)
+
+  position = origin else return
   if kept.first_by_rule.is_empty() { return }
-  @add_rules_of(kept)
-  @items.push(KeptItem { index, origin, kept })
+  add_firsts(edit @first_by_rule, kept.first_by_rule)
+  @items.push(KeptItem { index, origin: position, kept })
 }
 
-pub fn Kept.add_member(edit self, name: Str, take kept: Kept) {
+pub fn Kept.add_member(edit self, name: Str, take kept: Kept, is_omitted: Bool = false) {
+  proved require @part.member(name) == kept.part and kept.is_complete()
+  proved require is_omitted == (kept.part.edited is none)
+  claim @extends(old self) and @covers_member(name)
+
   if kept.first_by_rule.is_empty() { return }
-  @add_rules_of(kept)
-  @members.push(KeptMember { name, kept })
+  add_firsts(edit @first_by_rule, kept.first_by_rule)
+  @members.push(KeptMember { name, is_omitted, kept })
 }
 
-fn Kept.add_rules_of(edit self, part: Kept) {
-  for rule, means in part.first_by_rule { _ = @first_by_rule.get_or_insert(rule, means) }
+fn add_firsts(edit firsts: Map<RuleIndex, Means>, later: Map<RuleIndex, Means>) {
+  claim every rule: RuleIndex {
+    firsts.get(rule) == ((old firsts).get(rule) else later.get(rule))
+  }
+
+  for rule, means in later { _ = firsts.get_or_insert(rule, means) }
 }
 
 // Checks the bindings whose paths part from their rules' here.
 pub fn Kept.check_bindings(self, versions: Versions, cursor: Cursor, location: Location)
     fails Refused {
+  proved require @is_complete() and versions.are_of(@part)
+  proved require cursor.scope == @part.history.scope
+  claim succeeds == @part.honors_bindings_here(versions.merged)
+
   for rule, _ in @first_by_rule {
+    invariant every done: RuleIndex {
+      _rest.has(done)
+        or every field in @part.bound_fields(done) { @part.honors(versions.merged, field, done) }
+    }
+
     for field in cursor.bound_fields(rule, versions.original is :list(_)) {
       if @first_stale(rule, field, versions, location) is some(stale) { fail stale.refusal() }
     }
@@ -106,6 +149,9 @@ fn Kept.first_stale(
   versions: Versions,
   location: Location,
 ) -> Stale? {
+  proved require @is_complete() and versions.are_of(@part)
+  claim is_verdict(result, @part, versions.merged, field, rule)
+
   first = try @first_by_rule.get(rule)
   field_in_item = patterns.inside_items(field) else {
     return if versions.has_changed() { Stale { means: first, changed: location } } else { none }
@@ -132,17 +178,35 @@ fn Kept.first_stale_in_members(
   versions: Versions,
   location: Location,
 ) -> Stale? {
+  proved require @is_complete() and versions.are_of(@part)
+  proved require not field.is_empty() and versions.edited is :object(_)
+  claim is_verdict(result, @part, versions.merged, field, rule)
+
   changed_names = versions.changed_members(field)
-  for member in @members {
+  prove every name: Text {
+    changed_names.has(name) == @part.has_changed_in(versions.merged, field, name)
+  }
+
+  for index, member in @members {
+    invariant every done in @members[..index] {
+      every any_means: Means {
+        not @part.is_stale_in(done.name, versions.merged, field, rule, any_means)
+      }
+    }
+
     means = member.kept.first_by_rule.get(rule) else continue
     if changed_names.any(name => name != member.name) {
+      prove @part.is_stale_in(member.name, versions.merged, field, rule, means)
       return Stale { means, changed: up_to_wildcard(location, field) }
     }
+
+    if member.is_omitted { continue }  // It comes back just as it was.
 
     // The value's own member may hold a list, whose moves can both hide a change and look like one.
     rest = patterns.inside_member(field, member.name) else continue
     own = versions.member(member.name) else continue
     stale = member.kept.first_stale(rule, rest, own, location.member(member.name)) else continue
+    prove @part.is_stale_in(member.name, versions.merged, field, rule, stale.means)
     return if field[0] is :wildcard { Stale { ..stale, changed: location } } else { stale }
   }
 
@@ -157,4 +221,56 @@ fn up_to_wildcard(holder: Location, field: [Step]) -> Location {
   }
 
   location
+}
+
+spec fn Versions.are_of(self, part: Part) -> Bool {
+  @original == part.history.original and @sent == part.history.sent and part.edited == @edited
+}
+
+spec fn is_verdict(found: Stale?, part: Part, saved: Tree, field: [Step], rule: RuleIndex) -> Bool {
+  match found {
+    some(stale) => part.is_stale(saved, field, rule, stale.means)
+    none => part.honors(saved, field, rule)
+  }
+}
+
+// Whether it records all that was kept.
+pub spec fn Kept.is_complete(self) -> Bool {
+  @has_rules_of(@part)
+    and (every index: Int { @covers_item(index) })
+    and every name: Text { @covers_member(name) }
+}
+
+spec fn Kept.has_rules_of(self, part: Part) -> Bool {
+  every rule: RuleIndex {
+    every means: Means {
+      if part.keeps(rule, means) { @first_by_rule.has(rule) }
+    }
+  }
+}
+
+spec fn keeps_nothing(part: Part) -> Bool {
+  every rule: RuleIndex {
+    every means: Means { not part.keeps(rule, means) }
+  }
+}
+
+pub spec fn Kept.covers_item(self, index: Int) -> Bool {
+  part = @part.item(index) else return true
+  keeps_nothing(part) or @has_rules_of(part) and any item in @items { item.index == index }
+}
+
+pub spec fn Kept.covers_member(self, name: Str) -> Bool {
+  part = @part.member(name) else return true
+  keeps_nothing(part) or @has_rules_of(part) and any member in @members { member.name == name }
+}
+
+pub spec fn Kept.extends(self, earlier: Kept) -> Bool {
+  @part == earlier.part
+    and (every index: Int {
+      if earlier.covers_item(index) { @covers_item(index) }
+    })
+    and every name: Text {
+      if earlier.covers_member(name) { @covers_member(name) }
+    }
 }

@@ -3,18 +3,38 @@
 import json { Tree }
 import ./hiding { OutgoingCopy }
 import ./rules { Rule }
+import ./locations { Location }
 import ./rosters { Roster, are_unambiguous }
 import ./scopes { Scope }
 
 // What an edited value used to be. For one that the viewer added, both trees are null.
-pub spec data History { sent: Tree, original: Tree, scope: Scope, tag_name: Text }
+pub spec data History {
+  sent: Tree,
+  original: Tree,
+  scope: Scope,
+  location: Location,
+  tag_name: Text,
+}
 
 pub spec fn History.at_top(sent: OutgoingCopy, original: Tree, rules: [Rule]) -> History {
-  History { sent: sent.tree, original, scope: Scope.at_top(rules), tag_name: sent.tag_name }
+  History {
+    sent: sent.tree,
+    original,
+    scope: Scope.at_top(rules),
+    location: :top,
+    tag_name: sent.tag_name,
+  }
 }
 
 pub spec fn History.of_member(self, name: Str) -> History {
-  added = History { ..self, sent: :null, original: :null, scope: @scope.member(name) }
+  added = History {
+    ..self,
+    sent: :null,
+    original: :null,
+    scope: @scope.member(name),
+    location: @location.member(name),
+  }
+
   sent = @sent.member_named(name) else return added
   original = @original.member_named(name) else return added
   History { ..added, sent, original }
@@ -25,8 +45,15 @@ pub spec fn History.roster(self) -> Roster {
 }
 
 // An item has the history of the one whose mark it carries.
-pub spec fn History.of_item(self, item: Tree) -> History {
-  added = History { ..self, sent: :null, original: :null, scope: @scope.items() }
+pub spec fn History.of_item(self, item: Tree, index: Int) -> History {
+  added = History {
+    ..self,
+    sent: :null,
+    original: :null,
+    scope: @scope.items(),
+    location: @location.item(index),
+  }
+
   origin = @roster().origin_of(item) else return added
   original = items_in(@original).get(origin) else return added
   History { ..added, sent: items_in(@sent)[origin], original }
@@ -58,7 +85,7 @@ pub spec fn is_faithful(saved: Tree, edited: Tree, history: History) -> Bool {
       and are_unambiguous(history.roster().marks())
       and every index, item in items {
         not history.roster().is_repeat(items, index)
-          and is_faithful(saved_items[index], item, history.of_item(item))
+          and is_faithful(saved_items[index], item, history.of_item(item, index))
       }
     :object(fields) => saved is :object(saved_fields)
       and saved_fields.names == saved_names(fields.names, history)

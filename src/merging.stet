@@ -2,13 +2,14 @@
 // and the original.
 import json { Fields, Tree }
 import ./bindings { Kept, Versions }
-import ./faithfulness { History, is_faithful, with_omitted, without_tag }
+import ./faithfulness { History, is_faithful, saved_names, with_omitted, without_tag }
 import ./hiding { OutgoingCopy }
 import ./items
 import ./locations { Location }
 import ./marks { new_item_tag }
 import ./refusals { Refused, refused }
 import ./rules { Cursor, Rule }
+import ./staleness { Part }
 import ./values { items_of }
 
 // What an edited value used to be, in the record and as the viewer saw it.
@@ -52,13 +53,17 @@ pub fn merge(edited: Tree, sent: OutgoingCopy, original: Tree, rules: [Rule]) ->
 
   source = Source { original, sent: sent.tree }
   top = Place { source, cursor: Cursor.at_top(rules), location: :top, tag_name: sent.tag_name }
-  var kept = Kept()
+  var kept = Kept(proof_only(top.part(edited)))
   merge_value(edited, top, edit kept)
 }
 
 // Each of the functions below records the hidden values that it puts back in an empty `kept`.
 fn merge_value(edited: Tree, place: Place, edit kept: Kept) -> Tree fails Refused {
+  proved require kept.part == place.part(edited)
+  claim kept.part == old kept.part
+  claim if succeeds { kept.is_complete() }
   claim if succeeds { place.admits(result, edited) }
+  claim if succeeds { kept.part.honors_bindings(result) }
 
   merged = match edited {
     :null | :bool(_) | :number(_) => copy edited  // Or `merged` would be copied at each level.
@@ -76,6 +81,8 @@ fn merge_value(edited: Tree, place: Place, edit kept: Kept) -> Tree fails Refuse
 }
 
 fn merge_text(edited: Tree, place: Place, edit kept: Kept) -> Tree {
+  proved require edited is :text(_) and kept.part == place.part(edited)
+
   source = place.source else return edited
   if not place.cursor.has(:secret) or edited != source.sent { return edited }
   kept.add(source.original, place.cursor, :placeholder(place.location))
@@ -83,7 +90,11 @@ fn merge_text(edited: Tree, place: Place, edit kept: Kept) -> Tree {
 }
 
 fn merge_items(edited: List<Tree>, place: Place, edit kept: Kept) -> Tree fails Refused {
+  proved require kept.part == place.part(:list(edited))
+  claim kept.part == old kept.part
+  claim if succeeds { kept.is_complete() }
   claim if succeeds { place.admits(result, :list(edited)) }
+  claim if succeeds { kept.part.honors_bindings_inside(result) }
 
   sent = if place.source is some(source) { items_of(source.sent) } else { [] }
   origins = items.follow(edited, sent, place.cursor.items(), place.tag_name, place.location)
@@ -91,19 +102,29 @@ fn merge_items(edited: List<Tree>, place: Place, edit kept: Kept) -> Tree fails 
   for index, item in edited {
     invariant merged.size == index
     invariant every done in 0..index {
-      is_faithful(merged[done], edited[done], place.history().of_item(edited[done]))
+      is_faithful(merged[done], edited[done], place.history().of_item(edited[done], done))
     }
 
-    var kept_inside = Kept()
-    merged.push(merge_value(item, place.item(index, origins[index]), edit kept_inside))
-    if origins[index] is some(origin) { kept.add_item(index, origin, kept_inside) }
+    invariant kept.part == old kept.part and every done in 0..index { kept.covers_item(done) }
+    invariant every done, value in merged {
+      kept.part.item(done) is some(part) and part.honors_bindings(value)
+    }
+
+    inside = place.item(index, origins[index])
+    var kept_inside = Kept(proof_only(inside.part(item)))
+    merged.push(merge_value(item, inside, edit kept_inside))
+    kept.add_item(index, origins[index], kept_inside)
   }
 
   :list(merged)
 }
 
 fn merge_members(edited: Box<Fields>, place: Place, edit kept: Kept) -> Tree fails Refused {
+  proved require kept.part == place.part(:object(edited))
+  claim kept.part == old kept.part
+  claim if succeeds { kept.is_complete() }
   claim if succeeds { place.admits(result, :object(edited)) }
+  claim if succeeds { kept.part.honors_bindings_inside(result) }
 
   var members = List<(Str, Tree)>()
   for index, name in edited.names {
@@ -114,13 +135,18 @@ fn merge_members(edited: Box<Fields>, place: Place, edit kept: Kept) -> Tree fai
         and place.admits_member(entry.0, entry.1, :object(edited))
     }
 
+    invariant kept.part == old kept.part and every entry in members { kept.covers_member(entry.0) }
+    invariant every entry in members {
+      kept.part.member(entry.0) is some(part) and part.honors_bindings(entry.1)
+    }
+
     value = edited.values[index]
     if name == place.tag_name {
       if not place.accepts_tag(value) { fail refused(:foreign_item, place.location) }
     } else {
       member = place.member(name)
       if member.cursor.has(:omitted) { fail refused(:forbidden_field, member.location) }
-      var kept_inside = Kept()
+      var kept_inside = Kept(proof_only(member.part(value)))
       members.push((name, merge_value(value, member, edit kept_inside)))
       kept.add_member(name, kept_inside)
     }
@@ -139,26 +165,57 @@ fn merge_members(edited: Box<Fields>, place: Place, edit kept: Kept) -> Tree fai
       invariant json.have_distinct_names(members)
       invariant every entry in members { place.admits_member(entry.0, entry.1, :object(edited)) }
 
+      invariant kept.part == old kept.part
+        and every entry in members { kept.covers_member(entry.0) }
+      invariant every entry in members {
+        kept.part.member(entry.0) is some(part) and part.honors_bindings(entry.1)
+      }
+
       cursor = place.cursor.member(name)
       if not cursor.has(:omitted) { continue }
 
       // It goes back to its old position, or to the end if the object is now too short for that.
       members.insert(min(index, members.size), (name, original.values[index]))
-      var kept_inside = Kept()
+      var kept_inside = Kept(proof_only(kept.part.member(name) else never))
       kept_inside.add(original.values[index], cursor, :omission)
-      kept.add_member(name, kept_inside)
+      kept.add_member(name, kept_inside, is_omitted: true)
     }
   }
 
+  prove members.map(entry => entry.0) == saved_names(edited.names, place.history())
+  proof covers_saved_names(kept, members, edited)
   json.from_members(members)
+}
+
+proof fn covers_saved_names(kept: Kept, members: [(Str, Tree)], edited: Box<Fields>) {
+  require kept.part.edited == Tree.object(edited)
+  require members.map(entry => entry.0) == saved_names(edited.names, kept.part.history)
+  require every entry in members { kept.covers_member(entry.0) }
+  claim kept.is_complete()
+
+  prove every name in saved_names(edited.names, kept.part.history) { kept.covers_member(name) }
+  prove every name: Text {
+    kept.part.member(name) is none or saved_names(edited.names, kept.part.history).has(name)
+  }
+
+  prove every name: Text { kept.covers_member(name) }
 }
 
 spec fn Place.admits(self, saved: Tree, edited: Tree) -> Bool {
   is_faithful(saved, edited, @history())
 }
 
+spec fn Place.part(self, edited: Tree) -> Part { Part { edited, history: @history() } }
+
 spec fn Place.history(self) -> History {
-  added = History { sent: :null, original: :null, scope: @cursor.scope, tag_name: @tag_name }
+  added = History {
+    sent: :null,
+    original: :null,
+    scope: @cursor.scope,
+    location: @location,
+    tag_name: @tag_name,
+  }
+
   source = @source else return added
   History { ..added, sent: source.sent, original: source.original }
 }

@@ -9,12 +9,12 @@ pub type Treatment = secret | omitted
 // A field that a hidden value is bound to. Its path has its first `shared` steps in common with the
 // rule's, and those lead to the same item. `field` is the rest of it. A path that `is_beside` the
 // hidden field begins in the object that holds it, so a wildcard there never stands for items.
-data Binding { shared: Size, field: Pattern, is_beside: Bool = false }
+pub data Binding { shared: Size, field: Pattern, is_beside: Bool = false }
 
 pub type Rule {
   internal readonly treatment: Treatment,
   internal readonly pattern: Pattern,
-  bindings: List<Binding>,
+  internal readonly bindings: List<Binding>,
 }
 
 pub Rule is Json
@@ -59,6 +59,7 @@ spec fn Lead.is_in(self, scope: Scope) -> Bool {
   @index < scope.rules.size
     and @rule == scope.rules[@index]
     and scope.route.rest_of(@rule.pattern) == some(@rest)
+    and @has_skipped_list == scope.route.has_skipped_list(@rule.pattern)
 }
 
 // Whether a binding's `field` begins at this place.
@@ -132,11 +133,15 @@ pub fn Cursor.may_reach(self, treatment: Treatment) -> Bool {
 // Returns the rules that hide the value here or a part of it, since keeping a value keeps its
 // parts.
 pub fn Cursor.rules_within(self, value: Tree) -> List<RuleIndex> {
+  claim every rule: RuleIndex { result.has(rule) == @scope.hides_part_of(rule, value) }
+
   @leads.filter(lead => values.has_any_at(value, lead.rest)).map(lead => lead.index)
 }
 
 // Returns those of a rule's bound fields whose paths part from its own here, as paths from here.
 pub fn Cursor.bound_fields(self, rule: RuleIndex, is_list: Bool) -> List<Pattern> {
+  claim result == @scope.bound_fields(rule, is_list)
+
   lead = @leads.first_where(each => each.index == rule) else panic("the rule reaches this place")
   var fields = List<Pattern>()
   for binding in lead.rule.bindings {

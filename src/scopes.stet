@@ -1,7 +1,9 @@
 // What the rules say about one place in a record. These definitions are for claims, and use none of
 // the code that they judge.
+import json { Tree }
+import ./agreement { leads_somewhere }
 import ./patterns { Step }
-import ./rules { Rule, Treatment }
+import ./rules { Binding, Rule, RuleIndex, Treatment }
 
 // The way from the top of a record to a place in it. Rules don't tell a list's items apart.
 pub spec type Route = top | member(Route, Text) | item(Route)
@@ -13,6 +15,11 @@ pub spec fn Route.rest_of(self, path: [Step]) -> [Step]? {
     :member(parent, name) => past_member(try parent.rest_of(path), name)
     :item(parent) => past_item(try parent.rest_of(path))
   }
+}
+
+// Whether the route has just gone into a list's items, without using up a step of the path.
+pub spec fn Route.has_skipped_list(self, path: [Step]) -> Bool {
+  self is :item(parent) and parent.rest_of(path) is some(rest) and rest.first() is some(:name(_))
 }
 
 pub spec fn past_member(path: [Step], name: Str) -> [Step]? {
@@ -57,4 +64,32 @@ pub spec fn Scope.visible(self, names: [Text]) -> [Text] { names.filter(name => 
 
 pub spec fn Scope.needs_tag(self) -> Bool {
   @route is :item(_) and (@may_reach(:secret) or @may_reach(:omitted))
+}
+
+// Whether a rule hides `value`, which is here, or something inside it.
+pub spec fn Scope.hides_part_of(self, index: RuleIndex, value: Tree) -> Bool {
+  @rest_of_rule(index) is some(rest) and leads_somewhere(value, rest)
+}
+
+pub spec fn Scope.rest_of_rule(self, index: RuleIndex) -> [Step]? {
+  @route.rest_of((try @rules.get(index)).pattern)
+}
+
+// Those of a rule's bound fields whose paths part from its own here, as paths from here.
+pub spec fn Scope.bound_fields(self, index: RuleIndex, is_list: Bool) -> [List<Step>] {
+  opaque
+  rule = @rules.get(index) else return []
+  rule.bindings
+    .filter(binding => @route.is_fork(rule, binding, is_list))
+    .map(binding => binding.field)
+}
+
+pub spec fn Route.is_fork(self, rule: Rule, binding: Binding, is_list: Bool) -> Bool {
+  rest = @rest_of(rule.pattern) else return false
+  if binding.shared + rest.size != rule.pattern.size { return false }
+  match binding.field.first() {
+    none => true
+    some(:wildcard) if not binding.is_beside => not @has_skipped_list(rule.pattern)
+    else => not (is_list and rest.first() is some(:name(_)))
+  }
 }

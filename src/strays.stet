@@ -89,7 +89,7 @@ fn Search.check(self, restored: Tree, edited: Tree, location: Location, history:
     :text(text) => if restored == edited { @check_text(text, location) }
     :list(items) => for index, item in items {
       saved = items_of(restored)[index]
-      @check(saved, item, location.item(index), proof_only(history.of_item(item)))
+      @check(saved, item, location.item(index), proof_only(history.of_item(item, index)))
     }
     :object(fields) => for index, name in fields.names {
       invariant every done in fields.names[..index] {

@@ -1,4 +1,3 @@
-import json
 import writeback { Refused, Rule }
 import ./page { Page }
 
