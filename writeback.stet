@@ -5,6 +5,7 @@ pub module
 import json { Tree }
 import ./src/concealment { is_copy }
 import ./src/faithfulness { History, is_faithful }
+import ./src/grounds { is_grounded }
 import ./src/marks
 import ./src/merging
 import ./src/patterns
@@ -13,6 +14,7 @@ import ./src/refusals
 import ./src/rules
 import ./src/staleness { Part }
 import ./src/strays
+import ./src/values
 
 // Says what to hide. Make one with `Rule.secret` or `Rule.omit`.
 pub type Rule = rules.Rule
@@ -49,6 +51,10 @@ pub fn redact(record: Tree, rules: [Rule]) -> Redacted fails Refused uses Random
     sent.tree == result.outgoing and sent.tag_name == result.tag_name
   }
 
+  claim if fails refusal {
+    values.normal_form(record) is none and refusal == Refused { reason: :too_large, path: "" }
+  }
+
   receipts.redact(record, rules, marks.new_seed())
 }
 
@@ -57,6 +63,11 @@ pub fn redact(record: Tree, rules: [Rule]) -> Redacted fails Refused uses Random
 pub fn restore(receipt: Receipt, edited: Tree, original: Tree) -> Tree fails Refused {
   // No placeholder is saved.
   claim if succeeds { strays.adds_no_mark(result, original) }
+
+  // Nothing is saved over a record that doesn't have the receipt's fingerprint.
+  claim if not receipts.fits(receipt, original) {
+    fails Refused { reason: :record_changed | :too_large, path: "" }
+  }
 
   // The edit is judged against a true copy of the original.
   claim if receipts.sent_copy(receipt, original) returns shown {
@@ -78,6 +89,12 @@ pub fn restore(receipt: Receipt, edited: Tree, original: Tree) -> Tree fails Ref
   claim if succeeds {
     history = History.at_top(receipts.sent_copy(receipt, original), original, receipt.rules)
     Part { edited, history }.honors_bindings(result)
+  }
+
+  // An edit is refused only for a fault that it really has, and the refusal says which and where.
+  claim if fails refusal and receipts.fits(receipt, original) {
+    history = History.at_top(receipts.sent_copy(receipt, original), original, receipt.rules)
+    is_grounded(refusal, Part { edited, history }) or strays.is_grounded(refusal, edited, history)
   }
 
   sent = receipts.sent_copy(receipt, original)

@@ -1,5 +1,6 @@
 // Refuses an edit that keeps a hidden value but changes a field that it's bound to.
 import json { Tree }
+import ./grounds { breaks_binding, is_along, past_names }
 import ./locations { Location }
 import ./patterns { Step }
 import ./refusals { Refused, refused }
@@ -112,9 +113,14 @@ fn add_firsts(edit firsts: Map<RuleIndex, Means>, later: Map<RuleIndex, Means>) 
 // Checks the bindings whose paths part from their rules' here.
 pub fn Kept.check_bindings(self, versions: Versions, cursor: Cursor, location: Location)
     fails Refused {
-  proved require @is_complete() and versions.are_of(@part)
+  proved require @is_complete() and versions.are_of(@part) and location == @part.history.location
   proved require cursor.scope == @part.history.scope
   claim succeeds == @part.honors_bindings_here(versions.merged)
+  claim if fails refusal {
+    any at: Location {
+      refusal.path == at.pointer() and breaks_binding(@part, versions.merged, refusal.reason, at)
+    }
+  }
 
   for rule, _ in @first_by_rule {
     invariant every done: RuleIndex {
@@ -149,7 +155,7 @@ fn Kept.first_stale(
   versions: Versions,
   location: Location,
 ) -> Stale? {
-  proved require @is_complete() and versions.are_of(@part)
+  proved require @is_complete() and versions.are_of(@part) and location == @part.history.location
   claim is_verdict(result, @part, versions.merged, field, rule)
 
   first = try @first_by_rule.get(rule)
@@ -178,7 +184,7 @@ fn Kept.first_stale_in_members(
   versions: Versions,
   location: Location,
 ) -> Stale? {
-  proved require @is_complete() and versions.are_of(@part)
+  proved require @is_complete() and versions.are_of(@part) and location == @part.history.location
   proved require not field.is_empty() and versions.edited is :object(_)
   claim is_verdict(result, @part, versions.merged, field, rule)
 
@@ -214,8 +220,12 @@ fn Kept.first_stale_in_members(
 }
 
 fn up_to_wildcard(holder: Location, field: [Step]) -> Location {
+  claim result == past_names(holder, field)
+
   var location = holder
-  for step in field {
+  for index, step in field {
+    invariant past_names(location, field[index..]) == past_names(holder, field)
+
     :name(name) = step else break
     location = location.member(name)
   }
@@ -229,7 +239,8 @@ spec fn Versions.are_of(self, part: Part) -> Bool {
 
 spec fn is_verdict(found: Stale?, part: Part, saved: Tree, field: [Step], rule: RuleIndex) -> Bool {
   match found {
-    some(stale) => part.is_stale(saved, field, rule, stale.means)
+    some(stale) =>
+      part.is_stale(saved, field, rule, stale.means) and is_along(field, part, stale.changed)
     none => part.honors(saved, field, rule)
   }
 }

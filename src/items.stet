@@ -1,6 +1,7 @@
 // Follows a list's items through moves, insertions and deletions. It goes by their marks alone, and
 // never guesses from a position or a likeness.
 import json { Tree }
+import ./grounds { drops_an_item, has_bad_item, is_untagged }
 import ./locations { Location }
 import ./refusals { Refused, refused }
 import ./rosters { Roster, are_unambiguous, marks_carried, origin_among, share_a_mark }
@@ -31,9 +32,22 @@ pub fn follow(
     }
   }
 
+  claim if fails refusal {
+    any at: Location {
+      refusal.path == at.pointer() and has_bad_item(edited, roster, location, refusal.reason, at)
+    }
+  }
+
   sent_marks = sent.map(item => marks_on(item, cursor, tag_name))
   edited_marks = edited.map(item => marks_on(item, cursor, tag_name))
-  origins = find_origins(edited_marks, sent_marks, location)
+  prove sent_marks == roster.marks()
+  prove every index, item in edited {
+    origin_among(edited_marks[index], sent_marks) == roster.origin_of(item)
+  }
+
+  origins = find_origins(edited_marks, sent_marks) catch repeat {
+    fail refused(:duplicate_item, location.item(repeat.index))
+  }
 
   // A page that drops a tag seems to delete one item and add another, which would silently lose the
   // omitted fields. Whether the item really had any mustn't affect the answer.
@@ -72,9 +86,10 @@ fn add_marks(item: Tree, cursor: Cursor, tag_name: Str, edit marks: List<Text>) 
   }
 }
 
+type Repeat { index: Int }
+
 // Each item is given as the marks that it carries.
-fn find_origins(edited: [List<Text>], sent: [List<Text>], location: Location) -> List<Int?>
-    fails Refused {
+fn find_origins(edited: [List<Text>], sent: [List<Text>]) -> List<Int?> fails Repeat {
   claim are_unambiguous(sent)
   claim if succeeds { result.size == edited.size }
   claim if succeeds {
@@ -83,6 +98,11 @@ fn find_origins(edited: [List<Text>], sent: [List<Text>], location: Location) ->
 
   // No two items come from the same one.
   claim if succeeds { are_distinct(result) }
+  claim if fails repeat {
+    edited.get(repeat.index) is some(carried)
+      and origin_among(carried, sent) is some(origin)
+      and any earlier in 0..repeat.index { origin_among(edited[earlier], sent) == origin }
+  }
 
   owners = owners_of_marks(sent)
   var origins = List<Int?>(), taken = Set<Int>()
@@ -91,9 +111,11 @@ fn find_origins(edited: [List<Text>], sent: [List<Text>], location: Location) ->
       if earlier is some(owner) { taken.has(owner) }
     }
 
+    invariant every owner in taken { origins.has(owner) }
+
     origin = first_owner(carried, owners, proof_only(sent))
     if origin is some(owner) {
-      if taken.has(owner) { fail refused(:duplicate_item, location.item(index)) }
+      if taken.has(owner) { fail Repeat { index } }
       taken.add(owner)
     }
 
@@ -136,6 +158,8 @@ fn first_owner(carried: [Text], owners: Map<Text, Int>, sent: ProofOnly<List<Lis
 }
 
 fn has_deletion(origins: [Int?], sent: [List<Text>]) -> Bool {
+  claim result == drops_an_item(origins, sent)
+
   remaining = Set.of(origins.filter_map(origin => origin))
   for index, carried in sent {
     if not carried.is_empty() and not remaining.has(index) { return true }
@@ -145,6 +169,8 @@ fn has_deletion(origins: [Int?], sent: [List<Text>]) -> Bool {
 }
 
 fn lacks_tag(item: Tree, tag_name: Str) -> Bool {
+  claim result == is_untagged(item, tag_name)
+
   match item {
     :null | :bool(_) | :number(_) | :text(_) => false
     :object(_) => item.get(tag_name) is none

@@ -12,6 +12,8 @@ pub fn Location.item(self, index: Int) -> Location { @member("{index}") }
 
 // Returns the location as a JSON Pointer (RFC 6901), such as /servers/2/password.
 pub fn Location.pointer(self) -> Text {
+  claim if self is :top { result == "" }
+
   :inside(child) = self else return ""
   var pointer = child.parent.pointer()
   pointer.add("/{child.step.replace("~", "~0").replace("/", "~1")}")

@@ -3,6 +3,7 @@
 import json { Fields, Tree }
 import ./bindings { Kept, Versions }
 import ./faithfulness { History, is_faithful, saved_names, with_omitted, without_tag }
+import ./grounds { is_grounded }
 import ./hiding { OutgoingCopy }
 import ./items
 import ./locations { Location }
@@ -61,6 +62,7 @@ pub fn merge(edited: Tree, sent: OutgoingCopy, original: Tree, rules: [Rule]) ->
 fn merge_value(edited: Tree, place: Place, edit kept: Kept) -> Tree fails Refused {
   proved require kept.part == place.part(edited)
   claim kept.part == old kept.part
+  claim if fails refusal { is_grounded(refusal, kept.part) }
   claim if succeeds { kept.is_complete() }
   claim if succeeds { place.admits(result, edited) }
   claim if succeeds { kept.part.honors_bindings(result) }
@@ -92,6 +94,7 @@ fn merge_text(edited: Tree, place: Place, edit kept: Kept) -> Tree {
 fn merge_items(edited: List<Tree>, place: Place, edit kept: Kept) -> Tree fails Refused {
   proved require kept.part == place.part(:list(edited))
   claim kept.part == old kept.part
+  claim if fails refusal { is_grounded(refusal, kept.part) }
   claim if succeeds { kept.is_complete() }
   claim if succeeds { place.admits(result, :list(edited)) }
   claim if succeeds { kept.part.honors_bindings_inside(result) }
@@ -122,6 +125,7 @@ fn merge_items(edited: List<Tree>, place: Place, edit kept: Kept) -> Tree fails 
 fn merge_members(edited: Box<Fields>, place: Place, edit kept: Kept) -> Tree fails Refused {
   proved require kept.part == place.part(:object(edited))
   claim kept.part == old kept.part
+  claim if fails refusal { is_grounded(refusal, kept.part) }
   claim if succeeds { kept.is_complete() }
   claim if succeeds { place.admits(result, :object(edited)) }
   claim if succeeds { kept.part.honors_bindings_inside(result) }

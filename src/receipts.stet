@@ -42,3 +42,7 @@ fn fingerprint(record: Tree, seed: [u8]) -> [u8; 32] fails Refused {
 pub spec fn view_of(receipt: Receipt, record: Tree) -> View {
   View.at_top(record, Scope.at_top(receipt.rules), PlaceId.at_top(receipt.seed))
 }
+
+pub spec fn fits(receipt: Receipt, record: Tree) -> Bool {
+  fingerprint(record, receipt.seed) returns found and found == receipt.fingerprint
+}

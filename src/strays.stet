@@ -121,6 +121,14 @@ pub spec fn adds_no_mark(restored: Tree, original: Tree) -> Bool {
   }
 }
 
+pub spec fn is_grounded(refusal: Refused, edited: Tree, history: History) -> Bool {
+  any restored: Tree {
+    is_faithful(restored, edited, history) and any stray: Writing {
+      stray.is_stray(restored, edited, history) and stray.explains(refusal)
+    }
+  }
+}
+
 // A string or a member's name, and its place in the edited copy.
 pub data Writing { text: Text, location: Location }
 

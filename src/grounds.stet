@@ -1,0 +1,121 @@
+// When an edit may be refused, and where the refusal may point. These definitions are for claims,
+// and use none of the code that they judge. Stray placeholders have theirs in strays.stet.
+import json { Tree }
+import ./bindings { Means }
+import ./faithfulness { History, is_faithful }
+import ./locations { Location }
+import ./marks { new_item_tag }
+import ./patterns { Step }
+import ./refusals { Reason, Refused }
+import ./rosters { Roster, are_unambiguous }
+import ./rules { RuleIndex }
+import ./scopes { past_item, past_member }
+import ./staleness { Part }
+
+pub spec fn is_grounded(refusal: Refused, part: Part) -> Bool {
+  any at: Location {
+    refusal.path == at.pointer() and has_fault(part, refusal.reason, at)
+  }
+}
+
+// Whether this part, or one inside it, has the fault that `reason` names `at` that place.
+pub spec fn has_fault(part: Part, reason: Reason, at: Location) -> Bool {
+  decreases part.weight()
+
+  edited = part.edited else return false
+  edited is :list(items)
+      and has_bad_item(items, part.history.roster(), part.history.location, reason, at)
+    or has_bad_member(edited, part.history, reason, at)
+    or (any saved: Tree {
+      is_faithful(saved, edited, part.history) and breaks_binding(part, saved, reason, at)
+    })
+    or (any index: Int {
+      part.item(index) is some(item) and has_fault(item, reason, at)
+    })
+    or any name: Text {
+      part.member(name) is some(member) and has_fault(member, reason, at)
+    }
+}
+
+pub spec fn has_bad_item(
+  edited: [Tree],
+  roster: Roster,
+  list: Location,
+  reason: Reason,
+  at: Location,
+) -> Bool {
+  are_unambiguous(roster.marks()) and any index, item in edited {
+    at == list.item(index) and match reason {
+      :duplicate_item => roster.is_repeat(edited, index)
+      :untagged_item => roster.scope.may_reach(:omitted)
+        and roster.origin_of(item) is none
+        and is_untagged(item, roster.tag_name)
+        and drops_an_item(edited.map(each => roster.origin_of(each)), roster.marks())
+      else => false
+    }
+  }
+}
+
+pub spec fn is_untagged(item: Tree, tag_name: Str) -> Bool {
+  match item {
+    :null | :bool(_) | :number(_) | :text(_) => false
+    :object(_) => item.member_named(tag_name) is none
+    :list(items) => any inner in items { is_untagged(inner, tag_name) }
+  }
+}
+
+pub spec fn drops_an_item(origins: [Int?], sent: [List<Text>]) -> Bool {
+  any index, marks in sent { marks.size > 0 and not origins.has(index) }
+}
+
+pub spec fn has_bad_member(edited: Tree, history: History, reason: Reason, at: Location) -> Bool {
+  :object(fields) = edited else return false
+  match reason {
+    :foreign_item => at == history.location
+      and edited.member_named(history.tag_name) is some(tag)
+      and tag != :text(new_item_tag)
+      and history.sent.member_named(history.tag_name) != tag
+    :forbidden_field => any name in fields.names {
+      at == history.location.member(name) and name != history.tag_name and history.scope.omits(name)
+    }
+    else => false
+  }
+}
+
+pub spec fn breaks_binding(part: Part, saved: Tree, reason: Reason, at: Location) -> Bool {
+  any rule: RuleIndex {
+    any field in part.bound_fields(rule) {
+      match reason {
+        :stale_secret => part.is_stale(saved, field, rule, :placeholder(at))
+        :locked_field => part.is_stale(saved, field, rule, :omission) and is_along(field, part, at)
+        else => false
+      }
+    }
+  }
+}
+
+// Whether `at` is on the way that `field` leads: into the edited copy, and then by its own names.
+pub spec fn is_along(field: [Step], part: Part, at: Location) -> Bool {
+  decreases part.weight()
+
+  if part.edited is none { return false }
+  at == past_names(part.history.location, field)
+    or (any index: Int {
+      part.item(index) is some(item) and past_item(field) is some(rest) and is_along(rest, item, at)
+    })
+    or any name: Text {
+      part.member(name) is some(member)
+        and past_member(field, name) is some(rest)
+        and is_along(rest, member, at)
+    }
+}
+
+pub spec fn past_names(location: Location, field: [Step]) -> Location {
+  decreases field.size
+
+  if field.first() is some(:name(name)) {
+    past_names(location.member(name), field[1..])
+  } else {
+    location
+  }
+}
