@@ -1,12 +1,13 @@
 // What it means for a field to be unchanged. These definitions are for claims, and all that they
 // share with the code is `normal_form`.
 import json { Tree }
+import ./concealment { is_exactly }
 import ./patterns { Step }
 import ./scopes { past_item, past_member }
 import ./values { normal_form }
 
 pub spec fn is_same(before: Tree, after: Tree) -> Bool {
-  before == after or normal_form(before) is some(form) and normal_form(after) == form
+  is_exactly(before, after) or normal_form(before) is some(form) and normal_form(after) == form
 }
 
 pub spec fn leads_somewhere(value: Tree, path: [Step]) -> Bool {

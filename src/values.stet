@@ -1,5 +1,6 @@
 // Picks out parts of JSON values, and compares them.
 import json { Tree }
+import ./concealment { is_exactly }
 import ./patterns { Step }
 import ./agreement { agree, agree_in_member, leads_somewhere }
 
@@ -8,6 +9,32 @@ import ./agreement { agree, agree_in_member, leads_somewhere }
 pub fn normal_form(value: Tree) -> Text? {
   // A Tree's JSON is always valid, so only its size can be at fault.
   json.normalize(value.json()) catch _ { return none }
+}
+
+// This is `==`, but it reads only the parts of an object that json's claims describe.
+fn are_equal(first: Tree, second: Tree) -> Bool {
+  claim result == is_exactly(first, second)
+
+  match first {
+    :null | :bool(_) | :number(_) | :text(_) => first == second
+    :list(items) => second is :list(others) and are_all_equal(items, others)
+    :object(fields) => second is :object(others)
+      and fields.names == others.names
+      and are_all_equal(fields.values, others.values)
+  }
+}
+
+fn are_all_equal(first: [Tree], second: [Tree]) -> Bool {
+  claim result
+    == (first.size == second.size
+      and every index, value in first { is_exactly(value, second[index]) })
+
+  if first.size != second.size { return false }
+  for index, value in first {
+    if not are_equal(value, second[index]) { return false }
+  }
+
+  true
 }
 
 pub fn has_any_at(value: Tree, pattern: [Step]) -> Bool {
@@ -33,7 +60,8 @@ pub fn agree_at(before: Tree, after: Tree, pattern: [Step]) -> Bool {
   claim result == agree(before, after, pattern)
 
   rest_in_items = patterns.inside_items(pattern)
-    else return before == after or normal_form(before) is some(form) and normal_form(after) == form
+    else return are_equal(before, after)
+      or normal_form(before) is some(form) and normal_form(after) == form
 
   if before is :list(items) and after is :list(others) and items.size == others.size {
     for index, item in items {
