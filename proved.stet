@@ -1,10 +1,32 @@
 // The promises that compare several calls. Those about one call are in writeback.stet.
 import json { Tree }
 import ./src/concealment { View, differ_only_in_hidden, is_exactly }
+import ./src/faithfulness { History }
+import ./src/hiding { OutgoingCopy }
+import ./src/staleness { Part }
+import ./src/unedited
+import ./src/values
+import ./writeback
 import ./src/marks { PlaceId }
 import ./src/receipts
+import ./src/refusals { Refused }
 import ./src/rules { Rule }
 import ./src/scopes { Scope }
+
+// An unedited copy is never refused, and restores the original exactly.
+pub fn unedited_copy_is_restored(record: Tree, rules: [Rule]) -> ProofOnly<Bool> fails Refused {
+  claim succeeds and result
+
+  redacted = writeback.redact(record, rules) catch _ {
+    return proof_only(values.normal_form(record) is none)
+  }
+
+  spec sent = OutgoingCopy { tree: redacted.outgoing, tag_name: redacted.tag_name }
+  spec part = Part { edited: sent.tree, history: History.at_top(sent, record, rules) }
+  proof unedited.is_restored_exactly(part, receipts.view_of(redacted.receipt, record))
+  restored = writeback.restore(redacted.receipt, redacted.outgoing, record)
+  proof_only(is_exactly(record, restored))
+}
 
 // Whichever seed is drawn, the copy tells nothing of a secret but that it's set, and nothing of an
 // omitted field, not even that it's there.

@@ -23,6 +23,9 @@ pub spec fn has_fault(part: Part, reason: Reason, at: Location) -> Bool {
   decreases part.weight()
 
   edited = part.edited else return false
+
+  // The viewer can't be blamed if two items were sent with one mark.
+  if edited is :list(_) and not are_unambiguous(part.history.roster().marks()) { return false }
   edited is :list(items)
       and has_bad_item(items, part.history.roster(), part.history.location, reason, at)
     or has_bad_member(edited, part.history, reason, at)
@@ -44,7 +47,7 @@ pub spec fn has_bad_item(
   reason: Reason,
   at: Location,
 ) -> Bool {
-  are_unambiguous(roster.marks()) and any index, item in edited {
+  any index, item in edited {
     at == list.item(index) and match reason {
       :duplicate_item => roster.is_repeat(edited, index)
       :untagged_item => roster.scope.may_reach(:omitted)

@@ -1,6 +1,7 @@
 // Finds the marks that are left in a record once its hidden values are back. The viewer has pasted
 // those somewhere else, typed into them or brought them from another copy.
 import json { Tree }
+import ./concealment { is_exactly }
 import ./faithfulness { History, is_faithful, items_in }
 import ./values { items_of }
 import ./hiding { OutgoingCopy }
@@ -180,4 +181,18 @@ spec fn mentions(value: Tree, text: Str) -> Bool {
     :object(fields) => fields.names.has(text)
       or any member in fields.values { mentions(member, text) }
   }
+}
+
+pub proof fn unedited_copy_has_no_stray(restored: Tree, history: History) {
+  require is_exactly(history.original, restored)
+  claim every found: Writing { not found.is_stray(restored, history.sent, history) }
+
+  prove every text: Text { mentions(history.original, text) == mentions(restored, text) } by {
+    equals_mention_the_same(history.original, restored, text)
+  }
+}
+
+proof fn equals_mention_the_same(first: Tree, second: Tree, text: Str) {
+  require is_exactly(first, second)
+  claim mentions(first, text) == mentions(second, text)
 }

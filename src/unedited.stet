@@ -1,0 +1,310 @@
+// Lemmas that an unedited copy has no fault, and that the only faithful way to save it is as the
+// original. proved.stet states the promise that they lead to.
+import json { Tree }
+import ./agreement { agree, agree_in_member }
+import ./bindings { Means }
+import ./concealment { View, is_copy, is_exactly }
+import ./faithfulness { is_faithful, items_in, names_in, saved_names, with_omitted, without_tag }
+import ./grounds { breaks_binding, has_bad_item, has_bad_member, has_fault, drops_an_item }
+import ./locations { Location }
+import ./patterns { Step }
+import ./refusals { Reason }
+import ./rosters { Roster, are_unambiguous, marks_carried }
+import ./rules { RuleIndex }
+import ./scopes { Scope, past_item, past_member }
+import ./staleness { Part }
+import ./strays { Writing }
+
+// An item that has no mark comes back as though it were new, but then nothing in it was hidden.
+pub spec fn is_unedited(part: Part, original: Tree, view: View) -> Bool {
+  shown = part.edited else return false
+  history = part.history
+  is_copy(shown, original, view)
+    and history.scope == view.scope
+    and history.tag_name == view.tag_name
+    and (history.sent == shown and history.original == original
+      or history.sent is :null and is_unmarked(shown, view))
+}
+
+spec fn is_unmarked(shown: Tree, view: View) -> Bool {
+  is_beyond_rules(view.scope)
+    or view.scope.route is :item(_) and marks_carried(shown, view.scope, view.tag_name).size == 0
+}
+
+spec fn is_beyond_rules(scope: Scope) -> Bool {
+  not scope.may_reach(:secret) and not scope.may_reach(:omitted)
+}
+
+spec fn is_saved_as(part: Part, saved: Tree) -> Bool {
+  part.edited is some(edited) and is_faithful(saved, edited, part.history)
+}
+
+pub proof fn is_restored_exactly(part: Part, view: View) {
+  spec history = part.history
+
+  require is_unedited(part, history.original, view), part.edited == history.sent
+
+  claim every saved: Tree {
+    if is_faithful(saved, history.sent, history) { is_exactly(history.original, saved) }
+  } by {
+    saves_the_original(part, history.original, view, saved)
+  }
+
+  claim every reason: Reason {
+    every at: Location { not has_fault(part, reason, at) }
+  } by {
+    has_no_fault(part, history.original, view, reason, at)
+  }
+
+  claim every saved: Tree {
+    if is_faithful(saved, history.sent, history) {
+      every found: Writing { not found.is_stray(saved, history.sent, history) }
+    }
+  } by {
+    saves_the_original(part, history.original, view, saved)
+    strays.unedited_copy_has_no_stray(saved, history)
+  }
+}
+
+proof fn saves_the_original(part: Part, original: Tree, view: View, saved: Tree) {
+  require is_unedited(part, original, view), is_saved_as(part, saved)
+  decreases part.weight()
+  claim is_exactly(original, saved)
+
+  if part.edited is some(:list(_)) {
+    prove every index, item in items_in(original) { is_exactly(item, items_in(saved)[index]) } by {
+      item_is_unedited(part, original, view, index)
+      if part.item(index) is some(inner) {
+        saves_the_original(inner, item, view.item(index), items_in(saved)[index])
+      }
+    }
+
+    return
+  }
+
+  if part.edited is some(:object(_)) and original is :object(fields) {
+    names_are_restored(part, original, view)
+    prove every index, name in fields.names {
+      saved.member_named(name) is some(value) and is_exactly(fields.values[index], value)
+    } by {
+      prove original.member_named(name) == fields.values[index]
+      if view.scope.omits(name) {
+        prove saved.member_named(name) == fields.values[index]
+        is_exactly_itself(fields.values[index])
+      } else {
+        member_is_unedited(part, original, view, name)
+        prove part.member(name) is some(member)
+          and saved.member_named(name) is some(kept)
+          and is_saved_as(member, kept)
+        if part.member(name) is some(inner) and saved.member_named(name) is some(value) {
+          saves_the_original(inner, fields.values[index], view.member(name), value)
+        }
+      }
+    }
+
+    prove names_in(saved) == fields.names
+    return
+  }
+
+  nothing_is_hidden_beyond_rules(view.scope, "")
+  prove saved == original
+  is_exactly_itself(original)
+}
+
+proof fn has_no_fault(part: Part, original: Tree, view: View, reason: Reason, at: Location) {
+  require is_unedited(part, original, view)
+  decreases part.weight()
+  claim not has_fault(part, reason, at)
+
+  if not are_unambiguous(part.history.roster().marks()) { return }
+  no_item_is_bad(
+    part.history.roster(),
+    items_in(part.edited else :null),
+    part.history.location,
+    reason,
+    at,
+  )
+  no_member_is_bad(part, original, view, reason, at)
+  prove every saved: Tree {
+    if is_saved_as(part, saved) { not breaks_binding(part, saved, reason, at) }
+  } by {
+    prove every rule: RuleIndex {
+      every field in part.bound_fields(rule) { part.honors(saved, field, rule) }
+    } by {
+      nothing_is_stale(part, original, view, saved, field, rule)
+    }
+  }
+
+  prove every index: Int {
+    if part.item(index) is some(inner) { not has_fault(inner, reason, at) }
+  } by {
+    if are_unambiguous(part.history.roster().marks()) and part.item(index) is some(item) {
+      item_is_unedited(part, original, view, index)
+      has_no_fault(item, items_in(original)[index], view.item(index), reason, at)
+    }
+  }
+
+  prove every name: Text {
+    if part.member(name) is some(inner) { not has_fault(inner, reason, at) }
+  } by {
+    member_is_unedited(part, original, view, name)
+    if part.member(name) is some(member)
+        and member.edited is not none
+        and original.member_named(name) is some(value) {
+      has_no_fault(member, value, view.member(name), reason, at)
+    }
+  }
+}
+
+proof fn nothing_is_stale(
+  part: Part,
+  original: Tree,
+  view: View,
+  saved: Tree,
+  field: [Step],
+  rule: RuleIndex,
+) {
+  require is_unedited(part, original, view), is_saved_as(part, saved)
+  decreases part.weight()
+  claim part.honors(saved, field, rule)
+
+  if part.history.sent is :null { return }
+  saves_the_original(part, original, view, saved)
+  is_exactly_itself(part.history.sent)
+  equals_agree(part.history.sent, part.history.sent, field)
+  equals_agree(original, saved, field)
+  prove every index, value in items_in(saved) {
+    if part.item(index) is some(inner) and past_item(field) is some(inside) {
+      inner.honors(value, inside, rule)
+    }
+  } by {
+    if part.item(index) is some(item) and past_item(field) is some(rest) {
+      item_is_unedited(part, original, view, index)
+      nothing_is_stale(item, items_in(original)[index], view.item(index), value, rest, rule)
+    }
+  }
+
+  prove every name: Text {
+    every means: Means { not part.is_stale_in(name, saved, field, rule, means) }
+  } by {
+    member_is_unedited(part, original, view, name)
+    if part.member(name) is some(member)
+        and member.edited is not none
+        and past_member(field, name) is some(rest)
+        and original.member_named(name) is some(was)
+        and saved.member_named(name) is some(now) {
+      nothing_is_stale(member, was, view.member(name), now, rest, rule)
+    }
+  }
+}
+
+proof fn item_is_unedited(part: Part, original: Tree, view: View, index: Int) {
+  require is_unedited(part, original, view), are_unambiguous(part.history.roster().marks())
+  claim if part.item(index) is some(item) {
+    items_in(original).get(index) is some(value) and is_unedited(item, value, view.item(index))
+  }
+
+  nothing_is_hidden_beyond_rules(view.scope, "")
+  each_item_is_its_own_origin(part.history.roster())
+}
+
+proof fn member_is_unedited(part: Part, original: Tree, view: View, name: Str) {
+  require is_unedited(part, original, view)
+  claim if part.member(name) is some(member) and member.edited is not none {
+    original.member_named(name) is some(value) and is_unedited(member, value, view.member(name))
+  }
+
+  nothing_is_hidden_beyond_rules(view.scope, name)
+}
+
+proof fn nothing_is_hidden_beyond_rules(scope: Scope, name: Str) {
+  claim if is_beyond_rules(scope) {
+    not scope.has(:secret)
+      and not scope.omits(name)
+      and is_beyond_rules(scope.items())
+      and is_beyond_rules(scope.member(name))
+  }
+}
+
+proof fn each_item_is_its_own_origin(roster: Roster) {
+  require are_unambiguous(roster.marks())
+  claim every index, item in roster.sent {
+    if roster.marks_on(item).size > 0 {
+      roster.origin_of(item) == index
+    } else {
+      roster.origin_of(item) is none
+    }
+  }
+}
+
+proof fn no_item_is_bad(
+  roster: Roster,
+  edited: [Tree],
+  list: Location,
+  reason: Reason,
+  at: Location,
+) {
+  require roster.sent == edited or roster.sent.size == 0
+  claim if are_unambiguous(roster.marks()) { not has_bad_item(edited, roster, list, reason, at) }
+
+  if are_unambiguous(roster.marks()) { each_item_is_its_own_origin(roster) }
+}
+
+proof fn no_member_is_bad(part: Part, original: Tree, view: View, reason: Reason, at: Location) {
+  require is_unedited(part, original, view)
+  claim part.edited is some(edited) and not has_bad_member(edited, part.history, reason, at)
+}
+
+proof fn names_are_restored(part: Part, original: Tree, view: View) {
+  require is_unedited(part, original, view)
+  claim if part.edited is some(:object(shown)) {
+    saved_names(shown.names, part.history) == names_in(original)
+      and (part.history.holder() == original
+        or every name in names_in(original) { not view.scope.omits(name) })
+  }
+
+  if part.edited is some(:object(fields)) {
+    names = names_in(original)
+    prove without_tag(fields.names, view.tag_name) == view.scope.visible(names)
+    omitted_names_return(names, [], view.scope)
+    if part.history.holder() != original {
+      prove every name in names { not view.scope.omits(name) } by {
+        nothing_is_hidden_beyond_rules(view.scope, name)
+      }
+
+      prove view.scope.visible(names) == names
+    }
+  }
+}
+
+proof fn omitted_names_return(names: [Text], later: [Text], scope: Scope) {
+  decreases names.size
+  claim with_omitted(scope.visible(names) + later, names, scope) == names + later
+
+  if names.last() is some(last) {
+    omitted_names_return(names[..names.size - 1], scope.visible([last]) + later, scope)
+  }
+}
+
+proof fn is_exactly_itself(value: Tree) { claim is_exactly(value, value) }
+
+proof fn equals_agree(before: Tree, after: Tree, path: [Step]) {
+  require is_exactly(before, after)
+  decreases before.weight()
+  claim agree(before, after, path)
+    and every name: Text { agree_in_member(before, after, path, name) }
+
+  if past_item(path) is some(inside) {
+    prove every index, item in items_in(before) { agree(item, items_in(after)[index], inside) } by {
+      equals_agree(item, items_in(after)[index], inside)
+    }
+  }
+
+  prove every name: Text { agree_in_member(before, after, path, name) } by {
+    if past_member(path, name) is some(rest)
+        and before.member_named(name) is some(was)
+        and after.member_named(name) is some(now) {
+      equals_agree(was, now, rest)
+    }
+  }
+}
