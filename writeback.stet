@@ -4,6 +4,7 @@ pub module
 
 import json { Tree }
 import ./src/concealment { is_copy }
+import ./src/disclosure { shows_nothing_hidden }
 import ./src/faithfulness { History, is_faithful }
 import ./src/grounds { is_grounded }
 import ./src/marks
@@ -96,6 +97,9 @@ pub fn restore(receipt: Receipt, edited: Tree, original: Tree) -> Tree fails Ref
     history = History.at_top(receipts.sent_copy(receipt, original), original, receipt.rules)
     is_grounded(refusal, Part { edited, history }) or strays.is_grounded(refusal, edited, history)
   }
+
+  // A refusal has nothing in it that came from the original.
+  claim if fails refusal { shows_nothing_hidden(refusal, edited, receipt.rules) }
 
   sent = receipts.sent_copy(receipt, original)
   restored = merging.merge(edited, sent, original, receipt.rules)

@@ -2,6 +2,7 @@
 // and the original.
 import json { Fields, Tree }
 import ./bindings { Kept, Versions }
+import ./disclosure { shows_nothing_hidden }
 import ./faithfulness { History, is_faithful, saved_names, with_omitted, without_tag }
 import ./grounds { is_grounded }
 import ./hiding { OutgoingCopy }
@@ -52,9 +53,12 @@ pub fn merge(edited: Tree, sent: OutgoingCopy, original: Tree, rules: [Rule]) ->
     is_faithful(result, edited, History.at_top(sent, original, rules))
   }
 
+  claim if fails refusal { shows_nothing_hidden(refusal, edited, rules) }
+
   source = Source { original, sent: sent.tree }
   top = Place { source, cursor: Cursor.at_top(rules), location: :top, tag_name: sent.tag_name }
   var kept = Kept(proof_only(top.part(edited)))
+  proof disclosure.grounded_refusals_show_nothing(edited, top.history())
   merge_value(edited, top, edit kept)
 }
 
