@@ -22,17 +22,37 @@ pub Rule is Json
 // Shows each value at `path` as a placeholder. The viewer may replace it or remove it, and may keep
 // it only while the fields in `bound_to` stay as they were.
 pub fn Rule.secret(path: Str, bound_to: [Str] = []) -> Rule fails BadPath {
+  claim if succeeds { result.says(:secret, path, bound_to) }
+
   parse_rule(:secret, path, bound_to)
 }
 
 // Leaves each field at `path` out of the copy. The viewer can neither read it nor write it, and so
 // can't change the fields in `bound_to` while it's there.
 pub fn Rule.omit(path: Str, bound_to: [Str] = []) -> Rule fails BadPath {
+  claim if succeeds { result.says(:omitted, path, bound_to) }
+
   rule = parse_rule(:omitted, path, bound_to)
 
   // An item that was left out would have no place to go back to, once its list had been edited.
   if rule.pattern.last() is some(:wildcard) { fail BadPath { path, mistake: :omits_every_item } }
   rule
+}
+
+spec fn Rule.says(self, treatment: Treatment, path: Str, bound_to: [Str]) -> Bool {
+  @treatment == treatment
+    and patterns.parse(path) returns pattern
+    and @pattern == pattern
+    and @bindings.size == bound_to.size
+    and every index, binding in @bindings { binding.says(@pattern, bound_to[index]) }
+}
+
+spec fn Binding.says(self, hidden: [Step], path: Str) -> Bool {
+  patterns.parse_beside(path, hidden) returns steps
+    and @shared <= hidden.size
+    and hidden[..@shared] + @field == steps
+    and (@field.size == 0 or hidden.get(@shared) != @field[0])
+    and @is_beside == not path.starts_with("/")
 }
 
 fn parse_rule(treatment: Treatment, path: Str, bound_to: [Str]) -> Rule fails BadPath {
@@ -42,6 +62,8 @@ fn parse_rule(treatment: Treatment, path: Str, bound_to: [Str]) -> Rule fails Ba
 }
 
 fn bind(hidden: [Step], path: Str) -> Binding fails BadPath {
+  claim if succeeds { result.says(hidden, path) }
+
   field = patterns.parse_beside(path, hidden)
   var shared = 0
   while shared < min(hidden.size, field.size) and hidden[shared] == field[shared] { shared += 1 }
