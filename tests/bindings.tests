@@ -100,6 +100,26 @@ test "a binding can't be used to test a guess at another secret" {
   expect page.save() fails stale("/key")
 }
 
+test "items whose omitted fields a secret is bound to can change places only if those are equal" {
+  rules = [Rule.secret("/key", ["via/host"]), Rule.omit("/via/host")]
+  var equal = Page(`{"key":1,"via":[{"host":"a"},{"host":"a"}]}`, rules)
+  equal.move_to_end("via", 0)
+  expect equal.save() == `{"key":1,"via":[{"host":"a"},{"host":"a"}]}`
+
+  var different = Page(`{"key":1,"via":[{"host":"a"},{"host":"b"}]}`, rules)
+  different.move_to_end("via", 0)
+  expect different.save() fails stale("/key")
+}
+
+test "a null that the viewer can't see still binds" {
+  var page = Page(`{"host":"a","auth":{"key":null}}`, [
+    Rule.secret("/auth"),
+    Rule.secret("/auth/key", ["/host"]),
+  ])
+  page.enter("host", `"b"`)
+  expect page.save() fails stale("/auth")
+}
+
 // Each pair of paths spells the way to a server differently.
 fn any_spelling() -> (Text, Text) {
   each(

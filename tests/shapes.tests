@@ -1,7 +1,8 @@
 // Tries records and rules of any shape. With only two names, the rules often match and overlap.
+import clock { FakeRandom }
 import json { Tree }
 import random { Rng }
-import writeback { Rule }
+import writeback { Receipt, Redacted, Refused, Rule }
 
 const names: List<Text> = ["a", "b"]
 
@@ -85,4 +86,89 @@ test "no mark is saved, however the copy is scrambled" {
 
   // Both outcomes have to be common for this to show anything.
   expect 400 < saved_count < 1600
+}
+
+// Gives each hidden value another, which looks like a placeholder. Equal ones stay equal, since a
+// binding can tell that much.
+fn change_hidden(edit value: Tree, shown: read Tree?, salt: Str) {
+  match edit value {
+    :null => {}
+    :bool(_) | :number(_) | :text(_) => if shown != value {
+      value = :text("__redacted_{salt}{value.json()}")
+    }
+    :list(items) => for index, edit item in items {
+      change_hidden(
+        edit item,
+        if shown is some(:list(list)) { list.get(index) } else { none },
+        salt,
+      )
+    }
+    :object(fields) =>
+      fields.edit_each((name, edit member) => change_hidden(edit member, shown?.get(name), salt))
+  }
+}
+
+fn redact_with_fixed_seed(record: Tree, rules: [Rule]) -> Redacted {
+  with Random = FakeRandom.new() { writeback.redact(record, rules) }
+}
+
+fn refusal_of(receipt: Receipt, edited: Tree, original: Tree) -> Refused? {
+  _ = writeback.restore(receipt, edited, original) catch refusal { return refusal }
+  none
+}
+
+test "a viewer who types the hidden values gets the same answer as one who guesses wrong" {
+  var rng = random.new(2), reasons = Set<Text>()
+  for _ in 0..4000 {
+    rules = List.filled_by(3, _ => any_rule(edit rng))
+    var guessed = any_tree(edit rng, 4), other = copy guessed
+    var edited = redact_with_fixed_seed(guessed, rules).outgoing
+    change_hidden(edit guessed, edited, "x")
+    change_hidden(edit other, edited, "y")
+    first = redact_with_fixed_seed(guessed, rules)
+    second = redact_with_fixed_seed(other, rules)
+    expect first.outgoing == edited and second.outgoing == edited
+
+    scramble(edit edited, parts_of(edited) + parts_of(guessed), edit rng)
+    refusal = refusal_of(first.receipt, edited, guessed)
+    expect refusal == refusal_of(second.receipt, edited, other)
+    reasons.add(refusal?.reason.name else "saved")
+  }
+
+  expect reasons.keys().sorted() == [
+    "duplicate_item", "forbidden_field", "foreign_item", "locked_field", "misplaced_placeholder",
+    "saved", "stale_secret", "untagged_item",
+  ]
+}
+
+fn marks_in(outgoing: Tree) -> List<Text> {
+  parts_of(outgoing).map(part => part.json()).filter(text => text.starts_with(`"__redacted_`))
+}
+
+test "no mark is used twice, in one copy or in two" (seed: u32) {
+  var rng = random.new(seed)
+  for _ in 0..20 {
+    original = any_tree(edit rng, 4)
+    rules = List.filled_by(3, _ => any_rule(edit rng))
+    marks = marks_in(writeback.redact(original, rules).outgoing)
+      + marks_in(writeback.redact(original, rules).outgoing)
+    expect Set.of(marks).size == marks.size
+  }
+}
+
+test "a receipt and a copy still work after they've been stored, and the record reordered" (
+  seed: u32,
+) {
+  var rng = random.new(seed)
+  for _ in 0..20 {
+    var original = any_tree(edit rng, 4)
+    redacted = writeback.redact(original, [any_rule(edit rng), Rule.secret("/a/b", ["*/a"])])
+    receipt = json.decode<Receipt>(json.encode(redacted.receipt))
+    expect receipt == redacted.receipt
+
+    original.sort()
+    var saved = writeback.restore(receipt, json.parse(redacted.outgoing.json()).tree(), original)
+    saved.sort()
+    expect saved == original
+  }
 }
