@@ -8,7 +8,8 @@ import ./src/unedited
 import ./src/values
 import ./writeback
 import ./src/marks { PlaceId }
-import ./src/receipts
+import ./src/receipts { Receipt }
+import ./src/redirection { Bond, Way }
 import ./src/refusals { Refused }
 import ./src/rules { Rule }
 import ./src/scopes { Scope }
@@ -26,6 +27,31 @@ pub fn unedited_copy_is_restored(record: Tree, rules: [Rule]) -> ProofOnly<Bool>
   proof unedited.is_restored_exactly(part, receipts.view_of(redacted.receipt, record))
   restored = writeback.restore(redacted.receipt, redacted.outgoing, record)
   proof_only(is_exactly(record, restored))
+}
+
+// While a hidden value is kept, each value that it's bound to is saved as it was in the original.
+pub fn kept_value_is_not_redirected(
+  receipt: Receipt,
+  edited: Tree,
+  original: Tree,
+  bond: ProofOnly<Bond>,
+  way: Way,
+  own: Str,
+  other: Str,
+) -> Tree fails Refused {
+  spec history = History.at_top(receipts.sent_copy(receipt, original), original, receipt.rules)
+  spec whole = Part { edited, history }
+
+  claim if succeeds and bond.is_among(receipt.rules) {
+    bond.holds_at(way, own, other, whole, result)
+  }
+
+  saved = writeback.restore(receipt, edited, original)
+  proof if bond.is_among(receipt.rules) {
+    redirection.honoring_is_enough(whole, saved, bond, way, own, other)
+  }
+
+  saved
 }
 
 // Whichever seed is drawn, the copy tells nothing of a secret but that it's set, and nothing of an

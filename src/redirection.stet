@@ -72,7 +72,24 @@ pub spec fn is_untouched(before: Tree?, after: Tree?, path: [Step]) -> Bool {
 
 // Take any list or object on the way to a hidden value that's kept. If the bound path ends there,
 // all of it is as it was. If the path turns off into another member, so is all that it leads to.
-pub proof fn kept_value_is_not_redirected(
+pub spec fn Bond.holds_at(self, way: Way, own: Str, other: Str, whole: Part, saved: Tree) -> Bool {
+  holder = way.part_in(whole) else return true
+  now = way.value_in(saved) else return true
+  rest = @rest_at(way.route()) else return true
+  was = holder.history.original
+  if holder.edited is none { return true }  // An omitted value is saved whole, by `is_faithful`.
+  if rest.size == 0 {
+    return not holder.keeps(@rule, @means) or is_untouched(was, now, rest)
+  }
+
+  member = holder.member(own) else return true
+  path = past_member(rest, other) else return true
+  other == own
+    or not member.keeps(@rule, @means)
+    or is_untouched(was.member_named(other), now.member_named(other), path)
+}
+
+pub proof fn honoring_is_enough(
   whole: Part,
   saved: Tree,
   bond: Bond,
@@ -82,27 +99,10 @@ pub proof fn kept_value_is_not_redirected(
 ) {
   require whole.honors_bindings(saved), whole.history.scope.route is :top
   require bond.is_among(whole.history.scope.rules)
-
-  claim if way.part_in(whole) is some(holder)
-      and holder.edited is not none
-      and holder.keeps(bond.rule, bond.means)
-      and way.value_in(saved) is some(now)
-      and bond.rest_at(way.route()) is some(rest)
-      and rest.size == 0 {
-    is_same(holder.history.original, now)
-  }
-
-  claim if way.part_in(whole) is some(holder)
-      and holder.member(own) is some(member)
-      and member.keeps(bond.rule, bond.means)
-      and way.value_in(saved) is some(now)
-      and bond.rest_at(way.route()) is some(rest)
-      and other != own
-      and past_member(rest, other) is some(path) {
-    is_untouched(holder.history.original.member_named(other), now.member_named(other), path)
-  }
+  claim bond.holds_at(way, own, other, whole, saved)
 
   nothing_on_the_way_is_stale(whole, saved, bond, way)
+  agreeing_is_untouched(way.part_in(whole)?.history.original, way.value_in(saved), [])
   if way.part_in(whole) is some(part)
       and way.value_in(saved) is some(value)
       and bond.rest_at(way.route()) is some(field)
