@@ -123,11 +123,6 @@ pub fn Kept.check_bindings(self, versions: Versions, cursor: Cursor, location: L
   }
 
   for rule, _ in @first_by_rule {
-    invariant every done: RuleIndex {
-      _rest.has(done)
-        or every field in @part.bound_fields(done) { @part.honors(versions.merged, field, done) }
-    }
-
     for field in cursor.bound_fields(rule, versions.original is :list(_)) {
       if @first_stale(rule, field, versions, location) is some(stale) { fail stale.refusal() }
     }
@@ -223,9 +218,7 @@ fn up_to_wildcard(holder: Location, field: [Step]) -> Location {
   claim result == past_names(holder, field)
 
   var location = holder
-  for index, step in field {
-    invariant past_names(location, field[index..]) == past_names(holder, field)
-
+  for step in field {
     :name(name) = step else break
     location = location.member(name)
   }

@@ -76,7 +76,6 @@ fn hide_members(fields: Box<Fields>, place: Place) -> Tree fails TagNameTaken {
   var shown = List<(Str, Tree)>()
   for index, name in fields.names {
     invariant shown.map(entry => entry.0) == place.cursor.scope.visible(fields.names[..index])
-    invariant json.have_distinct_names(shown)
     invariant every entry in shown {
       entry.0 != place.tag_name and any done in 0..index {
         entry.0 == fields.names[done]

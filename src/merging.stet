@@ -113,9 +113,6 @@ fn merge_items(edited: List<Tree>, place: Place, edit kept: Kept) -> Tree fails 
     }
 
     invariant kept.part == old kept.part and every done in 0..index { kept.covers_item(done) }
-    invariant every done, value in merged {
-      kept.part.item(done) is some(part) and part.honors_bindings(value)
-    }
 
     inside = place.item(index, origins[index])
     var kept_inside = Kept(proof_only(inside.part(item)))
@@ -201,7 +198,6 @@ proof fn covers_saved_names(kept: Kept, members: [(Str, Tree)], edited: Box<Fiel
   require every entry in members { kept.covers_member(entry.0) }
   claim kept.is_complete()
 
-  prove every name in saved_names(edited.names, kept.part.history) { kept.covers_member(name) }
   prove every name: Text {
     kept.part.member(name) is none or saved_names(edited.names, kept.part.history).has(name)
   }

@@ -61,7 +61,6 @@ pub proof fn is_restored_exactly(part: Part, view: View) {
       every found: Writing { not found.is_stray(saved, history.sent, history) }
     }
   } by {
-    saves_the_original(part, history.original, view, saved)
     strays.unedited_copy_has_no_stray(saved, history)
   }
 }
@@ -87,27 +86,19 @@ proof fn saves_the_original(part: Part, original: Tree, view: View, saved: Tree)
     prove every index, name in fields.names {
       saved.member_named(name) is some(value) and is_exactly(fields.values[index], value)
     } by {
-      prove original.member_named(name) == fields.values[index]
       if view.scope.omits(name) {
-        prove saved.member_named(name) == fields.values[index]
         is_exactly_itself(fields.values[index])
       } else {
         member_is_unedited(part, original, view, name)
-        prove part.member(name) is some(member)
-          and saved.member_named(name) is some(kept)
-          and is_saved_as(member, kept)
         if part.member(name) is some(inner) and saved.member_named(name) is some(value) {
           saves_the_original(inner, fields.values[index], view.member(name), value)
         }
       }
     }
 
-    prove names_in(saved) == fields.names
     return
   }
 
-  nothing_is_hidden_beyond_rules(view.scope, "")
-  prove saved == original
   is_exactly_itself(original)
 }
 
@@ -124,7 +115,6 @@ proof fn has_no_fault(part: Part, original: Tree, view: View, reason: Reason, at
     reason,
     at,
   )
-  no_member_is_bad(part, original, view, reason, at)
   prove every saved: Tree {
     if is_saved_as(part, saved) { not breaks_binding(part, saved, reason, at) }
   } by {
@@ -172,7 +162,6 @@ proof fn nothing_is_stale(
   saves_the_original(part, original, view, saved)
   is_exactly_itself(part.history.sent)
   equals_agree(part.history.sent, part.history.sent, field)
-  equals_agree(original, saved, field)
   prove every index, value in items_in(saved) {
     if part.item(index) is some(inner) and past_item(field) is some(inside) {
       inner.honors(value, inside, rule)
@@ -187,7 +176,6 @@ proof fn nothing_is_stale(
   prove every name: Text {
     every means: Means { not part.is_stale_in(name, saved, field, rule, means) }
   } by {
-    member_is_unedited(part, original, view, name)
     if part.member(name) is some(member)
         and member.edited is not none
         and past_member(field, name) is some(rest)
@@ -205,7 +193,6 @@ proof fn item_is_unedited(part: Part, original: Tree, view: View, index: Int) {
   }
 
   nothing_is_hidden_beyond_rules(view.scope, "")
-  each_item_is_its_own_origin(part.history.roster())
 }
 
 proof fn member_is_unedited(part: Part, original: Tree, view: View, name: Str) {
@@ -226,17 +213,6 @@ proof fn nothing_is_hidden_beyond_rules(scope: Scope, name: Str) {
   }
 }
 
-proof fn each_item_is_its_own_origin(roster: Roster) {
-  require are_unambiguous(roster.marks())
-  claim every index, item in roster.sent {
-    if roster.marks_on(item).size > 0 {
-      roster.origin_of(item) == index
-    } else {
-      roster.origin_of(item) is none
-    }
-  }
-}
-
 proof fn no_item_is_bad(
   roster: Roster,
   edited: [Tree],
@@ -246,13 +222,6 @@ proof fn no_item_is_bad(
 ) {
   require roster.sent == edited or roster.sent.size == 0
   claim if are_unambiguous(roster.marks()) { not has_bad_item(edited, roster, list, reason, at) }
-
-  if are_unambiguous(roster.marks()) { each_item_is_its_own_origin(roster) }
-}
-
-proof fn no_member_is_bad(part: Part, original: Tree, view: View, reason: Reason, at: Location) {
-  require is_unedited(part, original, view)
-  claim part.edited is some(edited) and not has_bad_member(edited, part.history, reason, at)
 }
 
 proof fn names_are_restored(part: Part, original: Tree, view: View) {
@@ -271,8 +240,6 @@ proof fn names_are_restored(part: Part, original: Tree, view: View) {
       prove every name in names { not view.scope.omits(name) } by {
         nothing_is_hidden_beyond_rules(view.scope, name)
       }
-
-      prove view.scope.visible(names) == names
     }
   }
 }

@@ -84,7 +84,6 @@ pub fn changed_members(before: Tree, after: Tree, pattern: [Step]) -> List<Text>
 
   var changed = List<Text>()
   for index, name in names_of(before) {
-    invariant every found in changed { not agree_in_member(before, after, pattern, found) }
     invariant every done in names_of(before)[..index] {
       changed.has(done) or agree_in_member(before, after, pattern, done)
     }
