@@ -1,13 +1,13 @@
 // The promises that compare several calls. Those about one call are in writeback.stet.
 import json { Tree }
-import ./src/concealment { View, differ_only_in_hidden, is_exactly }
+import ./src/concealment { differ_only_in_hidden, is_exactly }
 import ./src/faithfulness { History }
 import ./src/hiding { OutgoingCopy }
 import ./src/staleness { Part }
 import ./src/unedited
 import ./src/values
 import ./writeback
-import ./src/marks { PlaceId }
+import ./src/marks
 import ./src/receipts { Receipt }
 import ./src/redirection { Bond, Way }
 import ./src/refusals { Refused }

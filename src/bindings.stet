@@ -5,7 +5,6 @@ import ./locations { Location }
 import ./patterns { Step }
 import ./refusals { Refused, refused }
 import ./rules { Cursor, RuleIndex }
-import ./faithfulness { items_in }
 import ./staleness { Part }
 import ./values { items_of }
 

@@ -1,7 +1,7 @@
 // What a refusal's path may tell the viewer. This doesn't go by why the edit was refused.
 import json { Tree }
 import ./faithfulness { History }
-import ./grounds { breaks_binding, has_fault, is_along, past_names }
+import ./grounds { has_fault, is_along, past_names }
 import ./locations { Location }
 import ./patterns { Step }
 import ./refusals { Reason, Refused }

@@ -4,6 +4,7 @@ import json { Tree }
 import ./hiding { OutgoingCopy }
 import ./rules { Rule }
 import ./locations { Location }
+import ./marks { new_item_tag }
 import ./rosters { Roster, are_unambiguous }
 import ./scopes { Scope }
 
@@ -64,6 +65,11 @@ pub spec fn History.is_placeholder(self, edited: Tree) -> Bool {
   @scope.has(:secret) and edited is :text(_) and edited == @sent
 }
 
+// Any other tag is that of an item from elsewhere, whose omitted fields would be lost.
+pub spec fn History.accepts_tag(self, tag: Tree) -> Bool {
+  tag == :text(new_item_tag) or @sent.member_named(@tag_name) == tag
+}
+
 // Omitted fields come back only to an object that the viewer was shown. One that they typed over a
 // placeholder gets nothing.
 pub spec fn History.holder(self) -> Tree {
@@ -85,10 +91,12 @@ pub spec fn is_faithful(saved: Tree, edited: Tree, history: History) -> Bool {
       and are_unambiguous(history.roster().marks())
       and every index, item in items {
         not history.roster().is_repeat(items, index)
+          and not history.roster().may_have_lost_tag(items, item)
           and is_faithful(saved_items[index], item, history.of_item(item, index))
       }
     :object(fields) => saved is :object(saved_fields)
       and saved_fields.names == saved_names(fields.names, history)
+      and (if edited.member_named(history.tag_name) is some(tag) { history.accepts_tag(tag) })
       and (every name in names_in(history.holder()) {
         if history.omitted_value(name) is some(value) { saved.member_named(name) == value }
       })

@@ -1,10 +1,8 @@
 // When an edit may be refused, and where the refusal may point. These definitions are for claims,
 // and use none of the code that they judge. Stray placeholders have theirs in strays.stet.
 import json { Tree }
-import ./bindings { Means }
 import ./faithfulness { History, is_faithful }
 import ./locations { Location }
-import ./marks { new_item_tag }
 import ./patterns { Step }
 import ./refusals { Reason, Refused }
 import ./rosters { Roster, are_unambiguous }
@@ -50,25 +48,10 @@ pub spec fn has_bad_item(
   any index, item in edited {
     at == list.item(index) and match reason {
       :duplicate_item => roster.is_repeat(edited, index)
-      :untagged_item => roster.scope.may_reach(:omitted)
-        and roster.origin_of(item) is none
-        and is_untagged(item, roster.tag_name)
-        and drops_an_item(edited.map(each => roster.origin_of(each)), roster.marks())
+      :untagged_item => roster.may_have_lost_tag(edited, item)
       else => false
     }
   }
-}
-
-pub spec fn is_untagged(item: Tree, tag_name: Str) -> Bool {
-  match item {
-    :null | :bool(_) | :number(_) | :text(_) => false
-    :object(_) => item.member_named(tag_name) is none
-    :list(items) => any inner in items { is_untagged(inner, tag_name) }
-  }
-}
-
-pub spec fn drops_an_item(origins: [Int?], sent: [List<Text>]) -> Bool {
-  any index, marks in sent { marks.size > 0 and not origins.has(index) }
 }
 
 pub spec fn has_bad_member(edited: Tree, history: History, reason: Reason, at: Location) -> Bool {
@@ -76,8 +59,7 @@ pub spec fn has_bad_member(edited: Tree, history: History, reason: Reason, at: L
   match reason {
     :foreign_item => at == history.location
       and edited.member_named(history.tag_name) is some(tag)
-      and tag != :text(new_item_tag)
-      and history.sent.member_named(history.tag_name) != tag
+      and not history.accepts_tag(tag)
     :forbidden_field => any name in fields.names {
       at == history.location.member(name) and name != history.tag_name and history.scope.omits(name)
     }

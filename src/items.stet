@@ -1,10 +1,12 @@
 // Follows a list's items through moves, insertions and deletions. It goes by their marks alone, and
 // never guesses from a position or a likeness.
 import json { Tree }
-import ./grounds { drops_an_item, has_bad_item, is_untagged }
+import ./grounds { has_bad_item }
 import ./locations { Location }
 import ./refusals { Refused, refused }
-import ./rosters { Roster, are_unambiguous, marks_carried, origin_among, share_a_mark }
+import ./rosters {
+  Roster, are_unambiguous, drops_an_item, is_untagged, marks_carried, origin_among, share_a_mark,
+}
 import ./rules { Cursor }
 
 // Returns the index in `sent` that each edited item came from, or none for a new item. `cursor` is
@@ -32,6 +34,10 @@ pub fn follow(
     }
   }
 
+  claim if succeeds {
+    every item in edited { not roster.may_have_lost_tag(edited, item) }
+  }
+
   claim if fails refusal {
     any at: Location {
       refusal.path == at.pointer() and has_bad_item(edited, roster, location, refusal.reason, at)
@@ -48,6 +54,8 @@ pub fn follow(
   origins = find_origins(edited_marks, sent_marks) catch repeat {
     fail refused(:duplicate_item, location.item(repeat.index))
   }
+
+  prove origins == edited.map(item => roster.origin_of(item))
 
   // A page that drops a tag seems to delete one item and add another, which would silently lose the
   // omitted fields. Whether the item really had any mustn't affect the answer.

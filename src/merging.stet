@@ -145,6 +145,10 @@ fn merge_members(edited: Box<Fields>, place: Place, edit kept: Kept) -> Tree fai
       kept.part.member(entry.0) is some(part) and part.honors_bindings(entry.1)
     }
 
+    invariant every done in 0..index {
+      edited.names[done] != place.tag_name or place.history().accepts_tag(edited.values[done])
+    }
+
     value = edited.values[index]
     if name == place.tag_name {
       if not place.accepts_tag(value) { fail refused(:foreign_item, place.location) }

@@ -7,7 +7,7 @@ import ./bindings { Means }
 import ./faithfulness { items_in }
 import ./patterns { Step }
 import ./rules { Binding, Rule, RuleIndex }
-import ./scopes { Route, past_item, past_member }
+import ./scopes { Route, past_member }
 import ./staleness { Part }
 
 // The way to one value.

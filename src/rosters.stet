@@ -26,6 +26,27 @@ pub spec fn Roster.is_repeat(self, edited: [Tree], index: Int) -> Bool {
     and any earlier in 0..index { @origin_of(edited[earlier]) == @origin_of(edited[index]) }
 }
 
+// Whether a new item might be a deleted one without its tag, so that omitted fields would be lost.
+pub spec fn Roster.may_have_lost_tag(self, edited: [Tree], item: Tree) -> Bool {
+  opaque
+  @scope.may_reach(:omitted)
+    and @origin_of(item) is none
+    and is_untagged(item, @tag_name)
+    and drops_an_item(edited.map(each => @origin_of(each)), @marks())
+}
+
+pub spec fn is_untagged(item: Tree, tag_name: Str) -> Bool {
+  match item {
+    :null | :bool(_) | :number(_) | :text(_) => false
+    :object(_) => item.member_named(tag_name) is none
+    :list(items) => any inner in items { is_untagged(inner, tag_name) }
+  }
+}
+
+pub spec fn drops_an_item(origins: [Int?], sent: [List<Text>]) -> Bool {
+  any index, marks in sent { marks.size > 0 and not origins.has(index) }
+}
+
 pub spec fn marks_carried(item: Tree, scope: Scope, tag_name: Str) -> [Text] {
   claim every mark in result { carries(item, mark, tag_name) }
 

@@ -5,7 +5,7 @@ import ./agreement { agree, agree_in_member }
 import ./bindings { Means }
 import ./concealment { View, is_copy, is_exactly }
 import ./faithfulness { is_faithful, items_in, names_in, saved_names, with_omitted, without_tag }
-import ./grounds { breaks_binding, has_bad_item, has_bad_member, has_fault, drops_an_item }
+import ./grounds { breaks_binding, has_bad_item, has_fault }
 import ./locations { Location }
 import ./patterns { Step }
 import ./refusals { Reason }
