@@ -62,6 +62,10 @@ pub fn redact(record: Tree, rules: [Rule]) -> Redacted fails Refused uses Random
 // Returns the record to save, which is `edited` with the hidden values of `original` put back.
 // Pass the record as it's stored now, so that an edit of an outdated copy is refused.
 pub fn restore(receipt: Receipt, edited: Tree, original: Tree) -> Tree fails Refused {
+  spec shown = receipts.sent_copy(receipt, original)
+  spec history = History.at_top(shown, original, receipt.rules)
+  spec whole = Part { edited, history }
+
   // No placeholder is saved.
   claim if succeeds { strays.adds_no_mark(result, original) }
 
@@ -70,32 +74,21 @@ pub fn restore(receipt: Receipt, edited: Tree, original: Tree) -> Tree fails Ref
     fails Refused { reason: :record_changed | :too_large, path: "" }
   }
 
-  // The edit is judged against a true copy of the original.
-  claim if receipts.sent_copy(receipt, original) returns shown {
-    view = receipts.view_of(receipt, original)
-    is_copy(shown.tree, original, view) and shown.tag_name == view.tag_name
-  }
-
-  // Just the edits are saved, and each hidden value that's kept is in its own place in its own
-  // item.
+  // Just the edits are saved. Each hidden value that's kept is in its own place in its own item,
+  // going by a copy whose items are in step with the original's.
   claim if succeeds {
-    is_faithful(
-      result,
-      edited,
-      History.at_top(receipts.sent_copy(receipt, original), original, receipt.rules),
-    )
+    view = receipts.view_of(receipt, original)
+    is_faithful(result, edited, history)
+      and is_copy(shown.tree, original, view)
+      and shown.tag_name == view.tag_name
   }
 
   // No hidden value is kept after a field that it's bound to has changed.
-  claim if succeeds {
-    history = History.at_top(receipts.sent_copy(receipt, original), original, receipt.rules)
-    Part { edited, history }.honors_bindings(result)
-  }
+  claim if succeeds { whole.honors_bindings(result) }
 
   // An edit is refused only for a fault that it really has, and the refusal says which and where.
   claim if fails refusal and receipts.fits(receipt, original) {
-    history = History.at_top(receipts.sent_copy(receipt, original), original, receipt.rules)
-    is_grounded(refusal, Part { edited, history }) or strays.is_grounded(refusal, edited, history)
+    is_grounded(refusal, whole) or strays.is_grounded(refusal, edited, history)
   }
 
   // A refusal has nothing in it that came from the original.

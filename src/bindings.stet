@@ -1,10 +1,12 @@
 // Refuses an edit that keeps a hidden value but changes a field that it's bound to.
 import json { Tree }
+import ./faithfulness { items_in }
 import ./grounds { breaks_binding, is_along, past_names }
 import ./locations { Location }
 import ./patterns { Step }
 import ./refusals { Refused, refused }
 import ./rules { Cursor, RuleIndex }
+import ./scopes { past_item }
 import ./staleness { Part }
 import ./values { items_of }
 
@@ -161,11 +163,23 @@ fn Kept.first_stale(
     return @first_stale_in_members(rule, field, versions, location)
   }
 
+  prove every name: Text {
+    if @part.member(name) is some(member) { keeps_nothing(member) }
+  }
+
   // A value that was put back whole has no items here either, and nothing in it has changed.
-  for item in @items {
+  for index, item in @items {
+    invariant every done in @items[..index] {
+      items_in(versions.merged).get(done.index) is some(saved)
+        and done.kept.part.honors(saved, field_in_item, rule)
+    }
+
     own = versions.item(item.index, item.origin)
     stale = item.kept.first_stale(rule, field_in_item, own, location.item(item.index))
-    if stale is not none { return stale }
+    if stale is some(found) {
+      proof stale_item_is_enough(@part, versions.merged, field, rule, item.index, found)
+      return found
+    }
   }
 
   none
@@ -227,6 +241,21 @@ fn up_to_wildcard(holder: Location, field: [Step]) -> Location {
 
 spec fn Versions.are_of(self, part: Part) -> Bool {
   @original == part.history.original and @sent == part.history.sent and part.edited == @edited
+}
+
+proof fn stale_item_is_enough(
+  part: Part,
+  saved: Tree,
+  field: [Step],
+  rule: RuleIndex,
+  index: Int,
+  stale: Stale,
+) {
+  require part.item(index) is some(item)
+    and items_in(saved).get(index) is some(value)
+    and past_item(field) is some(rest)
+    and is_verdict(stale, item, value, rest, rule)
+  claim is_verdict(stale, part, saved, field, rule)
 }
 
 spec fn is_verdict(found: Stale?, part: Part, saved: Tree, field: [Step], rule: RuleIndex) -> Bool {

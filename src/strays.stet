@@ -1,4 +1,4 @@
-// Finds the marks that are left in a record once its hidden values are back. The viewer has pasted
+// Finds the marks that are left of an edit once its hidden values are back. The viewer has pasted
 // those somewhere else, typed into them or brought them from another copy.
 import json { Tree }
 import ./concealment { is_exactly }
