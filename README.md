@@ -71,18 +71,31 @@ demo/main.stet also stores a receipt, reorders a list and pastes a placeholder.
 | `too_large` | The record is 1 GiB or more as JSON. This is the only way that `redact` fails. |
 
 ## What's proved
-These hold for every record that `restore` returns:
-- It has each value that the viewer sent back, in the same place, apart from tags and placeholders. All else in it comes from the same place in the original, where a list item's place is that of the item whose tag or placeholder it carries.
-- Where the viewer replaced a placeholder, it has only what they wrote there, and no part of the old secret.
-- No string or member name in it has the opening or the closing of a placeholder, unless the original had that very text. That's checked on every call. What's proved is that the check misses nothing at any depth, and that it recognizes each placeholder that's made.
+These hold for any record, rules and edited copy. The claims are in writeback.stet and proved.stet.
 
-It's also proved that the step that matches up a list never gives two items the same original.
+**The outgoing copy**
+- It has the original's visible values and items in their places and their order, with a placeholder for each secret that's set. It's the same copy that `restore` compares an edit with.
+- It shows nothing hidden. Given the same random seed, two records get the same copy if they differ only in their secrets' values or in their omitted fields. It does show whether a secret is null or absent.
 
-## What's only tested
-- An unedited copy restores the original exactly, and a fair edit is accepted with all of its hidden values.
-- A hidden value isn't kept after a field that it's bound to has changed, and moving its own item isn't a change.
-- The outgoing copy and the refusals show nothing hidden, and an omitted field can't be written.
-- The outgoing copy has the original's visible values and items in their places, which the first proof above takes for granted.
-- Each item and each secret gets its own tag or placeholder, and a receipt fits only its own record. Both rely on SHA-256.
+**What's saved**
+- An unedited copy is never refused, and restores the original exactly, down to the order of members and the spelling of numbers.
+- The result is just what the viewer sent back, without its tags, with its own secret for each placeholder that was kept, and with the omitted fields of each object that they were shown and sent back. So no omitted field is written or left behind, and nothing that they deleted or replaced comes back.
+- An item gets hidden values only from the original whose tag or placeholder it carries, and no two items get them from the same one.
+- No hidden value is kept after a field that it's bound to has changed. A second claim says so value by value, following the bound path from the top. That one leaves out a path beside the hidden field that begins with `*`.
+- No string or member name has the opening or the closing of a placeholder, unless the original had that very text. The edit is searched for those on every call. What's proved is that the search misses nothing, and that it recognizes each placeholder that's made.
 
-The tests compare generated edits with models, on generated records and with paths of any spelling. test/large.stet makes the round trip with 100,000 items (5 MB), which takes about a second, and with 10,000 levels of nesting.
+**Refusals**
+- If the record has the receipt's hash, an edit is refused only for a fault that it really has, and the reason names that fault. `redact` refuses only a record that `json.normalize` does, as too large.
+- A refusal's path is made only of names and positions in the edited copy, and names that a binding spells out.
+
+## Where the proofs stop
+- **That no two items of a list share a tag or placeholder is checked on every call** of `restore`, which would panic if they did. It would take a collision in 96 bits of SHA-256. The claims are about calls that return, so they don't rule out a panic.
+- **A binding lets the viewer learn a little from whether an edit is refused:** that a hidden field is there, or that two items have equal values in an omitted field that something is bound to. That a refusal can't confirm a guess at a hidden value is only tested.
+
+The claims share these jobs with the code, so they're only tested:
+- Reading a rule's path from its text, writing a refusal as a pointer or as text, and storing a receipt as JSON.
+- Telling that two values differ only in the order of members or the spelling of numbers.
+- That a changed record has another hash, and that placeholders and tags differ between lists, members and copies. Both rely on SHA-256.
+- Recognizing a placeholder that's been cut or typed into.
+
+The tests also compare generated edits with models, on generated records and with paths of any spelling. test/large.stet makes the round trip with 100,000 items (5 MB), which takes about a second, and with 10,000 levels of nesting.
