@@ -1,18 +1,18 @@
-// The promises that compare several calls. Those about one call are in writeback.stet.
+// The promises that follow from the claims in writeback.stet. Nothing calls these functions.
 import json { Tree }
 import ./src/concealment { differ_only_in_hidden, is_exactly }
 import ./src/faithfulness { History }
 import ./src/hiding { OutgoingCopy }
-import ./src/staleness { Part }
-import ./src/unedited
-import ./src/values
-import ./writeback
 import ./src/marks
 import ./src/receipts { Receipt }
 import ./src/redirection { Bond, Way }
 import ./src/refusals { Refused }
 import ./src/rules { Rule }
 import ./src/scopes { Scope }
+import ./src/staleness { Part }
+import ./src/unedited
+import ./src/values
+import ./writeback
 
 // An unedited copy is never refused, and restores the original exactly.
 pub fn unedited_copy_is_restored(record: Tree, rules: [Rule]) -> ProofOnly<Bool> fails Refused {

@@ -177,6 +177,7 @@ fn Kept.first_stale(
     own = versions.item(item.index, item.origin)
     stale = item.kept.first_stale(rule, field_in_item, own, location.item(item.index))
     if stale is some(found) {
+      // Without this step, the proof takes a far longer search.
       proof stale_item_is_enough(@part, versions.merged, field, rule, item.index, found)
       return found
     }

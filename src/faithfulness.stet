@@ -2,10 +2,10 @@
 // belong. These definitions are for claims, and use none of the code that they judge.
 import json { Tree }
 import ./hiding { OutgoingCopy }
-import ./rules { Rule }
 import ./locations { Location }
 import ./marks { new_item_tag }
 import ./rosters { Roster, are_unambiguous }
+import ./rules { Rule }
 import ./scopes { Scope }
 
 // What an edited value used to be. For one that the viewer added, both trees are null.

@@ -4,12 +4,12 @@ import json { Tree }
 import ./concealment { is_exactly }
 import ./disclosure { points_into, shows_nothing_hidden }
 import ./faithfulness { History, is_faithful, items_in }
-import ./values { items_of }
 import ./hiding { OutgoingCopy }
-import ./rules { Rule }
 import ./locations { Location }
 import ./marks { resembles_mark }
 import ./refusals { Refused, refused }
+import ./rules { Rule }
+import ./values { items_of }
 
 // Text that the viewer was shown as the original's is real data, whatever it looks like. Text that
 // was hidden doesn't count, or the answer would tell them whether they had guessed it.

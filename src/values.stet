@@ -1,8 +1,8 @@
 // Picks out parts of JSON values, and compares them.
 import json { Tree }
+import ./agreement { agree, agree_in_member, leads_somewhere }
 import ./concealment { is_exactly }
 import ./patterns { Step }
-import ./agreement { agree, agree_in_member, leads_somewhere }
 
 // Returns one spelling for a value. Browsers and databases reorder members and respell numbers, so
 // neither of those makes a different value. Returns none for a value that's too large.
