@@ -100,6 +100,17 @@ test "a binding can't be used to test a guess at another secret" {
   expect page.save() fails stale("/key")
 }
 
+test "a guess that's been saved can't be tested by swapping it with a secret" {
+  rules = [Rule.secret("/key", ["cards/*/pin"]), Rule.secret("/cards/*")]
+  var first = Page(`{"key":1,"cards":[{"pin":1234}]}`, rules)
+  first.append("cards", json.parse(each(`{"pin":1234}`, `{"pin":9999}`)).tree())
+  first.enter("key", "2")
+
+  var second = Page(first.save(), rules)
+  second.move_to_end("cards", 0)
+  expect second.save() fails stale("/key")
+}
+
 test "items whose omitted fields a secret is bound to can change places only if those are equal" {
   rules = [Rule.secret("/key", ["via/host"]), Rule.omit("/via/host")]
   var equal = Page(`{"key":1,"via":[{"host":"a"},{"host":"a"}]}`, rules)
