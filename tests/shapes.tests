@@ -88,23 +88,20 @@ test "no mark is saved, however the copy is scrambled" {
   expect 400 < saved_count < 1600
 }
 
-// Gives each hidden value another, which looks like a placeholder. Equal ones stay equal, since a
-// binding can tell that much.
-fn change_hidden(edit value: Tree, shown: read Tree?, salt: Str) {
+// Gives each hidden value another, which looks like a placeholder and is one of `choice_count`.
+fn change_hidden(edit value: Tree, shown: read Tree?, choice_count: Int, edit rng: Rng) {
   match edit value {
     :null => {}
     :bool(_) | :number(_) | :text(_) => if shown != value {
-      value = :text("__redacted_{salt}{value.json()}")
+      value = :text("__redacted_{rng.below(choice_count)}")
     }
     :list(items) => for index, edit item in items {
-      change_hidden(
-        edit item,
-        if shown is some(:list(list)) { list.get(index) } else { none },
-        salt,
-      )
+      shown_item = if shown is some(:list(list)) { list.get(index) } else { none }
+      change_hidden(edit item, shown_item, choice_count, edit rng)
     }
-    :object(fields) =>
-      fields.edit_each((name, edit member) => change_hidden(edit member, shown?.get(name), salt))
+    :object(fields) => fields.edit_each((name, edit member) => {
+      change_hidden(edit member, shown?.get(name), choice_count, edit rng)
+    })
   }
 }
 
@@ -123,8 +120,8 @@ test "a viewer who types the hidden values gets the same answer as one who guess
     rules = List.filled_by(3, _ => any_rule(edit rng))
     var guessed = any_tree(edit rng, 4), other = copy guessed
     var edited = redact_with_fixed_seed(guessed, rules).outgoing
-    change_hidden(edit guessed, edited, "x")
-    change_hidden(edit other, edited, "y")
+    change_hidden(edit guessed, edited, 2, edit rng)
+    change_hidden(edit other, edited, 1 << 32, edit rng)
     first = redact_with_fixed_seed(guessed, rules)
     second = redact_with_fixed_seed(other, rules)
     expect first.outgoing == edited and second.outgoing == edited

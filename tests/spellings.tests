@@ -47,11 +47,25 @@ fn any_shape(edit rng: Rng, depth: Int) -> Tree {
   json.from_members([("a", first), ("b", second)])
 }
 
-fn fill(edit value: Tree, edit rng: Rng) {
+fn fill(edit value: Tree, limit: Int, edit rng: Rng) {
   match edit value {
-    :list(items) => for edit item in items { fill(edit item, edit rng) }
-    :object(fields) => fields.edit_each((_, edit member) => fill(edit member, edit rng))
-    else => value = json.from_int(rng.below(100))
+    :list(items) => for edit item in items { fill(edit item, limit, edit rng) }
+    :object(fields) => fields.edit_each((_, edit member) => fill(edit member, limit, edit rng))
+    else => value = json.from_int(rng.below(limit))
+  }
+}
+
+// Replaces each number that the viewer isn't shown with the way to it.
+fn label_hidden(edit value: Tree, shown: read Tree?, route: [Hop]) {
+  match edit value {
+    :list(items) => for index, edit item in items {
+      shown_item = if shown is some(:list(list)) { list.get(index) } else { none }
+      label_hidden(edit item, shown_item, route + [Hop.item(index)])
+    }
+    :object(fields) => fields.edit_each((name, edit member) => {
+      label_hidden(edit member, shown?.get(name), route + [Hop.member(name)])
+    })
+    else => if shown != value { value = :text(pointer(route)) }
   }
 }
 
@@ -237,13 +251,19 @@ fn KeptValue.is_stale(self, rule: ModelRule, before: Tree, after: Tree) -> Bool 
 // Returns whether the edit was one that had to be saved.
 fn try_an_edit(edit rng: Rng) -> Bool {
   var original = any_shape(edit rng, 2 + rng.below(3))
-  fill(edit original, edit rng)
+  fill(edit original, [1, 2, 100, 100][rng.below(4)], edit rng)
   rules = List.filled_by(1 + rng.below(2), _ => any_rule(original, edit rng))
   redacted = writeback.redact(original, rules.map(rule => rule.real()))
   var viewer = Viewer { rng: random.new(rng.below(1 << 32)), disguises: rng.below(2) == 0 }
+  var twin = copy viewer
   reply = viewer.reply(original, redacted.outgoing, original, Move {})
+
+  // The answer mustn't depend on the hidden values, so the model judges the same edit without them.
+  var labeled = copy original
+  label_hidden(edit labeled, redacted.outgoing, [])
+  labeled_reply = twin.reply(labeled, redacted.outgoing, labeled, Move {})
   stale = viewer.kept.filter(kept => rules.any(rule => {
-    kept.is_stale(rule, original, reply.saved)
+    kept.is_stale(rule, labeled, labeled_reply.saved)
       or kept.is_stale(rule, redacted.outgoing, reply.edited)
   }))
 
