@@ -2,7 +2,6 @@
 
 ## Open questions
 - **Should an object that's typed over a secret list item need a tag?** We assume so, where fields of the items are omitted. It counts as deleting one item and adding another, so it's refused as `untagged_item` until it has the tag `new`.
-- **May a viewer learn that two omitted values are equal?** We assume so. If a secret is bound to an omitted field of another list's items, swapping two of those is refused only if that field differs. Refusing every such move would hide this, but would ask for a secret again when nothing has changed.
 
 ## Rules that must always hold
 1. If I change nothing, the record comes back exactly as it was.
@@ -27,6 +26,7 @@
 - A new item needs no tag, unless an item is also deleted from a list in which fields are omitted.
 - Adding or removing a bound field is a change, and null isn't the same as absent. Text is compared exactly, and a value that has grown to 1 GiB counts as changed. The order of members and the spelling of numbers don't count, there or in telling whether the stored record has changed.
 - If one secret is bound to another, typing that other one is a change even if it's the same, so that a guess can't be tested.
+- If a bound path leads to hidden values in another list's items, moving those items is a change even if the values are equal, for the same reason.
 - New text that has `__redacted_` or `_redacted__` in it, in either case, counts as a placeholder, even if a hidden value has that very text. One that has lost both of those can't be recognized.
 - A `locked_field` path is spelled as the binding is, but with the position of the hidden value's own item, and stops before a `*` that covers several values.
 - Members are saved in the order that they came back in, with omitted ones at their old positions.

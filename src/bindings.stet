@@ -11,7 +11,13 @@ import ./staleness { Part }
 import ./values { items_of }
 
 // One value at each stage of its round trip.
-pub data Versions { original: read Tree, sent: read Tree, edited: read Tree, merged: read Tree }
+pub data Versions {
+  original: read Tree,
+  sent: read Tree,
+  edited: read Tree,
+  merged: read Tree,
+  tag_name: Str,
+}
 
 // The viewer's versions are compared too, so that a secret that's typed again always counts as
 // changed. Otherwise the answer would tell the viewer whether they had guessed it.
@@ -19,13 +25,17 @@ fn Versions.has_changed(self) -> Bool {
   not (values.agree_at(@sent, @edited, []) and values.agree_at(@original, @merged, []))
 }
 
-// The same for an object, member by member.
+// The same for an object, member by member. A hidden value whose place another has taken counts as
+// changed too, or the answer would tell the viewer whether the two are equal.
 fn Versions.changed_members(self, field: [Step]) -> List<Text> {
-  values.changed_members(@sent, @edited, field) + values.changed_members(@original, @merged, field)
+  values.changed_members(@sent, @edited, field)
+    + values.changed_members(@original, @merged, field)
+    + values.displaced_members(@original, @sent, @edited, field, @tag_name)
 }
 
 fn Versions.member(self, name: Str) -> Versions? {
   Versions {
+    ..self,
     original: try @original.get(name),
     sent: try @sent.get(name),
     edited: try @edited.get(name),
@@ -35,6 +45,7 @@ fn Versions.member(self, name: Str) -> Versions? {
 
 fn Versions.item(self, index: Int, origin: Int) -> Versions {
   Versions {
+    ..self,
     original: items_of(@original)[origin],
     sent: items_of(@sent)[origin],
     edited: items_of(@edited)[index],
@@ -241,7 +252,10 @@ fn up_to_wildcard(holder: Location, field: [Step]) -> Location {
 }
 
 spec fn Versions.are_of(self, part: Part) -> Bool {
-  @original == part.history.original and @sent == part.history.sent and part.edited == @edited
+  @original == part.history.original
+    and @sent == part.history.sent
+    and part.edited == @edited
+    and @tag_name == part.history.tag_name
 }
 
 proof fn stale_item_is_enough(

@@ -79,7 +79,14 @@ fn merge_value(edited: Tree, place: Place, edit kept: Kept) -> Tree fails Refuse
   }
 
   if place.source is some(source) {
-    versions = Versions { original: source.original, sent: source.sent, edited, merged }
+    versions = Versions {
+      original: source.original,
+      sent: source.sent,
+      edited,
+      merged,
+      tag_name: place.tag_name,
+    }
+
     kept.check_bindings(versions, place.cursor, place.location)
   }
 

@@ -1,7 +1,7 @@
 // Which hidden values an edit keeps, and when keeping one breaks a binding. These definitions are
 // for claims, and use none of the code that they judge.
 import json { Tree }
-import ./agreement { agree_in_member, is_same }
+import ./agreement { agree_in_member, is_displaced_in, is_same }
 import ./bindings { Means }
 import ./faithfulness { History, items_in }
 import ./patterns { Step }
@@ -69,10 +69,14 @@ pub spec fn Part.has_changed(self, saved: Tree) -> Bool {
     and not (is_same(@history.sent, edited) and is_same(@history.original, saved))
 }
 
+// So does moving another hidden value into the place of one, even if the two are equal.
 pub spec fn Part.has_changed_in(self, saved: Tree, field: [Step], name: Str) -> Bool {
   @edited is some(edited)
     and not (agree_in_member(@history.sent, edited, field, name)
-      and agree_in_member(@history.original, saved, field, name))
+      and agree_in_member(@history.original, saved, field, name)
+      and not is_displaced_in(
+        @history.original, @history.sent, edited, field, @history.tag_name, name,
+      ))
 }
 
 // Whether such a value is kept, though something that `field` leads to from here has changed. In a

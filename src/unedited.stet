@@ -1,7 +1,7 @@
 // Lemmas that an unedited copy has no fault, and that the only faithful way to save it is as the
 // original. proved.stet states the promise that they lead to.
 import json { Tree }
-import ./agreement { agree, agree_in_member }
+import ./agreement { agree, agree_in_member, is_displaced, is_displaced_in }
 import ./bindings { Means }
 import ./concealment { View, is_copy, is_exactly }
 import ./faithfulness { is_faithful, items_in, names_in, saved_names, with_omitted, without_tag }
@@ -162,6 +162,7 @@ proof fn nothing_is_stale(
   saves_the_original(part, original, view, saved)
   is_exactly_itself(part.history.sent)
   equals_agree(part.history.sent, part.history.sent, field)
+  nothing_is_displaced(original, part.history.sent, field, view.tag_name)
   prove every index, value in items_in(saved) {
     if part.item(index) is some(inner) and past_item(field) is some(inside) {
       inner.honors(value, inside, rule)
@@ -272,6 +273,35 @@ proof fn equals_agree(before: Tree, after: Tree, path: [Step]) {
         and before.member_named(name) is some(was)
         and after.member_named(name) is some(now) {
       equals_agree(was, now, rest)
+    }
+  }
+}
+
+proof fn nothing_is_displaced(original: Tree, sent: Tree, path: [Step], tag_name: Str) {
+  decreases original.weight()
+  claim not is_displaced(original, sent, sent, path, tag_name) and every name: Text {
+    not is_displaced_in(original, sent, sent, path, tag_name, name)
+  }
+
+  if past_item(path) is some(inside) {
+    prove every index, item in items_in(original) {
+      if items_in(sent).get(index) is some(shown) {
+        not is_displaced(item, shown, shown, inside, tag_name)
+      }
+    } by {
+      if items_in(sent).get(index) is some(inner) {
+        nothing_is_displaced(item, inner, inside, tag_name)
+      }
+    }
+  }
+
+  prove every name: Text {
+    not is_displaced_in(original, sent, sent, path, tag_name, name)
+  } by {
+    if past_member(path, name) is some(rest)
+        and original.member_named(name) is some(was)
+        and sent.member_named(name) is some(member) {
+      nothing_is_displaced(was, member, rest, tag_name)
     }
   }
 }

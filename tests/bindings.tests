@@ -111,15 +111,24 @@ test "a guess that's been saved can't be tested by swapping it with a secret" {
   expect second.save() fails stale("/key")
 }
 
-test "items whose omitted fields a secret is bound to can change places only if those are equal" {
+test "items can't change places if a secret is bound to their omitted fields, even equal ones" {
   rules = [Rule.secret("/key", ["via/host"]), Rule.omit("/via/host")]
-  var equal = Page(`{"key":1,"via":[{"host":"a"},{"host":"a"}]}`, rules)
-  equal.move_to_end("via", 0)
-  expect equal.save() == `{"key":1,"via":[{"host":"a"},{"host":"a"}]}`
+  var page = Page(`{"key":1,"via":[{"host":"a"},{"host":` + each(`"a"`, `"b"`) + "}]}", rules)
+  page.move_to_end("via", 0)
+  expect page.save() fails stale("/key")
+}
 
-  var different = Page(`{"key":1,"via":[{"host":"a"},{"host":"b"}]}`, rules)
-  different.move_to_end("via", 0)
-  expect different.save() fails stale("/key")
+test "items can change places if the fields that a secret is bound to are visibly equal" {
+  rules = [Rule.secret("/key", ["via/host"]), Rule.omit("/via/id")]
+  var page = Page(`{"key":1,"via":[{"host":"a","id":1},{"host":"a","id":2}]}`, rules)
+  page.move_to_end("via", 0)
+  expect page.save() == `{"key":1,"via":[{"host":"a","id":2},{"host":"a","id":1}]}`
+}
+
+test "a secret that has nothing at a bound path can be typed again" {
+  var page = Page(`{"key":1,"pin":2}`, [Rule.secret("/key", ["*/host"]), Rule.secret("/pin")])
+  page.enter("pin", "3")
+  expect page.save() == `{"key":1,"pin":3}`
 }
 
 test "a null that the viewer can't see still binds" {
