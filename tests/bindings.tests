@@ -253,3 +253,12 @@ test "a stored receipt that doesn't say where its bound paths begin still works"
   redirected = json.parse(reply.replace(`"b"`, `"a"`)).tree()
   expect writeback.restore(receipt, redirected, original) fails stale("/0/key")
 }
+
+test "such a receipt still binds a wildcard that was beside the hidden field" {
+  original = json.parse(proxied_server).tree()
+  redacted = writeback.redact(original, [Rule.secret("/servers/password", ["*/host"])])
+  receipt = json.decode<Receipt>(json.encode(redacted.receipt).replace(`,"is_beside":true`, ""))
+  redirected = json.parse(redacted.outgoing.json().replace(`"x"`, `"evil"`)).tree()
+  expect writeback.restore(receipt, redacted.outgoing, original) == original
+  expect writeback.restore(receipt, redirected, original) fails stale("/servers/0/password")
+}
