@@ -2,7 +2,7 @@
 // where each hidden value was and where it went, and judges each one by itself.
 import json { Tree }
 import random { Rng }
-import writeback { Refused, Rule }
+import writeback { Receipt, Refused, Rule }
 
 type Hop = member(Text) | item(Int)
 type Route = List<Hop>
@@ -248,6 +248,13 @@ fn KeptValue.is_stale(self, rule: ModelRule, before: Tree, after: Tree) -> Bool 
   })
 }
 
+// Returns each receipt that can still be read once all the members of one name have been lost.
+fn with_a_field_missing(receipt: Receipt) -> List<Receipt> {
+  stored = json.encode(receipt)
+  names = Set.of(stored.split_text(`":`).filter_map(part => part.cut_last('"').1))
+  names.filter_map(name => json.try_decode<Receipt>(stored.replace("\"{name}\":", `"lost":`)))
+}
+
 // Returns whether the edit was one that had to be saved.
 fn try_an_edit(edit rng: Rng) -> Bool {
   var original = any_shape(edit rng, 2 + rng.below(3))
@@ -273,6 +280,11 @@ fn try_an_edit(edit rng: Rng) -> Bool {
     } else {
       refused.reason == :locked_field
     })
+
+    // No default may let through what the receipt was made to refuse.
+    for receipt in with_a_field_missing(redacted.receipt) {
+      expect writeback.restore(receipt, reply.edited, original) fails Refused { .. }
+    }
 
     return false
   }
