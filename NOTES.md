@@ -31,4 +31,4 @@
 - A `locked_field` path is spelled as the binding is, but with the position of the hidden value's own item, and stops before a `*` that covers several values.
 - Members are saved in the order that they came back in, with omitted ones at their old positions.
 - A receipt keeps the rules that it was made with, and works for as long as the record is unchanged. Drop it when the viewer's rights change.
-- If a stored receipt doesn't say that a bound path is beside its hidden field, the path is read as from the top. That matters only for one that begins with `*`.
+- If a stored receipt doesn't say that a bound path is beside its hidden field, the path is read both ways, and a change to either is refused. That matters only for one that begins with `*`.

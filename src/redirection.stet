@@ -47,7 +47,7 @@ pub spec fn Bond.is_among(self, rules: [Rule]) -> Bool {
     and rule.pattern == @pattern
     and rule.bindings.has(@binding)
     and @binding.shared <= @pattern.size
-    and not (@binding.is_beside and @binding.field.first() is some(:wildcard))
+    and not (@binding.is_beside is some(true) and @binding.field.first() is some(:wildcard))
 }
 
 pub spec fn Bond.path(self) -> [Step] { @pattern.first_items(@binding.shared) + @binding.field }

@@ -8,8 +8,9 @@ pub type Treatment = secret | omitted
 
 // A field that a hidden value is bound to. Its path has its first `shared` steps in common with the
 // rule's, and those lead to the same item. `field` is the rest of it. A path that `is_beside` the
-// hidden field begins in the object that holds it, so a wildcard there never stands for items.
-pub data Binding { shared: Size, field: Pattern, is_beside: Bool = false }
+// hidden field begins in the object that holds it, so a wildcard there never stands for items. An
+// older receipt doesn't say which it is.
+pub data Binding { shared: Size, field: Pattern, is_beside: Bool? }
 
 pub type Rule {
   internal readonly treatment: Treatment,
@@ -52,7 +53,7 @@ spec fn Binding.says(self, hidden: [Step], path: Str) -> Bool {
     and @shared <= hidden.size
     and hidden[..@shared] + @field == steps
     and (@field.size == 0 or hidden.get(@shared) != @field[0])
-    and @is_beside == not path.starts_with("/")
+    and @is_beside == some(not path.starts_with("/"))
 }
 
 fn parse_rule(treatment: Treatment, path: Str, bound_to: [Str]) -> Rule fails BadPath {
@@ -89,11 +90,16 @@ fn Lead.is_at_fork(self, binding: Binding, is_list: Bool) -> Bool {
   if binding.shared != @rule.pattern.size - @rest.size { return false }
   step = binding.field.first() else return true
 
-  // A wildcard stands for the items of the first list that the rule's own path skips.
-  if step is :wildcard and not binding.is_beside { return not @has_skipped_list }
+  // If both paths skip a list, they part inside the item that has the hidden value.
+  is_past_lists = not (is_list and begins_with_name(@rest))
+  if step is :name(_) { return is_past_lists }
 
-  // Otherwise, if both paths skip a list, they part inside the item that has the hidden value.
-  not (is_list and begins_with_name(@rest))
+  // From the top, a wildcard stands for the items of the first list that the rule's own path skips.
+  match binding.is_beside {
+    some(false) => not @has_skipped_list
+    some(true) => is_past_lists
+    none => is_past_lists or not @has_skipped_list  // Either guess could lose the binding.
+  }
 }
 
 // The rules that apply at one place in a record, or may apply further down.

@@ -87,9 +87,12 @@ pub spec fn Scope.bound_fields(self, index: RuleIndex, is_list: Bool) -> [List<S
 pub spec fn Route.is_fork(self, rule: Rule, binding: Binding, is_list: Bool) -> Bool {
   rest = @rest_of(rule.pattern) else return false
   if binding.shared + rest.size != rule.pattern.size { return false }
+  is_outermost = not @has_skipped_list(rule.pattern)
+  is_innermost = not (is_list and rest.first() is some(:name(_)))
   match binding.field.first() {
     none => true
-    some(:wildcard) if not binding.is_beside => not @has_skipped_list(rule.pattern)
-    else => not (is_list and rest.first() is some(:name(_)))
+    some(:wildcard) if binding.is_beside is some(false) => is_outermost
+    some(:wildcard) if binding.is_beside is none => is_outermost or is_innermost
+    else => is_innermost
   }
 }
