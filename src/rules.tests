@@ -11,3 +11,20 @@ test "a cursor finds the rules for each place" {
   expect not server.member("host").may_reach(:secret)
   expect not server.member("password").member("hint").may_reach(:secret)
 }
+
+// Returns how often a binding is checked on the way down {"a":[[[{"key":…}]]]}. Each check may read
+// all that's below it.
+fn check_count(rule: Rule) -> Int {
+  rules = [rule]
+  top = Cursor.at_top(rules)
+  outer = top.member("a")
+  middle = outer.items()
+  inner = middle.items()
+  item = inner.items()
+  [outer, middle, inner].sum(list => list.bound_fields(0, true).size)
+    + [top, item, item.member("key")].sum(other => other.bound_fields(0, false).size)
+}
+
+test "a bound list isn't compared again for each list that's inside it" {
+  expect check_count(Rule.secret("/a/key", ["/a"])) == 1
+}
