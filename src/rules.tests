@@ -25,6 +25,8 @@ fn check_count(rule: Rule) -> Int {
     + [top, item, item.member("key")].sum(other => other.bound_fields(0, false).size)
 }
 
-test "a bound list isn't compared again for each list that's inside it" {
-  expect check_count(Rule.secret("/a/key", ["/a"])) == 1
+test "a binding is checked once on the way to its hidden value, however it's spelled" {
+  path = each("/a", "/*") + "/*".repeat(each(0..4)) + "/key"
+  field = each("/a", "/*", "/b", "b", "*") + "/*".repeat(each(0..5)) + each("", "/host")
+  expect check_count(Rule.secret(path, [field])) == 1
 }
