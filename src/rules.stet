@@ -88,7 +88,9 @@ spec fn Lead.is_in(self, scope: Scope) -> Bool {
 // Whether a binding's `field` begins at this place.
 fn Lead.is_at_fork(self, binding: Binding, is_list: Bool) -> Bool {
   if binding.shared != @rule.pattern.size - @rest.size { return false }
-  step = binding.field.first() else return true
+
+  // A path that ends at a list covers its items too, so they needn't be compared again.
+  step = binding.field.first() else return not @has_skipped_list
 
   // If both paths skip a list, they part inside the item that has the hidden value.
   is_past_lists = not (is_list and begins_with_name(@rest))

@@ -90,7 +90,7 @@ pub spec fn Route.is_fork(self, rule: Rule, binding: Binding, is_list: Bool) -> 
   is_outermost = not @has_skipped_list(rule.pattern)
   is_innermost = not (is_list and rest.first() is some(:name(_)))
   match binding.field.first() {
-    none => true
+    none => is_outermost
     some(:wildcard) if binding.is_beside is some(false) => is_outermost
     some(:wildcard) if binding.is_beside is none => is_outermost or is_innermost
     else => is_innermost
