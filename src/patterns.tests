@@ -23,6 +23,12 @@ test "the syntax of other path languages is refused" {
   expect parse(path) fails BadPath { mistake: :unknown_syntax, .. }
 }
 
+test "a JSON Pointer's escapes are refused, and any other tilde is part of a name" {
+  path = each("/annotations/example.com~1token", "/~0key")
+  expect parse(path) fails BadPath { .. }
+  expect parse(`/~ann/key~/PROGRA\~1`) == [:name("~ann"), :name("key~"), :name("PROGRA~1")]
+}
+
 test "a relative path begins beside the last name" {
   expect parse_beside("tls/host", parse("/servers/*/key")) == parse("/servers/*/tls/host")
   expect parse_beside("url", parse("/hooks/*/headers/*")) == parse("/hooks/*/url")
