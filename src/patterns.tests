@@ -1,3 +1,5 @@
+import ./locations { Location }
+
 expect parse("/servers/*/password") == [:name("servers"), :wildcard, :name("password")]
 expect parse("/tls.key/clé 2") == [:name("tls.key"), :name("clé 2")]
 
@@ -27,6 +29,13 @@ test "a JSON Pointer's escapes are refused, and any other tilde is part of a nam
   path = each("/annotations/example.com~1token", "/~0key")
   expect parse(path) fails BadPath { .. }
   expect parse(`/~ann/key~/PROGRA\~1`) == [:name("~ann"), :name("key~"), :name("PROGRA~1")]
+}
+
+test "a member's pointer is either refused as a path, or leads to that member" {
+  signs: List<Text> = ["", "a", "~", "/", "0", "1", "*", ".", "-", "%", " "]
+  name = each(signs) + each(signs) + each(signs)
+  pattern = parse(Location.top.member(name).pointer()) catch _ { return }
+  expect inside_member(pattern, name) is some([])
 }
 
 test "a relative path begins beside the last name" {
