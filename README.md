@@ -44,7 +44,7 @@ demo/main.stet also stores a receipt, reorders a list and pastes a placeholder.
 `Rule.secret` shows a value of any type as a placeholder, which the viewer may keep, replace or remove. `Rule.omit` leaves a field out, and the viewer can't write it.
 
 - A path begins with `/`, and `*` stands for every item of a list or member of an object. A name that meets a list applies to each of its items.
-- `\` makes the next character part of a name, as in `/ports/\443/key`. List positions and other languages' syntax, such as `**` or `[0]`, fail with `BadPath`.
+- `\` makes the next character part of a name, as in `/ports/\443/key` or `/labels/a\/b`. List positions, `..`, `**`, `[0]` and JSON Pointer's `~0` and `~1` fail with `BadPath`.
 - A path in `bound_to` is either beside the hidden field, as `host` and `tls/name` are, or from the top, as `/proxy` is.
 - Where a bound path leads into the items of a list that holds the hidden value, it means that value's own item, however the two paths are spelled. So `/groups/*/users/*/key` can be bound to its own group's address with `/groups/*/url` or `/groups/url`. In any other list, or if it ends at the list, it covers every item, with their order and number.
 - A bound path's `*` that meets an object means the hidden value's own member as far as the path begins like the rule's, and every member after that.

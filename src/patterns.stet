@@ -12,6 +12,7 @@ pub table Mistake  | advice: Str {
   unknown_syntax   | `has ., .., [, ] or a partial *: write \ before it if it's part of a name`
   dangling_escape  | `ends with \`
   omits_every_item | "ends with *: omit the list or the object itself"
+  pointer_escape   | `has ~0 or ~1: write \~ for a ~ in a name, and \/ for a /`
 }
 
 pub data BadPath { path: Text, mistake: Mistake }
@@ -64,6 +65,7 @@ fn mistake_in(spelling: Str) -> Mistake? {
     "." | ".." => :unknown_syntax
     _ if spelling.bytes.all(byte => byte.is_digit()) => :position
     _ if spelling.bytes.any(byte => byte is '*' | '[' | ']') => :unknown_syntax
+    _ if spelling.contains("~0") or spelling.contains("~1") => :pointer_escape
     else => none
   }
 }
