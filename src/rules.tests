@@ -1,5 +1,13 @@
 expect Rule.omit("/keys/*") fails BadPath { mistake: :omits_every_item, .. }
 
+test "a rule that's read from JSON is refused if it couldn't hide or bind what it names" {
+  rule = Rule.secret("/keys/*", ["/host"])
+  stored = json.encode(rule)
+  expect json.decode<Rule>(stored) == rule
+  (was, now) = each((`"secret"`, `"omitted"`), (`"shared":0`, `"shared":3`))
+  expect json.try_decode<Rule>(stored.replace(was, now)) is none
+}
+
 test "a cursor finds the rules for each place" {
   rules = [Rule.secret("/servers/*/password"), Rule.omit("/owner")]
   top = Cursor.at_top(rules)
