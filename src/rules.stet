@@ -17,6 +17,9 @@ pub type Rule {
   internal readonly pattern: Pattern,
   internal readonly bindings: List<Binding>,
 }
+  // Any other rule would silently leave a value in view or unbound.
+  claim @treatment == :secret or @pattern.last() is some(:name(_))
+  claim every binding in @bindings { binding.shared <= @pattern.size }
 
 pub Rule is Json
 
