@@ -36,11 +36,7 @@ pub fn Rule.secret(path: Str, bound_to: [Str] = []) -> Rule fails BadPath {
 pub fn Rule.omit(path: Str, bound_to: [Str] = []) -> Rule fails BadPath {
   claim if succeeds { result.says(:omitted, path, bound_to) }
 
-  rule = parse_rule(:omitted, path, bound_to)
-
-  // An item that was left out would have no place to go back to, once its list had been edited.
-  if rule.pattern.last() is some(:wildcard) { fail BadPath { path, mistake: :omits_every_item } }
-  rule
+  parse_rule(:omitted, path, bound_to)
 }
 
 spec fn Rule.says(self, treatment: Treatment, path: Str, bound_to: [Str]) -> Bool {
@@ -61,6 +57,12 @@ spec fn Binding.says(self, hidden: [Step], path: Str) -> Bool {
 
 fn parse_rule(treatment: Treatment, path: Str, bound_to: [Str]) -> Rule fails BadPath {
   pattern = patterns.parse(path)
+
+  // An item that was left out would have no place to go back to, once its list had been edited.
+  if treatment == :omitted and pattern.last() is not some(:name(_)) {
+    fail BadPath { path, mistake: :omits_every_item }
+  }
+
   bindings = bound_to.map(field => bind(pattern, field))
   Rule { treatment, pattern, bindings }
 }
