@@ -230,7 +230,7 @@ fn Kept.first_stale_in_members(
 
     // The value's own member may hold a list, whose moves can both hide a change and look like one.
     rest = patterns.inside_member(field, member.name) else continue
-    own = versions.member(member.name) else continue
+    own = versions.member(member.name) else panic("only a member that was sent can keep a value")
     stale = member.kept.first_stale(rule, rest, own, location.member(member.name)) else continue
     prove @part.is_stale_in(member.name, versions.merged, field, rule, stale.means)
     return if field[0] is :wildcard { Stale { ..stale, changed: location } } else { stale }
