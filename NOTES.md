@@ -1,6 +1,10 @@
 # Notes
 
 ## Open questions
+- **Should the package make a receipt expire at each save?** We leave that to the server, as the package keeps no state. If the server doesn't, rule 5 fails: a viewer saves a guess over a secret, and an earlier receipt still works only if it was right. The alternative is to make both calls take a revision number.
+- **What is beside a rule that ends with `*`?** We assume the neighbors of its last name, which suits `/hooks/*/headers/*` bound to `url`. But `/db/*` bound to `host` then doesn't bind `/db/host`. The alternative is to bind both.
+- **Does a list that's directly inside another need an identity of its own?** We assume not. Moving the only tagged item of `["a", {…}]` over that of `["b", {…}]` looks like changing "a" to "b", so its secret is kept unless it's bound to the row. The alternative is to add a tag to each row as an extra item, which pages would have to skip.
+- **May a refusal show that a hidden field is there?** We assume so: an omitted field locks what it's bound to only if it's present. The alternative is to lock that field in every record.
 - **Should an object that's typed over a secret list item need a tag?** We assume so, where fields of the items are omitted. It counts as deleting one item and adding another, so it's refused as `untagged_item` until it has the tag `new`.
 
 ## Rules that must always hold
@@ -27,6 +31,7 @@
 - Adding or removing a bound field is a change, and null isn't the same as absent. Text is compared exactly, and a value that has grown to 1 GiB counts as changed. The order of members and the spelling of numbers don't count, there or in telling whether the stored record has changed.
 - If one secret is bound to another, typing that other one is a change even if it's the same, so that a guess can't be tested.
 - If a bound path leads to hidden values in another list's items, moving those items is a change even if the values are equal, for the same reason.
+- The tags within a bound value are part of it, so replacing one of its items with a new one is a change, however alike they are.
 - New text that has `__redacted_` or `_redacted__` in it, in either case, counts as a placeholder, even if a hidden value has that very text. One that has lost both of those can't be recognized.
 - A `locked_field` path is spelled as the binding is, but with the position of the hidden value's own item, and stops before a `*` that covers several values.
 - Members are saved in the order that they came back in, with omitted ones at their old positions.

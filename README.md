@@ -45,7 +45,7 @@ demo/main.stet also stores a receipt, reorders a list and pastes a placeholder.
 
 - A path begins with `/`, and `*` stands for every item of a list or member of an object. A name that meets a list applies to each of its items.
 - `\` makes the next character part of a name, as in `/ports/\443/key` or `/labels/a\/b`. List positions, `..`, `**`, `[0]` and JSON Pointer's `~0` and `~1` fail with `BadPath`.
-- A path in `bound_to` is either beside the hidden field, as `host` and `tls/name` are, or from the top, as `/proxy` is.
+- A path in `bound_to` is either beside the hidden field, as `host` and `tls/name` are, or from the top, as `/proxy` is. If the rule ends with `*`, that's beside its last name: for `/db/*`, `host` means `/host` and not `/db/host`.
 - Where a bound path leads into the items of a list that holds the hidden value, it means that value's own item, however the two paths are spelled. So `/groups/*/users/*/key` can be bound to its own group's address with `/groups/*/url` or `/groups/url`. In any other list, or if it ends at the list, it covers every item, with their order and number.
 - A bound path's `*` that meets an object means the hidden value's own member as far as the path begins like the rule's, and every member after that.
 - A path needn't match anything, since fields may be optional. So **a misspelled name hides or binds nothing**: test your rules on a real record.
@@ -53,10 +53,12 @@ demo/main.stet also stores a receipt, reorders a list and pastes a placeholder.
 ## What the server and the page have to do
 - **Keep the receipt private,** in the session of the viewer that it was made for. `json.encode` and `json.decode<Receipt>` store and read it. It has the rules, a random seed and a hash of the record, and no secrets.
 - **Pass `restore` the record as it's stored now,** and save the result in the same transaction.
+- **Let no receipt outlive a save.** Keep a revision number in the record, omit it, and raise it with each save. Otherwise a viewer can save a guess over a secret, and learn that it was right because an earlier receipt still works.
 - **Send each list item's `_item_tag` back with it.** Give `"_item_tag": "new"` to an item that the page adds or duplicates. Tags are never saved. If the record itself shows a member of that name, tags get another, which is in `redacted.tag_name`.
+- **Keep `json.parse`'s limit of 100 levels** on what the page sends. Each list that's directly inside another is read again at every level, so 100 such levels take about ten times as long as one, and 10,000 can take 15 seconds for 50 KB.
 
 ## Refusals
-`restore` fails with the first problem that it finds, as `Refused { reason, path }`. The path is a JSON Pointer into the edited copy. A refusal holds no hidden value, and can be sent to the page as text or JSON.
+`restore` fails with the first problem that it finds, as `Refused { reason, path }`. The path is a JSON Pointer into the edited copy, except that a `locked_field` path follows the binding's spelling, and so may skip a list's position or name a field that isn't there. A refusal holds no hidden value, and can be sent to the page as text or JSON.
 
 | Reason | What happened |
 |-|-|
@@ -85,12 +87,12 @@ These hold for any record, rules and edited copy. The claims are in writeback.st
 - No string or member name has the opening or the closing of a placeholder, unless the original had that very text. The edit is searched for those on every call. What's proved is that the search misses nothing, and that it recognizes each placeholder that's made.
 
 **Refusals**
-- If the record has the receipt's hash, an edit is refused only for a fault that it really has, and the reason names that fault. `redact` refuses only a record that `json.normalize` does, as too large.
+- If the record has the receipt's hash, an edit is refused only for a fault that it really has, and the reason names that fault. A bound field counts as changed even if it ends up equal, when a secret in it was typed again, a hidden value in it was moved, or a tag in it is different. `redact` refuses only a record that `json.normalize` does, as too large.
 - A refusal's path is made only of names and positions in the edited copy, and names that a binding spells out.
 
 ## Where the proofs stop
 - **That no two items of a list share a tag or placeholder is checked on every call** of `restore`, which would panic if they did. It would take a collision in 96 bits of SHA-256. The claims are about calls that return, so they don't rule out a panic.
-- **A binding lets the viewer learn a little from whether an edit is refused:** that a hidden field is there. That a refusal can't confirm a guess at a hidden value is only tested.
+- **A binding lets the viewer learn a little from whether an edit is refused:** that a hidden field is there. That a refusal can't confirm a guess at a hidden value, or tell that two are equal, is only tested. It relies on no receipt outliving a save.
 
 The claims share these jobs with the code, so they're only tested:
 - Reading a rule's path from its text, writing a refusal as a pointer or as text, and storing a receipt as JSON.

@@ -209,6 +209,33 @@ test "a wildcard beside a hidden field stands for the members of its item" {
   expect page.save() == `{"servers":[{"host":"b","password":"p","proxy":{"host":"x"}}]}`
 }
 
+test "a path beside a rule that ends with a wildcard begins beside the rule's last name" {
+  record = `{"host":"a","db":{"host":"b","password":"p"}}`
+  var beside = Page(record, [Rule.secret("/db/*", ["host"])])
+  beside.enter("db/host", `"c"`)
+  expect beside.save() == `{"host":"a","db":{"host":"c","password":"p"}}`
+  beside.enter("host", `"c"`)
+  expect beside.save() fails stale("/db/password")
+
+  var from_top = Page(record, [Rule.secret("/db/*", ["/db/host"])])
+  from_top.enter("db/host", `"c"`)
+  expect from_top.save() fails stale("/db/password")
+}
+
+test "a locked field's path has no position in a list that doesn't hold the hidden value" {
+  (field, path) = each(("via/url", "/via/url"), ("via/*/url", "/via"))
+  var page = Page(`{"token":1,"via":[{"url":"a"}]}`, [Rule.omit("/token", [field])])
+  page.enter("via/0/url", `"b"`)
+  expect page.save() fails Refused { reason: :locked_field, path }
+}
+
+test "the tags within a bound value are part of it" {
+  var page =
+    Page(`{"key":1,"via":[{"url":"a"}]}`, [Rule.secret("/key", ["via"]), Rule.secret("/via/*/key")])
+  page.enter("via/0/_item_tag", `"new"`)
+  expect page.save() fails stale("/key")
+}
+
 test "a binding covers all of a list that doesn't hold the secret" {
   record = `{"servers":[{"host":"h0"},{"host":"h1"}],"backups":[{"password":"p"}]}`
   var page = Page(record, [Rule.secret("/*/*/password", ["/servers/*/host"])])

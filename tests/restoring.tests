@@ -135,3 +135,33 @@ test "a secret that's a list's item is replaced whole, by a new item" {
   page.enter("0/_item_tag", `"new"`)
   expect page.save() == `[{"host":"b"}]`
 }
+
+test "a row is known only by its items, so a binding is what ties a secret to the rest of it" {
+  is_bound = each(true, false)
+  rule = if is_bound { Rule.secret("/*/key", ["/*"]) } else { Rule.secret("/*/key") }
+  var page = Page(`[["a",{"key":1}],["b",{"key":2}]]`, [rule])
+  page.put("1/1", page.cut("0/1"))
+  if is_bound {
+    expect page.save() fails Refused { reason: :stale_secret, path: "/1/1/key" }
+  } else {
+    expect page.save() == `[["a"],["b",{"key":1}]]`
+  }
+}
+
+// Whether a receipt for the record as it was still works once it has been saved as `now`.
+fn outlives_save(was: Str, now: Str) -> Bool {
+  redacted = writeback.redact(json.parse(was).tree(), [Rule.secret("/pin"), Rule.omit("/revision")])
+  saved = json.parse(now).tree()
+  _ = writeback.restore(redacted.receipt, redacted.outgoing, saved) catch refused {
+    expect refused.reason == :record_changed
+    return false
+  }
+
+  true
+}
+
+test "an earlier receipt confirms a guess that's been saved, unless each save raises a revision" {
+  guess = each("1234", "9999")
+  expect outlives_save(`{"pin":1234}`, `{"pin":` + guess + "}") == (guess == "1234")
+  expect not outlives_save(`{"revision":1,"pin":1234}`, `{"revision":2,"pin":` + guess + "}")
+}
