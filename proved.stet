@@ -15,18 +15,40 @@ import ./src/values
 import ./writeback
 
 // An unedited copy is never refused, and restores the original exactly.
-pub fn unedited_copy_is_restored(record: Tree, rules: [Rule]) -> ProofOnly<Bool> fails Refused {
+pub fn unedited_copy_is_restored(record: Tree, rules: [Rule], revision: Str) -> ProofOnly<Bool>
+    fails Refused {
   claim succeeds and result
 
-  redacted = writeback.redact(record, rules) catch _ {
+  redacted = writeback.redact(record, rules, revision) catch _ {
     return proof_only(values.normal_form(record) is none)
   }
 
   spec sent = OutgoingCopy { tree: redacted.outgoing, tag_name: redacted.tag_name }
   spec part = Part { edited: sent.tree, history: History.at_top(sent, record, rules) }
   proof unedited.is_restored_exactly(part, receipts.view_of(redacted.receipt, record))
-  restored = writeback.restore(redacted.receipt, redacted.outgoing, record)
+  restored = writeback.restore(redacted.receipt, redacted.outgoing, record, revision)
   proof_only(is_exactly(record, restored))
+}
+
+// Once the revision has moved on, an earlier receipt saves nothing. Its answer is always the same,
+// so it tells nothing of what was saved in between.
+pub fn earlier_receipt_is_refused(
+  record: Tree,
+  rules: [Rule],
+  revision: Str,
+  edited: Tree,
+  later_record: Tree,
+  later_revision: Str,
+) -> Bool {
+  require later_revision != revision
+  claim result
+
+  redacted = writeback.redact(record, rules, revision) catch _ { return true }
+  _ = writeback.restore(redacted.receipt, edited, later_record, later_revision) catch refusal {
+    return refusal == Refused { reason: :record_changed, path: "" }
+  }
+
+  false
 }
 
 // While a hidden value is kept, each value that it's bound to is saved as it was in the original.
@@ -34,6 +56,7 @@ pub fn kept_value_is_not_redirected(
   receipt: Receipt,
   edited: Tree,
   original: Tree,
+  revision: Str,
   bond: ProofOnly<Bond>,
   way: Way,
   own: Str,
@@ -46,7 +69,7 @@ pub fn kept_value_is_not_redirected(
     bond.holds_at(way, own, other, whole, result)
   }
 
-  saved = writeback.restore(receipt, edited, original)
+  saved = writeback.restore(receipt, edited, original, revision)
   proof if bond.is_among(receipt.rules) {
     redirection.honoring_is_enough(whole, saved, bond, way, own, other)
   }
@@ -55,18 +78,25 @@ pub fn kept_value_is_not_redirected(
 }
 
 // Whichever seed is drawn, the copy tells nothing of a secret but that it's set, and nothing of an
-// omitted field, not even that it's there.
-pub proof fn copy_shows_nothing_hidden(first: Tree, second: Tree, rules: [Rule], seed: [u8]) {
+// omitted field, not even that it's there. Nor does it tell anything of the revision.
+pub proof fn copy_shows_nothing_hidden(
+  first: Tree,
+  second: Tree,
+  rules: [Rule],
+  first_revision: Str,
+  second_revision: Str,
+  seed: [u8],
+) {
   require differ_only_in_hidden(first, second, Scope.at_top(rules))
 
-  claim if receipts.redact(first, rules, seed) returns one
-      and receipts.redact(second, rules, seed) returns other {
+  claim if receipts.redact(first, rules, first_revision, seed) returns one
+      and receipts.redact(second, rules, second_revision, seed) returns other {
     is_exactly(one.outgoing, other.outgoing) and one.tag_name == other.tag_name
   }
 
   concealment.names_ignore_hidden(first, second, Scope.at_top(rules), marks.usual_tag_name)
-  if receipts.redact(first, rules, seed) returns one
-      and receipts.redact(second, rules, seed) returns other {
+  if receipts.redact(first, rules, first_revision, seed) returns one
+      and receipts.redact(second, rules, second_revision, seed) returns other {
     view = receipts.view_of(one.receipt, first)
     concealment.copies_ignore_hidden(first, second, one.outgoing, other.outgoing, view)
   }

@@ -37,7 +37,7 @@ pub type Reason = refusals.Reason
 
 // Makes a copy of `record` that's safe to show, and a receipt for it. Each call has its own
 // placeholders, which no other receipt accepts.
-pub fn redact(record: Tree, rules: [Rule]) -> Redacted fails Refused uses Random {
+pub fn redact(record: Tree, rules: [Rule], revision: Str) -> Redacted fails Refused uses Random {
   // The copy has each visible value in its place, and only marks that come from the seed besides.
   claim if succeeds {
     view = receipts.view_of(result.receipt, record)
@@ -56,18 +56,24 @@ pub fn redact(record: Tree, rules: [Rule]) -> Redacted fails Refused uses Random
     values.normal_form(record) is none and refusal == Refused { reason: :too_large, path: "" }
   }
 
-  receipts.redact(record, rules, marks.new_seed())
+  receipts.redact(record, rules, revision, marks.new_seed())
 }
 
 // Returns the record to save, which is `edited` with the hidden values of `original` put back.
 // Pass the record as it's stored now, so that an edit of an outdated copy is refused.
-pub fn restore(receipt: Receipt, edited: Tree, original: Tree) -> Tree fails Refused {
+pub fn restore(receipt: Receipt, edited: Tree, original: Tree, revision: Str) -> Tree
+    fails Refused {
   spec shown = receipts.sent_copy(receipt, original)
   spec history = History.at_top(shown, original, receipt.rules)
   spec whole = Part { edited, history }
 
   // No placeholder is saved.
   claim if succeeds { strays.adds_no_mark(result, original) }
+
+  // At any other revision there's just one answer, whatever the record and the edit hold.
+  claim if not receipts.was_made_at(receipt, revision) {
+    fails Refused { reason: :record_changed, path: "" }
+  }
 
   // Nothing is saved over a record that doesn't have the receipt's fingerprint.
   claim if not receipts.fits(receipt, original) {

@@ -11,16 +11,18 @@ const stored = `{"servers":[`
   + `{"host":"a.example","password":"hunter2","owner":"ann"},`
   + `{"host":"b.example","password":"swordfish","owner":"bob"}]}`
 
+const revision = "settings/7@41"
+
 // The server sends the first text to the page, and keeps the second in the viewer's session.
 fn show_settings() -> (Text, Text) {
-  redacted = writeback.redact(json.parse(stored).tree(), rules)
+  redacted = writeback.redact(json.parse(stored).tree(), rules, revision)
   (redacted.outgoing.json(), json.encode(redacted.receipt))
 }
 
 fn save_settings(edited: Tree, session: Str) -> Text {
   receipt = json.decode<Receipt>(session)
   original = json.parse(stored).tree()
-  restored = writeback.restore(receipt, edited, original) catch refused {
+  restored = writeback.restore(receipt, edited, original, revision) catch refused {
     return "refused: {refused}"
   }
 

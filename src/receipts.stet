@@ -9,8 +9,14 @@ import ./rules { Rule }
 import ./scopes { Scope }
 import ./values
 
-// It holds none of the record's values, and its size doesn't depend on the record's.
-pub type Receipt { pub readonly rules: List<Rule>, seed: List<u8>, fingerprint: [u8; 32] }
+// It holds none of the record's values, and its size doesn't depend on the record's. One that was
+// stored before there were revisions has none, so it can be read but never fits.
+pub type Receipt {
+  pub readonly rules: List<Rule>,
+  revision: Text?,
+  seed: List<u8>,
+  fingerprint: [u8; 32],
+}
 
 pub Receipt is Json
 
@@ -18,8 +24,8 @@ pub Receipt is Json
 // holds a list item's tag, which is "_item_tag" unless the record itself has that name.
 pub data Redacted { outgoing: Tree, receipt: Receipt, tag_name: Text }
 
-pub fn redact(record: Tree, rules: [Rule], seed: [u8]) -> Redacted fails Refused {
-  receipt = Receipt { rules, seed, fingerprint: fingerprint(record, seed) }
+pub fn redact(record: Tree, rules: [Rule], revision: Str, seed: [u8]) -> Redacted fails Refused {
+  receipt = Receipt { rules, revision, seed, fingerprint: fingerprint(record, seed) }
   OutgoingCopy { tree, tag_name } = hiding.outgoing_copy(record, rules, seed)
   Redacted { outgoing: tree, receipt, tag_name }
 }
@@ -41,6 +47,10 @@ fn fingerprint(record: Tree, seed: [u8]) -> [u8; 32] fails Refused {
 
 pub spec fn view_of(receipt: Receipt, record: Tree) -> View {
   View.at_top(record, Scope.at_top(receipt.rules), PlaceId.at_top(receipt.seed))
+}
+
+pub spec fn was_made_at(receipt: Receipt, revision: Str) -> Bool {
+  receipt.revision is some(own) and own == revision
 }
 
 pub spec fn fits(receipt: Receipt, record: Tree) -> Bool {

@@ -2,7 +2,9 @@ fn tree(text: Str) -> Tree { json.parse(text).tree() }
 
 const record = `{"port":25,"keys":["hunter2","swordfish"]}`
 
-fn redacted() -> Redacted { redact(tree(record), [Rule.secret("/keys/*")], "seed") }
+fn redacted() -> Redacted {
+  redact(tree(record), [Rule.secret("/keys/*")], "s@1", "seed")
+}
 
 test "a stored receipt makes the same copy again" {
   Redacted { outgoing, receipt, .. } = redacted()

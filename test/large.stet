@@ -5,6 +5,7 @@ import writeback { Rule }
 
 const item_count = 100_000
 const deepest_json = 10_000
+const revision = "large@1"
 
 data WrongRecord { case_name: Text }
 
@@ -19,9 +20,9 @@ fn reverse_servers(edit record: Tree) {
 fn round_trip(case_name: Str, text: Str, rules: [Rule]) {
   var record = parse(text)
   start = Clock.monotonic()
-  var redacted = writeback.redact(record, rules)
+  var redacted = writeback.redact(record, rules, revision)
   reverse_servers(edit redacted.outgoing)
-  restored = writeback.restore(redacted.receipt, redacted.outgoing, record)
+  restored = writeback.restore(redacted.receipt, redacted.outgoing, record, revision)
   Console.print("{case_name}: {text.size} bytes in {Clock.monotonic() - start}")
 
   reverse_servers(edit record)

@@ -1,6 +1,6 @@
 import json
 import writeback { Receipt, Refused, Rule }
-import ./page { Page }
+import ./page { Page, revision }
 
 fn stale(path: Str) -> Refused { Refused { reason: :stale_secret, path } }
 
@@ -274,18 +274,20 @@ test "a stored receipt that doesn't say where its bound paths begin still works"
   original = json.parse(`[{"host":"a","key":1},{"host":"b","key":2}]`).tree()
   reply = `[{"host":"b","key":"__redacted_a966f99df326d4bd4452a95a_redacted__",`
     + `"_item_tag":"__redacted_0cd0088097d91e4f82d94788_redacted__"}]`
-  expect writeback.restore(receipt, json.parse(reply).tree(), original).json()
+  expect writeback.restore(receipt, json.parse(reply).tree(), original, revision).json()
     == `[{"host":"b","key":2}]`
 
   redirected = json.parse(reply.replace(`"b"`, `"a"`)).tree()
-  expect writeback.restore(receipt, redirected, original) fails stale("/0/key")
+  expect writeback.restore(receipt, redirected, original, revision) fails stale("/0/key")
 }
 
 test "such a receipt still binds a wildcard that was beside the hidden field" {
   original = json.parse(proxied_server).tree()
-  redacted = writeback.redact(original, [Rule.secret("/servers/password", ["*/host"])])
+  redacted = writeback.redact(original, [Rule.secret("/servers/password", ["*/host"])], revision)
   receipt = json.decode<Receipt>(json.encode(redacted.receipt).replace(`,"is_beside":true`, ""))
   redirected = json.parse(redacted.outgoing.json().replace(`"x"`, `"evil"`)).tree()
-  expect writeback.restore(receipt, redacted.outgoing, original) == original
-  expect writeback.restore(receipt, redirected, original) fails stale("/servers/0/password")
+  expect writeback.restore(receipt, redacted.outgoing, original, revision) == original
+  expect writeback.restore(receipt, redirected, original, revision) fails stale(
+    "/servers/0/password"
+  )
 }

@@ -2,11 +2,14 @@
 import json { Tree }
 import writeback { Receipt, Rule }
 
+// The revision of a record that nobody saves while its copy is out.
+pub const revision = "s@1"
+
 pub type Page { original: Tree, receipt: Receipt, pub form: Tree }
 
 pub fn Page.new(record: Str, rules: [Rule]) -> Page {
   original = json.parse_with(record, json.Options { max_depth: 10_000 }).tree()
-  redacted = writeback.redact(original, rules)
+  redacted = writeback.redact(original, rules, revision)
   Page { original, receipt: redacted.receipt, form: redacted.outgoing }
 }
 
@@ -34,4 +37,6 @@ pub fn Page.append(edit self, path: Str, take value: Tree) {
 
 pub fn Page.move_to_end(edit self, list: Str, index: Int) { @append(list, @cut("{list}/{index}")) }
 
-pub fn Page.save(self) -> Text { writeback.restore(@receipt, @form, @original).json() }
+pub fn Page.save(self) -> Text {
+  writeback.restore(@receipt, @form, @original, revision).json()
+}

@@ -1,6 +1,6 @@
 import json
 import writeback { Refused, Rule }
-import ./page { Page }
+import ./page { Page, revision }
 
 fn account() -> Page {
   Page(`{"user":"ann","role":"admin","key":"k"}`, [Rule.secret("/key"), Rule.omit("/role")])
@@ -150,9 +150,13 @@ test "a row is known only by its items, so a binding is what ties a secret to th
 
 // Whether a receipt for the record as it was still works once it has been saved as `now`.
 fn outlives_save(was: Str, now: Str) -> Bool {
-  redacted = writeback.redact(json.parse(was).tree(), [Rule.secret("/pin"), Rule.omit("/revision")])
+  redacted = writeback.redact(
+    json.parse(was).tree(),
+    [Rule.secret("/pin"), Rule.omit("/revision")],
+    revision,
+  )
   saved = json.parse(now).tree()
-  _ = writeback.restore(redacted.receipt, redacted.outgoing, saved) catch refused {
+  _ = writeback.restore(redacted.receipt, redacted.outgoing, saved, revision) catch refused {
     expect refused.reason == :record_changed
     return false
   }

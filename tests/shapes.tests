@@ -3,6 +3,7 @@ import clock { FakeRandom }
 import json { Tree }
 import random { Rng }
 import writeback { Receipt, Redacted, Refused, Rule }
+import ./page { revision }
 
 const names: List<Text> = ["a", "b"]
 
@@ -68,8 +69,8 @@ test "an unedited copy restores the original under any rules" (seed: u32) {
   var rng = random.new(seed)
   for _ in 0..20 {
     original = any_tree(edit rng, 4)
-    redacted = writeback.redact(original, List.filled_by(3, _ => any_rule(edit rng)))
-    expect writeback.restore(redacted.receipt, redacted.outgoing, original) == original
+    redacted = writeback.redact(original, List.filled_by(3, _ => any_rule(edit rng)), revision)
+    expect writeback.restore(redacted.receipt, redacted.outgoing, original, revision) == original
   }
 }
 
@@ -77,9 +78,12 @@ test "no mark is saved, however the copy is scrambled" {
   var rng = random.new(1), saved_count = 0
   for _ in 0..2000 {
     original = any_tree(edit rng, 4)
-    var redacted = writeback.redact(original, List.filled_by(2, _ => any_rule(edit rng)))
+    var redacted = writeback.redact(original, List.filled_by(2, _ => any_rule(edit rng)), revision)
     scramble(edit redacted.outgoing, parts_of(redacted.outgoing), edit rng)
-    saved = writeback.restore(redacted.receipt, redacted.outgoing, original) catch _ { continue }
+    saved = writeback.restore(redacted.receipt, redacted.outgoing, original, revision) catch _ {
+      continue
+    }
+
     expect not saved.json().contains("redacted") and not saved.json().contains("_item_tag")
     saved_count += 1
   }
@@ -106,11 +110,11 @@ fn change_hidden(edit value: Tree, shown: read Tree?, choice_count: Int, edit rn
 }
 
 fn redact_with_fixed_seed(record: Tree, rules: [Rule]) -> Redacted {
-  with Random = FakeRandom.new() { writeback.redact(record, rules) }
+  with Random = FakeRandom.new() { writeback.redact(record, rules, revision) }
 }
 
 fn refusal_of(receipt: Receipt, edited: Tree, original: Tree) -> Refused? {
-  _ = writeback.restore(receipt, edited, original) catch refusal { return refusal }
+  _ = writeback.restore(receipt, edited, original, revision) catch refusal { return refusal }
   none
 }
 
@@ -147,8 +151,8 @@ test "no mark is used twice, in one copy or in two" (seed: u32) {
   for _ in 0..20 {
     original = any_tree(edit rng, 4)
     rules = List.filled_by(3, _ => any_rule(edit rng))
-    marks = marks_in(writeback.redact(original, rules).outgoing)
-      + marks_in(writeback.redact(original, rules).outgoing)
+    marks = marks_in(writeback.redact(original, rules, revision).outgoing)
+      + marks_in(writeback.redact(original, rules, revision).outgoing)
     expect Set.of(marks).size == marks.size
   }
 }
@@ -159,12 +163,14 @@ test "a receipt and a copy still work after they've been stored, and the record 
   var rng = random.new(seed)
   for _ in 0..20 {
     var original = any_tree(edit rng, 4)
-    redacted = writeback.redact(original, [any_rule(edit rng), Rule.secret("/a/b", ["*/a"])])
+    redacted =
+      writeback.redact(original, [any_rule(edit rng), Rule.secret("/a/b", ["*/a"])], revision)
     receipt = json.decode<Receipt>(json.encode(redacted.receipt))
     expect receipt == redacted.receipt
 
     original.sort()
-    var saved = writeback.restore(receipt, json.parse(redacted.outgoing.json()).tree(), original)
+    var saved =
+      writeback.restore(receipt, json.parse(redacted.outgoing.json()).tree(), original, revision)
     saved.sort()
     expect saved == original
   }

@@ -3,6 +3,7 @@
 import json { Tree }
 import random { Rng }
 import writeback { Receipt, Refused, Rule }
+import ./page { revision }
 
 type Hop = member(Text) | item(Int)
 type Route = List<Hop>
@@ -260,7 +261,7 @@ fn try_an_edit(edit rng: Rng) -> Bool {
   var original = any_shape(edit rng, 2 + rng.below(3))
   fill(edit original, [1, 2, 100, 100][rng.below(4)], edit rng)
   rules = List.filled_by(1 + rng.below(2), _ => any_rule(original, edit rng))
-  redacted = writeback.redact(original, rules.map(rule => rule.real()))
+  redacted = writeback.redact(original, rules.map(rule => rule.real()), revision)
   var viewer = Viewer { rng: random.new(rng.below(1 << 32)), disguises: rng.below(2) == 0 }
   var twin = copy viewer
   reply = viewer.reply(original, redacted.outgoing, original, Move {})
@@ -274,7 +275,7 @@ fn try_an_edit(edit rng: Rng) -> Bool {
       or kept.is_stale(rule, redacted.outgoing, reply.edited)
   }))
 
-  saved = writeback.restore(redacted.receipt, reply.edited, original) catch refused {
+  saved = writeback.restore(redacted.receipt, reply.edited, original, revision) catch refused {
     expect stale.any(kept => if kept.is_placeholder {
       refused == Refused { reason: :stale_secret, path: pointer(kept.move.to) }
     } else {
@@ -283,7 +284,7 @@ fn try_an_edit(edit rng: Rng) -> Bool {
 
     // No default may let through what the receipt was made to refuse.
     for receipt in with_a_field_missing(redacted.receipt) {
-      expect writeback.restore(receipt, reply.edited, original) fails Refused { .. }
+      expect writeback.restore(receipt, reply.edited, original, revision) fails Refused { .. }
     }
 
     return false
