@@ -1,7 +1,6 @@
 # Notes
 
 ## Open questions
-- **Should the package make a receipt expire at each save?** We leave that to the server, as the package keeps no state. If the server doesn't, rule 5 fails: a viewer saves a guess over a secret, and an earlier receipt still works only if it was right. The alternative is to make both calls take a revision number.
 - **What is beside a rule that ends with `*`?** We assume the neighbors of its last name, which suits `/hooks/*/headers/*` bound to `url`. But `/db/*` bound to `host` then doesn't bind `/db/host`. The alternative is to bind both.
 - **Does a list that's directly inside another need an identity of its own?** We assume not. Moving the only tagged item of `["a", {…}]` over that of `["b", {…}]` looks like changing "a" to "b", so its secret is kept unless it's bound to the row. The alternative is to add a tag to each row as an extra item, which pages would have to skip.
 - **May a refusal show that a hidden field is there?** We assume so: an omitted field locks what it's bound to only if it's present. The alternative is to lock that field in every record.
@@ -16,6 +15,7 @@
 6. My edits are saved as I made them, or I'm told why not.
 7. Moving items never makes me enter again a secret that's bound only to fields of its own item.
 8. Nothing of a secret that I replaced is saved.
+9. Once the revision has moved on, an earlier receipt saves nothing and tells me nothing about the record, whatever I saved in between.
 
 ## Other rules that a user would notice
 - List items may carry a tag that the record doesn't have. Each object in a list that a rule reaches gets one, and the page has to send it back.
@@ -35,5 +35,6 @@
 - New text that has `__redacted_` or `_redacted__` in it, in either case, counts as a placeholder, even if a hidden value has that very text. One that has lost both of those can't be recognized.
 - A `locked_field` path is spelled as the binding is, but with the position of the hidden value's own item, and stops before a `*` that covers several values.
 - Members are saved in the order that they came back in, with omitted ones at their old positions.
-- A receipt keeps the rules that it was made with, and works for as long as the record is unchanged. Drop it when the viewer's rights change.
-- If a stored receipt doesn't say that a bound path is beside its hidden field, the path is read both ways, and a change to either is refused. That matters only for one that begins with `*`.
+- A receipt keeps the rules that it was made with, and works for as long as the record and its revision are unchanged. Drop it when the viewer's rights change.
+- A receipt that was stored without a revision can be read, and is always refused as `record_changed`.
+- If a rule that's read from JSON doesn't say that a bound path is beside its hidden field, the path is read both ways, and a change to either is refused. That matters only for one that begins with `*`.

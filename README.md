@@ -13,30 +13,37 @@ const rules: List<Rule> = [
 ]
 
 fn main() {
-  stored = `{"servers":[{"name":"mail","host":"a.example","password":"hunter2","owner":"ann"}]}`
-  original = json.parse(stored).tree()
+  // A server keeps both of these in its database.
+  var stored = `{"servers":[{"name":"mail","host":"a.example","password":"hunter2","owner":"ann"}]}`
+  var save_count = 41
 
   // Send `outgoing` to the page, and keep `receipt` on the server.
-  redacted = writeback.redact(original, rules)
+  redacted = writeback.redact(json.parse(stored).tree(), rules, "settings/7@{save_count}")
   sent = redacted.outgoing.json()
   Console.print(sent)
 
-  for reply in [sent.replace("mail", "post"), sent.replace("a.example", "evil.example")] {
+  for reply in [sent.replace("a.example", "evil.example"), sent.replace("mail", "post"), sent] {
     edited = json.parse(reply).tree()
-    restored = writeback.restore(redacted.receipt, edited, original) catch refused {
+    original = json.parse(stored).tree()
+    revision = "settings/7@{save_count}"
+    restored = writeback.restore(redacted.receipt, edited, original, revision) catch refused {
       Console.print("{refused}")
       continue
     }
 
-    Console.print(restored.json())
+    // Every save changes the revision, even one that leaves the record as it was.
+    stored = restored.json()
+    save_count += 1
+    Console.print(stored)
   }
 }
 ```
 That prints the following, where each … is 24 random hex digits.
 ```
 {"servers":[{"name":"mail","host":"a.example","password":"__redacted_…_redacted__","_item_tag":"__redacted_…_redacted__"}]}
-{"servers":[{"name":"post","host":"a.example","password":"hunter2","owner":"ann"}]}
 /servers/0/password has to be entered again, as a field that it's bound to has changed
+{"servers":[{"name":"post","host":"a.example","password":"hunter2","owner":"ann"}]}
+the record has changed since this copy of it was made
 ```
 demo/main.stet also stores a receipt, reorders a list and pastes a placeholder.
 
@@ -51,9 +58,9 @@ demo/main.stet also stores a receipt, reorders a list and pastes a placeholder.
 - A path needn't match anything, since fields may be optional. So **a misspelled name hides or binds nothing**: test your rules on a real record.
 
 ## What the server and the page have to do
-- **Keep the receipt private,** in the session of the viewer that it was made for. `json.encode` and `json.decode<Receipt>` store and read it. It has the rules, a random seed and a hash of the record, and no secrets.
-- **Pass `restore` the record as it's stored now,** and save the result in the same transaction.
-- **Let no receipt outlive a save.** Keep a revision number in the record, omit it, and raise it with each save. Otherwise a viewer can save a guess over a secret, and learn that it was right because an earlier receipt still works.
+- **Keep the receipt private,** in the session of the viewer that it was made for. `json.encode` and `json.decode<Receipt>` store and read it. It has the rules, the revision, a random seed and a hash of the record, and no secrets.
+- **Pass `restore` the record and its revision as they're stored now,** and save the result with a new revision in the same transaction.
+- **Change the revision at every save, and never use one again,** for this record or another. It's any text, such as `settings/7@41`, and is compared exactly. The empty text is a revision like any other, and the record needs no field for it. **A hash of the record won't do:** a viewer could save a guess over a secret, and learn that it was right because an earlier receipt still works.
 - **Send each list item's `_item_tag` back with it.** Give `"_item_tag": "new"` to an item that the page adds or duplicates. Tags are never saved. If the record itself shows a member of that name, tags get another, which is in `redacted.tag_name`.
 - **Keep `json.parse`'s limit of 100 levels** on what the page sends. Each list that's directly inside another is read again at every level, so 100 such levels take about ten times as long as one, and 10,000 can take 15 seconds for 50 KB.
 
@@ -69,7 +76,7 @@ demo/main.stet also stores a receipt, reorders a list and pastes a placeholder.
 | `duplicate_item` | This item is a copy of an earlier one, tag and all. |
 | `foreign_item` | This item's tag is from another list or another copy. |
 | `untagged_item` | This item has no tag while another has gone, so omitted fields might be lost by mistake. |
-| `record_changed` | The record has changed since the copy was made. Load the page again. |
+| `record_changed` | The record or its revision has changed since the copy was made. Load the page again. |
 | `too_large` | The record is 1 GiB or more as JSON. This is the only way that `redact` fails. |
 
 ## What's proved
@@ -77,22 +84,23 @@ These hold for any record, rules and edited copy. The claims are in writeback.st
 
 **The outgoing copy**
 - It has the original's visible values and items in their places and their order, with a placeholder for each secret that's set. It's the same copy that `restore` compares an edit with.
-- It shows nothing hidden. Given the same random seed, two records get the same copy if they differ only in their secrets' values or in their omitted fields. It does show whether a secret is null or absent.
+- It shows nothing hidden. Given the same random seed, two records get the same copy if they differ only in their secrets' values or in their omitted fields, whatever their revisions are. It does show whether a secret is null or absent.
 
 **What's saved**
-- An unedited copy is never refused, and restores the original exactly, down to the order of members and the spelling of numbers.
+- While the record and its revision are the same, an unedited copy is never refused, and restores the original exactly, down to the order of members and the spelling of numbers.
 - The result is just what the viewer sent back, without its tags, with its own secret for each placeholder that was kept, and with the omitted fields of each object that they were shown and sent back. So no omitted field is written or left behind, and nothing that they deleted or replaced comes back.
 - An item gets hidden values only from the original whose tag or placeholder it carries, and no two items get them from the same one.
 - No hidden value is kept after a field that it's bound to has changed. A second claim says so value by value, following the bound path from the top. That one leaves out a path beside the hidden field that begins with `*`.
 - No string or member name has the opening or the closing of a placeholder, unless the original had that very text. The edit is searched for those on every call. What's proved is that the search misses nothing, and that it recognizes each placeholder that's made.
 
 **Refusals**
-- If the record has the receipt's hash, an edit is refused only for a fault that it really has, and the reason names that fault. A bound field counts as changed even if it ends up equal, when a secret in it was typed again, a hidden value in it was moved, or a tag in it is different. `redact` refuses only a record that `json.normalize` does, as too large.
+- At any revision but the receipt's, `restore` refuses as `record_changed` with an empty path, whatever the record and the edited copy hold.
+- If the record has the receipt's revision and hash, an edit is refused only for a fault that it really has, and the reason names that fault. A bound field counts as changed even if it ends up equal, when a secret in it was typed again, a hidden value in it was moved, or a tag in it is different. `redact` refuses only a record that `json.normalize` does, as too large.
 - A refusal's path is made only of names and positions in the edited copy, and names that a binding spells out.
 
 ## Where the proofs stop
 - **That no two items of a list share a tag or placeholder is checked on every call** of `restore`, which would panic if they did. It would take a collision in 96 bits of SHA-256. The claims are about calls that return, so they don't rule out a panic.
-- **A binding lets the viewer learn a little from whether an edit is refused:** that a hidden field is there. That a refusal can't confirm a guess at a hidden value, or tell that two are equal, is only tested. It relies on no receipt outliving a save.
+- **A binding lets the viewer learn a little from whether an edit is refused:** that a hidden field is there. That a refusal can't confirm a guess at a hidden value, or tell that two are equal, is only tested. It relies on the server never using a revision again.
 
 The claims share these jobs with the code, so they're only tested:
 - Reading a rule's path from its text, writing a refusal as a pointer or as text, and storing a receipt as JSON.

@@ -62,7 +62,8 @@ pub fn kept_value_is_not_redirected(
   own: Str,
   other: Str,
 ) -> Tree fails Refused {
-  spec history = History.at_top(receipts.sent_copy(receipt, original), original, receipt.rules)
+  spec history =
+    History.at_top(receipts.sent_copy(receipt, original, revision), original, receipt.rules)
   spec whole = Part { edited, history }
 
   claim if succeeds and bond.is_among(receipt.rules) {

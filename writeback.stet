@@ -37,6 +37,9 @@ pub type Reason = refusals.Reason
 
 // Makes a copy of `record` that's safe to show, and a receipt for it. Each call has its own
 // placeholders, which no other receipt accepts.
+//
+// `revision` names this version of the record, as "settings/7@41" does. Change it at every save,
+// and never use one again, for this record or another. A hash of the record won't do.
 pub fn redact(record: Tree, rules: [Rule], revision: Str) -> Redacted fails Refused uses Random {
   // The copy has each visible value in its place, and only marks that come from the seed besides.
   claim if succeeds {
@@ -48,7 +51,7 @@ pub fn redact(record: Tree, rules: [Rule], revision: Str) -> Redacted fails Refu
 
   // It's this very copy that `restore` compares an edit with.
   claim if succeeds {
-    sent = receipts.sent_copy(result.receipt, record)
+    sent = receipts.sent_copy(result.receipt, record, revision)
     sent.tree == result.outgoing and sent.tag_name == result.tag_name
   }
 
@@ -60,10 +63,11 @@ pub fn redact(record: Tree, rules: [Rule], revision: Str) -> Redacted fails Refu
 }
 
 // Returns the record to save, which is `edited` with the hidden values of `original` put back.
-// Pass the record as it's stored now, so that an edit of an outdated copy is refused.
+// Pass the record and its revision as they're stored now, so that an edit of an outdated copy is
+// refused.
 pub fn restore(receipt: Receipt, edited: Tree, original: Tree, revision: Str) -> Tree
     fails Refused {
-  spec shown = receipts.sent_copy(receipt, original)
+  spec shown = receipts.sent_copy(receipt, original, revision)
   spec history = History.at_top(shown, original, receipt.rules)
   spec whole = Part { edited, history }
 
@@ -76,7 +80,7 @@ pub fn restore(receipt: Receipt, edited: Tree, original: Tree, revision: Str) ->
   }
 
   // Nothing is saved over a record that doesn't have the receipt's fingerprint.
-  claim if not receipts.fits(receipt, original) {
+  claim if not receipts.fits(receipt, original, revision) {
     fails Refused { reason: :record_changed | :too_large, path: "" }
   }
 
@@ -93,14 +97,14 @@ pub fn restore(receipt: Receipt, edited: Tree, original: Tree, revision: Str) ->
   claim if succeeds { whole.honors_bindings(result) }
 
   // An edit is refused only for a fault that it really has, and the refusal says which and where.
-  claim if fails refusal and receipts.fits(receipt, original) {
+  claim if fails refusal and receipts.fits(receipt, original, revision) {
     is_grounded(refusal, whole) or strays.is_grounded(refusal, edited, history)
   }
 
   // A refusal has nothing in it that came from the original.
   claim if fails refusal { shows_nothing_hidden(refusal, edited, receipt.rules) }
 
-  sent = receipts.sent_copy(receipt, original)
+  sent = receipts.sent_copy(receipt, original, revision)
   restored = merging.merge(edited, sent, original, receipt.rules)
   strays.refuse_any(restored, edited, sent, original, proof_only(receipt.rules))
   restored

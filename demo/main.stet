@@ -7,42 +7,49 @@ const rules: List<Rule> = [
   Rule.omit("/servers/*/owner"),
 ]
 
-const stored = `{"servers":[`
+const first_record = `{"servers":[`
   + `{"host":"a.example","password":"hunter2","owner":"ann"},`
   + `{"host":"b.example","password":"swordfish","owner":"bob"}]}`
 
-const revision = "settings/7@41"
+// A row of the server's database.
+type Settings { id: Int, save_count: Int, record: Tree }
+
+// No other record has this id, and the count never goes back, so no revision is used twice.
+fn Settings.revision(self) -> Text { "settings/{@id}@{@save_count}" }
 
 // The server sends the first text to the page, and keeps the second in the viewer's session.
-fn show_settings() -> (Text, Text) {
-  redacted = writeback.redact(json.parse(stored).tree(), rules, revision)
+fn Settings.show(self) -> (Text, Text) {
+  redacted = writeback.redact(@record, rules, @revision())
   (redacted.outgoing.json(), json.encode(redacted.receipt))
 }
 
-fn save_settings(edited: Tree, session: Str) -> Text {
+fn Settings.save(edit self, edited: Tree, session: Str) -> Text {
   receipt = json.decode<Receipt>(session)
-  original = json.parse(stored).tree()
-  restored = writeback.restore(receipt, edited, original, revision) catch refused {
+  @record = writeback.restore(receipt, edited, @record, @revision()) catch refused {
     return "refused: {refused}"
   }
 
-  "saved: {restored.json()}"
+  @save_count += 1
+  "saved as {@revision()}: {@record.json()}"
 }
 
 fn main() {
-  (sent, session) = show_settings()
+  var settings = Settings { id: 7, save_count: 41, record: json.parse(first_record).tree() }
+  (sent, session) = settings.show()
   Console.print("The page gets:\n{json.pretty(sent)}")
   form = json.parse(sent).tree()
 
-  var reordered = copy form
-  _ = reordered.edit_at(["servers"], servers => if edit servers is :list(items) { items.reverse() })
-  Console.print("It reorders the servers.\n  {save_settings(reordered, session)}")
-
   redirected = json.parse(sent.replace("b.example", "evil.example")).tree()
-  Console.print("It changes a host.\n  {save_settings(redirected, session)}")
+  Console.print("It changes a host.\n  {settings.save(redirected, session)}")
 
   first = form.at("servers").item(0).at("password").text()
   second = form.at("servers").item(1).at("password").text()
   pasted = json.parse(sent.replace(second, first)).tree()
-  Console.print("It pastes one placeholder over another.\n  {save_settings(pasted, session)}")
+  Console.print("It pastes one placeholder over another.\n  {settings.save(pasted, session)}")
+
+  var reordered = copy form
+  _ = reordered.edit_at(["servers"], servers => if edit servers is :list(items) { items.reverse() })
+  Console.print("It reorders the servers.\n  {settings.save(reordered, session)}")
+
+  Console.print("It saves again without reloading.\n  {settings.save(form, session)}")
 }

@@ -32,7 +32,10 @@ pub fn redact(record: Tree, rules: [Rule], revision: Str, seed: [u8]) -> Redacte
 
 // Returns the copy that went out with a receipt. Marks name places and not values, so in any other
 // version of the record they could lead to another item's secret.
-pub fn sent_copy(receipt: Receipt, original: Tree) -> OutgoingCopy fails Refused {
+pub fn sent_copy(receipt: Receipt, original: Tree, revision: Str) -> OutgoingCopy fails Refused {
+  // This comes before the record is read, so that an outdated receipt can tell nothing about it.
+  if receipt.revision != revision { fail refused(:record_changed, :top) }
+
   if fingerprint(original, receipt.seed) != receipt.fingerprint {
     fail refused(:record_changed, :top)
   }
@@ -53,6 +56,8 @@ pub spec fn was_made_at(receipt: Receipt, revision: Str) -> Bool {
   receipt.revision is some(own) and own == revision
 }
 
-pub spec fn fits(receipt: Receipt, record: Tree) -> Bool {
-  fingerprint(record, receipt.seed) returns found and found == receipt.fingerprint
+pub spec fn fits(receipt: Receipt, record: Tree, revision: Str) -> Bool {
+  was_made_at(receipt, revision)
+    and fingerprint(record, receipt.seed) returns found
+    and found == receipt.fingerprint
 }

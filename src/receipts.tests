@@ -10,13 +10,13 @@ test "a stored receipt makes the same copy again" {
   Redacted { outgoing, receipt, .. } = redacted()
   stored = json.encode(receipt)
   expect not stored.contains("hunter2")
-  expect sent_copy(json.decode<Receipt>(stored), tree(record)).tree == outgoing
+  expect sent_copy(json.decode<Receipt>(stored), tree(record), "s@1").tree == outgoing
 }
 
 test "the marks don't depend on the order of members or the spelling of numbers" {
   Redacted { outgoing, receipt, .. } = redacted()
   reloaded = tree(`{"keys":["hunter2","swordfish"],"port":25.0}`)
-  expect sent_copy(receipt, reloaded).tree.get("keys") == outgoing.get("keys")
+  expect sent_copy(receipt, reloaded, "s@1").tree.get("keys") == outgoing.get("keys")
 }
 
 test "a receipt doesn't fit a record that has changed" {
@@ -25,7 +25,7 @@ test "a receipt doesn't fit a record that has changed" {
     `{"port":25,"keys":["swordfish","hunter2"]}`,
     `{"port":25,"keys":["hunter3","swordfish"]}`,
   )
-  expect sent_copy(redacted().receipt, tree(changed)) fails Refused {
+  expect sent_copy(redacted().receipt, tree(changed), "s@1") fails Refused {
     reason: :record_changed,
     path: "",
   }

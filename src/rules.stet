@@ -8,8 +8,8 @@ pub type Treatment = secret | omitted
 
 // A field that a hidden value is bound to. Its path has its first `shared` steps in common with the
 // rule's, and those lead to the same item. `field` is the rest of it. A path that `is_beside` the
-// hidden field begins in the object that holds it, so a wildcard there never stands for items. An
-// older receipt doesn't say which it is.
+// hidden field begins in the object that holds it, so a wildcard there never stands for items. A
+// rule that an older version stored doesn't say which it is.
 pub data Binding { shared: Size, field: Pattern, is_beside: Bool? }
 
 pub type Rule {

@@ -1,6 +1,6 @@
 import json
-import writeback { Receipt, Refused, Rule }
-import ./page { Page, revision }
+import writeback { Refused, Rule }
+import ./page { Page }
 
 fn stale(path: Str) -> Refused { Refused { reason: :stale_secret, path } }
 
@@ -264,30 +264,22 @@ test "a bound path that ends at the secret's own list covers all of it" {
   expect page.save() fails stale("/servers/0/password")
 }
 
-test "a stored receipt that doesn't say where its bound paths begin still works" {
-  receipt = json.decode<Receipt>(
-    `{"rules":[{"treatment":"secret","pattern":[{"name":"key"}],`
-      + `"bindings":[{"shared":0,"field":["wildcard",{"name":"host"}]}]}],`
-      + `"seed":"I5hcHiM7+JqwSQBSbRj4XQ==",`
-      + `"fingerprint":"8wOfx2sUvV3b17tYwNzrRVPzYih6HI9sHtRoQ/UGrrU="}`
+test "a stored rule that doesn't say where its bound paths begin still works" {
+  rule = json.decode<Rule>(
+    `{"treatment":"secret","pattern":[{"name":"key"}],`
+      + `"bindings":[{"shared":0,"field":["wildcard",{"name":"host"}]}]}`
   )
-  original = json.parse(`[{"host":"a","key":1},{"host":"b","key":2}]`).tree()
-  reply = `[{"host":"b","key":"__redacted_a966f99df326d4bd4452a95a_redacted__",`
-    + `"_item_tag":"__redacted_0cd0088097d91e4f82d94788_redacted__"}]`
-  expect writeback.restore(receipt, json.parse(reply).tree(), original, revision).json()
-    == `[{"host":"b","key":2}]`
-
-  redirected = json.parse(reply.replace(`"b"`, `"a"`)).tree()
-  expect writeback.restore(receipt, redirected, original, revision) fails stale("/0/key")
+  var page = Page(`[{"host":"a","key":1},{"host":"b","key":2}]`, [rule])
+  page.delete("0")
+  expect page.save() == `[{"host":"b","key":2}]`
+  page.enter("0/host", `"a"`)
+  expect page.save() fails stale("/0/key")
 }
 
-test "such a receipt still binds a wildcard that was beside the hidden field" {
-  original = json.parse(proxied_server).tree()
-  redacted = writeback.redact(original, [Rule.secret("/servers/password", ["*/host"])], revision)
-  receipt = json.decode<Receipt>(json.encode(redacted.receipt).replace(`,"is_beside":true`, ""))
-  redirected = json.parse(redacted.outgoing.json().replace(`"x"`, `"evil"`)).tree()
-  expect writeback.restore(receipt, redacted.outgoing, original, revision) == original
-  expect writeback.restore(receipt, redirected, original, revision) fails stale(
-    "/servers/0/password"
-  )
+test "such a rule still binds a wildcard that was beside the hidden field" {
+  stored = json.encode(Rule.secret("/servers/password", ["*/host"]))
+  var page = Page(proxied_server, [json.decode<Rule>(stored.replace(`,"is_beside":true`, ""))])
+  expect page.save() == proxied_server
+  page.enter("servers/0/proxy/host", `"evil"`)
+  expect page.save() fails stale("/servers/0/password")
 }

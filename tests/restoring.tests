@@ -1,6 +1,6 @@
 import json
 import writeback { Refused, Rule }
-import ./page { Page, revision }
+import ./page { Page }
 
 fn account() -> Page {
   Page(`{"user":"ann","role":"admin","key":"k"}`, [Rule.secret("/key"), Rule.omit("/role")])
@@ -146,26 +146,4 @@ test "a row is known only by its items, so a binding is what ties a secret to th
   } else {
     expect page.save() == `[["a"],["b",{"key":1}]]`
   }
-}
-
-// Whether a receipt for the record as it was still works once it has been saved as `now`.
-fn outlives_save(was: Str, now: Str) -> Bool {
-  redacted = writeback.redact(
-    json.parse(was).tree(),
-    [Rule.secret("/pin"), Rule.omit("/revision")],
-    revision,
-  )
-  saved = json.parse(now).tree()
-  _ = writeback.restore(redacted.receipt, redacted.outgoing, saved, revision) catch refused {
-    expect refused.reason == :record_changed
-    return false
-  }
-
-  true
-}
-
-test "an earlier receipt confirms a guess that's been saved, unless each save raises a revision" {
-  guess = each("1234", "9999")
-  expect outlives_save(`{"pin":1234}`, `{"pin":` + guess + "}") == (guess == "1234")
-  expect not outlives_save(`{"revision":1,"pin":1234}`, `{"revision":2,"pin":` + guess + "}")
 }

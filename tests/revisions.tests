@@ -1,15 +1,68 @@
-import json
-import writeback { Refused, Rule }
+import json { Tree }
+import writeback { Receipt, Redacted, Refused, Rule }
 import ./page { Page }
 
 const record = `{"name":"n","pin":"1234"}`
 const rules: List<Rule> = [Rule.secret("/pin")]
 const outdated = Refused { reason: :record_changed, path: "" }
 
+fn tree(text: Str) -> Tree { json.parse(text).tree() }
+
+// The receipt has been stored and read back.
+fn copy_at(revision: Str) -> Redacted {
+  redacted = writeback.redact(tree(record), rules, revision)
+  Redacted { ..redacted, receipt: json.decode<Receipt>(json.encode(redacted.receipt)) }
+}
+
+fn save(sent: Redacted, stored: Tree, revision: Str) -> Text {
+  writeback.restore(sent.receipt, sent.outgoing, stored, revision).json()
+}
+
 test "a page that was left open can't confirm a guess that's been saved since" {
-  first = writeback.redact(json.parse(record).tree(), rules, "s@1")
+  first = copy_at("s@1")
   var second = Page(record, rules)
   second.put("pin", :text(each("0000", "9999", "1234")))
-  stored = json.parse(second.save()).tree()
-  expect writeback.restore(first.receipt, first.outgoing, stored, "s@2") fails outdated
+  stored = tree(second.save())
+  expect save(first, stored, "s@2") fails outdated
+}
+
+test "a receipt works at its own revision, unless the record has changed" {
+  revision = each("s@1", "", "a \"quoted\" é\n")
+  sent = copy_at(revision)
+  expect save(sent, tree(record), revision) == record
+  expect save(sent, tree(record.replace("1234", "0000")), revision) fails outdated
+}
+
+test "the revision isn't in the outgoing copy" {
+  expect not copy_at("s@1").outgoing.json().contains("s@1")
+}
+
+test "any other revision is refused, however alike, and whatever the record holds" {
+  stored = tree(record.replace("1234", each("1234", "0000")))
+  expect save(copy_at("s@1"), stored, each("s@2", "S@1", "s@01", "s@1 ", "")) fails outdated
+}
+
+test "at another revision, an edit's own fault isn't reported" {
+  var sent = copy_at("s@1")
+  expect sent.outgoing.put("name", :text(sent.outgoing.at("pin").text()))
+  expect save(sent, tree(record), "s@1") fails Refused {
+    reason: :misplaced_placeholder,
+    path: "/name",
+  }
+
+  expect save(sent, tree(record), "s@2") fails outdated
+}
+
+test "a receipt that was stored before there were revisions is refused" {
+  // The oldest ones don't say where a bound path begins.
+  bindings = each("[]", `[{"shared":0,"field":[{"name":"name"}]}]`)
+  receipt = json.decode<Receipt>(
+    `{"rules":[{"treatment":"secret","pattern":[{"name":"pin"}],"bindings":`
+      + bindings
+      + "}],"
+      + `"seed":"jgojcsWDyxD84gRHeQGBcw==",`
+      + `"fingerprint":"XayO9+xkG9jLEvLKEh+JKnKonquYWVpjLj5EKQiCUq8="}`
+  )
+  reply = tree(`{"name":"n","pin":"__redacted_1e1c29321a10743986416493_redacted__"}`)
+  expect writeback.restore(receipt, reply, tree(record), each("s@1", "")) fails outdated
 }
