@@ -209,17 +209,20 @@ test "a wildcard beside a hidden field stands for the members of its item" {
   expect page.save() == `{"servers":[{"host":"b","password":"p","proxy":{"host":"x"}}]}`
 }
 
-test "a path beside a rule that ends with a wildcard begins beside the rule's last name" {
-  record = `{"host":"a","db":{"host":"b","password":"p"}}`
-  var beside = Page(record, [Rule.secret("/db/*", ["host"])])
-  beside.enter("db/host", `"c"`)
-  expect beside.save() == `{"host":"a","db":{"host":"c","password":"p"}}`
-  beside.enter("host", `"c"`)
-  expect beside.save() fails stale("/db/password")
+const database = `{"host":"a","db":{"host":"b","password":"p"}}`
 
-  var from_top = Page(record, [Rule.secret("/db/*", ["/db/host"])])
-  from_top.enter("db/host", `"c"`)
-  expect from_top.save() fails stale("/db/password")
+test "a rule that ends with a wildcard binds the field beside each hidden one" {
+  var page = Page(database, [Rule.secret("/db/*", [each("host", "/db/host")])])
+  if each(true, false) { page.enter("db/host", `"c"`) } else { page.delete("db/host") }
+  expect page.save() fails stale("/db/password")
+}
+
+test "it also binds the field beside its last name" {
+  var page = Page(database, [Rule.secret("/db/*", ["host"])])
+  page.enter("host", `"c"`)
+  expect page.save() fails stale("/db/host")
+  page.enter("db/host", `"c"`)
+  expect page.save() fails stale("/db/password")
 }
 
 test "a locked field's path has no position in a list that doesn't hold the hidden value" {
