@@ -5,7 +5,7 @@ import ./src/faithfulness { History }
 import ./src/hiding { OutgoingCopy }
 import ./src/marks
 import ./src/receipts { Receipt }
-import ./src/redirection { Bond, Way }
+import ./src/redirection { Bond, Neighbor, Way }
 import ./src/refusals { Refused }
 import ./src/rules { Rule }
 import ./src/scopes { Scope }
@@ -76,6 +76,29 @@ pub fn kept_value_is_not_redirected(
   }
 
   saved
+}
+
+// While a hidden field is kept, so is each field beside it that it's bound to, however its rule
+// ends.
+pub fn kept_field_has_its_neighbors(
+  receipt: Receipt,
+  edited: Tree,
+  original: Tree,
+  revision: Str,
+  neighbor: Neighbor,
+  way: Way,
+  own: Str,
+  other: Str,
+) -> Tree fails Refused {
+  spec history =
+    History.at_top(receipts.sent_copy(receipt, original, revision), original, receipt.rules)
+  spec whole = Part { edited, history }
+
+  claim if succeeds and neighbor.is_among(receipt.rules) {
+    neighbor.holds_at(way, own, other, whole, result)
+  }
+
+  writeback.restore(receipt, edited, original, revision)
 }
 
 // Whichever seed is drawn, the copy tells nothing of a secret but that it's set, and nothing of an

@@ -89,6 +89,40 @@ pub spec fn Bond.holds_at(self, way: Way, own: Str, other: Str, whole: Part, sav
     or is_untouched(was.member_named(other), now.member_named(other), path)
 }
 
+// One of a rule's bound paths that doesn't begin with /. `field` is the steps that the caller
+// wrote.
+pub data Neighbor { rule: RuleIndex, path: Text, field: List<Step>, means: Means }
+
+pub spec fn Neighbor.is_among(self, rules: [Rule]) -> Bool {
+  rules.get(@rule) is some(rule)
+    and rule.is_bound_to(@path)
+    and not @path.starts_with("/")
+    and patterns.parse_beside(@path, []) returns steps
+    and steps == @field
+}
+
+// Take any object whose member `own` is kept, and is where the rule's path ends. All that the bound
+// path leads to from that object, through any other member, is as it was.
+pub spec fn Neighbor.holds_at(
+  self,
+  way: Way,
+  own: Str,
+  other: Str,
+  whole: Part,
+  saved: Tree,
+) -> Bool {
+  holder = way.part_in(whole) else return true
+  now = way.value_in(saved) else return true
+  member = holder.member(own) else return true
+  rest = member.history.scope.rest_of_rule(@rule) else return true
+  path = past_member(@field, other) else return true
+  was = holder.history.original
+  if was is not :object(_) or rest.size > 0 { return true }
+  other == own
+    or not member.keeps(@rule, @means)
+    or is_untouched(was.member_named(other), now.member_named(other), path)
+}
+
 pub proof fn honoring_is_enough(
   whole: Part,
   saved: Tree,

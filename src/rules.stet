@@ -47,6 +47,10 @@ spec fn Rule.says(self, treatment: Treatment, path: Str, bound_to: [Str]) -> Boo
     and every index, binding in @bindings { binding.says(@pattern, bound_to[index]) }
 }
 
+pub spec fn Rule.is_bound_to(self, path: Str) -> Bool {
+  any binding in @bindings { binding.says(@pattern, path) }
+}
+
 spec fn Binding.says(self, hidden: [Step], path: Str) -> Bool {
   patterns.parse_beside(path, hidden) returns steps
     and @shared <= hidden.size

@@ -90,11 +90,11 @@ fn any_rule(record: Tree, edit rng: Rng) -> ModelRule {
   path = spell(routes[rng.below(routes.size)], edit rng)
   field = spell(routes[rng.below(routes.size)], edit rng)
   ends_with_name = path[path.size - 1] != "*"
-  is_beside = ends_with_name and rng.below(5) == 0
+  is_beside = rng.below(if ends_with_name { 5 } else { 2 }) == 0
   ModelRule {
     is_omitted: ends_with_name and rng.below(3) == 0,
     path,
-    field: if is_beside { field.last_items(2) } else { field },
+    field: if is_beside { field.last_items(1 + rng.below(2)) } else { field },
     is_beside,
   }
 }
@@ -146,9 +146,18 @@ fn view(value: Tree, field: [Text], own: [Hop], path: [Text]) -> Text {
 
 fn ModelRule.bound_values(self, record: Tree, own: [Hop]) -> Text {
   if not @is_beside { return view(record, @field, own, @path) }
-  to_holder: List<Text> =
-    own[..own.size - 1].map(hop => if hop is :member(name) { name } else { "*" })
-  view(record, to_holder + @field, own, [])
+
+  // From the rule's last name on, each step of its path is one hop.
+  tail = @path[(@path.find_last_where(step => step != "*") else 0)..]
+  to_named = spell_exactly(own[..own.size - tail.size])
+  beside_name = view(record, to_named + @field, own, to_named + tail)
+  if own.last() is some(:item(_)) { return beside_name }
+  beside_field = view(record, spell_exactly(own[..own.size - 1]) + @field, own, [])
+  "{beside_name} and {beside_field}"
+}
+
+fn spell_exactly(route: [Hop]) -> List<Text> {
+  route.map(hop => if hop is :member(name) { name } else { "*" })
 }
 
 // Where a value was in the original, and where it is now.
