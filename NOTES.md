@@ -1,7 +1,6 @@
 # Notes
 
 ## Open questions
-- **What is beside a rule that ends with `*`?** We assume the neighbors of its last name, which suits `/hooks/*/headers/*` bound to `url`. But `/db/*` bound to `host` then doesn't bind `/db/host`. The alternative is to bind both.
 - **Does a list that's directly inside another need an identity of its own?** We assume not. Moving the only tagged item of `["a", {…}]` over that of `["b", {…}]` looks like changing "a" to "b", so its secret is kept unless it's bound to the row. The alternative is to add a tag to each row as an extra item, which pages would have to skip.
 - **May a refusal show that a hidden field is there?** We assume so: an omitted field locks what it's bound to only if it's present. The alternative is to lock that field in every record.
 - **Should an object that's typed over a secret list item need a tag?** We assume so, where fields of the items are omitted. It counts as deleting one item and adding another, so it's refused as `untagged_item` until it has the tag `new`.
@@ -16,6 +15,7 @@
 7. Moving items never makes me enter again a secret that's bound only to fields of its own item.
 8. Nothing of a secret that I replaced is saved.
 9. Once the revision has moved on, an earlier receipt saves nothing and tells me nothing about the record, whatever I saved in between.
+10. A hidden value is never kept after a field beside it that it's bound to has changed, even if its rule ends with `*`.
 
 ## Other rules that a user would notice
 - List items may carry a tag that the record doesn't have. Each object in a list that a rule reaches gets one, and the page has to send it back.
@@ -37,4 +37,5 @@
 - Members are saved in the order that they came back in, with omitted ones at their old positions.
 - A receipt keeps the rules that it was made with, and works for as long as the record and its revision are unchanged. Drop it when the viewer's rights change.
 - A receipt that was stored without a revision can be read, and is always refused as `record_changed`.
-- If a rule that's read from JSON doesn't say that a bound path is beside its hidden field, the path is read both ways, and a change to either is refused. That matters only for one that begins with `*`.
+- A rule that an older version stored as JSON binds in both places too, if it ends with `*`.
+- If a rule that's read from JSON doesn't say that a bound path is beside its hidden field, the path is read both ways, and a change to either is refused. That matters only if the path begins with `*`, or the rule ends with one.

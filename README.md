@@ -52,9 +52,10 @@ demo/main.stet also stores a receipt, reorders a list and pastes a placeholder.
 
 - A path begins with `/`, and `*` stands for every item of a list or member of an object. A name that meets a list applies to each of its items.
 - `\` makes the next character part of a name, as in `/ports/\443/key` or `/labels/a\/b`. List positions, `..`, `**`, `[0]` and JSON Pointer's `~0` and `~1` fail with `BadPath`.
-- A path in `bound_to` is either beside the hidden field, as `host` and `tls/name` are, or from the top, as `/proxy` is. If the rule ends with `*`, that's beside its last name: for `/db/*`, `host` means `/host` and not `/db/host`.
+- A path in `bound_to` is either beside the hidden field, as `host` and `tls/name` are, or from the top, as `/proxy` is.
+- If the rule ends with `*`, a path that isn't from the top binds in two places: beside the rule's last name, and in the object that holds the hidden field. So `/db/*` bound to `host` binds `/host` and `/db/host`. With `/dbs/*/*`, the second place is each hidden field's own entry of `dbs`. A hidden list item is no object's field, so it's bound only in the first.
 - Where a bound path leads into the items of a list that holds the hidden value, it means that value's own item, however the two paths are spelled. So `/groups/*/users/*/key` can be bound to its own group's address with `/groups/*/url` or `/groups/url`. In any other list, or if it ends at the list, it covers every item, with their order and number.
-- A bound path's `*` that meets an object means the hidden value's own member as far as the path begins like the rule's, and every member after that.
+- A bound path's `*` that meets an object means the hidden value's own member as far as the path begins like the rule's, and every member after that. From the object that holds the hidden field, as in `*/host`, it means every member.
 - A path needn't match anything, since fields may be optional. So **a misspelled name hides or binds nothing**: test your rules on a real record.
 
 ## What the server and the page have to do
@@ -90,7 +91,7 @@ These hold for any record, rules and edited copy. The claims are in writeback.st
 - While the record and its revision are the same, an unedited copy is never refused, and restores the original exactly, down to the order of members and the spelling of numbers.
 - The result is just what the viewer sent back, without its tags, with its own secret for each placeholder that was kept, and with the omitted fields of each object that they were shown and sent back. So no omitted field is written or left behind, and nothing that they deleted or replaced comes back.
 - An item gets hidden values only from the original whose tag or placeholder it carries, and no two items get them from the same one.
-- No hidden value is kept after a field that it's bound to has changed. A second claim says so value by value, following the bound path from the top. That one leaves out a path beside the hidden field that begins with `*`.
+- No hidden value is kept after a field that it's bound to has changed. A second claim says so value by value, following the bound path from the top. That one leaves out a path that begins with `*` and not `/`. A third follows any path that isn't from the top, as it was written, from the object that holds the hidden field, however the rule ends.
 - No string or member name has the opening or the closing of a placeholder, unless the original had that very text. The edit is searched for those on every call. What's proved is that the search misses nothing, and that it recognizes each placeholder that's made.
 
 **Refusals**

@@ -98,7 +98,9 @@ pub fn kept_field_has_its_neighbors(
     neighbor.holds_at(way, own, other, whole, result)
   }
 
-  writeback.restore(receipt, edited, original, revision)
+  saved = writeback.restore(receipt, edited, original, revision)
+  proof redirection.honoring_keeps_neighbors(whole, saved, neighbor, way, own, other)
+  saved
 }
 
 // Whichever seed is drawn, the copy tells nothing of a secret but that it's set, and nothing of an

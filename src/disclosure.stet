@@ -6,7 +6,7 @@ import ./locations { Location }
 import ./patterns { Step }
 import ./refusals { Reason, Refused }
 import ./rules { Rule, RuleIndex }
-import ./scopes { past_item, past_member }
+import ./scopes { past_item, past_member, written_beside }
 import ./staleness { Part }
 
 // Whether the path is made only of what the viewer sent, and of names that a binding spells out.
@@ -35,7 +35,7 @@ pub spec fn points_into(edited: Tree, location: Location, at: Location, rules: [
 }
 
 spec fn bound_paths(rules: [Rule]) -> [List<Step>] {
-  rules.flat_map(rule => rule.bindings.map(binding => binding.field))
+  rules.flat_map(rule => rule.bindings.map(binding => binding.field) + written_beside(rule))
 }
 
 spec fn is_within(part: Part, at: Location) -> Bool {

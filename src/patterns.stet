@@ -30,8 +30,11 @@ pub fn parse(path: Str) -> Pattern fails BadPath {
 // Reads a path that begins either at the top, or beside the last member that `neighbor` names.
 pub fn parse_beside(path: Str, neighbor: [Step]) -> Pattern fails BadPath {
   if path.starts_with("/") { return parse_steps(path) }
-  parent_size = neighbor.find_last_where(step => step is :name(_)) else 0
-  neighbor[..parent_size] + parse_steps(path)
+  neighbor[..steps_before_last_name(neighbor)] + parse_steps(path)
+}
+
+pub fn steps_before_last_name(pattern: [Step]) -> Size {
+  pattern.find_last_where(step => step is :name(_)) else 0
 }
 
 fn parse_steps(path: Str) -> Pattern fails BadPath {

@@ -7,7 +7,7 @@ import ./bindings { Means }
 import ./faithfulness { items_in }
 import ./patterns { Step }
 import ./rules { Binding, Rule, RuleIndex }
-import ./scopes { Route, past_member }
+import ./scopes { Route, Scope, as_relative, past_member, written_beside }
 import ./staleness { Part }
 
 // The way to one value.
@@ -91,11 +91,12 @@ pub spec fn Bond.holds_at(self, way: Way, own: Str, other: Str, whole: Part, sav
 
 // One of a rule's bound paths that doesn't begin with /. `field` is the steps that the caller
 // wrote.
-pub data Neighbor { rule: RuleIndex, path: Text, field: List<Step>, means: Means }
+pub data Neighbor { rule: RuleIndex, binding: Binding, path: Text, field: List<Step>, means: Means }
 
 pub spec fn Neighbor.is_among(self, rules: [Rule]) -> Bool {
   rules.get(@rule) is some(rule)
-    and rule.is_bound_to(@path)
+    and rule.bindings.has(@binding)
+    and @binding.says(rule.pattern, @path)
     and not @path.starts_with("/")
     and patterns.parse_beside(@path, []) returns steps
     and steps == @field
@@ -152,6 +153,57 @@ pub proof fn honoring_is_enough(
       value.member_named(other),
       inside,
     )
+  }
+}
+
+pub proof fn honoring_keeps_neighbors(
+  whole: Part,
+  saved: Tree,
+  neighbor: Neighbor,
+  way: Way,
+  own: Str,
+  other: Str,
+) {
+  require whole.honors_bindings(saved), whole.history.scope.route is :top
+  claim if neighbor.is_among(whole.history.scope.rules) {
+    neighbor.holds_at(way, own, other, whole, saved)
+  }
+
+  if not neighbor.is_among(whole.history.scope.rules) { return }
+  parts_honor_bindings(whole, saved, way)
+  holder = way.part_in(whole) else return
+  now = way.value_in(saved) else return
+  member = holder.member(own) else return
+  rest = member.history.scope.rest_of_rule(neighbor.rule) else return
+  path = past_member(neighbor.field, other) else return
+  was = holder.history.original
+  if was is not :object(_) or rest.size > 0 or other == own { return }
+  if not member.keeps(neighbor.rule, neighbor.means) { return }
+  neighbor_is_checked(holder.history.scope, neighbor, own, other)
+  prove holder.honors(now, neighbor.field, neighbor.rule)
+  prove not holder.is_stale(now, neighbor.field, neighbor.rule, neighbor.means)
+  prove not holder.is_stale_in(own, now, neighbor.field, neighbor.rule, neighbor.means)
+  prove not holder.has_changed_in(now, neighbor.field, other)
+  prove agree_in_member(was, now, neighbor.field, other)
+  agreeing_is_untouched(was.member_named(other), now.member_named(other), path)
+}
+
+// The path is checked in the object that holds the hidden field, unless it leads only into that
+// field.
+proof fn neighbor_is_checked(scope: Scope, neighbor: Neighbor, own: Str, other: Str) {
+  require neighbor.is_among(scope.rules)
+  require scope.member(own).rest_of_rule(neighbor.rule) is some([])
+  require other != own, past_member(neighbor.field, other) is not none
+  claim scope.bound_fields(neighbor.rule, false).has(neighbor.field)
+
+  rule = scope.rules[neighbor.rule]
+  shared_steps_go_together(scope.route, rule.pattern, rule.pattern, 0)
+  prove as_relative(neighbor.binding, rule.pattern) == neighbor.field
+  if rule.pattern.last() is some(:wildcard) {
+    prove written_beside(rule).has(neighbor.field)
+  } else {
+    prove neighbor.binding.field == neighbor.field
+    prove scope.route.is_fork(rule, neighbor.binding, false)
   }
 }
 

@@ -24,7 +24,8 @@ pub type Rule {
 pub Rule is Json
 
 // Shows each value at `path` as a placeholder. The viewer may replace it or remove it, and may keep
-// it only while the fields in `bound_to` stay as they were.
+// it only while the fields in `bound_to` stay as they were. If `path` ends with `*`, a field that's
+// not given from the top is bound both beside its last name and beside each hidden member.
 pub fn Rule.secret(path: Str, bound_to: [Str] = []) -> Rule fails BadPath {
   claim if succeeds { result.says(:secret, path, bound_to) }
 
@@ -47,11 +48,7 @@ spec fn Rule.says(self, treatment: Treatment, path: Str, bound_to: [Str]) -> Boo
     and every index, binding in @bindings { binding.says(@pattern, bound_to[index]) }
 }
 
-pub spec fn Rule.is_bound_to(self, path: Str) -> Bool {
-  any binding in @bindings { binding.says(@pattern, path) }
-}
-
-spec fn Binding.says(self, hidden: [Step], path: Str) -> Bool {
+pub spec fn Binding.says(self, hidden: [Step], path: Str) -> Bool {
   patterns.parse_beside(path, hidden) returns steps
     and @shared <= hidden.size
     and hidden[..@shared] + @field == steps
@@ -78,6 +75,20 @@ fn bind(hidden: [Step], path: Str) -> Binding fails BadPath {
   var shared = 0
   while shared < min(hidden.size, field.size) and hidden[shared] == field[shared] { shared += 1 }
   Binding { shared, field: field[shared..], is_beside: not path.starts_with("/") }
+}
+
+// Returns the bound paths as they were written, except for those that are known to be from the top.
+fn Rule.relative_paths(self) -> List<Pattern> {
+  claim result == scopes.written_beside(self)
+
+  start = patterns.steps_before_last_name(@pattern)
+  var paths = List<Pattern>()
+  for binding in @bindings {
+    if binding.is_beside is some(false) or binding.shared < start { continue }
+    paths.push(@pattern[start..binding.shared] + binding.field)
+  }
+
+  paths
 }
 
 // A rule's position in the list of rules.
@@ -186,6 +197,10 @@ pub fn Cursor.bound_fields(self, rule: RuleIndex, is_list: Bool) -> List<Pattern
   for binding in lead.rule.bindings {
     if lead.is_at_fork(binding, is_list) { fields.push(binding.field) }
   }
+
+  // A final wildcard also binds beside each member that it hides. That's worked out here, and isn't
+  // kept in the rule, so that it holds for a rule that an older version stored.
+  if lead.rest is [:wildcard] and not is_list { fields.append(lead.rule.relative_paths()) }
 
   fields
 }

@@ -79,9 +79,26 @@ pub spec fn Scope.rest_of_rule(self, index: RuleIndex) -> [Step]? {
 pub spec fn Scope.bound_fields(self, index: RuleIndex, is_list: Bool) -> [List<Step>] {
   opaque
   rule = @rules.get(index) else return []
-  rule.bindings
+  forks = rule.bindings
     .filter(binding => @route.is_fork(rule, binding, is_list))
     .map(binding => binding.field)
+  hides_each_member = not is_list and @route.rest_of(rule.pattern) is some([:wildcard])
+  if hides_each_member { forks + written_beside(rule) } else { forks }
+}
+
+// Those of a rule's bound paths that may have been written without a / in front, as they were
+// written. Each was put after the steps that come before the rule's last name.
+pub spec fn written_beside(rule: Rule) -> [List<Step>] {
+  rule.bindings.filter_map(binding => as_relative(binding, rule.pattern))
+}
+
+pub spec fn as_relative(binding: Binding, hidden: [Step]) -> List<Step>? {
+  start = hidden.find_last_where(step => step is :name(_)) else 0
+  if binding.is_beside is not some(false) and start <= binding.shared <= hidden.size {
+    hidden[start..binding.shared] + binding.field
+  } else {
+    none
+  }
 }
 
 pub spec fn Route.is_fork(self, rule: Rule, binding: Binding, is_list: Bool) -> Bool {

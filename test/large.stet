@@ -47,6 +47,9 @@ fn main() {
   round_trip("a list with a respelled binding", "\{\"servers\":{list}}", respelled)
   round_trip("a wide object with a respelled binding", "\{\"servers\":\{{members}}}", respelled)
 
+  every_field = [Rule.secret("/*/*", bound_to: ["host", "*/host"])]
+  round_trip("a wide object of secrets", "\{\"servers\":\{{members}}}", every_field)
+
   levels = deepest_json - 1
   key_rule = [Rule.secret("/key", bound_to: ["host"])]
   round_trip("deep lists", "[".repeat(levels) + items[0] + "]".repeat(levels), key_rule)

@@ -225,6 +225,77 @@ test "it also binds the field beside its last name" {
   expect page.save() fails stale("/db/password")
 }
 
+test "the password can be typed again, with or without the host beside it" {
+  var page = Page(database, [Rule.secret("/db/*", ["host"])])
+  page.enter("db/password", `"q"`)
+  expect page.save() == `{"host":"a","db":{"host":"b","password":"q"}}`
+  page.enter("db/host", `"c"`)
+  expect page.save() == `{"host":"a","db":{"host":"c","password":"q"}}`
+}
+
+test "a hidden field is bound within its own entry, and no other" {
+  record = `{"dbs":{"x":{"host":"a","password":"p"},"y":{"host":"b","password":"q"}}}`
+  var page = Page(record, [Rule.secret("/dbs/*/*", ["host"])])
+  page.enter("dbs/y/host", `"c"`)
+  expect page.save() fails stale("/dbs/y/password")
+  page.enter("dbs/y/password", `"r"`)
+  expect page.save() == `{"dbs":{"x":{"host":"a","password":"p"},"y":{"host":"c","password":"r"}}}`
+}
+
+fn listed_databases(rule: Rule) -> Page {
+  Page(`{"dbs":[{"host":"a","password":"p"},{"host":"b","password":"q"}]}`, [rule])
+}
+
+test "items whose fields are all hidden can change places" {
+  var page = listed_databases(Rule.secret("/dbs/*/*", ["host"]))
+  page.move_to_end("dbs", 0)
+  expect page.save() == `{"dbs":[{"host":"b","password":"q"},{"host":"a","password":"p"}]}`
+}
+
+test "each of those fields is bound within its own item" {
+  var page = listed_databases(Rule.secret("/dbs/*/*", ["host"]))
+  page.enter("dbs/1/host", `"c"`)
+  expect page.save() fails stale("/dbs/1/password")
+}
+
+test "a hidden list item isn't bound to the other items" {
+  var page = listed_databases(Rule.secret("/dbs/*", [each("host", "*/host")]))
+  page.enter("dbs/0", `{"host":"c"}`)
+  page.move_to_end("dbs", 0)
+  expect page.save() == `{"dbs":[{"host":"b","password":"q"},{"host":"c"}]}`
+}
+
+test "a wildcard beside a hidden member stands for all the members of its object" {
+  var page = Page(`{"db":{"via":{"host":"a"},"key":1}}`, [Rule.secret("/db/*", ["*/host"])])
+  page.enter("db/via", `{"host":"b"}`)
+  expect page.save() fails stale("/db/key")
+}
+
+test "a path from the top binds nothing beside the hidden field" {
+  var page = Page(database, [Rule.secret("/db/*", ["/host"])])
+  page.enter("db/host", `"c"`)
+  expect page.save() == `{"host":"a","db":{"host":"c","password":"p"}}`
+}
+
+test "an omitted field that a final wildcard also hides locks the field beside it" {
+  var page = Page(database, [Rule.secret("/db/*", ["host"]), Rule.omit("/db/password")])
+  page.enter("db/host", `"c"`)
+  expect page.save() fails Refused { reason: :locked_field, path: "/db/host" }
+}
+
+test "a rule that an older version stored binds in both places too" {
+  rule = json.decode<Rule>(
+    `{"treatment":"secret","pattern":[{"name":"db"},"wildcard"],`
+      + `"bindings":[{"shared":0,"field":[{"name":"host"}]`
+      + each(`,"is_beside":true`, "")
+      + "}]}"
+  )
+  var page = Page(database, [rule])
+  (host, secret) = each(("host", "/db/host"), ("db/host", "/db/password"))
+  page.enter(host, `"c"`)
+  expect page.save() fails stale(secret)
+}
+
 test "a locked field's path has no position in a list that doesn't hold the hidden value" {
   (field, path) = each(("via/url", "/via/url"), ("via/*/url", "/via"))
   var page = Page(`{"token":1,"via":[{"url":"a"}]}`, [Rule.omit("/token", [field])])
