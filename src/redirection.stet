@@ -184,7 +184,6 @@ pub proof fn honoring_keeps_neighbors(
   prove not holder.is_stale(now, neighbor.field, neighbor.rule, neighbor.means)
   prove not holder.is_stale_in(own, now, neighbor.field, neighbor.rule, neighbor.means)
   prove not holder.has_changed_in(now, neighbor.field, other)
-  prove agree_in_member(was, now, neighbor.field, other)
   agreeing_is_untouched(was.member_named(other), now.member_named(other), path)
 }
 
