@@ -1,9 +1,7 @@
 # Notes
 
 ## Open questions
-- **Does a list that's directly inside another need an identity of its own?** We assume not. Moving the only tagged item of `["a", {…}]` over that of `["b", {…}]` looks like changing "a" to "b", so its secret is kept unless it's bound to the row. The alternative is to add a tag to each row as an extra item, which pages would have to skip.
-- **May a refusal show that a hidden field is there?** We assume so: an omitted field locks what it's bound to only if it's present. The alternative is to lock that field in every record.
-- **Should an object that's typed over a secret list item need a tag?** We assume so, where fields of the items are omitted. It counts as deleting one item and adding another, so it's refused as `untagged_item` until it has the tag `new`.
+None.
 
 ## Rules that must always hold
 1. If I change nothing, the record comes back exactly as it was.
@@ -26,8 +24,10 @@
 - A field that's both secret and omitted is omitted. A list's items can't be omitted, though the list can.
 - A placeholder that's copied elsewhere is refused, and never copies its secret, even within one item.
 - A member is known by its name, so renaming one deletes it and adds another. Its secrets have to be typed again, and its omitted fields are lost.
-- A list that's directly inside another has no tag, and is known by the first item that it still has.
+- A list that's directly inside another has no identity of its own. It has no tag, and is known by the first item that it still has.
 - A new item needs no tag, unless an item is also deleted from a list in which fields are omitted.
+- An object that's typed over a secret list item deletes that item and adds another. So where the items have omitted fields, it's refused as `untagged_item` until it has the tag `new`.
+- A refusal may show that a hidden field is there: an omitted field locks what it's bound to only if it's present.
 - Adding or removing a bound field is a change, and null isn't the same as absent. Text is compared exactly, and a value that has grown to 1 GiB counts as changed. The order of members and the spelling of numbers don't count, there or in telling whether the stored record has changed.
 - If one secret is bound to another, typing that other one is a change even if it's the same, so that a guess can't be tested.
 - If a bound path leads to hidden values in another list's items, moving those items is a change even if the values are equal, for the same reason.

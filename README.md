@@ -56,13 +56,14 @@ demo/main.stet also stores a receipt, reorders a list and pastes a placeholder.
 - If the rule ends with `*`, a path that isn't from the top binds in two places: beside the rule's last name, and in the object that holds the hidden field. So `/db/*` bound to `host` binds `/host` and `/db/host`. With `/dbs/*/*`, the second place is each hidden field's own entry of `dbs`. A hidden list item is no object's field, so it's bound only in the first.
 - Where a bound path leads into the items of a list that holds the hidden value, it means that value's own item, however the two paths are spelled. So `/groups/*/users/*/key` can be bound to its own group's address with `/groups/*/url` or `/groups/url`. In any other list, or if it ends at the list, it covers every item, with their order and number.
 - A bound path's `*` that meets an object means the hidden value's own member as far as the path begins like the rule's, and every member after that. From the object that holds the hidden field, as in `*/host`, it means every member.
+- **A list that's directly inside another has no identity of its own.** Moving the only tagged item of `["a", {…}]` over that of `["b", {…}]` looks like changing "a" to "b", so its secret is kept. A binding is what ties a secret to the rest of its row: bind `/rows/*/key` to `/rows/*`.
 - A path needn't match anything, since fields may be optional. So **a misspelled name hides or binds nothing**: test your rules on a real record.
 
 ## What the server and the page have to do
 - **Keep the receipt private,** in the session of the viewer that it was made for. `json.encode` and `json.decode<Receipt>` store and read it. It has the rules, the revision, a random seed and a hash of the record, and no secrets.
 - **Pass `restore` the record and its revision as they're stored now,** and save the result with a new revision in the same transaction.
 - **Change the revision at every save, and never use one again,** for this record or another. It's any text, such as `settings/7@41`, and is compared exactly. The empty text is a revision like any other, and the record needs no field for it. **A hash of the record won't do:** a viewer could save a guess over a secret, and learn that it was right because an earlier receipt still works.
-- **Send each list item's `_item_tag` back with it.** Give `"_item_tag": "new"` to an item that the page adds or duplicates. Tags are never saved. If the record itself shows a member of that name, tags get another, which is in `redacted.tag_name`.
+- **Send each list item's `_item_tag` back with it.** Give `"_item_tag": "new"` to an item that the page adds or duplicates, or to an object that's typed over a secret list item. Tags are never saved. If the record itself shows a member of that name, tags get another, which is in `redacted.tag_name`.
 - **Keep `json.parse`'s limit of 100 levels** on what the page sends. Each list that's directly inside another is read again at every level, so 100 such levels take about ten times as long as one, and 10,000 can take 15 seconds for 50 KB.
 
 ## Refusals

@@ -77,6 +77,12 @@ test "an omitted value locks the field that it's bound to" {
   expect page.save() fails Refused { reason: :locked_field, path: "/hook/url" }
 }
 
+test "an omitted field that isn't there locks nothing, so a refusal shows that one is" {
+  var page = Page(`{"hook":{"url":"a"}}`, [Rule.omit("/hook/token", ["url"])])
+  page.enter("hook/url", `"b"`)
+  expect page.save() == `{"hook":{"url":"b"}}`
+}
+
 test "a binding holds for a secret inside another hidden value, without naming it" {
   (outer, refusal) = each(
     (Rule.secret("/auth"), stale("/auth")),
