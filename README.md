@@ -45,7 +45,7 @@ That prints the following, where each … is 24 random hex digits.
 {"servers":[{"name":"post","host":"a.example","password":"hunter2","owner":"ann"}]}
 the record has changed since this copy of it was made
 ```
-demo/main.stet also stores a receipt, reorders a list and pastes a placeholder.
+demo/main.stet also stores a receipt, makes revisions from a row's id and count of saves, reorders a list and pastes a placeholder.
 
 ## Rules
 `Rule.secret` shows a value of any type as a placeholder, which the viewer may keep, replace or remove. `Rule.omit` leaves a field out, and the viewer can't write it.
@@ -62,7 +62,7 @@ demo/main.stet also stores a receipt, reorders a list and pastes a placeholder.
 ## What the server and the page have to do
 - **Keep the receipt private,** in the session of the viewer that it was made for. `json.encode` and `json.decode<Receipt>` store and read it. It has the rules, the revision, a random seed and a hash of the record, and no secrets.
 - **Pass `restore` the record and its revision as they're stored now,** and save the result with a new revision in the same transaction.
-- **Change the revision at every save, and never use one again,** for this record or another. It's any text, such as `settings/7@41`, and is compared exactly. The empty text is a revision like any other, and the record needs no field for it. **A hash of the record won't do:** a viewer could save a guess over a secret, and learn that it was right because an earlier receipt still works.
+- **Change the revision at every save, and never use one again,** for this record or another. It's any text, such as `settings/7@41`, and is compared exactly. The empty text is a revision like any other, and the record needs no field for it. It isn't put in the copy, a refusal or the saved record. **A hash of the record won't do:** a viewer could save a guess over a secret, and learn that it was right because an earlier receipt still works.
 - **Send each list item's `_item_tag` back with it.** Give `"_item_tag": "new"` to an item that the page adds or duplicates, or to an object that's typed over a secret list item. Tags are never saved. If the record itself shows a member of that name, tags get another, which is in `redacted.tag_name`.
 - **Keep `json.parse`'s limit of 100 levels** on what the page sends. Each list that's directly inside another is read again at every level, so 100 such levels take about ten times as long as one, and 10,000 can take 15 seconds for 50 KB.
 

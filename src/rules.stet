@@ -24,8 +24,9 @@ pub type Rule {
 pub Rule is Json
 
 // Shows each value at `path` as a placeholder. The viewer may replace it or remove it, and may keep
-// it only while the fields in `bound_to` stay as they were. If `path` ends with `*`, a field that's
-// not given from the top is bound both beside its last name and beside each hidden member.
+// it only while the fields in `bound_to` stay as they were. If `path` ends with `*`, a bound path
+// that doesn't begin with / binds both beside the last name in `path` and beside each hidden
+// member.
 pub fn Rule.secret(path: Str, bound_to: [Str] = []) -> Rule fails BadPath {
   claim if succeeds { result.says(:secret, path, bound_to) }
 
