@@ -4,7 +4,7 @@
 None.
 
 ## Rules that must always hold
-1. If I change nothing, the record comes back exactly as it was.
+1. If I change nothing, the record comes back exactly as it was, or from a merge exactly as it's stored now.
 2. A hidden value stays with its own list item, however I move, add or delete items. It never ends up on another.
 3. A hidden value isn't kept once a field that it's bound to has changed, however the items were moved and however the paths are spelled.
 4. A placeholder is never saved as though it were a real value, wherever I paste it.
@@ -12,8 +12,11 @@ None.
 6. My edits are saved as I made them, or I'm told why not.
 7. Moving items never makes me enter again a secret that's bound only to fields of its own item.
 8. Nothing of a secret that I replaced is saved.
-9. Once the revision has moved on, an earlier receipt saves nothing and tells me nothing about the record, whatever I saved in between.
+9. Once the revision has moved on, restoring with an earlier receipt saves nothing and tells me nothing about the record, whatever I saved in between.
 10. A hidden value is never kept after a field beside it that it's bound to has changed, even if its rule ends with `*`.
+11. A merge never silently loses a visible change, mine or theirs.
+12. A merge never moves a hidden value to another item, brings back one that they replaced or removed, or gets around a binding.
+13. Whether and where a merge is refused never depends on what a hidden value is, only on whether it's there. So I can't test a guess by saving it in between.
 
 ## Other rules that a user would notice
 - List items may carry a tag that the record doesn't have. Each object in a list that a rule reaches gets one, and the page has to send it back.
@@ -34,8 +37,17 @@ None.
 - The tags within a bound value are part of it, so replacing one of its items with a new one is a change, however alike they are.
 - New text that has `__redacted_` or `_redacted__` in it, in either case, counts as a placeholder, even if a hidden value has that very text. One that has lost both of those can't be recognized.
 - A `locked_field` path is spelled as the binding is, but with the position of the hidden value's own item, and stops before a `*` that covers several values.
-- Members are saved in the order that they came back in, with omitted ones at their old positions.
-- A receipt keeps the rules that it was made with, and works for as long as the record and its revision are unchanged. Drop it when the viewer's rights change.
+- Restoring saves members in the order that they came back in, with omitted ones at their old positions.
+- A receipt keeps the rules that it was made with, and restores for as long as the record and its revision are unchanged. It merges for as long as the server has that record. Drop it when the viewer's rights change.
 - A receipt that was stored without a revision can be read, and is always refused as `record_changed`.
 - A rule that an older version stored as JSON binds in both places too, if it ends with `*`.
 - If a rule that's read from JSON doesn't say that a bound path is beside its hidden field, the path is read both ways, and a change to either is refused. That matters only if the path begins with `*`, or the rule ends with one.
+- In a merge, the tags are part of my copy. An item whose tag I drop, or change to `new`, is deleted and another is added, however alike they are.
+- If we both add an object or a list in the same place, it's one value that we both changed, and isn't merged part by part.
+- Removing or replacing a whole list isn't a change inside it, but emptying it is.
+- Two changes that look alike are still a conflict if they bring in the same key, or are inside a list without keys in which a rule could hide something.
+- Keys are compared as other values are, so `1` and `1.0` are one key, and `"1"` is another. If a list's first key doesn't fit its items, the next isn't tried.
+- A key that they change deletes one item and adds another. One that I change counts as a key that I bring in. I may repeat a key or leave one out, and the list then has no keys at the next merge.
+- Moving an item isn't an edit inside it, so the other side may delete it.
+- A merge can't tell which item of a list without keys is mine, so a stored hidden value in one is a conflict at the list.
+- A field inside a hidden value is a hidden value too. So if a rule or a bound path names one, a merge's answer may show whether it's there, as restoring's does.
