@@ -17,7 +17,8 @@ import ./src/staleness { Part }
 import ./src/strays
 import ./src/values
 
-// Says what to hide. Make one with `Rule.secret` or `Rule.omit`.
+// Says what to hide, or which member is a list item's key. Make one with `Rule.secret`, `Rule.omit`
+// or `Rule.key`.
 pub type Rule = rules.Rule
 
 // A rule's path couldn't be read.

@@ -22,9 +22,7 @@ fn Place.item(self, index: Int) -> Place {
 }
 
 // This goes by the rules and not by what the item holds, or a tag would give an omitted field away.
-fn Place.needs_tag(self) -> Bool {
-  @is_item and (@cursor.may_reach(:secret) or @cursor.may_reach(:omitted))
-}
+fn Place.needs_tag(self) -> Bool { @is_item and (@cursor.may_hide() or @cursor.may_reach(:key)) }
 
 // The same arguments always give the same copy.
 pub fn outgoing_copy(record: Tree, rules: [Rule], seed: [u8]) -> OutgoingCopy {

@@ -13,6 +13,7 @@ pub table Mistake  | advice: Str {
   dangling_escape  | `ends with \`
   omits_every_item | "ends with *: omit the list or the object itself"
   pointer_escape   | `has ~0 or ~1: write \~ for a ~ in a name, and \/ for a /`
+  unnamed_key      | "ends with *: name the member that's each item's key"
 }
 
 pub data BadPath { path: Text, mistake: Mistake }

@@ -1,10 +1,11 @@
-// Rules say which values are hidden, and a Cursor follows them down through a record.
+// Rules say which values are hidden and which are keys, and a Cursor follows them down through a
+// record.
 import json { Json, Tree }
 import ./patterns { BadPath, Pattern, Step }
 import ./scopes { Scope }
 import ./values
 
-pub type Treatment = secret | omitted
+pub type Treatment = secret | omitted | key
 
 // A field that a hidden value is bound to. Its path has its first `shared` steps in common with the
 // rule's, and those lead to the same item. `field` is the rest of it. A path that `is_beside` the
@@ -20,6 +21,7 @@ pub type Rule {
   // Any other rule would silently leave a value in view or unbound.
   claim @treatment == :secret or @pattern.last() is some(:name(_))
   claim every binding in @bindings { binding.shared <= @pattern.size }
+  claim @treatment != :key or @bindings.is_empty()
 
 pub Rule is Json
 
@@ -41,6 +43,14 @@ pub fn Rule.omit(path: Str, bound_to: [Str] = []) -> Rule fails BadPath {
   parse_rule(:omitted, path, bound_to)
 }
 
+// Names the member that tells a list's items apart, as /servers/*/id does, so that `merge` can
+// match them with the items that are stored now. It hides nothing.
+pub fn Rule.key(path: Str) -> Rule fails BadPath {
+  claim if succeeds { result.says(:key, path, []) }
+
+  parse_rule(:key, path, [])
+}
+
 spec fn Rule.says(self, treatment: Treatment, path: Str, bound_to: [Str]) -> Bool {
   @treatment == treatment
     and patterns.parse(path) returns pattern
@@ -58,11 +68,17 @@ pub spec fn Binding.says(self, hidden: [Step], path: Str) -> Bool {
 }
 
 fn parse_rule(treatment: Treatment, path: Str, bound_to: [Str]) -> Rule fails BadPath {
+  proved require treatment != :key or bound_to.is_empty()
+
   pattern = patterns.parse(path)
 
   // An item that was left out would have no place to go back to, once its list had been edited.
   if treatment == :omitted and pattern.last() is not some(:name(_)) {
     fail BadPath { path, mistake: :omits_every_item }
+  }
+
+  if treatment == :key and pattern.last() is not some(:name(_)) {
+    fail BadPath { path, mistake: :unnamed_key }
   }
 
   bindings = bound_to.map(field => bind(pattern, field))
@@ -180,6 +196,9 @@ pub fn Cursor.may_reach(self, treatment: Treatment) -> Bool {
 
   @leads.any(lead => lead.rule.treatment == treatment)
 }
+
+// Whether a rule could hide the value here, or one inside it.
+pub fn Cursor.may_hide(self) -> Bool { @may_reach(:secret) or @may_reach(:omitted) }
 
 // Returns the rules that hide the value here or a part of it, since keeping a value keeps its
 // parts.

@@ -1,4 +1,13 @@
 expect Rule.omit("/keys/*") fails BadPath { mistake: :omits_every_item, .. }
+expect Rule.key("/servers/*") fails BadPath { mistake: :unnamed_key, .. }
+
+test "a key that's read from JSON is refused if it has no name, or has a binding" {
+  rule = Rule.key("/servers/*/id")
+  stored = json.encode(rule)
+  expect json.decode<Rule>(stored) == rule
+  (was, now) = each((`{"name":"id"}`, `"wildcard"`), ("[]", `[{"shared":0,"field":[]}]`))
+  expect json.try_decode<Rule>(stored.replace(was, now)) is none
+}
 
 test "a rule that's read from JSON is refused if it couldn't hide or bind what it names" {
   rule = Rule.secret("/keys/*", ["/host"])

@@ -63,7 +63,7 @@ pub spec fn Scope.omits(self, name: Str) -> Bool { @member(name).has(:omitted) }
 pub spec fn Scope.visible(self, names: [Text]) -> [Text] { names.filter(name => not @omits(name)) }
 
 pub spec fn Scope.needs_tag(self) -> Bool {
-  @route is :item(_) and (@may_reach(:secret) or @may_reach(:omitted))
+  @route is :item(_) and (@may_reach(:secret) or @may_reach(:omitted) or @may_reach(:key))
 }
 
 // Whether a rule hides `value`, which is here, or something inside it.

@@ -147,3 +147,13 @@ test "a row is known only by its items, so a binding is what ties a secret to th
     expect page.save() == `[["a"],["b",{"key":1}]]`
   }
 }
+
+test "a key gives its list's items tags, and hides nothing" {
+  var page = Page(`{"servers":[{"id":1},{"id":2}],"ports":[{"id":3}]}`, [
+    Rule.key(each("/servers/*/id", "/servers/id")),
+  ])
+  expect page.get("servers/0/_item_tag") != page.get("servers/1/_item_tag")
+  expect page.get("servers/0/id").json() == "1" and page.get("ports").json() == `[{"id":3}]`
+  page.move_to_end("servers", 0)
+  expect page.save() == `{"servers":[{"id":2},{"id":1}],"ports":[{"id":3}]}`
+}
