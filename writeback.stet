@@ -11,6 +11,7 @@ import ./src/marks
 import ./src/merging
 import ./src/patterns
 import ./src/receipts
+import ./src/reconciling
 import ./src/refusals
 import ./src/rules
 import ./src/staleness { Part }
@@ -25,8 +26,8 @@ pub type Rule = rules.Rule
 pub type BadPath = patterns.BadPath
 pub type Mistake = patterns.Mistake
 
-// What `restore` needs to know about an outgoing copy. It can be stored as JSON. Keep it from the
-// viewer, who could otherwise change its rules, or test guesses at the secrets against it.
+// What `restore` and `merge` need to know about an outgoing copy. It can be stored as JSON. Keep it
+// from the viewer, who could otherwise change its rules, or test guesses at the secrets against it.
 pub type Receipt = receipts.Receipt
 
 // The copy for the viewer, `outgoing`, and its `receipt`.
@@ -109,4 +110,23 @@ pub fn restore(receipt: Receipt, edited: Tree, original: Tree, revision: Str) ->
   restored = merging.merge(edited, sent, original, receipt.rules)
   strays.refuse_any(restored, edited, sent, original, proof_only(receipt.rules))
   restored
+}
+
+// Returns the record to save, which has both the viewer's changes and those that were stored since
+// their copy was made. `earlier` is the record that the copy was made from, and `stored` is the one
+// that's stored now. Changes that can't both be kept are refused as a `conflict`.
+pub fn merge(
+  receipt: Receipt,
+  edited: Tree,
+  earlier: Tree,
+  earlier_revision: Str,
+  stored: Tree,
+  stored_revision: Str,
+) -> Tree fails Refused {
+  if receipt.is_for(stored_revision) { return restore(receipt, edited, stored, stored_revision) }
+
+  // Only the verdict is wanted, since the hidden values that this puts back may be out of date.
+  _ = restore(receipt, edited, earlier, earlier_revision)
+  sent = receipts.sent_copy(receipt, earlier, earlier_revision)
+  reconciling.reconcile(edited, sent, earlier, stored, receipt.rules)
 }

@@ -30,11 +30,13 @@ pub fn redact(record: Tree, rules: [Rule], revision: Str, seed: [u8]) -> Redacte
   Redacted { outgoing: tree, receipt, tag_name }
 }
 
+pub fn Receipt.is_for(self, revision: Str) -> Bool { @revision == revision }
+
 // Returns the copy that went out with a receipt. Marks name places and not values, so in any other
 // version of the record they could lead to another item's secret.
 pub fn sent_copy(receipt: Receipt, original: Tree, revision: Str) -> OutgoingCopy fails Refused {
   // This comes before the record is read, so that an outdated receipt can tell nothing about it.
-  if receipt.revision != revision { fail refused(:record_changed, :top) }
+  if not receipt.is_for(revision) { fail refused(:record_changed, :top) }
 
   if fingerprint(original, receipt.seed) != receipt.fingerprint {
     fail refused(:record_changed, :top)

@@ -12,6 +12,7 @@ pub table Reason        | message: Str {
   forbidden_field       | "can't be written by this viewer"
   stale_secret          | "has to be entered again, as a field that it's bound to has changed"
   locked_field          | "can't be changed by this viewer"
+  conflict              | "can't be merged with what's been saved since this copy was made"
 }
 
 // `path` is a JSON Pointer. A refusal holds no hidden value, so it can be sent to the viewer.

@@ -76,6 +76,12 @@ pub fn agree_at(before: Tree, after: Tree, pattern: [Step]) -> Bool {
   }
 }
 
+// Whether both are absent, or they differ only in the order of members and the spelling of numbers.
+pub fn are_alike(first: read Tree?, second: read Tree?) -> Bool {
+  one = first else return second is none
+  second is some(other) and agree_at(one, other, [])
+}
+
 // Returns the names of the members in which two objects don't agree at `pattern`.
 pub fn changed_members(before: Tree, after: Tree, pattern: [Step]) -> List<Text> {
   claim every name: Text {
@@ -175,6 +181,17 @@ fn has_lost_mark(sent: Tree, edited: Tree, tag_name: Str) -> Bool {
 
 fn names_of(value: Tree) -> [Text] {
   if value is :object(fields) { fields.names } else { [] }
+}
+
+// Returns the names of the first one's members, and then those that only the second has.
+pub fn names_in_either(first: read Tree?, second: read Tree?) -> List<Text> {
+  var names = List<Text>()
+  if first is some(object) { names.extend(names_of(object)) }
+  if second is some(object) {
+    names.append(names_of(object).filter(name => first?.get(name) is none))
+  }
+
+  names
 }
 
 pub fn items_of(value: Tree) -> [Tree] {

@@ -1,6 +1,6 @@
 // A settings page for the tests to drive. Its paths are written like servers/0/host.
 import json { Tree }
-import writeback { Receipt, Rule }
+import writeback { Receipt, Refused, Rule }
 
 // The revision of a record that nobody saves while its copy is out.
 pub const revision = "s@1"
@@ -40,3 +40,12 @@ pub fn Page.move_to_end(edit self, list: Str, index: Int) { @append(list, @cut("
 pub fn Page.save(self) -> Text {
   writeback.restore(@receipt, @form, @original, revision).json()
 }
+
+// Saves after `stored` has been saved by someone else. The receipt has been stored and read back.
+pub fn Page.merge(self, stored: Str) -> Text {
+  receipt = json.try_decode<Receipt>(json.encode(@receipt)) else panic("it's a receipt")
+  record = Tree.read_json(stored) else panic("it's JSON")
+  writeback.merge(receipt, @form, @original, revision, record, "s@2").json()
+}
+
+pub fn conflict(path: Str) -> Refused { Refused { reason: :conflict, path } }

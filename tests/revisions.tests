@@ -6,7 +6,7 @@ const record = `{"name":"n","pin":"1234"}`
 const rules: List<Rule> = [Rule.secret("/pin")]
 const outdated = Refused { reason: :record_changed, path: "" }
 
-fn tree(text: Str) -> Tree { json.parse(text).tree() }
+fn tree(text: Str) -> Tree { Tree.read_json(text) else panic("it's JSON") }
 
 // The receipt has been stored and read back.
 fn copy_at(revision: Str) -> Redacted {
@@ -53,6 +53,52 @@ test "at another revision, an edit's own fault isn't reported" {
   expect save(sent, tree(record), "s@2") fails outdated
 }
 
+fn merge(sent: Redacted, earlier: Str, earlier_revision: Str, stored: Str, revision: Str) -> Text {
+  writeback.merge(
+    sent.receipt,
+    sent.outgoing,
+    tree(earlier),
+    earlier_revision,
+    tree(stored),
+    revision,
+  ).json()
+}
+
+const renamed = `{"name":"k","pin":"1234"}`
+
+test "a merge needs the very record and revision that the copy came from" {
+  sent = copy_at("s@1")
+  expect merge(sent, record, "s@1", renamed, "s@2") == renamed
+  expect merge(sent, record, "s@2", record, "s@2") fails outdated
+  expect merge(sent, renamed, "s@1", record, "s@2") fails outdated
+}
+
+test "at the receipt's own revision, a merge restores onto the stored record" {
+  sent = copy_at("s@1")
+  (earlier, revision) = each((record, "s@1"), (renamed, "s@0"))
+  expect merge(sent, earlier, revision, record, "s@1") == record
+  expect merge(sent, earlier, revision, renamed, "s@1") fails outdated
+}
+
+test "a receipt that was stored before there were merges can be merged" {
+  receipt = json.decode<Receipt>(
+    `{"rules":[{"treatment":"secret","pattern":[{"name":"pin"}],"bindings":[]}],"revision":"s@1",`
+      + `"seed":"IJg2LrQKvRSAqr+Z/ErdOw==",`
+      + `"fingerprint":"jlFfPm0b7Tphn2fuUOKKpcN/D9XPSMzq2oHsi6Bhk8M="}`
+  )
+  pin = each("0000", "1234")
+  stored = tree(record.replace("1234", pin))
+  (reply, saved) = each(
+    (`{"name":"n","pin":"7"}`, `{"name":"n","pin":"7"}`),
+    (`{"name":"n"}`, `{"name":"n"}`),
+    (
+      `{"name":"m","pin":"__redacted_2c9873bc6bc0f61001ffb261_redacted__"}`,
+      `{"name":"m","pin":"` + pin + `"}`,
+    ),
+  )
+  expect writeback.merge(receipt, tree(reply), tree(record), "s@1", stored, "s@2").json() == saved
+}
+
 test "a receipt that was stored before there were revisions is refused" {
   // The oldest ones don't say where a bound path begins.
   bindings = each("[]", `[{"shared":0,"field":[{"name":"name"}]}]`)
@@ -65,4 +111,5 @@ test "a receipt that was stored before there were revisions is refused" {
   )
   reply = tree(`{"name":"n","pin":"__redacted_1e1c29321a10743986416493_redacted__"}`)
   expect writeback.restore(receipt, reply, tree(record), each("s@1", "")) fails outdated
+  expect writeback.merge(receipt, reply, tree(record), "", tree(record), "s@2") fails outdated
 }

@@ -1,0 +1,65 @@
+// A record or a copy as the viewer reads it, so that versions of it can be compared.
+import json { Tree }
+import ./rules { Cursor }
+
+// Returns a value without its omitted fields, and with `true` for each secret that's set. Whatever
+// is decided from this can't depend on a hidden value.
+pub fn outline(value: Tree, cursor: Cursor) -> Tree {
+  match value {
+    :null => value
+    _ if cursor.has(:secret) => :bool(true)
+    :bool(_) | :number(_) | :text(_) => value
+    :list(items) => {
+      inside = cursor.items()
+      :list(items.map(item => outline(item, inside)))
+    }
+    :object(fields) => {
+      var members = List<(Str, Tree)>()
+      for index, name in fields.names {
+        inside = cursor.member(name)
+        if not inside.has(:omitted) { members.push((name, outline(fields.values[index], inside))) }
+      }
+
+      json.from_members(members)
+    }
+  }
+}
+
+pub fn without_tags(value: Tree, tag_name: Str) -> Tree {
+  match value {
+    :null | :bool(_) | :number(_) | :text(_) => value
+    :list(items) => :list(items.map(item => without_tags(item, tag_name)))
+    :object(fields) => {
+      var members = List<(Str, Tree)>()
+      for index, name in fields.names {
+        if name != tag_name {
+          members.push((name, without_tags(fields.values[index], tag_name)))
+        }
+      }
+
+      json.from_members(members)
+    }
+  }
+}
+
+pub fn is_hidden(value: Tree, cursor: Cursor) -> Bool {
+  cursor.has(:omitted) or cursor.has(:secret) and value is not :null
+}
+
+pub fn holds_hidden(value: Tree, cursor: Cursor) -> Bool {
+  if is_hidden(value, cursor) { return true }
+  match value {
+    :null | :bool(_) | :number(_) | :text(_) => {}
+    :list(items) => {
+      inside = cursor.items()
+      for item in items {
+        if holds_hidden(item, inside) { return true }
+      }
+    }
+    :object(fields) => for index, name in fields.names {
+      if holds_hidden(fields.values[index], cursor.member(name)) { return true }
+    }
+  }
+
+  false
+}

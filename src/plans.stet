@@ -1,0 +1,48 @@
+// A plan says where each part of a merged record comes from. There are only two places: the
+// viewer's copy, and the record that's stored now.
+import json { Tree }
+import ./values { names_in_either }
+
+pub type Side = mine | stored
+
+// A value that's taken whole is left out if its side doesn't have it. A member that has no plan is
+// taken as it's stored.
+pub type Plan = whole(Side) | members(Map<Text, Plan>)
+
+const as_stored = Plan.whole(:stored)
+
+pub fn Plan.member(self, name: Str) -> read Plan {
+  :members(plans) = self else return self
+  plans.get(name) else as_stored
+}
+
+// One place in the viewer's copy, without its tags, and in the stored record.
+pub data Sides { mine: read Tree?, stored: read Tree? }
+
+pub fn Sides.on(self, side: Side) -> read Tree? {
+  match side {
+    :mine => @mine
+    :stored => @stored
+  }
+}
+
+pub fn Sides.member(self, name: Str) -> Sides {
+  Sides { mine: @mine?.get(name), stored: @stored?.get(name) }
+}
+
+pub fn Plan.carry_out(self, sides: Sides) -> Tree? {
+  match self {
+    :whole(side) => sides.on(side)
+    :members(_) => {
+      names = names_in_either(sides.stored, sides.mine)
+      var members = List<(Str, Tree)>()
+      for name in names {
+        if @member(name).carry_out(sides.member(name)) is some(value) {
+          members.push((name, value))
+        }
+      }
+
+      json.from_members(members)
+    }
+  }
+}

@@ -1,0 +1,35 @@
+// Merges an edit with the changes that were stored after its copy was made.
+import json { Tree }
+import ./hiding { OutgoingCopy }
+import ./outlines { outline, without_tags }
+import ./planning { Place }
+import ./plans { Sides }
+import ./refusals { Refused }
+import ./rules { Cursor, Rule }
+
+// `sent` has to be the copy that `rules` made of `earlier`, and `edited` an edit of it that can be
+// restored.
+pub fn reconcile(
+  edited: Tree,
+  sent: OutgoingCopy,
+  earlier: Tree,
+  stored: Tree,
+  rules: [Rule],
+) -> Tree fails Refused {
+  cursor = Cursor.at_top(rules)
+  earlier_outline = outline(earlier, cursor)
+  stored_outline = outline(stored, cursor)
+  top = Place {
+    sent: sent.tree,
+    edited,
+    earlier: earlier_outline,
+    stored: stored_outline,
+    cursor,
+    location: :top,
+    tag_name: sent.tag_name,
+  }
+
+  plan = top.plan()
+  mine = without_tags(edited, sent.tag_name)
+  plan.carry_out(Sides { mine, stored }) else panic("both sides have a record")
+}
