@@ -1,12 +1,15 @@
 // Plans a merge from the viewer's changes and the ones that were stored meanwhile. It's given only
 // outlines of the two records, so it never reads a hidden value.
 import json { Tree }
+import ./items
+import ./keying { Matching }
+import ./lineups { Slot }
 import ./locations { Location }
 import ./outlines { holds_hidden, without_tags }
-import ./plans { Plan }
+import ./plans { Item, Plan }
 import ./refusals { Refused, refused }
 import ./rules { Cursor }
-import ./values { are_alike, names_in_either }
+import ./values { are_alike, item_at, names_in_either }
 
 // One place in the copy before and after the edit, and in the outline of each record. `location`
 // is the nearest place that the edited copy has.
@@ -33,10 +36,22 @@ fn Place.member(self, name: Str) -> Place {
   }
 }
 
+fn Place.item(self, origin: Int?, slot: Slot) -> Place {
+  Place {
+    sent: item_at(@sent, origin),
+    edited: item_at(@edited, slot.mine),
+    earlier: item_at(@earlier, origin),
+    stored: item_at(@stored, slot.stored),
+    cursor: @cursor.items(),
+    location: if slot.mine is some(position) { @location.item(position) } else { @location },
+    tag_name: @tag_name,
+  }
+}
+
 pub fn Place.plan(self) -> Plan fails Refused {
   match (@sent, @edited, @stored) {
     (some(:object(_)), some(:object(_)), some(:object(_))) => @plan_members()
-    (some(:list(_)), some(:list(_)), _) => @plan_list()
+    (some(:list(sent)), some(:list(edited)), _) => @plan_list(sent, edited)
     else => @plan_whole()
   }
 }
@@ -65,11 +80,50 @@ fn Place.plan_members(self) -> Plan fails Refused {
   :members(plans)
 }
 
-fn Place.plan_list(self) -> Plan fails Refused {
-  // Items that look unchanged may have traded places, along with their hidden values.
-  if @cursor.items().may_hide() and not are_alike(@sent, @edited) {
-    fail refused(:conflict, @location)
+fn Place.plan_list(self, sent: [Tree], edited: [Tree]) -> Plan fails Refused {
+  inside = @cursor.items()
+  if inside.key_name() is some(key_name)
+      and @earlier is some(:list(earlier))
+      and @stored is some(:list(stored))
+      and keying.match_items(earlier, stored, key_name) is some(matching) {
+    return @plan_items(
+      items.follow(edited, sent, inside, @tag_name, @location),
+      matching,
+      sent.size,
+    )
   }
 
+  // Without keys, items that look unchanged may have traded places, along with their hidden values.
+  if inside.may_hide() and not are_alike(@sent, @edited) { fail refused(:conflict, @location) }
+
   @plan_whole()
+}
+
+fn Place.plan_items(self, my_origins: [Int?], matching: Matching, earlier_size: Int) -> Plan
+    fails Refused {
+  // An item that one side deleted is a conflict if the other edited it.
+  my_positions = lineups.positions_by_origin(my_origins)
+  stored_positions = lineups.positions_by_origin(matching.origins)
+  for origin in 0..earlier_size {
+    slot = Slot { mine: my_positions.get(origin), stored: stored_positions.get(origin) }
+    if slot.mine is none or slot.stored is none { _ = @item(origin, slot).plan_whole() }
+  }
+
+  slots = lineups.line_up(my_origins, matching.origins) else fail refused(:conflict, @location)
+  var planned = List<Item>()
+  for slot in slots {
+    item = @item(if slot.mine is some(position) { my_origins[position] } else { none }, slot)
+    if item.takes_added_key(matching) { fail refused(:conflict, item.location) }
+    planned.push(Item { slot, plan: item.plan() })
+  }
+
+  :items(planned)
+}
+
+// Whether the viewer has given this item a key that a new stored item has.
+fn Place.takes_added_key(self, matching: Matching) -> Bool {
+  matching.key_name != @tag_name
+    and @edited is some(item)
+    and keying.key_of(item, matching.key_name) is some(key)
+    and matching.added.has(key)
 }

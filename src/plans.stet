@@ -1,13 +1,16 @@
 // A plan says where each part of a merged record comes from. There are only two places: the
 // viewer's copy, and the record that's stored now.
 import json { Tree }
-import ./values { names_in_either }
+import ./lineups { Slot }
+import ./values { item_at, names_in_either }
 
 pub type Side = mine | stored
 
 // A value that's taken whole is left out if its side doesn't have it. A member that has no plan is
 // taken as it's stored.
-pub type Plan = whole(Side) | members(Map<Text, Plan>)
+pub type Plan = whole(Side) | members(Map<Text, Plan>) | items(List<Item>)
+
+pub data Item { slot: Slot, plan: Plan }
 
 const as_stored = Plan.whole(:stored)
 
@@ -30,6 +33,12 @@ pub fn Sides.member(self, name: Str) -> Sides {
   Sides { mine: @mine?.get(name), stored: @stored?.get(name) }
 }
 
+pub fn Sides.item(self, slot: Slot) -> Sides {
+  from self
+
+  Sides { mine: item_at(@mine, slot.mine), stored: item_at(@stored, slot.stored) }
+}
+
 pub fn Plan.carry_out(self, sides: Sides) -> Tree? {
   match self {
     :whole(side) => sides.on(side)
@@ -44,5 +53,8 @@ pub fn Plan.carry_out(self, sides: Sides) -> Tree? {
 
       json.from_members(members)
     }
+    :items(items) => Tree.list(items.map(item => {
+      item.plan.carry_out(sides.item(item.slot)) else panic("a deleted item has no slot")
+    }))
   }
 }

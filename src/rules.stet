@@ -200,6 +200,16 @@ pub fn Cursor.may_reach(self, treatment: Treatment) -> Bool {
 // Whether a rule could hide the value here, or one inside it.
 pub fn Cursor.may_hide(self) -> Bool { @may_reach(:secret) or @may_reach(:omitted) }
 
+// Returns the name of the member that's the key of the item here. The first rule to name one
+// counts.
+pub fn Cursor.key_name(self) -> Str? {
+  for lead in @leads {
+    if lead.rule.treatment == :key and lead.rest is [:name(name)] { return name }
+  }
+
+  none
+}
+
 // Returns the rules that hide the value here or a part of it, since keeping a value keeps its
 // parts.
 pub fn Cursor.rules_within(self, value: Tree) -> List<RuleIndex> {

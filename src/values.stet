@@ -197,3 +197,5 @@ pub fn names_in_either(first: read Tree?, second: read Tree?) -> List<Text> {
 pub fn items_of(value: Tree) -> [Tree] {
   if value is :list(list) { list } else { [] }
 }
+
+pub fn item_at(list: read Tree?, position: Int?) -> read Tree? { items_of(try list)[try position] }

@@ -1,0 +1,36 @@
+// Matches the items of an earlier list with the stored ones, by their keys.
+import json { Tree }
+import ./values
+
+// Returns the key in one spelling, or none unless the item has one that's text or a number. In an
+// outline, a hidden key is neither.
+pub fn key_of(item: Tree, key_name: Str) -> Text? {
+  key = try item.get(key_name)
+  if key is :text(_) | :number(_) { values.normal_form(key) } else { none }
+}
+
+// `origins` has the earlier position of each stored item, or none if it's new. `added` has the keys
+// of those new ones.
+pub data Matching { key_name: Str, origins: List<Int?>, added: Set<Text> }
+
+// Returns none unless every item of both outlines has a key, which no other in its list has.
+pub fn match_items(earlier: [Tree], stored: [Tree], key_name: Str) -> Matching? {
+  from key_name
+
+  earlier_positions = try positions_by_key(earlier, key_name)
+  stored_keys = (try positions_by_key(stored, key_name)).keys()
+  Matching {
+    key_name,
+    origins: stored_keys.map(key => earlier_positions.get(key)),
+    added: Set.of(stored_keys.filter(key => not earlier_positions.has(key))),
+  }
+}
+
+fn positions_by_key(items: [Tree], key_name: Str) -> Map<Text, Int>? {
+  var positions = Map<Text, Int>()
+  for position, item in items {
+    if positions.put(try key_of(item, key_name), position) is not none { return none }
+  }
+
+  positions
+}
