@@ -1,6 +1,8 @@
 // A record or a copy as the viewer reads it, so that versions of it can be compared.
 import json { Tree }
+import ./patterns { Step }
 import ./rules { Cursor }
+import ./values
 
 // Returns a value without its omitted fields, and with `true` for each secret that's set. Whatever
 // is decided from this can't depend on a hidden value.
@@ -46,18 +48,20 @@ pub fn is_hidden(value: Tree, cursor: Cursor) -> Bool {
   cursor.has(:omitted) or cursor.has(:secret) and value is not :null
 }
 
-pub fn holds_hidden(value: Tree, cursor: Cursor) -> Bool {
-  if is_hidden(value, cursor) { return true }
+// Whether `pattern` leads to a value that's hidden, holds a hidden one or is a part of one.
+pub fn holds_hidden_at(value: Tree, pattern: [Step], cursor: Cursor) -> Bool {
+  if is_hidden(value, cursor) { return values.has_any_at(value, pattern) }
   match value {
     :null | :bool(_) | :number(_) | :text(_) => {}
     :list(items) => {
       inside = cursor.items()
       for item in items {
-        if holds_hidden(item, inside) { return true }
+        if holds_hidden_at(item, patterns.within_items(pattern), inside) { return true }
       }
     }
     :object(fields) => for index, name in fields.names {
-      if holds_hidden(fields.values[index], cursor.member(name)) { return true }
+      rest = patterns.within_member(pattern, name) else continue
+      if holds_hidden_at(fields.values[index], rest, cursor.member(name)) { return true }
     }
   }
 

@@ -88,3 +88,10 @@ pub fn inside_items(pattern: [Step]) -> [Step]? {
     :name(_) => pattern
   }
 }
+
+// These two go on past the end of a pattern, which covers all that's within the value there.
+pub fn within_member(pattern: [Step], name: Str) -> [Step]? {
+  if pattern.is_empty() { pattern } else { inside_member(pattern, name) }
+}
+
+pub fn within_items(pattern: [Step]) -> [Step] { inside_items(pattern) else pattern }

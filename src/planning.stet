@@ -5,7 +5,7 @@ import ./items
 import ./keying { Matching }
 import ./lineups { Slot }
 import ./locations { Location }
-import ./outlines { holds_hidden, without_tags }
+import ./outlines { holds_hidden_at, without_tags }
 import ./plans { Item, Plan }
 import ./refusals { Refused, refused }
 import ./rules { Cursor }
@@ -67,7 +67,7 @@ fn Place.plan_whole(self) -> Plan fails Refused {
 fn Place.have_same_result(self) -> Bool {
   edited = @edited else return @stored is none
   stored = @stored else return false
-  not holds_hidden(stored, @cursor) and are_alike(without_tags(edited, @tag_name), stored)
+  not holds_hidden_at(stored, [], @cursor) and are_alike(without_tags(edited, @tag_name), stored)
 }
 
 fn Place.plan_members(self) -> Plan fails Refused {

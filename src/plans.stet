@@ -6,6 +6,13 @@ import ./values { item_at, names_in_either }
 
 pub type Side = mine | stored
 
+pub fn Side.position_in(self, slot: Slot) -> Int? {
+  match self {
+    :mine => slot.mine
+    :stored => slot.stored
+  }
+}
+
 // A value that's taken whole is left out if its side doesn't have it. A member that has no plan is
 // taken as it's stored.
 pub type Plan = whole(Side) | members(Map<Text, Plan>) | items(List<Item>)
@@ -17,6 +24,20 @@ const as_stored = Plan.whole(:stored)
 pub fn Plan.member(self, name: Str) -> read Plan {
   :members(plans) = self else return self
   plans.get(name) else as_stored
+}
+
+pub fn Plan.item(self, position: Int) -> read Plan {
+  if self is :items(items) { items[position].plan } else { self }
+}
+
+// A list that's taken whole has none of the other side's items.
+pub fn Plan.slot(self, position: Int) -> Slot {
+  match self {
+    :items(items) => items[position].slot
+    :whole(:mine) => Slot { mine: position, stored: none }
+    :whole(:stored) => Slot { mine: none, stored: position }
+    :members(_) => panic("an object has no items")
+  }
 }
 
 // One place in the viewer's copy, without its tags, and in the stored record.

@@ -4,6 +4,7 @@ import ./hiding { OutgoingCopy }
 import ./outlines { outline, without_tags }
 import ./planning { Place }
 import ./plans { Sides }
+import ./rebinding
 import ./refusals { Refused }
 import ./rules { Cursor, Rule }
 
@@ -31,5 +32,8 @@ pub fn reconcile(
 
   plan = top.plan()
   mine = without_tags(edited, sent.tag_name)
-  plan.carry_out(Sides { mine, stored }) else panic("both sides have a record")
+  sides = Sides { mine, stored }
+  saved = plan.carry_out(sides) else panic("both sides have a record")
+  rebinding.check_bindings(plan, sides, saved, cursor)
+  saved
 }

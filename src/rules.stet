@@ -210,6 +210,9 @@ pub fn Cursor.key_name(self) -> Str? {
   none
 }
 
+// Returns the rules that reach this place.
+pub fn Cursor.rules(self) -> List<RuleIndex> { @leads.map(lead => lead.index) }
+
 // Returns the rules that hide the value here or a part of it, since keeping a value keeps its
 // parts.
 pub fn Cursor.rules_within(self, value: Tree) -> List<RuleIndex> {
