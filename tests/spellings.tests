@@ -5,10 +5,10 @@ import random { Rng }
 import writeback { Receipt, Refused, Rule }
 import ./page { revision }
 
-type Hop = member(Text) | item(Int)
-type Route = List<Hop>
+pub type Hop = member(Text) | item(Int)
+pub type Route = List<Hop>
 
-fn pointer(route: [Hop]) -> Text {
+pub fn pointer(route: [Hop]) -> Text {
   route
     .map(hop => match hop {
       :member(name) => "/{name}"
@@ -17,7 +17,7 @@ fn pointer(route: [Hop]) -> Text {
     .join("")
 }
 
-fn children(value: Tree) -> List<(Hop, Tree)> {
+pub fn children(value: Tree) -> List<(Hop, Tree)> {
   match value {
     :list(items) => List.filled_by(items.size, index => (Hop.item(index), items[index]))
     :object(fields) => List.filled_by(fields.names.size, index => {
@@ -27,7 +27,7 @@ fn children(value: Tree) -> List<(Hop, Tree)> {
   }
 }
 
-fn routes_in(value: Tree) -> List<Route> {
+pub fn routes_in(value: Tree) -> List<Route> {
   var routes: List<Route> = [[]]
   for (hop, child) in children(value) {
     for route in routes_in(child) { routes.push([hop] + route) }
@@ -71,7 +71,7 @@ fn label_hidden(edit value: Tree, shown: read Tree?, route: [Hop]) {
 }
 
 // A member is spelled by its name or *, and an item by * or nothing.
-fn spell(route: [Hop], edit rng: Rng) -> List<Text> {
+pub fn spell(route: [Hop], edit rng: Rng) -> List<Text> {
   var steps = List<Text>()
   for hop in route {
     match hop {
@@ -83,9 +83,9 @@ fn spell(route: [Hop], edit rng: Rng) -> List<Text> {
   if steps.is_empty() { ["*"] } else { steps }
 }
 
-data ModelRule { is_omitted: Bool, path: List<Text>, field: List<Text>, is_beside: Bool }
+pub data ModelRule { is_omitted: Bool, path: List<Text>, field: List<Text>, is_beside: Bool }
 
-fn any_rule(record: Tree, edit rng: Rng) -> ModelRule {
+pub fn any_rule(record: Tree, edit rng: Rng) -> ModelRule {
   routes = routes_in(record)
   path = spell(routes[rng.below(routes.size)], edit rng)
   field = spell(routes[rng.below(routes.size)], edit rng)
@@ -99,20 +99,20 @@ fn any_rule(record: Tree, edit rng: Rng) -> ModelRule {
   }
 }
 
-fn ModelRule.real(self) -> Rule {
+pub fn ModelRule.real(self) -> Rule {
   path = "/" + @path.join("/")
   field = (if @is_beside { "" } else { "/" }) + @field.join("/")
   if @is_omitted { Rule.omit(path, [field]) } else { Rule.secret(path, [field]) }
 }
 
 // Returns what's left of a path after one hop, or none if it doesn't lead that way.
-fn past(path: [Text], hop: Hop) -> [Text]? {
+pub fn past(path: [Text], hop: Hop) -> [Text]? {
   step = try path.first()
   if step == "*" or hop == :member(step) { return path[1..] }
   if hop is :item(_) { path } else { none }
 }
 
-fn leads_to(path: [Text], route: [Hop]) -> Bool {
+pub fn leads_to(path: [Text], route: [Hop]) -> Bool {
   hop = route.first() else return path.is_empty()
   past(path, hop) is some(rest) and leads_to(rest, route[1..])
 }
@@ -144,7 +144,7 @@ fn view(value: Tree, field: [Text], own: [Hop], path: [Text]) -> Text {
   if parts.all(part => part == "") { "" } else { "({parts.join(",")})" }
 }
 
-fn ModelRule.bound_values(self, record: Tree, own: [Hop]) -> Text {
+pub fn ModelRule.bound_values(self, record: Tree, own: [Hop]) -> Text {
   if not @is_beside { return view(record, @field, own, @path) }
 
   // From the rule's last name on, each step of its path is one hop.
