@@ -6,13 +6,13 @@ import ./outlines { holds_hidden_at, is_hidden }
 import ./patterns { Step }
 import ./plans { Plan, Side, Sides }
 import ./refusals { Refused, refused }
-import ./rules { Cursor, RuleIndex }
+import ./rules { Cursor, Rule, RuleIndex }
 import ./values { has_any_at, item_at, items_of, names_in_either }
 
 // `saved` has to be what `plan` makes of `sides`.
-pub fn check_bindings(plan: Plan, sides: Sides, saved: Tree, cursor: Cursor) fails Refused {
+pub fn check_bindings(plan: Plan, sides: Sides, saved: Tree, rules: [Rule]) fails Refused {
   for side in Side.all {
-    Place { side, plan, sides, saved, cursor, location: :top }.check([], [])
+    Place { side, plan, sides, saved, cursor: Cursor.at_top(rules), location: :top }.check([], [])
   }
 }
 

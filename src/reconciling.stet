@@ -34,6 +34,6 @@ pub fn reconcile(
   mine = without_tags(edited, sent.tag_name)
   sides = Sides { mine, stored }
   saved = plan.carry_out(sides) else panic("both sides have a record")
-  rebinding.check_bindings(plan, sides, saved, cursor)
+  rebinding.check_bindings(plan, sides, saved, rules)
   saved
 }
