@@ -4,7 +4,7 @@ import ./src/concealment { differ_only_in_hidden, is_exactly }
 import ./src/faithfulness { History }
 import ./src/hiding { OutgoingCopy }
 import ./src/marks
-import ./src/receipts { Receipt }
+import ./src/receipts { Receipt, Redacted }
 import ./src/redirection { Bond, Neighbor, Way }
 import ./src/refusals { Refused }
 import ./src/rules { Rule }
@@ -30,8 +30,32 @@ pub fn unedited_copy_is_restored(record: Tree, rules: [Rule], revision: Str) -> 
   proof_only(is_exactly(record, restored))
 }
 
-// Once the revision has moved on, an earlier receipt saves nothing. Its answer is always the same,
-// so it tells nothing of what was saved in between.
+// Whatever has been stored since, merging an unedited copy is never refused, and saves just that.
+pub fn unedited_copy_saves_the_stored_record(
+  record: Tree,
+  rules: [Rule],
+  revision: Str,
+  stored: Tree,
+  stored_revision: Str,
+) -> ProofOnly<Bool> fails Refused {
+  require stored_revision != revision
+  claim succeeds and result
+
+  redacted = writeback.redact(record, rules, revision) catch _ {
+    return proof_only(values.normal_form(record) is none)
+  }
+
+  spec sent = OutgoingCopy { tree: redacted.outgoing, tag_name: redacted.tag_name }
+  spec part = Part { edited: sent.tree, history: History.at_top(sent, record, rules) }
+  proof unedited.is_restored_exactly(part, receipts.view_of(redacted.receipt, record))
+  proof concealment.is_exactly_itself(sent.tree)
+  Redacted { outgoing, receipt, .. } = redacted
+  saved = writeback.merge(receipt, outgoing, record, revision, stored, stored_revision)
+  proof_only(saved == stored)
+}
+
+// Once the revision has moved on, restoring with an earlier receipt saves nothing. Its answer is
+// always the same, so it tells nothing of what was saved in between.
 pub fn earlier_receipt_is_refused(
   record: Tree,
   rules: [Rule],

@@ -123,10 +123,35 @@ pub fn merge(
   stored: Tree,
   stored_revision: Str,
 ) -> Tree fails Refused {
+  spec is_outdated = not receipts.was_made_at(receipt, stored_revision)
+
+  // At the receipt's own revision, it's `restore`.
+  claim if not is_outdated and restore(receipt, edited, stored, stored_revision) returns saved {
+    succeeds and result == saved
+  }
+
+  claim if not is_outdated and restore(receipt, edited, stored, stored_revision) fails first {
+    fails refusal and refusal == first
+  }
+
+  // Otherwise a refusal against the earlier record stands, and any other is a conflict.
+  claim if is_outdated and restore(receipt, edited, earlier, earlier_revision) fails first {
+    fails refusal and refusal == first
+  }
+
+  claim if is_outdated and restore(receipt, edited, earlier, earlier_revision) returns _ {
+    if fails refusal { refusal.reason == :conflict }
+  }
+
+  // No placeholder is saved.
+  claim if succeeds { strays.adds_no_mark_to_either(result, earlier, stored) }
+
   if receipt.is_for(stored_revision) { return restore(receipt, edited, stored, stored_revision) }
 
   // Only the verdict is wanted, since the hidden values that this puts back may be out of date.
   _ = restore(receipt, edited, earlier, earlier_revision)
   sent = receipts.sent_copy(receipt, earlier, earlier_revision)
-  reconciling.reconcile(edited, sent, earlier, stored, receipt.rules)
+  merged = reconciling.reconcile(edited, sent, earlier, stored, receipt.rules)
+  strays.confirm_none(merged, earlier, stored)
+  merged
 }

@@ -94,6 +94,8 @@ pub spec fn is_exactly(first: Tree, second: Tree) -> Bool {
   }
 }
 
+pub proof fn is_exactly_itself(value: Tree) { claim is_exactly(value, value) }
+
 pub proof fn names_ignore_hidden(first: Tree, second: Tree, scope: Scope, name: Str) {
   require differ_only_in_hidden(first, second, scope)
   claim shows_name(first, scope, name) == shows_name(second, scope, name)

@@ -49,6 +49,8 @@ fn Place.item(self, origin: Int?, slot: Slot) -> Place {
 }
 
 pub fn Place.plan(self) -> Plan fails Refused {
+  claim if fails refusal { refusal.reason == :conflict }
+
   match (@sent, @edited, @stored) {
     (some(:object(_)), some(:object(_)), some(:object(_))) => @plan_members()
     (some(:list(sent)), some(:list(edited)), _) => @plan_list(sent, edited)
@@ -57,6 +59,8 @@ pub fn Place.plan(self) -> Plan fails Refused {
 }
 
 fn Place.plan_whole(self) -> Plan fails Refused {
+  claim if fails refusal { refusal.reason == :conflict }
+
   if are_alike(@sent, @edited) { return :whole(:stored) }
   if are_alike(@earlier, @stored) { return :whole(:mine) }
   if @have_same_result() { return :whole(:stored) }
@@ -71,6 +75,8 @@ fn Place.have_same_result(self) -> Bool {
 }
 
 fn Place.plan_members(self) -> Plan fails Refused {
+  claim if fails refusal { refusal.reason == :conflict }
+
   var plans = Map<Text, Plan>()
   for name in names_in_either(@edited, @sent) {
     // If the stored record has gained a member of this name, it's no tag, and stays as it's stored.
@@ -81,16 +87,18 @@ fn Place.plan_members(self) -> Plan fails Refused {
 }
 
 fn Place.plan_list(self, sent: [Tree], edited: [Tree]) -> Plan fails Refused {
+  claim if fails refusal { refusal.reason == :conflict }
+
   inside = @cursor.items()
   if inside.key_name() is some(key_name)
       and @earlier is some(:list(earlier))
       and @stored is some(:list(stored))
       and keying.match_items(earlier, stored, key_name) is some(matching) {
-    return @plan_items(
-      items.follow(edited, sent, inside, @tag_name, @location),
-      matching,
-      sent.size,
-    )
+    origins = items.follow(edited, sent, inside, @tag_name, @location) catch _ {
+      panic("restoring has followed these items already")
+    }
+
+    return @plan_items(origins, matching, sent.size)
   }
 
   // Without keys, items that look unchanged may have traded places, along with their hidden values.
@@ -101,6 +109,8 @@ fn Place.plan_list(self, sent: [Tree], edited: [Tree]) -> Plan fails Refused {
 
 fn Place.plan_items(self, my_origins: [Int?], matching: Matching, earlier_size: Int) -> Plan
     fails Refused {
+  claim if fails refusal { refusal.reason == :conflict }
+
   // An item that one side deleted is a conflict if the other edited it.
   my_positions = lineups.positions_by_origin(my_origins)
   stored_positions = lineups.positions_by_origin(matching.origins)

@@ -11,6 +11,8 @@ import ./values { has_any_at, item_at, items_of, names_in_either }
 
 // `saved` has to be what `plan` makes of `sides`.
 pub fn check_bindings(plan: Plan, sides: Sides, saved: Tree, rules: [Rule]) fails Refused {
+  claim if fails refusal { refusal.reason == :conflict }
+
   for side in Side.all {
     Place { side, plan, sides, saved, cursor: Cursor.at_top(rules), location: :top }.check([], [])
   }
@@ -60,6 +62,8 @@ data Watch { rule: RuleIndex, field: List<Step> }
 // `broken` has the rules for which a bound field has been found to change, further up. As in
 // restoring, a path into a list that holds the hidden value means only that value's item.
 fn Place.check(self, broken: [RuleIndex], inherited: [Watch]) fails Refused {
+  claim if fails refusal { refusal.reason == :conflict }
+
   saved = @saved else return
   if not @cursor.may_hide() { return }
   if @plan is :whole(side) {
@@ -80,6 +84,8 @@ fn Place.check(self, broken: [RuleIndex], inherited: [Watch]) fails Refused {
 }
 
 fn Place.check_members(self, names: [Text], broken: [RuleIndex], watches: [Watch]) fails Refused {
+  claim if fails refusal { refusal.reason == :conflict }
+
   changes = watches.map(watch => @changed_members(watch.field))
   for name in names {
     // A change in the value's own member is judged further down, where it may be another item's.
@@ -108,6 +114,8 @@ fn Watch.inside_items(self) -> Watch? {
 
 // Refuses the first value within this one that one of `rules` hides.
 fn Place.refuse_hidden(self, rules: [RuleIndex]) fails Refused {
+  claim if fails refusal { refusal.reason == :conflict }
+
   saved = @saved else return
   if is_hidden(saved, @cursor) {
     if @cursor.rules_within(saved).any(rule => rules.has(rule)) {

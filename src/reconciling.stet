@@ -7,6 +7,7 @@ import ./plans { Sides }
 import ./rebinding
 import ./refusals { Refused }
 import ./rules { Cursor, Rule }
+import ./values
 
 // `sent` has to be the copy that `rules` made of `earlier`, and `edited` an edit of it that can be
 // restored.
@@ -17,6 +18,10 @@ pub fn reconcile(
   stored: Tree,
   rules: [Rule],
 ) -> Tree fails Refused {
+  claim if fails refusal { refusal.reason == :conflict }
+
+  if values.are_alike(sent.tree, edited) { return stored }
+
   cursor = Cursor.at_top(rules)
   earlier_outline = outline(earlier, cursor)
   stored_outline = outline(stored, cursor)

@@ -45,6 +45,18 @@ pub fn refuse_any(
   }
 }
 
+// A merge takes from the edited copy only what the viewer changed, and that's been searched
+// already. It's searched again because a placeholder that was saved would destroy its secret.
+pub fn confirm_none(merged: Tree, earlier: Tree, stored: Tree) {
+  claim adds_no_mark_to_either(merged, earlier, stored)
+
+  found = lookalikes_in(merged)
+  if not found.is_empty()
+      and not lookalikes_in(earlier).union(lookalikes_in(stored)).has_all(found) {
+    panic("a merge takes no placeholder from the edited copy")
+  }
+}
+
 fn lookalikes_in(value: Tree) -> Set<Text> {
   var found = Set<Text>()
   collect_lookalikes(value, edit found)
@@ -123,6 +135,14 @@ fn Search.rejects(self, text: Str) -> Bool { resembles_mark(text) and not @real.
 pub spec fn adds_no_mark(restored: Tree, original: Tree) -> Bool {
   every text: Text {
     if mentions(restored, text) and resembles_mark(text) { mentions(original, text) }
+  }
+}
+
+pub spec fn adds_no_mark_to_either(merged: Tree, earlier: Tree, stored: Tree) -> Bool {
+  every text: Text {
+    if mentions(merged, text) and resembles_mark(text) {
+      mentions(earlier, text) or mentions(stored, text)
+    }
   }
 }
 

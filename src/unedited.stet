@@ -32,7 +32,7 @@ spec fn is_unmarked(shown: Tree, view: View) -> Bool {
 }
 
 spec fn is_beyond_rules(scope: Scope) -> Bool {
-  not scope.may_reach(:secret) and not scope.may_reach(:omitted)
+  not scope.may_reach(:secret) and not scope.may_reach(:omitted) and not scope.may_reach(:key)
 }
 
 spec fn is_saved_as(part: Part, saved: Tree) -> Bool {
