@@ -14,13 +14,34 @@ pub fn line_up(mine: [Int?], stored: [Int?]) -> List<Slot>? {
     return none
   }
 
-  my_additions = additions_after(mine, stored_positions)
-  stored_additions = additions_after(stored, my_positions)
-  var slots = added_slots(none, my_additions, stored_additions)
   order = if my_order.is_sorted() { stored_order } else { my_order }
-  for origin in order {
-    slots.push(Slot { mine: my_positions.get(origin), stored: stored_positions.get(origin) })
-    slots.append(added_slots(origin, my_additions, stored_additions))
+  ranks = positions_by_origin(order.map(origin => some(origin)))
+  my_ranks = ranks_of(mine, ranks)
+  stored_ranks = ranks_of(stored, ranks)
+
+  // The sort is stable, so among items of one rank, theirs stay in front of the viewer's.
+  var slots = slots_of(mine, stored, my_positions)
+  slots.sort_by_int(slot => {
+    if slot.stored is some(position) {
+      stored_ranks[position]
+    } else {
+      my_ranks[slot.mine else panic("a slot has a side")]
+    }
+  })
+
+  slots
+}
+
+// Returns the stored items that the viewer didn't delete, and then the viewer's new ones.
+fn slots_of(mine: [Int?], stored: [Int?], my_positions: Map<Int, Int>) -> List<Slot> {
+  var slots = List<Slot>()
+  for position, origin in stored {
+    own = if origin is some(earlier) { some(my_positions.get(earlier) else continue) } else { none }
+    slots.push(Slot { mine: own, stored: position })
+  }
+
+  for position, origin in mine {
+    if origin is none { slots.push(Slot { mine: position, stored: none }) }
   }
 
   slots
@@ -39,31 +60,14 @@ fn kept_by_both(origins: [Int?], other_side: Map<Int, Int>) -> List<Int> {
   origins.filter_map(origin => origin).filter(origin => other_side.has(origin))
 }
 
-// The positions of one side's new items, by the origin of the nearest item before them that both
-// sides kept. Those that have no such item are under none.
-type Additions = Map<Int?, List<Int>>
-
-fn additions_after(origins: [Int?], other_side: Map<Int, Int>) -> Additions {
-  var additions = Map<Int?, List<Int>>(), anchor: Int? = none
-  for position, origin in origins {
-    match origin {
-      none => additions.get_or_insert(anchor, []).push(position)
-      some(earlier) => if other_side.has(earlier) { anchor = earlier }
-    }
+// `ranks` has the items that both sides kept. Any other takes the rank of the nearest of those
+// before it, or else goes in front of them all.
+fn ranks_of(origins: [Int?], ranks: Map<Int, Int>) -> List<Int> {
+  var found = List<Int>(), rank = -1
+  for origin in origins {
+    if origin is some(earlier) and ranks.get(earlier) is some(own) { rank = own }
+    found.push(rank)
   }
 
-  additions
-}
-
-fn added_slots(anchor: Int?, mine: Additions, stored: Additions) -> List<Slot> {
-  var slots = List<Slot>()
-  if stored.get(anchor) is some(positions) {
-    slots.append(positions.map(position => Slot { mine: none, stored: position }))
-  }
-
-  if mine.get(anchor) is some(positions) {
-    slots.append(positions.map(position => Slot { mine: position, stored: none }))
-  }
-
-  slots
+  found
 }
