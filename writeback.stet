@@ -5,6 +5,7 @@ pub module
 import json { Tree }
 import ./src/concealment { is_copy }
 import ./src/disclosure { shows_nothing_hidden }
+import ./src/fairness { is_fair_merge }
 import ./src/faithfulness { History, is_faithful }
 import ./src/grounds { is_grounded }
 import ./src/marks
@@ -14,6 +15,7 @@ import ./src/receipts
 import ./src/reconciling
 import ./src/refusals
 import ./src/rules
+import ./src/scopes { Scope }
 import ./src/staleness { Part }
 import ./src/strays
 import ./src/values
@@ -141,6 +143,14 @@ pub fn merge(
 
   claim if is_outdated and restore(receipt, edited, earlier, earlier_revision) returns _ {
     if fails refusal { refusal.reason == :conflict }
+  }
+
+  // No visible change is lost, and each hidden value is one that's stored now in that very place of
+  // that very item, or one that the viewer typed there.
+  claim if succeeds and is_outdated {
+    shown = receipts.sent_copy(receipt, earlier, earlier_revision)
+    scope = Scope.at_top(receipt.rules)
+    is_fair_merge(result, shown.tree, edited, earlier, stored, scope, shown.tag_name)
   }
 
   // No placeholder is saved.

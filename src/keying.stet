@@ -1,5 +1,6 @@
 // Matches the items of an earlier list with the stored ones, by their keys.
 import json { Tree }
+import ./fairness { have_keys, key_in, origins_by_key }
 import ./values
 
 // Returns the key in one spelling, or none unless the item has one that's text or a number. In an
@@ -16,6 +17,10 @@ pub data Matching { key_name: Str, origins: List<Int?>, added: Set<Text> }
 // Returns none unless every item of both outlines has a key, which no other in its list has.
 pub fn match_items(earlier: [Tree], stored: [Tree], key_name: Str) -> Matching? {
   from key_name
+  claim (result is not none) == (have_keys(earlier, key_name) and have_keys(stored, key_name))
+  claim if result is some(matching) {
+    matching.origins == origins_by_key(earlier, stored, key_name)
+  }
 
   earlier_positions = try positions_by_key(earlier, key_name)
   stored_keys = (try positions_by_key(stored, key_name)).keys()
@@ -27,6 +32,14 @@ pub fn match_items(earlier: [Tree], stored: [Tree], key_name: Str) -> Matching? 
 }
 
 fn positions_by_key(items: [Tree], key_name: Str) -> Map<Text, Int>? {
+  claim (result is not none) == have_keys(items, key_name)
+  claim if result is some(positions) {
+    positions.keys().map(key => some(key)) == items.map(item => key_in(item, key_name))
+      and every key: Text {
+        positions.get(key) == items.find_where(item => key_in(item, key_name) == key)
+      }
+  }
+
   var positions = Map<Text, Int>()
   for position, item in items {
     if positions.put(try key_of(item, key_name), position) is not none { return none }

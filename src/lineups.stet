@@ -1,11 +1,16 @@
 // Works out which items a merged list has, and in what order. Each side's list is given as its
 // items' origins: where each stood in the earlier list, or none if it's new.
+import ./fairness { belongs, is_lineup }
+import ./items { are_distinct }
 
 // Where an item is in the viewer's list, and in the stored one.
 pub data Slot { mine: Int?, stored: Int? }
 
 // Returns none if both sides have reordered the items that both kept, and differently.
 pub fn line_up(mine: [Int?], stored: [Int?]) -> List<Slot>? {
+  proved require are_distinct(mine)
+  claim if result is some(slots) { is_lineup(slots, mine, stored) }
+
   my_positions = positions_by_origin(mine)
   stored_positions = positions_by_origin(stored)
   my_order = kept_by_both(mine, stored_positions)
@@ -34,20 +39,44 @@ pub fn line_up(mine: [Int?], stored: [Int?]) -> List<Slot>? {
 
 // Returns the stored items that the viewer didn't delete, and then the viewer's new ones.
 fn slots_of(mine: [Int?], stored: [Int?], my_positions: Map<Int, Int>) -> List<Slot> {
+  proved require every origin: Int {
+    every position: Int {
+      (my_positions.get(origin) == position)
+        == (0 <= position < mine.size and mine[position] == origin)
+    }
+  }
+
+  claim is_lineup(result, mine, stored)
+
   var slots = List<Slot>()
   for position, origin in stored {
+    invariant every slot: Slot {
+      is_done = slot.stored is some(done) and done < position
+      slots.count_of(slot) == if is_done and belongs(slot, mine, stored) { 1 } else { 0 }
+    }
+
     own = if origin is some(earlier) { some(my_positions.get(earlier) else continue) } else { none }
     slots.push(Slot { mine: own, stored: position })
   }
 
   for position, origin in mine {
+    invariant every slot: Slot {
+      is_done = slot.stored is not none or slot.mine is some(done) and done < position
+      slots.count_of(slot) == if is_done and belongs(slot, mine, stored) { 1 } else { 0 }
+    }
+
     if origin is none { slots.push(Slot { mine: position, stored: none }) }
   }
 
   slots
 }
 
-pub fn positions_by_origin(origins: [Int?]) -> Map<Int, Int> {
+fn positions_by_origin(origins: [Int?]) -> Map<Int, Int> {
+  claim every origin, position in result { origins.get(position) is some(own) and own == origin }
+  claim every origin in origins {
+    if origin is some(earlier) { result.has(earlier) }
+  }
+
   var positions = Map<Int, Int>()
   for position, origin in origins {
     if origin is some(earlier) { positions[earlier] = position }

@@ -1,5 +1,7 @@
 // A record or a copy as the viewer reads it, so that versions of it can be compared.
 import json { Tree }
+import ./faithfulness { without_tag }
+import ./fairness { has_hidden, is_outline, is_without_tags }
 import ./patterns { Step }
 import ./rules { Cursor }
 import ./values
@@ -7,6 +9,8 @@ import ./values
 // Returns a value without its omitted fields, and with `true` for each secret that's set. Whatever
 // is decided from this can't depend on a hidden value.
 pub fn outline(value: Tree, cursor: Cursor) -> Tree {
+  claim is_outline(result, value, cursor.scope)
+
   match value {
     :null => value
     _ if cursor.has(:secret) => :bool(true)
@@ -18,6 +22,14 @@ pub fn outline(value: Tree, cursor: Cursor) -> Tree {
     :object(fields) => {
       var members = List<(Str, Tree)>()
       for index, name in fields.names {
+        invariant members.map(entry => entry.0) == cursor.scope.visible(fields.names[..index])
+        invariant every entry in members {
+          any done in 0..index {
+            entry.0 == fields.names[done]
+              and is_outline(entry.1, fields.values[done], cursor.scope.member(entry.0))
+          }
+        }
+
         inside = cursor.member(name)
         if not inside.has(:omitted) { members.push((name, outline(fields.values[index], inside))) }
       }
@@ -28,12 +40,22 @@ pub fn outline(value: Tree, cursor: Cursor) -> Tree {
 }
 
 pub fn without_tags(value: Tree, tag_name: Str) -> Tree {
+  claim is_without_tags(result, value, tag_name)
+
   match value {
     :null | :bool(_) | :number(_) | :text(_) => value
     :list(items) => :list(items.map(item => without_tags(item, tag_name)))
     :object(fields) => {
       var members = List<(Str, Tree)>()
       for index, name in fields.names {
+        invariant members.map(entry => entry.0) == without_tag(fields.names[..index], tag_name)
+        invariant every entry in members {
+          any done in 0..index {
+            entry.0 == fields.names[done]
+              and is_without_tags(entry.1, fields.values[done], tag_name)
+          }
+        }
+
         if name != tag_name {
           members.push((name, without_tags(fields.values[index], tag_name)))
         }
@@ -50,6 +72,8 @@ pub fn is_hidden(value: Tree, cursor: Cursor) -> Bool {
 
 // Whether `pattern` leads to a value that's hidden, holds a hidden one or is a part of one.
 pub fn holds_hidden_at(value: Tree, pattern: [Step], cursor: Cursor) -> Bool {
+  claim if pattern.is_empty() { result == has_hidden(value, cursor.scope) }
+
   if is_hidden(value, cursor) { return values.has_any_at(value, pattern) }
   match value {
     :null | :bool(_) | :number(_) | :text(_) => {}

@@ -1,21 +1,23 @@
 // Plans a merge from the viewer's changes and the ones that were stored meanwhile. It's given only
 // outlines of the two records, so it never reads a hidden value.
 import json { Tree }
-import ./items
+import ./fairness { Changes, origin_at }
+import ./items { are_distinct }
 import ./keying { Matching }
 import ./lineups { Slot }
 import ./locations { Location }
-import ./outlines { holds_hidden_at, without_tags }
+import ./outlines { holds_hidden_at }
 import ./plans { Item, Plan }
 import ./refusals { Refused, refused }
 import ./rules { Cursor }
 import ./values { are_alike, item_at, names_in_either }
 
-// One place in the copy before and after the edit, and in the outline of each record. `location`
-// is the nearest place that the edited copy has.
+// One place in the copy before and after the edit, and in the outline of each record. `mine` is
+// `edited` without its tags, and `location` is the nearest place that it has.
 pub data Place {
   sent: read Tree?,
   edited: read Tree?,
+  mine: read Tree?,
   earlier: read Tree?,
   stored: read Tree?,
   cursor: Cursor,
@@ -28,6 +30,7 @@ fn Place.member(self, name: Str) -> Place {
   Place {
     sent: @sent?.get(name),
     edited,
+    mine: @mine?.get(name),
     earlier: @earlier?.get(name),
     stored: @stored?.get(name),
     cursor: @cursor.member(name),
@@ -40,6 +43,7 @@ fn Place.item(self, origin: Int?, slot: Slot) -> Place {
   Place {
     sent: item_at(@sent, origin),
     edited: item_at(@edited, slot.mine),
+    mine: item_at(@mine, slot.mine),
     earlier: item_at(@earlier, origin),
     stored: item_at(@stored, slot.stored),
     cursor: @cursor.items(),
@@ -50,6 +54,7 @@ fn Place.item(self, origin: Int?, slot: Slot) -> Place {
 
 pub fn Place.plan(self) -> Plan fails Refused {
   claim if fails refusal { refusal.reason == :conflict }
+  claim if succeeds { @changes().are_kept_by(result) }
 
   match (@sent, @edited, @stored) {
     (some(:object(_)), some(:object(_)), some(:object(_))) => @plan_members()
@@ -60,6 +65,7 @@ pub fn Place.plan(self) -> Plan fails Refused {
 
 fn Place.plan_whole(self) -> Plan fails Refused {
   claim if fails refusal { refusal.reason == :conflict }
+  claim if succeeds { @changes().are_kept_by(result) }
 
   if are_alike(@sent, @edited) { return :whole(:stored) }
   if are_alike(@earlier, @stored) { return :whole(:mine) }
@@ -69,16 +75,23 @@ fn Place.plan_whole(self) -> Plan fails Refused {
 
 // A secret is never the same, or the answer would tell the viewer whether they had guessed it.
 fn Place.have_same_result(self) -> Bool {
-  edited = @edited else return @stored is none
-  stored = @stored else return false
-  not holds_hidden_at(stored, [], @cursor) and are_alike(without_tags(edited, @tag_name), stored)
+  are_alike(@mine, @stored) and not (@stored is some(value) and holds_hidden_at(value, [], @cursor))
 }
 
 fn Place.plan_members(self) -> Plan fails Refused {
+  proved require [@sent, @edited, @stored].all(value => value is some(:object(_)))
   claim if fails refusal { refusal.reason == :conflict }
+  claim if succeeds { @changes().are_kept_by(result) }
 
   var plans = Map<Text, Plan>()
-  for name in names_in_either(@edited, @sent) {
+  names = names_in_either(@edited, @sent)
+  for index, name in names {
+    invariant every done, plan in plans {
+      done != @tag_name and @changes().member(done).are_kept_by(plan)
+    }
+
+    invariant every done in names[..index] { done == @tag_name or plans.has(done) }
+
     // If the stored record has gained a member of this name, it's no tag, and stays as it's stored.
     if name != @tag_name { plans[name] = @member(name).plan() }
   }
@@ -87,7 +100,12 @@ fn Place.plan_members(self) -> Plan fails Refused {
 }
 
 fn Place.plan_list(self, sent: [Tree], edited: [Tree]) -> Plan fails Refused {
+  proved require @sent is some(:list(was))
+    and was == sent
+    and @edited is some(:list(now))
+    and now == edited
   claim if fails refusal { refusal.reason == :conflict }
+  claim if succeeds { @changes().are_kept_by(result) }
 
   inside = @cursor.items()
   if inside.key_name() is some(key_name)
@@ -98,7 +116,7 @@ fn Place.plan_list(self, sent: [Tree], edited: [Tree]) -> Plan fails Refused {
       panic("restoring has followed these items already")
     }
 
-    return @plan_items(origins, matching, sent.size)
+    return @plan_items(origins, matching)
   }
 
   // Without keys, items that look unchanged may have traded places, along with their hidden values.
@@ -107,21 +125,21 @@ fn Place.plan_list(self, sent: [Tree], edited: [Tree]) -> Plan fails Refused {
   @plan_whole()
 }
 
-fn Place.plan_items(self, my_origins: [Int?], matching: Matching, earlier_size: Int) -> Plan
-    fails Refused {
+fn Place.plan_items(self, my_origins: [Int?], matching: Matching) -> Plan fails Refused {
+  proved require @changes().my_origins() == some(my_origins) and are_distinct(my_origins)
+  proved require @changes().stored_origins(matching.key_name) == some(matching.origins)
   claim if fails refusal { refusal.reason == :conflict }
+  claim if succeeds { @changes().are_kept_by(result) }
 
-  // An item that one side deleted is a conflict if the other edited it.
-  my_positions = lineups.positions_by_origin(my_origins)
-  stored_positions = lineups.positions_by_origin(matching.origins)
-  for origin in 0..earlier_size {
-    slot = Slot { mine: my_positions.get(origin), stored: stored_positions.get(origin) }
-    if slot.mine is none or slot.stored is none { _ = @item(origin, slot).plan_whole() }
-  }
-
+  @check_deletions(my_origins, matching.origins)
   slots = lineups.line_up(my_origins, matching.origins) else fail refused(:conflict, @location)
   var planned = List<Item>()
-  for slot in slots {
+  for index, slot in slots {
+    invariant planned.map(each => each.slot) == slots[..index]
+    invariant every done in planned {
+      @changes().item(origin_at(my_origins, done.slot.mine), done.slot).are_kept_by(done.plan)
+    }
+
     item = @item(if slot.mine is some(position) { my_origins[position] } else { none }, slot)
     if item.takes_added_key(matching) { fail refused(:conflict, item.location) }
     planned.push(Item { slot, plan: item.plan() })
@@ -130,10 +148,43 @@ fn Place.plan_items(self, my_origins: [Int?], matching: Matching, earlier_size: 
   :items(planned)
 }
 
+// An item that one side deleted is a conflict if the other edited it.
+fn Place.check_deletions(self, mine: [Int?], stored: [Int?]) fails Refused {
+  claim if fails refusal { refusal.reason == :conflict }
+  claim if succeeds { @changes().deletions_lose_nothing(mine, stored) }
+
+  kept_by_me = Set.of(mine)
+  kept_by_them = Set.of(stored)
+  for position, origin in mine {
+    if origin is none or kept_by_them.has(origin) { continue }
+    if not are_alike(item_at(@sent, origin), item_at(@edited, position)) {
+      fail refused(:conflict, @location.item(position))
+    }
+  }
+
+  for position, origin in stored {
+    if origin is none or kept_by_me.has(origin) { continue }
+    if not are_alike(item_at(@earlier, origin), item_at(@stored, position)) {
+      fail refused(:conflict, @location)
+    }
+  }
+}
+
 // Whether the viewer has given this item a key that a new stored item has.
 fn Place.takes_added_key(self, matching: Matching) -> Bool {
-  matching.key_name != @tag_name
-    and @edited is some(item)
+  @mine is some(item)
     and keying.key_of(item, matching.key_name) is some(key)
     and matching.added.has(key)
+}
+
+pub spec fn Place.changes(self) -> Changes {
+  Changes {
+    sent: @sent,
+    edited: @edited,
+    mine: @mine,
+    earlier: @earlier,
+    stored: @stored,
+    scope: @cursor.scope,
+    tag_name: @tag_name,
+  }
 }

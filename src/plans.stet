@@ -1,6 +1,7 @@
 // A plan says where each part of a merged record comes from. There are only two places: the
 // viewer's copy, and the record that's stored now.
 import json { Tree }
+import ./fairness { is_made_by }
 import ./lineups { Slot }
 import ./values { item_at, names_in_either }
 
@@ -61,12 +62,24 @@ pub fn Sides.item(self, slot: Slot) -> Sides {
 }
 
 pub fn Plan.carry_out(self, sides: Sides) -> Tree? {
+  claim is_made_by(self, result, sides.mine, sides.stored)
+
   match self {
     :whole(side) => sides.on(side)
     :members(_) => {
       names = names_in_either(sides.stored, sides.mine)
       var members = List<(Str, Tree)>()
-      for name in names {
+      for index, name in names {
+        invariant every done: Text {
+          found = json.last_value_of(members, done)
+          inside = sides.member(done)
+          if names[..index].has(done) {
+            is_made_by(@member(done), found, inside.mine, inside.stored)
+          } else {
+            found is none
+          }
+        }
+
         if @member(name).carry_out(sides.member(name)) is some(value) {
           members.push((name, value))
         }

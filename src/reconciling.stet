@@ -1,5 +1,6 @@
 // Merges an edit with the changes that were stored after its copy was made.
 import json { Tree }
+import ./fairness { is_fair_merge }
 import ./hiding { OutgoingCopy }
 import ./outlines { outline, without_tags }
 import ./planning { Place }
@@ -7,6 +8,7 @@ import ./plans { Sides }
 import ./rebinding
 import ./refusals { Refused }
 import ./rules { Cursor, Rule }
+import ./scopes { Scope }
 import ./values
 
 // `sent` has to be the copy that `rules` made of `earlier`, and `edited` an edit of it that can be
@@ -19,15 +21,20 @@ pub fn reconcile(
   rules: [Rule],
 ) -> Tree fails Refused {
   claim if fails refusal { refusal.reason == :conflict }
+  claim if succeeds {
+    is_fair_merge(result, sent.tree, edited, earlier, stored, Scope.at_top(rules), sent.tag_name)
+  }
 
   if values.are_alike(sent.tree, edited) { return stored }
 
   cursor = Cursor.at_top(rules)
   earlier_outline = outline(earlier, cursor)
   stored_outline = outline(stored, cursor)
+  mine = without_tags(edited, sent.tag_name)
   top = Place {
     sent: sent.tree,
     edited,
+    mine,
     earlier: earlier_outline,
     stored: stored_outline,
     cursor,
@@ -36,7 +43,6 @@ pub fn reconcile(
   }
 
   plan = top.plan()
-  mine = without_tags(edited, sent.tag_name)
   sides = Sides { mine, stored }
   saved = plan.carry_out(sides) else panic("both sides have a record")
   rebinding.check_bindings(plan, sides, saved, rules)

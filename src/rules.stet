@@ -203,6 +203,8 @@ pub fn Cursor.may_hide(self) -> Bool { @may_reach(:secret) or @may_reach(:omitte
 // Returns the name of the member that's the key of the item here. The first rule to name one
 // counts.
 pub fn Cursor.key_name(self) -> Str? {
+  claim if result is some(name) { @scope.names_key(name) }
+
   for lead in @leads {
     if lead.rule.treatment == :key and lead.rest is [:name(name)] { return name }
   }

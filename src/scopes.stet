@@ -66,6 +66,13 @@ pub spec fn Scope.needs_tag(self) -> Bool {
   @route is :item(_) and (@may_reach(:secret) or @may_reach(:omitted) or @may_reach(:key))
 }
 
+// Whether a rule makes this member the key of the item here.
+pub spec fn Scope.names_key(self, name: Str) -> Bool {
+  any rule in @rules {
+    rule.treatment == :key and @route.rest_of(rule.pattern) is some([:name(own)]) and own == name
+  }
+}
+
 // Whether a rule hides `value`, which is here, or something inside it.
 pub spec fn Scope.hides_part_of(self, index: RuleIndex, value: Tree) -> Bool {
   @rest_of_rule(index) is some(rest) and leads_somewhere(value, rest)

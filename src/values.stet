@@ -2,6 +2,7 @@
 import json { Tree }
 import ./agreement { agree, agree_in_member, is_displaced, is_displaced_in, leads_somewhere }
 import ./concealment { is_exactly }
+import ./fairness { member_in }
 import ./patterns { Step }
 
 // Returns one spelling for a value. Browsers and databases reorder members and respell numbers, so
@@ -185,6 +186,10 @@ fn names_of(value: Tree) -> [Text] {
 
 // Returns the names of the first one's members, and then those that only the second has.
 pub fn names_in_either(first: read Tree?, second: read Tree?) -> List<Text> {
+  claim every name: Text {
+    result.has(name) == (member_in(first, name) is not none or member_in(second, name) is not none)
+  }
+
   var names = List<Text>()
   if first is some(object) { names.extend(names_of(object)) }
   if second is some(object) {
