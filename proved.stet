@@ -1,13 +1,15 @@
 // The promises that follow from the claims in writeback.stet. Nothing calls these functions.
 import json { Tree }
 import ./src/concealment { differ_only_in_hidden, is_exactly }
+import ./src/fairness
 import ./src/faithfulness { History }
 import ./src/hiding { OutgoingCopy }
 import ./src/marks
+import ./src/outlines { outline }
 import ./src/receipts { Receipt, Redacted }
 import ./src/redirection { Bond, Neighbor, Way }
 import ./src/refusals { Refused }
-import ./src/rules { Rule }
+import ./src/rules { Cursor, Rule }
 import ./src/scopes { Scope }
 import ./src/staleness { Part }
 import ./src/unedited
@@ -150,4 +152,15 @@ pub proof fn copy_shows_nothing_hidden(
     view = receipts.view_of(one.receipt, first)
     concealment.copies_ignore_hidden(first, second, one.outgoing, other.outgoing, view)
   }
+}
+
+// A merge compares changes in outlines, which tell no more of a record than its copy does.
+pub proof fn outline_shows_nothing_hidden(first: Tree, second: Tree, rules: [Rule]) {
+  require differ_only_in_hidden(first, second, Scope.at_top(rules))
+
+  claim is_exactly(outline(first, Cursor.at_top(rules)), outline(second, Cursor.at_top(rules)))
+
+  one = outline(first, Cursor.at_top(rules))
+  other = outline(second, Cursor.at_top(rules))
+  fairness.outlines_ignore_hidden(first, second, one, other, Scope.at_top(rules))
 }

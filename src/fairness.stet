@@ -2,6 +2,7 @@
 // These definitions are for claims, and all that they share with the code is `normal_form`.
 import json { Tree }
 import ./agreement { is_same }
+import ./concealment { differ_only_in_hidden, is_exactly }
 import ./faithfulness { items_in, without_tag }
 import ./lineups { Slot }
 import ./plans { Plan }
@@ -27,6 +28,18 @@ pub spec fn is_outline(shown: Tree, value: Tree, scope: Scope) -> Bool {
             and is_outline(member, fields.values[index], scope.member(name))
       }
   }
+}
+
+pub proof fn outlines_ignore_hidden(
+  first: Tree,
+  second: Tree,
+  first_outline: Tree,
+  second_outline: Tree,
+  scope: Scope,
+) {
+  require differ_only_in_hidden(first, second, scope)
+  require is_outline(first_outline, first, scope), is_outline(second_outline, second, scope)
+  claim is_exactly(first_outline, second_outline)
 }
 
 pub spec fn is_without_tags(bare: Tree, edited: Tree, tag_name: Str) -> Bool {
