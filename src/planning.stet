@@ -57,6 +57,7 @@ pub fn Place.plan(self) -> Plan fails Refused {
   claim if succeeds { @changes().are_kept_by(result) }
 
   match (@sent, @edited, @stored) {
+    // allow(may-not-terminate): each call goes one level further into the copy.
     (some(:object(_)), some(:object(_)), some(:object(_))) => @plan_members()
     (some(:list(sent)), some(:list(edited)), _) => @plan_list(sent, edited)
     else => @plan_whole()

@@ -80,6 +80,7 @@ pub fn Plan.carry_out(self, sides: Sides) -> Tree? {
           }
         }
 
+        // allow(may-not-terminate): each call goes one level further into the plan.
         if @member(name).carry_out(sides.member(name)) is some(value) {
           members.push((name, value))
         }

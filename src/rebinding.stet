@@ -76,6 +76,7 @@ fn Place.check(self, broken: [RuleIndex], inherited: [Watch]) fails Refused {
   broken_here = if not ended.is_empty() and @has_changed([]) { broken + ended } else { copy broken }
   going_on = watches.filter(watch => not watch.field.is_empty())
   if saved is :object(fields) {
+    // allow(may-not-terminate): each call goes one level further into the plan.
     @check_members(fields.names, broken_here, going_on)
   } else {
     inside = going_on.filter_map(watch => watch.inside_items())
@@ -122,6 +123,7 @@ fn Place.refuse_hidden(self, rules: [RuleIndex]) fails Refused {
       fail refused(:conflict, @location)
     }
   } else if saved is :object(fields) {
+    // allow(may-not-terminate): each call goes one level further into the record.
     for name in fields.names { @member(name).refuse_hidden(rules) }
   } else {
     for position in 0..items_of(saved).size { @item(position).refuse_hidden(rules) }
@@ -132,6 +134,7 @@ fn Place.refuse_hidden(self, rules: [RuleIndex]) fails Refused {
 fn Place.has_changed(self, field: [Step]) -> Bool {
   match @plan {
     :whole(side) => side != @side and may_differ(@before(), @saved, field, @cursor)
+    // allow(may-not-terminate): each call goes one level further into the plan.
     :members(_) => not @changed_members(field).is_empty()
     :items(items) => {
       (some(before), some(saved)) = (@before(), @saved) else return true
