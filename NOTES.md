@@ -1,7 +1,7 @@
 # Notes
 
 ## Open questions
-None.
+- Does rule 13's "whether it's there" cover a field inside a hidden value? For now it does, as in restoring. With the secret `/auth`, and `/auth/key` bound to `/host`, changing the host is a conflict only if the stored `auth` has a `key`. So a viewer can learn that it has one, but never what it is. The alternative is to refuse whenever such a field could be there.
 
 ## Rules that must always hold
 1. If I change nothing, the record comes back exactly as it was, or from a merge exactly as it's stored now.
@@ -50,4 +50,3 @@ None.
 - A key that they change deletes one item and adds another. One that I change counts as a key that I bring in. I may repeat a key or leave one out, and the list then has no keys at the next merge.
 - Moving an item isn't an edit inside it, so the other side may delete it.
 - A merge can't tell which item of a list without keys is mine, so a stored hidden value in one is a conflict at the list.
-- A field inside a hidden value is a hidden value too. So if a rule or a bound path names one, a merge's answer may show whether it's there, as restoring's does.

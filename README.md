@@ -1,5 +1,5 @@
 # writeback
-Hides the secrets in a JSON record, and puts them back in the right places when an edited copy returns. It's for a settings page that shows passwords as placeholders, leaves out fields that the viewer can't see, and sends the whole record back.
+Hides the secrets in a JSON record, and puts them back in the right places when an edited copy returns. It's for a settings page that shows passwords as placeholders, leaves out fields that the viewer can't see, and sends the whole record back. It can also merge that edit with changes that were saved meanwhile.
 
 Add it with `stet add DIR local/writeback`, where DIR is this folder. Its placeholders are random, so then put the indented line `may use Random` below its entry in your package.stet.
 
@@ -45,10 +45,10 @@ That prints the following, where each … is 24 random hex digits.
 {"servers":[{"name":"post","host":"a.example","password":"hunter2","owner":"ann"}]}
 the record has changed since this copy of it was made
 ```
-demo/main.stet also stores a receipt, makes revisions from a row's id and count of saves, reorders a list and pastes a placeholder.
+demo/main.stet also stores a receipt, makes revisions from a row's id and count of saves, reorders a list, pastes a placeholder and merges an edit with a rotated password.
 
 ## Rules
-`Rule.secret` shows a value of any type as a placeholder, which the viewer may keep, replace or remove. `Rule.omit` leaves a field out, and the viewer can't write it.
+`Rule.secret` shows a value of any type as a placeholder, which the viewer may keep, replace or remove. `Rule.omit` leaves a field out, and the viewer can't write it. `Rule.key` hides nothing, and is for merging.
 
 - A path begins with `/`, and `*` stands for every item of a list or member of an object. A name that meets a list applies to each of its items.
 - `\` makes the next character part of a name, as in `/ports/\443/key` or `/labels/a\/b`. List positions, `..`, `**`, `[0]` and JSON Pointer's `~0` and `~1` fail with `BadPath`.
@@ -59,15 +59,59 @@ demo/main.stet also stores a receipt, makes revisions from a row's id and count 
 - **A list that's directly inside another has no identity of its own.** Moving the only tagged item of `["a", {…}]` over that of `["b", {…}]` looks like changing "a" to "b", so its secret is kept. A binding is what ties a secret to the rest of its row: bind `/rows/*/key` to `/rows/*`.
 - A path needn't match anything, since fields may be optional. So **a misspelled name hides or binds nothing**: test your rules on a real record.
 
+## Merging
+`restore` refuses an edit once anything else has been saved. If the server still has the record that the copy was made from, it can call `merge` instead.
+
+```stet
+import json
+import local/writeback { Rule }
+
+const rules: List<Rule> = [
+  Rule.secret("/servers/*/password", bound_to: ["host"]),
+  Rule.key("/servers/*/id"),
+]
+
+fn main() {
+  earlier = json.parse(`{"servers":[{"id":1,"name":"mail","host":"a","password":"old"}]}`).tree()
+  redacted = writeback.redact(earlier, rules, "s@1")
+
+  // The viewer renames the server, while a job rotates its password.
+  edited = json.parse(redacted.outgoing.json().replace("mail", "post")).tree()
+  stored = json.parse(`{"servers":[{"id":1,"name":"mail","host":"a","password":"new"}]}`).tree()
+
+  merged = writeback.merge(redacted.receipt, edited, earlier, "s@1", stored, "s@2")
+  Console.print(merged.json())  // {"servers":[{"id":1,"name":"post","host":"a","password":"new"}]}
+}
+```
+If the stored revision is the receipt's, that's just `restore` on the stored record. Otherwise the edit is first judged as `restore` would against the earlier record and revision, and any refusal stands. Then the two sides' changes are combined. The viewer's are what differs from the copy that they were sent. The stored ones are what differs between the records as the viewer would see them, so a secret is only set, null or absent. The order of members and the spelling of numbers aren't changes.
+
+- What the viewer didn't change is saved as it's stored now, hidden values included. What only they changed is saved their way.
+- Objects merge member by member, in stored order, with the viewer's new members last.
+- It's a `conflict` if both sides changed one value, or one removed or replaced what the other edited inside. But if both results look alike and hold no secret, the stored one is saved.
+
+**Lists.** `Rule.key("/servers/*/id")` names the member that's each item's key. Its path has to end with a name, and of several keys for one list, the first counts. The items get tags, as under any rule.
+- A list is keyed if, in both records, every item is an object with a visible key, text or number, that no other has. Keys match the earlier items with the stored ones. Tags match the viewer's, so they can edit a key.
+- Items that both sides kept take the order of whichever reordered them. If both did, differently, the list is a conflict.
+- An added item goes after the nearest such item that preceded it, or else at the front. Stored ones go before the viewer's. If both sides bring in the same key, the viewer's item is a conflict.
+- Any other list is one value. **If a rule could hide something in a list that isn't keyed, any edit inside it is a conflict,** even if nothing in it seems to have changed meanwhile.
+
+**Bindings.** A hidden value is a conflict too in these cases:
+- It's kept from the stored record, and merging changes a field that it's bound to, even if it was set after the copy was made.
+- The viewer typed it, and a field that it's bound to would be saved unlike their copy, or holds a hidden value that they didn't type.
+
+**Two limits** follow from this:
+- **A rotation can be overwritten.** The viewer can't see that a secret was rotated, so one that they type replaces it, and so does removing it or its item.
+- **A reused key means the same item.** If an item is deleted and another is stored with its key, the viewer's edits go to that one. So don't use a key again.
+
 ## What the server and the page have to do
 - **Keep the receipt private,** in the session of the viewer that it was made for. `json.encode` and `json.decode<Receipt>` store and read it. It has the rules, the revision, a random seed and a hash of the record, and no secrets.
-- **Pass `restore` the record and its revision as they're stored now,** and save the result with a new revision in the same transaction.
+- **Pass `restore` or `merge` the record and its revision as they're stored now,** and save the result with a new revision in the same transaction. `merge` also needs the earlier record, secrets and all, so keep that as safely as the stored one.
 - **Change the revision at every save, and never use one again,** for this record or another. It's any text, such as `settings/7@41`, and is compared exactly. The empty text is a revision like any other, and the record needs no field for it. It isn't put in the copy, a refusal or the saved record. **A hash of the record won't do:** a viewer could save a guess over a secret, and learn that it was right because an earlier receipt still works.
 - **Send each list item's `_item_tag` back with it.** Give `"_item_tag": "new"` to an item that the page adds or duplicates, or to an object that's typed over a secret list item. Tags are never saved. If the record itself shows a member of that name, tags get another, which is in `redacted.tag_name`.
 - **Keep `json.parse`'s limit of 100 levels** on what the page sends. Each list that's directly inside another is read again at every level, so 100 such levels take about ten times as long as one, and 10,000 can take 15 seconds for 50 KB.
 
 ## Refusals
-`restore` fails with the first problem that it finds, as `Refused { reason, path }`. The path is a JSON Pointer into the edited copy, except that a `locked_field` path follows the binding's spelling, and so may skip a list's position or name a field that isn't there. A refusal holds no hidden value, and can be sent to the page as text or JSON.
+`restore` and `merge` fail with the first problem that they find, as `Refused { reason, path }`. The path is a JSON Pointer into the edited copy, except that a `locked_field` path follows the binding's spelling, and so may skip a list's position or name a field that isn't there. A refusal holds no hidden value, and can be sent to the page as text or JSON.
 
 | Reason | What happened |
 |-|-|
@@ -78,7 +122,8 @@ demo/main.stet also stores a receipt, makes revisions from a row's id and count 
 | `duplicate_item` | This item is a copy of an earlier one, tag and all. |
 | `foreign_item` | This item's tag is from another list or another copy. |
 | `untagged_item` | This item has no tag while another has gone, so omitted fields might be lost by mistake. |
-| `record_changed` | The record or its revision has changed since the copy was made. Load the page again. |
+| `record_changed` | The record or its revision has changed since the copy was made. Load the page again. From `merge`, it means that the earlier record or revision isn't the copy's, or that the record was changed without a new revision. |
+| `conflict` | `merge` can't keep both the edit and what was stored meanwhile. The path is the value's place in the edited copy, or the nearest place above it that the copy has. |
 | `too_large` | The record is 1 GiB or more as JSON. This is the only way that `redact` fails. |
 
 ## What's proved
@@ -88,19 +133,29 @@ These hold for any record, rules and edited copy. The claims are in writeback.st
 - It has the original's visible values and items in their places and their order, with a placeholder for each secret that's set. It's the same copy that `restore` compares an edit with.
 - It shows nothing hidden. Given the same random seed, two records get the same copy if they differ only in their secrets' values or in their omitted fields, whatever their revisions are. It does show whether a secret is null or absent.
 
-**What's saved**
+**What `restore` saves**
 - While the record and its revision are the same, an unedited copy is never refused, and restores the original exactly, down to the order of members and the spelling of numbers.
 - The result is just what the viewer sent back, without its tags, with its own secret for each placeholder that was kept, and with the omitted fields of each object that they were shown and sent back. So no omitted field is written or left behind, and nothing that they deleted or replaced comes back.
 - An item gets hidden values only from the original whose tag or placeholder it carries, and no two items get them from the same one.
 - No hidden value is kept after a field that it's bound to has changed. A second claim says so value by value, following the bound path from the top. That one leaves out a path that begins with `*` and not `/`. A third follows any path that isn't from the top, as it was written, from the object that holds the hidden field, however the rule ends.
 - No string or member name has the opening or the closing of a placeholder, unless the original had that very text. The edit is searched for those on every call. What's proved is that the search misses nothing, and that it recognizes each placeholder that's made.
 
-**Refusals**
+**What `restore` refuses**
 - At any revision but the receipt's, `restore` refuses as `record_changed` with an empty path, whatever the record and the edited copy hold.
 - If the record has the receipt's revision and hash, an edit is refused only for a fault that it really has, and the reason names that fault. A bound field counts as changed even if it ends up equal, when a secret in it was typed again, a hidden value in it was moved, or a tag in it is different. `redact` refuses only a record that `json.normalize` does, as too large.
 - A refusal's path is made only of names and positions in the edited copy, and names that a binding spells out.
 
+**Merging**
+- At the receipt's revision, `merge` answers as `restore` does on the stored record. The rest of this list is about any other revision.
+- A refusal against the earlier record stands, and the only other refusal is `conflict`.
+- An unedited copy is never refused, and saves the stored record exactly.
+- No visible value that either side changed is lost. A value is saved the viewer's way only if the two records look the same there. It's saved as stored only if the viewer didn't change it, or both results look alike and hold no secret. A keyed list has each item that both sides kept or either added, once, and loses an item only if one side deleted it and the other didn't edit it.
+- Each part of the result comes from that same place in the stored record or the edited copy, and nothing from the earlier record. A stored item is combined only with the viewer's item whose tag is that of the earlier item with its key. So no hidden value moves to another item, and none that was replaced or removed comes back.
+- Changes are compared in outlines of the records, and two records have the same outline if they differ only in their secrets' values or in their omitted fields.
+
 ## Where the proofs stop
+- **That a merge saves no placeholder is checked on every call,** and `merge` would panic if it did.
+- **The rest of merging is only tested:** that it never gets around a binding, that it's refused only for a real conflict and with the right path, that whether and where never depends on what a hidden value is, that no edit is accepted inside a list that could hide something and has no keys, which of several keys counts, and the order of items and members.
 - **That no two items of a list share a tag or placeholder is checked on every call** of `restore`, which would panic if they did. It would take a collision in 96 bits of SHA-256. The claims are about calls that return, so they don't rule out a panic.
 - **A binding lets the viewer learn a little from whether an edit is refused:** that a hidden field is there. That a refusal can't confirm a guess at a hidden value, or tell that two are equal, is only tested. It relies on the server never using a revision again.
 
@@ -110,4 +165,4 @@ The claims share these jobs with the code, so they're only tested:
 - That a changed record has another hash, and that placeholders and tags differ between lists, members and copies. Both rely on SHA-256.
 - Recognizing a placeholder that's been cut or typed into.
 
-The tests also compare generated edits with models, on generated records and with paths of any spelling. test/large.stet makes the round trip with 100,000 items (5 MB), which takes about a second, and with 10,000 levels of nesting.
+The tests also compare generated edits with models, on generated records and with paths of any spelling. test/large.stet makes the round trip with 100,000 items (5 MB), which takes about a second, and with 10,000 levels of nesting. It also merges 100,000 keyed items (8 MB), which takes about three seconds.

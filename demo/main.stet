@@ -5,6 +5,7 @@ import writeback { Receipt, Rule }
 const rules: List<Rule> = [
   Rule.secret("/servers/*/password", bound_to: ["host"]),
   Rule.omit("/servers/*/owner"),
+  Rule.key("/servers/*/host"),
 ]
 
 const first_record = `{"servers":[`
@@ -33,8 +34,27 @@ fn Settings.save(edit self, edited: Tree, session: Str) -> Text {
   "saved as {@revision()}: {@record.json()}"
 }
 
+// `earlier` is the row that the page was shown, which the server has kept in its history.
+fn Settings.merge(edit self, edited: Tree, session: Str, earlier: Settings) -> Text {
+  receipt = json.decode<Receipt>(session)
+  @record = writeback.merge(
+    receipt,
+    edited,
+    earlier.record,
+    earlier.revision(),
+    @record,
+    @revision(),
+  ) catch refused {
+    return "refused: {refused}"
+  }
+
+  @save_count += 1
+  "saved as {@revision()}: {@record.json()}"
+}
+
 fn main() {
   var settings = Settings { id: 7, save_count: 41, record: json.parse(first_record).tree() }
+  earlier = settings
   (sent, session) = settings.show()
   Console.print("The page gets:\n{json.pretty(sent)}")
   form = json.parse(sent).tree()
@@ -52,4 +72,11 @@ fn main() {
   Console.print("It reorders the servers.\n  {settings.save(reordered, session)}")
 
   Console.print("It saves again without reloading.\n  {settings.save(form, session)}")
+
+  settings.record = json.parse(settings.record.json().replace("hunter2", "rotated")).tree()
+  settings.save_count += 1
+  var trimmed = copy form
+  _ = trimmed.remove_at(["servers", "1"])
+  outcome = settings.merge(trimmed, session, earlier)
+  Console.print("A job rotates a password, and the old page merges a deletion.\n  {outcome}")
 }

@@ -1,6 +1,6 @@
 import system { FakeLog, FakeStdout }
 
-test "the move is saved, and the other three edits are refused" {
+test "the move and the merge are saved, and the other three edits are refused" {
   var stdout = FakeStdout.new()
   code = with Console = edit stdout, Log = FakeLog.new() { main() }
   expect code == 0
@@ -15,5 +15,7 @@ test "the move is saved, and the other three edits are refused" {
       + `{"host":"a.example","password":"hunter2","owner":"ann"}]}`,
     "It saves again without reloading.",
     "  refused: the record has changed since this copy of it was made",
+    "A job rotates a password, and the old page merges a deletion.",
+    `  saved as settings/7@44: {"servers":[{"host":"a.example","password":"rotated","owner":"ann"}]}`,
   ]
 }
