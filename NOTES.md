@@ -1,11 +1,11 @@
 # Notes
 
 ## Open questions
-- Does rule 13's "whether it's there" cover a field inside a hidden value? For now it does, as in restoring. With the secret `/auth`, and `/auth/key` bound to `/host`, changing the host is a conflict only if the stored `auth` has a `key`. So a viewer can learn that it has one, but never what it is. The alternative is to refuse whenever such a field could be there.
+- Should keys alone identify a list that's directly inside another, as in `[[{"id":1}],[{"id":2}]]`? For now they don't, and its items are matched only if one of them still has its tag. Two rows may use the same key, so guessing the row could put a hidden value on another item, against rule 2. A page that drops every tag can't keep hidden values there.
 
 ## Rules that must always hold
 1. If I change nothing, the record comes back exactly as it was, or from a merge exactly as it's stored now.
-2. A hidden value stays with its own list item, however I move, add or delete items. It never ends up on another.
+2. A hidden value stays with its own list item, however I move, add or delete items. It never ends up on another. An item is known by its tag, or else by its key.
 3. A hidden value isn't kept once a field that it's bound to has changed, however the items were moved and however the paths are spelled.
 4. A placeholder is never saved as though it were a real value, wherever I paste it.
 5. I never see a hidden value, in the copy or in a refusal, and I can't test a guess at one or write a field that I can't see.
@@ -17,9 +17,14 @@
 11. A merge never silently loses a visible change, mine or theirs.
 12. A merge never moves a hidden value to another item, brings back one that they replaced or removed, or gets around a binding.
 13. Whether and where a merge is refused never depends on what a hidden value is, only on whether it's there. So I can't test a guess by saving it in between.
+14. Where a key stands in for a tag, I get the answer that I'd have got with that tag.
+15. If every item comes back with a tag, my items go by their tags alone.
 
 ## Other rules that a user would notice
-- List items may carry a tag that the record doesn't have. Each object in a list that a rule reaches gets one, and the page has to send it back.
+- List items may carry a tag that the record doesn't have. Each object in a list that a rule reaches gets one, and the page has to send it back unless a key stands in for it.
+- A key stands in for a missing tag only if it's visible, is text or a number, and just one item of that same list was sent with it. The list's other items needn't have keys. A tag that's null isn't missing.
+- An untagged item is refused as `duplicate_item`, at the later of the two, if another has the same sent key and no tag, or has the tag of the item that was sent with that key.
+- Nothing is matched by key inside an item that's new or unmatched.
 - Changing a bound field refuses the edit, and never drops the hidden value. The viewer can type a secret again, or remove it.
 - Omitted fields go with the item or object that held them, so a viewer may delete something that holds fields they can't see.
 - A secret that's null is shown as null, and binds nothing, unless it's inside another hidden value. An empty string is hidden like any other value.
@@ -28,9 +33,9 @@
 - A placeholder that's copied elsewhere is refused, and never copies its secret, even within one item.
 - A member is known by its name, so renaming one deletes it and adds another. Its secrets have to be typed again, and its omitted fields are lost.
 - A list that's directly inside another has no identity of its own. It has no tag, and is known by the first item that it still has.
-- A new item needs no tag, unless an item is also deleted from a list in which fields are omitted.
+- A new item needs no tag, unless it has a key that was sent in its list, or an item is also deleted from a list in which fields are omitted.
 - An object that's typed over a secret list item deletes that item and adds another. So where the items have omitted fields, it's refused as `untagged_item` until it has the tag `new`.
-- A refusal may show that a hidden field is there: an omitted field locks what it's bound to only if it's present.
+- A refusal may show that a hidden field is there: an omitted field locks what it's bound to only if it's present. In restoring and in merging, that goes for a field inside a hidden value too.
 - Adding or removing a bound field is a change, and null isn't the same as absent. Text is compared exactly, and a value that has grown to 1 GiB counts as changed. The order of members and the spelling of numbers don't count, there or in telling whether the stored record has changed.
 - If one secret is bound to another, typing that other one is a change even if it's the same, so that a guess can't be tested.
 - If a bound path leads to hidden values in another list's items, moving those items is a change even if the values are equal, for the same reason.
@@ -42,7 +47,7 @@
 - A receipt that was stored without a revision can be read, and is always refused as `record_changed`.
 - A rule that an older version stored as JSON binds in both places too, if it ends with `*`.
 - If a rule that's read from JSON doesn't say that a bound path is beside its hidden field, the path is read both ways, and a change to either is refused. That matters only if the path begins with `*`, or the rule ends with one.
-- In a merge, the tags are part of my copy. An item whose tag I drop, or change to `new`, is deleted and another is added, however alike they are.
+- In a merge, the tags are part of my copy. An item whose tag I change to `new`, or drop with no key to stand in for it, is deleted and another is added, however alike they are.
 - If we both add an object or a list in the same place, it's one value that we both changed, and isn't merged part by part.
 - Removing or replacing a whole list isn't a change inside it, but emptying it is.
 - Two changes that look alike are still a conflict if they bring in the same key, or are inside a list without keys in which a rule could hide something.
