@@ -14,6 +14,7 @@ import ./src/patterns
 import ./src/receipts
 import ./src/reconciling
 import ./src/refusals
+import ./src/retagging
 import ./src/rules
 import ./src/scopes { Scope }
 import ./src/staleness { Part }
@@ -68,7 +69,7 @@ pub fn redact(record: Tree, rules: [Rule], revision: Str) -> Redacted fails Refu
 
 // Returns the record to save, which is `edited` with the hidden values of `original` put back.
 // Pass the record and its revision as they're stored now, so that an edit of an outdated copy is
-// refused.
+// refused. In a list that has a key rule, an item's key stands in for a tag that's missing.
 pub fn restore(receipt: Receipt, edited: Tree, original: Tree, revision: Str) -> Tree
     fails Refused {
   spec shown = receipts.sent_copy(receipt, original, revision)
@@ -109,8 +110,10 @@ pub fn restore(receipt: Receipt, edited: Tree, original: Tree, revision: Str) ->
   claim if fails refusal { shows_nothing_hidden(refusal, edited, receipt.rules) }
 
   sent = receipts.sent_copy(receipt, original, revision)
-  restored = merging.merge(edited, sent, original, receipt.rules)
-  strays.refuse_any(restored, edited, sent, original, proof_only(receipt.rules))
+  retagged = retagging.retag(edited, sent, receipt.rules)
+  tagged = retagged else edited
+  restored = merging.merge(tagged, sent, original, receipt.rules)
+  strays.refuse_any(restored, tagged, sent, original, proof_only(receipt.rules))
   restored
 }
 

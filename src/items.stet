@@ -70,6 +70,18 @@ pub fn follow(
   origins
 }
 
+// Returns the same origins as `follow`, but refuses nothing.
+pub fn match_marked(edited: [Tree], sent: [Tree], cursor: Cursor, tag_name: Str) -> List<Int?> {
+  sent_marks = sent.map(item => marks_on(item, cursor, tag_name))
+  owners = owners_of_marks(sent_marks)
+  var origins = List<Int?>()
+  for item in edited {
+    origins.push(first_owner(marks_on(item, cursor, tag_name), owners, proof_only(sent_marks)))
+  }
+
+  origins
+}
+
 // Returns the marks that say which item this is. A placeholder inside an object isn't one of them,
 // since it may have been pasted there. A list has nowhere to put a tag, so it goes by its items'.
 fn marks_on(item: Tree, cursor: Cursor, tag_name: Str) -> List<Text> {

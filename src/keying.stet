@@ -1,6 +1,7 @@
-// Matches the items of an earlier list with the stored ones, by their keys.
+// Matches the items of two versions of a list, by their keys.
 import json { Tree }
 import ./fairness { have_keys, key_in, origins_by_key }
+import ./rules { Cursor }
 import ./values
 
 // Returns the key in one spelling, or none unless the item has one that's text or a number. In an
@@ -46,4 +47,31 @@ fn positions_by_key(items: [Tree], key_name: Str) -> Map<Text, Int>? {
   }
 
   positions
+}
+
+// Returns the index in `sent` of the only item with each untagged item's key, or else none.
+// `cursor` is the items'.
+pub fn match_untagged(edited: [Tree], sent: [Tree], cursor: Cursor, tag_name: Str) -> List<Int?> {
+  key_name = shown_key_name(cursor) else return List.filled(edited.size, none)
+  owners = owners_of_keys(sent, key_name)
+  edited.map(item => {
+    if item.get(tag_name) is none { try owners.get(try key_of(item, key_name)) } else { none }
+  })
+}
+
+// A secret key was sent as a placeholder, which is no key, since it may have been pasted.
+fn shown_key_name(cursor: Cursor) -> Str? {
+  name = try cursor.key_name()
+  if cursor.member(name).has(:secret) { none } else { name }
+}
+
+// A key that several items have has no owner.
+fn owners_of_keys(items: [Tree], key_name: Str) -> Map<Text, Int?> {
+  var owners = Map<Text, Int?>()
+  for position, item in items {
+    key = key_of(item, key_name) else continue
+    owners[key] = if owners.has(key) { none } else { position }
+  }
+
+  owners
 }

@@ -44,7 +44,8 @@ pub fn Rule.omit(path: Str, bound_to: [Str] = []) -> Rule fails BadPath {
 }
 
 // Names the member that tells a list's items apart, as /servers/*/id does, so that `merge` can
-// match them with the items that are stored now. It hides nothing.
+// match them with the items that are stored now. It also stands in for a tag that a page has
+// dropped. It hides nothing.
 pub fn Rule.key(path: Str) -> Rule fails BadPath {
   claim if succeeds { result.says(:key, path, []) }
 

@@ -5,12 +5,12 @@ import writeback { Receipt, Refused, Rule }
 // The revision of a record that nobody saves while its copy is out.
 pub const revision = "s@1"
 
-pub type Page { original: Tree, receipt: Receipt, pub form: Tree }
+pub type Page { original: Tree, receipt: Receipt, tag_name: Text, pub form: Tree }
 
 pub fn Page.new(record: Str, rules: [Rule]) -> Page {
   original = json.parse_with(record, json.Options { max_depth: 10_000 }).tree()
   redacted = writeback.redact(original, rules, revision)
-  Page { original, receipt: redacted.receipt, form: redacted.outgoing }
+  Page { original, receipt: redacted.receipt, tag_name: redacted.tag_name, form: redacted.outgoing }
 }
 
 pub fn Page.get(edit self, path: Str) -> Tree {
@@ -36,6 +36,18 @@ pub fn Page.append(edit self, path: Str, take value: Tree) {
 }
 
 pub fn Page.move_to_end(edit self, list: Str, index: Int) { @append(list, @cut("{list}/{index}")) }
+
+// Does what a page does that reads the copy into its own types.
+pub fn Page.drop_tags(edit self) { remove_everywhere(edit @form, @tag_name) }
+
+fn remove_everywhere(edit value: Tree, name: Str) {
+  _ = value.remove(name)
+  match edit value {
+    :null | :bool(_) | :number(_) | :text(_) => {}
+    :list(items) => for edit item in items { remove_everywhere(edit item, name) }
+    :object(fields) => fields.edit_each((_, edit member) => remove_everywhere(edit member, name))
+  }
+}
 
 pub fn Page.save(self) -> Text {
   writeback.restore(@receipt, @form, @original, revision).json()
