@@ -164,7 +164,8 @@ pub fn merge(
   // Only the verdict is wanted, since the hidden values that this puts back may be out of date.
   _ = restore(receipt, edited, earlier, earlier_revision)
   sent = receipts.sent_copy(receipt, earlier, earlier_revision)
-  merged = reconciling.reconcile(edited, sent, earlier, stored, receipt.rules)
+  retagged = retagging.retag(edited, sent, receipt.rules)
+  merged = reconciling.reconcile(retagged else edited, sent, earlier, stored, receipt.rules)
   strays.confirm_none(merged, earlier, stored)
   merged
 }

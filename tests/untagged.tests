@@ -1,7 +1,7 @@
 // A page drops the tags, and keys stand in for them.
 import json
 import writeback { Reason, Refused, Rule }
-import ./page { Page }
+import ./page { Page, conflict }
 import ./servers { a, add, b, c, d, hiding_rules, key }
 
 fn record(servers: [Str], name: Str = "n") -> Text {
@@ -182,4 +182,39 @@ test "dropping the tags in a bound list doesn't change it" {
   expect page.save() == `{"name":"m","token":"k","mirrors":[{"id":1,"url":"u"}]}`
   page.enter("mirrors/0/url", `"v"`)
   expect page.save() fails refused(:stale_secret, "/token")
+}
+
+test "without tags I can move items while they rotate a password and add an item" {
+  var page = page_of([a, b])
+  rotated = b.replace(`"q"`, `"q2"`)
+  stored = record([a, rotated, c])
+  expect page.merge(stored) == stored
+  page.enter("name", `"m"`)
+  page.move_to_end("servers", 0)
+  expect page.merge(stored) == record([rotated, c, a], name: "m")
+}
+
+test "dropping an item's tag is no edit, so they may delete it" {
+  rules = if each(true, false) { hiding_rules + key } else { copy key }
+  var page = untagged_page(record([a, b]), rules)
+  page.enter("name", `"m"`)
+  expect page.merge(record([b])) == record([b], name: "m")
+  page.enter("servers/0/port", "25")
+  expect page.merge(record([b])) fails conflict("/servers/0")
+}
+
+test "it's no edit even if they removed the list, or its stored keys don't fit" {
+  var page = page_of([a, b])
+  stored = each(`{"name":"n"}`, record([a, a]))
+  page.enter("name", `"m"`)
+  expect page.merge(stored) == stored.replace(`"n"`, `"m"`)
+  page.enter("servers/0/port", "25")
+  expect page.merge(stored) fails conflict("/servers")
+}
+
+test "a merge follows keys in a list inside an item" {
+  var page = untagged_page(groups, user_rules + [Rule.key("/groups/*/id")])
+  page.enter("groups/0/users/1/name", `"bo"`)
+  expect page.merge(`{"groups":[{"id":"g","users":[{"id":2,"pin":"y2"}]}]}`)
+    == `{"groups":[{"id":"g","users":[{"id":2,"pin":"y2","name":"bo"}]}]}`
 }
