@@ -77,6 +77,14 @@ fn retyped(value: Tree) -> Tree {
   rebuilt(value, (hop, child) => if hop == :member(tag) { child } else { retyped(child) })
 }
 
+// Drops about one tag in every `rarity`.
+fn thinned(value: Tree, rarity: Int, edit rng: Rng) -> Tree {
+  rebuilt(value, (hop, child) => {
+    if hop == :member(tag) and rng.below(rarity) == 0 { return none }
+    thinned(child, rarity, edit rng)
+  })
+}
+
 fn any_referee(record: Tree, edit rng: Rng) -> Referee {
   // A short path hides so much that little is left to merge.
   drawn = List.filled_by(rng.below(8), _ => any_rule(record, edit rng))
@@ -108,9 +116,17 @@ fn merge(redacted: Redacted, edited: Tree, earlier: Tree, stored: Tree) -> Answe
   :saved(saved.json())
 }
 
+fn restore(redacted: Redacted, edited: Tree, earlier: Tree) -> Answer {
+  saved = writeback.restore(redacted.receipt, edited, earlier, revision) catch refusal {
+    return :refused(refusal)
+  }
+
+  :saved(saved.json())
+}
+
 type Outcome = not_restorable | conflict | broken_binding | saved | saved_with_keys
 
-fn race(edit rng: Rng) -> Outcome {
+fn race(edit rng: Rng, drops_tags: Bool) -> Outcome {
   var they = Author { rng: random.new(rng.below(1 << 32)), serial: 0 }
   var me = Author { rng: random.new(rng.below(1 << 32)), serial: 1000, is_viewer: true }
   var stored = they.value(3)
@@ -124,6 +140,7 @@ fn race(edit rng: Rng) -> Outcome {
   redacted = writeback.redact(earlier, rules, revision)
   var edited = if rng.below(3) == 0 { retyped(redacted.outgoing) } else { copy redacted.outgoing }
   me.change(edit edited, 4 + rng.below(20))
+  if drops_tags { edited = thinned(edited, 1 + rng.below(3), edit rng) }
   they.change(edit stored, 4 + rng.below(30))
   expect merge(redacted, redacted.outgoing, earlier, stored) == :saved(stored.json())
 
@@ -134,12 +151,18 @@ fn race(edit rng: Rng) -> Outcome {
   twin = merge(redacted, edited, earlier, stored)
   expect twin == answer or twin is :saved(_) and answer is :saved(_)
 
-  _ = writeback.restore(redacted.receipt, labeled_edit, earlier, revision) catch refusal {
-    expect answer == :refused(refusal)
+  // Where a key stands in for a tag, the answer is the one for that tag.
+  tagged = referee.retagged(labeled_edit, redacted.outgoing, [])
+  restored = restore(redacted, labeled_edit, earlier)
+  expect restored == restore(redacted, tagged, earlier)
+  expect answer == merge(redacted, tagged, earlier, labeled_stored)
+
+  if restored is :refused(_) {
+    expect answer == restored
     return :not_restorable
   }
 
-  saved = referee.merge(redacted.outgoing, labeled_edit, earlier, labeled_stored) else {
+  saved = referee.merge(redacted.outgoing, tagged, earlier, labeled_stored) else {
     expect referee.conflicts.any(path => answer == :refused(Refused { reason: :conflict, path }))
     return if referee.has_checked_bindings { :broken_binding } else { :conflict }
   }
@@ -150,11 +173,17 @@ fn race(edit rng: Rng) -> Outcome {
 
 test "a merge gives the model's answer, whatever the hidden values are" (seed: u32) {
   var rng = random.new(seed)
-  for _ in 0..20 { _ = race(edit rng) }
+  for _ in 0..20 { _ = race(edit rng, drops_tags: false) }
+}
+
+test "so it does if the page drops some or all of the tags" (seed: u32) {
+  var rng = random.new(seed)
+  for _ in 0..20 { _ = race(edit rng, drops_tags: true) }
 }
 
 test "the drawn merges end in each way" {
   var rng = random.new(1)
-  outcomes = List.filled_by(1500, _ => race(edit rng))
+  drops_tags = each(false, true)
+  outcomes = List.filled_by(1500, _ => race(edit rng, drops_tags))
   expect Outcome.all.all(outcome => outcomes.count(other => other == outcome) >= 20)
 }

@@ -153,6 +153,35 @@ fn Referee.key_name(self, list: [Hop]) -> Text? {
   none
 }
 
+// Gives each untagged item the tag of the only one that was sent in its list with its key.
+pub fn Referee.retagged(self, edited: Tree, sent: Tree?, route: [Hop]) -> Tree {
+  was = sent else return edited
+  rebuilt(edited, (hop, child) => {
+    if hop is :member(_) { return @retagged(child, child_at(was, hop), route + [hop]) }
+    :list(sent_items) = was else return child
+    var item = copy child
+    if @key_name(route) is some(name) and item.get(name)?.as_int() is some(key) {
+      owners = sent_items.filter(other => other.get(name)?.as_int() == key)
+      if item.get(tag) is none and owners is [owner] { _ = item.put(tag, try owner.get(tag)) }
+    }
+
+    origins = @marks_on(item, route + [hop]).flat_map(mark => {
+      sent_items.filter(other => @marks_on(other, route + [hop]).has(mark))
+    })
+
+    @retagged(item, origins.first(), route + [hop])
+  })
+}
+
+fn Referee.marks_on(self, item: Tree, route: [Hop]) -> List<Tree> {
+  if item is :list(items) {
+    return items.flat_map(inner => @marks_on(inner, route + [Hop.item(0)]))
+  }
+
+  if item is :text(_) and @hides(item, route) { return [item] }
+  if item.get(tag) is some(mark) { [mark] } else { [] }
+}
+
 // The tests' visible values are numbers or null.
 fn keys_in(list: Tree?, name: Str) -> List<Int>? {
   :list(items) = try list else return none
