@@ -1,14 +1,17 @@
 // The promises that follow from the claims in writeback.stet. Nothing calls these functions.
 import json { Tree }
 import ./src/concealment { differ_only_in_hidden, is_exactly }
-import ./src/fairness
+import ./src/fairness { have_keys, key_in }
 import ./src/faithfulness { History }
 import ./src/hiding { OutgoingCopy }
+import ./src/keying
 import ./src/marks
 import ./src/outlines { outline }
 import ./src/receipts { Receipt, Redacted }
+import ./src/recognition { has_every_tag }
 import ./src/redirection { Bond, Neighbor, Way }
 import ./src/refusals { Refused }
+import ./src/retagging
 import ./src/rules { Cursor, Rule }
 import ./src/scopes { Scope }
 import ./src/staleness { Part }
@@ -28,6 +31,11 @@ pub fn unedited_copy_is_restored(record: Tree, rules: [Rule], revision: Str) -> 
   spec sent = OutgoingCopy { tree: redacted.outgoing, tag_name: redacted.tag_name }
   spec part = Part { edited: sent.tree, history: History.at_top(sent, record, rules) }
   proof unedited.is_restored_exactly(part, receipts.view_of(redacted.receipt, record))
+  proof recognition.outgoing_copy_has_every_tag(
+    sent.tree,
+    record,
+    receipts.view_of(redacted.receipt, record),
+  )
   restored = writeback.restore(redacted.receipt, redacted.outgoing, record, revision)
   proof_only(is_exactly(record, restored))
 }
@@ -50,6 +58,11 @@ pub fn unedited_copy_saves_the_stored_record(
   spec sent = OutgoingCopy { tree: redacted.outgoing, tag_name: redacted.tag_name }
   spec part = Part { edited: sent.tree, history: History.at_top(sent, record, rules) }
   proof unedited.is_restored_exactly(part, receipts.view_of(redacted.receipt, record))
+  proof recognition.outgoing_copy_has_every_tag(
+    sent.tree,
+    record,
+    receipts.view_of(redacted.receipt, record),
+  )
   proof concealment.is_exactly_itself(sent.tree)
   Redacted { outgoing, receipt, .. } = redacted
   saved = writeback.merge(receipt, outgoing, record, revision, stored, stored_revision)
@@ -88,9 +101,9 @@ pub fn kept_value_is_not_redirected(
   own: Str,
   other: Str,
 ) -> Tree fails Refused {
-  spec history =
-    History.at_top(receipts.sent_copy(receipt, original, revision), original, receipt.rules)
-  spec whole = Part { edited, history }
+  spec shown = receipts.sent_copy(receipt, original, revision)
+  spec answered = retagging.retag(edited, shown, receipt.rules) else edited
+  spec whole = Part { edited: answered, history: History.at_top(shown, original, receipt.rules) }
 
   claim if succeeds and bond.is_among(receipt.rules) {
     bond.holds_at(way, own, other, whole, result)
@@ -116,9 +129,9 @@ pub fn kept_field_has_its_neighbors(
   own: Str,
   other: Str,
 ) -> Tree fails Refused {
-  spec history =
-    History.at_top(receipts.sent_copy(receipt, original, revision), original, receipt.rules)
-  spec whole = Part { edited, history }
+  spec shown = receipts.sent_copy(receipt, original, revision)
+  spec answered = retagging.retag(edited, shown, receipt.rules) else edited
+  spec whole = Part { edited: answered, history: History.at_top(shown, original, receipt.rules) }
 
   claim if succeeds and neighbor.is_among(receipt.rules) {
     neighbor.holds_at(way, own, other, whole, result)
@@ -163,4 +176,59 @@ pub proof fn outline_shows_nothing_hidden(first: Tree, second: Tree, rules: [Rul
   one = outline(first, Cursor.at_top(rules))
   other = outline(second, Cursor.at_top(rules))
   fairness.outlines_ignore_hidden(first, second, one, other, Scope.at_top(rules))
+}
+
+// An item whose key wasn't edited is never taken for another, wherever it's moved. And it's always
+// found, if the list was sent with a visible key of its own on each item.
+pub proof fn untagged_item_is_itself(
+  edited: [Tree],
+  sent: [Tree],
+  cursor: Cursor,
+  tag_name: Str,
+  key_name: Str,
+  index: Int,
+  origin: Int,
+) {
+  require 0 <= index < edited.size, 0 <= origin < sent.size
+  require cursor.scope.key_name() == key_name, edited[index].member_named(tag_name) is none
+  require key_in(edited[index], key_name) == key_in(sent[origin], key_name)
+
+  claim match keying.match_untagged(edited, sent, cursor, tag_name)[index] {
+    some(found) => found == origin
+    none => cursor.scope.member(key_name).has(:secret) or not have_keys(sent, key_name)
+  }
+}
+
+// If keys stand in for all the missing tags, both calls answer as they do with those tags.
+pub proof fn keys_get_the_answer_of_their_tags(
+  receipt: Receipt,
+  edited: Tree,
+  tagged: Tree,
+  earlier: Tree,
+  revision: Str,
+  stored: Tree,
+  later: Str,
+) {
+  require later != revision
+  require receipts.sent_copy(receipt, earlier, revision) returns sent
+    and retagging.retag(edited, sent, receipt.rules) == tagged
+    and has_every_tag(tagged, Scope.at_top(receipt.rules), sent.tag_name)
+
+  claim if writeback.restore(receipt, tagged, earlier, revision) returns expected {
+    writeback.restore(receipt, edited, earlier, revision) returns saved and saved == expected
+  }
+
+  claim if writeback.restore(receipt, tagged, earlier, revision) fails expected {
+    writeback.restore(receipt, edited, earlier, revision) fails refusal and refusal == expected
+  }
+
+  claim if writeback.merge(receipt, tagged, earlier, revision, stored, later) returns expected {
+    writeback.merge(receipt, edited, earlier, revision, stored, later) returns saved
+      and saved == expected
+  }
+
+  claim if writeback.merge(receipt, tagged, earlier, revision, stored, later) fails expected {
+    writeback.merge(receipt, edited, earlier, revision, stored, later) fails refusal
+      and refusal == expected
+  }
 }

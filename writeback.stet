@@ -12,6 +12,7 @@ import ./src/marks
 import ./src/merging
 import ./src/patterns
 import ./src/receipts
+import ./src/recognition { Identity, has_every_tag, is_retagged }
 import ./src/reconciling
 import ./src/refusals
 import ./src/retagging
@@ -74,7 +75,15 @@ pub fn restore(receipt: Receipt, edited: Tree, original: Tree, revision: Str) ->
     fails Refused {
   spec shown = receipts.sent_copy(receipt, original, revision)
   spec history = History.at_top(shown, original, receipt.rules)
-  spec whole = Part { edited, history }
+  spec answered = retagging.retag(edited, shown, receipt.rules) else edited
+  spec whole = Part { edited: answered, history }
+
+  // The copy that's answered is the edited one with each tag that a key stands in for. If no tag is
+  // missing, it's the edited one itself.
+  claim if receipts.fits(receipt, original, revision) {
+    is_retagged(answered, edited, Identity.at_top(shown, receipt.rules))
+      and if has_every_tag(edited, history.scope, shown.tag_name) { answered == edited }
+  }
 
   // No placeholder is saved.
   claim if succeeds { strays.adds_no_mark(result, original) }
@@ -93,7 +102,7 @@ pub fn restore(receipt: Receipt, edited: Tree, original: Tree, revision: Str) ->
   // going by a copy whose items are in step with the original's.
   claim if succeeds {
     view = receipts.view_of(receipt, original)
-    is_faithful(result, edited, history)
+    is_faithful(result, answered, history)
       and is_copy(shown.tree, original, view)
       and shown.tag_name == view.tag_name
   }
@@ -103,15 +112,27 @@ pub fn restore(receipt: Receipt, edited: Tree, original: Tree, revision: Str) ->
 
   // An edit is refused only for a fault that it really has, and the refusal says which and where.
   claim if fails refusal and receipts.fits(receipt, original, revision) {
-    is_grounded(refusal, whole) or strays.is_grounded(refusal, edited, history)
+    is_grounded(refusal, whole) or strays.is_grounded(refusal, answered, history)
   }
 
   // A refusal has nothing in it that came from the original.
-  claim if fails refusal { shows_nothing_hidden(refusal, edited, receipt.rules) }
+  claim if fails refusal {
+    shows_nothing_hidden(
+      refusal,
+      edited,
+      receipt.rules,
+      receipts.view_of(receipt, original).tag_name,
+    )
+  }
 
   sent = receipts.sent_copy(receipt, original, revision)
   retagged = retagging.retag(edited, sent, receipt.rules)
   tagged = retagged else edited
+  proof recognition.refusals_point_into_the_edit(
+    tagged,
+    edited,
+    Identity.at_top(sent, receipt.rules),
+  )
   restored = merging.merge(tagged, sent, original, receipt.rules)
   strays.refuse_any(restored, tagged, sent, original, proof_only(receipt.rules))
   restored
@@ -153,7 +174,9 @@ pub fn merge(
   claim if succeeds and is_outdated {
     shown = receipts.sent_copy(receipt, earlier, earlier_revision)
     scope = Scope.at_top(receipt.rules)
-    is_fair_merge(result, shown.tree, edited, earlier, stored, scope, shown.tag_name)
+    answered = retagging.retag(edited, shown, receipt.rules) else edited
+    is_retagged(answered, edited, Identity.at_top(shown, receipt.rules))
+      and is_fair_merge(result, shown.tree, answered, earlier, stored, scope, shown.tag_name)
   }
 
   // No placeholder is saved.

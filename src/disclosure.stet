@@ -10,15 +10,26 @@ import ./scopes { past_item, past_member, written_beside }
 import ./staleness { Part }
 
 // Whether the path is made only of what the viewer sent, and of names that a binding spells out.
-pub spec fn shows_nothing_hidden(refusal: Refused, edited: Tree, rules: [Rule]) -> Bool {
+pub spec fn shows_nothing_hidden(
+  refusal: Refused,
+  edited: Tree,
+  rules: [Rule],
+  tag_name: Str,
+) -> Bool {
   refusal.path == "" or any at: Location {
-    refusal.path == at.pointer() and points_into(edited, :top, at, rules)
+    refusal.path == at.pointer() and points_into(edited, :top, at, rules, tag_name)
   }
 }
 
 // Whether `at` is a place within `edited`, which is at `location`, or is such a place followed by
-// names from a bound path.
-pub spec fn points_into(edited: Tree, location: Location, at: Location, rules: [Rule]) -> Bool {
+// names from a bound path. A tag is no such place, since the viewer may not have sent it.
+pub spec fn points_into(
+  edited: Tree,
+  location: Location,
+  at: Location,
+  rules: [Rule],
+  tag_name: Str,
+) -> Bool {
   at == location
     or (any path in bound_paths(rules) {
       any start in 0..=path.size { at == past_names(location, path[start..]) }
@@ -26,10 +37,11 @@ pub spec fn points_into(edited: Tree, location: Location, at: Location, rules: [
     or match edited {
       :null | :bool(_) | :number(_) | :text(_) => false
       :list(items) => any index, item in items {
-        points_into(item, location.item(index), at, rules)
+        points_into(item, location.item(index), at, rules, tag_name)
       }
       :object(fields) => any index, name in fields.names {
-        points_into(fields.values[index], location.member(name), at, rules)
+        name != tag_name
+          and points_into(fields.values[index], location.member(name), at, rules, tag_name)
       }
     }
 }
@@ -40,14 +52,16 @@ spec fn bound_paths(rules: [Rule]) -> [List<Step>] {
 
 spec fn is_within(part: Part, at: Location) -> Bool {
   part.edited is some(edited)
-    and points_into(edited, part.history.location, at, part.history.scope.rules)
+    and points_into(
+      edited, part.history.location, at, part.history.scope.rules, part.history.tag_name,
+    )
 }
 
 pub proof fn grounded_refusals_show_nothing(edited: Tree, history: History) {
   claim every reason: Reason {
     every at: Location {
       if has_fault(Part { edited, history }, reason, at) {
-        points_into(edited, history.location, at, history.scope.rules)
+        points_into(edited, history.location, at, history.scope.rules, history.tag_name)
       }
     }
   } by {

@@ -72,6 +72,10 @@ pub fn follow(
 
 // Returns the same origins as `follow`, but refuses nothing.
 pub fn match_marked(edited: [Tree], sent: [Tree], cursor: Cursor, tag_name: Str) -> List<Int?> {
+  spec roster = Roster { sent, scope: cursor.scope, tag_name }
+
+  claim result == edited.map(item => roster.origin_of(item))
+
   sent_marks = sent.map(item => marks_on(item, cursor, tag_name))
   owners = owners_of_marks(sent_marks)
   var origins = List<Int?>()

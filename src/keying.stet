@@ -1,6 +1,8 @@
 // Matches the items of two versions of a list, by their keys.
 import json { Tree }
 import ./fairness { have_keys, key_in, origins_by_key }
+import ./recognition { key_owner, sole_owner }
+import ./rosters { Roster }
 import ./rules { Cursor }
 import ./values
 
@@ -52,6 +54,10 @@ fn positions_by_key(items: [Tree], key_name: Str) -> Map<Text, Int>? {
 // Returns the index in `sent` of the only item with each untagged item's key, or else none.
 // `cursor` is the items'.
 pub fn match_untagged(edited: [Tree], sent: [Tree], cursor: Cursor, tag_name: Str) -> List<Int?> {
+  spec roster = Roster { sent, scope: cursor.scope, tag_name }
+
+  claim result == edited.map(item => key_owner(item, roster))
+
   key_name = shown_key_name(cursor) else return List.filled(edited.size, none)
   owners = owners_of_keys(sent, key_name)
   edited.map(item => {
@@ -67,8 +73,22 @@ fn shown_key_name(cursor: Cursor) -> Str? {
 
 // A key that several items have has no owner.
 fn owners_of_keys(items: [Tree], key_name: Str) -> Map<Text, Int?> {
+  claim every key: Text {
+    (result.get(key) else none) == sole_owner(items, key_name, key)
+  }
+
   var owners = Map<Text, Int?>()
   for position, item in items {
+    invariant every seen: Text {
+      count = items[..position].count(other => key_in(other, key_name) == seen)
+      match owners.get(seen) {
+        none => count == 0
+        some(none) => count > 1
+        some(owner) =>
+          count == 1 and owner == items.find_where(other => key_in(other, key_name) == seen)
+      }
+    }
+
     key = key_of(item, key_name) else continue
     owners[key] = if owners.has(key) { none } else { position }
   }

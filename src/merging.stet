@@ -53,7 +53,7 @@ pub fn merge(edited: Tree, sent: OutgoingCopy, original: Tree, rules: [Rule]) ->
     is_faithful(result, edited, History.at_top(sent, original, rules))
   }
 
-  claim if fails refusal { shows_nothing_hidden(refusal, edited, rules) }
+  claim if fails refusal { shows_nothing_hidden(refusal, edited, rules, sent.tag_name) }
 
   source = Source { original, sent: sent.tree }
   top = Place { source, cursor: Cursor.at_top(rules), location: :top, tag_name: sent.tag_name }

@@ -150,6 +150,11 @@ pub type Cursor { leads: List<Lead>, pub readonly scope: ProofOnly<Scope> }
     @scope.route.rest_of(rule.pattern) is none or any lead in @leads { lead.index == index }
   }
 
+  // They're in the order of the rules.
+  claim every position, lead in @leads {
+    every earlier in 0..position { @leads[earlier].index < lead.index }
+  }
+
 pub fn Cursor.at_top(rules: [Rule]) -> Cursor {
   claim result.scope == Scope.at_top(rules)
 
@@ -205,6 +210,7 @@ pub fn Cursor.may_hide(self) -> Bool { @may_reach(:secret) or @may_reach(:omitte
 // counts.
 pub fn Cursor.key_name(self) -> Str? {
   claim if result is some(name) { @scope.names_key(name) }
+  claim result == @scope.key_name()
 
   for lead in @leads {
     if lead.rule.treatment == :key and lead.rest is [:name(name)] { return name }

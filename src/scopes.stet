@@ -73,6 +73,17 @@ pub spec fn Scope.names_key(self, name: Str) -> Bool {
   }
 }
 
+// Of several such members, the first rule's counts.
+pub spec fn Scope.key_name(self) -> Text? {
+  opaque
+  @key_named_by(@rules[try @rules.find_where(rule => @key_named_by(rule) is not none)])
+}
+
+pub spec fn Scope.key_named_by(self, rule: Rule) -> Text? {
+  if rule.treatment == :key and @route.rest_of(rule.pattern) is some([:name(name)]) { return name }
+  none
+}
+
 // Whether a rule hides `value`, which is here, or something inside it.
 pub spec fn Scope.hides_part_of(self, index: RuleIndex, value: Tree) -> Bool {
   @rest_of_rule(index) is some(rest) and leads_somewhere(value, rest)

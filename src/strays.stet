@@ -34,7 +34,7 @@ pub fn refuse_any(
     }
   }
 
-  claim if fails refusal { shows_nothing_hidden(refusal, edited, rules) }
+  claim if fails refusal { shows_nothing_hidden(refusal, edited, rules, sent.tag_name) }
 
   var real = lookalikes_in(original)
   if not real.is_empty() { real = real.intersection(lookalikes_in(sent.tree)) }
@@ -230,6 +230,6 @@ proof fn writings_are_within(
   rules: [Rule],
 ) {
   claim if found.is_in(restored, edited, location, tag_name) {
-    points_into(edited, location, found.location, rules)
+    points_into(edited, location, found.location, rules, tag_name)
   }
 }

@@ -1,0 +1,140 @@
+// What it means for a key to stand in for a missing tag. These definitions are for claims, and all
+// that they share with the code is `normal_form`.
+import json { Tree }
+import ./concealment { View, is_copy }
+import ./disclosure { points_into, shows_nothing_hidden }
+import ./fairness { item_in, key_in, member_in }
+import ./faithfulness { items_in }
+import ./hiding { OutgoingCopy }
+import ./locations { Location }
+import ./refusals { Refused }
+import ./rosters { Roster }
+import ./rules { Rule }
+import ./scopes { Scope }
+
+// Whether each object in a list that has a key rule has a tag, at any depth.
+pub spec fn has_every_tag(value: Tree, scope: Scope, tag_name: Str) -> Bool {
+  match value {
+    :null | :bool(_) | :number(_) | :text(_) => true
+    :list(items) => every item in items {
+      is_bare = item is :object(_) and item.member_named(tag_name) is none
+      (scope.items().key_name() is none or not is_bare)
+        and has_every_tag(item, scope.items(), tag_name)
+    }
+    :object(fields) => every index, name in fields.names {
+      has_every_tag(fields.values[index], scope.member(name), tag_name)
+    }
+  }
+}
+
+// Where the item stood that was sent with an untagged item's key, if that key isn't a secret.
+pub spec fn key_owner(item: Tree, roster: Roster) -> Int? {
+  name = try roster.scope.key_name()
+  if roster.scope.member(name).has(:secret) { return none }
+  if item.member_named(roster.tag_name) is not none { return none }
+  sole_owner(roster.sent, name, try key_in(item, name))
+}
+
+pub spec fn sole_owner(items: [Tree], key_name: Str, key: Str) -> Int? {
+  if items.count(item => key_in(item, key_name) == key) != 1 { return none }
+  items.find_where(item => key_in(item, key_name) == key)
+}
+
+// What an edited value was sent as, and the tag that its key stands in for.
+pub spec data Identity { sent: Tree?, lost_tag: Tree?, scope: Scope, tag_name: Text }
+
+pub spec fn Identity.at_top(sent: OutgoingCopy, rules: [Rule]) -> Identity {
+  Identity { sent: sent.tree, lost_tag: none, scope: Scope.at_top(rules), tag_name: sent.tag_name }
+}
+
+pub spec fn Identity.of_member(self, name: Str) -> Identity {
+  Identity { ..self, sent: member_in(@sent, name), lost_tag: none, scope: @scope.member(name) }
+}
+
+pub spec fn Identity.roster(self) -> Roster {
+  Roster { sent: items_in(@sent else :null), scope: @scope.items(), tag_name: @tag_name }
+}
+
+pub spec fn Identity.origin_of(self, item: Tree) -> Int? {
+  key_owner(item, @roster()) else @roster().origin_of(item)
+}
+
+// Nothing is matched inside a second copy of an item, which is refused whatever it holds.
+pub spec fn Identity.of_item(self, item: Tree, earlier: [Tree]) -> Identity {
+  is_repeat = any other in earlier { @origin_of(other) == @origin_of(item) }
+  Identity {
+    ..self,
+    sent: if is_repeat { none } else { item_in(@sent, @origin_of(item)) },
+    lost_tag: member_in(item_in(@sent, key_owner(item, @roster())), @tag_name),
+    scope: @scope.items(),
+  }
+}
+
+// Whether `tagged` is just `edited`, with each tag that a key stands in for.
+pub spec fn is_retagged(tagged: Tree, edited: Tree, identity: Identity) -> Bool {
+  match edited {
+    :null | :bool(_) | :number(_) | :text(_) => tagged == edited
+    :list(items) => tagged is :list(tagged_items)
+      and tagged_items.size == items.size
+      and every index, item in items {
+        is_retagged(tagged_items[index], item, identity.of_item(item, items[..index]))
+      }
+    :object(fields) => tagged is :object(tagged_fields)
+      and (match identity.lost_tag {
+        some(tag) => tagged_fields.names == fields.names + [identity.tag_name]
+          and tagged.member_named(identity.tag_name) == tag
+        none => tagged_fields.names == fields.names
+      })
+      and every index, name in fields.names {
+        is_retagged(tagged_fields.values[index], fields.values[index], identity.of_member(name))
+      }
+  }
+}
+
+pub proof fn tagged_copy_needs_no_key(edited: Tree, identity: Identity) {
+  require has_every_tag(edited, identity.scope, identity.tag_name), identity.lost_tag is none
+  claim is_retagged(edited, edited, identity)
+}
+
+pub proof fn no_tag_is_needed_beyond_keys(value: Tree, scope: Scope, tag_name: Str) {
+  require not scope.may_reach(:key)
+  claim has_every_tag(value, scope, tag_name)
+}
+
+pub proof fn outgoing_copy_has_every_tag(shown: Tree, original: Tree, view: View) {
+  require is_copy(shown, original, view)
+  claim has_every_tag(shown, view.scope, view.tag_name)
+}
+
+pub proof fn refusals_point_into_the_edit(tagged: Tree, edited: Tree, identity: Identity) {
+  spec rules = identity.scope.rules
+
+  require is_retagged(tagged, edited, identity)
+
+  claim every refusal: Refused {
+    if shows_nothing_hidden(refusal, tagged, rules, identity.tag_name) {
+      shows_nothing_hidden(refusal, edited, rules, identity.tag_name)
+    }
+  }
+
+  prove every at: Location {
+    if points_into(tagged, :top, at, rules, identity.tag_name) {
+      points_into(edited, :top, at, rules, identity.tag_name)
+    }
+  } by {
+    retagging_adds_no_place(tagged, edited, identity, :top, at)
+  }
+}
+
+proof fn retagging_adds_no_place(
+  tagged: Tree,
+  edited: Tree,
+  identity: Identity,
+  location: Location,
+  at: Location,
+) {
+  require is_retagged(tagged, edited, identity)
+  claim if points_into(tagged, location, at, identity.scope.rules, identity.tag_name) {
+    points_into(edited, location, at, identity.scope.rules, identity.tag_name)
+  }
+}
