@@ -158,11 +158,12 @@ pub spec fn Changes.my_origins(self) -> [Int?]? {
   edited.map(item => roster.origin_of(item))
 }
 
-// The stored ones go by their keys, if a rule names this one and the items of both records have it.
+// The stored ones go by their keys, if this is the list's key and the items of both records have
+// it.
 pub spec fn Changes.stored_origins(self, key_name: Str) -> [Int?]? {
   :list(earlier) = try @earlier else return none
   :list(stored) = try @stored else return none
-  is_keyed = @scope.items().names_key(key_name)
+  is_keyed = @scope.items().key_name() == key_name
     and have_keys(earlier, key_name)
     and have_keys(stored, key_name)
   if is_keyed { origins_by_key(earlier, stored, key_name) } else { none }

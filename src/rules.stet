@@ -209,7 +209,6 @@ pub fn Cursor.may_hide(self) -> Bool { @may_reach(:secret) or @may_reach(:omitte
 // Returns the name of the member that's the key of the item here. The first rule to name one
 // counts.
 pub fn Cursor.key_name(self) -> Str? {
-  claim if result is some(name) { @scope.names_key(name) }
   claim result == @scope.key_name()
 
   for lead in @leads {

@@ -66,14 +66,7 @@ pub spec fn Scope.needs_tag(self) -> Bool {
   @route is :item(_) and (@may_reach(:secret) or @may_reach(:omitted) or @may_reach(:key))
 }
 
-// Whether a rule makes this member the key of the item here.
-pub spec fn Scope.names_key(self, name: Str) -> Bool {
-  any rule in @rules {
-    rule.treatment == :key and @route.rest_of(rule.pattern) is some([:name(own)]) and own == name
-  }
-}
-
-// Of several such members, the first rule's counts.
+// The member that's the key of the item here. The first rule to name one counts.
 pub spec fn Scope.key_name(self) -> Text? {
   opaque
   @key_named_by(@rules[try @rules.find_where(rule => @key_named_by(rule) is not none)])
