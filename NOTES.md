@@ -22,9 +22,7 @@
 
 ## Other rules that a user would notice
 - List items may carry a tag that the record doesn't have. Each object in a list that a rule reaches gets one, and the page has to send it back unless a key stands in for it.
-- A key stands in for a missing tag only if it's visible, is text or a number, and just one item of that same list was sent with it. The list's other items needn't have keys. A tag that's null isn't missing.
-- An untagged item is refused as `duplicate_item`, at the later of the two, if another has the same sent key and no tag, or has the tag of the item that was sent with that key.
-- Nothing is matched by key inside an item that's new or unmatched.
+- An item's own key stands in for its tag even if others in its list have none, or share one. A tag that's null isn't missing, and is refused as `foreign_item`.
 - Changing a bound field refuses the edit, and never drops the hidden value. The viewer can type a secret again, or remove it.
 - Omitted fields go with the item or object that held them, so a viewer may delete something that holds fields they can't see.
 - A secret that's null is shown as null, and binds nothing, unless it's inside another hidden value. An empty string is hidden like any other value.
@@ -52,6 +50,6 @@
 - Removing or replacing a whole list isn't a change inside it, but emptying it is.
 - Two changes that look alike are still a conflict if they bring in the same key, or are inside a list without keys in which a rule could hide something.
 - Keys are compared as other values are, so `1` and `1.0` are one key, and `"1"` is another. If a list's first key doesn't fit its items, the next isn't tried.
-- A key that they change deletes one item and adds another. One that I change counts as a key that I bring in. I may repeat a key or leave one out, and the list then has no keys at the next merge.
+- A key that they change deletes one item and adds another. One that I change counts as a key that I bring in. With tags, I may repeat a key or leave one out, and the list then has no keys at the next merge.
 - Moving an item isn't an edit inside it, so the other side may delete it.
 - A merge can't tell which item of a list without keys is mine, so a stored hidden value in one is a conflict at the list.

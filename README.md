@@ -48,7 +48,7 @@ the record has changed since this copy of it was made
 demo/main.stet also stores a receipt, makes revisions from a row's id and count of saves, reorders a list, pastes a placeholder and merges an edit with a rotated password.
 
 ## Rules
-`Rule.secret` shows a value of any type as a placeholder, which the viewer may keep, replace or remove. `Rule.omit` leaves a field out, and the viewer can't write it. `Rule.key` hides nothing, and is for merging.
+`Rule.secret` shows a value of any type as a placeholder, which the viewer may keep, replace or remove. `Rule.omit` leaves a field out, and the viewer can't write it. `Rule.key` hides nothing, and is for merging and for pages that drop tags.
 
 - A path begins with `/`, and `*` stands for every item of a list or member of an object. A name that meets a list applies to each of its items.
 - `\` makes the next character part of a name, as in `/ports/\443/key` or `/labels/a\/b`. List positions, `..`, `**`, `[0]` and JSON Pointer's `~0` and `~1` fail with `BadPath`.
@@ -90,7 +90,7 @@ If the stored revision is the receipt's, that's just `restore` on the stored rec
 - It's a `conflict` if both sides changed one value, or one removed or replaced what the other edited inside. But if both results look alike and hold no secret, the stored one is saved.
 
 **Lists.** `Rule.key("/servers/*/id")` names the member that's each item's key. Its path has to end with a name, and of several keys for one list, the first counts. The items get tags, as under any rule.
-- A list is keyed if, in both records, every item is an object with a visible key, text or number, that no other has. Keys match the earlier items with the stored ones. Tags match the viewer's, so they can edit a key.
+- A list is keyed if, in both records, every item is an object with a visible key, text or number, that no other has. Keys match the earlier items with the stored ones. The viewer's go by their tags first, so they can edit the key of an item that has one.
 - Items that both sides kept take the order of whichever reordered them. If both did, differently, the list is a conflict.
 - An added item goes after the nearest such item that preceded it, or else at the front. Stored ones go before the viewer's. If both sides bring in the same key, the viewer's item is a conflict.
 - Any other list is one value. **If a rule could hide something in a list that isn't keyed, any edit inside it is a conflict,** even if nothing in it seems to have changed meanwhile.
@@ -103,11 +103,26 @@ If the stored revision is the receipt's, that's just `restore` on the stored rec
 - **A rotation can be overwritten.** The viewer can't see that a secret was rotated, so one that they type replaces it, and so does removing it or its item.
 - **A reused key means the same item.** If an item is deleted and another is stored with its key, the viewer's edits go to that one. So don't use a key again.
 
+## A page that drops tags
+A page that reads the copy into its own types may send no `_item_tag` back. In a list that has a key rule, such as `Rule.key("/servers/*/id")`, an item with no tag is then the one that was sent in that list with its key. Both `restore` and `merge` answer as if it had that tag. An item that has a tag goes by that, and the two kinds may be mixed. Keys are compared as in merging, so `1.0` is `1` and `"1"` isn't.
+
+**It can** save the copy unchanged, and edit, reorder, delete or add items. Lists inside those items work the same way, each by its own key rule.
+
+**It can't** do these:
+- **Edit a key.** That deletes one item and adds another, which gets no hidden values. It's refused if the item has a placeholder, or the list could have omitted fields.
+- **Give one item's key to another.** It then is that item, **and gets its omitted fields,** even if the page meant to delete it or to exchange two keys. Any placeholders that it brings along are refused.
+- **Add one item and delete another in the same save,** if the list could have omitted fields. That's `untagged_item`, so save twice, or give the new one the tag `new`.
+- **Repeat a key that was sent.** That's `duplicate_item`, even if the other item has its tag and a new key.
+- **Have an item followed that has no key of its own:** one whose key is hidden, missing, neither text nor a number, or was sent on another item of its list too.
+- **Have an item followed in a list with no key rule,** or anywhere inside an item that isn't followed. So `/groups/*/users/*/id` needs `/groups/*/id` too. A list that's directly inside another is followed only while one of its items has its tag.
+
+An item that isn't followed counts as new, just as one with an edited key does. Where nothing is hidden, a merge can then bring it back after someone else has deleted it.
+
 ## What the server and the page have to do
 - **Keep the receipt private,** in the session of the viewer that it was made for. `json.encode` and `json.decode<Receipt>` store and read it. It has the rules, the revision, a random seed and a hash of the record, and no secrets.
 - **Pass `restore` or `merge` the record and its revision as they're stored now,** and save the result with a new revision in the same transaction. `merge` also needs the earlier record, secrets and all, so keep that as safely as the stored one.
 - **Change the revision at every save, and never use one again,** for this record or another. It's any text, such as `settings/7@41`, and is compared exactly. The empty text is a revision like any other, and the record needs no field for it. It isn't put in the copy, a refusal or the saved record. **A hash of the record won't do:** a viewer could save a guess over a secret, and learn that it was right because an earlier receipt still works.
-- **Send each list item's `_item_tag` back with it.** Give `"_item_tag": "new"` to an item that the page adds or duplicates, or to an object that's typed over a secret list item. Tags are never saved. If the record itself shows a member of that name, tags get another, which is in `redacted.tag_name`.
+- **Send each list item's `_item_tag` back with it,** unless a key stands in for it. Give `"_item_tag": "new"` to an item that the page adds or duplicates, or to an object that's typed over a secret list item. Tags are never saved. If the record itself shows a member of that name, tags get another, which is in `redacted.tag_name`.
 - **Keep `json.parse`'s limit of 100 levels** on what the page sends. Each list that's directly inside another is read again at every level, so 100 such levels take about ten times as long as one, and 10,000 can take 15 seconds for 50 KB.
 
 ## Refusals
@@ -117,11 +132,11 @@ If the stored revision is the receipt's, that's just `restore` on the stored rec
 |-|-|
 | `stale_secret` | This placeholder was kept, but a field that it's bound to has changed. |
 | `locked_field` | This field has changed, and an omitted value is bound to it. |
-| `misplaced_placeholder` | A placeholder was pasted here, typed into, or taken from another copy, or its item has lost its tag. |
+| `misplaced_placeholder` | A placeholder was pasted here, typed into, or taken from another copy, or its item has lost its tag and no key stands in for it. |
 | `forbidden_field` | The copy sets a field that's omitted. |
-| `duplicate_item` | This item is a copy of an earlier one, tag and all. |
+| `duplicate_item` | This item is a copy of an earlier one, going by their tags or the keys that stand in for them. |
 | `foreign_item` | This item's tag is from another list or another copy. |
-| `untagged_item` | This item has no tag while another has gone, so omitted fields might be lost by mistake. |
+| `untagged_item` | This item has no tag, and no key that stands in for one, while another has gone, so omitted fields might be lost by mistake. |
 | `record_changed` | The record or its revision has changed since the copy was made. Load the page again. From `merge`, it means that the earlier record or revision isn't the copy's, or that the record was changed without a new revision. |
 | `conflict` | `merge` can't keep both the edit and what was stored meanwhile. The path is the value's place in the edited copy, or the nearest place above it that the copy has. |
 | `too_large` | The record is 1 GiB or more as JSON. This is the only way that `redact` fails. |
@@ -133,8 +148,14 @@ These hold for any record, rules and edited copy. The claims are in writeback.st
 - It has the original's visible values and items in their places and their order, with a placeholder for each secret that's set. It's the same copy that `restore` compares an edit with.
 - It shows nothing hidden. Given the same random seed, two records get the same copy if they differ only in their secrets' values or in their omitted fields, whatever their revisions are. It does show whether a secret is null or absent.
 
+**Keys that stand in for tags**
+- Both calls first give each untagged item the tag of the only item that was sent in its list with the same visible key, going by the list's first key rule. They change nothing else in the copy, and match nothing inside a second copy of an item. Below, an item's tag includes one that was put back in this way.
+- If no tag is missing from a list that has a key rule, the copy is judged just as it came back.
+- An untagged item that stays in its list with its key is never taken for another. If each item of that list was sent with a visible key of its own, it's always found, provided that the list itself is followed.
+- If keys stand in for all the tags that are missing from such lists, both calls save or refuse exactly as they do with those tags. That's only tested for a copy that also has an unmatched item, or has its tags elsewhere than last among their members.
+
 **What `restore` saves**
-- While the record and its revision are the same, an unedited copy is never refused, and restores the original exactly, down to the order of members and the spelling of numbers.
+- While the record and its revision are the same, an unedited copy that has its tags is never refused, and restores the original exactly, down to the order of members and the spelling of numbers.
 - The result is just what the viewer sent back, without its tags, with its own secret for each placeholder that was kept, and with the omitted fields of each object that they were shown and sent back. So no omitted field is written or left behind, and nothing that they deleted or replaced comes back.
 - An item gets hidden values only from the original whose tag or placeholder it carries, and no two items get them from the same one.
 - No hidden value is kept after a field that it's bound to has changed. A second claim says so value by value, following the bound path from the top. That one leaves out a path that begins with `*` and not `/`. A third follows any path that isn't from the top, as it was written, from the object that holds the hidden field, however the rule ends.
@@ -148,21 +169,21 @@ These hold for any record, rules and edited copy. The claims are in writeback.st
 **Merging**
 - At the receipt's revision, `merge` answers as `restore` does on the stored record. The rest of this list is about any other revision.
 - A refusal against the earlier record stands, and the only other refusal is `conflict`.
-- An unedited copy is never refused, and saves the stored record exactly.
+- An unedited copy that has its tags is never refused, and saves the stored record exactly.
 - No visible value that either side changed is lost. A value is saved the viewer's way only if the two records look the same there. It's saved as stored only if the viewer didn't change it, or both results look alike and hold no secret. A keyed list has each item that both sides kept or either added, once, and loses an item only if one side deleted it and the other didn't edit it.
 - Each part of the result comes from that same place in the stored record or the edited copy, and nothing from the earlier record. A stored item is combined only with the viewer's item whose tag is that of the earlier item with its key. So no hidden value moves to another item, and none that was replaced or removed comes back.
 - Changes are compared in outlines of the records, and two records have the same outline if they differ only in their secrets' values or in their omitted fields.
 
 ## Where the proofs stop
 - **That a merge saves no placeholder is checked on every call,** and `merge` would panic if it did.
-- **The rest of merging is only tested:** that it never gets around a binding, that it's refused only for a real conflict and with the right path, that whether and where never depends on what a hidden value is, that no edit is accepted inside a list that could hide something and has no keys, which of several keys counts, and the order of items and members.
+- **The rest of merging is only tested:** that it never gets around a binding, that it's refused only for a real conflict and with the right path, that whether and where never depends on what a hidden value is, that no edit is accepted inside a list that could hide something and has no keys, and the order of items and members.
 - **That no two items of a list share a tag or placeholder is checked on every call** of `restore`, which would panic if they did. It would take a collision in 96 bits of SHA-256. The claims are about calls that return, so they don't rule out a panic.
 - **A binding lets the viewer learn a little from whether an edit is refused:** that a hidden field is there. That a refusal can't confirm a guess at a hidden value, or tell that two are equal, is only tested. It relies on the server never using a revision again.
 
 The claims share these jobs with the code, so they're only tested:
 - Reading a rule's path from its text, writing a refusal as a pointer or as text, and storing a receipt as JSON.
-- Telling that two values differ only in the order of members or the spelling of numbers.
+- Telling that two values or keys differ only in the order of members or the spelling of numbers.
 - That a changed record has another hash, and that placeholders and tags differ between lists, members and copies. Both rely on SHA-256.
 - Recognizing a placeholder that's been cut or typed into.
 
-The tests also compare generated edits with models, on generated records and with paths of any spelling. test/large.stet makes the round trip with 100,000 items (5 MB), which takes about a second, and with 10,000 levels of nesting. It also merges 100,000 keyed items (8 MB), which takes about three seconds.
+The tests also compare generated edits with models, on generated records and with paths of any spelling. test/large.stet makes the round trip with 100,000 items (5 MB), which takes about a second, and with 10,000 levels of nesting. It also merges 100,000 keyed items (8 MB), which takes about three seconds. Without their tags, 100,000 keyed items are restored in about a second, and merged in about three.
