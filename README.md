@@ -186,4 +186,4 @@ The claims share these jobs with the code, so they're only tested:
 - That a changed record has another hash, and that placeholders and tags differ between lists, members and copies. Both rely on SHA-256.
 - Recognizing a placeholder that's been cut or typed into.
 
-The tests also compare generated edits with models, on generated records and with paths of any spelling. test/large.stet makes the round trip with 100,000 items (5 MB), which takes about a second, and with 10,000 levels of nesting. It also merges 100,000 keyed items (8 MB), which takes about three seconds. Without their tags, 100,000 keyed items are restored in about a second, and merged in about three.
+The tests also compare generated edits with models, on generated records and with paths of any spelling. test/large.stet makes the round trip with 100,000 items (5 MB), which takes about a second, and with 10,000 levels of nesting. It also merges 100,000 keyed items (8 MB), which takes about three seconds. In test/large_untagged.stet, 100,000 items without tags are restored in about a second, and merged in about three.
