@@ -110,8 +110,9 @@ A page that reads the copy into its own types may send no `_item_tag` back. In a
 
 **It can't** do these:
 - **Edit a key.** That deletes one item and adds another, which gets no hidden values. It's refused if the item has a placeholder, or the list could have omitted fields.
+- **Move an item to another list,** such as a user to another group. It counts as new there, unless that list was sent with its key. Any placeholders that it brings along are refused, but **its omitted fields are lost without warning.**
 - **Give one item's key to another.** It then is that item, **and gets its omitted fields,** even if the page meant to delete it or to exchange two keys. Any placeholders that it brings along are refused.
-- **Add one item and delete another in the same save,** if the list could have omitted fields. That's `untagged_item`, so save twice, or give the new one the tag `new`.
+- **Add one item to a list and delete another from it in the same save,** if the list could have omitted fields. That's `untagged_item`, so save twice, or give the new one the tag `new`.
 - **Repeat a key that was sent.** That's `duplicate_item`, even if the other item has its tag and a new key.
 - **Have an item followed that has no key of its own:** one whose key is hidden, missing, neither text nor a number, or was sent on another item of its list too.
 - **Have an item followed in a list with no key rule,** or anywhere inside an item that isn't followed. So `/groups/*/users/*/id` needs `/groups/*/id` too. A list that's directly inside another is followed only while one of its items has its tag.
@@ -142,24 +143,27 @@ An item that isn't followed counts as new, just as one with an edited key does. 
 | `too_large` | The record is 1 GiB or more as JSON. This is the only way that `redact` fails. |
 
 ## What's proved
-These hold for any record, rules and edited copy. The claims are in writeback.stet and proved.stet.
+These hold for any record, rules and edited copy, except where they say that a part isn't proved. The claims are in writeback.stet and proved.stet.
+
+They go by an item's tag, or else by its key in its own list, and not by what the viewer meant. So an untagged item that takes another's key is that item, and one with a key that its list wasn't sent with is new.
 
 **The outgoing copy**
 - It has the original's visible values and items in their places and their order, with a placeholder for each secret that's set. It's the same copy that `restore` compares an edit with.
 - It shows nothing hidden. Given the same random seed, two records get the same copy if they differ only in their secrets' values or in their omitted fields, whatever their revisions are. It does show whether a secret is null or absent.
 
 **Keys that stand in for tags**
-- Both calls first give each untagged item the tag of the only item that was sent in its list with the same visible key, going by the list's first key rule. They change nothing else in the copy, and match nothing inside a second copy of an item. Below, an item's tag includes one that was put back in this way.
+- In a list that's followed, both calls first give an untagged item the tag of the only item that was sent there with the same visible key. The list's first key rule counts, and nothing else in the copy changes. Below, an item's tag includes one that was put back in this way.
 - If no tag is missing from a list that has a key rule, the copy is judged just as it came back.
-- An untagged item that stays in its list with its key is never taken for another. If each item of that list was sent with a visible key of its own, it's always found, provided that the list itself is followed.
-- If keys stand in for all the tags that are missing from such lists, both calls save or refuse exactly as they do with those tags. That's only tested for a copy that also has an unmatched item, or has its tags elsewhere than last among their members.
+- An untagged item that stays in its list with its key is never taken for another. If the list is followed, and each of its items was sent with a visible key of its own, the item is always found. **Only the matching within a list is proved.** The list itself can be taken for another: if the item that holds it is, or if it's directly inside another list and a tagged item is moved into it.
+- Where keys stand in for tags, both calls save or refuse exactly as they would with those tags. That's proved when every untagged item under a key rule is matched, and each tag would be its item's last member. Other cases are only tested.
 
 **What `restore` saves**
 - While the record and its revision are the same, an unedited copy that has its tags is never refused, and restores the original exactly, down to the order of members and the spelling of numbers.
-- The result is just what the viewer sent back, without its tags, with its own secret for each placeholder that was kept, and with the omitted fields of each object that they were shown and sent back. So no omitted field is written or left behind, and nothing that they deleted or replaced comes back.
+- The result is just what the viewer sent back, without its tags, and with its own secret for each placeholder that was kept. Nothing that they deleted or replaced comes back.
+- The viewer can't write an omitted field. An object keeps its omitted fields, unless it counts as new, as a renamed member or an item that isn't followed does.
 - An item gets hidden values only from the original whose tag or placeholder it carries, and no two items get them from the same one.
-- No hidden value is kept after a field that it's bound to has changed. A second claim says so value by value, following the bound path from the top. That one leaves out a path that begins with `*` and not `/`. A third follows any path that isn't from the top, as it was written, from the object that holds the hidden field, however the rule ends.
-- No string or member name has the opening or the closing of a placeholder, unless the original had that very text. The edit is searched for those on every call. What's proved is that the search misses nothing, and that it recognizes each placeholder that's made.
+- No hidden value is kept after a field that it's bound to has changed.
+- No placeholder is saved, nor any string or member name that has either end of one, unless the original had that very text.
 
 **What `restore` refuses**
 - At any revision but the receipt's, `restore` refuses as `record_changed` with an empty path, whatever the record and the edited copy hold.
@@ -170,13 +174,20 @@ These hold for any record, rules and edited copy. The claims are in writeback.st
 - At the receipt's revision, `merge` answers as `restore` does on the stored record. The rest of this list is about any other revision.
 - A refusal against the earlier record stands, and the only other refusal is `conflict`.
 - An unedited copy that has its tags is never refused, and saves the stored record exactly.
-- No visible value that either side changed is lost. A value is saved the viewer's way only if the two records look the same there. It's saved as stored only if the viewer didn't change it, or both results look alike and hold no secret. A keyed list has each item that both sides kept or either added, once, and loses an item only if one side deleted it and the other didn't edit it.
-- Each part of the result comes from that same place in the stored record or the edited copy, and nothing from the earlier record. A stored item is combined only with the viewer's item whose tag is that of the earlier item with its key. So no hidden value moves to another item, and none that was replaced or removed comes back.
-- Changes are compared in outlines of the records, and two records have the same outline if they differ only in their secrets' values or in their omitted fields.
+- No visible value that either side changed is lost. A value is saved the viewer's way only if the earlier and stored records look the same there, as they do if only a secret's value or an omitted field differs. It's saved as stored only if the viewer didn't change it, or both results look alike and hold no secret.
+- A keyed list has each item that both sides kept or either added, once. It loses an item only if one side deleted it and the other made no visible change to it.
+- Each hidden value that's saved is one that the viewer typed there, or one that's stored now in that place of that item. So none moves to another item, and none that was replaced or removed comes back. A stored item is known by its key.
 
 ## Where the proofs stop
+- **That a merge keeps the stored omitted fields beside the viewer's edits is only tested.** What's proved is where the saved hidden values come from, and not that they're all saved.
 - **That a merge saves no placeholder is checked on every call,** and `merge` would panic if it did.
-- **The rest of merging is only tested:** that it never gets around a binding, that it's refused only for a real conflict and with the right path, that whether and where never depends on what a hidden value is, that no edit is accepted inside a list that could hide something and has no keys, and the order of items and members.
+- **The rest of merging is only tested:**
+  - It never gets around a binding.
+  - It's refused only for a real conflict, and with the right path, which shows nothing hidden.
+  - Whether and where it's refused never depends on what a hidden value is.
+  - No edit is accepted inside a list that could hide something and has no keys.
+  - Items and members are saved in the right order, so neither side's reordering of a list is lost.
+- **That an unedited copy with no tags saves the record exactly is only tested.**
 - **That no two items of a list share a tag or placeholder is checked on every call** of `restore`, which would panic if they did. It would take a collision in 96 bits of SHA-256. The claims are about calls that return, so they don't rule out a panic.
 - **A binding lets the viewer learn a little from whether an edit is refused:** that a hidden field is there. That a refusal can't confirm a guess at a hidden value, or tell that two are equal, is only tested. It relies on the server never using a revision again.
 
