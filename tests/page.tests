@@ -1,6 +1,6 @@
 // A settings page for the tests to drive. Its paths are written like servers/0/host.
 import json { Tree }
-import writeback { Receipt, Refused, Rule }
+import writeback { Reason, Receipt, Refused, Rule }
 
 // The revision of a record that nobody saves while its copy is out.
 pub const revision = "s@1"
@@ -58,6 +58,14 @@ pub fn Page.merge(self, stored: Str) -> Text {
   receipt = json.try_decode<Receipt>(json.encode(@receipt)) else panic("it's a receipt")
   record = Tree.read_json(stored) else panic("it's JSON")
   writeback.merge(receipt, @form, @original, revision, record, "s@2").json()
+}
+
+// Restoring is refused, and so is merging after someone else has added a member at the top.
+pub fn Page.expect_refusal(self, reason: Reason, path: Str) {
+  var stored = copy @original
+  _ = stored.put("z", json.from_int(1))
+  expect @save() fails Refused { reason, path }
+  expect @merge(stored.json()) fails Refused { reason, path }
 }
 
 pub fn conflict(path: Str) -> Refused { Refused { reason: :conflict, path } }
