@@ -1,6 +1,10 @@
 // A page that drops some or all of the tags moves items between lists.
+import json { Tree }
+import random { Rng }
 import writeback { Rule }
 import ./page { Page }
+import ./referee { tag }
+import ./spellings { children, pointer, routes_in }
 
 const first_row = `[{"id":1,"host":"a","owner":"ann"},{"id":2}]`
 const second_row = `[{"id":1,"host":"b","owner":"bob"},{"id":3}]`
@@ -26,4 +30,72 @@ test "rows that have every tag can be exchanged" {
   var page = rows()
   page.move_to_end("rows", 0)
   expect page.save() == "\{\"rows\":[{second_row},{first_row}]}"
+}
+
+// Each item has a visible `serial` of its own, and an omitted `owner` that's the same number.
+data Builder { rng: Rng, serial: Int = 0 }
+
+// Lists share their keys, and may hold rows.
+fn Builder.list(edit self, depth: Int) -> Tree {
+  :list(List.filled_by(2, id => {
+    if depth > 0 and @rng.below(2) == 0 { @list(depth - 1) } else { @item(id, depth) }
+  }))
+}
+
+fn Builder.item(edit self, id: Int, depth: Int) -> Tree {
+  @serial += 1
+  serial = json.from_int(@serial)
+  var item = json.from_members([("id", json.from_int(id)), ("serial", serial), ("owner", serial)])
+  if depth > 0 { _ = item.put("sub", @list(0)) }
+  item
+}
+
+const tree_rules: List<Rule> = [
+  Rule.omit("/*/owner"),
+  Rule.omit("/*/sub/owner"),
+  Rule.key("/*/id"),
+  Rule.key("/*/sub/id"),
+]
+
+fn Builder.page(edit self) -> Page {
+  Page(json.from_members([("live", @list(2)), ("spare", @list(1))]).json(), tree_rules)
+}
+
+fn items_in(value: Tree) -> List<Tree> {
+  inner = children(value).flat_map(child => items_in(child.1))
+  if value.get("serial") is none { inner } else { [copy value] + inner }
+}
+
+// Returns the path of each item, as a Page takes it.
+fn item_paths(form: Tree) -> List<Text> {
+  routes_in(form)
+    .filter(route => route.last() is some(:member("serial")))
+    .map(route => pointer(route[..route.size - 1]).trim_prefix("/"))
+}
+
+test "whichever tags are dropped, an item that stays never gets another's hidden values" {
+  var rng = random.new(1), saved_count = 0
+  for seed in 0..2000 {
+    var builder = Builder { rng: random.new(seed) }
+    var page = builder.page()
+    paths = item_paths(page.form)
+    (first, second) = (try rng.choice(paths), try rng.choice(paths))
+    if first.contains("sub") != second.contains("sub") { continue }
+    moved = [page.get(first), page.get(second)]
+    page.put(first, moved[1])
+    page.put(second, moved[0])
+    for path in item_paths(page.form) {
+      if rng.below(2) == 0 { page.delete("{path}/{tag}") }
+    }
+
+    saved = page.save() catch _ { continue }
+    saved_count += 1
+    moved_serials = moved.flat_map(item => items_in(item)).map(item => item.at("serial").int())
+    for item in items_in(json.parse(saved).tree()) {
+      if moved_serials.has(item.at("serial").int()) { continue }
+      expect item.get("owner") is none or item.get("owner") == item.get("serial")
+    }
+  }
+
+  expect saved_count > 50
 }
