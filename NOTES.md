@@ -1,7 +1,7 @@
 # Notes
 
 ## Open questions
-- Should keys alone identify a list that's directly inside another, as in `[[{"id":1}],[{"id":2}]]`? For now they don't, and its items are matched only if one of them still has its tag. Two rows may use the same key, so guessing the row could put a hidden value on another item, against rule 2. A page that drops every tag can't keep hidden values there.
+None.
 
 ## Rules that must always hold
 1. If I change nothing, the record comes back exactly as it was, or from a merge exactly as it's stored now.
@@ -19,6 +19,7 @@
 13. Whether and where a merge is refused never depends on what a hidden value is, only on whether it's there. So I can't test a guess by saving it in between.
 14. Where a key stands in for a tag, I get the answer that I'd have got with that tag.
 15. If every item comes back with a tag, my items go by their tags alone.
+16. Whichever tags my page drops, an item that stays in its list with its key never gets another item's hidden values, if the same goes for each item above it.
 
 ## Other rules that a user would notice
 - List items may carry a tag that the record doesn't have. Each object in a list that a rule reaches gets one, and the page has to send it back unless a key stands in for it.
@@ -30,7 +31,7 @@
 - A field that's both secret and omitted is omitted. A list's items can't be omitted, though the list can.
 - A placeholder that's copied elsewhere is refused, and never copies its secret, even within one item.
 - A member is known by its name, so renaming one deletes it and adds another. Its secrets have to be typed again, and its omitted fields are lost.
-- A list that's directly inside another has no identity of its own. It has no tag, and is known by the first item that it still has.
+- A list that's directly inside another has no identity of its own. It has no tag, and is known by the first tag or placeholder among its items.
 - A new item needs no tag, unless it has a key that was sent in its list, or an item is also deleted from a list in which fields are omitted.
 - An object that's typed over a secret list item deletes that item and adds another. So where the items have omitted fields, it's refused as `untagged_item` until it has the tag `new`.
 - A refusal may show that a hidden field is there: an omitted field locks what it's bound to only if it's present. In restoring and in merging, that goes for a field inside a hidden value too.

@@ -115,7 +115,8 @@ A page that reads the copy into its own types may send no `_item_tag` back. In a
 - **Add one item to a list and delete another from it in the same save,** if the list could have omitted fields. That's `untagged_item`, so save twice, or give the new one the tag `new`.
 - **Repeat a key that was sent.** That's `duplicate_item`, even if the other item has its tag and a new key.
 - **Have an item followed that has no key of its own:** one whose key is hidden, missing, neither text nor a number, or was sent on another item of its list too.
-- **Have an item followed in a list with no key rule,** or anywhere inside an item that isn't followed. So `/groups/*/users/*/id` needs `/groups/*/id` too. A list that's directly inside another is followed only while one of its items has its tag.
+- **Have an item followed in a list with no key rule,** or anywhere inside an item that isn't followed. So `/groups/*/users/*/id` needs `/groups/*/id` too.
+- **Have an item followed in a list that's directly inside another.** A key never stands in for a tag there, even if the other items have theirs. So such rows can't keep hidden values on a page that drops tags.
 
 An item that isn't followed counts as new, just as one with an edited key does. Where nothing is hidden, a merge can then bring it back after someone else has deleted it.
 
@@ -152,9 +153,9 @@ They go by an item's tag, or else by its key in its own list, and not by what th
 - It shows nothing hidden. Given the same random seed, two records get the same copy if they differ only in their secrets' values or in their omitted fields, whatever their revisions are. It does show whether a secret is null or absent.
 
 **Keys that stand in for tags**
-- In a list that's followed, both calls first give an untagged item the tag of the only item that was sent there with the same visible key. The list's first key rule counts, and nothing else in the copy changes. Below, an item's tag includes one that was put back in this way.
+- In a list that's followed, and isn't directly inside another, both calls first give an untagged item the tag of the only item that was sent there with the same visible key. The list's first key rule counts, and nothing else in the copy changes. Below, an item's tag includes one that was put back in this way.
 - If no tag is missing from a list that has a key rule, the copy is judged just as it came back.
-- An untagged item that stays in its list with its key is never taken for another. If the list is followed, and each of its items was sent with a visible key of its own, the item is always found. **Only the matching within a list is proved.** The list itself can be taken for another: if the item that holds it is, or if it's directly inside another list and a tagged item is moved into it.
+- An untagged item that stays in its list with its key is never taken for another. If the list is followed, and each of its items was sent with a visible key of its own, the item is always found. **Only the matching within a list is proved.** The list itself is taken for another if the item that holds it is.
 - Where keys stand in for tags, both calls save or refuse exactly as they would with those tags. That's proved when every untagged item under a key rule is matched, and each tag would be its item's last member. Other cases are only tested.
 
 **What `restore` saves**

@@ -55,8 +55,13 @@ pub spec fn Identity.roster(self) -> Roster {
   Roster { sent: items_in(@sent else :null), scope: @scope.items(), tag_name: @tag_name }
 }
 
+// No key stands in for a tag in a list that's directly inside another.
+pub spec fn Identity.key_owner_of(self, item: Tree) -> Int? {
+  if @scope.route is :item(_) { none } else { key_owner(item, @roster()) }
+}
+
 pub spec fn Identity.origin_of(self, item: Tree) -> Int? {
-  key_owner(item, @roster()) else @roster().origin_of(item)
+  @key_owner_of(item) else @roster().origin_of(item)
 }
 
 // Nothing is matched inside a second copy of an item, which is refused whatever it holds.
@@ -65,7 +70,7 @@ pub spec fn Identity.of_item(self, item: Tree, earlier: [Tree]) -> Identity {
   Identity {
     ..self,
     sent: if is_repeat { none } else { item_in(@sent, @origin_of(item)) },
-    lost_tag: member_in(item_in(@sent, key_owner(item, @roster())), @tag_name),
+    lost_tag: member_in(item_in(@sent, @key_owner_of(item)), @tag_name),
     scope: @scope.items(),
   }
 }

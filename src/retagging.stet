@@ -19,7 +19,8 @@ pub fn retag(edited: Tree, sent: OutgoingCopy, rules: [Rule]) -> Tree? {
 
   cursor = Cursor.at_top(rules)
   if not is_tag_missing(edited, cursor, sent.tag_name) { return none }
-  Place { sent: sent.tree, lost_tag: none, cursor, tag_name: sent.tag_name }.retag(edited)
+  top = Place { sent: sent.tree, lost_tag: none, cursor, is_item: false, tag_name: sent.tag_name }
+  top.retag(edited)
 }
 
 fn is_tag_missing(value: Tree, cursor: Cursor, tag_name: Str) -> Bool {
@@ -50,15 +51,17 @@ fn is_tag_missing(value: Tree, cursor: Cursor, tag_name: Str) -> Bool {
 
 // A place in the edited copy. `sent` is none within a value that the viewer added, and only an item
 // that's known by its key has a `lost_tag`.
-type Place { sent: read Tree?, lost_tag: read Tree?, cursor: Cursor, tag_name: Str }
+type Place { sent: read Tree?, lost_tag: read Tree?, cursor: Cursor, is_item: Bool, tag_name: Str }
+  claim @is_item == (@cursor.scope.route is :item(_))
 
 fn Place.member(self, name: Str) -> Place {
-  Place { ..self, sent: @sent?.get(name), lost_tag: none, cursor: @cursor.member(name) }
+  cursor = @cursor.member(name)
+  Place { ..self, sent: @sent?.get(name), lost_tag: none, cursor, is_item: false }
 }
 
 fn Place.item(self, origin: Int?, key_owner: Int?) -> Place {
   lost_tag = item_at(@sent, key_owner)?.get(@tag_name)
-  Place { ..self, sent: item_at(@sent, origin), lost_tag, cursor: @cursor.items() }
+  Place { ..self, sent: item_at(@sent, origin), lost_tag, cursor: @cursor.items(), is_item: true }
 }
 
 fn Place.retag(self, edited: Tree) -> Tree {
@@ -77,7 +80,15 @@ fn Place.retag_items(self, edited: List<Tree>) -> Tree {
 
   sent = if @sent is some(list) { items_of(list) } else { [] }
   inside = @cursor.items()
-  by_key = keying.match_untagged(edited, sent, inside, @tag_name)
+
+  // A list that's itself an item is known only by the marks in it, which may have been moved there.
+  // So it may have been taken for another, whose keys are those of other items.
+  by_key: List<Int?> = if @is_item {
+    List.filled(edited.size, none)
+  } else {
+    keying.match_untagged(edited, sent, inside, @tag_name)
+  }
+
   by_marks = items.match_marked(edited, sent, inside, @tag_name)
   var tagged = List<Tree>(), followed = Set<Int?>()
   for index, item in edited {

@@ -75,7 +75,7 @@ fn item_paths(form: Tree) -> List<Text> {
 
 test "whichever tags are dropped, an item that stays never gets another's hidden values" {
   var rng = random.new(1), saved_count = 0
-  for seed in 0..2000 {
+  for seed in 0..4000 {
     var builder = Builder { rng: random.new(seed) }
     var page = builder.page()
     paths = item_paths(page.form)

@@ -153,14 +153,16 @@ fn Referee.key_name(self, list: [Hop]) -> Text? {
   none
 }
 
-// Gives each untagged item the tag of the only one that was sent in its list with its key.
+// Gives each untagged item the tag of the only one that was sent in its list with its key, unless
+// that list is directly inside another.
 pub fn Referee.retagged(self, edited: Tree, sent: Tree?, route: [Hop]) -> Tree {
   was = sent else return edited
   rebuilt(edited, (hop, child) => {
     if hop is :member(_) { return @retagged(child, child_at(was, hop), route + [hop]) }
     :list(sent_items) = was else return child
     var item = copy child
-    if @key_name(route) is some(name) and item.get(name)?.as_int() is some(key) {
+    is_row = route.last() is some(:item(_))
+    if not is_row and @key_name(route) is some(name) and item.get(name)?.as_int() is some(key) {
       owners = sent_items.filter(other => other.get(name)?.as_int() == key)
       if item.get(tag) is none and owners is [owner] { _ = item.put(tag, try owner.get(tag)) }
     }

@@ -165,12 +165,13 @@ test "inside an item that has no key, keys count only while it has its tag" {
   expect page.save() fails refused(:misplaced_placeholder, "/groups/0/users/0/pin")
 }
 
-test "in a list that's directly inside another, keys count only while one item has its tag" {
+test "in a list that's directly inside another, each item needs its tag to keep a secret" {
   (first, second) = (`[{"id":1,"pin":"x"},{"id":2,"pin":"y"}]`, `[{"id":1,"pin":"z"}]`)
   var page = Page("[{first},{second}]", [Rule.secret("/pin"), Rule.key(each("/id", "/*/*/id"))])
   page.form = :list([page.get("1"), page.get("0")])
-  page.delete("1/0/_item_tag")
   expect page.save() == "[{second},{first}]"
+  page.delete("1/0/_item_tag")
+  expect page.save() fails refused(:misplaced_placeholder, "/1/0/pin")
   page.delete("1/1/_item_tag")
   expect page.save() fails refused(:misplaced_placeholder, "/1/0/pin")
 }
