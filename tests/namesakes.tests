@@ -1,7 +1,11 @@
 // A name that differs only in case from a rule's mustn't get past that rule.
-import writeback { Rule }
+import json { Tree }
+import random { Rng }
+import writeback { Refused, Rule }
 import ./page { Page }
+import ./referee { tag }
 import ./servers { add }
+import ./spellings { Hop, ModelRule, any_rule, any_shape, fill, past, pointer, routes_in }
 
 fn settings() -> Page {
   Page(`{"name":"n","servers":[{"id":1,"host":"a","password":"p","owner":"ann"}]}`, [
@@ -44,4 +48,67 @@ test "a member that was sent may have any name" {
   expect page.save() == record
   page.enter("Host", `"c"`)
   expect page.save() == record.replace(`"b"`, `"c"`)
+}
+
+fn rest_of(path: [Text], route: [Hop]) -> [Text]? {
+  hop = route.first() else return path
+  rest_of(try past(path, hop), route[1..])
+}
+
+// Whether a step of the rule's path, or of its binding's, is the name of the member at `route`.
+fn spells(rule: ModelRule, route: [Hop]) -> Bool {
+  some(:member(name)) = route.last() else return false
+  holder = route[..route.size - 1]
+  if rest_of(rule.path, holder)?.first() == name { return true }
+  if not rule.is_beside { return rest_of(rule.field, holder)?.first() == name }
+
+  // The bound path begins beside the rule's last name, and beside each member that it hides.
+  last_name = rule.path.find_last_where(step => step != "*")
+  for size, hop in route {
+    rest = rest_of(rule.path, route[..size]) else continue
+    is_start = if last_name is none and size == 0 {
+      true
+    } else {
+      hop is :member(_) and (rest.size == 1 or rule.path.size - rest.size == last_name)
+    }
+
+    if is_start and rest_of(rule.field, holder[size..])?.first() == name { return true }
+  }
+
+  false
+}
+
+// Returns none if that's refused.
+fn saved_with(page: Page, path: Str) -> Text? {
+  var edited = copy page
+  edited.enter(path, "0")
+  edited.save() catch _ { none }
+}
+
+test "a name in another case is refused just where a rule or a binding spells it" {
+  var rng = random.new(1), refused_count = 0, saved_count = 0
+  for _ in 0..2000 {
+    var original = any_shape(edit rng, 2 + rng.below(3))
+    fill(edit original, 100, edit rng)
+    rules = List.filled_by(1 + rng.below(2), _ => any_rule(original, edit rng))
+    var page = Page(original.json(), rules.map(rule => rule.real()))
+    route = try rng.choice(routes_in(page.form))
+    some(:member(name)) = route.last() else continue
+    if name == tag { continue }
+    holder = pointer(route[..route.size - 1])
+    path = "{holder}/{name.upper_ascii()}"
+
+    // No rule spells Z, so it shows how any other name is answered.
+    expected = saved_with(page, "{holder}/Z"[1..]) else continue
+    page.enter(path[1..], "0")
+    if rules.any(rule => spells(rule, route)) {
+      page.expect_refusal(:forbidden_field, path)
+      refused_count += 1
+    } else {
+      expect page.save() == expected.replace("Z", name.upper_ascii())
+      saved_count += 1
+    }
+  }
+
+  expect refused_count > 200 and saved_count > 200
 }

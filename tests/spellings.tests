@@ -37,7 +37,7 @@ pub fn routes_in(value: Tree) -> List<Route> {
 }
 
 // A list's items all have one shape, so that they can exchange their fields.
-fn any_shape(edit rng: Rng, depth: Int) -> Tree {
+pub fn any_shape(edit rng: Rng, depth: Int) -> Tree {
   if depth == 0 { return :null }
   if rng.below(5) < 2 {
     return :list(List.filled(2 + rng.below(2), any_shape(edit rng, depth - 1)))
@@ -48,7 +48,7 @@ fn any_shape(edit rng: Rng, depth: Int) -> Tree {
   json.from_members([("a", first), ("b", second)])
 }
 
-fn fill(edit value: Tree, limit: Int, edit rng: Rng) {
+pub fn fill(edit value: Tree, limit: Int, edit rng: Rng) {
   match edit value {
     :list(items) => for edit item in items { fill(edit item, limit, edit rng) }
     :object(fields) => fields.edit_each((_, edit member) => fill(edit member, limit, edit rng))
