@@ -20,6 +20,7 @@ None.
 14. Where a key stands in for a tag, I get the answer that I'd have got with that tag.
 15. If every item comes back with a tag, my items go by their tags alone.
 16. Whichever tags my page drops, an item that stays in its list with its key never gets another item's hidden values, if the same goes for each item above it.
+17. I can't get past a secret or omitting rule, or one of its bindings, by adding a name that it spells in another case.
 
 ## Other rules that a user would notice
 - List items may carry a tag that the record doesn't have. Each object in a list that a rule reaches gets one, and the page has to send it back unless a key stands in for it.

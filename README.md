@@ -59,6 +59,15 @@ demo/main.stet also stores a receipt, makes revisions from a row's id and count 
 - **A list that's directly inside another has no identity of its own.** Moving the only tagged item of `["a", {…}]` over that of `["b", {…}]` looks like changing "a" to "b", so its secret is kept. A binding is what ties a secret to the rest of its row: bind `/rows/*/key` to `/rows/*`.
 - A path needn't match anything, since fields may be optional. So **a misspelled name hides or binds nothing**: test your rules on a real record.
 
+## Names in another case
+A program that reads the saved record may ignore the case of names, and take `Host` for `host`. So a member that the viewer adds is `forbidden_field` if its name differs only in case from one that a secret or omitting rule spells for that place. That goes for every step of the rule's path and of its bindings, and inside new items too. Case is Unicode's simple folding, so `hoſt` is `host`. A name that such a rule spells exactly there is allowed, unless it's omitted.
+
+It has these limits:
+- **Rules still match names exactly.** If the record already has `Password` or `Host`, a rule on `password` or `host` doesn't hide or bind it, and the viewer can edit it.
+- A `*` spells no name, and a key rule's names don't count. Nor does any other likeness, such as `ss` for `ß`, a dropped accent or `_`, or another normal form.
+- Each member of an item that counts as new is added, even if the item has only lost its tag.
+- The items of a list that only a bound path reaches have no tags. One that looks like an item that was sent there has nothing added, and any other is compared with the one that was sent in its position. So an item that already has such a name can't be both moved and edited in one save.
+
 ## Merging
 `restore` refuses an edit once anything else has been saved. If the server still has the record that the copy was made from, it can call `merge` instead.
 
@@ -135,7 +144,7 @@ An item that isn't followed counts as new, just as one with an edited key does. 
 | `stale_secret` | This placeholder was kept, but a field that it's bound to has changed. |
 | `locked_field` | This field has changed, and an omitted value is bound to it. |
 | `misplaced_placeholder` | A placeholder was pasted here, typed into, or taken from another copy, or its item has lost its tag and no key stands in for it. |
-| `forbidden_field` | The copy sets a field that's omitted. |
+| `forbidden_field` | The copy sets a field that's omitted, or adds a name that a rule spells in another case. |
 | `duplicate_item` | This item is a copy of an earlier one, going by their tags or the keys that stand in for them. |
 | `foreign_item` | This item's tag is from another list or another copy. |
 | `untagged_item` | This item has no tag, and no key that stands in for one, while another has gone, so omitted fields might be lost by mistake. |

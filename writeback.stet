@@ -10,6 +10,7 @@ import ./src/faithfulness { History, is_faithful }
 import ./src/grounds { is_grounded }
 import ./src/marks
 import ./src/merging
+import ./src/namesakes
 import ./src/patterns
 import ./src/receipts
 import ./src/recognition { Identity, has_every_tag, is_retagged }
@@ -134,6 +135,7 @@ pub fn restore(receipt: Receipt, edited: Tree, original: Tree, revision: Str) ->
     Identity.at_top(sent, receipt.rules),
   )
   restored = merging.merge(tagged, sent, original, receipt.rules)
+  namesakes.refuse_any(tagged, sent, receipt.rules)
   strays.refuse_any(restored, tagged, sent, original, proof_only(receipt.rules))
   restored
 }

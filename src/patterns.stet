@@ -74,6 +74,10 @@ fn mistake_in(spelling: Str) -> Mistake? {
   }
 }
 
+pub fn first_name(pattern: [Step]) -> Str? {
+  if pattern.first() is some(:name(name)) { name } else { none }
+}
+
 // Returns what's left of a pattern inside an object's member, or none if it doesn't lead there.
 pub fn inside_member(pattern: [Step], name: Str) -> [Step]? {
   if (try pattern.first()) is :name(wanted) and wanted != name { return none }

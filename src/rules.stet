@@ -218,6 +218,13 @@ pub fn Cursor.key_name(self) -> Str? {
   none
 }
 
+// Returns the names that the paths of secret and omitting rules give the members here.
+pub fn Cursor.hiding_names(self) -> List<Str> {
+  @leads.filter_map(lead => {
+    if lead.rule.treatment == :key { none } else { patterns.first_name(lead.rest) }
+  })
+}
+
 // Returns the rules that reach this place.
 pub fn Cursor.rules(self) -> List<RuleIndex> { @leads.map(lead => lead.index) }
 

@@ -50,6 +50,51 @@ test "a member that was sent may have any name" {
   expect page.save() == record.replace(`"b"`, `"c"`)
 }
 
+test "a member is known to have been sent after its item has moved, even if a key finds it" {
+  (first, second) = (`{"id":1,"Owner":"x","owner":"ann"}`, `{"id":2}`)
+  var page = Page("[{first},{second}]", [Rule.omit("/owner"), Rule.key("/id")])
+  page.form = :list([page.get("1"), page.get("0")])
+  if each(true, false) { page.drop_tags() }
+  page.enter("1/Owner", `"y"`)
+  expect page.save() == "[{second},{first.replace("x", "y")}]"
+  page.enter("0/Owner", `"x"`)
+  page.expect_refusal(:forbidden_field, "/0/Owner")
+}
+
+test "in a list that has no tags, a member was sent if its item is unchanged or in its place" {
+  record = `{"key":1,"via":[{"url":"a","URL":"b"},{"url":"c"}]}`
+  var page = Page(record, [Rule.secret("/key", bound_to: ["via/*/url"])])
+  expect page.save() == record
+  var edited = copy page
+  edited.enter("via/0/URL", `"d"`)
+  expect edited.save() == record.replace(`"b"`, `"d"`)
+  edited.enter("via/1/URL", `"b"`)
+  edited.expect_refusal(:forbidden_field, "/via/1/URL")
+
+  page.enter("key", "2")
+  page.enter("via", `[{"url":"c"},{"URL":"b","url":"a"}]`)
+  expect page.save() == `{"key":2,"via":[{"url":"c"},{"URL":"b","url":"a"}]}`
+}
+
+test "a name that a rule spells exactly is its own, and a key rule's names don't count" {
+  rules = [Rule.secret("/*/key", bound_to: ["KEY"]), Rule.key("/*/id"), Rule.key("/*/Key")]
+  var page = Page(`[{}]`, rules)
+  page.enter("0/key", "1")
+  page.enter("0/KEY", "2")
+  page.enter("0/ID", "3")
+  expect page.save() == `[{"key":1,"KEY":2,"ID":3}]`
+  page.enter("0/Key", "4")
+  page.expect_refusal(:forbidden_field, "/0/Key")
+}
+
+test "case is simple folding, so the Kelvin sign is k, but ss isn't a sharp s" {
+  var page = Page(`{}`, [Rule.omit("/key"), Rule.omit("/pass")])
+  page.enter("pa\u{df}", "1")
+  expect page.save() == "\{\"pa\u{df}\":1}"
+  page.enter("\u{212a}ey", "1")
+  page.expect_refusal(:forbidden_field, "/\u{212a}ey")
+}
+
 fn rest_of(path: [Text], route: [Hop]) -> [Text]? {
   hop = route.first() else return path
   rest_of(try past(path, hop), route[1..])
