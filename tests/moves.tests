@@ -32,6 +32,57 @@ test "rows that have every tag can be exchanged" {
   expect page.save() == "\{\"rows\":[{second_row},{first_row}]}"
 }
 
+const groups = `{"groups":[{"id":"g","users":[{"id":1,"hash":"x"}]},{"id":"h","users":[]}]}`
+const keys: List<Rule> = [Rule.key("/groups/*/id"), Rule.key("/groups/*/users/*/id")]
+
+fn untagged_groups(record: Str = groups) -> Page {
+  var page = Page(record, keys + [Rule.omit("/groups/*/users/*/hash")])
+  page.drop_tags()
+  page
+}
+
+fn move_user(edit page: Page, group: Int) {
+  page.append("groups/{group}/users", page.cut("groups/0/users/0"))
+}
+
+test "an untagged user can't move to another group, whether or not it has a hash" {
+  var page = untagged_groups(groups.replace(`,"hash":"x"`, each(`,"hash":"x"`, "")))
+  move_user(edit page, 1)
+  page.expect_refusal(:untagged_item, "/groups/1/users/0")
+  page.delete("groups/0")
+  page.expect_refusal(:untagged_item, "/groups/0/users/0")
+}
+
+test "nor can it move to a group that I add" {
+  var page = untagged_groups()
+  page.append("groups", json.parse(`{"id":"k","users":[]}`).tree())
+  if each(false, true) { page.enter("groups/2/{tag}", `"new"`) }
+  move_user(edit page, 2)
+  page.expect_refusal(:untagged_item, "/groups/2/users/0")
+}
+
+test "I can add a user that says that it's new, or has another key, while I delete one" {
+  var page = untagged_groups()
+  (path, value, id) = each((tag, `"new"`, 1), ("id", "2", 2))
+  move_user(edit page, 1)
+  page.enter("groups/1/users/0/{path}", value)
+  expect page.save() == `{"groups":[{"id":"g","users":[]},{"id":"h","users":[{"id":` + "{id}}]}]}"
+}
+
+test "I can add a user with a key that another group still has" {
+  var page = untagged_groups()
+  page.enter("groups/1/users", `[{"id":1}]`)
+  expect page.save() == groups.replace("[]", `[{"id":1}]`)
+}
+
+test "a user that can have no omitted fields can move" {
+  var page = Page(groups, keys)
+  page.drop_tags()
+  move_user(edit page, 1)
+  expect page.save()
+    == `{"groups":[{"id":"g","users":[]},{"id":"h","users":[{"id":1,"hash":"x"}]}]}`
+}
+
 // Each item has a visible `serial` of its own, and an omitted `owner` that's the same number.
 data Builder { rng: Rng, serial: Int = 0 }
 
