@@ -3,7 +3,7 @@ import json { Tree }
 import random { Rng }
 import writeback { Rule }
 import ./page { Page }
-import ./referee { tag }
+import ./referee { rebuilt, tag }
 import ./spellings { children, pointer, routes_in }
 
 const first_row = `[{"id":1,"host":"a","owner":"ann"},{"id":2}]`
@@ -84,9 +84,9 @@ test "a user that can have no omitted fields can move" {
 }
 
 // Each item has a visible `serial` of its own, and an omitted `owner` that's the same number.
-data Builder { rng: Rng, serial: Int = 0 }
+data Builder { rng: Rng, lists_share_keys: Bool, serial: Int = 0 }
 
-// Lists share their keys, and may hold rows.
+// A list may hold rows.
 fn Builder.list(edit self, depth: Int) -> Tree {
   :list(List.filled_by(2, id => {
     if depth > 0 and @rng.below(2) == 0 { @list(depth - 1) } else { @item(id, depth) }
@@ -96,7 +96,8 @@ fn Builder.list(edit self, depth: Int) -> Tree {
 fn Builder.item(edit self, id: Int, depth: Int) -> Tree {
   @serial += 1
   serial = json.from_int(@serial)
-  var item = json.from_members([("id", json.from_int(id)), ("serial", serial), ("owner", serial)])
+  key = if @lists_share_keys { json.from_int(id) } else { copy serial }
+  var item = json.from_members([("id", key), ("serial", serial), ("owner", serial)])
   if depth > 0 { _ = item.put("sub", @list(0)) }
   item
 }
@@ -127,7 +128,7 @@ fn item_paths(form: Tree) -> List<Text> {
 test "whichever tags are dropped, an item that stays never gets another's hidden values" {
   var rng = random.new(1), saved_count = 0
   for seed in 0..4000 {
-    var builder = Builder { rng: random.new(seed) }
+    var builder = Builder { rng: random.new(seed), lists_share_keys: true }
     var page = builder.page()
     paths = item_paths(page.form)
     (first, second) = (try rng.choice(paths), try rng.choice(paths))
@@ -149,4 +150,54 @@ test "whichever tags are dropped, an item that stays never gets another's hidden
   }
 
   expect saved_count > 50
+}
+
+// Moves an item to the end of another's list, or into a new item there. It may delete what held it.
+fn move_any_item(edit page: Page, edit rng: Rng, says_new: Bool) {
+  source = rng.choice(item_paths(page.form)) else return
+  var item = page.cut(source)
+  (holder, inside) = source.cut_text("/sub/")
+  if inside is not none and rng.below(3) == 0 { page.delete(holder) }
+  if says_new { item = tagged_new(item) }
+
+  is_wrapped = inside is not none and rng.below(3) == 0
+  if is_wrapped {
+    item = json.from_members([("sub", :list([item])), (tag, :text("new"))])
+  }
+
+  is_inner = inside is not none and not is_wrapped
+  neighbors = item_paths(page.form).filter(path => path.contains("sub") == is_inner)
+  if rng.choice(neighbors) is some(neighbor) { page.append(neighbor.cut_last('/').0, item) }
+}
+
+fn tagged_new(value: Tree) -> Tree {
+  rebuilt(value, (hop, child) => {
+    if hop == :member(tag) { Tree.text("new") } else { tagged_new(child) }
+  })
+}
+
+test "however items move and tags are dropped, none is saved without its omitted fields" {
+  var rng = random.new(2), saved_count = 0
+  for seed in 0..2000 {
+    var builder = Builder { rng: random.new(seed), lists_share_keys: false }
+    var page = builder.page()
+    move_any_item(edit page, edit rng, says_new: false)
+    rarity = 1 + rng.below(3)
+    for path in item_paths(page.form) {
+      if rng.below(rarity) == 0 { page.delete("{path}/{tag}") }
+    }
+
+    saved = page.save() catch _ { continue }
+    saved_count += 1
+    expect items_in(json.parse(saved).tree()).all(item => item.get("owner") == item.get("serial"))
+  }
+
+  expect saved_count > 50
+}
+
+test "an item that says that it's new can always move" (seed: u32) {
+  var rng = random.new(seed), builder = Builder { rng: random.new(seed), lists_share_keys: false }
+  var page = builder.page()
+  move_any_item(edit page, edit rng, says_new: true)
+  expect items_in(json.parse(page.save()).tree()).size == items_in(page.form).size
 }
