@@ -21,6 +21,7 @@ None.
 15. If every item comes back with a tag, my items go by their tags alone.
 16. Whichever tags my page drops, an item that stays in its list with its key never gets another item's hidden values, if the same goes for each item above it.
 17. I can't get past a secret or omitting rule, or one of its bindings, by adding a name that it spells in another case.
+18. An untagged item that I move to another list under the same key rule doesn't lose its omitted fields without warning, so long as that list wasn't sent with its key.
 
 ## Other rules that a user would notice
 - List items may carry a tag that the record doesn't have. Each object in a list that a rule reaches gets one, and the page has to send it back unless a key stands in for it.
@@ -33,7 +34,8 @@ None.
 - A placeholder that's copied elsewhere is refused, and never copies its secret, even within one item.
 - A member is known by its name, so renaming one deletes it and adds another. Its secrets have to be typed again, and its omitted fields are lost.
 - A list that's directly inside another has no identity of its own. It has no tag, and is known by the first tag or placeholder among its items.
-- A new item needs no tag, unless it has a key that was sent in its list, or an item is also deleted from a list in which fields are omitted.
+- A new item needs no tag, unless it has a key that was sent in its list, or an item that could have omitted fields is also deleted: any from its list, or one with its key from another under the same key rule.
+- Two lists are under the same key rule only if it's the one that counts for both, which is the first to name a key there.
 - An object that's typed over a secret list item deletes that item and adds another. So where the items have omitted fields, it's refused as `untagged_item` until it has the tag `new`.
 - A refusal may show that a hidden field is there: an omitted field locks what it's bound to only if it's present. In restoring and in merging, that goes for a field inside a hidden value too.
 - Adding or removing a bound field is a change, and null isn't the same as absent. Text is compared exactly, and a value that has grown to 1 GiB counts as changed. The order of members and the spelling of numbers don't count, there or in telling whether the stored record has changed.

@@ -119,7 +119,7 @@ A page that reads the copy into its own types may send no `_item_tag` back. In a
 
 **It can't** do these:
 - **Edit a key.** That deletes one item and adds another, which gets no hidden values. It's refused if the item has a placeholder, or the list could have omitted fields.
-- **Move an item to another list,** such as a user to another group. It counts as new there, unless that list was sent with its key. Any placeholders that it brings along are refused, but **its omitted fields are lost without warning.**
+- **Move an item to another list,** such as a user to another group. It counts as new there, and any placeholders that it brings along are refused. If it could have omitted fields it's `untagged_item`, even if what held it is deleted or it arrives inside a new item. To move it and lose them, give it the tag `new`, and likewise any such items inside it. A move is known only by the same visible key under the same key rule, within one save. So **its omitted fields are lost without warning** if its key is edited too, if the two lists have different key rules or none, or if it's deleted in one save and added in the next. If the other list was sent with its key, it's taken for that item.
 - **Give one item's key to another.** It then is that item, **and gets its omitted fields,** even if the page meant to delete it or to exchange two keys. Any placeholders that it brings along are refused.
 - **Add one item to a list and delete another from it in the same save,** if the list could have omitted fields. That's `untagged_item`, so save twice, or give the new one the tag `new`.
 - **Repeat a key that was sent.** That's `duplicate_item`, even if the other item has its tag and a new key.
@@ -147,7 +147,7 @@ An item that isn't followed counts as new, just as one with an edited key does. 
 | `forbidden_field` | The copy sets a field that's omitted, or adds a name that a rule spells in another case. |
 | `duplicate_item` | This item is a copy of an earlier one, going by their tags or the keys that stand in for them. |
 | `foreign_item` | This item's tag is from another list or another copy. |
-| `untagged_item` | This item has no tag, and no key that stands in for one, while another has gone, so omitted fields might be lost by mistake. |
+| `untagged_item` | This item has no tag, and no key that stands in for one, while another has gone from its list, or one with its key from another list. So omitted fields might be lost by mistake. |
 | `record_changed` | The record or its revision has changed since the copy was made. Load the page again. From `merge`, it means that the earlier record or revision isn't the copy's, or that the record was changed without a new revision. |
 | `conflict` | `merge` can't keep both the edit and what was stored meanwhile. The path is the value's place in the edited copy, or the nearest place above it that the copy has. |
 | `too_large` | The record is 1 GiB or more as JSON. This is the only way that `redact` fails. |

@@ -21,6 +21,7 @@ import ./src/rules
 import ./src/scopes { Scope }
 import ./src/staleness { Part }
 import ./src/strays
+import ./src/transfers
 import ./src/values
 
 // Says what to hide, or which member is a list item's key. Make one with `Rule.secret`, `Rule.omit`
@@ -136,6 +137,7 @@ pub fn restore(receipt: Receipt, edited: Tree, original: Tree, revision: Str) ->
   )
   restored = merging.merge(tagged, sent, original, receipt.rules)
   namesakes.refuse_any(tagged, sent, receipt.rules)
+  transfers.refuse_any(tagged, sent, receipt.rules)
   strays.refuse_any(restored, tagged, sent, original, proof_only(receipt.rules))
   restored
 }

@@ -66,7 +66,7 @@ pub fn match_untagged(edited: [Tree], sent: [Tree], cursor: Cursor, tag_name: St
 }
 
 // A secret key was sent as a placeholder, which is no key, since it may have been pasted.
-fn shown_key_name(cursor: Cursor) -> Str? {
+pub fn shown_key_name(cursor: Cursor) -> Str? {
   name = try cursor.key_name()
   if cursor.member(name).has(:secret) { none } else { name }
 }

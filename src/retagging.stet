@@ -23,7 +23,7 @@ pub fn retag(edited: Tree, sent: OutgoingCopy, rules: [Rule]) -> Tree? {
   top.retag(edited)
 }
 
-fn is_tag_missing(value: Tree, cursor: Cursor, tag_name: Str) -> Bool {
+pub fn is_tag_missing(value: Tree, cursor: Cursor, tag_name: Str) -> Bool {
   claim result == not has_every_tag(value, cursor.scope, tag_name)
 
   if not cursor.may_reach(:key) {

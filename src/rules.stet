@@ -218,6 +218,15 @@ pub fn Cursor.key_name(self) -> Str? {
   none
 }
 
+// Returns that rule.
+pub fn Cursor.key_rule(self) -> RuleIndex? {
+  for lead in @leads {
+    if lead.rule.treatment == :key and lead.rest is [:name(_)] { return lead.index }
+  }
+
+  none
+}
+
 // Returns the names that the paths of secret and omitting rules give the members here.
 pub fn Cursor.hiding_names(self) -> List<Str> {
   @leads.filter_map(lead => {

@@ -83,6 +83,33 @@ test "a user that can have no omitted fields can move" {
     == `{"groups":[{"id":"g","users":[]},{"id":"h","users":[{"id":1,"hash":"x"}]}]}`
 }
 
+test "a move is known by a visible key under one rule, compared as keys are" {
+  (first_rule, id, is_refused) = each(
+    (Rule.key("/*/id"), "1.0", true),
+    (Rule.key("/*/id"), `"1"`, false),
+    (Rule.secret("/live/id"), "1", false),
+    (Rule.key("/live/id"), "1", false),
+  )
+  rules = [first_rule, Rule.key("/*/id"), Rule.omit("/live/owner")]
+  var page = Page(`{"live":[{"id":1,"owner":"ann"}],"spare":[]}`, rules)
+  edited = `{"live":[],"spare":[{"id":` + id + "}]}"
+  page.form = json.parse(edited).tree()
+  if is_refused {
+    page.expect_refusal(:untagged_item, "/spare/0")
+  } else {
+    expect page.save() == edited
+  }
+}
+
+test "a moved item is told that it needs a tag, before its placeholder is refused" {
+  record = groups.replace(`"hash"`, `"pin":1,"hash"`)
+  var page =
+    Page(record, keys + [Rule.omit("/groups/users/hash"), Rule.secret("/groups/users/pin")])
+  page.drop_tags()
+  move_user(edit page, 1)
+  page.expect_refusal(:untagged_item, "/groups/1/users/0")
+}
+
 // Each item has a visible `serial` of its own, and an omitted `owner` that's the same number.
 data Builder { rng: Rng, lists_share_keys: Bool, serial: Int = 0 }
 
@@ -178,7 +205,7 @@ fn tagged_new(value: Tree) -> Tree {
 
 test "however items move and tags are dropped, none is saved without its omitted fields" {
   var rng = random.new(2), saved_count = 0
-  for seed in 0..2000 {
+  for seed in 0..4000 {
     var builder = Builder { rng: random.new(seed), lists_share_keys: false }
     var page = builder.page()
     move_any_item(edit page, edit rng, says_new: false)
