@@ -68,6 +68,14 @@ It has these limits:
 - Each member of an item that counts as new is added, even if the item has only lost its tag.
 - The items of a list that only a bound path reaches have no tags. One that looks like an item that was sent there has nothing added, and any other is compared with the one that was sent in its position. So an item that already has such a name can't be both moved and edited in one save.
 
+## Objects that look empty
+An object whose fields are all omitted is shown as `{}`, which some pages leave out, or send back as `[]` or null. An object is *blank* if it's sent with no members, or with only blank objects. If one holds an omitted field at any depth, and comes back missing or as anything but an object, that's `locked_field` at the outermost such object's place. In a merge, that goes for a field that was stored meanwhile too.
+
+It has these limits:
+- A list item, or anything else that isn't blank, can be deleted or replaced **with all the omitted fields that it holds.** So a page that also drops nulls or empty lists can lose them from `{"port":null}` or `{"users":[]}`.
+- The viewer can't delete or rename such a blank object even if they mean to.
+- The refusal shows that an omitted field is there.
+
 ## Merging
 `restore` refuses an edit once anything else has been saved. If the server still has the record that the copy was made from, it can call `merge` instead.
 
@@ -137,12 +145,12 @@ An item that isn't followed counts as new, just as one with an edited key does. 
 - **Keep `json.parse`'s limit of 100 levels** on what the page sends. Each list that's directly inside another is read again at every level, so 100 such levels take about ten times as long as one, and 10,000 can take 15 seconds for 50 KB.
 
 ## Refusals
-`restore` and `merge` fail with the first problem that they find, as `Refused { reason, path }`. The path is a JSON Pointer into the edited copy, except that a `locked_field` path follows the binding's spelling, and so may skip a list's position or name a field that isn't there. A refusal holds no hidden value, and can be sent to the page as text or JSON.
+`restore` and `merge` fail with the first problem that they find, as `Refused { reason, path }`. The path is a JSON Pointer into the edited copy, except that a `locked_field` path may name a field that isn't there. For a binding it follows the binding's spelling, and so may skip a list's position. A refusal holds no hidden value, and can be sent to the page as text or JSON.
 
 | Reason | What happened |
 |-|-|
 | `stale_secret` | This placeholder was kept, but a field that it's bound to has changed. |
-| `locked_field` | This field has changed, and an omitted value is bound to it. |
+| `locked_field` | This field has changed, and an omitted value is bound to it. Or it was a blank object that holds an omitted field, and is no longer an object. |
 | `misplaced_placeholder` | A placeholder was pasted here, typed into, or taken from another copy, or its item has lost its tag and no key stands in for it. |
 | `forbidden_field` | The copy sets a field that's omitted, or adds a name that a rule spells in another case. |
 | `duplicate_item` | This item is a copy of an earlier one, going by their tags or the keys that stand in for them. |

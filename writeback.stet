@@ -3,6 +3,7 @@
 pub module
 
 import json { Tree }
+import ./src/blanks
 import ./src/concealment { is_copy }
 import ./src/disclosure { shows_nothing_hidden }
 import ./src/fairness { is_fair_merge }
@@ -138,6 +139,7 @@ pub fn restore(receipt: Receipt, edited: Tree, original: Tree, revision: Str) ->
   restored = merging.merge(tagged, sent, original, receipt.rules)
   namesakes.refuse_any(tagged, sent, receipt.rules)
   transfers.refuse_any(tagged, sent, receipt.rules)
+  blanks.refuse_any_lost(tagged, sent, original, receipt.rules)
   strays.refuse_any(restored, tagged, sent, original, proof_only(receipt.rules))
   restored
 }

@@ -1,5 +1,6 @@
 // Merges an edit with the changes that were stored after its copy was made.
 import json { Tree }
+import ./blanks
 import ./fairness { is_fair_merge }
 import ./hiding { OutgoingCopy }
 import ./outlines { outline, without_tags }
@@ -46,5 +47,6 @@ pub fn reconcile(
   sides = Sides { mine, stored }
   saved = plan.carry_out(sides) else panic("both sides have a record")
   rebinding.check_bindings(plan, sides, saved, rules)
+  blanks.refuse_any_lost_by(plan, sides, sent.tree, rules)
   saved
 }

@@ -44,6 +44,18 @@ test "I can delete an item whose fields are all omitted" {
   expect page.save() == `{"s":[]}`
 }
 
+test "the whole record may be blank" {
+  var page = Page(`{"token":"t"}`, [Rule.omit("/token")])
+  page.form = each(Tree.null, Tree.list([]))
+  page.expect_refusal(:locked_field, "")
+}
+
+test "a merge doesn't lose a token that they've put in a blank object" {
+  var page = database(`{"name":"n","db":{"auth":{}}}`)
+  page.delete("db")
+  expect page.merge(with_token) fails Refused { reason: :locked_field, path: "/db" }
+}
+
 // Each `token` is omitted, and each `id` is a key.
 fn any_object(edit rng: Rng, depth: Int) -> Tree {
   var object = json.from_members([])

@@ -167,6 +167,12 @@ fn race(edit rng: Rng, drops_tags: Bool) -> Outcome {
     return if referee.has_checked_bindings { :broken_binding } else { :conflict }
   }
 
+  if not referee.lost_blanks.is_empty() {
+    expect answer is :refused(Refused { reason: :locked_field, path })
+      and referee.lost_blanks.has(path)
+    return :conflict
+  }
+
   expect answer == :saved(saved.json()) and not saved.json().contains("redacted")
   if referee.keyed_count > 0 { :saved_with_keys } else { :saved }
 }

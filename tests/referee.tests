@@ -1,7 +1,7 @@
 // A slow, plain model of merging, written from the ticket. It finds every conflict, and judges each
 // hidden value's bindings by itself. No two hidden values that it's given may be equal.
 import json { Tree }
-import ./spellings { Hop, ModelRule, Route, children, leads_to, past, pointer, routes_in }
+import ./spellings { Hop, ModelRule, Route, children, is_blank, leads_to, past, pointer, routes_in }
 
 pub const tag = "_item_tag"
 
@@ -18,6 +18,7 @@ pub data Referee {
   rules: List<ModelRule>,
   keys: List<List<Text>>,
   conflicts: List<Text> = [],
+  lost_blanks: List<Text> = [],
   landings: List<Landing> = [],
   keyed_count: Int = 0,
   has_checked_bindings: Bool = false,
@@ -117,6 +118,13 @@ fn Referee.merge_value(edit self, versions: Versions, spot: Spot) -> Tree? {
   is_mine = have_i_changed and spelling(was) == spelling(now)
   are_alike = spelling(mine) == spelling(now) and not spelling(now).contains("<set>")
   if have_i_changed and not is_mine and not are_alike { return @refuse(spot) }
+  if is_mine
+      and sent is some(shown)
+      and is_blank(shown)
+      and routes_in(try stored).any(part => @omits(route + part)) {
+    @lost_blanks.push(pointer(spot.nearest + route.last_items(if edited is none { 1 } else { 0 })))
+  }
+
   value = try if is_mine { mine } else { stored }
   @landings.push(Landing { is_mine, value, edited, spot })
   value

@@ -171,7 +171,12 @@ data KeptValue { value: Tree, move: Move, is_placeholder: Bool }
 data Reply { edited: Tree, saved: Tree }
 
 // One who `disguises` their moves gives each item the visible values of the one that stood there.
-data Viewer { rng: Rng, disguises: Bool, kept: List<KeptValue> = [] }
+// `lost` has the place of each blank object that they've deleted.
+data Viewer { rng: Rng, disguises: Bool, kept: List<KeptValue> = [], lost: List<Text> = [] }
+
+pub fn is_blank(shown: Tree) -> Bool {
+  shown is :object(fields) and fields.values.all(member => is_blank(member))
+}
 
 // `displaced` is the value that used to be where this one is now.
 fn Viewer.reply(edit self, original: Tree, sent: Tree, displaced: Tree, move: Move) -> Reply {
@@ -211,6 +216,8 @@ fn Viewer.reply(edit self, original: Tree, sent: Tree, displaced: Tree, move: Mo
       for index, name in ["a", "b"] {
         shown = sent.get(name) else continue
         if @rng.below(30) == 0 {
+          // These records have no empty objects, so a blank one holds omitted fields.
+          if is_blank(shown) { @lost.push("{pointer(move.to)}/{name}") }
           _ = edited.remove(name)
           continue
         }
@@ -285,7 +292,8 @@ fn try_an_edit(edit rng: Rng) -> Bool {
   }))
 
   saved = writeback.restore(redacted.receipt, reply.edited, original, revision) catch refused {
-    expect stale.any(kept => if kept.is_placeholder {
+    loses_blank = refused.reason == :locked_field and viewer.lost.has(refused.path)
+    expect loses_blank or stale.any(kept => if kept.is_placeholder {
       refused == Refused { reason: :stale_secret, path: pointer(kept.move.to) }
     } else {
       refused.reason == :locked_field
@@ -299,7 +307,7 @@ fn try_an_edit(edit rng: Rng) -> Bool {
     return false
   }
 
-  expect stale.is_empty()
+  expect stale.is_empty() and viewer.lost.is_empty()
   expect saved == reply.saved
   true
 }
