@@ -43,7 +43,7 @@
 - If one secret is bound to another, typing that other one is a change even if it's the same, so that a guess can't be tested.
 - If a bound path leads to hidden values in another list's items, moving those items is a change even if the values are equal, for the same reason.
 - The tags within a bound value are part of it, so replacing one of its items with a new one is a change, however alike they are.
-- New text that has `__redacted_` or `_redacted__` in it, in either case, counts as a placeholder, even if a hidden value has that very text. One that has lost both of those can't be recognized.
+- New text that has `__redacted_` or `_redacted__` in it, in either case, counts as a placeholder, even if a hidden value has that very text. So does text with the 24 digits of one of this copy's placeholders or tags.
 - For a binding, a `locked_field` path is spelled as the binding is, but with the position of the hidden value's own item, and stops before a `*` that covers several values.
 - Restoring saves members in the order that they came back in, with omitted ones at their old positions.
 - A receipt keeps the rules that it was made with, and restores for as long as the record and its revision are unchanged. It merges for as long as the server has that record. Drop it when the viewer's rights change.

@@ -76,6 +76,14 @@ It has these limits:
 - The viewer can't delete or rename such a blank object even if they mean to.
 - The refusal shows that an omitted field is there.
 
+## Damaged placeholders
+A page may trim or escape a placeholder, or change its case. A string or a member's name that would be saved is `misplaced_placeholder` if it has `__redacted_` or `_redacted__` in it, or all 24 digits of one of this copy's placeholders or tags, in either case. Text that the record already shows is left alone.
+
+Anything else is taken for a typed value, and **replaces the secret.** That includes:
+- A placeholder that has lost both ends and any of its digits, or has had them split up or encoded.
+- Another copy's placeholder that has lost both ends.
+- A page's own mask, such as `********`.
+
 ## Merging
 `restore` refuses an edit once anything else has been saved. If the server still has the record that the copy was made from, it can call `merge` instead.
 

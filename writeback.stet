@@ -140,7 +140,7 @@ pub fn restore(receipt: Receipt, edited: Tree, original: Tree, revision: Str) ->
   namesakes.refuse_any(tagged, sent, receipt.rules)
   transfers.refuse_any(tagged, sent, receipt.rules)
   blanks.refuse_any_lost(tagged, sent, original, receipt.rules)
-  strays.refuse_any(restored, tagged, sent, original, proof_only(receipt.rules))
+  strays.refuse_any(restored, tagged, sent, original, receipt.rules)
   restored
 }
 
