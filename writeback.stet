@@ -137,8 +137,10 @@ pub fn restore(receipt: Receipt, edited: Tree, original: Tree, revision: Str) ->
     Identity.at_top(sent, receipt.rules),
   )
   restored = merging.merge(tagged, sent, original, receipt.rules)
-  namesakes.refuse_any(tagged, sent, receipt.rules)
+
+  // A moved item comes first, since its members and placeholders would seem to have been added.
   transfers.refuse_any(tagged, sent, receipt.rules)
+  namesakes.refuse_any(tagged, sent, receipt.rules)
   blanks.refuse_any_lost(tagged, sent, original, receipt.rules)
   strays.refuse_any(restored, tagged, sent, original, receipt.rules)
   restored

@@ -88,6 +88,8 @@ fn Place.first_lost(self, edited: read Tree?) -> Location? {
   match (@sent, try edited) {
     (:object(fields), :object(_)) => for name in fields.names {
       member = @member(name) else continue
+
+      // allow(may-not-terminate): each call goes one level further into the copy that was sent.
       if member.first_lost(edited?.get(name)) is some(lost) { return lost }
     }
     (:list(sent), :list(list)) => {

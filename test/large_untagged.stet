@@ -3,7 +3,7 @@ import json { Tree }
 import writeback { Refused, Rule }
 import ./large { WrongRecord, deepest_json, item_count, parse, reverse_servers, revision }
 
-fn drop_tags(edit value: Tree) {
+pub fn drop_tags(edit value: Tree) {
   _ = value.remove("_item_tag")
   match edit value {
     :null | :bool(_) | :number(_) | :text(_) => {}
