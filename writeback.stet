@@ -113,9 +113,16 @@ pub fn restore(receipt: Receipt, edited: Tree, original: Tree, revision: Str) ->
   // No hidden value is kept after a field that it's bound to has changed.
   claim if succeeds { whole.honors_bindings(result) }
 
+  // No untagged item has come from another list, and no added name gets past a rule by its case.
+  claim if succeeds { transfers.has_none(answered, shown, receipt.rules) }
+  claim if succeeds { namesakes.has_none(answered, shown, receipt.rules) }
+
   // An edit is refused only for a fault that it really has, and the refusal says which and where.
   claim if fails refusal and receipts.fits(receipt, original, revision) {
-    is_grounded(refusal, whole) or strays.is_grounded(refusal, answered, history)
+    is_grounded(refusal, whole)
+      or transfers.is_grounded(refusal, answered, shown, receipt.rules)
+      or namesakes.is_grounded(refusal, answered, shown, receipt.rules)
+      or strays.is_grounded(refusal, answered, history)
   }
 
   // A refusal has nothing in it that came from the original.

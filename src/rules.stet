@@ -220,6 +220,8 @@ pub fn Cursor.key_name(self) -> Str? {
 
 // Returns that rule.
 pub fn Cursor.key_rule(self) -> RuleIndex? {
+  claim result == @scope.key_rule()
+
   for lead in @leads {
     if lead.rule.treatment == :key and lead.rest is [:name(_)] { return lead.index }
   }
@@ -229,13 +231,19 @@ pub fn Cursor.key_rule(self) -> RuleIndex? {
 
 // Returns the names that the paths of secret and omitting rules give the members here.
 pub fn Cursor.hiding_names(self) -> List<Str> {
+  claim every name: Text { result.has(name) == @scope.hides_by_name(name) }
+
   @leads.filter_map(lead => {
     if lead.rule.treatment == :key { none } else { patterns.first_name(lead.rest) }
   })
 }
 
 // Returns the rules that reach this place.
-pub fn Cursor.rules(self) -> List<RuleIndex> { @leads.map(lead => lead.index) }
+pub fn Cursor.rules(self) -> List<RuleIndex> {
+  claim every rule: RuleIndex { result.has(rule) == (@scope.rest_of_rule(rule) is not none) }
+
+  @leads.map(lead => lead.index)
+}
 
 // Returns the rules that hide the value here or a part of it, since keeping a value keeps its
 // parts.

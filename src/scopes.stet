@@ -2,7 +2,7 @@
 // the code that they judge.
 import json { Tree }
 import ./agreement { leads_somewhere }
-import ./patterns { Step }
+import ./patterns { Pattern, Step }
 import ./rules { Binding, Rule, RuleIndex, Treatment }
 
 // The way from the top of a record to a place in it. Rules don't tell a list's items apart.
@@ -72,9 +72,28 @@ pub spec fn Scope.key_name(self) -> Text? {
   @key_named_by(@rules[try @rules.find_where(rule => @key_named_by(rule) is not none)])
 }
 
+pub spec fn Scope.key_rule(self) -> Int? {
+  opaque
+  @rules.find_where(rule => @key_named_by(rule) is not none)
+}
+
 pub spec fn Scope.key_named_by(self, rule: Rule) -> Text? {
   if rule.treatment == :key and @route.rest_of(rule.pattern) is some([:name(name)]) { return name }
   none
+}
+
+// Whether the next step of a secret or omitting rule's path is this very name.
+pub spec fn Scope.hides_by_name(self, name: Str) -> Bool {
+  opaque
+  any rule in @rules {
+    rule.treatment != :key
+      and @route.rest_of(rule.pattern) is some(rest)
+      and begins_with(rest, name)
+  }
+}
+
+pub spec fn begins_with(path: [Step], name: Str) -> Bool {
+  path.first() is some(:name(first)) and first == name
 }
 
 // Whether a rule hides `value`, which is here, or something inside it.
@@ -95,6 +114,27 @@ pub spec fn Scope.bound_fields(self, index: RuleIndex, is_list: Bool) -> [List<S
     .map(binding => binding.field)
   hides_each_member = not is_list and @route.rest_of(rule.pattern) is some([:wildcard])
   if hides_each_member { forks + written_beside(rule) } else { forks }
+}
+
+// Whether `path` is what's left here of any bound path.
+pub spec fn Route.binds(self, rules: [Rule], path: [Step], is_list: Bool) -> Bool {
+  scope = Scope { rules, route: self }
+  @inherits(rules, path) or any rule: RuleIndex {
+    scope.rest_of_rule(rule) is not none and scope.bound_fields(rule, is_list).has(path)
+  }
+}
+
+// The same, for one that parted from its rule's path further up.
+pub spec fn Route.inherits(self, rules: [Rule], path: [Step]) -> Bool {
+  match self {
+    :top => false
+    :member(parent, name) => any whole: Pattern {
+      parent.binds(rules, whole, false) and past_member(whole, name) == some(path)
+    }
+    :item(parent) => any whole: Pattern {
+      parent.binds(rules, whole, true) and past_item(whole) == some(path)
+    }
+  }
 }
 
 // Those of a rule's bound paths that may have been written without a / in front, as they were
