@@ -1,11 +1,13 @@
 // The promises that follow from the claims in writeback.stet. Nothing calls these functions.
 import json { Tree }
+import ./src/blanks
 import ./src/concealment { differ_only_in_hidden, is_exactly }
 import ./src/fairness { have_keys, key_in }
 import ./src/faithfulness { History }
 import ./src/hiding { OutgoingCopy }
 import ./src/keying
 import ./src/marks
+import ./src/namesakes
 import ./src/outlines { outline }
 import ./src/receipts { Receipt, Redacted }
 import ./src/recognition { has_every_tag }
@@ -15,6 +17,7 @@ import ./src/retagging
 import ./src/rules { Cursor, Rule }
 import ./src/scopes { Scope }
 import ./src/staleness { Part }
+import ./src/transfers
 import ./src/unedited
 import ./src/values
 import ./writeback
@@ -36,6 +39,9 @@ pub fn unedited_copy_is_restored(record: Tree, rules: [Rule], revision: Str) -> 
     record,
     receipts.view_of(redacted.receipt, record),
   )
+  proof transfers.tagged_copy_has_none(sent.tree, sent, rules)
+  proof namesakes.unedited_copy_has_none(sent, rules)
+  proof blanks.unedited_copy_loses_none(sent.tree, part.history)
   restored = writeback.restore(redacted.receipt, redacted.outgoing, record, revision)
   proof_only(is_exactly(record, restored))
 }
@@ -63,6 +69,9 @@ pub fn unedited_copy_saves_the_stored_record(
     record,
     receipts.view_of(redacted.receipt, record),
   )
+  proof transfers.tagged_copy_has_none(sent.tree, sent, rules)
+  proof namesakes.unedited_copy_has_none(sent, rules)
+  proof blanks.unedited_copy_loses_none(sent.tree, part.history)
   proof concealment.is_exactly_itself(sent.tree)
   Redacted { outgoing, receipt, .. } = redacted
   saved = writeback.merge(receipt, outgoing, record, revision, stored, stored_revision)

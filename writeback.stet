@@ -9,6 +9,7 @@ import ./src/disclosure { shows_nothing_hidden }
 import ./src/fairness { is_fair_merge }
 import ./src/faithfulness { History, is_faithful }
 import ./src/grounds { is_grounded }
+import ./src/locations { Location }
 import ./src/marks
 import ./src/merging
 import ./src/namesakes
@@ -117,15 +118,19 @@ pub fn restore(receipt: Receipt, edited: Tree, original: Tree, revision: Str) ->
   claim if succeeds { transfers.has_none(answered, shown, receipt.rules) }
   claim if succeeds { namesakes.has_none(answered, shown, receipt.rules) }
 
+  // No omitted field is lost with an object that looked empty.
+  claim if succeeds { blanks.has_none_lost(answered, history) }
+
   // An edit is refused only for a fault that it really has, and the refusal says which and where.
   claim if fails refusal and receipts.fits(receipt, original, revision) {
     is_grounded(refusal, whole)
       or transfers.is_grounded(refusal, answered, shown, receipt.rules)
       or namesakes.is_grounded(refusal, answered, shown, receipt.rules)
+      or blanks.is_grounded(refusal, answered, history)
       or strays.is_grounded(refusal, answered, history)
   }
 
-  // A refusal has nothing in it that came from the original.
+  // A refusal has nothing in it that came from the original, but for a name that the copy showed.
   claim if fails refusal {
     shows_nothing_hidden(
       refusal,
@@ -133,6 +138,9 @@ pub fn restore(receipt: Receipt, edited: Tree, original: Tree, revision: Str) ->
       receipt.rules,
       receipts.view_of(receipt, original).tag_name,
     )
+      or refusal.reason == :locked_field and any at: Location {
+        refusal.path == at.pointer() and blanks.names_what_was_sent(at, edited, history)
+      }
   }
 
   sent = receipts.sent_copy(receipt, original, revision)
@@ -175,13 +183,18 @@ pub fn merge(
     fails refusal and refusal == first
   }
 
-  // Otherwise a refusal against the earlier record stands, and any other is a conflict.
+  // Otherwise a refusal against the earlier record stands, and any other is a conflict, unless
+  // it's for a blank object that has since been given an omitted field.
   claim if is_outdated and restore(receipt, edited, earlier, earlier_revision) fails first {
     fails refusal and refusal == first
   }
 
   claim if is_outdated and restore(receipt, edited, earlier, earlier_revision) returns _ {
-    if fails refusal { refusal.reason == :conflict }
+    if fails refusal {
+      refusal.reason == :conflict
+        or refusal.reason == :locked_field
+          and blanks.shows_blank(receipts.sent_copy(receipt, earlier, earlier_revision).tree)
+    }
   }
 
   // No visible change is lost, and each hidden value is one that's stored now in that very place of

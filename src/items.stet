@@ -74,6 +74,7 @@ pub fn follow(
 pub fn match_marked(edited: [Tree], sent: [Tree], cursor: Cursor, tag_name: Str) -> List<Int?> {
   spec roster = Roster { sent, scope: cursor.scope, tag_name }
 
+  claim are_unambiguous(roster.marks())
   claim result == edited.map(item => roster.origin_of(item))
 
   sent_marks = sent.map(item => marks_on(item, cursor, tag_name))

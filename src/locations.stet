@@ -2,7 +2,7 @@
 // the same however long the way there was.
 pub type Location = top | inside(Frozen<Child>)
 
-pub type Child { parent: Location, step: Text }
+pub data Child { parent: Location, step: Text }
 
 pub fn Location.member(self, name: Str) -> Location {
   :inside(Frozen.of(Child { parent: self, step: name }))

@@ -122,7 +122,7 @@ pub proof fn refusals_point_into_the_edit(tagged: Tree, edited: Tree, identity: 
     }
   }
 
-  prove every at: Location {
+  claim every at: Location {
     if points_into(tagged, :top, at, rules, identity.tag_name) {
       points_into(edited, :top, at, rules, identity.tag_name)
     }

@@ -21,7 +21,10 @@ pub fn reconcile(
   stored: Tree,
   rules: [Rule],
 ) -> Tree fails Refused {
-  claim if fails refusal { refusal.reason == :conflict }
+  claim if fails refusal {
+    refusal.reason == :conflict or refusal.reason == :locked_field and blanks.shows_blank(sent.tree)
+  }
+
   claim if succeeds {
     is_fair_merge(result, sent.tree, edited, earlier, stored, Scope.at_top(rules), sent.tag_name)
   }

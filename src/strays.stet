@@ -221,7 +221,7 @@ spec fn Writing.is_in(
 }
 
 // Whether `text` is a string or a member's name, at any depth.
-spec fn mentions(value: Tree, text: Str) -> Bool {
+pub spec fn mentions(value: Tree, text: Str) -> Bool {
   match value {
     :null | :bool(_) | :number(_) => false
     :text(own) => own == text
