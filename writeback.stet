@@ -9,7 +9,6 @@ import ./src/disclosure { shows_nothing_hidden }
 import ./src/fairness { is_fair_merge }
 import ./src/faithfulness { History, is_faithful }
 import ./src/grounds { is_grounded }
-import ./src/locations { Location }
 import ./src/marks
 import ./src/merging
 import ./src/namesakes
@@ -91,6 +90,7 @@ pub fn restore(receipt: Receipt, edited: Tree, original: Tree, revision: Str) ->
 
   // No placeholder is saved.
   claim if succeeds { strays.adds_no_mark(result, original) }
+  claim if succeeds { strays.adds_no_digits(result, history) }
 
   // At any other revision there's just one answer, whatever the record and the edit hold.
   claim if not receipts.was_made_at(receipt, revision) {
@@ -137,10 +137,7 @@ pub fn restore(receipt: Receipt, edited: Tree, original: Tree, revision: Str) ->
       edited,
       receipt.rules,
       receipts.view_of(receipt, original).tag_name,
-    )
-      or refusal.reason == :locked_field and any at: Location {
-        refusal.path == at.pointer() and blanks.names_what_was_sent(at, edited, history)
-      }
+    ) or blanks.shows_only_a_sent_name(refusal, edited, history)
   }
 
   sent = receipts.sent_copy(receipt, original, revision)
@@ -151,6 +148,7 @@ pub fn restore(receipt: Receipt, edited: Tree, original: Tree, revision: Str) ->
     edited,
     Identity.at_top(sent, receipt.rules),
   )
+  proof blanks.refusals_name_the_edit(tagged, edited, Identity.at_top(sent, receipt.rules), history)
   restored = merging.merge(tagged, sent, original, receipt.rules)
 
   // A moved item comes first, since its members and placeholders would seem to have been added.

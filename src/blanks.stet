@@ -9,6 +9,7 @@ import ./items
 import ./locations { Location }
 import ./outlines { holds_hidden_at, outline }
 import ./plans { Plan, Sides }
+import ./recognition { Identity, is_retagged }
 import ./refusals { Refused, refused }
 import ./rosters { are_unambiguous }
 import ./rules { Cursor, Rule }
@@ -60,11 +61,7 @@ pub fn refuse_any_lost(edited: Tree, sent: OutgoingCopy, original: Tree, rules: 
 
   claim if succeeds { has_none_lost(edited, history) }
   claim if fails refusal { is_grounded(refusal, edited, history) }
-  claim if fails refusal {
-    any at: Location {
-      refusal == refused(:locked_field, at) and names_what_was_sent(at, edited, history)
-    }
-  }
+  claim if fails refusal { shows_only_a_sent_name(refusal, edited, history) }
 
   cursor = Cursor.at_top(rules)
   top = Place { sent: sent.tree, original, cursor, location: :top, tag_name: sent.tag_name }
@@ -297,8 +294,14 @@ pub proof fn unedited_copy_loses_none(shown: Tree, history: History) {
   }
 }
 
+pub spec fn shows_only_a_sent_name(refusal: Refused, edited: Tree, history: History) -> Bool {
+  refusal.reason == :locked_field and any at: Location {
+    refusal.path == at.pointer() and names_what_was_sent(at, edited, history)
+  }
+}
+
 // Whether `at` is a place in the edited copy, or is such a place followed by a name that was sent.
-pub spec fn names_what_was_sent(at: Location, edited: Tree, history: History) -> Bool {
+spec fn names_what_was_sent(at: Location, edited: Tree, history: History) -> Bool {
   History { location, scope, tag_name, .. } = history
   points_into(edited, location, at, scope.rules, tag_name)
     or at is :inside(child)
@@ -328,5 +331,26 @@ proof fn lost_blanks_were_sent(edited: Tree, history: History, at: Location) {
     }
   } by {
     lost_blanks_were_sent(item, history.of_item(item, index), at)
+  }
+}
+
+pub proof fn refusals_name_the_edit(
+  tagged: Tree,
+  edited: Tree,
+  identity: Identity,
+  history: History,
+) {
+  require is_retagged(tagged, edited, identity), history.location == :top
+  require identity.scope == history.scope, identity.tag_name == history.tag_name
+
+  claim every refusal: Refused {
+    if shows_only_a_sent_name(refusal, tagged, history) {
+      shows_only_a_sent_name(refusal, edited, history)
+    }
+  }
+
+  recognition.refusals_point_into_the_edit(tagged, edited, identity)
+  prove every at: Location {
+    if names_what_was_sent(at, tagged, history) { names_what_was_sent(at, edited, history) }
   }
 }

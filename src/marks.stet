@@ -51,12 +51,28 @@ pub fn digits_of(mark: Str) -> [u8] { mark.trim_prefix(opening).trim_suffix(clos
 
 // A page may trim or escape both ends of a mark, and leave its digits. `known` has some marks' own.
 pub fn has_known_digits(text: Str, known: Set<List<u8>>) -> Bool {
+  claim result == any digits in known { has_digits(text, digits) }
+
   if text.size < digit_count { return false }
   lower = text.lower_ascii().into_bytes()
-  for start in 0..=lower.size - digit_count {
+  for start in 0..lower.size - digit_count + 1 {
+    invariant every done in 0..start {
+      passed = lower[done..done + digit_count]
+      not (is_hex(passed) and known.has(passed))
+    }
+
     run = lower[start..start + digit_count]
-    if run.all(byte => byte is '0'..='9' | 'a'..='f') and known.has(run) { return true }
+    if is_hex(run) and known.has(run) { return true }
   }
 
   false
+}
+
+fn is_hex(bytes: [u8]) -> Bool { bytes.all(byte => byte is '0'..='9' | 'a'..='f') }
+
+// Whether `digits` are as many hex digits as a mark has, and `text` has them in either case.
+pub spec fn has_digits(text: Str, digits: [u8]) -> Bool {
+  lower = text.lower_ascii().bytes
+  is_hex(digits)
+    and any start in 0..=lower.size - digit_count { lower[start..start + digit_count] == digits }
 }

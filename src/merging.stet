@@ -49,8 +49,10 @@ fn Place.accepts_tag(self, tag: Tree) -> Bool {
 // `sent` has to be the copy that `rules` made of `original`.
 pub fn merge(edited: Tree, sent: OutgoingCopy, original: Tree, rules: [Rule]) -> Tree
     fails Refused {
+  spec whole = Part { edited, history: History.at_top(sent, original, rules) }
+
   claim if succeeds {
-    is_faithful(result, edited, History.at_top(sent, original, rules))
+    is_faithful(result, edited, whole.history) and whole.honors_bindings(result)
   }
 
   claim if fails refusal { shows_nothing_hidden(refusal, edited, rules, sent.tag_name) }
