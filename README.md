@@ -57,6 +57,7 @@ demo/main.stet also stores a receipt, makes revisions from a row's id and count 
 - Where a bound path leads into the items of a list that holds the hidden value, it means that value's own item, however the two paths are spelled. So `/groups/*/users/*/key` can be bound to its own group's address with `/groups/*/url` or `/groups/url`. In any other list, or if it ends at the list, it covers every item, with their order and number.
 - A bound path's `*` that meets an object means the hidden value's own member as far as the path begins like the rule's, and every member after that. From the object that holds the hidden field, as in `*/host`, it means every member.
 - **A list that's directly inside another has no identity of its own.** Moving the only tagged item of `["a", {…}]` over that of `["b", {…}]` looks like changing "a" to "b", so its secret is kept. A binding is what ties a secret to the rest of its row: bind `/rows/*/key` to `/rows/*`.
+- **A list of secrets isn't tied to the positions of a list that it's bound to.** If `/passwords/*` is bound to `hosts`, exchanging or deleting placeholders is saved, and puts a password in another host's position. Bind it to `passwords` as well, so that any change there means typing them all again, or keep each password in one item with its host.
 - A path needn't match anything, since fields may be optional. So **a misspelled name hides or binds nothing**: test your rules on a real record.
 
 ## Names in another case
@@ -124,8 +125,9 @@ If the stored revision is the receipt's, that's just `restore` on the stored rec
 - It's kept from the stored record, and merging changes a field that it's bound to, even if it was set after the copy was made.
 - The viewer typed it, and a field that it's bound to would be saved unlike their copy, or holds a hidden value that they didn't type.
 
-**Two limits** follow from this:
+**Three limits** follow from this:
 - **A rotation can be overwritten.** The viewer can't see that a secret was rotated, so one that they type replaces it, and so does removing it or its item.
+- **An omitted value that's just been set can be discarded.** Setting one is no visible change. So if the viewer deletes its item, or an object that isn't blank, it goes too, with no conflict.
 - **A reused key means the same item.** If an item is deleted and another is stored with its key, the viewer's edits go to that one. So don't use a key again.
 
 ## A page that drops tags
@@ -143,11 +145,14 @@ A page that reads the copy into its own types may send no `_item_tag` back. In a
 - **Have an item followed in a list with no key rule,** or anywhere inside an item that isn't followed. So `/groups/*/users/*/id` needs `/groups/*/id` too.
 - **Have an item followed in a list that's directly inside another.** A key never stands in for a tag there, even if the other items have theirs. So such rows can't keep hidden values on a page that drops tags.
 
+**It can lock itself out.** An item with no key is saved, and so are two new items with the same key. If the list could have omitted fields, even an unedited copy is then `untagged_item`, until those items are deleted or mended with their tags. So have the server check that each item has its own key before it saves.
+
 An item that isn't followed counts as new, just as one with an edited key does. Where nothing is hidden, a merge can then bring it back after someone else has deleted it.
 
 ## What the server and the page have to do
 - **Keep the receipt private,** in the session of the viewer that it was made for. `json.encode` and `json.decode<Receipt>` store and read it. It has the rules, the revision, a random seed and a hash of the record, and no secrets.
 - **Pass `restore` or `merge` the record and its revision as they're stored now,** and save the result with a new revision in the same transaction. `merge` also needs the earlier record, secrets and all, so keep that as safely as the stored one.
+- **Make sure that `merge`'s stored record is the one that the copy came from,** only later. Revisions are just text, so it can't tell. Given another record, it saves the viewer's edits and typed secrets into that one.
 - **Change the revision at every save, and never use one again,** for this record or another. It's any text, such as `settings/7@41`, and is compared exactly. The empty text is a revision like any other, and the record needs no field for it. It isn't put in the copy, a refusal or the saved record. **A hash of the record won't do:** a viewer could save a guess over a secret, and learn that it was right because an earlier receipt still works.
 - **Send each list item's `_item_tag` back with it,** unless a key stands in for it. Give `"_item_tag": "new"` to an item that the page adds or duplicates, or to an object that's typed over a secret list item. Tags are never saved. If the record itself shows a member of that name, tags get another, which is in `redacted.tag_name`.
 - **Keep `json.parse`'s limit of 100 levels** on what the page sends. Each list that's directly inside another is read again at every level, so 100 such levels take about ten times as long as one, and 10,000 can take 15 seconds for 50 KB.
@@ -189,16 +194,19 @@ They go by an item's tag, or else by its key in its own list, and not by what th
 - The viewer can't write an omitted field. An object keeps its omitted fields, unless it counts as new, as a renamed member or an item that isn't followed does.
 - An item gets hidden values only from the original whose tag or placeholder it carries, and no two items get them from the same one.
 - No hidden value is kept after a field that it's bound to has changed.
-- No placeholder is saved, nor any string or member name that has either end of one, unless the original had that very text.
+- No placeholder is saved, nor any string or member name that has either end of one or the digits of one of this copy's placeholders or tags, unless the original had that very text.
+- No member is added whose name a secret or omitting rule, or one of its bindings, spells there only in another case. In a list that has no tags, "added" is as the limits above say.
+- No untagged item is saved with the visible key of one that was removed under the same key rule, and could have had omitted fields.
+- Each blank object that holds an omitted field comes back as an object, unless it went with an item, or with something else that isn't blank.
 
 **What `restore` refuses**
 - At any revision but the receipt's, `restore` refuses as `record_changed` with an empty path, whatever the record and the edited copy hold.
 - If the record has the receipt's revision and hash, an edit is refused only for a fault that it really has, and the reason names that fault. A bound field counts as changed even if it ends up equal, when a secret in it was typed again, a hidden value in it was moved, or a tag in it is different. `redact` refuses only a record that `json.normalize` does, as too large.
-- A refusal's path is made only of names and positions in the edited copy, and names that a binding spells out.
+- A refusal's path is made only of names and positions in the edited copy, and names that a binding spells out. For a blank object, it may end with a name that the outgoing copy showed.
 
 **Merging**
 - At the receipt's revision, `merge` answers as `restore` does on the stored record. The rest of this list is about any other revision.
-- A refusal against the earlier record stands, and the only other refusal is `conflict`.
+- A refusal against the earlier record stands, and the only other refusal is `conflict`, or `locked_field` if the copy had a blank object.
 - An unedited copy that has its tags is never refused, and saves the stored record exactly.
 - No visible value that either side changed is lost. A value is saved the viewer's way only if the earlier and stored records look the same there, as they do if only a secret's value or an omitted field differs. It's saved as stored only if the viewer didn't change it, or both results look alike and hold no secret.
 - A keyed list has each item that both sides kept or either added, once. It loses an item only if one side deleted it and the other made no visible change to it.
@@ -206,13 +214,15 @@ They go by an item's tag, or else by its key in its own list, and not by what th
 
 ## Where the proofs stop
 - **That a merge keeps the stored omitted fields beside the viewer's edits is only tested.** What's proved is where the saved hidden values come from, and not that they're all saved.
-- **That a merge saves no placeholder is checked on every call,** and `merge` would panic if it did.
+- **That a merge saves no placeholder is checked on every call,** and `merge` would panic if it did. That check looks for a placeholder's ends. Text that has only its digits is refused against the earlier record, as `restore` would.
 - **The rest of merging is only tested:**
   - It never gets around a binding.
-  - It's refused only for a real conflict, and with the right path, which shows nothing hidden.
+  - It loses no omitted field that was stored meanwhile in a blank object.
+  - It's refused only for a real conflict or such a loss, and with the right path, which shows nothing hidden.
   - Whether and where it's refused never depends on what a hidden value is.
   - No edit is accepted inside a list that could hide something and has no keys.
   - Items and members are saved in the right order, so neither side's reordering of a list is lost.
+- **That an item which stays in its list with its key never gets another's hidden values, whichever tags are dropped, is only tested** for lists within items and lists.
 - **That an unedited copy with no tags saves the record exactly is only tested.**
 - **That no two items of a list share a tag or placeholder is checked on every call** of `restore`, which would panic if they did. It would take a collision in 96 bits of SHA-256. The claims are about calls that return, so they don't rule out a panic.
 - **A binding lets the viewer learn a little from whether an edit is refused:** that a hidden field is there. That a refusal can't confirm a guess at a hidden value, or tell that two are equal, is only tested. It relies on the server never using a revision again.
@@ -221,6 +231,7 @@ The claims share these jobs with the code, so they're only tested:
 - Reading a rule's path from its text, writing a refusal as a pointer or as text, and storing a receipt as JSON.
 - Telling that two values or keys differ only in the order of members or the spelling of numbers.
 - That a changed record has another hash, and that placeholders and tags differ between lists, members and copies. Both rely on SHA-256.
-- Recognizing a placeholder that's been cut or typed into.
+- Recognizing the ends of a placeholder that's been cut or typed into, and picking out its digits.
+- Telling that two names differ only in case, which is left to the `unicode` package.
 
-The tests also compare generated edits with models, on generated records and with paths of any spelling. test/large.stet makes the round trip with 100,000 items (5 MB), which takes about a second, and with 10,000 levels of nesting. It also merges 100,000 keyed items (8 MB), which takes about three seconds. In test/large_untagged.stet, 100,000 items without tags are restored in about a second, and merged in about three.
+The tests also compare generated edits with models, on generated records and with paths of any spelling. test/large.stet makes the round trip with 100,000 items (5 MB), which takes about a second, and with 10,000 levels of nesting. It also merges 100,000 keyed items (8 MB), which takes about three seconds. In test/large_untagged.stet, 100,000 items without tags are restored in about a second, and merged in about three. In test/large_refusals.stet, a fault at the end of 100,000 items is found in one to four seconds.

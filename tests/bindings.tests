@@ -363,3 +363,16 @@ test "such a rule still binds a wildcard that was beside the hidden field" {
   page.enter("servers/0/proxy/host", `"evil"`)
   expect page.save() fails stale("/servers/0/password")
 }
+
+test "a list of secrets is tied to a parallel list's positions only if it's bound to itself too" {
+  record = `{"hosts":["a","b"],"passwords":["p","q"]}`
+  is_tied = each(true, false)
+  bound_to: List<Str> = if is_tied { ["hosts", "passwords"] } else { ["hosts"] }
+  var page = Page(record, [Rule.secret("/passwords/*", bound_to)])
+  page.move_to_end("passwords", 0)
+  if is_tied {
+    expect page.save() fails stale("/passwords/0")
+  } else {
+    expect page.save() == `{"hosts":["a","b"],"passwords":["q","p"]}`
+  }
+}
