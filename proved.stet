@@ -39,6 +39,8 @@ pub fn unedited_copy_is_restored(record: Tree, rules: [Rule], revision: Str) -> 
     record,
     receipts.view_of(redacted.receipt, record),
   )
+
+  // Nor does it move an item, add a name or drop a blank object.
   proof transfers.tagged_copy_has_none(sent.tree, sent, rules)
   proof namesakes.unedited_copy_has_none(sent, rules)
   proof blanks.unedited_copy_loses_none(sent.tree, part.history)
@@ -69,6 +71,8 @@ pub fn unedited_copy_saves_the_stored_record(
     record,
     receipts.view_of(redacted.receipt, record),
   )
+
+  // Nor does it move an item, add a name or drop a blank object.
   proof transfers.tagged_copy_has_none(sent.tree, sent, rules)
   proof namesakes.unedited_copy_has_none(sent, rules)
   proof blanks.unedited_copy_loses_none(sent.tree, part.history)
