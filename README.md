@@ -48,7 +48,7 @@ the record has changed since this copy of it was made
 demo/main.stet also stores a receipt, makes revisions from a row's id and count of saves, reorders a list, pastes a placeholder and merges an edit with a rotated password.
 
 ## Rules
-`Rule.secret` shows a value of any type as a placeholder, which the viewer may keep, replace or remove. `Rule.omit` leaves a field out, and the viewer can't write it. `Rule.key` hides nothing, and is for merging and for pages that drop tags.
+`Rule.secret` shows a value of any type as a placeholder, which the viewer may keep, replace or remove. `Rule.omit` leaves a field out, and the viewer can't write it. `Rule.key` hides nothing, and is for merging and for pages that drop tags. Each object in a list that a rule reaches gets a tag. Changing a bound field refuses the edit, and never drops the hidden value. A renamed member counts as new, so its secrets have to be typed again and its omitted fields are lost.
 
 - A path begins with `/`, and `*` stands for every item of a list or member of an object. A name that meets a list applies to each of its items.
 - `\` makes the next character part of a name, as in `/ports/\443/key` or `/labels/a\/b`. List positions, `..`, `**`, `[0]` and JSON Pointer's `~0` and `~1` fail with `BadPath`.
@@ -118,7 +118,7 @@ If the stored revision is the receipt's, that's just `restore` on the stored rec
 **Lists.** `Rule.key("/servers/*/id")` names the member that's each item's key. Its path has to end with a name, and of several keys for one list, the first counts. The items get tags, as under any rule.
 - A list is keyed if, in both records, every item is an object with a visible key, text or number, that no other has. Keys match the earlier items with the stored ones. The viewer's go by their tags first, so they can edit the key of an item that has one.
 - Items that both sides kept take the order of whichever reordered them. If both did, differently, the list is a conflict.
-- An added item goes after the nearest such item that preceded it, or else at the front. Stored ones go before the viewer's. If both sides bring in the same key, the viewer's item is a conflict.
+- An added item goes after the nearest such item that preceded it, or else at the front. Stored ones go before the viewer's. If both sides bring in the same key, the viewer's item is a conflict, even if the two look alike.
 - Any other list is one value. **If a rule could hide something in a list that isn't keyed, any edit inside it is a conflict,** even if nothing in it seems to have changed meanwhile.
 
 **Bindings.** A hidden value is a conflict too in these cases:
@@ -150,7 +150,7 @@ A page that reads the copy into its own types may send no `_item_tag` back. In a
 An item that isn't followed counts as new, just as one with an edited key does. Where nothing is hidden, a merge can then bring it back after someone else has deleted it.
 
 ## What the server and the page have to do
-- **Keep the receipt private,** in the session of the viewer that it was made for. `json.encode` and `json.decode<Receipt>` store and read it. It has the rules, the revision, a random seed and a hash of the record, and no secrets.
+- **Keep the receipt private,** in the session of the viewer that it was made for. `json.encode` and `json.decode<Receipt>` store and read it. It has the rules, the revision, a random seed and a hash of the record, and no secrets. It keeps the rules that it was made with, so drop it when the viewer's rights change.
 - **Pass `restore` or `merge` the record and its revision as they're stored now,** and save the result with a new revision in the same transaction. `merge` also needs the earlier record, secrets and all, so keep that as safely as the stored one.
 - **Make sure that `merge`'s stored record is the one that the copy came from,** only later. Revisions are just text, so it can't tell. Given another record, it saves the viewer's edits and typed secrets into that one.
 - **Change the revision at every save, and never use one again,** for this record or another. It's any text, such as `settings/7@41`, and is compared exactly. The empty text is a revision like any other, and the record needs no field for it. It isn't put in the copy, a refusal or the saved record. **A hash of the record won't do:** a viewer could save a guess over a secret, and learn that it was right because an earlier receipt still works.
