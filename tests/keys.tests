@@ -169,3 +169,22 @@ test "my item's tag isn't its key, even if the two have one name" {
   page.form = json.parse(`[{"_item_tag":"new"}]`).tree()
   expect page.merge(`[{"_item_tag":"new"}]`) == `[{"_item_tag":"new"},{}]`
 }
+
+test "a keyed list that we both added is a conflict, but one that we both filled is merged" {
+  rules = [Rule.key("/s/*/id")]
+  var added = Page(`{"name":"n"}`, rules), filled = Page(`{"name":"n","s":[]}`, rules)
+  added.enter("s", `[{"id":1}]`)
+  filled.enter("s", `[{"id":1}]`)
+  stored = `{"name":"n","s":[{"id":2}]}`
+  expect added.merge(stored) fails conflict("/s")
+  expect filled.merge(stored) == `{"name":"n","s":[{"id":2},{"id":1}]}`
+}
+
+test "an omitted value that they've just set goes if I delete its item, and stays if I edit it" {
+  var page = Page(`{"s":[{"id":1}]}`, [Rule.omit("/s/*/balance"), Rule.key("/s/*/id")])
+  stored = `{"s":[{"id":1,"balance":5}]}`
+  page.enter("s/0/n", `"x"`)
+  expect page.merge(stored) == `{"s":[{"id":1,"balance":5,"n":"x"}]}`
+  page.delete("s/0")
+  expect page.merge(stored) == `{"s":[]}`
+}

@@ -157,3 +157,12 @@ test "a key gives its list's items tags, and hides nothing" {
   page.move_to_end("servers", 0)
   expect page.save() == `{"servers":[{"id":2},{"id":1}],"ports":[{"id":3}]}`
 }
+
+test "a renamed member is new, so its secret has to be typed again and its omitted field is lost" {
+  rules = [Rule.secret("/s/*/pin"), Rule.omit("/s/*/owner")]
+  var page = Page(`{"s":{"a":{"pin":"1","owner":"ann"}}}`, rules)
+  page.put("s/b", page.cut("s/a"))
+  expect page.save() fails Refused { reason: :misplaced_placeholder, path: "/s/b/pin" }
+  page.enter("s/b/pin", `"2"`)
+  expect page.save() == `{"s":{"b":{"pin":"2"}}}`
+}
