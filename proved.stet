@@ -4,20 +4,20 @@ import ./src/blanks
 import ./src/concealment { differ_only_in_hidden, is_exactly }
 import ./src/fairness { have_keys, key_in }
 import ./src/faithfulness { History }
-import ./src/hiding { OutgoingCopy }
 import ./src/keying
 import ./src/marks
-import ./src/namesakes
-import ./src/outlines { outline }
-import ./src/receipts { Receipt, Redacted }
+import ./src/merge/outlines { outline }
 import ./src/recognition { has_every_tag }
+import ./src/redact/hiding { OutgoingCopy }
+import ./src/redact/receipts { Receipt, Redacted }
 import ./src/redirection { Bond, Neighbor, Way }
 import ./src/refusals { Refused }
-import ./src/retagging
+import ./src/restore/namesakes
+import ./src/restore/retagging
+import ./src/restore/transfers
 import ./src/rules { Cursor, Rule }
 import ./src/scopes { Scope }
 import ./src/staleness { Part }
-import ./src/transfers
 import ./src/unedited
 import ./src/values
 import ./writeback

@@ -10,19 +10,19 @@ import ./src/fairness { is_fair_merge }
 import ./src/faithfulness { History, is_faithful }
 import ./src/grounds { is_grounded }
 import ./src/marks
-import ./src/merging
-import ./src/namesakes
+import ./src/merge/merging
 import ./src/patterns
-import ./src/receipts
 import ./src/recognition { Identity, has_every_tag, is_retagged }
-import ./src/reconciling
+import ./src/redact/receipts
 import ./src/refusals
-import ./src/retagging
+import ./src/restore/namesakes
+import ./src/restore/retagging
+import ./src/restore/strays
+import ./src/restore/transfers
+import ./src/restore/unhiding
 import ./src/rules
 import ./src/scopes { Scope }
 import ./src/staleness { Part }
-import ./src/strays
-import ./src/transfers
 import ./src/values
 
 // Says what to hide, or which member is a list item's key. Make one with `Rule.secret`, `Rule.omit`
@@ -149,7 +149,7 @@ pub fn restore(receipt: Receipt, edited: Tree, original: Tree, revision: Str) ->
     Identity.at_top(sent, receipt.rules),
   )
   proof blanks.refusals_name_the_edit(tagged, edited, Identity.at_top(sent, receipt.rules), history)
-  restored = merging.merge(tagged, sent, original, receipt.rules)
+  restored = unhiding.unhide(tagged, sent, original, receipt.rules)
 
   // A moved item comes first, since its members and placeholders would seem to have been added.
   transfers.refuse_any(tagged, sent, receipt.rules)
@@ -214,7 +214,7 @@ pub fn merge(
   _ = restore(receipt, edited, earlier, earlier_revision)
   sent = receipts.sent_copy(receipt, earlier, earlier_revision)
   retagged = retagging.retag(edited, sent, receipt.rules)
-  merged = reconciling.reconcile(retagged else edited, sent, earlier, stored, receipt.rules)
+  merged = merging.merge(retagged else edited, sent, earlier, stored, receipt.rules)
   strays.confirm_none(merged, earlier, stored)
   merged
 }

@@ -4,16 +4,16 @@ import json { Tree }
 import ./disclosure { points_into }
 import ./fairness { has_hidden, member_in, weight_of }
 import ./faithfulness { History, items_in, names_in }
-import ./hiding { OutgoingCopy }
 import ./items
 import ./locations { Location }
-import ./outlines { holds_hidden_at, outline }
-import ./plans { Plan, Sides }
+import ./merge/outlines { holds_hidden_at, outline }
+import ./merge/plans { Plan, Sides }
 import ./recognition { Identity, is_retagged }
+import ./redact/hiding { OutgoingCopy }
 import ./refusals { Refused, refused }
+import ./restore/strays { mentions }
 import ./rosters { are_unambiguous }
 import ./rules { Cursor, Rule }
-import ./strays { mentions }
 import ./values { items_of }
 
 // Whether an object was shown with no members, or with only blank objects. A list's item never is,

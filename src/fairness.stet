@@ -4,8 +4,8 @@ import json { Tree }
 import ./agreement { is_same }
 import ./concealment { differ_only_in_hidden, is_exactly }
 import ./faithfulness { items_in, without_tag }
-import ./lineups { Slot }
-import ./plans { Plan }
+import ./merge/lineups { Slot }
+import ./merge/plans { Plan }
 import ./rosters { Roster }
 import ./scopes { Scope }
 import ./values { normal_form }

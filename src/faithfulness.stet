@@ -1,9 +1,9 @@
 // What it means for a saved record to have the viewer's edits, and hidden values only where they
 // belong. These definitions are for claims, and use none of the code that they judge.
 import json { Tree }
-import ./hiding { OutgoingCopy }
 import ./locations { Location }
 import ./marks { new_item_tag }
+import ./redact/hiding { OutgoingCopy }
 import ./rosters { Roster, are_unambiguous }
 import ./rules { Rule }
 import ./scopes { Scope }

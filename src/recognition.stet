@@ -5,8 +5,8 @@ import ./concealment { View, is_copy }
 import ./disclosure { points_into, shows_nothing_hidden }
 import ./fairness { item_in, key_in, member_in }
 import ./faithfulness { items_in }
-import ./hiding { OutgoingCopy }
 import ./locations { Location }
+import ./redact/hiding { OutgoingCopy }
 import ./refusals { Refused }
 import ./rosters { Roster }
 import ./rules { Rule }

@@ -3,9 +3,9 @@
 // and compares one value at a time, so it doesn't share the code's idea of where to check.
 import json { Tree }
 import ./agreement { agree, agree_in_member, is_same, leads_somewhere }
-import ./bindings { Means }
 import ./faithfulness { items_in }
 import ./patterns { Step }
+import ./restore/bindings { Means }
 import ./rules { Binding, Rule, RuleIndex }
 import ./scopes { Route, Scope, as_relative, past_member, written_beside }
 import ./staleness { Part }

@@ -2,9 +2,9 @@
 // for claims, and use none of the code that they judge.
 import json { Tree }
 import ./agreement { agree_in_member, is_displaced_in, is_same }
-import ./bindings { Means }
 import ./faithfulness { History, items_in }
 import ./patterns { Step }
+import ./restore/bindings { Means }
 import ./rules { RuleIndex }
 import ./scopes { past_item, past_member }
 

@@ -1,9 +1,9 @@
 // A plan says where each part of a merged record comes from. There are only two places: the
 // viewer's copy, and the record that's stored now.
 import json { Tree }
-import ./fairness { is_made_by }
+import ../fairness { is_made_by }
+import ../values { item_at, names_in_either }
 import ./lineups { Slot }
-import ./values { item_at, names_in_either }
 
 pub type Side = mine | stored
 

@@ -1,18 +1,18 @@
 // Puts the hidden values back into an edited copy, by walking it alongside the copy that was sent
 // and the original.
 import json { Fields, Tree }
+import ../disclosure { shows_nothing_hidden }
+import ../faithfulness { History, is_faithful, saved_names, with_omitted, without_tag }
+import ../grounds { is_grounded }
+import ../items
+import ../locations { Location }
+import ../marks { new_item_tag }
+import ../redact/hiding { OutgoingCopy }
+import ../refusals { Refused, refused }
+import ../rules { Cursor, Rule }
+import ../staleness { Part }
+import ../values { items_of }
 import ./bindings { Kept, Versions }
-import ./disclosure { shows_nothing_hidden }
-import ./faithfulness { History, is_faithful, saved_names, with_omitted, without_tag }
-import ./grounds { is_grounded }
-import ./hiding { OutgoingCopy }
-import ./items
-import ./locations { Location }
-import ./marks { new_item_tag }
-import ./refusals { Refused, refused }
-import ./rules { Cursor, Rule }
-import ./staleness { Part }
-import ./values { items_of }
 
 // What an edited value used to be, in the record and as the viewer saw it.
 type Source { original: read Tree, sent: read Tree }
@@ -47,7 +47,7 @@ fn Place.accepts_tag(self, tag: Tree) -> Bool {
 }
 
 // `sent` has to be the copy that `rules` made of `original`.
-pub fn merge(edited: Tree, sent: OutgoingCopy, original: Tree, rules: [Rule]) -> Tree
+pub fn unhide(edited: Tree, sent: OutgoingCopy, original: Tree, rules: [Rule]) -> Tree
     fails Refused {
   spec whole = Part { edited, history: History.at_top(sent, original, rules) }
 
@@ -61,11 +61,11 @@ pub fn merge(edited: Tree, sent: OutgoingCopy, original: Tree, rules: [Rule]) ->
   top = Place { source, cursor: Cursor.at_top(rules), location: :top, tag_name: sent.tag_name }
   var kept = Kept(proof_only(top.part(edited)))
   proof disclosure.grounded_refusals_show_nothing(edited, top.history())
-  merge_value(edited, top, edit kept)
+  unhide_value(edited, top, edit kept)
 }
 
 // Each of the functions below records the hidden values that it puts back in an empty `kept`.
-fn merge_value(edited: Tree, place: Place, edit kept: Kept) -> Tree fails Refused {
+fn unhide_value(edited: Tree, place: Place, edit kept: Kept) -> Tree fails Refused {
   proved require kept.part == place.part(edited)
   claim kept.part == old kept.part
   claim if fails refusal { is_grounded(refusal, kept.part) }
@@ -73,11 +73,11 @@ fn merge_value(edited: Tree, place: Place, edit kept: Kept) -> Tree fails Refuse
   claim if succeeds { place.admits(result, edited) }
   claim if succeeds { kept.part.honors_bindings(result) }
 
-  merged = match edited {
-    :null | :bool(_) | :number(_) => copy edited  // Or `merged` would be copied at each level.
-    :text(_) => merge_text(edited, place, edit kept)
-    :list(list) => merge_items(list, place, edit kept)
-    :object(fields) => merge_members(fields, place, edit kept)
+  restored = match edited {
+    :null | :bool(_) | :number(_) => copy edited  // Or `restored` would be copied at each level.
+    :text(_) => unhide_text(edited, place, edit kept)
+    :list(list) => unhide_items(list, place, edit kept)
+    :object(fields) => unhide_members(fields, place, edit kept)
   }
 
   if place.source is some(source) {
@@ -85,17 +85,17 @@ fn merge_value(edited: Tree, place: Place, edit kept: Kept) -> Tree fails Refuse
       original: source.original,
       sent: source.sent,
       edited,
-      merged,
+      restored,
       tag_name: place.tag_name,
     }
 
     kept.check_bindings(versions, place.cursor, place.location)
   }
 
-  merged
+  restored
 }
 
-fn merge_text(edited: Tree, place: Place, edit kept: Kept) -> Tree {
+fn unhide_text(edited: Tree, place: Place, edit kept: Kept) -> Tree {
   proved require edited is :text(_) and kept.part == place.part(edited)
 
   source = place.source else return edited
@@ -104,7 +104,7 @@ fn merge_text(edited: Tree, place: Place, edit kept: Kept) -> Tree {
   source.original
 }
 
-fn merge_items(edited: List<Tree>, place: Place, edit kept: Kept) -> Tree fails Refused {
+fn unhide_items(edited: List<Tree>, place: Place, edit kept: Kept) -> Tree fails Refused {
   proved require kept.part == place.part(:list(edited))
   claim kept.part == old kept.part
   claim if fails refusal { is_grounded(refusal, kept.part) }
@@ -114,25 +114,25 @@ fn merge_items(edited: List<Tree>, place: Place, edit kept: Kept) -> Tree fails 
 
   sent = if place.source is some(source) { items_of(source.sent) } else { [] }
   origins = items.follow(edited, sent, place.cursor.items(), place.tag_name, place.location)
-  var merged = List<Tree>()
+  var restored = List<Tree>()
   for index, item in edited {
-    invariant merged.size == index
+    invariant restored.size == index
     invariant every done in 0..index {
-      is_faithful(merged[done], edited[done], place.history().of_item(edited[done], done))
+      is_faithful(restored[done], edited[done], place.history().of_item(edited[done], done))
     }
 
     invariant kept.part == old kept.part and every done in 0..index { kept.covers_item(done) }
 
     inside = place.item(index, origins[index])
     var kept_inside = Kept(proof_only(inside.part(item)))
-    merged.push(merge_value(item, inside, edit kept_inside))
+    restored.push(unhide_value(item, inside, edit kept_inside))
     kept.add_item(index, origins[index], kept_inside)
   }
 
-  :list(merged)
+  :list(restored)
 }
 
-fn merge_members(edited: Box<Fields>, place: Place, edit kept: Kept) -> Tree fails Refused {
+fn unhide_members(edited: Box<Fields>, place: Place, edit kept: Kept) -> Tree fails Refused {
   proved require kept.part == place.part(:object(edited))
   claim kept.part == old kept.part
   claim if fails refusal { is_grounded(refusal, kept.part) }
@@ -165,7 +165,7 @@ fn merge_members(edited: Box<Fields>, place: Place, edit kept: Kept) -> Tree fai
       member = place.member(name)
       if member.cursor.has(:omitted) { fail refused(:forbidden_field, member.location) }
       var kept_inside = Kept(proof_only(member.part(value)))
-      members.push((name, merge_value(value, member, edit kept_inside)))
+      members.push((name, unhide_value(value, member, edit kept_inside)))
       kept.add_member(name, kept_inside)
     }
   }

@@ -1,10 +1,10 @@
 // A record or a copy as the viewer reads it, so that versions of it can be compared.
 import json { Tree }
-import ./faithfulness { without_tag }
-import ./fairness { has_hidden, is_outline, is_without_tags }
-import ./patterns { Step }
-import ./rules { Cursor }
-import ./values
+import ../fairness { has_hidden, is_outline, is_without_tags }
+import ../faithfulness { without_tag }
+import ../patterns { Step }
+import ../rules { Cursor }
+import ../values
 
 // Returns a value without its omitted fields, and with `true` for each secret that's set. Whatever
 // is decided from this can't depend on a hidden value.

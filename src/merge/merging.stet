@@ -1,26 +1,21 @@
 // Merges an edit with the changes that were stored after its copy was made.
 import json { Tree }
-import ./blanks
-import ./fairness { is_fair_merge }
-import ./hiding { OutgoingCopy }
+import ../blanks
+import ../fairness { is_fair_merge }
+import ../redact/hiding { OutgoingCopy }
+import ../refusals { Refused }
+import ../rules { Cursor, Rule }
+import ../scopes { Scope }
+import ../values
 import ./outlines { outline, without_tags }
 import ./planning { Place }
 import ./plans { Sides }
 import ./rebinding
-import ./refusals { Refused }
-import ./rules { Cursor, Rule }
-import ./scopes { Scope }
-import ./values
 
 // `sent` has to be the copy that `rules` made of `earlier`, and `edited` an edit of it that can be
 // restored.
-pub fn reconcile(
-  edited: Tree,
-  sent: OutgoingCopy,
-  earlier: Tree,
-  stored: Tree,
-  rules: [Rule],
-) -> Tree fails Refused {
+pub fn merge(edited: Tree, sent: OutgoingCopy, earlier: Tree, stored: Tree, rules: [Rule]) -> Tree
+    fails Refused {
   claim if fails refusal {
     refusal.reason == :conflict or refusal.reason == :locked_field and blanks.shows_blank(sent.tree)
   }

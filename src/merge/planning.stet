@@ -1,16 +1,16 @@
 // Plans a merge from the viewer's changes and the ones that were stored meanwhile. It's given only
 // outlines of the two records, so it never reads a hidden value.
 import json { Tree }
-import ./fairness { Changes, origin_at }
-import ./items { are_distinct }
-import ./keying { Matching }
+import ../fairness { Changes, origin_at }
+import ../items { are_distinct }
+import ../keying { Matching }
+import ../locations { Location }
+import ../refusals { Refused, refused }
+import ../rules { Cursor }
+import ../values { are_alike, item_at, names_in_either }
 import ./lineups { Slot }
-import ./locations { Location }
 import ./outlines { holds_hidden_at }
 import ./plans { Item, Plan }
-import ./refusals { Refused, refused }
-import ./rules { Cursor }
-import ./values { are_alike, item_at, names_in_either }
 
 // One place in the copy before and after the edit, and in the outline of each record. `mine` is
 // `edited` without its tags, and `location` is the nearest place that it has.

@@ -1,12 +1,12 @@
 // Gives an item that came back with no tag the tag of the one that was sent with its key. It reads
 // only the two copies, so it can't depend on a hidden value.
 import json { Fields, Tree }
-import ./hiding { OutgoingCopy }
-import ./items
-import ./keying
-import ./recognition { Identity, has_every_tag, is_retagged }
-import ./rules { Cursor, Rule }
-import ./values { item_at, items_of }
+import ../items
+import ../keying
+import ../recognition { Identity, has_every_tag, is_retagged }
+import ../redact/hiding { OutgoingCopy }
+import ../rules { Cursor, Rule }
+import ../values { item_at, items_of }
 
 // Returns none if no tag is missing from a list that has a key rule, which saves making a copy.
 pub fn retag(edited: Tree, sent: OutgoingCopy, rules: [Rule]) -> Tree? {

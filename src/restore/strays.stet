@@ -1,16 +1,16 @@
 // Finds the marks that are left of an edit once its hidden values are back. The viewer has pasted
 // those somewhere else, typed into them or brought them from another copy.
 import json { Tree }
-import ./concealment { is_exactly }
-import ./disclosure { points_into, shows_nothing_hidden }
-import ./faithfulness { History, is_faithful, items_in }
-import ./hiding { OutgoingCopy }
-import ./locations { Location }
-import ./marks { digits_of, has_digits, has_known_digits, resembles_mark }
-import ./refusals { Refused, refused }
-import ./rules { Cursor, Rule }
-import ./scopes { Scope }
-import ./values { items_of }
+import ../concealment { is_exactly }
+import ../disclosure { points_into, shows_nothing_hidden }
+import ../faithfulness { History, is_faithful, items_in }
+import ../locations { Location }
+import ../marks { digits_of, has_digits, has_known_digits, resembles_mark }
+import ../redact/hiding { OutgoingCopy }
+import ../refusals { Refused, refused }
+import ../rules { Cursor, Rule }
+import ../scopes { Scope }
+import ../values { items_of }
 
 // Text that the viewer was shown as the original's is real data, whatever it looks like. Text that
 // was hidden doesn't count, or the answer would tell them whether they had guessed it.

@@ -1,16 +1,16 @@
 // Refuses an untagged item that seems to have been moved from another list. It counts as new where
 // it is now, so its omitted fields would be lost. This reads only the two copies.
 import json { Tree }
-import ./disclosure { points_into, shows_nothing_hidden }
-import ./fairness { key_in }
-import ./hiding { OutgoingCopy }
-import ./keying
-import ./locations { Location }
-import ./recognition { has_every_tag }
-import ./refusals { Refused, refused }
+import ../disclosure { points_into, shows_nothing_hidden }
+import ../fairness { key_in }
+import ../keying
+import ../locations { Location }
+import ../recognition { has_every_tag }
+import ../redact/hiding { OutgoingCopy }
+import ../refusals { Refused, refused }
+import ../rules { Cursor, Rule, RuleIndex }
+import ../scopes { Scope }
 import ./retagging
-import ./rules { Cursor, Rule, RuleIndex }
-import ./scopes { Scope }
 
 // `edited` has to have each tag that a key stands in for, and none from another list. An item that
 // was removed from the untagged one's own list counts too, but `follow` has refused that already.

@@ -1,13 +1,13 @@
 // What the server keeps while a copy is out for editing.
 import json { Json, Tree }
 import sha256
-import ./concealment { View }
+import ../concealment { View }
+import ../marks { PlaceId }
+import ../refusals { Refused, refused }
+import ../rules { Rule }
+import ../scopes { Scope }
+import ../values
 import ./hiding { OutgoingCopy }
-import ./marks { PlaceId }
-import ./refusals { Refused, refused }
-import ./rules { Rule }
-import ./scopes { Scope }
-import ./values
 
 // It holds none of the record's values, and its size doesn't depend on the record's. One that was
 // stored before there were revisions has none, so it can be read but never fits.

@@ -1,35 +1,35 @@
 // Refuses an edit that keeps a hidden value but changes a field that it's bound to.
 import json { Tree }
-import ./faithfulness { items_in }
-import ./grounds { breaks_binding, is_along, past_names }
-import ./locations { Location }
-import ./patterns { Step }
-import ./refusals { Refused, refused }
-import ./rules { Cursor, RuleIndex }
-import ./scopes { past_item }
-import ./staleness { Part }
-import ./values { items_of }
+import ../faithfulness { items_in }
+import ../grounds { breaks_binding, is_along, past_names }
+import ../locations { Location }
+import ../patterns { Step }
+import ../refusals { Refused, refused }
+import ../rules { Cursor, RuleIndex }
+import ../scopes { past_item }
+import ../staleness { Part }
+import ../values { items_of }
 
 // One value at each stage of its round trip.
 pub data Versions {
   original: read Tree,
   sent: read Tree,
   edited: read Tree,
-  merged: read Tree,
+  restored: read Tree,
   tag_name: Str,
 }
 
 // The viewer's versions are compared too, so that a secret that's typed again always counts as
 // changed. Otherwise the answer would tell the viewer whether they had guessed it.
 fn Versions.has_changed(self) -> Bool {
-  not (values.agree_at(@sent, @edited, []) and values.agree_at(@original, @merged, []))
+  not (values.agree_at(@sent, @edited, []) and values.agree_at(@original, @restored, []))
 }
 
 // The same for an object, member by member. A hidden value whose place another has taken counts as
 // changed too, or the answer would tell the viewer whether the two are equal.
 fn Versions.changed_members(self, field: [Step]) -> List<Text> {
   values.changed_members(@sent, @edited, field)
-    + values.changed_members(@original, @merged, field)
+    + values.changed_members(@original, @restored, field)
     + values.displaced_members(@original, @sent, @edited, field, @tag_name)
 }
 
@@ -39,7 +39,7 @@ fn Versions.member(self, name: Str) -> Versions? {
     original: try @original.get(name),
     sent: try @sent.get(name),
     edited: try @edited.get(name),
-    merged: try @merged.get(name),
+    restored: try @restored.get(name),
   }
 }
 
@@ -49,7 +49,7 @@ fn Versions.item(self, index: Int, origin: Int) -> Versions {
     original: items_of(@original)[origin],
     sent: items_of(@sent)[origin],
     edited: items_of(@edited)[index],
-    merged: items_of(@merged)[index],
+    restored: items_of(@restored)[index],
   }
 }
 
@@ -127,10 +127,10 @@ pub fn Kept.check_bindings(self, versions: Versions, cursor: Cursor, location: L
     fails Refused {
   proved require @is_complete() and versions.are_of(@part) and location == @part.history.location
   proved require cursor.scope == @part.history.scope
-  claim succeeds == @part.honors_bindings_here(versions.merged)
+  claim succeeds == @part.honors_bindings_here(versions.restored)
   claim if fails refusal {
     any at: Location {
-      refusal.path == at.pointer() and breaks_binding(@part, versions.merged, refusal.reason, at)
+      refusal.path == at.pointer() and breaks_binding(@part, versions.restored, refusal.reason, at)
     }
   }
 
@@ -163,7 +163,7 @@ fn Kept.first_stale(
   location: Location,
 ) -> Stale? {
   proved require @is_complete() and versions.are_of(@part) and location == @part.history.location
-  claim is_verdict(result, @part, versions.merged, field, rule)
+  claim is_verdict(result, @part, versions.restored, field, rule)
 
   first = try @first_by_rule.get(rule)
   field_in_item = patterns.inside_items(field) else {
@@ -181,7 +181,7 @@ fn Kept.first_stale(
   // A value that was put back whole has no items here either, and nothing in it has changed.
   for index, item in @items {
     invariant every done in @items[..index] {
-      items_in(versions.merged).get(done.index) is some(saved)
+      items_in(versions.restored).get(done.index) is some(saved)
         and done.kept.part.honors(saved, field_in_item, rule)
     }
 
@@ -189,7 +189,7 @@ fn Kept.first_stale(
     stale = item.kept.first_stale(rule, field_in_item, own, location.item(item.index))
     if stale is some(found) {
       // Without this step, the proof takes a far longer search.
-      proof stale_item_is_enough(@part, versions.merged, field, rule, item.index, found)
+      proof stale_item_is_enough(@part, versions.restored, field, rule, item.index, found)
       return found
     }
   }
@@ -206,23 +206,23 @@ fn Kept.first_stale_in_members(
 ) -> Stale? {
   proved require @is_complete() and versions.are_of(@part) and location == @part.history.location
   proved require not field.is_empty() and versions.edited is :object(_)
-  claim is_verdict(result, @part, versions.merged, field, rule)
+  claim is_verdict(result, @part, versions.restored, field, rule)
 
   changed_names = versions.changed_members(field)
   prove every name: Text {
-    changed_names.has(name) == @part.has_changed_in(versions.merged, field, name)
+    changed_names.has(name) == @part.has_changed_in(versions.restored, field, name)
   }
 
   for index, member in @members {
     invariant every done in @members[..index] {
       every any_means: Means {
-        not @part.is_stale_in(done.name, versions.merged, field, rule, any_means)
+        not @part.is_stale_in(done.name, versions.restored, field, rule, any_means)
       }
     }
 
     means = member.kept.first_by_rule.get(rule) else continue
     if changed_names.any(name => name != member.name) {
-      prove @part.is_stale_in(member.name, versions.merged, field, rule, means)
+      prove @part.is_stale_in(member.name, versions.restored, field, rule, means)
       return Stale { means, changed: up_to_wildcard(location, field) }
     }
 
@@ -232,7 +232,7 @@ fn Kept.first_stale_in_members(
     rest = patterns.inside_member(field, member.name) else continue
     own = versions.member(member.name) else panic("only a member that was sent can keep a value")
     stale = member.kept.first_stale(rule, rest, own, location.member(member.name)) else continue
-    prove @part.is_stale_in(member.name, versions.merged, field, rule, stale.means)
+    prove @part.is_stale_in(member.name, versions.restored, field, rule, stale.means)
     return if field[0] is :wildcard { Stale { ..stale, changed: location } } else { stale }
   }
 
