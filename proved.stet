@@ -1,24 +1,24 @@
 // The promises that follow from the claims in writeback.stet. Nothing calls these functions.
 import json { Tree }
 import ./src/blanks
-import ./src/concealment { differ_only_in_hidden, is_exactly }
-import ./src/fairness { have_keys, key_in }
-import ./src/faithfulness { History }
+import ./src/definitions/bound_values { Bond, Neighbor, Way }
+import ./src/definitions/kept_values { Part }
+import ./src/definitions/merged_records { have_keys, key_in }
+import ./src/definitions/outgoing_copies { differ_only_in_hidden, is_exactly }
+import ./src/definitions/restored_records { History }
+import ./src/definitions/retagged_copies { has_every_tag }
+import ./src/definitions/scopes { Scope }
 import ./src/keying
+import ./src/lemmas/about_unedited_copies
 import ./src/marks
 import ./src/merge/outlines { outline }
-import ./src/recognition { has_every_tag }
 import ./src/redact/hiding { OutgoingCopy }
 import ./src/redact/receipts { Receipt, Redacted }
-import ./src/redirection { Bond, Neighbor, Way }
 import ./src/refusals { Refused }
 import ./src/restore/namesakes
 import ./src/restore/retagging
 import ./src/restore/transfers
 import ./src/rules { Cursor, Rule }
-import ./src/scopes { Scope }
-import ./src/staleness { Part }
-import ./src/unedited
 import ./src/values
 import ./writeback
 
@@ -33,8 +33,8 @@ pub fn unedited_copy_is_restored(record: Tree, rules: [Rule], revision: Str) -> 
 
   spec sent = OutgoingCopy { tree: redacted.outgoing, tag_name: redacted.tag_name }
   spec part = Part { edited: sent.tree, history: History.at_top(sent, record, rules) }
-  proof unedited.is_restored_exactly(part, receipts.view_of(redacted.receipt, record))
-  proof recognition.outgoing_copy_has_every_tag(
+  proof about_unedited_copies.is_restored_exactly(part, receipts.view_of(redacted.receipt, record))
+  proof retagged_copies.outgoing_copy_has_every_tag(
     sent.tree,
     record,
     receipts.view_of(redacted.receipt, record),
@@ -65,8 +65,8 @@ pub fn unedited_copy_saves_the_stored_record(
 
   spec sent = OutgoingCopy { tree: redacted.outgoing, tag_name: redacted.tag_name }
   spec part = Part { edited: sent.tree, history: History.at_top(sent, record, rules) }
-  proof unedited.is_restored_exactly(part, receipts.view_of(redacted.receipt, record))
-  proof recognition.outgoing_copy_has_every_tag(
+  proof about_unedited_copies.is_restored_exactly(part, receipts.view_of(redacted.receipt, record))
+  proof retagged_copies.outgoing_copy_has_every_tag(
     sent.tree,
     record,
     receipts.view_of(redacted.receipt, record),
@@ -76,7 +76,7 @@ pub fn unedited_copy_saves_the_stored_record(
   proof transfers.tagged_copy_has_none(sent.tree, sent, rules)
   proof namesakes.unedited_copy_has_none(sent, rules)
   proof blanks.unedited_copy_loses_none(sent.tree, part.history)
-  proof concealment.is_exactly_itself(sent.tree)
+  proof outgoing_copies.is_exactly_itself(sent.tree)
   Redacted { outgoing, receipt, .. } = redacted
   saved = writeback.merge(receipt, outgoing, record, revision, stored, stored_revision)
   proof_only(saved == stored)
@@ -124,7 +124,7 @@ pub fn kept_value_is_not_redirected(
 
   saved = writeback.restore(receipt, edited, original, revision)
   proof if bond.is_among(receipt.rules) {
-    redirection.honoring_is_enough(whole, saved, bond, way, own, other)
+    bound_values.honoring_is_enough(whole, saved, bond, way, own, other)
   }
 
   saved
@@ -151,7 +151,7 @@ pub fn kept_field_has_its_neighbors(
   }
 
   saved = writeback.restore(receipt, edited, original, revision)
-  proof redirection.honoring_keeps_neighbors(whole, saved, neighbor, way, own, other)
+  proof bound_values.honoring_keeps_neighbors(whole, saved, neighbor, way, own, other)
   saved
 }
 
@@ -172,11 +172,11 @@ pub proof fn copy_shows_nothing_hidden(
     is_exactly(one.outgoing, other.outgoing) and one.tag_name == other.tag_name
   }
 
-  concealment.names_ignore_hidden(first, second, Scope.at_top(rules), marks.usual_tag_name)
+  outgoing_copies.names_ignore_hidden(first, second, Scope.at_top(rules), marks.usual_tag_name)
   if receipts.redact(first, rules, first_revision, seed) returns one
       and receipts.redact(second, rules, second_revision, seed) returns other {
     view = receipts.view_of(one.receipt, first)
-    concealment.copies_ignore_hidden(first, second, one.outgoing, other.outgoing, view)
+    outgoing_copies.copies_ignore_hidden(first, second, one.outgoing, other.outgoing, view)
   }
 }
 
@@ -188,7 +188,7 @@ pub proof fn outline_shows_nothing_hidden(first: Tree, second: Tree, rules: [Rul
 
   one = outline(first, Cursor.at_top(rules))
   other = outline(second, Cursor.at_top(rules))
-  fairness.outlines_ignore_hidden(first, second, one, other, Scope.at_top(rules))
+  merged_records.outlines_ignore_hidden(first, second, one, other, Scope.at_top(rules))
 }
 
 // An item whose key wasn't edited is never taken for another, wherever it's moved. And it's always

@@ -4,15 +4,17 @@ pub module
 
 import json { Tree }
 import ./src/blanks
-import ./src/concealment { is_copy }
-import ./src/disclosure { shows_nothing_hidden }
-import ./src/fairness { is_fair_merge }
-import ./src/faithfulness { History, is_faithful }
-import ./src/grounds { is_grounded }
+import ./src/definitions/kept_values { Part }
+import ./src/definitions/merged_records { is_fair_merge }
+import ./src/definitions/outgoing_copies { is_copy }
+import ./src/definitions/refusal_grounds { is_grounded }
+import ./src/definitions/refusal_paths { shows_nothing_hidden }
+import ./src/definitions/restored_records { History, is_faithful }
+import ./src/definitions/retagged_copies { Identity, has_every_tag, is_retagged }
+import ./src/definitions/scopes { Scope }
 import ./src/marks
 import ./src/merge/merging
 import ./src/patterns
-import ./src/recognition { Identity, has_every_tag, is_retagged }
 import ./src/redact/receipts
 import ./src/refusals
 import ./src/restore/namesakes
@@ -21,8 +23,6 @@ import ./src/restore/strays
 import ./src/restore/transfers
 import ./src/restore/unhiding
 import ./src/rules
-import ./src/scopes { Scope }
-import ./src/staleness { Part }
 import ./src/values
 
 // Says what to hide, or which member is a list item's key. Make one with `Rule.secret`, `Rule.omit`
@@ -143,7 +143,7 @@ pub fn restore(receipt: Receipt, edited: Tree, original: Tree, revision: Str) ->
   sent = receipts.sent_copy(receipt, original, revision)
   retagged = retagging.retag(edited, sent, receipt.rules)
   tagged = retagged else edited
-  proof recognition.refusals_point_into_the_edit(
+  proof retagged_copies.refusals_point_into_the_edit(
     tagged,
     edited,
     Identity.at_top(sent, receipt.rules),

@@ -1,18 +1,18 @@
 // Refuses an edit that drops an object which looked empty, but holds an omitted field. Some pages
 // leave such an object out, or send [] or null for it, though the viewer touched nothing.
 import json { Tree }
-import ./disclosure { points_into }
-import ./fairness { has_hidden, member_in, weight_of }
-import ./faithfulness { History, items_in, names_in }
+import ./definitions/merged_records { has_hidden, member_in, weight_of }
+import ./definitions/refusal_paths { points_into }
+import ./definitions/restored_records { History, items_in, names_in }
+import ./definitions/retagged_copies { Identity, is_retagged }
+import ./definitions/rosters { are_unambiguous }
 import ./items
 import ./locations { Location }
 import ./merge/outlines { holds_hidden_at, outline }
 import ./merge/plans { Plan, Sides }
-import ./recognition { Identity, is_retagged }
 import ./redact/hiding { OutgoingCopy }
 import ./refusals { Refused, refused }
 import ./restore/strays { mentions }
-import ./rosters { are_unambiguous }
 import ./rules { Cursor, Rule }
 import ./values { items_of }
 
@@ -349,7 +349,7 @@ pub proof fn refusals_name_the_edit(
     }
   }
 
-  recognition.refusals_point_into_the_edit(tagged, edited, identity)
+  retagged_copies.refusals_point_into_the_edit(tagged, edited, identity)
   prove every at: Location {
     if names_what_was_sent(at, tagged, history) { names_what_was_sent(at, edited, history) }
   }

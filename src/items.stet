@@ -1,12 +1,12 @@
 // Follows a list's items through moves, insertions and deletions. It goes by their marks alone, and
 // never guesses from a position or a likeness.
 import json { Tree }
-import ./grounds { has_bad_item }
-import ./locations { Location }
-import ./refusals { Refused, refused }
-import ./rosters {
+import ./definitions/refusal_grounds { has_bad_item }
+import ./definitions/rosters {
   Roster, are_unambiguous, drops_an_item, is_untagged, marks_carried, origin_among, share_a_mark,
 }
+import ./locations { Location }
+import ./refusals { Refused, refused }
 import ./rules { Cursor }
 
 // Returns the index in `sent` that each edited item came from, or none for a new item. `cursor` is

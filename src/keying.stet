@@ -1,8 +1,8 @@
 // Matches the items of two versions of a list, by their keys.
 import json { Tree }
-import ./fairness { have_keys, key_in, origins_by_key }
-import ./recognition { key_owner, sole_owner }
-import ./rosters { Roster }
+import ./definitions/merged_records { have_keys, key_in, origins_by_key }
+import ./definitions/retagged_copies { key_owner, sole_owner }
+import ./definitions/rosters { Roster }
 import ./rules { Cursor }
 import ./values
 

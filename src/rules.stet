@@ -1,8 +1,8 @@
 // Rules say which values are hidden and which are keys, and a Cursor follows them down through a
 // record.
 import json { Json, Tree }
+import ./definitions/scopes { Scope }
 import ./patterns { BadPath, Pattern, Step }
-import ./scopes { Scope }
 import ./values
 
 pub type Treatment = secret | omitted | key

@@ -1,8 +1,10 @@
 // Picks out parts of JSON values, and compares them.
 import json { Tree }
-import ./agreement { agree, agree_in_member, is_displaced, is_displaced_in, leads_somewhere }
-import ./concealment { is_exactly }
-import ./fairness { member_in }
+import ./definitions/equality {
+  agree, agree_in_member, is_displaced, is_displaced_in, leads_somewhere,
+}
+import ./definitions/merged_records { member_in }
+import ./definitions/outgoing_copies { is_exactly }
 import ./patterns { Step }
 
 // Returns one spelling for a value. Browsers and databases reorder members and respell numbers, so

@@ -1,11 +1,11 @@
 // Merges an edit with the changes that were stored after its copy was made.
 import json { Tree }
 import ../blanks
-import ../fairness { is_fair_merge }
+import ../definitions/merged_records { is_fair_merge }
+import ../definitions/scopes { Scope }
 import ../redact/hiding { OutgoingCopy }
 import ../refusals { Refused }
 import ../rules { Cursor, Rule }
-import ../scopes { Scope }
 import ../values
 import ./outlines { outline, without_tags }
 import ./planning { Place }

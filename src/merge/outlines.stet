@@ -1,7 +1,7 @@
 // A record or a copy as the viewer reads it, so that versions of it can be compared.
 import json { Tree }
-import ../fairness { has_hidden, is_outline, is_without_tags }
-import ../faithfulness { without_tag }
+import ../definitions/merged_records { has_hidden, is_outline, is_without_tags }
+import ../definitions/restored_records { without_tag }
 import ../patterns { Step }
 import ../rules { Cursor }
 import ../values

@@ -1,7 +1,7 @@
 // Plans a merge from the viewer's changes and the ones that were stored meanwhile. It's given only
 // outlines of the two records, so it never reads a hidden value.
 import json { Tree }
-import ../fairness { Changes, origin_at }
+import ../definitions/merged_records { Changes, origin_at }
 import ../items { are_distinct }
 import ../keying { Matching }
 import ../locations { Location }

@@ -1,7 +1,7 @@
 // A plan says where each part of a merged record comes from. There are only two places: the
 // viewer's copy, and the record that's stored now.
 import json { Tree }
-import ../fairness { is_made_by }
+import ../definitions/merged_records { is_made_by }
 import ../values { item_at, names_in_either }
 import ./lineups { Slot }
 

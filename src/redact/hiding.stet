@@ -1,9 +1,9 @@
 // Makes the outgoing copy of a record.
 import json { Fields, Tree }
-import ../concealment { View, is_copy, shows_name }
+import ../definitions/outgoing_copies { View, is_copy, shows_name }
+import ../definitions/scopes { Scope }
 import ../marks { PlaceId, usual_tag_name }
 import ../rules { Cursor, Rule }
-import ../scopes { Scope }
 
 // `tag_name` is the member that holds a list item's tag.
 pub data OutgoingCopy { tree: Tree, tag_name: Text }

@@ -1,11 +1,11 @@
 // What the server keeps while a copy is out for editing.
 import json { Json, Tree }
 import sha256
-import ../concealment { View }
+import ../definitions/outgoing_copies { View }
+import ../definitions/scopes { Scope }
 import ../marks { PlaceId }
 import ../refusals { Refused, refused }
 import ../rules { Rule }
-import ../scopes { Scope }
 import ../values
 import ./hiding { OutgoingCopy }
 

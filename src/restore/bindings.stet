@@ -1,13 +1,13 @@
 // Refuses an edit that keeps a hidden value but changes a field that it's bound to.
 import json { Tree }
-import ../faithfulness { items_in }
-import ../grounds { breaks_binding, is_along, past_names }
+import ../definitions/kept_values { Part }
+import ../definitions/refusal_grounds { breaks_binding, is_along, past_names }
+import ../definitions/restored_records { items_in }
+import ../definitions/scopes { past_item }
 import ../locations { Location }
 import ../patterns { Step }
 import ../refusals { Refused, refused }
 import ../rules { Cursor, RuleIndex }
-import ../scopes { past_item }
-import ../staleness { Part }
 import ../values { items_of }
 
 // One value at each stage of its round trip.

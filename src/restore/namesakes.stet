@@ -2,17 +2,17 @@
 // reader that ignores the case of names would take it for that one.
 import json { Fields, Tree }
 import unicode
-import ../disclosure { points_into, shows_nothing_hidden }
-import ../fairness { item_in, member_in }
-import ../faithfulness { items_in }
+import ../definitions/merged_records { item_in, member_in }
+import ../definitions/refusal_paths { points_into, shows_nothing_hidden }
+import ../definitions/restored_records { items_in }
+import ../definitions/rosters { Roster }
+import ../definitions/scopes { Scope, begins_with, past_member }
 import ../items
 import ../locations { Location }
 import ../patterns { Pattern }
 import ../redact/hiding { OutgoingCopy }
 import ../refusals { Refused, refused }
-import ../rosters { Roster }
 import ../rules { Cursor, Rule }
-import ../scopes { Scope, begins_with, past_member }
 import ../values { item_at, items_of }
 
 pub fn refuse_any(edited: Tree, sent: OutgoingCopy, rules: [Rule]) fails Refused {

@@ -1,15 +1,15 @@
 // Finds the marks that are left of an edit once its hidden values are back. The viewer has pasted
 // those somewhere else, typed into them or brought them from another copy.
 import json { Tree }
-import ../concealment { is_exactly }
-import ../disclosure { points_into, shows_nothing_hidden }
-import ../faithfulness { History, is_faithful, items_in }
+import ../definitions/outgoing_copies { is_exactly }
+import ../definitions/refusal_paths { points_into, shows_nothing_hidden }
+import ../definitions/restored_records { History, is_faithful, items_in }
+import ../definitions/scopes { Scope }
 import ../locations { Location }
 import ../marks { digits_of, has_digits, has_known_digits, resembles_mark }
 import ../redact/hiding { OutgoingCopy }
 import ../refusals { Refused, refused }
 import ../rules { Cursor, Rule }
-import ../scopes { Scope }
 import ../values { items_of }
 
 // Text that the viewer was shown as the original's is real data, whatever it looks like. Text that
@@ -137,7 +137,7 @@ fn Search.check(self, restored: Tree, edited: Tree, location: Location, history:
     found.is_in(restored, edited, location, @tag_name) and @rejects(found.text)
   }
 
-  proof faithfulness.members_are_edited_or_omitted(restored, edited, history)
+  proof restored_records.members_are_edited_or_omitted(restored, edited, history)
   match edited {
     :null | :bool(_) | :number(_) => {}
     :text(text) => if restored == edited { @check_text(text, location) }

@@ -1,15 +1,15 @@
 // Refuses an untagged item that seems to have been moved from another list. It counts as new where
 // it is now, so its omitted fields would be lost. This reads only the two copies.
 import json { Tree }
-import ../disclosure { points_into, shows_nothing_hidden }
-import ../fairness { key_in }
+import ../definitions/merged_records { key_in }
+import ../definitions/refusal_paths { points_into, shows_nothing_hidden }
+import ../definitions/retagged_copies { has_every_tag }
+import ../definitions/scopes { Scope }
 import ../keying
 import ../locations { Location }
-import ../recognition { has_every_tag }
 import ../redact/hiding { OutgoingCopy }
 import ../refusals { Refused, refused }
 import ../rules { Cursor, Rule, RuleIndex }
-import ../scopes { Scope }
 import ./retagging
 
 // `edited` has to have each tag that a key stands in for, and none from another list. An item that

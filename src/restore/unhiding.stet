@@ -1,16 +1,18 @@
 // Puts the hidden values back into an edited copy, by walking it alongside the copy that was sent
 // and the original.
 import json { Fields, Tree }
-import ../disclosure { shows_nothing_hidden }
-import ../faithfulness { History, is_faithful, saved_names, with_omitted, without_tag }
-import ../grounds { is_grounded }
+import ../definitions/kept_values { Part }
+import ../definitions/refusal_grounds { is_grounded }
+import ../definitions/refusal_paths { shows_nothing_hidden }
+import ../definitions/restored_records {
+  History, is_faithful, saved_names, with_omitted, without_tag,
+}
 import ../items
 import ../locations { Location }
 import ../marks { new_item_tag }
 import ../redact/hiding { OutgoingCopy }
 import ../refusals { Refused, refused }
 import ../rules { Cursor, Rule }
-import ../staleness { Part }
 import ../values { items_of }
 import ./bindings { Kept, Versions }
 
@@ -60,7 +62,7 @@ pub fn unhide(edited: Tree, sent: OutgoingCopy, original: Tree, rules: [Rule]) -
   source = Source { original, sent: sent.tree }
   top = Place { source, cursor: Cursor.at_top(rules), location: :top, tag_name: sent.tag_name }
   var kept = Kept(proof_only(top.part(edited)))
-  proof disclosure.grounded_refusals_show_nothing(edited, top.history())
+  proof refusal_paths.grounded_refusals_show_nothing(edited, top.history())
   unhide_value(edited, top, edit kept)
 }
 

@@ -1,14 +1,14 @@
 // The harm that bindings are there to stop: a hidden value that's kept, while a value at its bound
-// path is another. Unlike staleness.stet, this follows the whole path from the top of the record,
+// path is another. Unlike kept_values.stet, this follows the whole path from the top of the record,
 // and compares one value at a time, so it doesn't share the code's idea of where to check.
 import json { Tree }
-import ./agreement { agree, agree_in_member, is_same, leads_somewhere }
-import ./faithfulness { items_in }
-import ./patterns { Step }
-import ./restore/bindings { Means }
-import ./rules { Binding, Rule, RuleIndex }
+import ../patterns { Step }
+import ../restore/bindings { Means }
+import ../rules { Binding, Rule, RuleIndex }
+import ./equality { agree, agree_in_member, is_same, leads_somewhere }
+import ./kept_values { Part }
+import ./restored_records { items_in }
 import ./scopes { Route, Scope, as_relative, past_member, written_beside }
-import ./staleness { Part }
 
 // The way to one value.
 pub type Way = start | member(Way, Text) | item(Way, Int)

@@ -1,14 +1,14 @@
 // What it means for a merge to keep both sides' changes, and to take each value from its own place.
 // These definitions are for claims, and all that they share with the code is `normal_form`.
 import json { Tree }
-import ./agreement { is_same }
-import ./concealment { differ_only_in_hidden, is_exactly }
-import ./faithfulness { items_in, without_tag }
-import ./merge/lineups { Slot }
-import ./merge/plans { Plan }
+import ../merge/lineups { Slot }
+import ../merge/plans { Plan }
+import ../values { normal_form }
+import ./equality { is_same }
+import ./outgoing_copies { differ_only_in_hidden, is_exactly }
+import ./restored_records { items_in, without_tag }
 import ./rosters { Roster }
 import ./scopes { Scope }
-import ./values { normal_form }
 
 // Whether `shown` is `value` without its omitted fields, and with `true` for each secret that's
 // set.

@@ -1,11 +1,11 @@
 // Which hidden values an edit keeps, and when keeping one breaks a binding. These definitions are
 // for claims, and use none of the code that they judge.
 import json { Tree }
-import ./agreement { agree_in_member, is_displaced_in, is_same }
-import ./faithfulness { History, items_in }
-import ./patterns { Step }
-import ./restore/bindings { Means }
-import ./rules { RuleIndex }
+import ../patterns { Step }
+import ../restore/bindings { Means }
+import ../rules { RuleIndex }
+import ./equality { agree_in_member, is_displaced_in, is_same }
+import ./restored_records { History, items_in }
 import ./scopes { past_item, past_member }
 
 // One part of an edit. `edited` is none for an omitted field, which the viewer keeps unseen.

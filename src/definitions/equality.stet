@@ -1,11 +1,11 @@
 // What it means for a field to be unchanged. These definitions are for claims, and all that they
 // share with the code is `normal_form`.
 import json { Tree }
-import ./concealment { is_exactly }
-import ./faithfulness { items_in }
-import ./patterns { Step }
+import ../patterns { Step }
+import ../values { normal_form }
+import ./outgoing_copies { is_exactly }
+import ./restored_records { items_in }
 import ./scopes { past_item, past_member }
-import ./values { normal_form }
 
 pub spec fn is_same(before: Tree, after: Tree) -> Bool {
   is_exactly(before, after) or normal_form(before) is some(form) and normal_form(after) == form

@@ -1,13 +1,13 @@
 // What a refusal's path may tell the viewer. This doesn't go by why the edit was refused.
 import json { Tree }
-import ./faithfulness { History }
-import ./grounds { has_fault, is_along, past_names }
-import ./locations { Location }
-import ./patterns { Step }
-import ./refusals { Reason, Refused }
-import ./rules { Rule, RuleIndex }
+import ../locations { Location }
+import ../patterns { Step }
+import ../refusals { Reason, Refused }
+import ../rules { Rule, RuleIndex }
+import ./kept_values { Part }
+import ./refusal_grounds { has_fault, is_along, past_names }
+import ./restored_records { History }
 import ./scopes { past_item, past_member, written_beside }
-import ./staleness { Part }
 
 // Whether the path is made only of what the viewer sent, and of names that a binding spells out.
 pub spec fn shows_nothing_hidden(

@@ -1,19 +1,21 @@
 // Lemmas that an unedited copy has no fault, and that the only faithful way to save it is as the
 // original. proved.stet states the promise that they lead to.
 import json { Tree }
-import ./agreement { agree, agree_in_member, is_displaced, is_displaced_in }
-import ./concealment { View, is_copy, is_exactly }
-import ./faithfulness { is_faithful, items_in, names_in, saved_names, with_omitted, without_tag }
-import ./grounds { breaks_binding, has_bad_item, has_fault }
-import ./locations { Location }
-import ./patterns { Step }
-import ./refusals { Reason }
-import ./restore/bindings { Means }
-import ./restore/strays { Writing }
-import ./rosters { Roster, are_unambiguous, marks_carried }
-import ./rules { RuleIndex }
-import ./scopes { Scope, past_item, past_member }
-import ./staleness { Part }
+import ../definitions/equality { agree, agree_in_member, is_displaced, is_displaced_in }
+import ../definitions/kept_values { Part }
+import ../definitions/outgoing_copies { View, is_copy, is_exactly }
+import ../definitions/refusal_grounds { breaks_binding, has_bad_item, has_fault }
+import ../definitions/restored_records {
+  is_faithful, items_in, names_in, saved_names, with_omitted, without_tag,
+}
+import ../definitions/rosters { Roster, are_unambiguous, marks_carried }
+import ../definitions/scopes { Scope, past_item, past_member }
+import ../locations { Location }
+import ../patterns { Step }
+import ../refusals { Reason }
+import ../restore/bindings { Means }
+import ../restore/strays { Writing }
+import ../rules { RuleIndex }
 
 // An item that has no mark comes back as though it were new, but then nothing in it was hidden.
 pub spec fn is_unedited(part: Part, original: Tree, view: View) -> Bool {

@@ -1,6 +1,6 @@
 // What it means for an outgoing copy to show all that's visible, and nothing that's hidden.
 import json { Tree }
-import ./marks { PlaceId, usual_tag_name }
+import ../marks { PlaceId, usual_tag_name }
 import ./scopes { Scope }
 
 // What may be shown at one place in a record. Its `id` comes from the seed and the way there.

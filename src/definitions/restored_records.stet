@@ -1,11 +1,11 @@
 // What it means for a saved record to have the viewer's edits, and hidden values only where they
 // belong. These definitions are for claims, and use none of the code that they judge.
 import json { Tree }
-import ./locations { Location }
-import ./marks { new_item_tag }
-import ./redact/hiding { OutgoingCopy }
+import ../locations { Location }
+import ../marks { new_item_tag }
+import ../redact/hiding { OutgoingCopy }
+import ../rules { Rule }
 import ./rosters { Roster, are_unambiguous }
-import ./rules { Rule }
 import ./scopes { Scope }
 
 // What an edited value used to be. For one that the viewer added, both trees are null.

@@ -1,15 +1,15 @@
 // What it means for a key to stand in for a missing tag. These definitions are for claims, and all
 // that they share with the code is `normal_form`.
 import json { Tree }
-import ./concealment { View, is_copy }
-import ./disclosure { points_into, shows_nothing_hidden }
-import ./fairness { item_in, key_in, member_in }
-import ./faithfulness { items_in }
-import ./locations { Location }
-import ./redact/hiding { OutgoingCopy }
-import ./refusals { Refused }
+import ../locations { Location }
+import ../redact/hiding { OutgoingCopy }
+import ../refusals { Refused }
+import ../rules { Rule }
+import ./merged_records { item_in, key_in, member_in }
+import ./outgoing_copies { View, is_copy }
+import ./refusal_paths { points_into, shows_nothing_hidden }
+import ./restored_records { items_in }
 import ./rosters { Roster }
-import ./rules { Rule }
 import ./scopes { Scope }
 
 // Whether each object in a list that has a key rule has a tag, at any depth.

@@ -1,14 +1,14 @@
 // When an edit may be refused, and where the refusal may point. These definitions are for claims,
 // and use none of the code that they judge. Stray placeholders have theirs in strays.stet.
 import json { Tree }
-import ./faithfulness { History, is_faithful }
-import ./locations { Location }
-import ./patterns { Step }
-import ./refusals { Reason, Refused }
+import ../locations { Location }
+import ../patterns { Step }
+import ../refusals { Reason, Refused }
+import ../rules { RuleIndex }
+import ./kept_values { Part }
+import ./restored_records { History, is_faithful }
 import ./rosters { Roster, are_unambiguous }
-import ./rules { RuleIndex }
 import ./scopes { past_item, past_member }
-import ./staleness { Part }
 
 pub spec fn is_grounded(refusal: Refused, part: Part) -> Bool {
   any at: Location {

@@ -1,9 +1,9 @@
 // What the rules say about one place in a record. These definitions are for claims, and use none of
 // the code that they judge.
 import json { Tree }
-import ./agreement { leads_somewhere }
-import ./patterns { Pattern, Step }
-import ./rules { Binding, Rule, RuleIndex, Treatment }
+import ../patterns { Pattern, Step }
+import ../rules { Binding, Rule, RuleIndex, Treatment }
+import ./equality { leads_somewhere }
 
 // The way from the top of a record to a place in it. Rules don't tell a list's items apart.
 pub spec type Route = top | member(Route, Text) | item(Route)
