@@ -1,18 +1,19 @@
 // Refuses an edit that drops an object which looked empty, but holds an omitted field. Some pages
 // leave such an object out, or send [] or null for it, though the viewer touched nothing.
 import json { Tree }
-import ./definitions/merged_records { has_hidden, member_in, weight_of }
 import ./definitions/refusal_paths { points_into }
-import ./definitions/restored_records { History, items_in, names_in }
-import ./definitions/retagged_copies { Identity, is_retagged }
+import ./definitions/restored_records { History }
+import ./definitions/retagged_copies { Identity, is_retagged, refusals_point_into_the_edit }
 import ./definitions/rosters { are_unambiguous }
+import ./definitions/scopes { has_hidden }
+import ./definitions/trees { items_in, member_in, mentions, names_in, weight_of }
+import ./hidden_values { holds_hidden_at }
 import ./items
 import ./locations { Location }
-import ./merge/outlines { holds_hidden_at, outline }
+import ./merge/outlines { outline }
 import ./merge/plans { Plan, Sides }
 import ./redact/hiding { OutgoingCopy }
 import ./refusals { Refused, refused }
-import ./restore/strays { mentions }
 import ./rules { Cursor, Rule }
 import ./values { items_of }
 
@@ -349,7 +350,7 @@ pub proof fn refusals_name_the_edit(
     }
   }
 
-  retagged_copies.refusals_point_into_the_edit(tagged, edited, identity)
+  refusals_point_into_the_edit(tagged, edited, identity)
   prove every at: Location {
     if names_what_was_sent(at, tagged, history) { names_what_was_sent(at, edited, history) }
   }

@@ -3,7 +3,8 @@
 import json { Tree }
 import ./definitions/refusal_grounds { has_bad_item }
 import ./definitions/rosters {
-  Roster, are_unambiguous, drops_an_item, is_untagged, marks_carried, origin_among, share_a_mark,
+  Roster, are_distinct, are_unambiguous, drops_an_item, is_untagged, marks_carried, origin_among,
+  share_a_mark,
 }
 import ./locations { Location }
 import ./refusals { Refused, refused }
@@ -200,11 +201,5 @@ fn lacks_tag(item: Tree, tag_name: Str) -> Bool {
     :null | :bool(_) | :number(_) | :text(_) => false
     :object(_) => item.get(tag_name) is none
     :list(items) => items.any(inner => lacks_tag(inner, tag_name))
-  }
-}
-
-pub spec fn are_distinct(origins: [Int?]) -> Bool {
-  every later in 0..origins.size {
-    every earlier in 0..later { origins[later] is none or origins[later] != origins[earlier] }
   }
 }

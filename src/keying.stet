@@ -1,7 +1,6 @@
 // Matches the items of two versions of a list, by their keys.
 import json { Tree }
-import ./definitions/merged_records { have_keys, key_in, origins_by_key }
-import ./definitions/retagged_copies { key_owner, sole_owner }
+import ./definitions/item_keys { have_keys, key_in, key_owner, origins_by_key, sole_owner }
 import ./definitions/rosters { Roster }
 import ./rules { Cursor }
 import ./values

@@ -1,7 +1,7 @@
 // Rules say which values are hidden and which are keys, and a Cursor follows them down through a
 // record.
 import json { Json, Tree }
-import ./definitions/scopes { Scope }
+import ./definitions/scopes { Scope, written_beside }
 import ./patterns { BadPath, Pattern, Step }
 import ./values
 
@@ -97,7 +97,7 @@ fn bind(hidden: [Step], path: Str) -> Binding fails BadPath {
 
 // Returns the bound paths as they were written, except for those that are known to be from the top.
 fn Rule.relative_paths(self) -> List<Pattern> {
-  claim result == scopes.written_beside(self)
+  claim result == written_beside(self)
 
   start = patterns.steps_before_last_name(@pattern)
   var paths = List<Pattern>()

@@ -1,10 +1,7 @@
 // Picks out parts of JSON values, and compares them.
 import json { Tree }
-import ./definitions/equality {
-  agree, agree_in_member, is_displaced, is_displaced_in, leads_somewhere,
-}
-import ./definitions/merged_records { member_in }
-import ./definitions/outgoing_copies { is_exactly }
+import ./definitions/equality { agree, agree_in_member, is_exactly }
+import ./definitions/trees { leads_somewhere, member_in }
 import ./patterns { Step }
 
 // Returns one spelling for a value. Browsers and databases reorder members and respell numbers, so
@@ -127,62 +124,7 @@ fn has_changed(before: Tree, after: Tree, pattern: [Step], name: Str) -> Bool {
   }
 }
 
-// Whether `pattern` leads to something that the viewer wasn't shown, within an item or a secret
-// whose place another has taken.
-fn displaces_hidden(
-  original: Tree,
-  sent: Tree,
-  edited: Tree,
-  pattern: [Step],
-  tag_name: Str,
-) -> Bool {
-  claim result == is_displaced(original, sent, edited, pattern, tag_name)
-
-  if has_lost_mark(sent, edited, tag_name) { return not agree_at(original, sent, pattern) }
-
-  rest_in_items = patterns.inside_items(pattern) else return false
-  for index, item in items_of(original) {
-    shown = items_of(sent).get(index) else continue
-    now = items_of(edited).get(index) else continue
-    if displaces_hidden(item, shown, now, rest_in_items, tag_name) { return true }
-  }
-
-  not displaced_members(original, sent, edited, pattern, tag_name).is_empty()
-}
-
-// Returns the names of the members for which that's so.
-pub fn displaced_members(
-  original: Tree,
-  sent: Tree,
-  edited: Tree,
-  pattern: [Step],
-  tag_name: Str,
-) -> List<Text> {
-  claim every name: Text {
-    result.has(name) == is_displaced_in(original, sent, edited, pattern, tag_name, name)
-  }
-
-  var displaced = List<Text>()
-  for name in names_of(original) {
-    if patterns.inside_member(pattern, name) is some(rest)
-        and original.get(name) is some(was)
-        and sent.get(name) is some(shown)
-        and edited.get(name) is some(now)
-        and displaces_hidden(was, shown, now, rest, tag_name) {
-      displaced.push(name)
-    }
-  }
-
-  displaced
-}
-
-// Visible text passes for a placeholder here, but then it agrees with the original.
-fn has_lost_mark(sent: Tree, edited: Tree, tag_name: Str) -> Bool {
-  if sent is :text(_) { return edited != sent }
-  sent.get(tag_name) is some(tag) and edited.get(tag_name) != tag
-}
-
-fn names_of(value: Tree) -> [Text] {
+pub fn names_of(value: Tree) -> [Text] {
   if value is :object(fields) { fields.names } else { [] }
 }
 

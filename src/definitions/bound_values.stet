@@ -5,10 +5,10 @@ import json { Tree }
 import ../patterns { Step }
 import ../restore/bindings { Means }
 import ../rules { Binding, Rule, RuleIndex }
-import ./equality { agree, agree_in_member, is_same, leads_somewhere }
+import ./equality { agree, agree_in_member, is_same }
 import ./kept_values { Part }
-import ./restored_records { items_in }
 import ./scopes { Route, Scope, as_relative, past_member, written_beside }
+import ./trees { items_in, leads_somewhere }
 
 // The way to one value.
 pub type Way = start | member(Way, Text) | item(Way, Int)

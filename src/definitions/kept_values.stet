@@ -4,9 +4,10 @@ import json { Tree }
 import ../patterns { Step }
 import ../restore/bindings { Means }
 import ../rules { RuleIndex }
-import ./equality { agree_in_member, is_displaced_in, is_same }
-import ./restored_records { History, items_in }
+import ./equality { agree, agree_in_member, is_same }
+import ./restored_records { History }
 import ./scopes { past_item, past_member }
+import ./trees { items_in }
 
 // One part of an edit. `edited` is none for an omitted field, which the viewer keeps unseen.
 pub spec data Part { edited: Tree?, history: History }
@@ -144,4 +145,46 @@ pub spec fn Part.honors(self, saved: Tree, field: [Step], rule: RuleIndex) -> Bo
 
 pub spec fn Part.bound_fields(self, rule: RuleIndex) -> [List<Step>] {
   @history.scope.bound_fields(rule, @history.original is :list(_))
+}
+
+// Whether `path` passes a place that no longer has the mark that it was sent with, and from there
+// leads to something that the copy didn't show as it is.
+pub spec fn is_displaced(
+  original: Tree,
+  sent: Tree,
+  edited: Tree,
+  path: [Step],
+  tag_name: Str,
+) -> Bool {
+  decreases (original.weight(), 1)
+
+  has_lost_tag = sent.member_named(tag_name) is some(tag) and edited.member_named(tag_name) != tag
+  has_lost_placeholder = sent is :text(_) and edited != sent
+  if has_lost_tag or has_lost_placeholder { return not agree(original, sent, path) }
+  (any index, item in items_in(original) {
+    past_item(path) is some(rest)
+      and items_in(sent).get(index) is some(shown)
+      and items_in(edited).get(index) is some(now)
+      and is_displaced(item, shown, now, rest, tag_name)
+  })
+    or any name: Text {
+      is_displaced_in(original, sent, edited, path, tag_name, name)
+    }
+}
+
+pub spec fn is_displaced_in(
+  original: Tree,
+  sent: Tree,
+  edited: Tree,
+  path: [Step],
+  tag_name: Str,
+  name: Str,
+) -> Bool {
+  decreases (original.weight(), 0)
+
+  past_member(path, name) is some(rest)
+    and original.member_named(name) is some(was)
+    and sent.member_named(name) is some(shown)
+    and edited.member_named(name) is some(now)
+    and is_displaced(was, shown, now, rest, tag_name)
 }

@@ -3,12 +3,12 @@
 import json { Tree }
 import ../merge/lineups { Slot }
 import ../merge/plans { Plan }
-import ../values { normal_form }
-import ./equality { is_same }
-import ./outgoing_copies { differ_only_in_hidden, is_exactly }
-import ./restored_records { items_in, without_tag }
+import ./equality { are_same, is_exactly, is_same }
+import ./item_keys { have_keys, origins_by_key }
+import ./outgoing_copies { differ_only_in_hidden }
 import ./rosters { Roster }
-import ./scopes { Scope }
+import ./scopes { Scope, has_hidden }
+import ./trees { item_in, member_in, weight_of, without_tag }
 
 // Whether `shown` is `value` without its omitted fields, and with `true` for each secret that's
 // set.
@@ -57,31 +57,6 @@ pub spec fn is_without_tags(bare: Tree, edited: Tree, tag_name: Str) -> Bool {
       }
   }
 }
-
-pub spec fn has_hidden(value: Tree, scope: Scope) -> Bool {
-  scope.has(:omitted) or match value {
-    :null => false
-    _ if scope.has(:secret) => true
-    :bool(_) | :number(_) | :text(_) => false
-    :list(items) => any item in items { has_hidden(item, scope.items()) }
-    :object(fields) => any index, name in fields.names {
-      has_hidden(fields.values[index], scope.member(name))
-    }
-  }
-}
-
-pub spec fn are_same(first: Tree?, second: Tree?) -> Bool {
-  one = first else return second is none
-  second is some(other) and is_same(one, other)
-}
-
-pub spec fn weight_of(value: Tree?) -> Int {
-  if value is some(tree) { tree.weight() } else { 0 }
-}
-
-pub spec fn member_in(object: Tree?, name: Str) -> Tree? { (try object).member_named(name) }
-
-pub spec fn item_in(list: Tree?, position: Int?) -> Tree? { items_in(try list).get(try position) }
 
 // One place in each version. `mine` is `edited` without its tags, and the records are outlines.
 pub spec data Changes {
@@ -167,22 +142,6 @@ pub spec fn Changes.stored_origins(self, key_name: Str) -> [Int?]? {
     and have_keys(earlier, key_name)
     and have_keys(stored, key_name)
   if is_keyed { origins_by_key(earlier, stored, key_name) } else { none }
-}
-
-pub spec fn origins_by_key(earlier: [Tree], stored: [Tree], key_name: Str) -> [Int?] {
-  stored.map(item => earlier.find_where(other => key_in(other, key_name) == key_in(item, key_name)))
-}
-
-pub spec fn key_in(item: Tree, key_name: Str) -> Text? {
-  key = try item.member_named(key_name)
-  if key is :text(_) | :number(_) { normal_form(key) } else { none }
-}
-
-pub spec fn have_keys(items: [Tree], key_name: Str) -> Bool {
-  every index, item in items {
-    key_in(item, key_name) is not none
-      and every other in 0..index { key_in(items[other], key_name) != key_in(item, key_name) }
-  }
 }
 
 // Whether each item that both sides kept or either added is there once, and no other is.

@@ -1,6 +1,7 @@
 // What it means for an outgoing copy to show all that's visible, and nothing that's hidden.
 import json { Tree }
 import ../marks { PlaceId, usual_tag_name }
+import ./equality { is_exactly }
 import ./scopes { Scope }
 
 // What may be shown at one place in a record. Its `id` comes from the seed and the way there.
@@ -77,20 +78,6 @@ pub spec fn differ_only_in_hidden(first: Tree, second: Tree, scope: Scope) -> Bo
           or second.member_named(name) is some(other)
             and differ_only_in_hidden(fields.values[index], other, scope.member(name))
       }
-  }
-}
-
-// Whether two trees are the same, down to the order of members and the spelling of numbers. `==`
-// also compares an object's private index, of which json's claims say nothing.
-pub spec fn is_exactly(first: Tree, second: Tree) -> Bool {
-  match first {
-    :null | :bool(_) | :number(_) | :text(_) => first == second
-    :list(items) => second is :list(others)
-      and others.size == items.size
-      and every index, item in items { is_exactly(item, others[index]) }
-    :object(fields) => second is :object(others)
-      and others.names == fields.names
-      and every index, value in fields.values { is_exactly(value, others.values[index]) }
   }
 }
 

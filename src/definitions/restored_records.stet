@@ -7,6 +7,7 @@ import ../redact/hiding { OutgoingCopy }
 import ../rules { Rule }
 import ./rosters { Roster, are_unambiguous }
 import ./scopes { Scope }
+import ./trees { items_in, names_in, without_tag }
 
 // What an edited value used to be. For one that the viewer added, both trees are null.
 pub spec data History {
@@ -113,10 +114,6 @@ pub spec fn saved_names(edited: [Text], history: History) -> [Text] {
   with_omitted(without_tag(edited, history.tag_name), names_in(history.holder()), history.scope)
 }
 
-pub spec fn without_tag(names: [Text], tag_name: Str) -> [Text] {
-  names.filter(name => name != tag_name)
-}
-
 // Each omitted name goes back to its old position, or to the end if there are now too few for that.
 pub spec fn with_omitted(edited: [Text], original: [Text], scope: Scope) -> [Text] {
   claim every name in result { edited.has(name) or original.has(name) and scope.omits(name) }
@@ -129,14 +126,6 @@ pub spec fn with_omitted(edited: [Text], original: [Text], scope: Scope) -> [Tex
   names = with_omitted(edited, original[..original.size - 1], scope)
   position = min(original.size - 1, names.size)
   if scope.omits(name) { names[..position] + [name] + names[position..] } else { names }
-}
-
-pub spec fn items_in(value: Tree) -> [Tree] {
-  if value is :list(items) { items } else { [] }
-}
-
-pub spec fn names_in(value: Tree) -> [Text] {
-  if value is :object(fields) { fields.names } else { [] }
 }
 
 // Whether all that's in `saved`, at any depth, is something that the viewer wrote there.

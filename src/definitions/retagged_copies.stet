@@ -5,12 +5,12 @@ import ../locations { Location }
 import ../redact/hiding { OutgoingCopy }
 import ../refusals { Refused }
 import ../rules { Rule }
-import ./merged_records { item_in, key_in, member_in }
+import ./item_keys { key_owner }
 import ./outgoing_copies { View, is_copy }
 import ./refusal_paths { points_into, shows_nothing_hidden }
-import ./restored_records { items_in }
 import ./rosters { Roster }
 import ./scopes { Scope }
+import ./trees { item_in, items_in, member_in }
 
 // Whether each object in a list that has a key rule has a tag, at any depth.
 pub spec fn has_every_tag(value: Tree, scope: Scope, tag_name: Str) -> Bool {
@@ -25,19 +25,6 @@ pub spec fn has_every_tag(value: Tree, scope: Scope, tag_name: Str) -> Bool {
       has_every_tag(fields.values[index], scope.member(name), tag_name)
     }
   }
-}
-
-// Where the item stood that was sent with an untagged item's key, if that key isn't a secret.
-pub spec fn key_owner(item: Tree, roster: Roster) -> Int? {
-  name = try roster.scope.key_name()
-  if roster.scope.member(name).has(:secret) { return none }
-  if item.member_named(roster.tag_name) is not none { return none }
-  sole_owner(roster.sent, name, try key_in(item, name))
-}
-
-pub spec fn sole_owner(items: [Tree], key_name: Str, key: Str) -> Int? {
-  if items.count(item => key_in(item, key_name) == key) != 1 { return none }
-  items.find_where(item => key_in(item, key_name) == key)
 }
 
 // What an edited value was sent as, and the tag that its key stands in for.

@@ -97,3 +97,9 @@ pub spec fn carries(item: Tree, mark: Str, tag_name: Str) -> Bool {
     :list(items) => any inner in items { carries(inner, mark, tag_name) }
   }
 }
+
+pub spec fn are_distinct(origins: [Int?]) -> Bool {
+  every later in 0..origins.size {
+    every earlier in 0..later { origins[later] is none or origins[later] != origins[earlier] }
+  }
+}

@@ -3,7 +3,7 @@
 import json { Tree }
 import ../patterns { Pattern, Step }
 import ../rules { Binding, Rule, RuleIndex, Treatment }
-import ./equality { leads_somewhere }
+import ./trees { leads_somewhere }
 
 // The way from the top of a record to a place in it. Rules don't tell a list's items apart.
 pub spec type Route = top | member(Route, Text) | item(Route)
@@ -162,5 +162,17 @@ pub spec fn Route.is_fork(self, rule: Rule, binding: Binding, is_list: Bool) -> 
     some(:wildcard) if binding.is_beside is some(false) => is_outermost
     some(:wildcard) if binding.is_beside is none => is_outermost or is_innermost
     else => is_innermost
+  }
+}
+
+pub spec fn has_hidden(value: Tree, scope: Scope) -> Bool {
+  scope.has(:omitted) or match value {
+    :null => false
+    _ if scope.has(:secret) => true
+    :bool(_) | :number(_) | :text(_) => false
+    :list(items) => any item in items { has_hidden(item, scope.items()) }
+    :object(fields) => any index, name in fields.names {
+      has_hidden(fields.values[index], scope.member(name))
+    }
   }
 }

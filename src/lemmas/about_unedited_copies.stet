@@ -1,15 +1,14 @@
 // Lemmas that an unedited copy has no fault, and that the only faithful way to save it is as the
 // original. proved.stet states the promise that they lead to.
 import json { Tree }
-import ../definitions/equality { agree, agree_in_member, is_displaced, is_displaced_in }
-import ../definitions/kept_values { Part }
-import ../definitions/outgoing_copies { View, is_copy, is_exactly }
+import ../definitions/equality { agree, agree_in_member, is_exactly }
+import ../definitions/kept_values { Part, is_displaced, is_displaced_in }
+import ../definitions/outgoing_copies { View, is_copy }
 import ../definitions/refusal_grounds { breaks_binding, has_bad_item, has_fault }
-import ../definitions/restored_records {
-  is_faithful, items_in, names_in, saved_names, with_omitted, without_tag,
-}
+import ../definitions/restored_records { is_faithful, saved_names, with_omitted }
 import ../definitions/rosters { Roster, are_unambiguous, marks_carried }
 import ../definitions/scopes { Scope, past_item, past_member }
+import ../definitions/trees { items_in, names_in, without_tag }
 import ../locations { Location }
 import ../patterns { Step }
 import ../refusals { Reason }

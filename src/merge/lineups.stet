@@ -1,7 +1,7 @@
 // Works out which items a merged list has, and in what order. Each side's list is given as its
 // items' origins: where each stood in the earlier list, or none if it's new.
 import ../definitions/merged_records { belongs, is_lineup }
-import ../items { are_distinct }
+import ../definitions/rosters { are_distinct }
 
 // Where an item is in the viewer's list, and in the stored one.
 pub data Slot { mine: Int?, stored: Int? }

@@ -1,10 +1,8 @@
 // A record or a copy as the viewer reads it, so that versions of it can be compared.
 import json { Tree }
-import ../definitions/merged_records { has_hidden, is_outline, is_without_tags }
-import ../definitions/restored_records { without_tag }
-import ../patterns { Step }
+import ../definitions/merged_records { is_outline, is_without_tags }
+import ../definitions/trees { without_tag }
 import ../rules { Cursor }
-import ../values
 
 // Returns a value without its omitted fields, and with `true` for each secret that's set. Whatever
 // is decided from this can't depend on a hidden value.
@@ -64,30 +62,4 @@ pub fn without_tags(value: Tree, tag_name: Str) -> Tree {
       json.from_members(members)
     }
   }
-}
-
-pub fn is_hidden(value: Tree, cursor: Cursor) -> Bool {
-  cursor.has(:omitted) or cursor.has(:secret) and value is not :null
-}
-
-// Whether `pattern` leads to a value that's hidden, holds a hidden one or is a part of one.
-pub fn holds_hidden_at(value: Tree, pattern: [Step], cursor: Cursor) -> Bool {
-  claim if pattern.is_empty() { result == has_hidden(value, cursor.scope) }
-
-  if is_hidden(value, cursor) { return values.has_any_at(value, pattern) }
-  match value {
-    :null | :bool(_) | :number(_) | :text(_) => {}
-    :list(items) => {
-      inside = cursor.items()
-      for item in items {
-        if holds_hidden_at(item, patterns.within_items(pattern), inside) { return true }
-      }
-    }
-    :object(fields) => for index, name in fields.names {
-      rest = patterns.within_member(pattern, name) else continue
-      if holds_hidden_at(fields.values[index], rest, cursor.member(name)) { return true }
-    }
-  }
-
-  false
 }

@@ -2,14 +2,15 @@
 // outlines of the two records, so it never reads a hidden value.
 import json { Tree }
 import ../definitions/merged_records { Changes, origin_at }
-import ../items { are_distinct }
+import ../definitions/rosters { are_distinct }
+import ../hidden_values { holds_hidden_at }
+import ../items
 import ../keying { Matching }
 import ../locations { Location }
 import ../refusals { Refused, refused }
 import ../rules { Cursor }
 import ../values { are_alike, item_at, names_in_either }
 import ./lineups { Slot }
-import ./outlines { holds_hidden_at }
 import ./plans { Item, Plan }
 
 // One place in the copy before and after the edit, and in the outline of each record. `mine` is

@@ -1,12 +1,12 @@
 // Refuses a merge that would save a hidden value with bound fields that it never had. A stored
 // value's fields have to be as they're stored, and a typed one's as they are in the viewer's copy.
 import json { Tree }
+import ../hidden_values { holds_hidden_at, is_hidden }
 import ../locations { Location }
 import ../patterns { Step }
 import ../refusals { Refused, refused }
 import ../rules { Cursor, Rule, RuleIndex }
 import ../values { has_any_at, item_at, items_of, names_in_either }
-import ./outlines { holds_hidden_at, is_hidden }
 import ./plans { Plan, Side, Sides }
 
 // `saved` has to be what `plan` makes of `sides`.

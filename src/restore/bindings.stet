@@ -2,13 +2,14 @@
 import json { Tree }
 import ../definitions/kept_values { Part }
 import ../definitions/refusal_grounds { breaks_binding, is_along, past_names }
-import ../definitions/restored_records { items_in }
 import ../definitions/scopes { past_item }
+import ../definitions/trees { items_in }
 import ../locations { Location }
 import ../patterns { Step }
 import ../refusals { Refused, refused }
 import ../rules { Cursor, RuleIndex }
 import ../values { items_of }
+import ./displacement
 
 // One value at each stage of its round trip.
 pub data Versions {
@@ -30,7 +31,7 @@ fn Versions.has_changed(self) -> Bool {
 fn Versions.changed_members(self, field: [Step]) -> List<Text> {
   values.changed_members(@sent, @edited, field)
     + values.changed_members(@original, @restored, field)
-    + values.displaced_members(@original, @sent, @edited, field, @tag_name)
+    + displacement.displaced_members(@original, @sent, @edited, field, @tag_name)
 }
 
 fn Versions.member(self, name: Str) -> Versions? {

@@ -2,11 +2,10 @@
 // reader that ignores the case of names would take it for that one.
 import json { Fields, Tree }
 import unicode
-import ../definitions/merged_records { item_in, member_in }
 import ../definitions/refusal_paths { points_into, shows_nothing_hidden }
-import ../definitions/restored_records { items_in }
 import ../definitions/rosters { Roster }
 import ../definitions/scopes { Scope, begins_with, past_member }
+import ../definitions/trees { item_in, items_in, member_in }
 import ../items
 import ../locations { Location }
 import ../patterns { Pattern }
@@ -193,6 +192,7 @@ spec fn Setting.item(self, index: Int, origin: Int?) -> Setting {
 
 spec fn Setting.origin_of(self, item: Tree, index: Int) -> Int? {
   roster = Roster { sent: items_in(@sent else :null), scope: @scope.items(), tag_name: @tag_name }
+
   if roster.scope.needs_tag() { return roster.origin_of(item) }
   if index < roster.sent.size { index } else { none }
 }

@@ -1,7 +1,9 @@
 // Gives an item that came back with no tag the tag of the one that was sent with its key. It reads
 // only the two copies, so it can't depend on a hidden value.
 import json { Fields, Tree }
-import ../definitions/retagged_copies { Identity, has_every_tag, is_retagged }
+import ../definitions/retagged_copies {
+  Identity, has_every_tag, is_retagged, no_tag_is_needed_beyond_keys, tagged_copy_needs_no_key,
+}
 import ../items
 import ../keying
 import ../redact/hiding { OutgoingCopy }
@@ -14,7 +16,7 @@ pub fn retag(edited: Tree, sent: OutgoingCopy, rules: [Rule]) -> Tree? {
 
   claim (result is none) == has_every_tag(edited, identity.scope, sent.tag_name)
   claim is_retagged(result else edited, edited, identity) by {
-    if result is none { retagged_copies.tagged_copy_needs_no_key(edited, identity) }
+    if result is none { tagged_copy_needs_no_key(edited, identity) }
   }
 
   cursor = Cursor.at_top(rules)
@@ -27,7 +29,7 @@ pub fn is_tag_missing(value: Tree, cursor: Cursor, tag_name: Str) -> Bool {
   claim result == not has_every_tag(value, cursor.scope, tag_name)
 
   if not cursor.may_reach(:key) {
-    proof retagged_copies.no_tag_is_needed_beyond_keys(value, cursor.scope, tag_name)
+    proof no_tag_is_needed_beyond_keys(value, cursor.scope, tag_name)
     return false
   }
 

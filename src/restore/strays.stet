@@ -1,10 +1,11 @@
 // Finds the marks that are left of an edit once its hidden values are back. The viewer has pasted
 // those somewhere else, typed into them or brought them from another copy.
 import json { Tree }
-import ../definitions/outgoing_copies { is_exactly }
+import ../definitions/equality { is_exactly }
 import ../definitions/refusal_paths { points_into, shows_nothing_hidden }
-import ../definitions/restored_records { History, is_faithful, items_in }
+import ../definitions/restored_records { History, is_faithful, members_are_edited_or_omitted }
 import ../definitions/scopes { Scope }
+import ../definitions/trees { items_in, mentions }
 import ../locations { Location }
 import ../marks { digits_of, has_digits, has_known_digits, resembles_mark }
 import ../redact/hiding { OutgoingCopy }
@@ -137,7 +138,7 @@ fn Search.check(self, restored: Tree, edited: Tree, location: Location, history:
     found.is_in(restored, edited, location, @tag_name) and @rejects(found.text)
   }
 
-  proof restored_records.members_are_edited_or_omitted(restored, edited, history)
+  proof members_are_edited_or_omitted(restored, edited, history)
   match edited {
     :null | :bool(_) | :number(_) => {}
     :text(text) => if restored == edited { @check_text(text, location) }
@@ -260,17 +261,6 @@ spec fn Writing.is_in(
         and (name == @text and member == @location
           or @is_in(saved, fields.values[index], member, tag_name))
     }
-  }
-}
-
-// Whether `text` is a string or a member's name, at any depth.
-pub spec fn mentions(value: Tree, text: Str) -> Bool {
-  match value {
-    :null | :bool(_) | :number(_) => false
-    :text(own) => own == text
-    :list(items) => any item in items { mentions(item, text) }
-    :object(fields) => fields.names.has(text)
-      or any member in fields.values { mentions(member, text) }
   }
 }
 

@@ -1,7 +1,7 @@
 // Refuses an untagged item that seems to have been moved from another list. It counts as new where
 // it is now, so its omitted fields would be lost. This reads only the two copies.
 import json { Tree }
-import ../definitions/merged_records { key_in }
+import ../definitions/item_keys { key_in }
 import ../definitions/refusal_paths { points_into, shows_nothing_hidden }
 import ../definitions/retagged_copies { has_every_tag }
 import ../definitions/scopes { Scope }
