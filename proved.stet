@@ -1,20 +1,19 @@
 // The promises that follow from the claims in writeback.stet. Nothing calls these functions.
 import json { Tree }
 import ./src/blanks
-import ./src/definitions/bound_values {
-  Bond, Neighbor, Way, honoring_is_enough, honoring_keeps_neighbors,
-}
+import ./src/definitions/bound_values { Bond, Neighbor, Way }
 import ./src/definitions/equality { is_exactly }
 import ./src/definitions/item_keys { have_keys, key_in }
 import ./src/definitions/kept_values { Part }
-import ./src/definitions/merged_records { outlines_ignore_hidden }
-import ./src/definitions/outgoing_copies {
-  copies_ignore_hidden, differ_only_in_hidden, is_exactly_itself, names_ignore_hidden,
-}
+import ./src/definitions/outgoing_copies { differ_only_in_hidden }
 import ./src/definitions/restored_records { History }
-import ./src/definitions/retagged_copies { has_every_tag, outgoing_copy_has_every_tag }
+import ./src/definitions/retagged_copies { has_every_tag }
 import ./src/definitions/scopes { Scope }
 import ./src/keying
+import ./src/lemmas/about_bindings
+import ./src/lemmas/about_equality
+import ./src/lemmas/about_secrecy
+import ./src/lemmas/about_tags
 import ./src/lemmas/about_unedited_copies
 import ./src/marks
 import ./src/merge/outlines { outline }
@@ -40,7 +39,11 @@ pub fn unedited_copy_is_restored(record: Tree, rules: [Rule], revision: Str) -> 
   spec sent = OutgoingCopy { tree: redacted.outgoing, tag_name: redacted.tag_name }
   spec part = Part { edited: sent.tree, history: History.at_top(sent, record, rules) }
   proof about_unedited_copies.is_restored_exactly(part, receipts.view_of(redacted.receipt, record))
-  proof outgoing_copy_has_every_tag(sent.tree, record, receipts.view_of(redacted.receipt, record))
+  proof about_tags.outgoing_copy_has_every_tag(
+    sent.tree,
+    record,
+    receipts.view_of(redacted.receipt, record),
+  )
 
   // Nor does it move an item, add a name or drop a blank object.
   proof transfers.tagged_copy_has_none(sent.tree, sent, rules)
@@ -68,13 +71,17 @@ pub fn unedited_copy_saves_the_stored_record(
   spec sent = OutgoingCopy { tree: redacted.outgoing, tag_name: redacted.tag_name }
   spec part = Part { edited: sent.tree, history: History.at_top(sent, record, rules) }
   proof about_unedited_copies.is_restored_exactly(part, receipts.view_of(redacted.receipt, record))
-  proof outgoing_copy_has_every_tag(sent.tree, record, receipts.view_of(redacted.receipt, record))
+  proof about_tags.outgoing_copy_has_every_tag(
+    sent.tree,
+    record,
+    receipts.view_of(redacted.receipt, record),
+  )
 
   // Nor does it move an item, add a name or drop a blank object.
   proof transfers.tagged_copy_has_none(sent.tree, sent, rules)
   proof namesakes.unedited_copy_has_none(sent, rules)
   proof blanks.unedited_copy_loses_none(sent.tree, part.history)
-  proof is_exactly_itself(sent.tree)
+  proof about_equality.is_exactly_itself(sent.tree)
   Redacted { outgoing, receipt, .. } = redacted
   saved = writeback.merge(receipt, outgoing, record, revision, stored, stored_revision)
   proof_only(saved == stored)
@@ -121,7 +128,9 @@ pub fn kept_value_is_not_redirected(
   }
 
   saved = writeback.restore(receipt, edited, original, revision)
-  proof if bond.is_among(receipt.rules) { honoring_is_enough(whole, saved, bond, way, own, other) }
+  proof if bond.is_among(receipt.rules) {
+    about_bindings.honoring_is_enough(whole, saved, bond, way, own, other)
+  }
 
   saved
 }
@@ -147,7 +156,7 @@ pub fn kept_field_has_its_neighbors(
   }
 
   saved = writeback.restore(receipt, edited, original, revision)
-  proof honoring_keeps_neighbors(whole, saved, neighbor, way, own, other)
+  proof about_bindings.honoring_keeps_neighbors(whole, saved, neighbor, way, own, other)
   saved
 }
 
@@ -168,11 +177,11 @@ pub proof fn copy_shows_nothing_hidden(
     is_exactly(one.outgoing, other.outgoing) and one.tag_name == other.tag_name
   }
 
-  names_ignore_hidden(first, second, Scope.at_top(rules), marks.usual_tag_name)
+  about_secrecy.names_ignore_hidden(first, second, Scope.at_top(rules), marks.usual_tag_name)
   if receipts.redact(first, rules, first_revision, seed) returns one
       and receipts.redact(second, rules, second_revision, seed) returns other {
     view = receipts.view_of(one.receipt, first)
-    copies_ignore_hidden(first, second, one.outgoing, other.outgoing, view)
+    about_secrecy.copies_ignore_hidden(first, second, one.outgoing, other.outgoing, view)
   }
 }
 
@@ -184,7 +193,7 @@ pub proof fn outline_shows_nothing_hidden(first: Tree, second: Tree, rules: [Rul
 
   one = outline(first, Cursor.at_top(rules))
   other = outline(second, Cursor.at_top(rules))
-  outlines_ignore_hidden(first, second, one, other, Scope.at_top(rules))
+  about_secrecy.outlines_ignore_hidden(first, second, one, other, Scope.at_top(rules))
 }
 
 // An item whose key wasn't edited is never taken for another, wherever it's moved. And it's always

@@ -10,10 +10,9 @@ import ./src/definitions/outgoing_copies { is_copy }
 import ./src/definitions/refusal_grounds { is_grounded }
 import ./src/definitions/refusal_paths { shows_nothing_hidden }
 import ./src/definitions/restored_records { History, is_faithful }
-import ./src/definitions/retagged_copies {
-  Identity, has_every_tag, is_retagged, refusals_point_into_the_edit,
-}
+import ./src/definitions/retagged_copies { Identity, has_every_tag, is_retagged }
 import ./src/definitions/scopes { Scope }
+import ./src/lemmas/about_paths
 import ./src/marks
 import ./src/merge/merging
 import ./src/patterns
@@ -145,7 +144,11 @@ pub fn restore(receipt: Receipt, edited: Tree, original: Tree, revision: Str) ->
   sent = receipts.sent_copy(receipt, original, revision)
   retagged = retagging.retag(edited, sent, receipt.rules)
   tagged = retagged else edited
-  proof refusals_point_into_the_edit(tagged, edited, Identity.at_top(sent, receipt.rules))
+  proof about_paths.refusals_point_into_the_edit(
+    tagged,
+    edited,
+    Identity.at_top(sent, receipt.rules),
+  )
   proof blanks.refusals_name_the_edit(tagged, edited, Identity.at_top(sent, receipt.rules), history)
   restored = unhiding.unhide(tagged, sent, original, receipt.rules)
 

@@ -3,12 +3,13 @@
 import json { Tree }
 import ./definitions/refusal_paths { points_into }
 import ./definitions/restored_records { History }
-import ./definitions/retagged_copies { Identity, is_retagged, refusals_point_into_the_edit }
+import ./definitions/retagged_copies { Identity, is_retagged }
 import ./definitions/rosters { are_unambiguous }
 import ./definitions/scopes { has_hidden }
 import ./definitions/trees { items_in, member_in, mentions, names_in, weight_of }
 import ./hidden_values { holds_hidden_at }
 import ./items
+import ./lemmas/about_paths
 import ./locations { Location }
 import ./merge/outlines { outline }
 import ./merge/plans { Plan, Sides }
@@ -350,7 +351,7 @@ pub proof fn refusals_name_the_edit(
     }
   }
 
-  refusals_point_into_the_edit(tagged, edited, identity)
+  about_paths.refusals_point_into_the_edit(tagged, edited, identity)
   prove every at: Location {
     if names_what_was_sent(at, tagged, history) { names_what_was_sent(at, edited, history) }
   }

@@ -55,7 +55,8 @@ pub spec fn Part.keeps(self, rule: RuleIndex, means: Means) -> Bool {
     or any name: Text { @member(name) is some(member) and member.keeps(rule, means) }
 }
 
-// Nothing is kept within a value that the viewer added.
+// Nothing is kept within a value that the viewer added. This lemma is here because `about`, which
+// lends it to every proof, has to name a definition in its own module.
 pub proof fn adding_keeps_nothing(part: Part, rule: RuleIndex, means: Means) {
   decreases part.weight()
 

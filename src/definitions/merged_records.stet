@@ -3,9 +3,8 @@
 import json { Tree }
 import ../merge/lineups { Slot }
 import ../merge/plans { Plan }
-import ./equality { are_same, is_exactly, is_same }
+import ./equality { are_same, is_same }
 import ./item_keys { have_keys, origins_by_key }
-import ./outgoing_copies { differ_only_in_hidden }
 import ./rosters { Roster }
 import ./scopes { Scope, has_hidden }
 import ./trees { item_in, member_in, weight_of, without_tag }
@@ -28,18 +27,6 @@ pub spec fn is_outline(shown: Tree, value: Tree, scope: Scope) -> Bool {
             and is_outline(member, fields.values[index], scope.member(name))
       }
   }
-}
-
-pub proof fn outlines_ignore_hidden(
-  first: Tree,
-  second: Tree,
-  first_outline: Tree,
-  second_outline: Tree,
-  scope: Scope,
-) {
-  require differ_only_in_hidden(first, second, scope)
-  require is_outline(first_outline, first, scope), is_outline(second_outline, second, scope)
-  claim is_exactly(first_outline, second_outline)
 }
 
 pub spec fn is_without_tags(bare: Tree, edited: Tree, tag_name: Str) -> Bool {

@@ -1,7 +1,6 @@
 // What it means for an outgoing copy to show all that's visible, and nothing that's hidden.
 import json { Tree }
 import ../marks { PlaceId, usual_tag_name }
-import ./equality { is_exactly }
 import ./scopes { Scope }
 
 // What may be shown at one place in a record. Its `id` comes from the seed and the way there.
@@ -79,23 +78,4 @@ pub spec fn differ_only_in_hidden(first: Tree, second: Tree, scope: Scope) -> Bo
             and differ_only_in_hidden(fields.values[index], other, scope.member(name))
       }
   }
-}
-
-pub proof fn is_exactly_itself(value: Tree) { claim is_exactly(value, value) }
-
-pub proof fn names_ignore_hidden(first: Tree, second: Tree, scope: Scope, name: Str) {
-  require differ_only_in_hidden(first, second, scope)
-  claim shows_name(first, scope, name) == shows_name(second, scope, name)
-}
-
-pub proof fn copies_ignore_hidden(
-  first: Tree,
-  second: Tree,
-  first_copy: Tree,
-  second_copy: Tree,
-  view: View,
-) {
-  require differ_only_in_hidden(first, second, view.scope)
-  require is_copy(first_copy, first, view), is_copy(second_copy, second, view)
-  claim is_exactly(first_copy, second_copy)
 }

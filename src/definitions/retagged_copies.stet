@@ -1,13 +1,9 @@
 // What it means for a key to stand in for a missing tag. These definitions are for claims, and all
 // that they share with the code is `normal_form`.
 import json { Tree }
-import ../locations { Location }
 import ../redact/hiding { OutgoingCopy }
-import ../refusals { Refused }
 import ../rules { Rule }
 import ./item_keys { key_owner }
-import ./outgoing_copies { View, is_copy }
-import ./refusal_paths { points_into, shows_nothing_hidden }
 import ./rosters { Roster }
 import ./scopes { Scope }
 import ./trees { item_in, items_in, member_in }
@@ -80,53 +76,5 @@ pub spec fn is_retagged(tagged: Tree, edited: Tree, identity: Identity) -> Bool 
       and every index, name in fields.names {
         is_retagged(tagged_fields.values[index], fields.values[index], identity.of_member(name))
       }
-  }
-}
-
-pub proof fn tagged_copy_needs_no_key(edited: Tree, identity: Identity) {
-  require has_every_tag(edited, identity.scope, identity.tag_name), identity.lost_tag is none
-  claim is_retagged(edited, edited, identity)
-}
-
-pub proof fn no_tag_is_needed_beyond_keys(value: Tree, scope: Scope, tag_name: Str) {
-  require not scope.may_reach(:key)
-  claim has_every_tag(value, scope, tag_name)
-}
-
-pub proof fn outgoing_copy_has_every_tag(shown: Tree, original: Tree, view: View) {
-  require is_copy(shown, original, view)
-  claim has_every_tag(shown, view.scope, view.tag_name)
-}
-
-pub proof fn refusals_point_into_the_edit(tagged: Tree, edited: Tree, identity: Identity) {
-  spec rules = identity.scope.rules
-
-  require is_retagged(tagged, edited, identity)
-
-  claim every refusal: Refused {
-    if shows_nothing_hidden(refusal, tagged, rules, identity.tag_name) {
-      shows_nothing_hidden(refusal, edited, rules, identity.tag_name)
-    }
-  }
-
-  claim every at: Location {
-    if points_into(tagged, :top, at, rules, identity.tag_name) {
-      points_into(edited, :top, at, rules, identity.tag_name)
-    }
-  } by {
-    retagging_adds_no_place(tagged, edited, identity, :top, at)
-  }
-}
-
-proof fn retagging_adds_no_place(
-  tagged: Tree,
-  edited: Tree,
-  identity: Identity,
-  location: Location,
-  at: Location,
-) {
-  require is_retagged(tagged, edited, identity)
-  claim if points_into(tagged, location, at, identity.scope.rules, identity.tag_name) {
-    points_into(edited, location, at, identity.scope.rules, identity.tag_name)
   }
 }

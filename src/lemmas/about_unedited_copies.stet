@@ -1,7 +1,7 @@
 // Lemmas that an unedited copy has no fault, and that the only faithful way to save it is as the
 // original. proved.stet states the promise that they lead to.
 import json { Tree }
-import ../definitions/equality { agree, agree_in_member, is_exactly }
+import ../definitions/equality { is_exactly }
 import ../definitions/kept_values { Part, is_displaced, is_displaced_in }
 import ../definitions/outgoing_copies { View, is_copy }
 import ../definitions/refusal_grounds { breaks_binding, has_bad_item, has_fault }
@@ -15,6 +15,7 @@ import ../refusals { Reason }
 import ../restore/bindings { Means }
 import ../restore/strays { Writing }
 import ../rules { RuleIndex }
+import ./about_equality
 
 // An item that has no mark comes back as though it were new, but then nothing in it was hidden.
 pub spec fn is_unedited(part: Part, original: Tree, view: View) -> Bool {
@@ -88,7 +89,7 @@ proof fn saves_the_original(part: Part, original: Tree, view: View, saved: Tree)
       saved.member_named(name) is some(value) and is_exactly(fields.values[index], value)
     } by {
       if view.scope.omits(name) {
-        is_exactly_itself(fields.values[index])
+        about_equality.is_exactly_itself(fields.values[index])
       } else {
         member_is_unedited(part, original, view, name)
         if part.member(name) is some(inner) and saved.member_named(name) is some(value) {
@@ -100,7 +101,7 @@ proof fn saves_the_original(part: Part, original: Tree, view: View, saved: Tree)
     return
   }
 
-  is_exactly_itself(original)
+  about_equality.is_exactly_itself(original)
 }
 
 proof fn has_no_fault(part: Part, original: Tree, view: View, reason: Reason, at: Location) {
@@ -161,8 +162,8 @@ proof fn nothing_is_stale(
 
   if part.history.sent is :null { return }
   saves_the_original(part, original, view, saved)
-  is_exactly_itself(part.history.sent)
-  equals_agree(part.history.sent, part.history.sent, field)
+  about_equality.is_exactly_itself(part.history.sent)
+  about_equality.equals_agree(part.history.sent, part.history.sent, field)
   nothing_is_displaced(original, part.history.sent, field, view.tag_name)
   prove every index, value in items_in(saved) {
     if part.item(index) is some(inner) and past_item(field) is some(inside) {
@@ -252,29 +253,6 @@ proof fn omitted_names_return(names: [Text], later: [Text], scope: Scope) {
 
   if names.last() is some(last) {
     omitted_names_return(names[..names.size - 1], scope.visible([last]) + later, scope)
-  }
-}
-
-proof fn is_exactly_itself(value: Tree) { claim is_exactly(value, value) }
-
-proof fn equals_agree(before: Tree, after: Tree, path: [Step]) {
-  require is_exactly(before, after)
-  decreases before.weight()
-  claim agree(before, after, path)
-    and every name: Text { agree_in_member(before, after, path, name) }
-
-  if past_item(path) is some(inside) {
-    prove every index, item in items_in(before) { agree(item, items_in(after)[index], inside) } by {
-      equals_agree(item, items_in(after)[index], inside)
-    }
-  }
-
-  prove every name: Text { agree_in_member(before, after, path, name) } by {
-    if past_member(path, name) is some(rest)
-        and before.member_named(name) is some(was)
-        and after.member_named(name) is some(now) {
-      equals_agree(was, now, rest)
-    }
   }
 }
 

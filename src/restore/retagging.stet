@@ -1,11 +1,10 @@
 // Gives an item that came back with no tag the tag of the one that was sent with its key. It reads
 // only the two copies, so it can't depend on a hidden value.
 import json { Fields, Tree }
-import ../definitions/retagged_copies {
-  Identity, has_every_tag, is_retagged, no_tag_is_needed_beyond_keys, tagged_copy_needs_no_key,
-}
+import ../definitions/retagged_copies { Identity, has_every_tag, is_retagged }
 import ../items
 import ../keying
+import ../lemmas/about_tags
 import ../redact/hiding { OutgoingCopy }
 import ../rules { Cursor, Rule }
 import ../values { item_at, items_of }
@@ -16,7 +15,7 @@ pub fn retag(edited: Tree, sent: OutgoingCopy, rules: [Rule]) -> Tree? {
 
   claim (result is none) == has_every_tag(edited, identity.scope, sent.tag_name)
   claim is_retagged(result else edited, edited, identity) by {
-    if result is none { tagged_copy_needs_no_key(edited, identity) }
+    if result is none { about_tags.tagged_copy_needs_no_key(edited, identity) }
   }
 
   cursor = Cursor.at_top(rules)
@@ -29,7 +28,7 @@ pub fn is_tag_missing(value: Tree, cursor: Cursor, tag_name: Str) -> Bool {
   claim result == not has_every_tag(value, cursor.scope, tag_name)
 
   if not cursor.may_reach(:key) {
-    proof no_tag_is_needed_beyond_keys(value, cursor.scope, tag_name)
+    proof about_tags.no_tag_is_needed_beyond_keys(value, cursor.scope, tag_name)
     return false
   }
 

@@ -3,9 +3,10 @@
 import json { Tree }
 import ../definitions/equality { is_exactly }
 import ../definitions/refusal_paths { points_into, shows_nothing_hidden }
-import ../definitions/restored_records { History, is_faithful, members_are_edited_or_omitted }
+import ../definitions/restored_records { History, is_faithful }
 import ../definitions/scopes { Scope }
 import ../definitions/trees { items_in, mentions }
+import ../lemmas/about_restored_records
 import ../locations { Location }
 import ../marks { digits_of, has_digits, has_known_digits, resembles_mark }
 import ../redact/hiding { OutgoingCopy }
@@ -138,7 +139,7 @@ fn Search.check(self, restored: Tree, edited: Tree, location: Location, history:
     found.is_in(restored, edited, location, @tag_name) and @rejects(found.text)
   }
 
-  proof members_are_edited_or_omitted(restored, edited, history)
+  proof about_restored_records.members_are_edited_or_omitted(restored, edited, history)
   match edited {
     :null | :bool(_) | :number(_) => {}
     :text(text) => if restored == edited { @check_text(text, location) }

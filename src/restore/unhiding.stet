@@ -3,10 +3,11 @@
 import json { Fields, Tree }
 import ../definitions/kept_values { Part }
 import ../definitions/refusal_grounds { is_grounded }
-import ../definitions/refusal_paths { grounded_refusals_show_nothing, shows_nothing_hidden }
+import ../definitions/refusal_paths { shows_nothing_hidden }
 import ../definitions/restored_records { History, is_faithful, saved_names, with_omitted }
 import ../definitions/trees { without_tag }
 import ../items
+import ../lemmas/about_paths
 import ../locations { Location }
 import ../marks { new_item_tag }
 import ../redact/hiding { OutgoingCopy }
@@ -61,7 +62,7 @@ pub fn unhide(edited: Tree, sent: OutgoingCopy, original: Tree, rules: [Rule]) -
   source = Source { original, sent: sent.tree }
   top = Place { source, cursor: Cursor.at_top(rules), location: :top, tag_name: sent.tag_name }
   var kept = Kept(proof_only(top.part(edited)))
-  proof grounded_refusals_show_nothing(edited, top.history())
+  proof about_paths.grounded_refusals_show_nothing(edited, top.history())
   unhide_value(edited, top, edit kept)
 }
 

@@ -1,0 +1,144 @@
+// Lemmas that the place of a real fault is one that a refusal may show to the viewer.
+import json { Tree }
+import ../definitions/kept_values { Part }
+import ../definitions/refusal_grounds { has_fault, is_along }
+import ../definitions/refusal_paths { bound_paths, points_into, shows_nothing_hidden }
+import ../definitions/restored_records { History }
+import ../definitions/retagged_copies { Identity, is_retagged }
+import ../definitions/scopes { past_item, past_member }
+import ../locations { Location }
+import ../patterns { Step }
+import ../refusals { Reason, Refused }
+import ../rules { RuleIndex }
+
+spec fn is_within(part: Part, at: Location) -> Bool {
+  part.edited is some(edited)
+    and points_into(
+      edited, part.history.location, at, part.history.scope.rules, part.history.tag_name,
+    )
+}
+
+pub proof fn grounded_refusals_show_nothing(edited: Tree, history: History) {
+  claim every reason: Reason {
+    every at: Location {
+      if has_fault(Part { edited, history }, reason, at) {
+        points_into(edited, history.location, at, history.scope.rules, history.tag_name)
+      }
+    }
+  } by {
+    faults_are_within(Part { edited, history }, reason, at)
+  }
+}
+
+proof fn faults_are_within(part: Part, reason: Reason, at: Location) {
+  decreases part.weight()
+  claim if has_fault(part, reason, at) { is_within(part, at) }
+
+  prove every index: Int {
+    if part.item(index) is some(inner) and has_fault(inner, reason, at) { is_within(part, at) }
+  } by {
+    if part.item(index) is some(item) { faults_are_within(item, reason, at) }
+  }
+
+  prove every name: Text {
+    if part.member(name) is some(inner) and has_fault(inner, reason, at) { is_within(part, at) }
+  } by {
+    if part.member(name) is some(member) { faults_are_within(member, reason, at) }
+  }
+
+  prove every rule: RuleIndex {
+    if part.keeps(rule, :placeholder(at)) { is_within(part, at) }
+  } by {
+    placeholders_are_within(part, rule, at)
+  }
+
+  prove every rule: RuleIndex {
+    every field in part.bound_fields(rule) {
+      if is_along(field, part, at) { is_within(part, at) }
+    }
+  } by {
+    bound_fields_are_within(part, field, 0, at)
+  }
+}
+
+proof fn placeholders_are_within(part: Part, rule: RuleIndex, at: Location) {
+  decreases part.weight()
+  claim if part.keeps(rule, :placeholder(at)) { is_within(part, at) }
+
+  prove every index: Int {
+    if part.item(index) is some(inner) and inner.keeps(rule, :placeholder(at)) {
+      is_within(part, at)
+    }
+  } by {
+    if part.item(index) is some(item) { placeholders_are_within(item, rule, at) }
+  }
+
+  prove every name: Text {
+    if part.member(name) is some(inner) and inner.keeps(rule, :placeholder(at)) {
+      is_within(part, at)
+    }
+  } by {
+    if part.member(name) is some(member) { placeholders_are_within(member, rule, at) }
+  }
+}
+
+proof fn bound_fields_are_within(part: Part, path: [Step], start: Int, at: Location) {
+  require bound_paths(part.history.scope.rules).has(path), 0 <= start <= path.size
+  decreases part.weight()
+  claim if is_along(path[start..], part, at) { is_within(part, at) }
+
+  prove every index: Int {
+    if part.item(index) is some(inner)
+        and past_item(path[start..]) is some(inside)
+        and is_along(inside, inner, at) {
+      is_within(part, at)
+    }
+  } by {
+    if part.item(index) is some(item) and past_item(path[start..]) is some(rest) {
+      bound_fields_are_within(item, path, path.size - rest.size, at)
+    }
+  }
+
+  prove every name: Text {
+    if part.member(name) is some(inner)
+        and past_member(path[start..], name) is some(inside)
+        and is_along(inside, inner, at) {
+      is_within(part, at)
+    }
+  } by {
+    if part.member(name) is some(member) { bound_fields_are_within(member, path, start + 1, at) }
+  }
+}
+
+pub proof fn refusals_point_into_the_edit(tagged: Tree, edited: Tree, identity: Identity) {
+  spec rules = identity.scope.rules
+
+  require is_retagged(tagged, edited, identity)
+
+  claim every refusal: Refused {
+    if shows_nothing_hidden(refusal, tagged, rules, identity.tag_name) {
+      shows_nothing_hidden(refusal, edited, rules, identity.tag_name)
+    }
+  }
+
+  claim every at: Location {
+    if points_into(tagged, :top, at, rules, identity.tag_name) {
+      points_into(edited, :top, at, rules, identity.tag_name)
+    }
+  } by {
+    retagging_adds_no_place(tagged, edited, identity, :top, at)
+  }
+}
+
+proof fn retagging_adds_no_place(
+  tagged: Tree,
+  edited: Tree,
+  identity: Identity,
+  location: Location,
+  at: Location,
+) {
+  require is_retagged(tagged, edited, identity)
+  claim if points_into(tagged, location, at, identity.scope.rules, identity.tag_name) {
+    points_into(edited, location, at, identity.scope.rules, identity.tag_name)
+  }
+}
