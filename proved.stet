@@ -9,6 +9,7 @@ import ./src/definitions/outgoing_copies { differ_only_in_hidden }
 import ./src/definitions/restored_records { History }
 import ./src/definitions/retagged_copies { has_every_tag }
 import ./src/definitions/scopes { Scope }
+import ./src/definitions/sent_places { SentPlace }
 import ./src/keying
 import ./src/lemmas/about_bindings
 import ./src/lemmas/about_equality
@@ -20,7 +21,6 @@ import ./src/merge/outlines { outline }
 import ./src/redact/hiding { OutgoingCopy }
 import ./src/redact/receipts { Receipt, Redacted }
 import ./src/refusals { Refused }
-import ./src/restore/namesakes
 import ./src/restore/retagging
 import ./src/restore/transfers
 import ./src/rules { Cursor, Rule }
@@ -47,7 +47,7 @@ pub fn unedited_copy_is_restored(record: Tree, rules: [Rule], revision: Str) -> 
 
   // Nor does it move an item, add a name or drop a blank object.
   proof transfers.tagged_copy_has_none(sent.tree, sent, rules)
-  proof namesakes.unedited_copy_has_none(sent, rules)
+  proof about_unedited_copies.no_name_is_added(sent.tree, SentPlace.at_top(sent, rules))
   proof blanks.unedited_copy_loses_none(sent.tree, part.history)
   restored = writeback.restore(redacted.receipt, redacted.outgoing, record, revision)
   proof_only(is_exactly(record, restored))
@@ -79,7 +79,7 @@ pub fn unedited_copy_saves_the_stored_record(
 
   // Nor does it move an item, add a name or drop a blank object.
   proof transfers.tagged_copy_has_none(sent.tree, sent, rules)
-  proof namesakes.unedited_copy_has_none(sent, rules)
+  proof about_unedited_copies.no_name_is_added(sent.tree, SentPlace.at_top(sent, rules))
   proof blanks.unedited_copy_loses_none(sent.tree, part.history)
   proof about_equality.is_exactly_itself(sent.tree)
   Redacted { outgoing, receipt, .. } = redacted

@@ -4,6 +4,7 @@ pub module
 
 import json { Tree }
 import ./src/blanks
+import ./src/definitions/added_names { adds_namesake, adds_no_namesake }
 import ./src/definitions/kept_values { Part }
 import ./src/definitions/merged_records { is_fair_merge }
 import ./src/definitions/outgoing_copies { is_copy }
@@ -12,7 +13,9 @@ import ./src/definitions/refusal_paths { shows_nothing_hidden }
 import ./src/definitions/restored_records { History, is_faithful }
 import ./src/definitions/retagged_copies { Identity, has_every_tag, is_retagged }
 import ./src/definitions/scopes { Scope }
+import ./src/definitions/sent_places { SentPlace }
 import ./src/lemmas/about_paths
+import ./src/locations { Location }
 import ./src/marks
 import ./src/merge/merging
 import ./src/patterns
@@ -117,7 +120,9 @@ pub fn restore(receipt: Receipt, edited: Tree, original: Tree, revision: Str) ->
 
   // No untagged item has come from another list, and no added name gets past a rule by its case.
   claim if succeeds { transfers.has_none(answered, shown, receipt.rules) }
-  claim if succeeds { namesakes.has_none(answered, shown, receipt.rules) }
+  claim if succeeds {
+    adds_no_namesake(answered, SentPlace.at_top(shown, receipt.rules))
+  }
 
   // No omitted field is lost with an object that looked empty.
   claim if succeeds { blanks.has_none_lost(answered, history) }
@@ -126,7 +131,10 @@ pub fn restore(receipt: Receipt, edited: Tree, original: Tree, revision: Str) ->
   claim if fails refusal and receipts.fits(receipt, original, revision) {
     is_grounded(refusal, whole)
       or transfers.is_grounded(refusal, answered, shown, receipt.rules)
-      or namesakes.is_grounded(refusal, answered, shown, receipt.rules)
+      or (any at: Location {
+        adds_namesake(answered, SentPlace.at_top(shown, receipt.rules), at)
+          and refusal == refusals.refused(:forbidden_field, at)
+      })
       or blanks.is_grounded(refusal, answered, history)
       or strays.is_grounded(refusal, answered, history)
   }

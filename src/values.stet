@@ -11,6 +11,9 @@ pub fn normal_form(value: Tree) -> Text? {
   json.normalize(value.json()) catch _ { return none }
 }
 
+// The same, but a value that's too large is spelled as it stands.
+pub fn spelling(value: Tree) -> Text { normal_form(value) else value.json() }
+
 // This is `==`, but it reads only the parts of an object that json's claims describe.
 fn are_equal(first: Tree, second: Tree) -> Bool {
   claim result == is_exactly(first, second)

@@ -1,11 +1,13 @@
 // Lemmas that the place of a real fault is one that a refusal may show to the viewer.
 import json { Tree }
+import ../definitions/added_names { adds_namesake }
 import ../definitions/kept_values { Part }
 import ../definitions/refusal_grounds { has_fault, is_along }
 import ../definitions/refusal_paths { bound_paths, points_into, shows_nothing_hidden }
 import ../definitions/restored_records { History }
 import ../definitions/retagged_copies { Identity, is_retagged }
 import ../definitions/scopes { past_item, past_member }
+import ../definitions/sent_places { SentPlace }
 import ../locations { Location }
 import ../patterns { Step }
 import ../refusals { Reason, Refused }
@@ -140,5 +142,11 @@ proof fn retagging_adds_no_place(
   require is_retagged(tagged, edited, identity)
   claim if points_into(tagged, location, at, identity.scope.rules, identity.tag_name) {
     points_into(edited, location, at, identity.scope.rules, identity.tag_name)
+  }
+}
+
+pub proof fn namesakes_are_within(edited: Tree, place: SentPlace, at: Location) {
+  claim if adds_namesake(edited, place, at) {
+    points_into(edited, place.location, at, place.scope.rules, place.tag_name)
   }
 }

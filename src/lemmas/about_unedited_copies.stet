@@ -1,6 +1,7 @@
 // Lemmas that an unedited copy has no fault, and that the only faithful way to save it is as the
 // original. proved.stet states the promise that they lead to.
 import json { Tree }
+import ../definitions/added_names { adds_namesake, adds_no_namesake }
 import ../definitions/equality { is_exactly }
 import ../definitions/kept_values { Part, is_displaced, is_displaced_in }
 import ../definitions/outgoing_copies { View, is_copy }
@@ -8,6 +9,7 @@ import ../definitions/refusal_grounds { breaks_binding, has_bad_item, has_fault 
 import ../definitions/restored_records { is_faithful, saved_names, with_omitted }
 import ../definitions/rosters { Roster, are_unambiguous, marks_carried }
 import ../definitions/scopes { Scope, past_item, past_member }
+import ../definitions/sent_places { SentPlace }
 import ../definitions/trees { items_in, names_in, without_tag }
 import ../locations { Location }
 import ../patterns { Step }
@@ -283,4 +285,18 @@ proof fn nothing_is_displaced(original: Tree, sent: Tree, path: [Step], tag_name
       nothing_is_displaced(was, member, rest, tag_name)
     }
   }
+}
+
+pub proof fn no_name_is_added(shown: Tree, place: SentPlace) {
+  require place.sent == shown
+  claim adds_no_namesake(shown, place)
+
+  prove every at: Location { not adds_namesake(shown, place, at) } by {
+    no_name_is_added_at(shown, place, at)
+  }
+}
+
+proof fn no_name_is_added_at(shown: Tree, place: SentPlace, at: Location) {
+  require place.sent == shown
+  claim not adds_namesake(shown, place, at)
 }
