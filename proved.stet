@@ -13,6 +13,7 @@ import ./src/definitions/sent_places { SentPlace }
 import ./src/keying
 import ./src/lemmas/about_bindings
 import ./src/lemmas/about_equality
+import ./src/lemmas/about_faults
 import ./src/lemmas/about_secrecy
 import ./src/lemmas/about_tags
 import ./src/lemmas/about_unedited_copies
@@ -22,7 +23,6 @@ import ./src/redact/hiding { OutgoingCopy }
 import ./src/redact/receipts { Receipt, Redacted }
 import ./src/refusals { Refused }
 import ./src/restore/retagging
-import ./src/restore/transfers
 import ./src/rules { Cursor, Rule }
 import ./src/values
 import ./writeback
@@ -46,7 +46,7 @@ pub fn unedited_copy_is_restored(record: Tree, rules: [Rule], revision: Str) -> 
   )
 
   // Nor does it move an item, add a name or drop a blank object.
-  proof transfers.tagged_copy_has_none(sent.tree, sent, rules)
+  proof about_faults.tagged_copy_moves_no_item(sent.tree, SentPlace.at_top(sent, rules))
   proof about_unedited_copies.no_name_is_added(sent.tree, SentPlace.at_top(sent, rules))
   proof blanks.unedited_copy_loses_none(sent.tree, part.history)
   restored = writeback.restore(redacted.receipt, redacted.outgoing, record, revision)
@@ -78,7 +78,7 @@ pub fn unedited_copy_saves_the_stored_record(
   )
 
   // Nor does it move an item, add a name or drop a blank object.
-  proof transfers.tagged_copy_has_none(sent.tree, sent, rules)
+  proof about_faults.tagged_copy_moves_no_item(sent.tree, SentPlace.at_top(sent, rules))
   proof about_unedited_copies.no_name_is_added(sent.tree, SentPlace.at_top(sent, rules))
   proof blanks.unedited_copy_loses_none(sent.tree, part.history)
   proof about_equality.is_exactly_itself(sent.tree)

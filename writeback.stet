@@ -7,6 +7,7 @@ import ./src/blanks
 import ./src/definitions/added_names { adds_namesake, adds_no_namesake }
 import ./src/definitions/kept_values { Part }
 import ./src/definitions/merged_records { is_fair_merge }
+import ./src/definitions/moved_items { moves_no_untagged_item, moves_untagged_item }
 import ./src/definitions/outgoing_copies { is_copy }
 import ./src/definitions/refusal_grounds { is_grounded }
 import ./src/definitions/refusal_paths { shows_nothing_hidden }
@@ -119,7 +120,10 @@ pub fn restore(receipt: Receipt, edited: Tree, original: Tree, revision: Str) ->
   claim if succeeds { whole.honors_bindings(result) }
 
   // No untagged item has come from another list, and no added name gets past a rule by its case.
-  claim if succeeds { transfers.has_none(answered, shown, receipt.rules) }
+  claim if succeeds {
+    moves_no_untagged_item(answered, SentPlace.at_top(shown, receipt.rules))
+  }
+
   claim if succeeds {
     adds_no_namesake(answered, SentPlace.at_top(shown, receipt.rules))
   }
@@ -130,7 +134,10 @@ pub fn restore(receipt: Receipt, edited: Tree, original: Tree, revision: Str) ->
   // An edit is refused only for a fault that it really has, and the refusal says which and where.
   claim if fails refusal and receipts.fits(receipt, original, revision) {
     is_grounded(refusal, whole)
-      or transfers.is_grounded(refusal, answered, shown, receipt.rules)
+      or (any at: Location {
+        moves_untagged_item(answered, SentPlace.at_top(shown, receipt.rules), at)
+          and refusal == refusals.refused(:untagged_item, at)
+      })
       or (any at: Location {
         adds_namesake(answered, SentPlace.at_top(shown, receipt.rules), at)
           and refusal == refusals.refused(:forbidden_field, at)

@@ -1,12 +1,36 @@
 // Lemmas that let a check skip an edit, or a part of one, that can't have its fault.
 import json { Tree }
 import ../definitions/added_names { adds_namesake }
+import ../definitions/moved_items { is_entry_in, is_moved, moves_no_untagged_item }
+import ../definitions/retagged_copies { has_every_tag }
+import ../definitions/scopes { Scope }
 import ../definitions/sent_places { SentPlace }
 import ../locations { Location }
+import ../restore/transfers { Entry }
 
 // If a copy has no namesake even when each member counts as added, it has none.
 pub proof fn sent_members_only_excuse(edited: Tree, place: SentPlace, at: Location) {
   claim if adds_namesake(edited, place, at) {
     adds_namesake(edited, SentPlace { ..place, sent: none }, at)
   }
+}
+
+pub proof fn tagged_copy_moves_no_item(edited: Tree, place: SentPlace) {
+  require has_every_tag(edited, place.scope, place.tag_name)
+  claim moves_no_untagged_item(edited, place)
+
+  prove every entry: Entry { not is_moved(entry, edited, place) } by {
+    keyed_entries_have_tags(entry, edited, place.scope, place.location, place.tag_name)
+  }
+}
+
+proof fn keyed_entries_have_tags(
+  entry: Entry,
+  value: Tree,
+  scope: Scope,
+  location: Location,
+  tag_name: Str,
+) {
+  require has_every_tag(value, scope, tag_name), entry.tag is none, entry.key is not none
+  claim not is_entry_in(entry, value, scope, location, tag_name)
 }

@@ -2,15 +2,17 @@
 import json { Tree }
 import ../definitions/added_names { adds_namesake }
 import ../definitions/kept_values { Part }
+import ../definitions/moved_items { is_entry_in }
 import ../definitions/refusal_grounds { has_fault, is_along }
 import ../definitions/refusal_paths { bound_paths, points_into, shows_nothing_hidden }
 import ../definitions/restored_records { History }
 import ../definitions/retagged_copies { Identity, is_retagged }
-import ../definitions/scopes { past_item, past_member }
+import ../definitions/scopes { Scope, past_item, past_member }
 import ../definitions/sent_places { SentPlace }
 import ../locations { Location }
 import ../patterns { Step }
 import ../refusals { Reason, Refused }
+import ../restore/transfers { Entry }
 import ../rules { RuleIndex }
 
 spec fn is_within(part: Part, at: Location) -> Bool {
@@ -148,5 +150,17 @@ proof fn retagging_adds_no_place(
 pub proof fn namesakes_are_within(edited: Tree, place: SentPlace, at: Location) {
   claim if adds_namesake(edited, place, at) {
     points_into(edited, place.location, at, place.scope.rules, place.tag_name)
+  }
+}
+
+pub proof fn entries_are_within(
+  entry: Entry,
+  value: Tree,
+  scope: Scope,
+  location: Location,
+  tag_name: Str,
+) {
+  claim if is_entry_in(entry, value, scope, location, tag_name) {
+    points_into(value, location, entry.location, scope.rules, tag_name)
   }
 }
