@@ -1,6 +1,5 @@
 // The promises that follow from the claims in writeback.stet. Nothing calls these functions.
 import json { Tree }
-import ./src/blanks
 import ./src/definitions/bound_values { Bond, Neighbor, Way }
 import ./src/definitions/equality { is_exactly }
 import ./src/definitions/item_keys { have_keys, key_in }
@@ -48,7 +47,7 @@ pub fn unedited_copy_is_restored(record: Tree, rules: [Rule], revision: Str) -> 
   // Nor does it move an item, add a name or drop a blank object.
   proof about_faults.tagged_copy_moves_no_item(sent.tree, SentPlace.at_top(sent, rules))
   proof about_unedited_copies.no_name_is_added(sent.tree, SentPlace.at_top(sent, rules))
-  proof blanks.unedited_copy_loses_none(sent.tree, part.history)
+  proof about_unedited_copies.no_blank_is_lost(sent.tree, part.history)
   restored = writeback.restore(redacted.receipt, redacted.outgoing, record, revision)
   proof_only(is_exactly(record, restored))
 }
@@ -80,7 +79,7 @@ pub fn unedited_copy_saves_the_stored_record(
   // Nor does it move an item, add a name or drop a blank object.
   proof about_faults.tagged_copy_moves_no_item(sent.tree, SentPlace.at_top(sent, rules))
   proof about_unedited_copies.no_name_is_added(sent.tree, SentPlace.at_top(sent, rules))
-  proof blanks.unedited_copy_loses_none(sent.tree, part.history)
+  proof about_unedited_copies.no_blank_is_lost(sent.tree, part.history)
   proof about_equality.is_exactly_itself(sent.tree)
   Redacted { outgoing, receipt, .. } = redacted
   saved = writeback.merge(receipt, outgoing, record, revision, stored, stored_revision)

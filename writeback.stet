@@ -3,14 +3,14 @@
 pub module
 
 import json { Tree }
-import ./src/blanks
 import ./src/definitions/added_names { adds_namesake, adds_no_namesake }
+import ./src/definitions/blank_objects { has_empty_object, loses_blank, loses_no_blank }
 import ./src/definitions/kept_values { Part }
 import ./src/definitions/merged_records { is_fair_merge }
 import ./src/definitions/moved_items { moves_no_untagged_item, moves_untagged_item }
 import ./src/definitions/outgoing_copies { is_copy }
 import ./src/definitions/refusal_grounds { is_grounded }
-import ./src/definitions/refusal_paths { shows_nothing_hidden }
+import ./src/definitions/refusal_paths { shows_nothing_hidden, shows_only_a_sent_name }
 import ./src/definitions/restored_records { History, is_faithful }
 import ./src/definitions/retagged_copies { Identity, has_every_tag, is_retagged }
 import ./src/definitions/scopes { Scope }
@@ -22,6 +22,7 @@ import ./src/merge/merging
 import ./src/patterns
 import ./src/redact/receipts
 import ./src/refusals
+import ./src/restore/dropped_blanks
 import ./src/restore/namesakes
 import ./src/restore/retagging
 import ./src/restore/strays
@@ -129,7 +130,7 @@ pub fn restore(receipt: Receipt, edited: Tree, original: Tree, revision: Str) ->
   }
 
   // No omitted field is lost with an object that looked empty.
-  claim if succeeds { blanks.has_none_lost(answered, history) }
+  claim if succeeds { loses_no_blank(answered, history) }
 
   // An edit is refused only for a fault that it really has, and the refusal says which and where.
   claim if fails refusal and receipts.fits(receipt, original, revision) {
@@ -142,7 +143,9 @@ pub fn restore(receipt: Receipt, edited: Tree, original: Tree, revision: Str) ->
         adds_namesake(answered, SentPlace.at_top(shown, receipt.rules), at)
           and refusal == refusals.refused(:forbidden_field, at)
       })
-      or blanks.is_grounded(refusal, answered, history)
+      or (any at: Location {
+        loses_blank(answered, history, at) and refusal == refusals.refused(:locked_field, at)
+      })
       or strays.is_grounded(refusal, answered, history)
   }
 
@@ -153,7 +156,7 @@ pub fn restore(receipt: Receipt, edited: Tree, original: Tree, revision: Str) ->
       edited,
       receipt.rules,
       receipts.view_of(receipt, original).tag_name,
-    ) or blanks.shows_only_a_sent_name(refusal, edited, history)
+    ) or shows_only_a_sent_name(refusal, edited, history)
   }
 
   sent = receipts.sent_copy(receipt, original, revision)
@@ -164,13 +167,18 @@ pub fn restore(receipt: Receipt, edited: Tree, original: Tree, revision: Str) ->
     edited,
     Identity.at_top(sent, receipt.rules),
   )
-  proof blanks.refusals_name_the_edit(tagged, edited, Identity.at_top(sent, receipt.rules), history)
+  proof about_paths.refusals_name_the_edit(
+    tagged,
+    edited,
+    Identity.at_top(sent, receipt.rules),
+    history,
+  )
   restored = unhiding.unhide(tagged, sent, original, receipt.rules)
 
   // A moved item comes first, since its members and placeholders would seem to have been added.
   transfers.refuse_any(tagged, sent, receipt.rules)
   namesakes.refuse_any(tagged, sent, receipt.rules)
-  blanks.refuse_any_lost(tagged, sent, original, receipt.rules)
+  dropped_blanks.refuse_any(tagged, sent, original, receipt.rules)
   strays.refuse_any(restored, tagged, sent, original, receipt.rules)
   restored
 }
@@ -207,7 +215,7 @@ pub fn merge(
     if fails refusal {
       refusal.reason == :conflict
         or refusal.reason == :locked_field
-          and blanks.shows_blank(receipts.sent_copy(receipt, earlier, earlier_revision).tree)
+          and has_empty_object(receipts.sent_copy(receipt, earlier, earlier_revision).tree)
     }
   }
 

@@ -5,7 +5,9 @@ import ../patterns { Step }
 import ../refusals { Refused }
 import ../rules { Rule }
 import ./refusal_grounds { past_names }
+import ./restored_records { History }
 import ./scopes { written_beside }
+import ./trees { mentions }
 
 // Whether the path is made only of what the viewer sent, and of names that a binding spells out.
 pub spec fn shows_nothing_hidden(
@@ -46,4 +48,19 @@ pub spec fn points_into(
 
 pub spec fn bound_paths(rules: [Rule]) -> [List<Step>] {
   rules.flat_map(rule => rule.bindings.map(binding => binding.field) + written_beside(rule))
+}
+
+pub spec fn shows_only_a_sent_name(refusal: Refused, edited: Tree, history: History) -> Bool {
+  refusal.reason == :locked_field and any at: Location {
+    refusal.path == at.pointer() and names_what_was_sent(at, edited, history)
+  }
+}
+
+// Whether `at` is a place in the edited copy, or is such a place followed by a name that was sent.
+pub spec fn names_what_was_sent(at: Location, edited: Tree, history: History) -> Bool {
+  History { location, scope, tag_name, .. } = history
+  points_into(edited, location, at, scope.rules, tag_name)
+    or at is :inside(child)
+      and points_into(edited, location, child.parent, scope.rules, tag_name)
+      and mentions(history.sent, child.step)
 }

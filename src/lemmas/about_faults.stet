@@ -1,10 +1,13 @@
 // Lemmas that let a check skip an edit, or a part of one, that can't have its fault.
 import json { Tree }
 import ../definitions/added_names { adds_namesake }
+import ../definitions/blank_objects { has_empty_object, loses_no_blank }
 import ../definitions/moved_items { is_entry_in, is_moved, moves_no_untagged_item }
+import ../definitions/restored_records { History }
 import ../definitions/retagged_copies { has_every_tag }
 import ../definitions/scopes { Scope }
 import ../definitions/sent_places { SentPlace }
+import ../definitions/trees { member_in, weight_of }
 import ../locations { Location }
 import ../restore/transfers { Entry }
 
@@ -33,4 +36,24 @@ proof fn keyed_entries_have_tags(
 ) {
   require has_every_tag(value, scope, tag_name), entry.tag is none, entry.key is not none
   claim not is_entry_in(entry, value, scope, location, tag_name)
+}
+
+pub proof fn only_blanks_are_lost(edited: Tree?, history: History) {
+  require not has_empty_object(history.sent)
+  decreases weight_of(edited)
+  claim loses_no_blank(edited, history)
+
+  if edited is some(:object(_)) {
+    prove every name: Text {
+      loses_no_blank(member_in(edited, name), history.of_member(name))
+    } by {
+      only_blanks_are_lost(member_in(edited, name), history.of_member(name))
+    }
+  }
+
+  if edited is some(:list(list)) {
+    prove every index, item in list { loses_no_blank(item, history.of_item(item, index)) } by {
+      only_blanks_are_lost(item, history.of_item(item, index))
+    }
+  }
 }

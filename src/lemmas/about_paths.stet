@@ -1,14 +1,18 @@
 // Lemmas that the place of a real fault is one that a refusal may show to the viewer.
 import json { Tree }
 import ../definitions/added_names { adds_namesake }
+import ../definitions/blank_objects { loses_blank }
 import ../definitions/kept_values { Part }
 import ../definitions/moved_items { is_entry_in }
 import ../definitions/refusal_grounds { has_fault, is_along }
-import ../definitions/refusal_paths { bound_paths, points_into, shows_nothing_hidden }
+import ../definitions/refusal_paths {
+  bound_paths, names_what_was_sent, points_into, shows_nothing_hidden, shows_only_a_sent_name,
+}
 import ../definitions/restored_records { History }
 import ../definitions/retagged_copies { Identity, is_retagged }
 import ../definitions/scopes { Scope, past_item, past_member }
 import ../definitions/sent_places { SentPlace }
+import ../definitions/trees { items_in, names_in }
 import ../locations { Location }
 import ../patterns { Step }
 import ../refusals { Reason, Refused }
@@ -162,5 +166,51 @@ pub proof fn entries_are_within(
 ) {
   claim if is_entry_in(entry, value, scope, location, tag_name) {
     points_into(value, location, entry.location, scope.rules, tag_name)
+  }
+}
+
+pub proof fn lost_blanks_were_sent(edited: Tree, history: History, at: Location) {
+  decreases edited.weight()
+  claim if loses_blank(edited, history, at) { names_what_was_sent(at, edited, history) }
+
+  prove every name in names_in(history.sent) {
+    if edited is :object(_)
+        and name != history.tag_name
+        and loses_blank(edited.member_named(name), history.of_member(name), at) {
+      names_what_was_sent(at, edited, history)
+    }
+  } by {
+    if edited.member_named(name) is some(member) {
+      lost_blanks_were_sent(member, history.of_member(name), at)
+    }
+  }
+
+  prove every index, item in items_in(edited) {
+    if loses_blank(item, history.of_item(item, index), at) {
+      names_what_was_sent(at, edited, history)
+    }
+  } by {
+    lost_blanks_were_sent(item, history.of_item(item, index), at)
+  }
+}
+
+pub proof fn refusals_name_the_edit(
+  tagged: Tree,
+  edited: Tree,
+  identity: Identity,
+  history: History,
+) {
+  require is_retagged(tagged, edited, identity), history.location == :top
+  require identity.scope == history.scope, identity.tag_name == history.tag_name
+
+  claim every refusal: Refused {
+    if shows_only_a_sent_name(refusal, tagged, history) {
+      shows_only_a_sent_name(refusal, edited, history)
+    }
+  }
+
+  refusals_point_into_the_edit(tagged, edited, identity)
+  prove every at: Location {
+    if names_what_was_sent(at, tagged, history) { names_what_was_sent(at, edited, history) }
   }
 }

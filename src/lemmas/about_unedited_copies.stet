@@ -2,11 +2,12 @@
 // original. proved.stet states the promise that they lead to.
 import json { Tree }
 import ../definitions/added_names { adds_namesake, adds_no_namesake }
+import ../definitions/blank_objects { loses_no_blank }
 import ../definitions/equality { is_exactly }
 import ../definitions/kept_values { Part, is_displaced, is_displaced_in }
 import ../definitions/outgoing_copies { View, is_copy }
 import ../definitions/refusal_grounds { breaks_binding, has_bad_item, has_fault }
-import ../definitions/restored_records { is_faithful, saved_names, with_omitted }
+import ../definitions/restored_records { History, is_faithful, saved_names, with_omitted }
 import ../definitions/rosters { Roster, are_unambiguous, marks_carried }
 import ../definitions/scopes { Scope, past_item, past_member }
 import ../definitions/sent_places { SentPlace }
@@ -299,4 +300,25 @@ pub proof fn no_name_is_added(shown: Tree, place: SentPlace) {
 proof fn no_name_is_added_at(shown: Tree, place: SentPlace, at: Location) {
   require place.sent == shown
   claim not adds_namesake(shown, place, at)
+}
+
+pub proof fn no_blank_is_lost(shown: Tree, history: History) {
+  require history.sent == shown or history.sent is :null
+  decreases shown.weight()
+  claim loses_no_blank(shown, history)
+
+  prove every name in names_in(history.sent) {
+    loses_no_blank(shown.member_named(name), history.of_member(name))
+  } by {
+    if shown.member_named(name) is some(member) {
+      no_blank_is_lost(member, history.of_member(name))
+    }
+  }
+
+  if not are_unambiguous(history.roster().marks()) { return }
+  prove every index, item in items_in(shown) {
+    loses_no_blank(item, history.of_item(item, index))
+  } by {
+    no_blank_is_lost(item, history.of_item(item, index))
+  }
 }

@@ -1,12 +1,13 @@
 // Merges an edit with the changes that were stored after its copy was made.
 import json { Tree }
-import ../blanks
+import ../definitions/blank_objects { has_empty_object }
 import ../definitions/merged_records { is_fair_merge }
 import ../definitions/scopes { Scope }
 import ../redact/hiding { OutgoingCopy }
 import ../refusals { Refused }
 import ../rules { Cursor, Rule }
 import ../values
+import ./filled_blanks
 import ./outlines { outline, without_tags }
 import ./planning { Place }
 import ./plans { Sides }
@@ -17,7 +18,7 @@ import ./rebinding
 pub fn merge(edited: Tree, sent: OutgoingCopy, earlier: Tree, stored: Tree, rules: [Rule]) -> Tree
     fails Refused {
   claim if fails refusal {
-    refusal.reason == :conflict or refusal.reason == :locked_field and blanks.shows_blank(sent.tree)
+    refusal.reason == :conflict or refusal.reason == :locked_field and has_empty_object(sent.tree)
   }
 
   claim if succeeds {
@@ -45,6 +46,6 @@ pub fn merge(edited: Tree, sent: OutgoingCopy, earlier: Tree, stored: Tree, rule
   sides = Sides { mine, stored }
   saved = plan.carry_out(sides) else panic("both sides have a record")
   rebinding.check_bindings(plan, sides, saved, rules)
-  blanks.refuse_any_lost_by(plan, sides, sent.tree, rules)
+  filled_blanks.refuse_any(plan, sides, sent.tree, rules)
   saved
 }
