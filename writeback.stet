@@ -15,6 +15,9 @@ import ./src/definitions/restored_records { History, is_faithful }
 import ./src/definitions/retagged_copies { Identity, has_every_tag, is_retagged }
 import ./src/definitions/scopes { Scope }
 import ./src/definitions/sent_places { SentPlace }
+import ./src/definitions/stray_marks {
+  adds_no_digits, adds_no_mark, adds_no_mark_to_either, leaves_stray_mark,
+}
 import ./src/lemmas/about_paths
 import ./src/locations { Location }
 import ./src/marks
@@ -95,8 +98,8 @@ pub fn restore(receipt: Receipt, edited: Tree, original: Tree, revision: Str) ->
   }
 
   // No placeholder is saved.
-  claim if succeeds { strays.adds_no_mark(result, original) }
-  claim if succeeds { strays.adds_no_digits(result, history) }
+  claim if succeeds { adds_no_mark(result, original) }
+  claim if succeeds { adds_no_digits(result, history) }
 
   // At any other revision there's just one answer, whatever the record and the edit hold.
   claim if not receipts.was_made_at(receipt, revision) {
@@ -146,7 +149,10 @@ pub fn restore(receipt: Receipt, edited: Tree, original: Tree, revision: Str) ->
       or (any at: Location {
         loses_blank(answered, history, at) and refusal == refusals.refused(:locked_field, at)
       })
-      or strays.is_grounded(refusal, answered, history)
+      or (any at: Location {
+        leaves_stray_mark(answered, history, at)
+          and refusal == refusals.refused(:misplaced_placeholder, at)
+      })
   }
 
   // A refusal has nothing in it that came from the original, but for a name that the copy showed.
@@ -230,7 +236,7 @@ pub fn merge(
   }
 
   // No placeholder is saved.
-  claim if succeeds { strays.adds_no_mark_to_either(result, earlier, stored) }
+  claim if succeeds { adds_no_mark_to_either(result, earlier, stored) }
 
   if receipt.is_for(stored_revision) { return restore(receipt, edited, stored, stored_revision) }
 
@@ -239,6 +245,6 @@ pub fn merge(
   sent = receipts.sent_copy(receipt, earlier, earlier_revision)
   retagged = retagging.retag(edited, sent, receipt.rules)
   merged = merging.merge(retagged else edited, sent, earlier, stored, receipt.rules)
-  strays.confirm_none(merged, earlier, stored)
+  merging.confirm_no_placeholder(merged, earlier, stored)
   merged
 }

@@ -2,7 +2,7 @@
 import json { Tree }
 import ../definitions/equality { agree, agree_in_member, is_exactly }
 import ../definitions/scopes { past_item, past_member }
-import ../definitions/trees { items_in }
+import ../definitions/trees { items_in, mentions }
 import ../patterns { Step }
 
 pub proof fn is_exactly_itself(value: Tree) { claim is_exactly(value, value) }
@@ -26,4 +26,9 @@ pub proof fn equals_agree(before: Tree, after: Tree, path: [Step]) {
       equals_agree(was, now, rest)
     }
   }
+}
+
+pub proof fn equals_mention_the_same(first: Tree, second: Tree, text: Str) {
+  require is_exactly(first, second)
+  claim mentions(first, text) == mentions(second, text)
 }

@@ -12,12 +12,14 @@ import ../definitions/restored_records { History }
 import ../definitions/retagged_copies { Identity, is_retagged }
 import ../definitions/scopes { Scope, past_item, past_member }
 import ../definitions/sent_places { SentPlace }
+import ../definitions/stray_marks { is_written_in }
 import ../definitions/trees { items_in, names_in }
 import ../locations { Location }
 import ../patterns { Step }
 import ../refusals { Reason, Refused }
+import ../restore/strays { Writing }
 import ../restore/transfers { Entry }
-import ../rules { RuleIndex }
+import ../rules { Rule, RuleIndex }
 
 spec fn is_within(part: Part, at: Location) -> Bool {
   part.edited is some(edited)
@@ -212,5 +214,18 @@ pub proof fn refusals_name_the_edit(
   refusals_point_into_the_edit(tagged, edited, identity)
   prove every at: Location {
     if names_what_was_sent(at, tagged, history) { names_what_was_sent(at, edited, history) }
+  }
+}
+
+pub proof fn writings_are_within(
+  found: Writing,
+  restored: Tree,
+  edited: Tree,
+  location: Location,
+  tag_name: Str,
+  rules: [Rule],
+) {
+  claim if is_written_in(found, restored, edited, location, tag_name) {
+    points_into(edited, location, found.location, rules, tag_name)
   }
 }

@@ -11,7 +11,8 @@ import ../definitions/restored_records { History, is_faithful, saved_names, with
 import ../definitions/rosters { Roster, are_unambiguous, marks_carried }
 import ../definitions/scopes { Scope, past_item, past_member }
 import ../definitions/sent_places { SentPlace }
-import ../definitions/trees { items_in, names_in, without_tag }
+import ../definitions/stray_marks { is_stray }
+import ../definitions/trees { items_in, mentions, names_in, without_tag }
 import ../locations { Location }
 import ../patterns { Step }
 import ../refusals { Reason }
@@ -63,10 +64,10 @@ pub proof fn is_restored_exactly(part: Part, view: View) {
 
   claim every saved: Tree {
     if is_faithful(saved, history.sent, history) {
-      every found: Writing { not found.is_stray(saved, history.sent, history) }
+      every found: Writing { not is_stray(found, saved, history.sent, history) }
     }
   } by {
-    strays.unedited_copy_has_no_stray(saved, history)
+    no_mark_is_stray(saved, history)
   }
 }
 
@@ -320,5 +321,14 @@ pub proof fn no_blank_is_lost(shown: Tree, history: History) {
     loses_no_blank(item, history.of_item(item, index))
   } by {
     no_blank_is_lost(item, history.of_item(item, index))
+  }
+}
+
+proof fn no_mark_is_stray(restored: Tree, history: History) {
+  require is_exactly(history.original, restored)
+  claim every found: Writing { not is_stray(found, restored, history.sent, history) }
+
+  prove every text: Text { mentions(history.original, text) == mentions(restored, text) } by {
+    about_equality.equals_mention_the_same(history.original, restored, text)
   }
 }

@@ -3,6 +3,8 @@ import json { Tree }
 import ../definitions/blank_objects { has_empty_object }
 import ../definitions/merged_records { is_fair_merge }
 import ../definitions/scopes { Scope }
+import ../definitions/stray_marks { adds_no_mark_to_either }
+import ../lookalikes { lookalikes_in }
 import ../redact/hiding { OutgoingCopy }
 import ../refusals { Refused }
 import ../rules { Cursor, Rule }
@@ -48,4 +50,16 @@ pub fn merge(edited: Tree, sent: OutgoingCopy, earlier: Tree, stored: Tree, rule
   rebinding.check_bindings(plan, sides, saved, rules)
   filled_blanks.refuse_any(plan, sides, sent.tree, rules)
   saved
+}
+
+// A merge takes from the edited copy only what the viewer changed, and that's been searched
+// already. It's searched again because a placeholder that was saved would destroy its secret.
+pub fn confirm_no_placeholder(merged: Tree, earlier: Tree, stored: Tree) {
+  claim adds_no_mark_to_either(merged, earlier, stored)
+
+  found = lookalikes_in(merged)
+  if not found.is_empty()
+      and not lookalikes_in(earlier).union(lookalikes_in(stored)).has_all(found) {
+    panic("a merge takes no placeholder from the edited copy")
+  }
 }

@@ -1,14 +1,18 @@
 // Finds the marks that are left of an edit once its hidden values are back. The viewer has pasted
 // those somewhere else, typed into them or brought them from another copy.
 import json { Tree }
-import ../definitions/equality { is_exactly }
-import ../definitions/refusal_paths { points_into, shows_nothing_hidden }
+import ../definitions/refusal_paths { shows_nothing_hidden }
 import ../definitions/restored_records { History, is_faithful }
-import ../definitions/scopes { Scope }
-import ../definitions/trees { items_in, mentions }
+import ../definitions/stray_marks {
+  adds_no_digits, adds_no_mark, has_sent_digits, is_stray, is_written_in, leaves_stray_mark,
+  shows_digits,
+}
+import ../definitions/trees { mentions }
+import ../lemmas/about_paths
 import ../lemmas/about_restored_records
 import ../locations { Location }
-import ../marks { digits_of, has_digits, has_known_digits, resembles_mark }
+import ../lookalikes { Digits, is_lookalike, lookalikes_in }
+import ../marks { digits_of, has_known_digits }
 import ../redact/hiding { OutgoingCopy }
 import ../refusals { Refused, refused }
 import ../rules { Cursor, Rule }
@@ -26,12 +30,12 @@ pub fn refuse_any(restored: Tree, edited: Tree, sent: OutgoingCopy, original: Tr
   }
 
   claim if succeeds {
-    every stray: Writing { not stray.is_stray(restored, edited, history) }
+    every stray: Writing { not is_stray(stray, restored, edited, history) }
   }
 
   claim if fails refusal {
-    any stray: Writing {
-      stray.is_stray(restored, edited, history) and stray.explains(refusal)
+    any at: Location {
+      leaves_stray_mark(edited, history, at) and refusal == refused(:misplaced_placeholder, at)
     }
   }
 
@@ -47,25 +51,11 @@ pub fn refuse_any(restored: Tree, edited: Tree, sent: OutgoingCopy, original: Tr
   if not real.is_empty() { real = real.intersection(lookalikes_in(sent.tree, digits)) }
   search = Search { digits, real, tag_name: sent.tag_name }
   search.check(restored, edited, :top, proof_only(history)) catch stray {
-    proof writings_are_within(stray, restored, edited, :top, sent.tag_name, rules)
+    prove is_stray(stray, restored, edited, history)
+    proof about_paths.writings_are_within(stray, restored, edited, :top, sent.tag_name, rules)
     fail refused(:misplaced_placeholder, stray.location)
   }
 }
-
-// A merge takes from the edited copy only what the viewer changed, and that's been searched
-// already. It's searched again because a placeholder that was saved would destroy its secret.
-pub fn confirm_none(merged: Tree, earlier: Tree, stored: Tree) {
-  claim adds_no_mark_to_either(merged, earlier, stored)
-
-  found = lookalikes_in(merged)
-  if not found.is_empty()
-      and not lookalikes_in(earlier).union(lookalikes_in(stored)).has_all(found) {
-    panic("a merge takes no placeholder from the edited copy")
-  }
-}
-
-// The digits of each placeholder and tag in one copy.
-type Digits = Set<List<u8>>
 
 fn collect_digits(sent: Tree, cursor: Cursor, tag_name: Str, edit digits: Digits) {
   claim every some_digits: List<u8> {
@@ -91,32 +81,8 @@ fn collect_digits(sent: Tree, cursor: Cursor, tag_name: Str, edit digits: Digits
   }
 }
 
-fn is_lookalike(text: Str, digits: Digits) -> Bool {
-  resembles_mark(text) or has_known_digits(text, digits)
-}
-
-fn lookalikes_in(value: Tree, digits: Digits = Set()) -> Set<Text> {
-  var found = Set<Text>()
-  collect_lookalikes(value, digits, edit found)
-  found
-}
-
-fn collect_lookalikes(value: Tree, digits: Digits, edit found: Set<Text>) {
-  claim every text: Text {
-    found.has(text)
-      == ((old found).has(text) or mentions(value, text) and is_lookalike(text, digits))
-  }
-
-  match value {
-    :null | :bool(_) | :number(_) => {}
-    :text(text) => if is_lookalike(text, digits) { found.add(text) }
-    :list(items) => for item in items { collect_lookalikes(item, digits, edit found) }
-    :object(fields) => for index, name in fields.names {
-      if is_lookalike(name, digits) { found.add(name) }
-      collect_lookalikes(fields.values[index], digits, edit found)
-    }
-  }
-}
+// A string or a member's name, and its place in the edited copy.
+pub data Writing { text: Text, location: Location }
 
 type Search { digits: Digits, real: Set<Text>, tag_name: Str }
 
@@ -131,12 +97,12 @@ fn Search.check(self, restored: Tree, edited: Tree, location: Location, history:
 
   claim if succeeds {
     every found: Writing {
-      if found.is_in(restored, edited, location, @tag_name) { not @rejects(found.text) }
+      if is_written_in(found, restored, edited, location, @tag_name) { not @rejects(found.text) }
     }
   }
 
   claim if fails found {
-    found.is_in(restored, edited, location, @tag_name) and @rejects(found.text)
+    is_written_in(found, restored, edited, location, @tag_name) and @rejects(found.text)
   }
 
   proof about_restored_records.members_are_edited_or_omitted(restored, edited, history)
@@ -170,124 +136,3 @@ fn Search.check_text(self, text: Str, location: Location) fails Writing {
 }
 
 fn Search.rejects(self, text: Str) -> Bool { is_lookalike(text, @digits) and not @real.has(text) }
-
-pub spec fn adds_no_mark(restored: Tree, original: Tree) -> Bool {
-  every text: Text {
-    if mentions(restored, text) and resembles_mark(text) { mentions(original, text) }
-  }
-}
-
-pub spec fn adds_no_digits(restored: Tree, history: History) -> Bool {
-  every text: Text {
-    if mentions(restored, text) and has_sent_digits(text, history) {
-      mentions(history.original, text)
-    }
-  }
-}
-
-spec fn has_sent_digits(text: Str, history: History) -> Bool {
-  any digits: List<u8> {
-    shows_digits(history.sent, history.scope, history.tag_name, digits) and has_digits(text, digits)
-  }
-}
-
-// Whether these are the digits of a placeholder or a tag, at any depth of an outgoing copy.
-spec fn shows_digits(sent: Tree, scope: Scope, tag_name: Str, digits: [u8]) -> Bool {
-  match sent {
-    :null | :bool(_) | :number(_) => false
-    :text(text) => scope.has(:secret) and digits_of(text) == digits
-    :list(items) => any item in items { shows_digits(item, scope.items(), tag_name, digits) }
-    :object(fields) => any index, name in fields.names {
-      if name == tag_name and fields.values[index] is :text(tag) {
-        digits_of(tag) == digits
-      } else {
-        shows_digits(fields.values[index], scope.member(name), tag_name, digits)
-      }
-    }
-  }
-}
-
-pub spec fn adds_no_mark_to_either(merged: Tree, earlier: Tree, stored: Tree) -> Bool {
-  every text: Text {
-    if mentions(merged, text) and resembles_mark(text) {
-      mentions(earlier, text) or mentions(stored, text)
-    }
-  }
-}
-
-pub spec fn is_grounded(refusal: Refused, edited: Tree, history: History) -> Bool {
-  any restored: Tree {
-    is_faithful(restored, edited, history) and any stray: Writing {
-      stray.is_stray(restored, edited, history) and stray.explains(refusal)
-    }
-  }
-}
-
-// A string or a member's name, and its place in the edited copy.
-pub data Writing { text: Text, location: Location }
-
-// Whether it looks like a mark, but isn't a placeholder in its own place, a tag, or visible text of
-// the original's.
-pub spec fn Writing.is_stray(self, restored: Tree, edited: Tree, history: History) -> Bool {
-  @is_in(restored, edited, :top, history.tag_name)
-    and (resembles_mark(@text) or has_sent_digits(@text, history))
-    and not (mentions(history.sent, @text) and mentions(history.original, @text))
-}
-
-pub spec fn Writing.explains(self, refusal: Refused) -> Bool {
-  refusal == refused(:misplaced_placeholder, @location)
-}
-
-// Whether it's within `edited`, which is at `location`, and is restored as it stands.
-spec fn Writing.is_in(
-  self,
-  restored: Tree,
-  edited: Tree,
-  location: Location,
-  tag_name: Str,
-) -> Bool {
-  claim if result { mentions(edited, @text) and mentions(restored, @text) }
-
-  match edited {
-    :null | :bool(_) | :number(_) => false
-    :text(text) => text == @text and location == @location and restored == edited
-    :list(items) => any index, item in items {
-      items_in(restored).get(index) is some(saved)
-        and @is_in(saved, item, location.item(index), tag_name)
-    }
-    :object(fields) => any index, name in fields.names {
-      member = location.member(name)
-      name != tag_name
-        and restored.member_named(name) is some(saved)
-        and (name == @text and member == @location
-          or @is_in(saved, fields.values[index], member, tag_name))
-    }
-  }
-}
-
-pub proof fn unedited_copy_has_no_stray(restored: Tree, history: History) {
-  require is_exactly(history.original, restored)
-  claim every found: Writing { not found.is_stray(restored, history.sent, history) }
-
-  prove every text: Text { mentions(history.original, text) == mentions(restored, text) } by {
-    equals_mention_the_same(history.original, restored, text)
-  }
-}
-
-proof fn equals_mention_the_same(first: Tree, second: Tree, text: Str) {
-  require is_exactly(first, second)
-  claim mentions(first, text) == mentions(second, text)
-}
-
-proof fn writings_are_within(
-  found: Writing,
-  restored: Tree,
-  edited: Tree,
-  location: Location,
-  tag_name: Str,
-  rules: [Rule],
-) {
-  claim if found.is_in(restored, edited, location, tag_name) {
-    points_into(edited, location, found.location, rules, tag_name)
-  }
-}
