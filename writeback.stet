@@ -3,34 +3,26 @@
 pub module
 
 import json { Tree }
-import ./src/definitions/added_names { adds_namesake, adds_no_namesake }
-import ./src/definitions/blank_objects { has_empty_object, loses_blank, loses_no_blank }
+import ./src/definitions/added_names { adds_no_namesake }
+import ./src/definitions/blank_objects { has_empty_object, loses_no_blank }
 import ./src/definitions/kept_values { Part }
 import ./src/definitions/merged_records { is_fair_merge }
-import ./src/definitions/moved_items { moves_no_untagged_item, moves_untagged_item }
+import ./src/definitions/moved_items { moves_no_untagged_item }
 import ./src/definitions/outgoing_copies { is_copy }
 import ./src/definitions/refusal_grounds { is_grounded }
-import ./src/definitions/refusal_paths { shows_nothing_hidden, shows_only_a_sent_name }
+import ./src/definitions/refusal_paths { shows_nothing_hidden }
 import ./src/definitions/restored_records { History, is_faithful }
 import ./src/definitions/retagged_copies { Identity, has_every_tag, is_retagged }
 import ./src/definitions/scopes { Scope }
-import ./src/definitions/sent_places { SentPlace }
-import ./src/definitions/stray_marks {
-  adds_no_digits, adds_no_mark, adds_no_mark_to_either, leaves_stray_mark,
-}
+import ./src/definitions/stray_marks { adds_no_digits, adds_no_mark, adds_no_mark_to_either }
 import ./src/lemmas/about_paths
-import ./src/locations { Location }
 import ./src/marks
 import ./src/merge/merging
 import ./src/patterns
 import ./src/redact/receipts
 import ./src/refusals
-import ./src/restore/dropped_blanks
-import ./src/restore/namesakes
+import ./src/restore/restoring
 import ./src/restore/retagging
-import ./src/restore/strays
-import ./src/restore/transfers
-import ./src/restore/unhiding
 import ./src/rules
 import ./src/values
 
@@ -124,69 +116,32 @@ pub fn restore(receipt: Receipt, edited: Tree, original: Tree, revision: Str) ->
   claim if succeeds { whole.honors_bindings(result) }
 
   // No untagged item has come from another list, and no added name gets past a rule by its case.
-  claim if succeeds {
-    moves_no_untagged_item(answered, SentPlace.at_top(shown, receipt.rules))
-  }
-
-  claim if succeeds {
-    adds_no_namesake(answered, SentPlace.at_top(shown, receipt.rules))
-  }
+  claim if succeeds { moves_no_untagged_item(answered, history.sent_place()) }
+  claim if succeeds { adds_no_namesake(answered, history.sent_place()) }
 
   // No omitted field is lost with an object that looked empty.
   claim if succeeds { loses_no_blank(answered, history) }
 
   // An edit is refused only for a fault that it really has, and the refusal says which and where.
   claim if fails refusal and receipts.fits(receipt, original, revision) {
-    is_grounded(refusal, whole)
-      or (any at: Location {
-        moves_untagged_item(answered, SentPlace.at_top(shown, receipt.rules), at)
-          and refusal == refusals.refused(:untagged_item, at)
-      })
-      or (any at: Location {
-        adds_namesake(answered, SentPlace.at_top(shown, receipt.rules), at)
-          and refusal == refusals.refused(:forbidden_field, at)
-      })
-      or (any at: Location {
-        loses_blank(answered, history, at) and refusal == refusals.refused(:locked_field, at)
-      })
-      or (any at: Location {
-        leaves_stray_mark(answered, history, at)
-          and refusal == refusals.refused(:misplaced_placeholder, at)
-      })
+    is_grounded(refusal, answered, history)
   }
 
-  // A refusal has nothing in it that came from the original, but for a name that the copy showed.
+  // A refusal's path is empty, or has only what the viewer sent or saw, and what the rules spell.
   claim if fails refusal {
-    shows_nothing_hidden(
-      refusal,
-      edited,
-      receipt.rules,
-      receipts.view_of(receipt, original).tag_name,
-    ) or shows_only_a_sent_name(refusal, edited, history)
+    refusal.path == "" or shows_nothing_hidden(refusal, edited, history)
   }
 
   sent = receipts.sent_copy(receipt, original, revision)
   retagged = retagging.retag(edited, sent, receipt.rules)
   tagged = retagged else edited
-  proof about_paths.refusals_point_into_the_edit(
-    tagged,
-    edited,
-    Identity.at_top(sent, receipt.rules),
-  )
-  proof about_paths.refusals_name_the_edit(
+  proof about_paths.grounded_refusals_show_nothing(
     tagged,
     edited,
     Identity.at_top(sent, receipt.rules),
     history,
   )
-  restored = unhiding.unhide(tagged, sent, original, receipt.rules)
-
-  // A moved item comes first, since its members and placeholders would seem to have been added.
-  transfers.refuse_any(tagged, sent, receipt.rules)
-  namesakes.refuse_any(tagged, sent, receipt.rules)
-  dropped_blanks.refuse_any(tagged, sent, original, receipt.rules)
-  strays.refuse_any(restored, tagged, sent, original, receipt.rules)
-  restored
+  restoring.restore(tagged, sent, original, receipt.rules)
 }
 
 // Returns the record to save, which has both the viewer's changes and those that were stored since

@@ -1,23 +1,45 @@
-// When an edit may be refused, and where the refusal may point. These definitions are for claims,
-// and use none of the code that they judge. Stray placeholders have theirs in strays.stet.
+// Every ground on which an edit may be refused, and where the refusal may point. These use none of
+// the code that they judge. restoring.stet has the order in which they're checked.
 import json { Tree }
 import ../locations { Location }
 import ../patterns { Step }
 import ../refusals { Reason, Refused }
 import ../rules { RuleIndex }
+import ./added_names { adds_namesake }
+import ./blank_objects { loses_blank }
 import ./kept_values { Part }
+import ./moved_items { moves_untagged_item }
 import ./restored_records { History, is_faithful }
 import ./rosters { Roster, are_unambiguous }
 import ./scopes { past_item, past_member }
+import ./stray_marks { leaves_stray_mark }
 
-pub spec fn is_grounded(refusal: Refused, part: Part) -> Bool {
+// Whether the edit really has the fault that the refusal names, at the refusal's path.
+pub spec fn is_grounded(refusal: Refused, edited: Tree, history: History) -> Bool {
   any at: Location {
-    refusal.path == at.pointer() and has_fault(part, refusal.reason, at)
+    refusal.path == at.pointer() and has_fault(edited, history, refusal.reason, at)
   }
 }
 
-// Whether this part, or one inside it, has the fault that `reason` names `at` that place.
-pub spec fn has_fault(part: Part, reason: Reason, at: Location) -> Bool {
+pub spec fn has_fault(edited: Tree, history: History, reason: Reason, at: Location) -> Bool {
+  has_unhiding_fault(Part { edited, history }, reason, at) or match reason {
+    :untagged_item => moves_untagged_item(edited, history.sent_place(), at)
+    :forbidden_field => adds_namesake(edited, history.sent_place(), at)
+    :locked_field => loses_blank(edited, history, at)
+    :misplaced_placeholder => leaves_stray_mark(edited, history, at)
+    else => false
+  }
+}
+
+pub spec fn names_unhiding_fault(refusal: Refused, part: Part) -> Bool {
+  any at: Location {
+    refusal.path == at.pointer() and has_unhiding_fault(part, refusal.reason, at)
+  }
+}
+
+// Whether this part, or one inside it, has a fault that keeps its hidden values from being put
+// back: an item that can't be followed, a member that can't be written, or a broken binding.
+pub spec fn has_unhiding_fault(part: Part, reason: Reason, at: Location) -> Bool {
   decreases part.weight()
 
   edited = part.edited else return false
@@ -31,10 +53,10 @@ pub spec fn has_fault(part: Part, reason: Reason, at: Location) -> Bool {
       is_faithful(saved, edited, part.history) and breaks_binding(part, saved, reason, at)
     })
     or (any index: Int {
-      part.item(index) is some(item) and has_fault(item, reason, at)
+      part.item(index) is some(item) and has_unhiding_fault(item, reason, at)
     })
     or any name: Text {
-      part.member(name) is some(member) and has_fault(member, reason, at)
+      part.member(name) is some(member) and has_unhiding_fault(member, reason, at)
     }
 }
 

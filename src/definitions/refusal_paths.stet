@@ -1,24 +1,29 @@
-// What a refusal's path may tell the viewer. This doesn't go by why the edit was refused.
+// What a refusal's path may tell the viewer. This doesn't go by what's wrong with the edit.
 import json { Tree }
 import ../locations { Location }
 import ../patterns { Step }
-import ../refusals { Refused }
+import ../refusals { Reason, Refused }
 import ../rules { Rule }
 import ./refusal_grounds { past_names }
 import ./restored_records { History }
 import ./scopes { written_beside }
 import ./trees { mentions }
 
-// Whether the path is made only of what the viewer sent, and of names that a binding spells out.
-pub spec fn shows_nothing_hidden(
-  refusal: Refused,
-  edited: Tree,
-  rules: [Rule],
-  tag_name: Str,
-) -> Bool {
-  refusal.path == "" or any at: Location {
-    refusal.path == at.pointer() and points_into(edited, :top, at, rules, tag_name)
+pub spec fn shows_nothing_hidden(refusal: Refused, edited: Tree, history: History) -> Bool {
+  any at: Location {
+    refusal.path == at.pointer() and may_be_shown(at, refusal.reason, edited, history)
   }
+}
+
+// A path is made only of what the viewer sent, and of names that a binding spells out. A locked
+// field may have been left out, so its path may also end with a name that the copy showed.
+pub spec fn may_be_shown(at: Location, reason: Reason, edited: Tree, history: History) -> Bool {
+  History { location, scope, tag_name, .. } = history
+  points_into(edited, location, at, scope.rules, tag_name)
+    or reason == :locked_field
+      and at is :inside(child)
+      and points_into(edited, location, child.parent, scope.rules, tag_name)
+      and mentions(history.sent, child.step)
 }
 
 // Whether `at` is a place within `edited`, which is at `location`, or is such a place followed by
@@ -48,19 +53,4 @@ pub spec fn points_into(
 
 pub spec fn bound_paths(rules: [Rule]) -> [List<Step>] {
   rules.flat_map(rule => rule.bindings.map(binding => binding.field) + written_beside(rule))
-}
-
-pub spec fn shows_only_a_sent_name(refusal: Refused, edited: Tree, history: History) -> Bool {
-  refusal.reason == :locked_field and any at: Location {
-    refusal.path == at.pointer() and names_what_was_sent(at, edited, history)
-  }
-}
-
-// Whether `at` is a place in the edited copy, or is such a place followed by a name that was sent.
-pub spec fn names_what_was_sent(at: Location, edited: Tree, history: History) -> Bool {
-  History { location, scope, tag_name, .. } = history
-  points_into(edited, location, at, scope.rules, tag_name)
-    or at is :inside(child)
-      and points_into(edited, location, child.parent, scope.rules, tag_name)
-      and mentions(history.sent, child.step)
 }

@@ -7,6 +7,7 @@ import ../redact/hiding { OutgoingCopy }
 import ../rules { Rule }
 import ./rosters { Roster, are_unambiguous }
 import ./scopes { Scope }
+import ./sent_places { SentPlace }
 import ./trees { items_in, names_in, without_tag }
 
 // What an edited value used to be. For one that the viewer added, both trees are null.
@@ -40,6 +41,10 @@ pub spec fn History.of_member(self, name: Str) -> History {
   sent = @sent.member_named(name) else return added
   original = @original.member_named(name) else return added
   History { ..added, sent, original }
+}
+
+pub spec fn History.sent_place(self) -> SentPlace {
+  SentPlace { sent: @sent, scope: @scope, location: @location, tag_name: @tag_name }
 }
 
 pub spec fn History.roster(self) -> Roster {

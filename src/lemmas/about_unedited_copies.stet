@@ -6,7 +6,7 @@ import ../definitions/blank_objects { loses_no_blank }
 import ../definitions/equality { is_exactly }
 import ../definitions/kept_values { Part, is_displaced, is_displaced_in }
 import ../definitions/outgoing_copies { View, is_copy }
-import ../definitions/refusal_grounds { breaks_binding, has_bad_item, has_fault }
+import ../definitions/refusal_grounds { breaks_binding, has_bad_item, has_unhiding_fault }
 import ../definitions/restored_records { History, is_faithful, saved_names, with_omitted }
 import ../definitions/rosters { Roster, are_unambiguous, marks_carried }
 import ../definitions/scopes { Scope, past_item, past_member }
@@ -57,7 +57,7 @@ pub proof fn is_restored_exactly(part: Part, view: View) {
   }
 
   claim every reason: Reason {
-    every at: Location { not has_fault(part, reason, at) }
+    every at: Location { not has_unhiding_fault(part, reason, at) }
   } by {
     has_no_fault(part, history.original, view, reason, at)
   }
@@ -111,7 +111,7 @@ proof fn saves_the_original(part: Part, original: Tree, view: View, saved: Tree)
 proof fn has_no_fault(part: Part, original: Tree, view: View, reason: Reason, at: Location) {
   require is_unedited(part, original, view)
   decreases part.weight()
-  claim not has_fault(part, reason, at)
+  claim not has_unhiding_fault(part, reason, at)
 
   if not are_unambiguous(part.history.roster().marks()) { return }
   no_item_is_bad(
@@ -132,7 +132,7 @@ proof fn has_no_fault(part: Part, original: Tree, view: View, reason: Reason, at
   }
 
   prove every index: Int {
-    if part.item(index) is some(inner) { not has_fault(inner, reason, at) }
+    if part.item(index) is some(inner) { not has_unhiding_fault(inner, reason, at) }
   } by {
     if are_unambiguous(part.history.roster().marks()) and part.item(index) is some(item) {
       item_is_unedited(part, original, view, index)
@@ -141,7 +141,7 @@ proof fn has_no_fault(part: Part, original: Tree, view: View, reason: Reason, at
   }
 
   prove every name: Text {
-    if part.member(name) is some(inner) { not has_fault(inner, reason, at) }
+    if part.member(name) is some(inner) { not has_unhiding_fault(inner, reason, at) }
   } by {
     member_is_unedited(part, original, view, name)
     if part.member(name) is some(member)

@@ -16,7 +16,9 @@ import ./plans { Sides }
 import ./rebinding
 
 // `sent` has to be the copy that `rules` made of `earlier`, and `edited` an edit of it that can be
-// restored.
+// restored. The first problem is reported: a `conflict` between the two sides' changes, then one
+// with a binding, and then a blank object that has since been given an omitted field:
+// `locked_field`.
 pub fn merge(edited: Tree, sent: OutgoingCopy, earlier: Tree, stored: Tree, rules: [Rule]) -> Tree
     fails Refused {
   claim if fails refusal {

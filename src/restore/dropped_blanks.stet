@@ -2,11 +2,9 @@
 import json { Tree }
 import ../blanks
 import ../definitions/blank_objects { conceals_omitted_field, loses_blank, loses_no_blank }
-import ../definitions/refusal_paths { shows_only_a_sent_name }
 import ../definitions/restored_records { History }
 import ../items
 import ../lemmas/about_faults
-import ../lemmas/about_paths
 import ../locations { Location }
 import ../redact/hiding { OutgoingCopy }
 import ../refusals { Refused, refused }
@@ -24,12 +22,9 @@ pub fn refuse_any(edited: Tree, sent: OutgoingCopy, original: Tree, rules: [Rule
     }
   }
 
-  claim if fails refusal { shows_only_a_sent_name(refusal, edited, history) }
-
   cursor = Cursor.at_top(rules)
   top = Place { sent: sent.tree, original, cursor, location: :top, tag_name: sent.tag_name }
   lost = top.first_lost(edited) else return
-  proof about_paths.lost_blanks_were_sent(edited, history, lost)
   fail refused(:locked_field, lost)
 }
 

@@ -5,13 +5,11 @@ import unicode
 import ../definitions/added_names {
   adds_namesake, adds_no_namesake, compared_with, is_spelled, item_adds_namesake,
 }
-import ../definitions/refusal_paths { shows_nothing_hidden }
 import ../definitions/scopes { Scope, past_member }
 import ../definitions/sent_places { SentPlace }
 import ../definitions/trees { items_in }
 import ../items
 import ../lemmas/about_faults
-import ../lemmas/about_paths
 import ../locations { Location }
 import ../patterns { Pattern }
 import ../redact/hiding { OutgoingCopy }
@@ -29,8 +27,6 @@ pub fn refuse_any(edited: Tree, sent: OutgoingCopy, rules: [Rule]) fails Refused
     }
   }
 
-  claim if fails refusal { shows_nothing_hidden(refusal, edited, rules, sent.tag_name) }
-
   cursor = Cursor.at_top(rules)
   top = Place { sent: none, cursor, inherited: [], location: :top, tag_name: sent.tag_name }
 
@@ -44,7 +40,6 @@ pub fn refuse_any(edited: Tree, sent: OutgoingCopy, rules: [Rule]) fails Refused
   }
 
   added = Place { ..top, sent: sent.tree }.first_added(edited) else return
-  proof about_paths.namesakes_are_within(edited, place, added)
   fail refused(:forbidden_field, added)
 }
 

@@ -4,11 +4,9 @@ import json { Tree }
 import ../definitions/moved_items {
   is_entry_in, is_entry_of, is_moved, moves_no_untagged_item, moves_untagged_item,
 }
-import ../definitions/refusal_paths { shows_nothing_hidden }
 import ../definitions/sent_places { SentPlace }
 import ../keying
 import ../lemmas/about_faults
-import ../lemmas/about_paths
 import ../locations { Location }
 import ../redact/hiding { OutgoingCopy }
 import ../refusals { Refused, refused }
@@ -27,8 +25,6 @@ pub fn refuse_any(edited: Tree, sent: OutgoingCopy, rules: [Rule]) fails Refused
     }
   }
 
-  claim if fails refusal { shows_nothing_hidden(refusal, edited, rules, sent.tag_name) }
-
   cursor = Cursor.at_top(rules)
   if not retagging.is_tag_missing(edited, cursor, sent.tag_name) {
     proof about_faults.tagged_copy_moves_no_item(edited, place)
@@ -40,7 +36,6 @@ pub fn refuse_any(edited: Tree, sent: OutgoingCopy, rules: [Rule]) fails Refused
   for entry in returned {
     if entry.tag is none and entry.key is some(key) and removed_keys.has(key) {
       prove is_moved(entry, edited, place)
-      proof about_paths.entries_are_within(entry, edited, cursor.scope, :top, sent.tag_name)
       fail refused(:untagged_item, entry.location)
     }
   }

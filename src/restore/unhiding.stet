@@ -2,12 +2,10 @@
 // and the original.
 import json { Fields, Tree }
 import ../definitions/kept_values { Part }
-import ../definitions/refusal_grounds { is_grounded }
-import ../definitions/refusal_paths { shows_nothing_hidden }
+import ../definitions/refusal_grounds { names_unhiding_fault }
 import ../definitions/restored_records { History, is_faithful, saved_names, with_omitted }
 import ../definitions/trees { without_tag }
 import ../items
-import ../lemmas/about_paths
 import ../locations { Location }
 import ../marks { new_item_tag }
 import ../redact/hiding { OutgoingCopy }
@@ -57,12 +55,11 @@ pub fn unhide(edited: Tree, sent: OutgoingCopy, original: Tree, rules: [Rule]) -
     is_faithful(result, edited, whole.history) and whole.honors_bindings(result)
   }
 
-  claim if fails refusal { shows_nothing_hidden(refusal, edited, rules, sent.tag_name) }
+  claim if fails refusal { names_unhiding_fault(refusal, whole) }
 
   source = Source { original, sent: sent.tree }
   top = Place { source, cursor: Cursor.at_top(rules), location: :top, tag_name: sent.tag_name }
   var kept = Kept(proof_only(top.part(edited)))
-  proof about_paths.grounded_refusals_show_nothing(edited, top.history())
   unhide_value(edited, top, edit kept)
 }
 
@@ -70,7 +67,7 @@ pub fn unhide(edited: Tree, sent: OutgoingCopy, original: Tree, rules: [Rule]) -
 fn unhide_value(edited: Tree, place: Place, edit kept: Kept) -> Tree fails Refused {
   proved require kept.part == place.part(edited)
   claim kept.part == old kept.part
-  claim if fails refusal { is_grounded(refusal, kept.part) }
+  claim if fails refusal { names_unhiding_fault(refusal, kept.part) }
   claim if succeeds { kept.is_complete() }
   claim if succeeds { place.admits(result, edited) }
   claim if succeeds { kept.part.honors_bindings(result) }
@@ -109,7 +106,7 @@ fn unhide_text(edited: Tree, place: Place, edit kept: Kept) -> Tree {
 fn unhide_items(edited: List<Tree>, place: Place, edit kept: Kept) -> Tree fails Refused {
   proved require kept.part == place.part(:list(edited))
   claim kept.part == old kept.part
-  claim if fails refusal { is_grounded(refusal, kept.part) }
+  claim if fails refusal { names_unhiding_fault(refusal, kept.part) }
   claim if succeeds { kept.is_complete() }
   claim if succeeds { place.admits(result, :list(edited)) }
   claim if succeeds { kept.part.honors_bindings_inside(result) }
@@ -137,7 +134,7 @@ fn unhide_items(edited: List<Tree>, place: Place, edit kept: Kept) -> Tree fails
 fn unhide_members(edited: Box<Fields>, place: Place, edit kept: Kept) -> Tree fails Refused {
   proved require kept.part == place.part(:object(edited))
   claim kept.part == old kept.part
-  claim if fails refusal { is_grounded(refusal, kept.part) }
+  claim if fails refusal { names_unhiding_fault(refusal, kept.part) }
   claim if succeeds { kept.is_complete() }
   claim if succeeds { place.admits(result, :object(edited)) }
   claim if succeeds { kept.part.honors_bindings_inside(result) }
