@@ -2,7 +2,7 @@
 import json { Tree }
 import ./definitions/item_keys { have_keys, key_in, key_owner, origins_by_key, sole_owner }
 import ./definitions/rosters { Roster }
-import ./rules { Cursor }
+import ./rules { Cursor, KeyRule }
 import ./values
 
 // Returns the key in one spelling, or none unless the item has one that's text or a number. In an
@@ -57,7 +57,7 @@ pub fn match_untagged(edited: [Tree], sent: [Tree], cursor: Cursor, tag_name: St
 
   claim result == edited.map(item => key_owner(item, roster))
 
-  key_name = shown_key_name(cursor) else return List.filled(edited.size, none)
+  key_name = shown_key_rule(cursor)?.name else return List.filled(edited.size, none)
   owners = owners_of_keys(sent, key_name)
   edited.map(item => {
     if item.get(tag_name) is none { try owners.get(try key_of(item, key_name)) } else { none }
@@ -65,9 +65,9 @@ pub fn match_untagged(edited: [Tree], sent: [Tree], cursor: Cursor, tag_name: St
 }
 
 // A secret key was sent as a placeholder, which is no key, since it may have been pasted.
-pub fn shown_key_name(cursor: Cursor) -> Str? {
-  name = try cursor.key_name()
-  if cursor.member(name).has(:secret) { none } else { name }
+pub fn shown_key_rule(cursor: Cursor) -> KeyRule? {
+  key = try cursor.key_rule()
+  if cursor.member(key.name).has(:secret) { none } else { key }
 }
 
 // A key that several items have has no owner.

@@ -131,7 +131,7 @@ fn Lead.is_at_fork(self, binding: Binding, is_list: Bool) -> Bool {
   step = binding.field.first() else return not @has_skipped_list
 
   // If both paths skip a list, they part inside the item that has the hidden value.
-  is_past_lists = not (is_list and begins_with_name(@rest))
+  is_past_lists = not is_list or patterns.first_name(@rest) is none
   if step is :name(_) { return is_past_lists }
 
   // From the top, a wildcard stands for the items of the first list that the rule's own path skips.
@@ -143,7 +143,13 @@ fn Lead.is_at_fork(self, binding: Binding, is_list: Bool) -> Bool {
 }
 
 // The rules that apply at one place in a record, or may apply further down.
-pub type Cursor { leads: List<Lead>, pub readonly scope: ProofOnly<Scope> }
+pub type Cursor {
+  leads: List<Lead>,
+  pub readonly is_item: Bool,
+  pub readonly scope: ProofOnly<Scope>,
+}
+  claim @is_item == (@scope.route is :item(_))
+
   // It has a lead for each rule that reaches the place, and for no other.
   claim every lead in @leads { lead.is_in(@scope) }
   claim every index, rule in @scope.rules {
@@ -160,7 +166,7 @@ pub fn Cursor.at_top(rules: [Rule]) -> Cursor {
 
   var leads = List<Lead>()
   for index, rule in rules { leads.push(Lead { index, rule, rest: rule.pattern }) }
-  Cursor { leads, scope: proof_only(Scope.at_top(rules)) }
+  Cursor { leads, is_item: false, scope: proof_only(Scope.at_top(rules)) }
 }
 
 pub fn Cursor.member(self, name: Str) -> Cursor {
@@ -173,7 +179,7 @@ pub fn Cursor.member(self, name: Str) -> Cursor {
     }
   }
 
-  Cursor { leads, scope: proof_only(@scope.member(name)) }
+  Cursor { leads, is_item: false, scope: proof_only(@scope.member(name)) }
 }
 
 pub fn Cursor.items(self) -> Cursor {
@@ -182,11 +188,12 @@ pub fn Cursor.items(self) -> Cursor {
   var leads = List<Lead>()
   for lead in @leads {
     if patterns.inside_items(lead.rest) is some(rest) {
-      leads.push(Lead { ..lead, rest, has_skipped_list: begins_with_name(lead.rest) })
+      has_skipped_list = patterns.first_name(lead.rest) is not none
+      leads.push(Lead { ..lead, rest, has_skipped_list })
     }
   }
 
-  Cursor { leads, scope: proof_only(@scope.items()) }
+  Cursor { leads, is_item: true, scope: proof_only(@scope.items()) }
 }
 
 // Whether a rule gives the value here this treatment.
@@ -206,24 +213,28 @@ pub fn Cursor.may_reach(self, treatment: Treatment) -> Bool {
 // Whether a rule could hide the value here, or one inside it.
 pub fn Cursor.may_hide(self) -> Bool { @may_reach(:secret) or @may_reach(:omitted) }
 
-// Returns the name of the member that's the key of the item here. The first rule to name one
-// counts.
-pub fn Cursor.key_name(self) -> Str? {
-  claim result == @scope.key_name()
+// Whether an object here is sent with a tag. This goes by the rules and not by what the item holds,
+// or a tag would give an omitted field away.
+pub fn Cursor.needs_tag(self) -> Bool {
+  claim result == @scope.needs_tag()
 
-  for lead in @leads {
-    if lead.rule.treatment == :key and lead.rest is [:name(name)] { return name }
-  }
-
-  none
+  @is_item and (@may_hide() or @may_reach(:key))
 }
 
-// Returns that rule.
-pub fn Cursor.key_rule(self) -> RuleIndex? {
-  claim result == @scope.key_rule()
+// A key rule, and the member that it names.
+pub data KeyRule { index: RuleIndex, name: Str }
+
+// Returns the rule that names the key of the item here. The first to name one counts.
+pub fn Cursor.key_rule(self) -> KeyRule? {
+  claim match result {
+    some(key) => @scope.key_rule() == key.index and @scope.key_name() == key.name
+    none => @scope.key_rule() is none and @scope.key_name() is none
+  }
 
   for lead in @leads {
-    if lead.rule.treatment == :key and lead.rest is [:name(_)] { return lead.index }
+    if lead.rule.treatment == :key and lead.rest is [:name(name)] {
+      return KeyRule { index: lead.index, name }
+    }
   }
 
   none
@@ -269,5 +280,3 @@ pub fn Cursor.bound_fields(self, rule: RuleIndex, is_list: Bool) -> List<Pattern
 
   fields
 }
-
-fn begins_with_name(pattern: [Step]) -> Bool { pattern.first() is some(:name(_)) }

@@ -110,10 +110,10 @@ fn Place.plan_list(self, sent: [Tree], edited: [Tree]) -> Plan fails Refused {
   claim if succeeds { @changes().are_kept_by(result) }
 
   inside = @cursor.items()
-  if inside.key_name() is some(key_name)
+  if inside.key_rule() is some(key)
       and @earlier is some(:list(earlier))
       and @stored is some(:list(stored))
-      and keying.match_items(earlier, stored, key_name) is some(matching) {
+      and keying.match_items(earlier, stored, key.name) is some(matching) {
     origins = items.follow(edited, sent, inside, @tag_name, @location) catch _ {
       panic("restoring has followed these items already")
     }

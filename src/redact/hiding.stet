@@ -10,19 +10,16 @@ pub data OutgoingCopy { tree: Tree, tag_name: Text }
 
 type TagNameTaken {}
 
-type Place { cursor: Cursor, id: PlaceId, is_item: Bool, tag_name: Str }
-  claim @is_item == (@cursor.scope.route is :item(_))
+// A place in the record that's being copied.
+type Place { cursor: Cursor, id: PlaceId, tag_name: Str }
 
 fn Place.member(self, name: Str) -> Place {
-  Place { ..self, cursor: @cursor.member(name), id: @id.member(name), is_item: false }
+  Place { ..self, cursor: @cursor.member(name), id: @id.member(name) }
 }
 
 fn Place.item(self, index: Int) -> Place {
-  Place { ..self, cursor: @cursor.items(), id: @id.item(index), is_item: true }
+  Place { ..self, cursor: @cursor.items(), id: @id.item(index) }
 }
-
-// This goes by the rules and not by what the item holds, or a tag would give an omitted field away.
-fn Place.needs_tag(self) -> Bool { @is_item and (@cursor.may_hide() or @cursor.may_reach(:key)) }
 
 // The same arguments always give the same copy.
 pub fn outgoing_copy(record: Tree, rules: [Rule], seed: [u8]) -> OutgoingCopy {
@@ -38,7 +35,7 @@ pub fn outgoing_copy(record: Tree, rules: [Rule], seed: [u8]) -> OutgoingCopy {
 
 // Returns none if the viewer would see a member of the record's own that's called `tag_name`.
 fn tagged_copy(record: Tree, rules: [Rule], id: PlaceId, tag_name: Str) -> OutgoingCopy? {
-  top = Place { cursor: Cursor.at_top(rules), id, is_item: false, tag_name }
+  top = Place { cursor: Cursor.at_top(rules), id, tag_name }
   tree = hide(record, top) catch TagNameTaken(_) { return none }
   OutgoingCopy { tree, tag_name }
 }
@@ -87,7 +84,7 @@ fn hide_members(fields: Box<Fields>, place: Place) -> Tree fails TagNameTaken {
     shown.push((name, hide(fields.values[index], member)))
   }
 
-  if place.needs_tag() { shown.push((place.tag_name, :text(place.id.mark()))) }
+  if place.cursor.needs_tag() { shown.push((place.tag_name, :text(place.id.mark()))) }
 
   json.from_members(shown)
 }

@@ -164,7 +164,7 @@ fn Place.origins(self, edited: [Tree], sent: [Tree]) -> List<Int?> {
   }
 
   inside = @cursor.items()
-  if not sent.is_empty() and (inside.may_hide() or inside.may_reach(:key)) {
+  if not sent.is_empty() and inside.needs_tag() {
     return items.match_marked(edited, sent, inside, @tag_name)
   }
 

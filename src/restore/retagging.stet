@@ -20,7 +20,7 @@ pub fn retag(edited: Tree, sent: OutgoingCopy, rules: [Rule]) -> Tree? {
 
   cursor = Cursor.at_top(rules)
   if not is_tag_missing(edited, cursor, sent.tag_name) { return none }
-  top = Place { sent: sent.tree, lost_tag: none, cursor, is_item: false, tag_name: sent.tag_name }
+  top = Place { sent: sent.tree, lost_tag: none, cursor, tag_name: sent.tag_name }
   top.retag(edited)
 }
 
@@ -36,7 +36,7 @@ pub fn is_tag_missing(value: Tree, cursor: Cursor, tag_name: Str) -> Bool {
     :null | :bool(_) | :number(_) | :text(_) => {}
     :list(list) => {
       inside = cursor.items()
-      has_key_rule = inside.key_name() is not none
+      has_key_rule = inside.key_rule() is not none
       for item in list {
         if has_key_rule and item is :object(_) and item.get(tag_name) is none { return true }
         if is_tag_missing(item, inside, tag_name) { return true }
@@ -52,17 +52,16 @@ pub fn is_tag_missing(value: Tree, cursor: Cursor, tag_name: Str) -> Bool {
 
 // A place in the edited copy. `sent` is none within a value that the viewer added, and only an item
 // that's known by its key has a `lost_tag`.
-type Place { sent: read Tree?, lost_tag: read Tree?, cursor: Cursor, is_item: Bool, tag_name: Str }
-  claim @is_item == (@cursor.scope.route is :item(_))
+type Place { sent: read Tree?, lost_tag: read Tree?, cursor: Cursor, tag_name: Str }
 
 fn Place.member(self, name: Str) -> Place {
   cursor = @cursor.member(name)
-  Place { ..self, sent: @sent?.get(name), lost_tag: none, cursor, is_item: false }
+  Place { ..self, sent: @sent?.get(name), lost_tag: none, cursor }
 }
 
 fn Place.item(self, origin: Int?, key_owner: Int?) -> Place {
   lost_tag = item_at(@sent, key_owner)?.get(@tag_name)
-  Place { ..self, sent: item_at(@sent, origin), lost_tag, cursor: @cursor.items(), is_item: true }
+  Place { ..self, sent: item_at(@sent, origin), lost_tag, cursor: @cursor.items() }
 }
 
 fn Place.retag(self, edited: Tree) -> Tree {
@@ -84,7 +83,7 @@ fn Place.retag_items(self, edited: List<Tree>) -> Tree {
 
   // A list that's itself an item is known only by the marks in it, which may have been moved there.
   // So it may have been taken for another, whose keys are those of other items.
-  by_key: List<Int?> = if @is_item {
+  by_key: List<Int?> = if @cursor.is_item {
     List.filled(edited.size, none)
   } else {
     keying.match_untagged(edited, sent, inside, @tag_name)

@@ -117,6 +117,6 @@ fn entry_of(item: Tree, cursor: Cursor, location: Location, tag_name: Str) -> En
 }
 
 fn key_of(item: Tree, cursor: Cursor) -> Key? {
-  value = try keying.key_of(item, try keying.shown_key_name(cursor))
-  Key { rule: try cursor.key_rule(), value }
+  rule = try keying.shown_key_rule(cursor)
+  Key { rule: rule.index, value: try keying.key_of(item, rule.name) }
 }
