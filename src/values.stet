@@ -127,6 +127,9 @@ fn has_changed(before: Tree, after: Tree, pattern: [Step], name: Str) -> Bool {
   }
 }
 
+// A walk can pass over such a value, and save working out its place.
+pub fn is_scalar(value: Tree) -> Bool { value is not :list(_) | :object(_) }
+
 pub fn names_of(value: Tree) -> [Text] {
   if value is :object(fields) { fields.names } else { [] }
 }

@@ -39,10 +39,10 @@ proof fn keyed_entries_have_tags(
 }
 
 pub proof fn only_blanks_are_lost(edited: Tree?, history: History) {
-  require not has_empty_object(history.sent)
   decreases weight_of(edited)
-  claim loses_no_blank(edited, history)
+  claim has_empty_object(history.sent) or loses_no_blank(edited, history)
 
+  if has_empty_object(history.sent) { return }
   if edited is some(:object(_)) {
     prove every name: Text {
       loses_no_blank(member_in(edited, name), history.of_member(name))

@@ -11,7 +11,7 @@ import ../rules { Cursor, Rule }
 import ../values
 import ./filled_blanks
 import ./outlines { outline, without_tags }
-import ./planning { Place }
+import ./planning { Comparison }
 import ./plans { Sides }
 import ./rebinding
 
@@ -35,7 +35,7 @@ pub fn merge(edited: Tree, sent: OutgoingCopy, earlier: Tree, stored: Tree, rule
   earlier_outline = outline(earlier, cursor)
   stored_outline = outline(stored, cursor)
   mine = without_tags(edited, sent.tag_name)
-  top = Place {
+  top = Comparison {
     sent: sent.tree,
     edited,
     mine,

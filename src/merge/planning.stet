@@ -15,7 +15,7 @@ import ./plans { Item, Plan }
 
 // One place in the copy before and after the edit, and in the outline of each record. `mine` is
 // `edited` without its tags, and `location` is the nearest place that it has.
-pub data Place {
+pub data Comparison {
   sent: read Tree?,
   edited: read Tree?,
   mine: read Tree?,
@@ -26,9 +26,9 @@ pub data Place {
   tag_name: Str,
 }
 
-fn Place.member(self, name: Str) -> Place {
+fn Comparison.member(self, name: Str) -> Comparison {
   edited = @edited?.get(name)
-  Place {
+  Comparison {
     sent: @sent?.get(name),
     edited,
     mine: @mine?.get(name),
@@ -40,8 +40,8 @@ fn Place.member(self, name: Str) -> Place {
   }
 }
 
-fn Place.item(self, origin: Int?, slot: Slot) -> Place {
-  Place {
+fn Comparison.item(self, origin: Int?, slot: Slot) -> Comparison {
+  Comparison {
     sent: item_at(@sent, origin),
     edited: item_at(@edited, slot.mine),
     mine: item_at(@mine, slot.mine),
@@ -53,7 +53,7 @@ fn Place.item(self, origin: Int?, slot: Slot) -> Place {
   }
 }
 
-pub fn Place.plan(self) -> Plan fails Refused {
+pub fn Comparison.plan(self) -> Plan fails Refused {
   claim if fails refusal { refusal.reason == :conflict }
   claim if succeeds { @changes().are_kept_by(result) }
 
@@ -65,7 +65,7 @@ pub fn Place.plan(self) -> Plan fails Refused {
   }
 }
 
-fn Place.plan_whole(self) -> Plan fails Refused {
+fn Comparison.plan_whole(self) -> Plan fails Refused {
   claim if fails refusal { refusal.reason == :conflict }
   claim if succeeds { @changes().are_kept_by(result) }
 
@@ -76,11 +76,11 @@ fn Place.plan_whole(self) -> Plan fails Refused {
 }
 
 // A secret is never the same, or the answer would tell the viewer whether they had guessed it.
-fn Place.have_same_result(self) -> Bool {
+fn Comparison.have_same_result(self) -> Bool {
   are_alike(@mine, @stored) and not (@stored is some(value) and holds_hidden_at(value, [], @cursor))
 }
 
-fn Place.plan_members(self) -> Plan fails Refused {
+fn Comparison.plan_members(self) -> Plan fails Refused {
   proved require [@sent, @edited, @stored].all(value => value is some(:object(_)))
   claim if fails refusal { refusal.reason == :conflict }
   claim if succeeds { @changes().are_kept_by(result) }
@@ -101,7 +101,7 @@ fn Place.plan_members(self) -> Plan fails Refused {
   :members(plans)
 }
 
-fn Place.plan_list(self, sent: [Tree], edited: [Tree]) -> Plan fails Refused {
+fn Comparison.plan_list(self, sent: [Tree], edited: [Tree]) -> Plan fails Refused {
   proved require @sent is some(:list(was))
     and was == sent
     and @edited is some(:list(now))
@@ -127,7 +127,7 @@ fn Place.plan_list(self, sent: [Tree], edited: [Tree]) -> Plan fails Refused {
   @plan_whole()
 }
 
-fn Place.plan_items(self, my_origins: [Int?], matching: Matching) -> Plan fails Refused {
+fn Comparison.plan_items(self, my_origins: [Int?], matching: Matching) -> Plan fails Refused {
   proved require @changes().my_origins() == some(my_origins) and are_distinct(my_origins)
   proved require @changes().stored_origins(matching.key_name) == some(matching.origins)
   claim if fails refusal { refusal.reason == :conflict }
@@ -151,7 +151,7 @@ fn Place.plan_items(self, my_origins: [Int?], matching: Matching) -> Plan fails 
 }
 
 // An item that one side deleted is a conflict if the other edited it.
-fn Place.check_deletions(self, mine: [Int?], stored: [Int?]) fails Refused {
+fn Comparison.check_deletions(self, mine: [Int?], stored: [Int?]) fails Refused {
   claim if fails refusal { refusal.reason == :conflict }
   claim if succeeds { @changes().deletions_lose_nothing(mine, stored) }
 
@@ -173,13 +173,13 @@ fn Place.check_deletions(self, mine: [Int?], stored: [Int?]) fails Refused {
 }
 
 // Whether the viewer has given this item a key that a new stored item has.
-fn Place.takes_added_key(self, matching: Matching) -> Bool {
+fn Comparison.takes_added_key(self, matching: Matching) -> Bool {
   @mine is some(item)
     and keying.key_of(item, matching.key_name) is some(key)
     and matching.added.has(key)
 }
 
-pub spec fn Place.changes(self) -> Changes {
+pub spec fn Comparison.changes(self) -> Changes {
   Changes {
     sent: @sent,
     edited: @edited,

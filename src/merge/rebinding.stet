@@ -14,13 +14,16 @@ pub fn check_bindings(plan: Plan, sides: Sides, saved: Tree, rules: [Rule]) fail
   claim if fails refusal { refusal.reason == :conflict }
 
   for side in Side.all {
-    Place { side, plan, sides, saved, cursor: Cursor.at_top(rules), location: :top }.check([], [])
+    MergedPlace { side, plan, sides, saved, cursor: Cursor.at_top(rules), location: :top }.check(
+      [],
+      [],
+    )
   }
 }
 
 // A place in the merged record, where the hidden values that come from one `side` are checked.
 // `location` is the nearest place that the viewer's copy has.
-type Place {
+type MergedPlace {
   side: Side,
   plan: read Plan,
   sides: Sides,
@@ -29,11 +32,11 @@ type Place {
   location: Location,
 }
 
-fn Place.before(self) -> read Tree? { @sides.on(@side) }
+fn MergedPlace.before(self) -> read Tree? { @sides.on(@side) }
 
-fn Place.member(self, name: Str) -> Place {
+fn MergedPlace.member(self, name: Str) -> MergedPlace {
   sides = @sides.member(name)
-  Place {
+  MergedPlace {
     side: @side,
     plan: @plan.member(name),
     sides,
@@ -44,9 +47,9 @@ fn Place.member(self, name: Str) -> Place {
 }
 
 // `position` is the item's in the merged list.
-fn Place.item(self, position: Int) -> Place {
+fn MergedPlace.item(self, position: Int) -> MergedPlace {
   slot = @plan.slot(position)
-  Place {
+  MergedPlace {
     side: @side,
     plan: @plan.item(position),
     sides: @sides.item(slot),
@@ -61,7 +64,7 @@ data Watch { rule: RuleIndex, field: List<Step> }
 
 // `broken` has the rules for which a bound field has been found to change, further up. As in
 // restoring, a path into a list that holds the hidden value means only that value's item.
-fn Place.check(self, broken: [RuleIndex], inherited: [Watch]) fails Refused {
+fn MergedPlace.check(self, broken: [RuleIndex], inherited: [Watch]) fails Refused {
   claim if fails refusal { refusal.reason == :conflict }
 
   saved = @saved else return
@@ -84,7 +87,8 @@ fn Place.check(self, broken: [RuleIndex], inherited: [Watch]) fails Refused {
   }
 }
 
-fn Place.check_members(self, names: [Text], broken: [RuleIndex], watches: [Watch]) fails Refused {
+fn MergedPlace.check_members(self, names: [Text], broken: [RuleIndex], watches: [Watch])
+    fails Refused {
   claim if fails refusal { refusal.reason == :conflict }
 
   changes = watches.map(watch => @changed_members(watch.field))
@@ -99,7 +103,7 @@ fn Place.check_members(self, names: [Text], broken: [RuleIndex], watches: [Watch
   }
 }
 
-fn Place.new_watches(self, is_list: Bool) -> List<Watch> {
+fn MergedPlace.new_watches(self, is_list: Bool) -> List<Watch> {
   @cursor.rules().flat_map(rule => {
     @cursor.bound_fields(rule, is_list).map(field => Watch { rule, field })
   })
@@ -114,7 +118,7 @@ fn Watch.inside_items(self) -> Watch? {
 }
 
 // Refuses the first value within this one that one of `rules` hides.
-fn Place.refuse_hidden(self, rules: [RuleIndex]) fails Refused {
+fn MergedPlace.refuse_hidden(self, rules: [RuleIndex]) fails Refused {
   claim if fails refusal { refusal.reason == :conflict }
 
   saved = @saved else return
@@ -131,7 +135,7 @@ fn Place.refuse_hidden(self, rules: [RuleIndex]) fails Refused {
 }
 
 // Whether anything that `field` leads to is saved otherwise than this side has it.
-fn Place.has_changed(self, field: [Step]) -> Bool {
+fn MergedPlace.has_changed(self, field: [Step]) -> Bool {
   match @plan {
     :whole(side) => side != @side and may_differ(@before(), @saved, field, @cursor)
     // allow(may-not-terminate): each call goes one level further into the plan.
@@ -161,7 +165,7 @@ fn Place.has_changed(self, field: [Step]) -> Bool {
   }
 }
 
-fn Place.changed_members(self, field: [Step]) -> List<Text> {
+fn MergedPlace.changed_members(self, field: [Step]) -> List<Text> {
   names_in_either(@before(), @saved).filter(name => {
     patterns.within_member(field, name) is some(rest) and @member(name).has_changed(rest)
   })

@@ -11,14 +11,14 @@ pub data OutgoingCopy { tree: Tree, tag_name: Text }
 type TagNameTaken {}
 
 // A place in the record that's being copied.
-type Place { cursor: Cursor, id: PlaceId, tag_name: Str }
+type RecordPlace { cursor: Cursor, id: PlaceId, tag_name: Str }
 
-fn Place.member(self, name: Str) -> Place {
-  Place { ..self, cursor: @cursor.member(name), id: @id.member(name) }
+fn RecordPlace.member(self, name: Str) -> RecordPlace {
+  RecordPlace { ..self, cursor: @cursor.member(name), id: @id.member(name) }
 }
 
-fn Place.item(self, index: Int) -> Place {
-  Place { ..self, cursor: @cursor.items(), id: @id.item(index) }
+fn RecordPlace.item(self, index: Int) -> RecordPlace {
+  RecordPlace { ..self, cursor: @cursor.items(), id: @id.item(index) }
 }
 
 // The same arguments always give the same copy.
@@ -35,12 +35,12 @@ pub fn outgoing_copy(record: Tree, rules: [Rule], seed: [u8]) -> OutgoingCopy {
 
 // Returns none if the viewer would see a member of the record's own that's called `tag_name`.
 fn tagged_copy(record: Tree, rules: [Rule], id: PlaceId, tag_name: Str) -> OutgoingCopy? {
-  top = Place { cursor: Cursor.at_top(rules), id, tag_name }
+  top = RecordPlace { cursor: Cursor.at_top(rules), id, tag_name }
   tree = hide(record, top) catch TagNameTaken(_) { return none }
   OutgoingCopy { tree, tag_name }
 }
 
-fn hide(value: Tree, place: Place) -> Tree fails TagNameTaken {
+fn hide(value: Tree, place: RecordPlace) -> Tree fails TagNameTaken {
   claim if succeeds { is_copy(result, value, place.view()) }
   claim fails == shows_name(value, place.cursor.scope, place.tag_name)
 
@@ -53,7 +53,7 @@ fn hide(value: Tree, place: Place) -> Tree fails TagNameTaken {
   }
 }
 
-fn hide_items(items: List<Tree>, place: Place) -> Tree fails TagNameTaken {
+fn hide_items(items: List<Tree>, place: RecordPlace) -> Tree fails TagNameTaken {
   proved require not place.cursor.scope.has(:secret)
   claim if succeeds { is_copy(result, :list(items), place.view()) }
   claim fails == shows_name(:list(items), place.cursor.scope, place.tag_name)
@@ -63,7 +63,7 @@ fn hide_items(items: List<Tree>, place: Place) -> Tree fails TagNameTaken {
   :list(shown)
 }
 
-fn hide_members(fields: Box<Fields>, place: Place) -> Tree fails TagNameTaken {
+fn hide_members(fields: Box<Fields>, place: RecordPlace) -> Tree fails TagNameTaken {
   proved require not place.cursor.scope.has(:secret)
   claim if succeeds { is_copy(result, :object(fields), place.view()) }
   claim fails == shows_name(:object(fields), place.cursor.scope, place.tag_name)
@@ -89,4 +89,6 @@ fn hide_members(fields: Box<Fields>, place: Place) -> Tree fails TagNameTaken {
   json.from_members(shown)
 }
 
-spec fn Place.view(self) -> View { View { scope: @cursor.scope, id: @id, tag_name: @tag_name } }
+spec fn RecordPlace.view(self) -> View {
+  View { scope: @cursor.scope, id: @id, tag_name: @tag_name }
+}

@@ -8,8 +8,8 @@ import ../lemmas/about_faults
 import ../locations { Location }
 import ../redact/hiding { OutgoingCopy }
 import ../refusals { Refused, refused }
-import ../rules { Cursor, Rule }
-import ../values { items_of }
+import ../rules { Rule }
+import ./places { Place }
 
 // `sent` has to be the copy that `rules` made of `original`.
 pub fn refuse_any(edited: Tree, sent: OutgoingCopy, original: Tree, rules: [Rule]) fails Refused {
@@ -22,97 +22,58 @@ pub fn refuse_any(edited: Tree, sent: OutgoingCopy, original: Tree, rules: [Rule
     }
   }
 
-  cursor = Cursor.at_top(rules)
-  top = Place { sent: sent.tree, original, cursor, location: :top, tag_name: sent.tag_name }
-  lost = top.first_lost(edited) else return
+  lost = first_lost(edited, Place.at_top(sent, rules, original)) else return
   fail refused(:locked_field, lost)
 }
 
-// A value that was sent, and its place in the edited copy, which may no longer have it.
-type Place {
-  sent: read Tree,
-  original: read Tree,
-  cursor: Cursor,
-  location: Location,
-  tag_name: Str,
-}
+// `edited` is none if the viewer left this value out.
+fn first_lost(edited: read Tree?, place: Place) -> Location? {
+  claim is_verdict(result, edited, place.history())
 
-fn Place.member(self, name: Str) -> Place? {
-  Place {
-    sent: try @sent.get(name),
-    original: try @original.get(name),
-    cursor: @cursor.member(name),
-    location: @location.member(name),
-    tag_name: @tag_name,
-  }
-}
-
-fn Place.item(self, index: Int, origin: Int?) -> Place? {
-  Place {
-    sent: try items_of(@sent).get(try origin),
-    original: try items_of(@original).get(try origin),
-    cursor: @cursor.items(),
-    location: @location.item(index),
-    tag_name: @tag_name,
-  }
-}
-
-fn Place.first_lost(self, edited: read Tree?) -> Location? {
-  claim is_verdict(result, edited, @history())
-
-  if not blanks.has_empty_object(@sent) {
-    proof about_faults.only_blanks_are_lost(edited, @history())
-    return none
-  }
-
-  if blanks.is_lost(@sent, @original, edited, @cursor) { return @location }
+  proof about_faults.only_blanks_are_lost(edited, place.history())
+  source = try place.source()
+  if not blanks.has_empty_object(source.sent) { return none }
+  if blanks.is_lost(source.sent, source.original, edited, place.cursor) { return place.location }
   value = try edited
   match value {
     :null | :bool(_) | :number(_) | :text(_) => none
     // allow(may-not-terminate): each call goes one level further into the copy that was sent.
-    :list(list) => @first_in_items(list)
-    :object(_) => @first_in_members(value)
+    :list(list) => first_in_items(list, place)
+    :object(_) => first_in_members(value, place)
   }
 }
 
-fn Place.first_in_members(self, edited: Tree) -> Location? {
-  proved require edited is :object(_)
-  claim is_verdict(result, edited, @history())
+fn first_in_members(edited: Tree, place: Place) -> Location? {
+  proved require edited is :object(_) and place.source() is not none
+  claim is_verdict(result, edited, place.history())
 
-  :object(sent) = @sent else return none
+  :object(sent) = try place.sent else return none
   for index, name in sent.names {
     invariant every done in sent.names[..index] {
-      done == @tag_name or loses_no_blank(edited.member_named(done), @history().of_member(done))
+      done == place.tag_name
+        or loses_no_blank(edited.member_named(done), place.history().of_member(done))
     }
 
-    if name == @tag_name { continue }
-    member = @member(name) else {
-      proof about_faults.only_blanks_are_lost(edited.member_named(name), @history().of_member(name))
-      continue
-    }
-
-    if member.first_lost(edited.get(name)) is some(lost) { return lost }
+    if name == place.tag_name { continue }
+    if first_lost(edited.get(name), place.member(name)) is some(lost) { return lost }
   }
 
   none
 }
 
-fn Place.first_in_items(self, edited: List<Tree>) -> Location? {
-  proved require not conceals_omitted_field(@history())
-  claim is_verdict(result, Tree.list(edited), @history())
+fn first_in_items(edited: List<Tree>, place: Place) -> Location? {
+  proved require not conceals_omitted_field(place.history()) and place.source() is not none
+  claim is_verdict(result, Tree.list(edited), place.history())
 
-  origins = items.match_marked(edited, items_of(@sent), @cursor.items(), @tag_name)
-  for index, value in edited {
+  origins = items.match_marked(edited, place.sent_items(), place.cursor.items(), place.tag_name)
+  for index, item in edited {
     invariant every done in 0..index {
-      loses_no_blank(edited[done], @history().of_item(edited[done], done))
+      loses_no_blank(edited[done], place.history().of_item(edited[done], done))
     }
 
-    item = @item(index, origins[index]) else {
-      proof about_faults.only_blanks_are_lost(value, @history().of_item(value, index))
-      continue
-    }
-
-    if item.first_lost(value) is some(lost) { return lost }
+    proof about_faults.only_blanks_are_lost(item, place.history().of_item(item, index))
+    origin = origins[index] else continue
+    if first_lost(item, place.item(index, origin)) is some(lost) { return lost }
   }
 
   none
@@ -123,15 +84,5 @@ spec fn is_verdict(found: Location?, edited: Tree?, history: History) -> Bool {
     loses_blank(edited, history, lost)
   } else {
     loses_no_blank(edited, history)
-  }
-}
-
-spec fn Place.history(self) -> History {
-  History {
-    sent: @sent,
-    original: @original,
-    scope: @cursor.scope,
-    location: @location,
-    tag_name: @tag_name,
   }
 }

@@ -7,7 +7,6 @@ import ../definitions/added_names {
 }
 import ../definitions/scopes { Scope, past_member }
 import ../definitions/sent_places { SentPlace }
-import ../definitions/trees { items_in }
 import ../items
 import ../lemmas/about_faults
 import ../locations { Location }
@@ -15,7 +14,8 @@ import ../patterns { Pattern }
 import ../redact/hiding { OutgoingCopy }
 import ../refusals { Refused, refused }
 import ../rules { Cursor, Rule }
-import ../values { item_at, items_of, spelling }
+import ../values { is_scalar, spelling }
+import ./places { Place }
 
 pub fn refuse_any(edited: Tree, sent: OutgoingCopy, rules: [Rule]) fails Refused {
   spec place = SentPlace.at_top(sent, rules)
@@ -27,11 +27,8 @@ pub fn refuse_any(edited: Tree, sent: OutgoingCopy, rules: [Rule]) fails Refused
     }
   }
 
-  cursor = Cursor.at_top(rules)
-  top = Place { sent: none, cursor, inherited: [], location: :top, tag_name: sent.tag_name }
-
   // Few copies have such a name at all, and only then do their items have to be followed.
-  if top.first_added(edited) is none {
+  if first_added(edited, Place { ..Place.at_top(sent, rules), sent: none }, []) is none {
     prove every at: Location { not adds_namesake(edited, place, at) } by {
       about_faults.sent_members_only_excuse(edited, place, at)
     }
@@ -39,84 +36,52 @@ pub fn refuse_any(edited: Tree, sent: OutgoingCopy, rules: [Rule]) fails Refused
     return
   }
 
-  added = Place { ..top, sent: sent.tree }.first_added(edited) else return
+  added = first_added(edited, Place.at_top(sent, rules), []) else return
   fail refused(:forbidden_field, added)
 }
 
-// A place in the edited copy. `sent` is none within a value that the viewer added. `inherited` has
-// what's left here of the bound paths that parted from their rules' further up.
-type Place {
-  sent: read Tree?,
-  cursor: Cursor,
-  inherited: List<Pattern>,
-  location: Location,
-  tag_name: Str,
-}
-  claim every path: Pattern {
-    @inherited.has(path) == @cursor.scope.route.inherits(@cursor.scope.rules, path)
-  }
-
-fn Place.bound_paths(self, is_list: Bool) -> List<Pattern> {
-  claim are_bound_paths(result, @cursor.scope, is_list)
-
-  @inherited + @cursor.rules().flat_map(rule => @cursor.bound_fields(rule, is_list))
-}
-
-fn Place.member(self, name: Str, bound_paths: [Pattern]) -> Place {
-  proved require are_bound_paths(bound_paths, @cursor.scope, is_list: false)
-  claim result.sent_place() == @sent_place().member(name)
-
-  inherited = bound_paths.filter_map(path => copy try patterns.inside_member(path, name))
-  prove every path: Pattern {
-    inherited.has(path) == any whole in bound_paths { past_member(whole, name) == some(path) }
-  }
-
-  Place {
-    sent: @sent?.get(name),
-    cursor: @cursor.member(name),
-    inherited,
-    location: @location.member(name),
-    tag_name: @tag_name,
-  }
-}
-
-fn Place.item(self, index: Int, origin: Int?, bound_paths: [Pattern]) -> Place {
-  proved require are_bound_paths(bound_paths, @cursor.scope, is_list: true)
-  claim result.sent_place() == @sent_place().item(index, origin)
-
-  Place {
-    sent: item_at(@sent, origin),
-    cursor: @cursor.items(),
-    inherited: bound_paths.filter_map(path => copy try patterns.inside_items(path)),
-    location: @location.item(index),
-    tag_name: @tag_name,
-  }
-}
-
-fn Place.first_added(self, edited: Tree) -> Location? {
-  claim is_verdict(result, edited, @sent_place())
+// `inherited` has what's left here of the bound paths that parted from their rules' further up.
+fn first_added(edited: Tree, place: Place, inherited: [Pattern]) -> Location? {
+  proved require are_inherited(inherited, place.cursor.scope)
+  claim is_verdict(result, edited, place.sent_place())
 
   match edited {
     :null | :bool(_) | :number(_) | :text(_) => none
-    :list(list) => @first_in_items(list)
-    :object(fields) => @first_in_members(fields)
+    :list(list) =>
+      first_in_items(list, place, bound_paths_at(place.cursor, inherited, is_list: true))
+    :object(fields) =>
+      first_in_members(fields, place, bound_paths_at(place.cursor, inherited, is_list: false))
   }
 }
 
-fn Place.first_in_members(self, edited: Box<Fields>) -> Location? {
-  claim is_verdict(result, :object(edited), @sent_place())
+fn bound_paths_at(cursor: Cursor, inherited: [Pattern], is_list: Bool) -> List<Pattern> {
+  proved require are_inherited(inherited, cursor.scope)
+  claim are_bound_paths(result, cursor.scope, is_list)
 
-  bound_paths = @bound_paths(is_list: false)
-  spelled = @cursor.hiding_names() + bound_paths.filter_map(path => patterns.first_name(path))
-  prove every name: Text { spelled.has(name) == is_spelled(name, @cursor.scope) }
+  inherited + cursor.rules().flat_map(rule => cursor.bound_fields(rule, is_list))
+}
+
+fn first_in_members(edited: Box<Fields>, place: Place, bound_paths: [Pattern]) -> Location? {
+  proved require are_bound_paths(bound_paths, place.cursor.scope, is_list: false)
+  claim is_verdict(result, :object(edited), place.sent_place())
+
+  spelled = place.cursor.hiding_names() + bound_paths.filter_map(path => patterns.first_name(path))
+  prove every name: Text { spelled.has(name) == is_spelled(name, place.cursor.scope) }
   for index, name in edited.names {
-    if name == @tag_name { continue }
-    if is_namesake(name, spelled) and @sent?.get(name) is none { return @location.member(name) }
-    value = edited.values[index]
-    if value is :list(_) | :object(_)
-        and @member(name, bound_paths).first_added(value) is some(added) {
-      return added
+    if name == place.tag_name { continue }
+    if is_namesake(name, spelled) and place.sent?.get(name) is none {
+      return place.location.member(name)
     }
+
+    value = edited.values[index]
+    if is_scalar(value) { continue }
+
+    inherited = bound_paths.filter_map(path => copy try patterns.inside_member(path, name))
+    prove every path: Pattern {
+      inherited.has(path) == any whole in bound_paths { past_member(whole, name) == some(path) }
+    }
+
+    if first_added(value, place.member(name), inherited) is some(added) { return added }
   }
 
   none
@@ -126,12 +91,13 @@ fn is_namesake(name: Str, spelled: [Str]) -> Bool {
   not spelled.has(name) and spelled.any(other => unicode.equals_no_case(name, other))
 }
 
-fn Place.first_in_items(self, edited: List<Tree>) -> Location? {
-  claim is_verdict(result, :list(edited), @sent_place())
+fn first_in_items(edited: List<Tree>, place: Place, bound_paths: [Pattern]) -> Location? {
+  proved require are_bound_paths(bound_paths, place.cursor.scope, is_list: true)
+  claim is_verdict(result, :list(edited), place.sent_place())
 
-  sent = if @sent is some(list) { items_of(list) } else { [] }
-  origins = @origins(edited, sent)
-  bound_paths = @bound_paths(is_list: true)
+  sent = place.sent_items()
+  origins = origins_of(edited, place)
+  inherited = bound_paths.filter_map(path => copy try patterns.inside_items(path))
   var sent_spellings = Set<Text>()
   for index, item in edited {
     invariant sent_spellings.is_empty() or every text: Text {
@@ -140,11 +106,11 @@ fn Place.first_in_items(self, edited: List<Tree>) -> Location? {
 
     invariant every done in 0..index {
       every at: Location {
-        not item_adds_namesake(edited[done], done, @sent_place(), at)
+        not item_adds_namesake(edited[done], done, place.sent_place(), at)
       }
     }
 
-    added = @item(index, origins[index], bound_paths).first_added(item) else continue
+    added = first_added(item, place.item(index, origins[index]), inherited) else continue
     if sent.is_empty() { return added }
 
     // An item that has no tag may only have been moved, and then nothing was added to it.
@@ -156,19 +122,29 @@ fn Place.first_in_items(self, edited: List<Tree>) -> Location? {
 }
 
 // Items that only a bound path reaches have no tags, so they go by position, as the binding does.
-fn Place.origins(self, edited: [Tree], sent: [Tree]) -> List<Int?> {
-  proved require sent == items_in(@sent else :null)
+fn origins_of(edited: [Tree], place: Place) -> List<Int?> {
   claim result.size == edited.size
   claim every index, item in edited {
-    result[index] == compared_with(item, index, @sent_place().roster())
+    result[index] == compared_with(item, index, place.sent_place().roster())
   }
 
-  inside = @cursor.items()
+  sent = place.sent_items()
+  inside = place.cursor.items()
   if not sent.is_empty() and inside.needs_tag() {
-    return items.match_marked(edited, sent, inside, @tag_name)
+    return items.match_marked(edited, sent, inside, place.tag_name)
   }
 
   List.filled_by(edited.size, index => if index < sent.size { some(index) } else { none })
+}
+
+spec fn are_inherited(paths: [Pattern], scope: Scope) -> Bool {
+  every path: Pattern { paths.has(path) == scope.route.inherits(scope.rules, path) }
+}
+
+spec fn are_bound_paths(paths: [Pattern], scope: Scope, is_list: Bool) -> Bool {
+  every path: Pattern {
+    paths.has(path) == scope.route.binds(scope.rules, path, is_list)
+  }
 }
 
 spec fn is_verdict(found: Location?, edited: Tree, place: SentPlace) -> Bool {
@@ -176,15 +152,5 @@ spec fn is_verdict(found: Location?, edited: Tree, place: SentPlace) -> Bool {
     adds_namesake(edited, place, added)
   } else {
     adds_no_namesake(edited, place)
-  }
-}
-
-spec fn Place.sent_place(self) -> SentPlace {
-  SentPlace { sent: @sent, scope: @cursor.scope, location: @location, tag_name: @tag_name }
-}
-
-spec fn are_bound_paths(paths: [Pattern], scope: Scope, is_list: Bool) -> Bool {
-  every path: Pattern {
-    paths.has(path) == scope.route.binds(scope.rules, path, is_list)
   }
 }

@@ -7,7 +7,8 @@ import ../keying
 import ../lemmas/about_tags
 import ../redact/hiding { OutgoingCopy }
 import ../rules { Cursor, Rule }
-import ../values { item_at, items_of }
+import ../values { is_scalar, item_at }
+import ./places { Place }
 
 // Returns none if no tag is missing from a list that has a key rule, which saves making a copy.
 pub fn retag(edited: Tree, sent: OutgoingCopy, rules: [Rule]) -> Tree? {
@@ -18,10 +19,9 @@ pub fn retag(edited: Tree, sent: OutgoingCopy, rules: [Rule]) -> Tree? {
     if result is none { about_tags.tagged_copy_needs_no_key(edited, identity) }
   }
 
-  cursor = Cursor.at_top(rules)
-  if not is_tag_missing(edited, cursor, sent.tag_name) { return none }
-  top = Place { sent: sent.tree, lost_tag: none, cursor, tag_name: sent.tag_name }
-  top.retag(edited)
+  top = Place.at_top(sent, rules)
+  if not is_tag_missing(edited, top.cursor, sent.tag_name) { return none }
+  retag_value(edited, top, none)
 }
 
 pub fn is_tag_missing(value: Tree, cursor: Cursor, tag_name: Str) -> Bool {
@@ -50,86 +50,91 @@ pub fn is_tag_missing(value: Tree, cursor: Cursor, tag_name: Str) -> Bool {
   false
 }
 
-// A place in the edited copy. `sent` is none within a value that the viewer added, and only an item
-// that's known by its key has a `lost_tag`.
-type Place { sent: read Tree?, lost_tag: read Tree?, cursor: Cursor, tag_name: Str }
-
-fn Place.member(self, name: Str) -> Place {
-  cursor = @cursor.member(name)
-  Place { ..self, sent: @sent?.get(name), lost_tag: none, cursor }
-}
-
-fn Place.item(self, origin: Int?, key_owner: Int?) -> Place {
-  lost_tag = item_at(@sent, key_owner)?.get(@tag_name)
-  Place { ..self, sent: item_at(@sent, origin), lost_tag, cursor: @cursor.items() }
-}
-
-fn Place.retag(self, edited: Tree) -> Tree {
-  proved require @lost_tag is none or edited.member_named(@tag_name) is none
-  claim is_retagged(result, edited, @identity())
+// Only an item that's known by its key has a `lost_tag`.
+fn retag_value(edited: Tree, place: Place, lost_tag: read Tree?) -> Tree {
+  proved require lost_tag is none or edited.member_named(place.tag_name) is none
+  claim is_retagged(result, edited, identity_at(place, lost_tag))
 
   match edited {
     :null | :bool(_) | :number(_) | :text(_) => edited
-    :list(list) => @retag_items(list)
-    :object(fields) => @retag_members(fields)
+    :list(list) => retag_items(list, place)
+    :object(fields) => retag_members(fields, place, lost_tag)
   }
 }
 
-fn Place.retag_items(self, edited: List<Tree>) -> Tree {
-  claim is_retagged(result, :list(edited), @identity())
+fn retag_items(edited: List<Tree>, place: Place) -> Tree {
+  spec identity = identity_at(place, none)
 
-  sent = if @sent is some(list) { items_of(list) } else { [] }
-  inside = @cursor.items()
+  claim is_retagged(result, :list(edited), identity)
+
+  sent = place.sent_items()
+  inside = place.cursor.items()
 
   // A list that's itself an item is known only by the marks in it, which may have been moved there.
   // So it may have been taken for another, whose keys are those of other items.
-  by_key: List<Int?> = if @cursor.is_item {
+  by_key: List<Int?> = if place.cursor.is_item {
     List.filled(edited.size, none)
   } else {
-    keying.match_untagged(edited, sent, inside, @tag_name)
+    keying.match_untagged(edited, sent, inside, place.tag_name)
   }
 
-  by_marks = items.match_marked(edited, sent, inside, @tag_name)
+  by_marks = items.match_marked(edited, sent, inside, place.tag_name)
   var tagged = List<Tree>(), followed = Set<Int?>()
   for index, item in edited {
     invariant tagged.size == index
     invariant every found: Int? {
-      followed.has(found) == any other in edited[..index] { @identity().origin_of(other) == found }
+      followed.has(found) == any other in edited[..index] { identity.origin_of(other) == found }
     }
 
     invariant every done in 0..index {
-      is_retagged(tagged[done], edited[done], @identity().of_item(edited[done], edited[..done]))
+      is_retagged(tagged[done], edited[done], identity.of_item(edited[done], edited[..done]))
     }
 
     // A second copy of an item gets its tag, and so is refused. It isn't followed any further, or
     // many small copies of one large item would each cost as much as that item.
     origin = by_key[index] else by_marks[index]
     is_first = followed.add(origin)
-    tagged.push(@item(if is_first { origin } else { none }, by_key[index]).retag(item))
+    lost_tag = item_at(place.sent, by_key[index])?.get(place.tag_name)
+    tagged.push(
+      if is_scalar(item) {
+        item
+      } else {
+        retag_value(item, place.item(index, if is_first { origin } else { none }), lost_tag)
+      }
+    )
   }
 
   :list(tagged)
 }
 
-fn Place.retag_members(self, edited: Box<Fields>) -> Tree {
-  proved require @lost_tag is none or not edited.names.has(@tag_name)
-  claim is_retagged(result, :object(edited), @identity())
+fn retag_members(edited: Box<Fields>, place: Place, lost_tag: read Tree?) -> Tree {
+  spec identity = identity_at(place, lost_tag)
+
+  proved require lost_tag is none or not edited.names.has(place.tag_name)
+  claim is_retagged(result, :object(edited), identity)
 
   var members = List<(Str, Tree)>()
   for index, name in edited.names {
     invariant members.map(entry => entry.0) == edited.names[..index]
     invariant every done in 0..index {
-      is_retagged(members[done].1, edited.values[done], @identity().of_member(edited.names[done]))
+      is_retagged(members[done].1, edited.values[done], identity.of_member(edited.names[done]))
     }
 
-    members.push((name, @member(name).retag(edited.values[index])))
+    value = edited.values[index]
+    tagged = if is_scalar(value) {
+      copy value
+    } else {
+      retag_value(value, place.member(name), none)
+    }
+
+    members.push((name, tagged))
   }
 
-  if @lost_tag is some(tag) { members.push((@tag_name, tag)) }
+  if lost_tag is some(tag) { members.push((place.tag_name, tag)) }
 
   json.from_members(members)
 }
 
-spec fn Place.identity(self) -> Identity {
-  Identity { sent: @sent, lost_tag: @lost_tag, scope: @cursor.scope, tag_name: @tag_name }
+spec fn identity_at(place: Place, lost_tag: Tree?) -> Identity {
+  Identity { sent: place.sent, lost_tag, scope: place.cursor.scope, tag_name: place.tag_name }
 }

@@ -11,6 +11,7 @@ import ../locations { Location }
 import ../redact/hiding { OutgoingCopy }
 import ../refusals { Refused, refused }
 import ../rules { Cursor, Rule, RuleIndex }
+import ../values { is_scalar }
 import ./retagging
 
 // `edited` has to have each tag that a key stands in for, and none from another list. An item that
@@ -101,7 +102,7 @@ fn collect_entries(
     }
     :object(fields) => for index, name in fields.names {
       member = fields.values[index]
-      if name == tag_name or member is not :list(_) | :object(_) { continue }
+      if name == tag_name or is_scalar(member) { continue }
       collect_entries(member, cursor.member(name), location.member(name), tag_name, edit found)
     }
   }

@@ -6,45 +6,13 @@ import ../definitions/refusal_grounds { names_unhiding_fault }
 import ../definitions/restored_records { History, is_faithful, saved_names, with_omitted }
 import ../definitions/trees { without_tag }
 import ../items
-import ../locations { Location }
 import ../marks { new_item_tag }
 import ../redact/hiding { OutgoingCopy }
 import ../refusals { Refused, refused }
-import ../rules { Cursor, Rule }
+import ../rules { Rule }
 import ../values { items_of }
 import ./bindings { Kept, Versions }
-
-// What an edited value used to be, in the record and as the viewer saw it.
-type Source { original: read Tree, sent: read Tree }
-
-fn Source.member(self, name: Str) -> Source? {
-  Source { original: try @original.get(name), sent: try @sent.get(name) }
-}
-
-fn Source.item(self, index: Int) -> Source {
-  Source { original: items_of(@original)[index], sent: items_of(@sent)[index] }
-}
-
-// A place in the edited copy. One that the viewer added has no source, and so gets no hidden value.
-type Place { source: Source?, cursor: Cursor, location: Location, tag_name: Str }
-
-fn Place.member(self, name: Str) -> Place {
-  Place {
-    ..self,
-    source: @source?.member(name),
-    cursor: @cursor.member(name),
-    location: @location.member(name),
-  }
-}
-
-fn Place.item(self, index: Int, origin: Int?) -> Place {
-  source = if origin is some(position) { @source?.item(position) } else { none }
-  Place { ..self, source, cursor: @cursor.items(), location: @location.item(index) }
-}
-
-fn Place.accepts_tag(self, tag: Tree) -> Bool {
-  tag == :text(new_item_tag) or @source is some(source) and source.sent.get(@tag_name) == tag
-}
+import ./places { Place }
 
 // `sent` has to be the copy that `rules` made of `original`.
 pub fn unhide(edited: Tree, sent: OutgoingCopy, original: Tree, rules: [Rule]) -> Tree
@@ -57,19 +25,18 @@ pub fn unhide(edited: Tree, sent: OutgoingCopy, original: Tree, rules: [Rule]) -
 
   claim if fails refusal { names_unhiding_fault(refusal, whole) }
 
-  source = Source { original, sent: sent.tree }
-  top = Place { source, cursor: Cursor.at_top(rules), location: :top, tag_name: sent.tag_name }
-  var kept = Kept(proof_only(top.part(edited)))
+  top = Place.at_top(sent, rules, original)
+  var kept = Kept(proof_only(part_at(top, edited)))
   unhide_value(edited, top, edit kept)
 }
 
 // Each of the functions below records the hidden values that it puts back in an empty `kept`.
 fn unhide_value(edited: Tree, place: Place, edit kept: Kept) -> Tree fails Refused {
-  proved require kept.part == place.part(edited)
+  proved require kept.part == part_at(place, edited)
   claim kept.part == old kept.part
   claim if fails refusal { names_unhiding_fault(refusal, kept.part) }
   claim if succeeds { kept.is_complete() }
-  claim if succeeds { place.admits(result, edited) }
+  claim if succeeds { is_faithful(result, edited, place.history()) }
   claim if succeeds { kept.part.honors_bindings(result) }
 
   restored = match edited {
@@ -79,7 +46,7 @@ fn unhide_value(edited: Tree, place: Place, edit kept: Kept) -> Tree fails Refus
     :object(fields) => unhide_members(fields, place, edit kept)
   }
 
-  if place.source is some(source) {
+  if place.source() is some(source) {
     versions = Versions {
       original: source.original,
       sent: source.sent,
@@ -95,23 +62,23 @@ fn unhide_value(edited: Tree, place: Place, edit kept: Kept) -> Tree fails Refus
 }
 
 fn unhide_text(edited: Tree, place: Place, edit kept: Kept) -> Tree {
-  proved require edited is :text(_) and kept.part == place.part(edited)
+  proved require edited is :text(_) and kept.part == part_at(place, edited)
 
-  source = place.source else return edited
+  source = place.source() else return edited
   if not place.cursor.has(:secret) or edited != source.sent { return edited }
   kept.add(source.original, place.cursor, :placeholder(place.location))
   source.original
 }
 
 fn unhide_items(edited: List<Tree>, place: Place, edit kept: Kept) -> Tree fails Refused {
-  proved require kept.part == place.part(:list(edited))
+  proved require kept.part == part_at(place, :list(edited))
   claim kept.part == old kept.part
   claim if fails refusal { names_unhiding_fault(refusal, kept.part) }
   claim if succeeds { kept.is_complete() }
-  claim if succeeds { place.admits(result, :list(edited)) }
+  claim if succeeds { is_faithful(result, :list(edited), place.history()) }
   claim if succeeds { kept.part.honors_bindings_inside(result) }
 
-  sent = if place.source is some(source) { items_of(source.sent) } else { [] }
+  sent = if place.source() is some(source) { items_of(source.sent) } else { [] }
   origins = items.follow(edited, sent, place.cursor.items(), place.tag_name, place.location)
   var restored = List<Tree>()
   for index, item in edited {
@@ -123,7 +90,7 @@ fn unhide_items(edited: List<Tree>, place: Place, edit kept: Kept) -> Tree fails
     invariant kept.part == old kept.part and every done in 0..index { kept.covers_item(done) }
 
     inside = place.item(index, origins[index])
-    var kept_inside = Kept(proof_only(inside.part(item)))
+    var kept_inside = Kept(proof_only(part_at(inside, item)))
     restored.push(unhide_value(item, inside, edit kept_inside))
     kept.add_item(index, origins[index], kept_inside)
   }
@@ -132,11 +99,11 @@ fn unhide_items(edited: List<Tree>, place: Place, edit kept: Kept) -> Tree fails
 }
 
 fn unhide_members(edited: Box<Fields>, place: Place, edit kept: Kept) -> Tree fails Refused {
-  proved require kept.part == place.part(:object(edited))
+  proved require kept.part == part_at(place, :object(edited))
   claim kept.part == old kept.part
   claim if fails refusal { names_unhiding_fault(refusal, kept.part) }
   claim if succeeds { kept.is_complete() }
-  claim if succeeds { place.admits(result, :object(edited)) }
+  claim if succeeds { is_faithful(result, :object(edited), place.history()) }
   claim if succeeds { kept.part.honors_bindings_inside(result) }
 
   var members = List<(Str, Tree)>()
@@ -145,7 +112,7 @@ fn unhide_members(edited: Box<Fields>, place: Place, edit kept: Kept) -> Tree fa
     invariant json.have_distinct_names(members)
     invariant every entry in members {
       not place.cursor.scope.omits(entry.0)
-        and place.admits_member(entry.0, entry.1, :object(edited))
+        and is_faithful_member(entry.0, entry.1, :object(edited), place.history())
     }
 
     invariant kept.part == old kept.part and every entry in members { kept.covers_member(entry.0) }
@@ -159,18 +126,18 @@ fn unhide_members(edited: Box<Fields>, place: Place, edit kept: Kept) -> Tree fa
 
     value = edited.values[index]
     if name == place.tag_name {
-      if not place.accepts_tag(value) { fail refused(:foreign_item, place.location) }
+      if not accepts_tag(value, place) { fail refused(:foreign_item, place.location) }
     } else {
       member = place.member(name)
       if member.cursor.has(:omitted) { fail refused(:forbidden_field, member.location) }
-      var kept_inside = Kept(proof_only(member.part(value)))
+      var kept_inside = Kept(proof_only(part_at(member, value)))
       members.push((name, unhide_value(value, member, edit kept_inside)))
       kept.add_member(name, kept_inside)
     }
   }
 
   // An object that was sent as a placeholder has been replaced, and its omitted fields go with it.
-  if place.source is some(source)
+  if place.source() is some(source)
       and source.sent is :object(_)
       and source.original is :object(original) {
     for index, name in original.names {
@@ -180,7 +147,9 @@ fn unhide_members(edited: Box<Fields>, place: Place, edit kept: Kept) -> Tree fa
         place.cursor.scope,
       )
       invariant json.have_distinct_names(members)
-      invariant every entry in members { place.admits_member(entry.0, entry.1, :object(edited)) }
+      invariant every entry in members {
+        is_faithful_member(entry.0, entry.1, :object(edited), place.history())
+      }
 
       invariant kept.part == old kept.part
         and every entry in members { kept.covers_member(entry.0) }
@@ -204,6 +173,11 @@ fn unhide_members(edited: Box<Fields>, place: Place, edit kept: Kept) -> Tree fa
   json.from_members(members)
 }
 
+fn accepts_tag(tag: Tree, place: Place) -> Bool {
+  tag == :text(new_item_tag)
+    or place.source() is some(source) and source.sent.get(place.tag_name) == tag
+}
+
 proof fn covers_saved_names(kept: Kept, members: [(Str, Tree)], edited: Box<Fields>) {
   require kept.part.edited == Tree.object(edited)
   require members.map(entry => entry.0) == saved_names(edited.names, kept.part.history)
@@ -217,26 +191,9 @@ proof fn covers_saved_names(kept: Kept, members: [(Str, Tree)], edited: Box<Fiel
   prove every name: Text { kept.covers_member(name) }
 }
 
-spec fn Place.admits(self, saved: Tree, edited: Tree) -> Bool {
-  is_faithful(saved, edited, @history())
-}
+spec fn part_at(place: Place, edited: Tree) -> Part { Part { edited, history: place.history() } }
 
-spec fn Place.part(self, edited: Tree) -> Part { Part { edited, history: @history() } }
-
-spec fn Place.history(self) -> History {
-  added = History {
-    sent: :null,
-    original: :null,
-    scope: @cursor.scope,
-    location: @location,
-    tag_name: @tag_name,
-  }
-
-  source = @source else return added
-  History { ..added, sent: source.sent, original: source.original }
-}
-
-spec fn Place.admits_member(self, name: Str, saved: Tree, edited: Tree) -> Bool {
-  if @cursor.scope.omits(name) { return @history().omitted_value(name) == saved }
-  edited.member_named(name) is some(value) and is_faithful(saved, value, @history().of_member(name))
+spec fn is_faithful_member(name: Str, saved: Tree, edited: Tree, history: History) -> Bool {
+  if history.scope.omits(name) { return history.omitted_value(name) == saved }
+  edited.member_named(name) is some(value) and is_faithful(saved, value, history.of_member(name))
 }
