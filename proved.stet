@@ -119,7 +119,7 @@ pub fn kept_value_is_not_redirected(
   other: Str,
 ) -> Tree fails Refused {
   spec shown = receipts.sent_copy(receipt, original, revision)
-  spec answered = retagging.retag(edited, shown, receipt.rules) else edited
+  spec answered = retagging.retag(edited, shown, receipt.rules).tree()
   spec whole = Part { edited: answered, history: History.at_top(shown, original, receipt.rules) }
 
   claim if succeeds and bond.is_among(receipt.rules) {
@@ -147,7 +147,7 @@ pub fn kept_field_has_its_neighbors(
   other: Str,
 ) -> Tree fails Refused {
   spec shown = receipts.sent_copy(receipt, original, revision)
-  spec answered = retagging.retag(edited, shown, receipt.rules) else edited
+  spec answered = retagging.retag(edited, shown, receipt.rules).tree()
   spec whole = Part { edited: answered, history: History.at_top(shown, original, receipt.rules) }
 
   claim if succeeds and neighbor.is_among(receipt.rules) {
@@ -228,7 +228,7 @@ pub proof fn keys_get_the_answer_of_their_tags(
 ) {
   require later != revision
   require receipts.sent_copy(receipt, earlier, revision) returns sent
-    and retagging.retag(edited, sent, receipt.rules) == tagged
+    and retagging.retag(edited, sent, receipt.rules).tree() == tagged
     and has_every_tag(tagged, Scope.at_top(receipt.rules), sent.tag_name)
 
   claim if writeback.restore(receipt, tagged, earlier, revision) returns expected {

@@ -79,7 +79,7 @@ pub fn restore(receipt: Receipt, edited: Tree, original: Tree, revision: Str) ->
     fails Refused {
   spec shown = receipts.sent_copy(receipt, original, revision)
   spec history = History.at_top(shown, original, receipt.rules)
-  spec answered = retagging.retag(edited, shown, receipt.rules) else edited
+  spec answered = retagging.retag(edited, shown, receipt.rules).tree()
   spec whole = Part { edited: answered, history }
 
   // The copy that's answered is the edited one with each tag that a key stands in for. If no tag is
@@ -134,14 +134,13 @@ pub fn restore(receipt: Receipt, edited: Tree, original: Tree, revision: Str) ->
 
   sent = receipts.sent_copy(receipt, original, revision)
   retagged = retagging.retag(edited, sent, receipt.rules)
-  tagged = retagged else edited
   proof about_paths.grounded_refusals_show_nothing(
-    tagged,
+    retagged.tree(),
     edited,
     Identity.at_top(sent, receipt.rules),
     history,
   )
-  restoring.restore(tagged, sent, original, receipt.rules)
+  restoring.restore(retagged.tree(), sent, original, receipt.rules)
 }
 
 // Returns the record to save, which has both the viewer's changes and those that were stored since
@@ -185,7 +184,7 @@ pub fn merge(
   claim if succeeds and is_outdated {
     shown = receipts.sent_copy(receipt, earlier, earlier_revision)
     scope = Scope.at_top(receipt.rules)
-    answered = retagging.retag(edited, shown, receipt.rules) else edited
+    answered = retagging.retag(edited, shown, receipt.rules).tree()
     is_retagged(answered, edited, Identity.at_top(shown, receipt.rules))
       and is_fair_merge(result, shown.tree, answered, earlier, stored, scope, shown.tag_name)
   }
@@ -195,11 +194,11 @@ pub fn merge(
 
   if receipt.is_for(stored_revision) { return restore(receipt, edited, stored, stored_revision) }
 
-  // Only the verdict is wanted, since the hidden values that this puts back may be out of date.
-  _ = restore(receipt, edited, earlier, earlier_revision)
   sent = receipts.sent_copy(receipt, earlier, earlier_revision)
   retagged = retagging.retag(edited, sent, receipt.rules)
-  merged = merging.merge(retagged else edited, sent, earlier, stored, receipt.rules)
-  merging.confirm_no_placeholder(merged, earlier, stored)
-  merged
+
+  // Bindings and stray marks are judged on the restored record, so it has to be made. It isn't
+  // used, since the hidden values in it may be out of date.
+  _ = restoring.restore(retagged.tree(), sent, earlier, receipt.rules)
+  merging.merge(retagged.tree(), sent, earlier, stored, receipt.rules)
 }

@@ -29,6 +29,8 @@ pub fn merge(edited: Tree, sent: OutgoingCopy, earlier: Tree, stored: Tree, rule
     is_fair_merge(result, sent.tree, edited, earlier, stored, Scope.at_top(rules), sent.tag_name)
   }
 
+  claim if succeeds { adds_no_mark_to_either(result, earlier, stored) }
+
   if values.are_alike(sent.tree, edited) { return stored }
 
   cursor = Cursor.at_top(rules)
@@ -51,12 +53,13 @@ pub fn merge(edited: Tree, sent: OutgoingCopy, earlier: Tree, stored: Tree, rule
   saved = plan.carry_out(sides) else panic("both sides have a record")
   rebinding.check_bindings(plan, sides, saved, rules)
   filled_blanks.refuse_any(plan, sides, sent.tree, rules)
+  confirm_no_placeholder(saved, earlier, stored)
   saved
 }
 
 // A merge takes from the edited copy only what the viewer changed, and that's been searched
 // already. It's searched again because a placeholder that was saved would destroy its secret.
-pub fn confirm_no_placeholder(merged: Tree, earlier: Tree, stored: Tree) {
+fn confirm_no_placeholder(merged: Tree, earlier: Tree, stored: Tree) {
   claim adds_no_mark_to_either(merged, earlier, stored)
 
   found = lookalikes_in(merged)

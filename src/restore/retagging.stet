@@ -10,18 +10,29 @@ import ../rules { Cursor, Rule }
 import ../values { is_scalar, item_at }
 import ./places { Place }
 
-// Returns none if no tag is missing from a list that has a key rule, which saves making a copy.
-pub fn retag(edited: Tree, sent: OutgoingCopy, rules: [Rule]) -> Tree? {
+// If no tag is missing from a list that has a key rule, the edit is borrowed, which saves a copy.
+pub type Retagged = as_it_came(read Tree) | with_tags(Tree)
+
+pub fn Retagged.tree(self) -> read Tree {
+  match self {
+    :as_it_came(edited) => edited
+    :with_tags(tagged) => tagged
+  }
+}
+
+pub fn retag(edited: Tree, sent: OutgoingCopy, rules: [Rule]) -> Retagged {
   spec identity = Identity.at_top(sent, rules)
 
-  claim (result is none) == has_every_tag(edited, identity.scope, sent.tag_name)
-  claim is_retagged(result else edited, edited, identity) by {
-    if result is none { about_tags.tagged_copy_needs_no_key(edited, identity) }
+  from edited
+  claim (result is :as_it_came(_)) == has_every_tag(edited, identity.scope, sent.tag_name)
+  claim if result is :as_it_came(_) { result.tree() == edited }
+  claim is_retagged(result.tree(), edited, identity) by {
+    if result is :as_it_came(_) { about_tags.tagged_copy_needs_no_key(edited, identity) }
   }
 
   top = Place.at_top(sent, rules)
-  if not is_tag_missing(edited, top.cursor, sent.tag_name) { return none }
-  retag_value(edited, top, none)
+  if not is_tag_missing(edited, top.cursor, sent.tag_name) { return :as_it_came(edited) }
+  :with_tags(retag_value(edited, top, none))
 }
 
 pub fn is_tag_missing(value: Tree, cursor: Cursor, tag_name: Str) -> Bool {
