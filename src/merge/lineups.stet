@@ -1,14 +1,12 @@
 // Works out which items a merged list has, and in what order. Each side's list is given as its
 // items' origins: where each stood in the earlier list, or none if it's new.
 import ../definitions/merged_records { belongs, is_lineup }
-import ../definitions/rosters { are_distinct }
 
 // Where an item is in the viewer's list, and in the stored one.
 pub data Slot { mine: Int?, stored: Int? }
 
 // Returns none if both sides have reordered the items that both kept, and differently.
 pub fn line_up(mine: [Int?], stored: [Int?]) -> List<Slot>? {
-  proved require are_distinct(mine)
   claim if result is some(slots) { is_lineup(slots, mine, stored) }
 
   my_positions = positions_by_origin(mine)
@@ -73,13 +71,17 @@ fn slots_of(mine: [Int?], stored: [Int?], my_positions: Map<Int, Int>) -> List<S
 
 fn positions_by_origin(origins: [Int?]) -> Map<Int, Int> {
   claim every origin, position in result { origins.get(position) is some(own) and own == origin }
-  claim every origin in origins {
-    if origin is some(earlier) { result.has(earlier) }
+  claim every position, origin in origins {
+    if origin is some(earlier) { result.get(earlier) == position }
   }
 
   var positions = Map<Int, Int>()
   for position, origin in origins {
-    if origin is some(earlier) { positions[earlier] = position }
+    earlier = origin else continue
+
+    // The proof that each item is saved once needs this. Restoring has refused a second copy of one
+    // of the viewer's items, and no two stored ones have the same key.
+    if positions.put(earlier, position) is not none { panic("no two items have one origin") }
   }
 
   positions

@@ -2,7 +2,6 @@
 // outlines of the two records, so it never reads a hidden value.
 import json { Tree }
 import ../definitions/merged_records { Changes, origin_at }
-import ../definitions/rosters { are_distinct }
 import ../hidden_values { holds_hidden_at }
 import ../items
 import ../keying { Matching }
@@ -114,11 +113,7 @@ fn Comparison.plan_list(self, sent: [Tree], edited: [Tree]) -> Plan fails Refuse
       and @earlier is some(:list(earlier))
       and @stored is some(:list(stored))
       and keying.match_items(earlier, stored, key.name) is some(matching) {
-    origins = items.follow(edited, sent, inside, @tag_name, @location) catch _ {
-      panic("restoring has followed these items already")
-    }
-
-    return @plan_items(origins, matching)
+    return @plan_items(items.match_marked(edited, sent, inside, @tag_name), matching)
   }
 
   // Without keys, items that look unchanged may have traded places, along with their hidden values.
@@ -128,7 +123,7 @@ fn Comparison.plan_list(self, sent: [Tree], edited: [Tree]) -> Plan fails Refuse
 }
 
 fn Comparison.plan_items(self, my_origins: [Int?], matching: Matching) -> Plan fails Refused {
-  proved require @changes().my_origins() == some(my_origins) and are_distinct(my_origins)
+  proved require @changes().my_origins() == some(my_origins)
   proved require @changes().stored_origins(matching.key_name) == some(matching.origins)
   claim if fails refusal { refusal.reason == :conflict }
   claim if succeeds { @changes().are_kept_by(result) }
