@@ -9,7 +9,7 @@ import ../items
 import ../marks { new_item_tag }
 import ../redact/hiding { OutgoingCopy }
 import ../refusals { Refused, refused }
-import ../rules { Rule }
+import ../rules { Cursor, Rule }
 import ../values { items_of }
 import ./bindings { Kept, Versions }
 import ./places { Place }
@@ -106,20 +106,41 @@ fn unhide_members(edited: Box<Fields>, place: Place, edit kept: Kept) -> Tree fa
   claim if succeeds { is_faithful(result, :object(edited), place.history()) }
   claim if succeeds { kept.part.honors_bindings_inside(result) }
 
+  var members = unhide_edited_members(edited, place, edit kept)
+
+  // An object that was sent as a placeholder has been replaced, and its omitted fields go with it.
+  if place.source() is some(source)
+      and source.sent is :object(_)
+      and source.original is :object(original) {
+    put_back_omitted(edit members, original, place.cursor, edit kept)
+  }
+
+  prove members.map(entry => entry.0) == saved_names(edited.names, place.history())
+  proof covers_saved_names(kept, members, edited)
+  json.from_members(members)
+}
+
+// Returns the members that the viewer sent back, without the tag.
+fn unhide_edited_members(edited: Box<Fields>, place: Place, edit kept: Kept) -> List<(Str, Tree)>
+    fails Refused {
+  from edited
+  proved require kept.part == part_at(place, :object(edited))
+  claim kept.part == old kept.part
+  claim if fails refusal { names_unhiding_fault(refusal, kept.part) }
+  claim if succeeds {
+    result.map(entry => entry.0) == without_tag(edited.names, place.tag_name)
+      and are_restored(result, kept)
+      and (every entry in result { not place.cursor.scope.omits(entry.0) })
+      and if Tree.object(edited).member_named(place.tag_name) is some(tag) {
+        place.history().accepts_tag(tag)
+      }
+  }
+
   var members = List<(Str, Tree)>()
   for index, name in edited.names {
     invariant members.map(entry => entry.0) == without_tag(edited.names[..index], place.tag_name)
-    invariant json.have_distinct_names(members)
-    invariant every entry in members {
-      not place.cursor.scope.omits(entry.0)
-        and is_faithful_member(entry.0, entry.1, :object(edited), place.history())
-    }
-
-    invariant kept.part == old kept.part and every entry in members { kept.covers_member(entry.0) }
-    invariant every entry in members {
-      kept.part.member(entry.0) is some(part) and part.honors_bindings(entry.1)
-    }
-
+    invariant kept.part == old kept.part and are_restored(members, kept)
+    invariant every entry in members { not place.cursor.scope.omits(entry.0) }
     invariant every done in 0..index {
       edited.names[done] != place.tag_name or place.history().accepts_tag(edited.values[done])
     }
@@ -136,46 +157,45 @@ fn unhide_members(edited: Box<Fields>, place: Place, edit kept: Kept) -> Tree fa
     }
   }
 
-  // An object that was sent as a placeholder has been replaced, and its omitted fields go with it.
-  if place.source() is some(source)
-      and source.sent is :object(_)
-      and source.original is :object(original) {
-    for index, name in original.names {
-      invariant members.map(entry => entry.0) == with_omitted(
-        without_tag(edited.names, place.tag_name),
-        original.names[..index],
-        place.cursor.scope,
-      )
-      invariant json.have_distinct_names(members)
-      invariant every entry in members {
-        is_faithful_member(entry.0, entry.1, :object(edited), place.history())
-      }
-
-      invariant kept.part == old kept.part
-        and every entry in members { kept.covers_member(entry.0) }
-      invariant every entry in members {
-        kept.part.member(entry.0) is some(part) and part.honors_bindings(entry.1)
-      }
-
-      cursor = place.cursor.member(name)
-      if not cursor.has(:omitted) { continue }
-
-      // It goes back to its old position, or to the end if the object is now too short for that.
-      members.insert(min(index, members.size), (name, original.values[index]))
-      var kept_inside = Kept(proof_only(kept.part.member(name) else never))
-      kept_inside.add(original.values[index], cursor, :omission)
-      kept.add_member(name, kept_inside, is_omitted: true)
-    }
-  }
-
-  prove members.map(entry => entry.0) == saved_names(edited.names, place.history())
-  proof covers_saved_names(kept, members, edited)
-  json.from_members(members)
+  members
 }
 
 fn accepts_tag(tag: Tree, place: Place) -> Bool {
   tag == :text(new_item_tag)
     or place.source() is some(source) and source.sent.get(place.tag_name) == tag
+}
+
+// Each omitted field goes back to its old position, or to the end if the object is now too short.
+fn put_back_omitted(
+  edit members: List<(Str, Tree)>,
+  original: Box<Fields>,
+  cursor: Cursor,
+  edit kept: Kept,
+) {
+  from original
+
+  spec edited_names = (old members).map(entry => entry.0)
+
+  proved require kept.part.edited is some(:object(_))
+    and kept.part.history.holder() == Tree.object(original)
+    and kept.part.history.scope == cursor.scope
+  proved require are_restored(members, kept)
+    and every entry in members { not cursor.scope.omits(entry.0) }
+  claim kept.part == old kept.part and are_restored(members, kept)
+  claim members.map(entry => entry.0) == with_omitted(edited_names, original.names, cursor.scope)
+
+  for index, name in original.names {
+    invariant members.map(entry => entry.0)
+      == with_omitted(edited_names, original.names[..index], cursor.scope)
+    invariant kept.part == old kept.part and are_restored(members, kept)
+
+    inside = cursor.member(name)
+    if not inside.has(:omitted) { continue }
+    members.insert(min(index, members.size), (name, original.values[index]))
+    var kept_inside = Kept(proof_only(kept.part.member(name) else never))
+    kept_inside.add(original.values[index], inside, :omission)
+    kept.add_member(name, kept_inside, is_omitted: true)
+  }
 }
 
 proof fn covers_saved_names(kept: Kept, members: [(Str, Tree)], edited: Box<Fields>) {
@@ -192,6 +212,19 @@ proof fn covers_saved_names(kept: Kept, members: [(Str, Tree)], edited: Box<Fiel
 }
 
 spec fn part_at(place: Place, edited: Tree) -> Part { Part { edited, history: place.history() } }
+
+// Whether each of an object's members so far is as it should be saved, and `kept` records its
+// hidden values.
+spec fn are_restored(members: [(Str, Tree)], kept: Kept) -> Bool {
+  json.have_distinct_names(members)
+    and (every entry in members {
+      is_faithful_member(entry.0, entry.1, kept.part.edited else :null, kept.part.history)
+    })
+    and (every entry in members { kept.covers_member(entry.0) })
+    and every entry in members {
+      kept.part.member(entry.0) is some(part) and part.honors_bindings(entry.1)
+    }
+}
 
 spec fn is_faithful_member(name: Str, saved: Tree, edited: Tree, history: History) -> Bool {
   if history.scope.omits(name) { return history.omitted_value(name) == saved }
