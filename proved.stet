@@ -8,13 +8,10 @@ import ./src/definitions/outgoing_copies { differ_only_in_hidden }
 import ./src/definitions/restored_records { History }
 import ./src/definitions/retagged_copies { has_every_tag }
 import ./src/definitions/scopes { Scope }
-import ./src/definitions/sent_places { SentPlace }
 import ./src/keying
 import ./src/lemmas/about_bindings
 import ./src/lemmas/about_equality
-import ./src/lemmas/about_faults
 import ./src/lemmas/about_secrecy
-import ./src/lemmas/about_tags
 import ./src/lemmas/about_unedited_copies
 import ./src/marks
 import ./src/merge/outlines { outline }
@@ -36,18 +33,8 @@ pub fn unedited_copy_is_restored(record: Tree, rules: [Rule], revision: Str) -> 
   }
 
   spec sent = OutgoingCopy { tree: redacted.outgoing, tag_name: redacted.tag_name }
-  spec part = Part { edited: sent.tree, history: History.at_top(sent, record, rules) }
-  proof about_unedited_copies.is_restored_exactly(part, receipts.view_of(redacted.receipt, record))
-  proof about_tags.outgoing_copy_has_every_tag(
-    sent.tree,
-    record,
-    receipts.view_of(redacted.receipt, record),
-  )
-
-  // Nor does it move an item, add a name or drop a blank object.
-  proof about_faults.tagged_copy_moves_no_item(sent.tree, SentPlace.at_top(sent, rules))
-  proof about_unedited_copies.no_name_is_added(sent.tree, SentPlace.at_top(sent, rules))
-  proof about_unedited_copies.no_blank_is_lost(sent.tree, part.history)
+  spec view = receipts.view_of(redacted.receipt, record)
+  proof about_unedited_copies.is_restored_exactly(sent, record, rules, view)
   restored = writeback.restore(redacted.receipt, redacted.outgoing, record, revision)
   proof_only(is_exactly(record, restored))
 }
@@ -68,18 +55,8 @@ pub fn unedited_copy_saves_the_stored_record(
   }
 
   spec sent = OutgoingCopy { tree: redacted.outgoing, tag_name: redacted.tag_name }
-  spec part = Part { edited: sent.tree, history: History.at_top(sent, record, rules) }
-  proof about_unedited_copies.is_restored_exactly(part, receipts.view_of(redacted.receipt, record))
-  proof about_tags.outgoing_copy_has_every_tag(
-    sent.tree,
-    record,
-    receipts.view_of(redacted.receipt, record),
-  )
-
-  // Nor does it move an item, add a name or drop a blank object.
-  proof about_faults.tagged_copy_moves_no_item(sent.tree, SentPlace.at_top(sent, rules))
-  proof about_unedited_copies.no_name_is_added(sent.tree, SentPlace.at_top(sent, rules))
-  proof about_unedited_copies.no_blank_is_lost(sent.tree, part.history)
+  spec view = receipts.view_of(redacted.receipt, record)
+  proof about_unedited_copies.is_restored_exactly(sent, record, rules, view)
   proof about_equality.is_exactly_itself(sent.tree)
   Redacted { outgoing, receipt, .. } = redacted
   saved = writeback.merge(receipt, outgoing, record, revision, stored, stored_revision)

@@ -1,13 +1,16 @@
 // Lemmas that an unedited copy has no fault, and that the only faithful way to save it is as the
 // original. proved.stet states the promise that they lead to.
 import json { Tree }
-import ../definitions/added_names { adds_namesake, adds_no_namesake }
+import ../definitions/added_names { adds_namesake }
 import ../definitions/blank_objects { loses_no_blank }
 import ../definitions/equality { is_exactly }
 import ../definitions/kept_values { Part, is_displaced, is_displaced_in }
 import ../definitions/outgoing_copies { View, is_copy }
-import ../definitions/refusal_grounds { breaks_binding, has_bad_item, has_unhiding_fault }
+import ../definitions/refusal_grounds {
+  breaks_binding, has_bad_item, has_fault, has_unhiding_fault,
+}
 import ../definitions/restored_records { History, is_faithful, saved_names, with_omitted }
+import ../definitions/retagged_copies { has_every_tag }
 import ../definitions/rosters { Roster, are_unambiguous, marks_carried }
 import ../definitions/scopes { Scope, past_item, past_member }
 import ../definitions/sent_places { SentPlace }
@@ -15,14 +18,17 @@ import ../definitions/stray_marks { is_stray }
 import ../definitions/trees { items_in, mentions, names_in, without_tag }
 import ../locations { Location }
 import ../patterns { Step }
+import ../redact/hiding { OutgoingCopy }
 import ../refusals { Reason }
 import ../restore/bindings { Means }
 import ../restore/strays { Writing }
-import ../rules { RuleIndex }
+import ../rules { Rule, RuleIndex }
 import ./about_equality
+import ./about_faults
+import ./about_tags
 
 // An item that has no mark comes back as though it were new, but then nothing in it was hidden.
-pub spec fn is_unedited(part: Part, original: Tree, view: View) -> Bool {
+spec fn is_unedited(part: Part, original: Tree, view: View) -> Bool {
   shown = part.edited else return false
   history = part.history
   is_copy(shown, original, view)
@@ -45,30 +51,41 @@ spec fn is_saved_as(part: Part, saved: Tree) -> Bool {
   part.edited is some(edited) and is_faithful(saved, edited, part.history)
 }
 
-pub proof fn is_restored_exactly(part: Part, view: View) {
-  spec history = part.history
+// `sent` comes back just as it went out, as the copy of `original` that `view` describes.
+pub proof fn is_restored_exactly(sent: OutgoingCopy, original: Tree, rules: [Rule], view: View) {
+  spec history = History.at_top(sent, original, rules)
+  spec part = Part { edited: sent.tree, history }
 
-  require is_unedited(part, history.original, view), part.edited == history.sent
+  require is_copy(sent.tree, original, view), view.scope == history.scope
+  require view.tag_name == sent.tag_name
+
+  // Retagging leaves it alone.
+  claim has_every_tag(sent.tree, history.scope, sent.tag_name)
 
   claim every saved: Tree {
-    if is_faithful(saved, history.sent, history) { is_exactly(history.original, saved) }
+    if is_faithful(saved, sent.tree, history) { is_exactly(original, saved) }
   } by {
-    saves_the_original(part, history.original, view, saved)
+    saves_the_original(part, original, view, saved)
   }
 
   claim every reason: Reason {
-    every at: Location { not has_unhiding_fault(part, reason, at) }
+    every at: Location { not has_fault(sent.tree, history, reason, at) }
   } by {
-    has_no_fault(part, history.original, view, reason, at)
+    has_no_unhiding_fault(part, original, view, reason, at)
+    about_faults.tagged_copy_moves_no_item(sent.tree, history.sent_place())
+    no_name_is_added(sent.tree, history.sent_place(), at)
+    no_blank_is_lost(sent.tree, history)
+    prove every saved: Tree {
+      if is_faithful(saved, sent.tree, history) {
+        every found: Writing { not is_stray(found, saved, sent.tree, history) }
+      }
+    } by {
+      saves_the_original(part, original, view, saved)
+      no_mark_is_stray(saved, history)
+    }
   }
 
-  claim every saved: Tree {
-    if is_faithful(saved, history.sent, history) {
-      every found: Writing { not is_stray(found, saved, history.sent, history) }
-    }
-  } by {
-    no_mark_is_stray(saved, history)
-  }
+  about_tags.outgoing_copy_has_every_tag(sent.tree, original, view)
 }
 
 proof fn saves_the_original(part: Part, original: Tree, view: View, saved: Tree) {
@@ -108,7 +125,13 @@ proof fn saves_the_original(part: Part, original: Tree, view: View, saved: Tree)
   about_equality.is_exactly_itself(original)
 }
 
-proof fn has_no_fault(part: Part, original: Tree, view: View, reason: Reason, at: Location) {
+proof fn has_no_unhiding_fault(
+  part: Part,
+  original: Tree,
+  view: View,
+  reason: Reason,
+  at: Location,
+) {
   require is_unedited(part, original, view)
   decreases part.weight()
   claim not has_unhiding_fault(part, reason, at)
@@ -136,7 +159,7 @@ proof fn has_no_fault(part: Part, original: Tree, view: View, reason: Reason, at
   } by {
     if are_unambiguous(part.history.roster().marks()) and part.item(index) is some(item) {
       item_is_unedited(part, original, view, index)
-      has_no_fault(item, items_in(original)[index], view.item(index), reason, at)
+      has_no_unhiding_fault(item, items_in(original)[index], view.item(index), reason, at)
     }
   }
 
@@ -147,7 +170,7 @@ proof fn has_no_fault(part: Part, original: Tree, view: View, reason: Reason, at
     if part.member(name) is some(member)
         and member.edited is not none
         and original.member_named(name) is some(value) {
-      has_no_fault(member, value, view.member(name), reason, at)
+      has_no_unhiding_fault(member, value, view.member(name), reason, at)
     }
   }
 }
@@ -289,21 +312,12 @@ proof fn nothing_is_displaced(original: Tree, sent: Tree, path: [Step], tag_name
   }
 }
 
-pub proof fn no_name_is_added(shown: Tree, place: SentPlace) {
-  require place.sent == shown
-  claim adds_no_namesake(shown, place)
-
-  prove every at: Location { not adds_namesake(shown, place, at) } by {
-    no_name_is_added_at(shown, place, at)
-  }
-}
-
-proof fn no_name_is_added_at(shown: Tree, place: SentPlace, at: Location) {
+proof fn no_name_is_added(shown: Tree, place: SentPlace, at: Location) {
   require place.sent == shown
   claim not adds_namesake(shown, place, at)
 }
 
-pub proof fn no_blank_is_lost(shown: Tree, history: History) {
+proof fn no_blank_is_lost(shown: Tree, history: History) {
   require history.sent == shown or history.sent is :null
   decreases shown.weight()
   claim loses_no_blank(shown, history)
