@@ -1,6 +1,6 @@
 import json
 import writeback { Refused, Rule }
-import ./page { Page }
+import ./helpers/page { Page }
 
 fn stale(path: Str) -> Refused { Refused { reason: :stale_secret, path } }
 

@@ -2,9 +2,8 @@
 import json { Tree }
 import random { Rng }
 import writeback { Refused, Rule }
-import ./page { Page }
-import ./referee { rebuilt, tag }
-import ./spellings { Hop, pointer, routes_in }
+import ./helpers/page { Page }
+import ./helpers/routes { pointer, rebuilt, routes_in }
 
 const with_token = `{"name":"n","db":{"auth":{"token":"t"}}}`
 

@@ -1,8 +1,8 @@
 // Merges lists whose items have keys.
 import json
 import writeback { Rule }
-import ./page { Page, conflict, revision }
-import ./servers { a, add, b, c, d, hiding_rules, key, page_of, record }
+import ./helpers/page { Page, conflict, revision }
+import ./helpers/servers { a, add, b, c, d, hiding_rules, key, page_of, record }
 
 fn with_port(server: Str) -> Text { server.replace("}", `,"port":25}`) }
 

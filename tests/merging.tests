@@ -1,7 +1,7 @@
 // Merges objects and single values. "They" are whoever saved while the page was open.
 import json
 import writeback { Refused, Rule }
-import ./page { Page, conflict }
+import ./helpers/page { Page, conflict }
 
 const settings = `{"name":"n","syncs":1,"db":{"port":1,"pin":"1234","owner":"ann"}}`
 

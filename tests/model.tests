@@ -2,7 +2,7 @@
 // which original each item and each placeholder came from.
 import json { Json }
 import writeback { Refused, Rule }
-import ./page { Page }
+import ./helpers/page { Page }
 
 data Record is Json { proxy: Int, groups: List<Group> }
 data Group { url: Int, users: List<User> }

@@ -2,9 +2,8 @@
 import json { Tree }
 import random { Rng }
 import writeback { Rule }
-import ./page { Page }
-import ./referee { rebuilt, tag }
-import ./spellings { children, pointer, routes_in }
+import ./helpers/page { Page, tag }
+import ./helpers/routes { children, pointer, rebuilt, routes_in }
 
 const first_row = `[{"id":1,"host":"a","owner":"ann"},{"id":2}]`
 const second_row = `[{"id":1,"host":"b","owner":"bob"},{"id":3}]`

@@ -1,11 +1,11 @@
 // A name that differs only in case from a rule's mustn't get past that rule.
-import json { Tree }
-import random { Rng }
-import writeback { Refused, Rule }
-import ./page { Page }
-import ./referee { tag }
-import ./servers { add }
-import ./spellings { Hop, ModelRule, any_rule, any_shape, fill, past, pointer, routes_in }
+import random
+import writeback { Rule }
+import ./helpers/drawing { any_rule_for, any_shape, fill }
+import ./helpers/page { Page, tag }
+import ./helpers/routes { Hop, pointer, routes_in }
+import ./helpers/servers { add }
+import ./models/model_rules { ModelRule, past }
 
 fn settings() -> Page {
   Page(`{"name":"n","servers":[{"id":1,"host":"a","password":"p","owner":"ann"}]}`, [
@@ -135,7 +135,7 @@ test "a name in another case is refused just where a rule or a binding spells it
   for _ in 0..2000 {
     var original = any_shape(edit rng, 2 + rng.below(3))
     fill(edit original, 100, edit rng)
-    rules = List.filled_by(1 + rng.below(2), _ => any_rule(original, edit rng))
+    rules = List.filled_by(1 + rng.below(2), _ => any_rule_for(original, edit rng))
     var page = Page(original.json(), rules.map(rule => rule.real()))
     route = try rng.choice(routes_in(page.form))
     some(:member(name)) = route.last() else continue

@@ -1,6 +1,6 @@
 import random { Rng }
 import writeback { Refused, Rule }
-import ./page { Page }
+import ./helpers/page { Page }
 
 fn settings() -> Page {
   Page(`{"servers":[{"key":"a"},{"key":"b"}],"keys":["c"],"title":"x"}`, [

@@ -3,9 +3,10 @@
 import json { Tree }
 import random { Rng }
 import writeback { Redacted, Refused, Rule }
-import ./page { revision }
-import ./referee { Referee, rebuilt, tag }
-import ./spellings { Hop, any_rule, children, pointer, routes_in, spell }
+import ./helpers/drawing { any_rule_for, spell }
+import ./helpers/page { revision, tag }
+import ./helpers/routes { Hop, children, pointer, rebuilt, routes_in }
+import ./models/referee { Referee }
 
 // Values are few, so that changes and guesses often coincide. Only an item's `serial` is its own.
 data Author { rng: Rng, serial: Int, is_viewer: Bool = false }
@@ -87,7 +88,7 @@ fn thinned(value: Tree, rarity: Int, edit rng: Rng) -> Tree {
 
 fn any_referee(record: Tree, edit rng: Rng) -> Referee {
   // A short path hides so much that little is left to merge.
-  drawn = List.filled_by(rng.below(8), _ => any_rule(record, edit rng))
+  drawn = List.filled_by(rng.below(8), _ => any_rule_for(record, edit rng))
   rules = drawn.filter(rule => rule.path.size > 1 or rng.below(4) == 0)
   var keys = List<List<Text>>()
   for route in routes_in(record) {

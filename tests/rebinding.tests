@@ -1,7 +1,7 @@
 // Merges records whose hidden values are bound to other fields.
 import writeback { Refused, Rule }
-import ./page { Page, conflict }
-import ./servers { a, add, b, c, d, key, page_of, record }
+import ./helpers/page { Page, conflict }
+import ./helpers/servers { a, add, b, c, d, key, page_of, record }
 
 const moved_a = `{"id":1,"host":"x","password":"p2","owner":"ann"}`
 

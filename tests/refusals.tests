@@ -1,7 +1,7 @@
 // Which refusal an edit gets if it has several faults, and how a refusal is written.
 import json
 import writeback { Reason, Refused, Rule }
-import ./page { Page, conflict }
+import ./helpers/page { Page, conflict }
 
 // They're in the order that they're reported.
 table Fault   | reason: Reason         | path: Str {

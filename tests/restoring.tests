@@ -1,6 +1,6 @@
 import json
 import writeback { Refused, Rule }
-import ./page { Page }
+import ./helpers/page { Page }
 
 fn account() -> Page {
   Page(`{"user":"ann","role":"admin","key":"k"}`, [Rule.secret("/key"), Rule.omit("/role")])

@@ -1,6 +1,6 @@
 import json { Tree }
 import writeback { Receipt, Redacted, Refused, Rule }
-import ./page { Page }
+import ./helpers/page { Page }
 
 const record = `{"name":"n","pin":"1234"}`
 const rules: List<Rule> = [Rule.secret("/pin")]

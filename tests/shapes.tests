@@ -3,7 +3,7 @@ import clock { FakeRandom }
 import json { Tree }
 import random { Rng }
 import writeback { Receipt, Redacted, Refused, Rule }
-import ./page { revision }
+import ./helpers/page { revision }
 
 const names: List<Text> = ["a", "b"]
 

@@ -1,12 +1,8 @@
 // A page drops the tags, and keys stand in for them.
 import json
 import writeback { Reason, Refused, Rule }
-import ./page { Page, conflict }
-import ./servers { a, add, b, c, d, hiding_rules, key }
-
-fn record(servers: [Str], name: Str = "n") -> Text {
-  "\{\"name\":\"{name}\",\"servers\":[{servers.join(",")}]}"
-}
+import ./helpers/page { Page, conflict }
+import ./helpers/servers { a, add, b, c, d, hiding_rules, key, record }
 
 fn untagged_page(original: Str, rules: [Rule]) -> Page {
   var page = Page(original, rules)
@@ -14,12 +10,12 @@ fn untagged_page(original: Str, rules: [Rule]) -> Page {
   page
 }
 
-fn page_of(servers: [Str]) -> Page { untagged_page(record(servers), hiding_rules + key) }
+fn untagged_servers(servers: [Str]) -> Page { untagged_page(record(servers), hiding_rules + key) }
 
 fn refused(reason: Reason, path: Str) -> Refused { Refused { reason, path } }
 
 test "without tags I can save, move and delete items" {
-  var page = page_of([a, b])
+  var page = untagged_servers([a, b])
   expect page.save() == record([a, b])
   page.move_to_end("servers", 0)
   expect page.save() == record([b, a])
@@ -28,7 +24,7 @@ test "without tags I can save, move and delete items" {
 }
 
 test "a key may be respelled, but text isn't a number" {
-  var page = page_of([a, b])
+  var page = untagged_servers([a, b])
   page.enter("servers/0/id", "1.0")
   expect page.save() == record([a.replace("1", "1.0"), b])
   page.enter("servers/0/id", `"1"`)
@@ -37,13 +33,13 @@ test "a key may be respelled, but text isn't a number" {
 
 test "long keys aren't rounded" {
   (first, second) = (a.replace("1", "9007199254740992"), b.replace("2", "9007199254740993"))
-  var page = page_of([first, second])
+  var page = untagged_servers([first, second])
   page.delete("servers/0")
   expect page.save() == record([second])
 }
 
 test "an item that's known by its key keeps its bindings" {
-  var page = page_of([a, b])
+  var page = untagged_servers([a, b])
   page.enter("servers/0/host", `"x"`)
   expect page.save() fails refused(:stale_secret, "/servers/0/password")
   page.enter("servers/0/password", `"t"`)
@@ -51,7 +47,7 @@ test "an item that's known by its key keeps its bindings" {
 }
 
 test "an item with a new key is added, and has to say so if another has gone" {
-  var page = page_of([a, b])
+  var page = untagged_servers([a, b])
   page.append("servers", json.parse(d).tree())
   expect page.save() == record([a, b, d])
   page.delete("servers/1")
@@ -70,7 +66,7 @@ test "an item that has its tag goes by that, whatever its key" {
 }
 
 test "a key doesn't stand in for a tag that's new, foreign or null" {
-  var page = page_of([a])
+  var page = untagged_servers([a])
   page.delete("servers/0")
   add(edit page, `{"id":1}`)
   expect page.save() == record([`{"id":1}`])
@@ -92,7 +88,7 @@ test "two items can't both be the one that was sent with a key" {
 }
 
 test "a key that was sent twice matches neither item, but the other keys still count" {
-  var page = page_of([c, a, b.replace("2", each("1", "1.0")), a])
+  var page = untagged_servers([c, a, b.replace("2", each("1", "1.0")), a])
   for _ in 0..3 {
     expect page.save() fails refused(:untagged_item, "/servers/1")
     page.delete("servers/1")
@@ -102,7 +98,7 @@ test "a key that was sent twice matches neither item, but the other keys still c
 }
 
 test "only text or a number stands in for a tag" {
-  page = page_of([a, each(b.replace("2", each("null", "true", "[2]")), `{"host":"b"}`)])
+  page = untagged_servers([a, each(b.replace("2", each("null", "true", "[2]")), `{"host":"b"}`)])
   expect page.save() fails refused(:untagged_item, "/servers/1")
 }
 
@@ -123,7 +119,7 @@ test "only the first of several keys stands in for a tag" {
 }
 
 test "if I exchange keys, placeholders are refused and omitted fields go by the keys" {
-  var page = page_of([a, b])
+  var page = untagged_servers([a, b])
   page.enter("servers/0/id", "2")
   page.enter("servers/1/id", "1")
   expect page.save() fails refused(:misplaced_placeholder, "/servers/0/password")
@@ -186,7 +182,7 @@ test "dropping the tags in a bound list doesn't change it" {
 }
 
 test "without tags I can move items while they rotate a password and add an item" {
-  var page = page_of([a, b])
+  var page = untagged_servers([a, b])
   rotated = b.replace(`"q"`, `"q2"`)
   stored = record([a, rotated, c])
   expect page.merge(stored) == stored
@@ -205,7 +201,7 @@ test "dropping an item's tag is no edit, so they may delete it" {
 }
 
 test "it's no edit even if they removed the list, or its stored keys don't fit" {
-  var page = page_of([a, b])
+  var page = untagged_servers([a, b])
   stored = each(`{"name":"n"}`, record([a, a]))
   page.enter("name", `"m"`)
   expect page.merge(stored) == stored.replace(`"n"`, `"m"`)

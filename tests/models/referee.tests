@@ -1,9 +1,10 @@
-// A slow, plain model of merging, written from the ticket. It finds every conflict, and judges each
-// hidden value's bindings by itself. No two hidden values that it's given may be equal.
+// A slow, plain model of merging, written from its rules and not its code. It finds every conflict,
+// and judges each hidden value's bindings by itself. No two hidden values that it's given may be
+// equal.
 import json { Tree }
-import ./spellings { Hop, ModelRule, Route, children, is_blank, leads_to, past, pointer, routes_in }
-
-pub const tag = "_item_tag"
+import ../helpers/page { tag }
+import ../helpers/routes { Hop, Route, child_at, children, pointer, rebuilt, routes_in, value_at }
+import ./model_rules { ModelRule, is_blank, leads_to, past }
 
 // Where a value is in the merged record, my copy and the stored record. `nearest` is the nearest
 // place that my copy has.
@@ -44,21 +45,6 @@ fn Referee.seen(self, value: Tree, route: [Hop]) -> Tree {
   })
 }
 
-pub fn rebuilt(value: Tree, change: fn(Hop, Tree) -> Tree?) -> Tree {
-  var result = match value {
-    :list(_) => Tree.list([])
-    :object(_) => json.from_members([])
-    else => return value
-  }
-
-  for (hop, child) in children(value) {
-    changed = change(hop, child) else continue
-    _ = if hop is :member(name) { result.put(name, changed) } else { result.push(changed) }
-  }
-
-  result
-}
-
 fn untagged(value: Tree) -> Tree {
   rebuilt(value, (hop, child) => if hop == :member(tag) { none } else { untagged(child) })
 }
@@ -70,10 +56,6 @@ fn sorted(take value: Tree) -> Tree {
 }
 
 fn spelling(value: Tree?) -> Text { value.map(tree => sorted(tree).json()) else "absent" }
-
-fn child_at(value: Tree?, hop: Hop) -> Tree? {
-  (try children(try value).first_where(child => child.0 == hop)).1
-}
 
 fn names(value: Tree?) -> List<Text> {
   if value is some(:object(fields)) { fields.names } else { [] }
@@ -271,10 +253,6 @@ fn Referee.merge_lists(
 }
 
 fn hop_to(position: Int?) -> Hop? { position.map(index => Hop.item(index)) }
-
-fn value_at(value: Tree?, route: [Hop]) -> Tree? {
-  if route.first() is some(hop) { value_at(child_at(value, hop), route[1..]) } else { value }
-}
 
 fn Referee.check_bindings(edit self, landing: Landing, before: Tree, saved: Tree) {
   Landing { is_mine, value, edited, spot } = landing

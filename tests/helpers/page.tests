@@ -5,6 +5,9 @@ import writeback { Reason, Receipt, Refused, Rule }
 // The revision of a record that nobody saves while its copy is out.
 pub const revision = "s@1"
 
+// The member that holds an item's tag, unless the record has its own of that name.
+pub const tag = "_item_tag"
+
 pub type Page { original: Tree, receipt: Receipt, tag_name: Text, pub form: Tree }
 
 pub fn Page.new(record: Str, rules: [Rule]) -> Page {

@@ -1,4 +1,4 @@
-// A record with a keyed list, for the tests of merging.
+// A record with a keyed list, for the tests of keys and of merging.
 import json
 import writeback { Rule }
 import ./page { Page }
@@ -16,8 +16,8 @@ pub const hiding_rules: List<Rule> = [
 
 pub const key: List<Rule> = [Rule.key("/servers/*/id")]
 
-pub fn record(servers: [Str]) -> Text {
-  `{"name":"n","syncs":1,"servers":[` + servers.join(",") + "]}"
+pub fn record(servers: [Str], name: Str = "n") -> Text {
+  "\{\"name\":\"{name}\",\"syncs\":1,\"servers\":[{servers.join(",")}]}"
 }
 
 pub fn page_of(servers: [Str]) -> Page { Page(record(servers), hiding_rules + key) }
