@@ -1,8 +1,7 @@
 import json
-import writeback { Refused, Rule }
+import writeback { Rule }
+import ./helpers/answers { refused }
 import ./helpers/page { Page }
-
-fn stale(path: Str) -> Refused { Refused { reason: :stale_secret, path } }
 
 fn servers() -> Page {
   rule = each(
@@ -31,7 +30,7 @@ test "changing, adding or removing a bound field makes the secret stale" {
     else => page.delete("servers/1/host")
   }
 
-  expect page.save() fails stale("/servers/1/key")
+  expect page.save() fails refused(:stale_secret, "/servers/1/key")
 }
 
 test "a bound field can change along with its secret" {
@@ -44,9 +43,9 @@ test "a bound field can change along with its secret" {
 test "a field outside the list binds every item's secret" {
   var page = servers()
   page.enter("proxy", `"evil"`)
-  expect page.save() fails stale("/servers/0/key")
+  expect page.save() fails refused(:stale_secret, "/servers/0/key")
   page.enter("servers/0/key", "3")
-  expect page.save() fails stale("/servers/1/key")
+  expect page.save() fails refused(:stale_secret, "/servers/1/key")
   page.delete("servers/1")
   expect page.save() == `{"proxy":"evil","servers":[{"host":"a","key":3}]}`
 }
@@ -62,7 +61,7 @@ test "a secret can be bound to a field of every item" {
   page.enter("mirrors/0/label", "7")
   expect page.save() == `{"key":1,"mirrors":[{"url":"a","label":7}]}`
   page.enter("mirrors", `[{"url":"a"},{"url":"evil"}]`)
-  expect page.save() fails stale("/key")
+  expect page.save() fails refused(:stale_secret, "/key")
 }
 
 test "a secret that isn't set binds nothing" {
@@ -74,7 +73,7 @@ test "a secret that isn't set binds nothing" {
 test "an omitted value locks the field that it's bound to" {
   var page = Page(`{"hook":{"url":"a","token":1}}`, [Rule.omit("/hook/token", ["url"])])
   page.enter("hook/url", `"evil"`)
-  expect page.save() fails Refused { reason: :locked_field, path: "/hook/url" }
+  expect page.save() fails refused(:locked_field, "/hook/url")
 }
 
 test "an omitted field that isn't there locks nothing, so a refusal shows that one is" {
@@ -85,8 +84,8 @@ test "an omitted field that isn't there locks nothing, so a refusal shows that o
 
 test "a binding holds for a secret inside another hidden value, without naming it" {
   (outer, refusal) = each(
-    (Rule.secret("/auth"), stale("/auth")),
-    (Rule.omit("/auth"), Refused { reason: :locked_field, path: "/host" }),
+    (Rule.secret("/auth"), refused(:stale_secret, "/auth")),
+    (Rule.omit("/auth"), refused(:locked_field, "/host")),
   )
   var page = Page(`{"host":"a","auth":{"key":1}}`, [outer, Rule.secret("/auth/key", ["/host"])])
   page.enter("host", `"evil"`)
@@ -97,13 +96,13 @@ test "deleting a bound field that the viewer can't see is a change" {
   rules = [Rule.secret("/key", ["via/host"]), Rule.omit("/via/host")]
   var page = Page(`{"key":1,"via":{"host":"a"}}`, rules)
   page.delete("via")
-  expect page.save() fails stale("/key")
+  expect page.save() fails refused(:stale_secret, "/key")
 }
 
 test "a binding can't be used to test a guess at another secret" {
   var page = Page(`{"key":1,"pin":1234}`, [Rule.secret("/key", ["pin"]), Rule.secret("/pin")])
   page.enter("pin", each("1234", "9999"))
-  expect page.save() fails stale("/key")
+  expect page.save() fails refused(:stale_secret, "/key")
 }
 
 test "a guess that's been saved can't be tested by swapping it with a secret" {
@@ -114,14 +113,14 @@ test "a guess that's been saved can't be tested by swapping it with a secret" {
 
   var second = Page(first.save(), rules)
   second.move_to_end("cards", 0)
-  expect second.save() fails stale("/key")
+  expect second.save() fails refused(:stale_secret, "/key")
 }
 
 test "items can't change places if a secret is bound to their omitted fields, even equal ones" {
   rules = [Rule.secret("/key", ["via/host"]), Rule.omit("/via/host")]
   var page = Page(`{"key":1,"via":[{"host":"a"},{"host":` + each(`"a"`, `"b"`) + "}]}", rules)
   page.move_to_end("via", 0)
-  expect page.save() fails stale("/key")
+  expect page.save() fails refused(:stale_secret, "/key")
 }
 
 test "items can change places if the fields that a secret is bound to are visibly equal" {
@@ -143,7 +142,7 @@ test "a null that the viewer can't see still binds" {
     Rule.secret("/auth/key", ["/host"]),
   ])
   page.enter("host", `"b"`)
-  expect page.save() fails stale("/auth")
+  expect page.save() fails refused(:stale_secret, "/auth")
 }
 
 // Each pair of paths spells the way to a server differently.
@@ -169,7 +168,7 @@ test "moving items doesn't get around a binding, however it's spelled" {
   (path, field) = any_spelling()
   var page = Page(two_servers, [Rule.secret(path, [field])])
   swap_servers_but_not_hosts(edit page)
-  expect page.save() fails stale("/servers/0/password")
+  expect page.save() fails refused(:stale_secret, "/servers/0/password")
 }
 
 test "moving items doesn't unlock a field, however the binding is spelled" {
@@ -177,7 +176,7 @@ test "moving items doesn't unlock a field, however the binding is spelled" {
   var page = Page(two_servers, [Rule.omit(path, [field])])
   swap_servers_but_not_hosts(edit page)
   locked = if field.starts_with("/*") { "" } else { "/servers/0/host" }
-  expect page.save() fails Refused { reason: :locked_field, path: locked }
+  expect page.save() fails refused(:locked_field, locked)
 }
 
 test "items that are only moved keep their hidden values, however the binding is spelled" {
@@ -209,7 +208,7 @@ test "a wildcard beside a hidden field stands for the members of its item" {
   rule = Rule.secret(each("/servers/*/password", "/servers/password"), ["*/host"])
   var page = Page(proxied_server, [rule])
   page.enter("servers/0/proxy/host", `"y"`)
-  expect page.save() fails stale("/servers/0/password")
+  expect page.save() fails refused(:stale_secret, "/servers/0/password")
   page.enter("servers/0/proxy/host", `"x"`)
   page.enter("servers/0/host", `"b"`)
   expect page.save() == `{"servers":[{"host":"b","password":"p","proxy":{"host":"x"}}]}`
@@ -220,15 +219,15 @@ const database = `{"host":"a","db":{"host":"b","password":"p"}}`
 test "a rule that ends with a wildcard binds the field beside each hidden one" {
   var page = Page(database, [Rule.secret("/db/*", [each("host", "/db/host")])])
   if each(true, false) { page.enter("db/host", `"c"`) } else { page.delete("db/host") }
-  expect page.save() fails stale("/db/password")
+  expect page.save() fails refused(:stale_secret, "/db/password")
 }
 
 test "it also binds the field beside its last name" {
   var page = Page(database, [Rule.secret("/db/*", ["host"])])
   page.enter("host", `"c"`)
-  expect page.save() fails stale("/db/host")
+  expect page.save() fails refused(:stale_secret, "/db/host")
   page.enter("db/host", `"c"`)
-  expect page.save() fails stale("/db/password")
+  expect page.save() fails refused(:stale_secret, "/db/password")
 }
 
 test "the password can be typed again, with or without the host beside it" {
@@ -243,7 +242,7 @@ test "a hidden field is bound within its own entry, and no other" {
   record = `{"dbs":{"x":{"host":"a","password":"p"},"y":{"host":"b","password":"q"}}}`
   var page = Page(record, [Rule.secret("/dbs/*/*", ["host"])])
   page.enter("dbs/y/host", `"c"`)
-  expect page.save() fails stale("/dbs/y/password")
+  expect page.save() fails refused(:stale_secret, "/dbs/y/password")
   page.enter("dbs/y/password", `"r"`)
   expect page.save() == `{"dbs":{"x":{"host":"a","password":"p"},"y":{"host":"c","password":"r"}}}`
 }
@@ -261,7 +260,7 @@ test "items whose fields are all hidden can change places" {
 test "each of those fields is bound within its own item" {
   var page = listed_databases(Rule.secret("/dbs/*/*", ["host"]))
   page.enter("dbs/1/host", `"c"`)
-  expect page.save() fails stale("/dbs/1/password")
+  expect page.save() fails refused(:stale_secret, "/dbs/1/password")
 }
 
 test "a hidden list item isn't bound to the other items" {
@@ -274,7 +273,7 @@ test "a hidden list item isn't bound to the other items" {
 test "a wildcard beside a hidden member stands for all the members of its object" {
   var page = Page(`{"db":{"via":{"host":"a"},"key":1}}`, [Rule.secret("/db/*", ["*/host"])])
   page.enter("db/via", `{"host":"b"}`)
-  expect page.save() fails stale("/db/key")
+  expect page.save() fails refused(:stale_secret, "/db/key")
 }
 
 test "a path from the top binds nothing beside the hidden field" {
@@ -286,7 +285,7 @@ test "a path from the top binds nothing beside the hidden field" {
 test "an omitted field that a final wildcard also hides locks the field beside it" {
   var page = Page(database, [Rule.secret("/db/*", ["host"]), Rule.omit("/db/password")])
   page.enter("db/host", `"c"`)
-  expect page.save() fails Refused { reason: :locked_field, path: "/db/host" }
+  expect page.save() fails refused(:locked_field, "/db/host")
 }
 
 test "a rule that an older version stored binds in both places too" {
@@ -299,21 +298,21 @@ test "a rule that an older version stored binds in both places too" {
   var page = Page(database, [rule])
   (host, secret) = each(("host", "/db/host"), ("db/host", "/db/password"))
   page.enter(host, `"c"`)
-  expect page.save() fails stale(secret)
+  expect page.save() fails refused(:stale_secret, secret)
 }
 
 test "a locked field's path has no position in a list that doesn't hold the hidden value" {
   (field, path) = each(("via/url", "/via/url"), ("via/*/url", "/via"))
   var page = Page(`{"token":1,"via":[{"url":"a"}]}`, [Rule.omit("/token", [field])])
   page.enter("via/0/url", `"b"`)
-  expect page.save() fails Refused { reason: :locked_field, path }
+  expect page.save() fails refused(:locked_field, path)
 }
 
 test "the tags within a bound value are part of it" {
   var page =
     Page(`{"key":1,"via":[{"url":"a"}]}`, [Rule.secret("/key", ["via"]), Rule.secret("/via/*/key")])
   page.enter("via/0/_item_tag", `"new"`)
-  expect page.save() fails stale("/key")
+  expect page.save() fails refused(:stale_secret, "/key")
 }
 
 test "a binding covers all of a list that doesn't hold the secret" {
@@ -325,14 +324,14 @@ test "a binding covers all of a list that doesn't hold the secret" {
     else => page.delete("servers/1")
   }
 
-  expect page.save() fails stale("/backups/0/password")
+  expect page.save() fails refused(:stale_secret, "/backups/0/password")
 }
 
 test "one binding means an item to a secret inside the list, and all of it to one outside" {
   record = `{"live":[{"host":"a","key":1},{"host":"b","key":2}],"spare":[{"key":3}]}`
   var page = Page(record, [Rule.secret("/*/*/key", ["/live/*/host"])])
   page.move_to_end("live", 0)
-  expect page.save() fails stale("/spare/0/key")
+  expect page.save() fails refused(:stale_secret, "/spare/0/key")
   page.enter("spare/0/key", "4")
   expect page.save() == `{"live":[{"host":"b","key":2},{"host":"a","key":1}],"spare":[{"key":4}]}`
 }
@@ -341,7 +340,7 @@ test "a bound path that ends at the secret's own list covers all of it" {
   rule = Rule.secret(each("/servers/*/password", "/servers/password"), ["/servers"])
   var page = Page(two_servers, [rule])
   page.move_to_end("servers", 0)
-  expect page.save() fails stale("/servers/0/password")
+  expect page.save() fails refused(:stale_secret, "/servers/0/password")
 }
 
 test "a stored rule that doesn't say where its bound paths begin still works" {
@@ -353,7 +352,7 @@ test "a stored rule that doesn't say where its bound paths begin still works" {
   page.delete("0")
   expect page.save() == `[{"host":"b","key":2}]`
   page.enter("0/host", `"a"`)
-  expect page.save() fails stale("/0/key")
+  expect page.save() fails refused(:stale_secret, "/0/key")
 }
 
 test "such a rule still binds a wildcard that was beside the hidden field" {
@@ -361,7 +360,7 @@ test "such a rule still binds a wildcard that was beside the hidden field" {
   var page = Page(proxied_server, [json.decode<Rule>(stored.replace(`,"is_beside":true`, ""))])
   expect page.save() == proxied_server
   page.enter("servers/0/proxy/host", `"evil"`)
-  expect page.save() fails stale("/servers/0/password")
+  expect page.save() fails refused(:stale_secret, "/servers/0/password")
 }
 
 test "a list of secrets is tied to a parallel list's positions only if it's bound to itself too" {
@@ -371,7 +370,7 @@ test "a list of secrets is tied to a parallel list's positions only if it's boun
   var page = Page(record, [Rule.secret("/passwords/*", bound_to)])
   page.move_to_end("passwords", 0)
   if is_tied {
-    expect page.save() fails stale("/passwords/0")
+    expect page.save() fails refused(:stale_secret, "/passwords/0")
   } else {
     expect page.save() == `{"hosts":["a","b"],"passwords":["q","p"]}`
   }

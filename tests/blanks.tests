@@ -1,7 +1,8 @@
 // An object whose fields are all omitted looks empty, and a page may not send it back.
 import json { Tree }
 import random { Rng }
-import writeback { Refused, Rule }
+import writeback { Rule }
+import ./helpers/answers { refused }
 import ./helpers/page { Page }
 import ./helpers/routes { pointer, rebuilt, routes_in }
 
@@ -52,7 +53,7 @@ test "the whole record may be blank" {
 test "a merge doesn't lose a token that they've put in a blank object" {
   var page = database(`{"name":"n","db":{"auth":{}}}`)
   page.delete("db")
-  expect page.merge(with_token) fails Refused { reason: :locked_field, path: "/db" }
+  expect page.merge(with_token) fails refused(:locked_field, "/db")
 }
 
 // Each `token` is omitted, and each `id` is a key.
@@ -125,7 +126,7 @@ test "a page that drops what looks empty is refused just when that would lose an
     lose(edit model, path, replacement)
 
     if is_blank and token_count(model.form.json()) < token_count(record.json()) {
-      refusal = Refused { reason: :locked_field, path: pointer(route) }
+      refusal = refused(:locked_field, pointer(route))
       expect page.merge(record.json()) fails refusal
       if not is_merged { page.expect_refusal(refusal.reason, refusal.path) }
       refused_count += 1

@@ -1,7 +1,8 @@
 // Merges lists whose items have keys.
 import json
 import writeback { Rule }
-import ./helpers/page { Page, conflict, revision }
+import ./helpers/answers { refused }
+import ./helpers/page { Page, revision }
 import ./helpers/servers { a, add, b, c, d, hiding_rules, key, page_of, record }
 
 fn with_port(server: Str) -> Text { server.replace("}", `,"port":25}`) }
@@ -25,7 +26,7 @@ test "without the key I can change the name, but can't move the items" {
   page.enter("name", `"m"`)
   expect page.merge(stored) == stored.replace(`"n"`, `"m"`)
   page.move_to_end("servers", 0)
-  expect page.merge(stored) fails conflict("/servers")
+  expect page.merge(stored) fails refused(:conflict, "/servers")
 }
 
 test "no key is needed while the revision is the same" {
@@ -55,7 +56,7 @@ test "items take their order if only they reordered them" {
 test "if we both reordered the items, we have to agree" {
   var page = page_of([a, b, c])
   page.move_to_end("servers", 1)
-  expect page.merge(record([b, a, c])) fails conflict("/servers")
+  expect page.merge(record([b, a, c])) fails refused(:conflict, "/servers")
   expect page.merge(record([a, c, b])) == record([a, c, b])
   expect page.merge(record([b, a])) == record([b, a])
 }
@@ -72,25 +73,25 @@ test "if we both bring in a key, my item is a conflict" {
   var page = page_of([a, b])
   stored = record([a, b, c])
   add(edit page, d.replace("4", each("3", "3.0")))
-  expect page.merge(stored) fails conflict("/servers/2")
+  expect page.merge(stored) fails refused(:conflict, "/servers/2")
   page.enter("servers/2/id", `"3"`)
   expect page.merge(stored) == record([a, b, c, d.replace("4", `"3"`)])
   page.enter("servers/0/id", "3")
-  expect page.merge(stored) fails conflict("/servers/0")
+  expect page.merge(stored) fails refused(:conflict, "/servers/0")
 }
 
 test "that's so even if the two items look alike" {
   var page = page_of([])
   add(edit page, `{"id":3}`)
-  expect page.merge(record([`{"id":3}`])) fails conflict("/servers/0")
+  expect page.merge(record([`{"id":3}`])) fails refused(:conflict, "/servers/0")
 }
 
 test "an item can't be edited by one of us and deleted by the other" {
   var page = page_of([a, b])
   page.enter("servers/1/port", "25")
-  expect page.merge(record([a])) fails conflict("/servers/1")
+  expect page.merge(record([a])) fails refused(:conflict, "/servers/1")
   page.delete("servers/1")
-  expect page.merge(record([a, with_port(b)])) fails conflict("/servers")
+  expect page.merge(record([a, with_port(b)])) fails refused(:conflict, "/servers")
 }
 
 test "I can delete an item that they only moved, deleted or rotated" {
@@ -126,14 +127,14 @@ test "a list has no keys if one is repeated, missing or of another type, in eith
   (earlier, stored) = each((b, odd), (odd, b))
   var page = page_of([a, earlier])
   page.enter("servers/0/port", "25")
-  expect page.merge(record([a, stored])) fails conflict("/servers")
+  expect page.merge(record([a, stored])) fails refused(:conflict, "/servers")
 }
 
 test "a hidden key is no key" {
   hidden_id = each(Rule.secret("/servers/*/id"), Rule.omit("/servers/*/id"))
   var page = Page(record([a, b]), hiding_rules + key + [hidden_id])
   page.enter("servers/0/port", "25")
-  expect page.merge(record([a, b])) fails conflict("/servers")
+  expect page.merge(record([a, b])) fails refused(:conflict, "/servers")
 }
 
 test "only the first of several keys counts" {
@@ -144,7 +145,7 @@ test "only the first of several keys counts" {
   if name == "host" {
     expect page.merge(record([b, renumbered])) == record([b, with_port(renumbered)])
   } else {
-    expect page.merge(record([a, b])) fails conflict("/servers")
+    expect page.merge(record([a, b])) fails refused(:conflict, "/servers")
   }
 }
 
@@ -153,7 +154,7 @@ test "a list whose keys don't fit is one value, if nothing in it can be hidden" 
   page.enter("1/id", "2")
   expect page.merge(`[{"id":1},{"id":1}]`) == `[{"id":1},{"id":2}]`
   expect page.merge(`[{"id":1},{"id":2}]`) == `[{"id":1},{"id":2}]`
-  expect page.merge(`[{"id":1}]`) fails conflict("")
+  expect page.merge(`[{"id":1}]`) fails refused(:conflict, "")
 }
 
 test "a keyed item's own list can have keys too" {
@@ -176,7 +177,7 @@ test "a keyed list that we both added is a conflict, but one that we both filled
   added.enter("s", `[{"id":1}]`)
   filled.enter("s", `[{"id":1}]`)
   stored = `{"name":"n","s":[{"id":2}]}`
-  expect added.merge(stored) fails conflict("/s")
+  expect added.merge(stored) fails refused(:conflict, "/s")
   expect filled.merge(stored) == `{"name":"n","s":[{"id":2},{"id":1}]}`
 }
 

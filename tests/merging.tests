@@ -1,7 +1,8 @@
 // Merges objects and single values. "They" are whoever saved while the page was open.
 import json
-import writeback { Refused, Rule }
-import ./helpers/page { Page, conflict }
+import writeback { Rule }
+import ./helpers/answers { refused }
+import ./helpers/page { Page }
 
 const settings = `{"name":"n","syncs":1,"db":{"port":1,"pin":"1234","owner":"ann"}}`
 
@@ -39,7 +40,7 @@ test "the order of members and the spelling of numbers aren't changes" {
 test "a value that we both changed is a conflict, unless the results look alike" {
   var page = settings_page()
   page.enter("name", `"m"`)
-  expect page.merge(settings.replace(`"n"`, `"k"`)) fails conflict("/name")
+  expect page.merge(settings.replace(`"n"`, `"k"`)) fails refused(:conflict, "/name")
   alike = settings.replace(`"n"`, `"m"`)
   expect page.merge(alike) == alike
 }
@@ -47,7 +48,7 @@ test "a value that we both changed is a conflict, unless the results look alike"
 test "I can't edit inside what they removed or replaced" {
   var page = settings_page()
   page.enter(each("db/port", "db/pin", "db/new"), "2")
-  expect page.merge(each(`{"name":"n"}`, `{"name":"n","db":null}`)) fails conflict("/db")
+  expect page.merge(each(`{"name":"n"}`, `{"name":"n","db":null}`)) fails refused(:conflict, "/db")
 }
 
 test "I can't remove or replace what they edited inside, unless I couldn't see their edit" {
@@ -55,10 +56,10 @@ test "I can't remove or replace what they edited inside, unless I couldn't see t
   edited = settings.replace(each(`"port":1`, `"pin":"1234"`), `"pin2":null`)
   rotated = settings.replace("1234", "0000").replace("ann", "bob")
   page.enter("db", "null")
-  expect page.merge(edited) fails conflict("/db")
+  expect page.merge(edited) fails refused(:conflict, "/db")
   expect page.merge(rotated) == `{"name":"n","syncs":1,"db":null}`
   page.delete("db")
-  expect page.merge(edited) fails conflict("")
+  expect page.merge(edited) fails refused(:conflict, "")
   expect page.merge(rotated) == `{"name":"n","syncs":1}`
   expect page.merge(`{"name":"k"}`) == `{"name":"k"}`
 }
@@ -68,9 +69,9 @@ test "an object that we both added is one value, and keeps its omitted fields if
   page.enter("db", `{"port":1,"pin":null,"_item_tag":"new"}`)
   alike = `{"db":{"pin":null,"owner":"ann","port":1}}`
   expect page.merge(alike) == alike
-  expect page.merge(`{"db":{"port":1}}`) fails conflict("/db")
+  expect page.merge(`{"db":{"port":1}}`) fails refused(:conflict, "/db")
   page.enter("db/pin", each("true", "1234"))
-  expect page.merge(alike.replace("null", "1234")) fails conflict("/db")
+  expect page.merge(alike.replace("null", "1234")) fails refused(:conflict, "/db")
 }
 
 test "a secret that I type or remove replaces a rotated one" {
@@ -78,7 +79,10 @@ test "a secret that I type or remove replaces a rotated one" {
   stored = `{"name":"n","pin":"` + each("0000", "1234") + `"}`
   page.enter("pin", `"7"`)
   expect page.merge(stored) == `{"name":"n","pin":"7"}`
-  expect page.merge(each(`{"name":"n","pin":null}`, `{"name":"n"}`)) fails conflict("/pin")
+  expect page.merge(each(`{"name":"n","pin":null}`, `{"name":"n"}`)) fails refused(
+    :conflict,
+    "/pin",
+  )
   page.delete("pin")
   expect page.merge(stored) == `{"name":"n"}`
 }
@@ -86,13 +90,13 @@ test "a secret that I type or remove replaces a rotated one" {
 test "a secret that we both set is a conflict, whether or not I guessed it" {
   var page = Page(`{"name":"n","pin":null}`, [Rule.secret("/pin")])
   page.enter("pin", each(`"1234"`, `"0000"`, "true"))
-  expect page.merge(`{"name":"n","pin":"1234"}`) fails conflict("/pin")
+  expect page.merge(`{"name":"n","pin":"1234"}`) fails refused(:conflict, "/pin")
 }
 
 test "a refusal of my edit against the earlier record stands" {
   var page = settings_page()
   page.put("name", page.get("db/pin"))
-  expect page.merge("\{}") fails Refused { reason: :misplaced_placeholder, path: "/name" }
+  expect page.merge("\{}") fails refused(:misplaced_placeholder, "/name")
 }
 
 test "a member that they added under the name of the tags is kept" {
@@ -106,7 +110,7 @@ test "a list in which nothing can be hidden is one value" {
   var page = Page(`{"ports":[1,2],"name":"n"}`, [])
   page.enter("ports", "[2,1]")
   expect page.merge(`{"ports":[1,2],"name":"k"}`) == `{"ports":[2,1],"name":"k"}`
-  expect page.merge(`{"ports":[1,2,3],"name":"n"}`) fails conflict("/ports")
+  expect page.merge(`{"ports":[1,2,3],"name":"n"}`) fails refused(:conflict, "/ports")
   expect page.merge(`{"ports":[2.0,1],"name":"n"}`) == `{"ports":[2.0,1],"name":"n"}`
 }
 
@@ -119,7 +123,7 @@ test "where something could be hidden, such a list can be removed but not edited
     else => page.enter("rows", "[]")
   }
 
-  expect page.merge(each(record, `{"rows":[]}`)) fails conflict("/rows")
+  expect page.merge(each(record, `{"rows":[]}`)) fails refused(:conflict, "/rows")
   page.delete("rows")
   expect page.merge(record) == "\{}"
 }
@@ -128,5 +132,5 @@ test "a record that's no object is one value" {
   var page = Page("1", [])
   page.form = json.parse("2").tree()
   expect page.merge("1") == "2"
-  expect page.merge("3") fails conflict("")
+  expect page.merge("3") fails refused(:conflict, "")
 }

@@ -1,6 +1,7 @@
 // A name that differs only in case from a rule's mustn't get past that rule.
 import random
 import writeback { Rule }
+import ./helpers/answers { answer_of }
 import ./helpers/drawing { any_rule_for, any_shape, fill }
 import ./helpers/page { Page, tag }
 import ./helpers/routes { Hop, pointer, routes_in }
@@ -123,13 +124,6 @@ fn spells(rule: ModelRule, route: [Hop]) -> Bool {
   false
 }
 
-// Returns none if that's refused.
-fn saved_with(page: Page, path: Str) -> Text? {
-  var edited = copy page
-  edited.enter(path, "0")
-  edited.save() catch _ { none }
-}
-
 test "a name in another case is refused just where a rule or a binding spells it" {
   var rng = random.new(1), refused_count = 0, saved_count = 0
   for _ in 0..2000 {
@@ -144,7 +138,9 @@ test "a name in another case is refused just where a rule or a binding spells it
     path = "{holder}/{name.upper_ascii()}"
 
     // No rule spells Z, so it shows how any other name is answered.
-    expected = saved_with(page, "{holder}/Z"[1..]) else continue
+    var control = copy page
+    control.enter("{holder}/Z"[1..], "0")
+    :saved(expected) = answer_of(() => control.save()) else continue
     page.enter(path[1..], "0")
     if rules.any(rule => spells(rule, route)) {
       page.expect_refusal(:forbidden_field, path)

@@ -2,7 +2,8 @@
 // model.
 import json { Tree }
 import random { Rng }
-import writeback { Redacted, Refused, Rule }
+import writeback { Receipt, Redacted, Refused, Rule }
+import ./helpers/answers { Answer, answer_of, have_one_verdict, refused }
 import ./helpers/drawing { any_rule_for, spell }
 import ./helpers/page { revision, tag }
 import ./helpers/routes { Hop, children, pointer, rebuilt, routes_in }
@@ -100,29 +101,12 @@ fn any_referee(record: Tree, edit rng: Rng) -> Referee {
   Referee { rules, keys }
 }
 
-type Answer = saved(Text) | refused(Refused)
-
-fn merge(redacted: Redacted, edited: Tree, earlier: Tree, stored: Tree) -> Answer {
-  saved = writeback.merge(
-    redacted.receipt,
-    edited,
-    earlier,
-    revision,
-    stored,
-    "s@2",
-  ) catch refusal {
-    return :refused(refusal)
-  }
-
-  :saved(saved.json())
+fn merge(receipt: Receipt, edited: Tree, earlier: Tree, stored: Tree) -> Answer {
+  answer_of(() => writeback.merge(receipt, edited, earlier, revision, stored, "s@2").json())
 }
 
-fn restore(redacted: Redacted, edited: Tree, earlier: Tree) -> Answer {
-  saved = writeback.restore(redacted.receipt, edited, earlier, revision) catch refusal {
-    return :refused(refusal)
-  }
-
-  :saved(saved.json())
+fn restore(receipt: Receipt, edited: Tree, earlier: Tree) -> Answer {
+  answer_of(() => writeback.restore(receipt, edited, earlier, revision).json())
 }
 
 type Outcome = not_restorable | conflict | broken_binding | saved | saved_with_keys
@@ -138,33 +122,33 @@ fn race(edit rng: Rng, drops_tags: Bool) -> Outcome {
 
   // Bindings matter most for hidden values that were set later, and for those that are typed.
   earlier = if rng.below(3) == 0 { unset(stored, [], referee) } else { copy stored }
-  redacted = writeback.redact(earlier, rules, revision)
-  var edited = if rng.below(3) == 0 { retyped(redacted.outgoing) } else { copy redacted.outgoing }
+  Redacted { outgoing, receipt, .. } = writeback.redact(earlier, rules, revision)
+  var edited = if rng.below(3) == 0 { retyped(outgoing) } else { copy outgoing }
   me.change(edit edited, 4 + rng.below(20))
   if drops_tags { edited = thinned(edited, 1 + rng.below(3), edit rng) }
   they.change(edit stored, 4 + rng.below(30))
-  expect merge(redacted, redacted.outgoing, earlier, stored) == :saved(stored.json())
+  expect merge(receipt, outgoing, earlier, stored) == :saved(stored.json())
 
   // A refusal is the same whether or not any hidden values are equal.
   labeled_edit = labeled(edited, [], false, "mine", referee)
   labeled_stored = labeled(stored, [], false, "stored", referee)
-  answer = merge(redacted, labeled_edit, earlier, labeled_stored)
-  twin = merge(redacted, edited, earlier, stored)
-  expect twin == answer or twin is :saved(_) and answer is :saved(_)
+  answer = merge(receipt, labeled_edit, earlier, labeled_stored)
+  twin = merge(receipt, edited, earlier, stored)
+  expect have_one_verdict(twin, answer)
 
   // Where a key stands in for a tag, the answer is the one for that tag.
-  tagged = referee.retagged(labeled_edit, redacted.outgoing, [])
-  restored = restore(redacted, labeled_edit, earlier)
-  expect restored == restore(redacted, tagged, earlier)
-  expect answer == merge(redacted, tagged, earlier, labeled_stored)
+  tagged = referee.retagged(labeled_edit, outgoing, [])
+  restored = restore(receipt, labeled_edit, earlier)
+  expect restored == restore(receipt, tagged, earlier)
+  expect answer == merge(receipt, tagged, earlier, labeled_stored)
 
   if restored is :refused(_) {
     expect answer == restored
     return :not_restorable
   }
 
-  saved = referee.merge(redacted.outgoing, tagged, earlier, labeled_stored) else {
-    expect referee.conflicts.any(path => answer == :refused(Refused { reason: :conflict, path }))
+  saved = referee.merge(outgoing, tagged, earlier, labeled_stored) else {
+    expect referee.conflicts.any(path => answer == :refused(refused(:conflict, path)))
     return if referee.has_checked_bindings { :broken_binding } else { :conflict }
   }
 

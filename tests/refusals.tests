@@ -1,7 +1,8 @@
 // Which refusal an edit gets if it has several faults, and how a refusal is written.
 import json
-import writeback { Reason, Refused, Rule }
-import ./helpers/page { Page, conflict }
+import writeback { Reason, Rule }
+import ./helpers/answers { refused }
+import ./helpers/page { Page }
 
 // They're in the order that they're reported.
 table Fault   | reason: Reason         | path: Str {
@@ -44,12 +45,9 @@ test "a merge reports a conflict before a blank object that has since been given
   var page = Page(`{"name":"n","auth":{}}`, [Rule.omit("/auth/token")])
   page.delete("auth")
   page.enter("name", `"m"`)
-  expect page.merge(`{"name":"n","auth":{"token":"t"}}`) fails Refused {
-    reason: :locked_field,
-    path: "/auth",
-  }
+  expect page.merge(`{"name":"n","auth":{"token":"t"}}`) fails refused(:locked_field, "/auth")
 
-  expect page.merge(`{"name":"k","auth":{"token":"t"}}`) fails conflict("/name")
+  expect page.merge(`{"name":"k","auth":{"token":"t"}}`) fails refused(:conflict, "/name")
 }
 
 test "a refusal is written as JSON, with its path escaped as a JSON Pointer" {

@@ -1,5 +1,6 @@
 import json
-import writeback { Refused, Rule }
+import writeback { Rule }
+import ./helpers/answers { refused }
 import ./helpers/page { Page }
 
 fn account() -> Page {
@@ -40,13 +41,13 @@ test "an omitted field can't be written, whether or not the record has it" {
   var page = servers()
   path = each("live/0/owner", "live/2/owner")
   page.enter(path, each("1", "9", "null"))
-  expect page.save() fails Refused { reason: :forbidden_field, path: "/{path}" }
+  expect page.save() fails refused(:forbidden_field, "/{path}")
 }
 
 test "a new item can't bring an omitted field" {
   var page = servers()
   page.enter("spare", `[{"owner":1}]`)
-  expect page.save() fails Refused { reason: :forbidden_field, path: "/spare/0/owner" }
+  expect page.save() fails refused(:forbidden_field, "/spare/0/owner")
 }
 
 test "items that look alike keep their own values through a move and a deletion" {
@@ -65,25 +66,25 @@ test "a new item inherits nothing from the one that it replaces" {
 test "a page that drops a tag doesn't lose the omitted fields" {
   var page = servers()
   page.delete("live/1/_item_tag")
-  expect page.save() fails Refused { reason: :untagged_item, path: "/live/1" }
+  expect page.save() fails refused(:untagged_item, "/live/1")
 }
 
 test "a duplicated item is refused" {
   var page = servers()
   page.append("live", page.get("live/0"))
-  expect page.save() fails Refused { reason: :duplicate_item, path: "/live/3" }
+  expect page.save() fails refused(:duplicate_item, "/live/3")
 }
 
 test "an item can't move to another list" {
   var page = servers()
   page.append("spare", page.cut("live/0"))
-  expect page.save() fails Refused { reason: :foreign_item, path: "/spare/0" }
+  expect page.save() fails refused(:foreign_item, "/spare/0")
 }
 
 test "an item from another copy is refused" {
   var page = servers(), other = servers()
   page.put("live/0", other.get("live/0"))
-  expect page.save() fails Refused { reason: :foreign_item, path: "/live/0" }
+  expect page.save() fails refused(:foreign_item, "/live/0")
 }
 
 test "a list of secrets can be reordered, shortened and added to" {
@@ -99,7 +100,7 @@ test "lists inside lists are followed too" {
   page.move_to_end("rows", 0)
   expect page.save() == `{"rows":[[{"n":3}],[{"n":2},{"n":1}]]}`
   page.append("rows/0", page.cut("rows/1/1"))
-  expect page.save() fails Refused { reason: :foreign_item, path: "/rows/0/1" }
+  expect page.save() fails refused(:foreign_item, "/rows/0/1")
 }
 
 fn database() -> Page {
@@ -121,7 +122,7 @@ test "a secret's new value can't set an omitted field" {
   var page = database()
   (typed, path) = each((`{"token":"b"}`, "/db/token"), (`{"tls":{"key":"b"}}`, "/db/tls/key"))
   page.enter("db", typed)
-  expect page.save() fails Refused { reason: :forbidden_field, path }
+  expect page.save() fails refused(:forbidden_field, path)
 }
 
 test "a secret that's a list's item is replaced whole, by a new item" {
@@ -129,9 +130,9 @@ test "a secret that's a list's item is replaced whole, by a new item" {
   var page = Page(`[{"host":"a","token":"t"}]`, rules)
   placeholder = page.get("0")
   page.enter("0", `{"host":"b"}`)
-  expect page.save() fails Refused { reason: :untagged_item, path: "/0" }
+  expect page.save() fails refused(:untagged_item, "/0")
   page.put("0/_item_tag", placeholder)
-  expect page.save() fails Refused { reason: :foreign_item, path: "/0" }
+  expect page.save() fails refused(:foreign_item, "/0")
   page.enter("0/_item_tag", `"new"`)
   expect page.save() == `[{"host":"b"}]`
 }
@@ -142,7 +143,7 @@ test "a row is known only by its items, so a binding is what ties a secret to th
   var page = Page(`[["a",{"key":1}],["b",{"key":2}]]`, [rule])
   page.put("1/1", page.cut("0/1"))
   if is_bound {
-    expect page.save() fails Refused { reason: :stale_secret, path: "/1/1/key" }
+    expect page.save() fails refused(:stale_secret, "/1/1/key")
   } else {
     expect page.save() == `[["a"],["b",{"key":1}]]`
   }
@@ -162,7 +163,7 @@ test "a renamed member is new, so its secret has to be typed again and its omitt
   rules = [Rule.secret("/s/*/pin"), Rule.omit("/s/*/owner")]
   var page = Page(`{"s":{"a":{"pin":"1","owner":"ann"}}}`, rules)
   page.put("s/b", page.cut("s/a"))
-  expect page.save() fails Refused { reason: :misplaced_placeholder, path: "/s/b/pin" }
+  expect page.save() fails refused(:misplaced_placeholder, "/s/b/pin")
   page.enter("s/b/pin", `"2"`)
   expect page.save() == `{"s":{"b":{"pin":"2"}}}`
 }

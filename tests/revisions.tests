@@ -1,10 +1,11 @@
 import json { Tree }
-import writeback { Receipt, Redacted, Refused, Rule }
+import writeback { Receipt, Redacted, Rule }
+import ./helpers/answers { refused }
 import ./helpers/page { Page }
 
 const record = `{"name":"n","pin":"1234"}`
 const rules: List<Rule> = [Rule.secret("/pin")]
-const outdated = Refused { reason: :record_changed, path: "" }
+const outdated = refused(:record_changed, "")
 
 fn tree(text: Str) -> Tree { Tree.read_json(text) else panic("it's JSON") }
 
@@ -45,10 +46,7 @@ test "any other revision is refused, however alike, and whatever the record hold
 test "at another revision, an edit's own fault isn't reported" {
   var sent = copy_at("s@1")
   expect sent.outgoing.put("name", :text(sent.outgoing.at("pin").text()))
-  expect save(sent, tree(record), "s@1") fails Refused {
-    reason: :misplaced_placeholder,
-    path: "/name",
-  }
+  expect save(sent, tree(record), "s@1") fails refused(:misplaced_placeholder, "/name")
 
   expect save(sent, tree(record), "s@2") fails outdated
 }

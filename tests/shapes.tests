@@ -2,7 +2,8 @@
 import clock { FakeRandom }
 import json { Tree }
 import random { Rng }
-import writeback { Receipt, Redacted, Refused, Rule }
+import writeback { Receipt, Redacted, Rule }
+import ./helpers/answers { answer_of, have_one_verdict }
 import ./helpers/page { revision }
 
 const names: List<Text> = ["a", "b"]
@@ -113,11 +114,6 @@ fn redact_with_fixed_seed(record: Tree, rules: [Rule]) -> Redacted {
   with Random = FakeRandom.new() { writeback.redact(record, rules, revision) }
 }
 
-fn refusal_of(receipt: Receipt, edited: Tree, original: Tree) -> Refused? {
-  _ = writeback.restore(receipt, edited, original, revision) catch refusal { return refusal }
-  none
-}
-
 test "a viewer who types the hidden values gets the same answer as one who guesses wrong" {
   var rng = random.new(2), reasons = Set<Text>()
   for _ in 0..4000 {
@@ -131,9 +127,10 @@ test "a viewer who types the hidden values gets the same answer as one who guess
     expect first.outgoing == edited and second.outgoing == edited
 
     scramble(edit edited, parts_of(edited) + parts_of(guessed), edit rng)
-    refusal = refusal_of(first.receipt, edited, guessed)
-    expect refusal == refusal_of(second.receipt, edited, other)
-    reasons.add(refusal?.reason.name else "saved")
+    answer = answer_of(() => writeback.restore(first.receipt, edited, guessed, revision).json())
+    twin = answer_of(() => writeback.restore(second.receipt, edited, other, revision).json())
+    expect have_one_verdict(answer, twin)
+    reasons.add(if answer is :refused(refusal) { refusal.reason.name } else { "saved" })
   }
 
   expect reasons.keys().sorted() == [

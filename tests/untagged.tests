@@ -1,7 +1,8 @@
 // A page drops the tags, and keys stand in for them.
 import json
-import writeback { Reason, Refused, Rule }
-import ./helpers/page { Page, conflict }
+import writeback { Rule }
+import ./helpers/answers { refused }
+import ./helpers/page { Page }
 import ./helpers/servers { a, add, b, c, d, hiding_rules, key, record }
 
 fn untagged_page(original: Str, rules: [Rule]) -> Page {
@@ -11,8 +12,6 @@ fn untagged_page(original: Str, rules: [Rule]) -> Page {
 }
 
 fn untagged_servers(servers: [Str]) -> Page { untagged_page(record(servers), hiding_rules + key) }
-
-fn refused(reason: Reason, path: Str) -> Refused { Refused { reason, path } }
 
 test "without tags I can save, move and delete items" {
   var page = untagged_servers([a, b])
@@ -197,7 +196,7 @@ test "dropping an item's tag is no edit, so they may delete it" {
   page.enter("name", `"m"`)
   expect page.merge(record([b])) == record([b], name: "m")
   page.enter("servers/0/port", "25")
-  expect page.merge(record([b])) fails conflict("/servers/0")
+  expect page.merge(record([b])) fails refused(:conflict, "/servers/0")
 }
 
 test "it's no edit even if they removed the list, or its stored keys don't fit" {
@@ -206,7 +205,7 @@ test "it's no edit even if they removed the list, or its stored keys don't fit" 
   page.enter("name", `"m"`)
   expect page.merge(stored) == stored.replace(`"n"`, `"m"`)
   page.enter("servers/0/port", "25")
-  expect page.merge(stored) fails conflict("/servers")
+  expect page.merge(stored) fails refused(:conflict, "/servers")
 }
 
 test "a merge follows keys in a list inside an item" {

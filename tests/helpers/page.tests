@@ -1,6 +1,7 @@
 // A settings page for the tests to drive. Its paths are written like servers/0/host.
 import json { Tree }
-import writeback { Reason, Receipt, Refused, Rule }
+import writeback { Reason, Receipt, Rule }
+import ./answers { refused }
 
 // The revision of a record that nobody saves while its copy is out.
 pub const revision = "s@1"
@@ -67,8 +68,6 @@ pub fn Page.merge(self, stored: Str) -> Text {
 pub fn Page.expect_refusal(self, reason: Reason, path: Str) {
   var stored = copy @original
   _ = stored.put("z", json.from_int(1))
-  expect @save() fails Refused { reason, path }
-  expect @merge(stored.json()) fails Refused { reason, path }
+  expect @save() fails refused(reason, path)
+  expect @merge(stored.json()) fails refused(reason, path)
 }
-
-pub fn conflict(path: Str) -> Refused { Refused { reason: :conflict, path } }
