@@ -6,7 +6,8 @@ import writeback { Receipt, Redacted, Refused, Rule }
 import ./helpers/answers { Answer, answer_of, have_one_verdict, refused }
 import ./helpers/drawing { any_rule_for, spell }
 import ./helpers/page { revision, tag }
-import ./helpers/routes { Hop, children, pointer, rebuilt, routes_in }
+import ./helpers/routes { Hop, children, pointer, rebuilt, routes_in, value_at }
+import ./models/model_rules { ModelRule, is_blank }
 import ./models/referee { Referee }
 
 // Values are few, so that changes and guesses often coincide. Only an item's `serial` is its own.
@@ -87,6 +88,27 @@ fn thinned(value: Tree, rarity: Int, edit rng: Rng) -> Tree {
   })
 }
 
+fn without_blanks(value: Tree) -> Tree {
+  rebuilt(value, (hop, child) => {
+    if hop is :member(_) and is_blank(child) { none } else { without_blanks(child) }
+  })
+}
+
+// Other drawn rules hardly ever omit every field of an object. No record has the bound field.
+fn omissions_of_an_object(record: Tree, edit rng: Rng) -> List<ModelRule> {
+  objects = routes_in(record).filter(route => {
+    route.last() is some(:member(_)) and value_at(record, route) is some(:object(_))
+  })
+
+  path = spell(rng.choice(objects) else return [], edit rng)
+  ["a", "b"].map(name => ModelRule {
+    is_omitted: true,
+    path: path + [name],
+    field: ["z"],
+    is_beside: false,
+  })
+}
+
 fn any_referee(record: Tree, edit rng: Rng) -> Referee {
   // A short path hides so much that little is left to merge.
   drawn = List.filled_by(rng.below(8), _ => any_rule_for(record, edit rng))
@@ -109,14 +131,18 @@ fn restore(receipt: Receipt, edited: Tree, earlier: Tree) -> Answer {
   answer_of(() => writeback.restore(receipt, edited, earlier, revision).json())
 }
 
-type Outcome = not_restorable | conflict | broken_binding | saved | saved_with_keys
+type Outcome = not_restorable | conflict | broken_binding | lost_blank | saved | saved_with_keys
 
-fn race(edit rng: Rng, drops_tags: Bool) -> Outcome {
+fn race(edit rng: Rng, drops_tags: Bool, drops_blanks: Bool = false) -> Outcome {
   var they = Author { rng: random.new(rng.below(1 << 32)), serial: 0 }
   var me = Author { rng: random.new(rng.below(1 << 32)), serial: 1000, is_viewer: true }
   var stored = they.value(3)
   while children(stored).is_empty() { stored = they.value(3) }
   var referee = any_referee(stored, edit rng)
+  if drops_blanks {
+    referee.rules.append(omissions_of_an_object(stored, edit rng))
+  }
+
   rules = referee.rules.map(rule => rule.real())
     + referee.keys.map(path => Rule.key("/" + path.join("/")))
 
@@ -126,6 +152,7 @@ fn race(edit rng: Rng, drops_tags: Bool) -> Outcome {
   var edited = if rng.below(3) == 0 { retyped(outgoing) } else { copy outgoing }
   me.change(edit edited, 4 + rng.below(20))
   if drops_tags { edited = thinned(edited, 1 + rng.below(3), edit rng) }
+  if drops_blanks { edited = without_blanks(edited) }
   they.change(edit stored, 4 + rng.below(30))
   expect merge(receipt, outgoing, earlier, stored) == :saved(stored.json())
 
@@ -155,7 +182,7 @@ fn race(edit rng: Rng, drops_tags: Bool) -> Outcome {
   if not referee.lost_blanks.is_empty() {
     expect answer is :refused(Refused { reason: :locked_field, path })
       and referee.lost_blanks.has(path)
-    return :conflict
+    return :lost_blank
   }
 
   expect answer == :saved(saved.json()) and not saved.json().contains("redacted")
@@ -172,9 +199,18 @@ test "so it does if the page drops some or all of the tags" (seed: u32) {
   for _ in 0..20 { _ = race(edit rng, drops_tags: true) }
 }
 
-test "the drawn merges end in each way" {
+test "the drawn merges are often saved, and often refused on each ground but a blank object" {
   var rng = random.new(1)
   drops_tags = each(false, true)
   outcomes = List.filled_by(1500, _ => race(edit rng, drops_tags))
-  expect Outcome.all.all(outcome => outcomes.count(other => other == outcome) >= 20)
+  expect Outcome.all.all(
+    outcome => outcome == :lost_blank or outcomes.count(other => other == outcome) >= 20
+  )
+}
+
+test "a merge gives the model's answer if the page drops blank objects, and often refuses that" {
+  var rng = random.new(1)
+  drops_tags = each(false, true)
+  outcomes = List.filled_by(600, _ => race(edit rng, drops_tags, drops_blanks: true))
+  expect outcomes.count(outcome => outcome == :lost_blank) >= 20
 }
