@@ -222,7 +222,7 @@ test "a rule that ends with a wildcard binds the field beside each hidden one" {
   expect page.save() fails refused(:stale_secret, "/db/password")
 }
 
-test "it also binds the field beside its last name" {
+test "a rule that ends with a wildcard also binds the field beside its last name" {
   var page = Page(database, [Rule.secret("/db/*", ["host"])])
   page.enter("host", `"c"`)
   expect page.save() fails refused(:stale_secret, "/db/host")
@@ -230,7 +230,7 @@ test "it also binds the field beside its last name" {
   expect page.save() fails refused(:stale_secret, "/db/password")
 }
 
-test "the password can be typed again, with or without the host beside it" {
+test "under a final wildcard, a password can be typed again with or without its host" {
   var page = Page(database, [Rule.secret("/db/*", ["host"])])
   page.enter("db/password", `"q"`)
   expect page.save() == `{"host":"a","db":{"host":"b","password":"q"}}`
@@ -257,7 +257,7 @@ test "items whose fields are all hidden can change places" {
   expect page.save() == `{"dbs":[{"host":"b","password":"q"},{"host":"a","password":"p"}]}`
 }
 
-test "each of those fields is bound within its own item" {
+test "each hidden field of an item is bound within that item" {
   var page = listed_databases(Rule.secret("/dbs/*/*", ["host"]))
   page.enter("dbs/1/host", `"c"`)
   expect page.save() fails refused(:stale_secret, "/dbs/1/password")
@@ -288,7 +288,7 @@ test "an omitted field that a final wildcard also hides locks the field beside i
   expect page.save() fails refused(:locked_field, "/db/host")
 }
 
-test "a rule that an older version stored binds in both places too" {
+test "a rule that an older version stored binds in both places if it ends with a wildcard" {
   rule = json.decode<Rule>(
     `{"treatment":"secret","pattern":[{"name":"db"},"wildcard"],`
       + `"bindings":[{"shared":0,"field":[{"name":"host"}]`
@@ -355,7 +355,7 @@ test "a stored rule that doesn't say where its bound paths begin still works" {
   expect page.save() fails refused(:stale_secret, "/0/key")
 }
 
-test "such a rule still binds a wildcard that was beside the hidden field" {
+test "a stored rule that doesn't say where a path begins binds a wildcard beside the hidden field" {
   stored = json.encode(Rule.secret("/servers/password", ["*/host"]))
   var page = Page(proxied_server, [json.decode<Rule>(stored.replace(`,"is_beside":true`, ""))])
   expect page.save() == proxied_server

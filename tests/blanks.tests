@@ -24,7 +24,7 @@ test "a blank object that holds an omitted field has to come back as an object" 
   page.expect_refusal(:locked_field, "/{path}")
 }
 
-test "I can add to it" {
+test "I can add a member to a blank object, and it keeps its omitted field" {
   var page = database()
   page.enter("db/auth/user", `"u"`)
   expect page.save() == `{"name":"n","db":{"auth":{"token":"t","user":"u"}}}`

@@ -20,7 +20,7 @@ test "I can move items while a job rotates a password and raises a counter" {
   expect page.merge(stored) == rotated(record([b, a])).replace(`"n"`, `"m"`)
 }
 
-test "without the key I can change the name, but can't move the items" {
+test "without a key rule I can merge a change outside the list, but can't move its items" {
   var page = Page(record([a, b]), hiding_rules)
   stored = rotated(record([a, b]))
   page.enter("name", `"m"`)
@@ -80,7 +80,7 @@ test "if we both bring in a key, my item is a conflict" {
   expect page.merge(stored) fails refused(:conflict, "/servers/0")
 }
 
-test "that's so even if the two items look alike" {
+test "two new items with one key are a conflict, even if they look alike" {
   var page = page_of([])
   add(edit page, `{"id":3}`)
   expect page.merge(record([`{"id":3}`])) fails refused(:conflict, "/servers/0")

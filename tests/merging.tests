@@ -114,7 +114,7 @@ test "a list in which nothing can be hidden is one value" {
   expect page.merge(`{"ports":[2.0,1],"name":"n"}`) == `{"ports":[2.0,1],"name":"n"}`
 }
 
-test "where something could be hidden, such a list can be removed but not edited" {
+test "a list without keys in which something could be hidden can be removed but not edited" {
   record = `{"rows":[{"a":1},{"a":1}]}`
   var page = Page(record, [each(Rule.secret("/rows/*/pin"), Rule.omit("/rows/owner"))])
   match each(0..3) {

@@ -52,7 +52,7 @@ test "an untagged user can't move to another group, whether or not it has a hash
   page.expect_refusal(:untagged_item, "/groups/0/users/0")
 }
 
-test "nor can it move to a group that I add" {
+test "an untagged user can't move to a group that I add" {
   var page = untagged_groups()
   page.append("groups", json.parse(`{"id":"k","users":[]}`).tree())
   if each(false, true) { page.enter("groups/2/{tag}", `"new"`) }

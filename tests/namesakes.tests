@@ -22,13 +22,13 @@ test "I can't add a rule's name in another case" {
   page.expect_refusal(:forbidden_field, "/servers/0/{name}")
 }
 
-test "that goes for each step of its path" {
+test "I can't add an earlier step of a rule's path in another case" {
   var page = settings()
   page.enter("Servers", "[]")
   page.expect_refusal(:forbidden_field, "/Servers")
 }
 
-test "it goes for a new item too" {
+test "a new item can't have a rule's name in another case" {
   var page = settings()
   add(edit page, `{"id":2,"Owner":"me"}`)
   page.expect_refusal(:forbidden_field, "/servers/1/Owner")

@@ -194,7 +194,7 @@ test "a merge gives the model's answer, whatever the hidden values are" (seed: u
   for _ in 0..20 { _ = race(edit rng, drops_tags: false) }
 }
 
-test "so it does if the page drops some or all of the tags" (seed: u32) {
+test "a merge gives the model's answer if the page drops some or all of the tags" (seed: u32) {
   var rng = random.new(seed)
   for _ in 0..20 { _ = race(edit rng, drops_tags: true) }
 }

@@ -43,7 +43,7 @@ test "a password that was set after my copy was made isn't sent to my host" {
   expect page.merge(record([c, a, b])) fails refused(:conflict, path)
 }
 
-test "that's so without any move too" {
+test "a password that was null in my copy isn't sent to my host, even if no item moves" {
   var page = page_of([a.replace(`"p"`, "null"), b])
   page.enter("servers/0/host", `"x"`)
   expect page.merge(record([a, b])) fails refused(:conflict, "/servers/0/password")
@@ -53,7 +53,7 @@ fn proxied(keys: [Rule]) -> Page {
   Page(`{"proxy":"a","servers":[]}`, [Rule.secret("/servers/*/password", ["/proxy"])] + keys)
 }
 
-test "nor is the password of an item that they added" {
+test "the password of an item that they added isn't sent to my proxy" {
   var page = proxied(each(key, []))
   page.enter("proxy", `"b"`)
   expect page.merge(`{"proxy":"a","servers":[` + c + "]}") fails refused(:conflict, "/servers")
@@ -61,7 +61,7 @@ test "nor is the password of an item that they added" {
   expect page.merge(alike) == alike
 }
 
-test "the password of an item that I add is bound too" {
+test "the password of an item that I add isn't sent to their proxy" {
   var page = proxied(key)
   add(edit page, d)
   expect page.merge(`{"proxy":"b","servers":[` + c + "]}") fails refused(
@@ -91,7 +91,7 @@ test "what I type can't be bound to a hidden value that I didn't type" {
   expect page.merge(database) == `{"db":{"host":"c","password":"q"}}`
 }
 
-test "that includes an omitted one, but only if it's still there" {
+test "what I type can't be bound to an omitted value, unless they've removed it" {
   rules = [Rule.secret("/key", [each("via", "via/host", "*/host")]), Rule.omit("/via/host")]
   var page = Page(`{"key":1,"via":{"host":"a"}}`, rules)
   page.enter("key", "2")
@@ -120,7 +120,7 @@ test "moving bound items is a change if they show other values, or have hidden o
   expect hidden.merge(stored) fails refused(:conflict, "/key")
 }
 
-test "a binding holds for a secret inside another hidden value, without naming it" {
+test "a merge keeps the binding of a secret inside another hidden value, without naming it" {
   rules = [Rule.secret("/auth"), Rule.secret("/auth/key", ["/host"])]
   var page = Page(`{"host":"a","auth":1}`, rules)
   page.enter("host", `"b"`)

@@ -199,7 +199,7 @@ test "dropping an item's tag is no edit, so they may delete it" {
   expect page.merge(record([b])) fails refused(:conflict, "/servers/0")
 }
 
-test "it's no edit even if they removed the list, or its stored keys don't fit" {
+test "dropping tags is no edit even if they removed the list, or its stored keys don't fit" {
   var page = untagged_servers([a, b])
   stored = each(`{"name":"n"}`, record([a, a]))
   page.enter("name", `"m"`)
