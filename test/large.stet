@@ -1,20 +1,8 @@
 // Sends large and awkward records through the built package. Work that grew with the square of a
 // record's size would take many minutes.
-import json { Tree }
 import writeback { Rule }
-
-pub const item_count = 100_000
-pub const deepest_json = 10_000
-pub const revision = "large@1"
-
-pub data WrongRecord { case_name: Text }
-
-pub fn parse(text: Str) -> Tree {
-  json.parse_with(text, json.Options { max_depth: deepest_json }).tree()
-}
-
-pub fn reverse_servers(edit record: Tree) {
-  _ = record.edit_at(["servers"], servers => if edit servers is :list(items) { items.reverse() })
+import ./helpers/large_records {
+  WrongRecord, deepest_json, item_count, parse, reverse_servers, revision,
 }
 
 fn round_trip(case_name: Str, text: Str, rules: [Rule]) {

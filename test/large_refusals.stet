@@ -1,8 +1,7 @@
 // Sends large records through the built package, with a fault at the very end of each edit.
 import json { Tree }
 import writeback { Reason, Refused, Rule }
-import ./large { WrongRecord, item_count, parse, revision }
-import ./large_untagged { drop_tags }
+import ./helpers/large_records { WrongRecord, drop_tags, item_count, parse, revision }
 
 const rules: List<Rule> = [
   Rule.secret("/*/*/key", bound_to: ["host"]),

@@ -1,16 +1,8 @@
 // Sends large records through the built package, from a page that drops the tags.
 import json { Tree }
 import writeback { Refused, Rule }
-import ./large { WrongRecord, deepest_json, item_count, parse, reverse_servers, revision }
-
-pub fn drop_tags(edit value: Tree) {
-  _ = value.remove("_item_tag")
-  match edit value {
-    :null | :bool(_) | :number(_) | :text(_) => {}
-    // allow(may-not-terminate): each call goes one level further into the copy.
-    :list(items) => for edit item in items { drop_tags(edit item) }
-    :object(fields) => fields.edit_each((_, edit member) => drop_tags(edit member))
-  }
+import ./helpers/large_records {
+  WrongRecord, deepest_json, drop_tags, item_count, parse, reverse_servers, revision,
 }
 
 // The page drops every tag and reverses the servers. Before the merge, a job rotates the secrets.
