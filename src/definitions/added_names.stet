@@ -39,7 +39,7 @@ pub spec fn compared_with(item: Tree, index: Int, roster: Roster) -> Int? {
   if index < roster.sent.size { index } else { none }
 }
 
-spec fn is_namesake(name: Str, scope: Scope) -> Bool {
+pub spec fn is_namesake(name: Str, scope: Scope) -> Bool {
   not is_spelled(name, scope) and any other: Text {
     is_spelled(other, scope) and unicode.equals_no_case(name, other)
   }

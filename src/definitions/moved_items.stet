@@ -17,12 +17,13 @@ pub spec fn moves_untagged_item(edited: Tree, place: SentPlace, at: Location) ->
 // Whether an item came back with no tag, and with the key of one that could have omitted fields,
 // and whose tag came back nowhere.
 pub spec fn is_moved(entry: Entry, edited: Tree, place: SentPlace) -> Bool {
-  SentPlace { sent, scope, location, tag_name } = place
+  SentPlace { scope, location, tag_name, .. } = place
+  sent = place.sent else return false
   is_entry_in(entry, edited, scope, location, tag_name)
     and entry.tag is none
     and entry.key is not none
     and any removed: Entry {
-      is_entry_in(removed, sent else :null, scope, location, tag_name)
+      is_entry_in(removed, sent, scope, location, tag_name)
         and removed.key == entry.key
         and removed.may_omit
         and every kept: Entry {

@@ -16,6 +16,7 @@ import ./stray_marks { leaves_stray_mark }
 
 // Whether the edit really has the fault that the refusal names, at the refusal's path.
 pub spec fn is_grounded(refusal: Refused, edited: Tree, history: History) -> Bool {
+  opaque
   any at: Location {
     refusal.path == at.pointer() and has_fault(edited, history, refusal.reason, at)
   }

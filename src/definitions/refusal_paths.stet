@@ -10,6 +10,7 @@ import ./scopes { written_beside }
 import ./trees { mentions }
 
 pub spec fn shows_nothing_hidden(refusal: Refused, edited: Tree, history: History) -> Bool {
+  opaque
   any at: Location {
     refusal.path == at.pointer() and may_be_shown(at, refusal.reason, edited, history)
   }

@@ -1,14 +1,17 @@
-// Lemmas that let a check skip an edit, or a part of one, that can't have its fault.
+// Lemmas about where in an edit a fault can be. Most let a check skip what can't have its fault.
 import json { Tree }
 import ../definitions/added_names { adds_namesake }
 import ../definitions/blank_objects { has_empty_object, loses_no_blank }
+import ../definitions/kept_values { Part }
 import ../definitions/moved_items { is_entry_in, is_moved, moves_no_untagged_item }
+import ../definitions/refusal_grounds { has_unhiding_fault, names_unhiding_fault }
 import ../definitions/restored_records { History }
 import ../definitions/retagged_copies { has_every_tag }
 import ../definitions/scopes { Scope }
 import ../definitions/sent_places { SentPlace }
 import ../definitions/trees { member_in, weight_of }
 import ../locations { Location }
+import ../refusals { Reason, Refused }
 import ../restore/transfers { Entry }
 
 // If a copy has no namesake even when each member counts as added, it has none.
@@ -54,6 +57,19 @@ pub proof fn only_blanks_are_lost(edited: Tree?, history: History) {
   if edited is some(:list(list)) {
     prove every index, item in list { loses_no_blank(item, history.of_item(item, index)) } by {
       only_blanks_are_lost(item, history.of_item(item, index))
+    }
+  }
+}
+
+pub proof fn member_faults_count(part: Part, name: Str, member: Part) {
+  require part.member(name) == member
+  claim every refusal: Refused {
+    if names_unhiding_fault(refusal, member) { names_unhiding_fault(refusal, part) }
+  }
+
+  prove every reason: Reason {
+    every at: Location {
+      if has_unhiding_fault(member, reason, at) { has_unhiding_fault(part, reason, at) }
     }
   }
 }

@@ -17,8 +17,8 @@ pub fn refuse_any(edited: Tree, sent: OutgoingCopy, original: Tree, rules: [Rule
 
   claim if succeeds { loses_no_blank(edited, history) }
   claim if fails refusal {
-    any at: Location {
-      loses_blank(edited, history, at) and refusal == refused(:locked_field, at)
+    refusal.reason == :locked_field and any at: Location {
+      refusal.path == at.pointer() and loses_blank(edited, history, at)
     }
   }
 

@@ -22,8 +22,8 @@ pub fn refuse_any(edited: Tree, sent: OutgoingCopy, rules: [Rule]) fails Refused
 
   claim if succeeds { adds_no_namesake(edited, place) }
   claim if fails refusal {
-    any at: Location {
-      adds_namesake(edited, place, at) and refusal == refused(:forbidden_field, at)
+    refusal.reason == :forbidden_field and any at: Location {
+      refusal.path == at.pointer() and adds_namesake(edited, place, at)
     }
   }
 
@@ -68,6 +68,14 @@ fn first_in_members(edited: Box<Fields>, place: Place, bound_paths: [Pattern]) -
   spelled = place.cursor.hiding_names() + bound_paths.filter_map(path => patterns.first_name(path))
   prove every name: Text { spelled.has(name) == is_spelled(name, place.cursor.scope) }
   for index, name in edited.names {
+    invariant every done in 0..index {
+      member = place.sent_place().member(edited.names[done])
+      edited.names[done] == place.tag_name
+        or not (added_names.is_namesake(edited.names[done], place.cursor.scope)
+            and member.sent is none)
+          and adds_no_namesake(edited.values[done], member)
+    }
+
     if name == place.tag_name { continue }
     if is_namesake(name, spelled) and place.sent?.get(name) is none {
       return place.location.member(name)
@@ -81,6 +89,7 @@ fn first_in_members(edited: Box<Fields>, place: Place, bound_paths: [Pattern]) -
       inherited.has(path) == any whole in bound_paths { past_member(whole, name) == some(path) }
     }
 
+    prove place.member(name).sent_place() == place.sent_place().member(name)
     if first_added(value, place.member(name), inherited) is some(added) { return added }
   }
 

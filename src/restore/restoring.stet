@@ -7,6 +7,7 @@ import ../definitions/kept_values { Part }
 import ../definitions/moved_items { moves_no_untagged_item }
 import ../definitions/refusal_grounds { is_grounded }
 import ../definitions/restored_records { History, is_faithful }
+import ../definitions/sent_places { SentPlace }
 import ../definitions/stray_marks { adds_no_digits, adds_no_mark }
 import ../redact/hiding { OutgoingCopy }
 import ../refusals { Refused }
@@ -35,6 +36,8 @@ pub fn restore(edited: Tree, sent: OutgoingCopy, original: Tree, rules: [Rule]) 
   }
 
   claim if fails refusal { is_grounded(refusal, edited, history) }
+
+  prove history.sent_place() == SentPlace.at_top(sent, rules)
 
   // 1. One walk through the edit puts the hidden values back, and stops at the first of these:
   //    - As it enters a list, a `duplicate_item`, and then an `untagged_item` while another has

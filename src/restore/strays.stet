@@ -32,8 +32,8 @@ pub fn refuse_any(restored: Tree, edited: Tree, sent: OutgoingCopy, original: Tr
   }
 
   claim if fails refusal {
-    any at: Location {
-      leaves_stray_mark(edited, history, at) and refusal == refused(:misplaced_placeholder, at)
+    refusal.reason == :misplaced_placeholder and any at: Location {
+      refusal.path == at.pointer() and leaves_stray_mark(edited, history, at)
     }
   }
 

@@ -6,6 +6,7 @@ import ../definitions/refusal_grounds { names_unhiding_fault }
 import ../definitions/restored_records { History, is_faithful, saved_names, with_omitted }
 import ../definitions/trees { without_tag }
 import ../items
+import ../lemmas/about_faults
 import ../marks { new_item_tag }
 import ../redact/hiding { OutgoingCopy }
 import ../refusals { Refused, refused }
@@ -152,6 +153,7 @@ fn unhide_edited_members(edited: Box<Fields>, place: Place, edit kept: Kept) -> 
       member = place.member(name)
       if member.cursor.has(:omitted) { fail refused(:forbidden_field, member.location) }
       var kept_inside = Kept(proof_only(part_at(member, value)))
+      proof about_faults.member_faults_count(kept.part, name, kept_inside.part)
       members.push((name, unhide_value(value, member, edit kept_inside)))
       kept.add_member(name, kept_inside)
     }
@@ -191,7 +193,7 @@ fn put_back_omitted(
 
     inside = cursor.member(name)
     if not inside.has(:omitted) { continue }
-    members.insert(min(index, members.size), (name, original.values[index]))
+    members.insert(min(index, members.size), (name, copy original.values[index]))
     var kept_inside = Kept(proof_only(kept.part.member(name) else never))
     kept_inside.add(original.values[index], inside, :omission)
     kept.add_member(name, kept_inside, is_omitted: true)
