@@ -1,5 +1,5 @@
-// Every ground on which an edit may be refused, and where the refusal may point. These use none of
-// the code that they judge. restoring.stet has the order in which they're checked.
+// Every ground on which an edit may be refused, and where the refusal may point. restoring.stet has
+// the order in which they're checked.
 import json { Tree }
 import ../locations { Location }
 import ../patterns { Step }
@@ -22,6 +22,7 @@ pub spec fn is_grounded(refusal: Refused, edited: Tree, history: History) -> Boo
   }
 }
 
+// There's one ground here for each of restoring's five checks.
 pub spec fn has_fault(edited: Tree, history: History, reason: Reason, at: Location) -> Bool {
   has_unhiding_fault(Part { edited, history }, reason, at) or match reason {
     :untagged_item => moves_untagged_item(edited, history.sent_place(), at)

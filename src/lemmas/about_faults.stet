@@ -4,14 +4,14 @@ import ../definitions/added_names { adds_namesake }
 import ../definitions/blank_objects { has_empty_object, loses_no_blank }
 import ../definitions/kept_values { Part }
 import ../definitions/moved_items { is_entry_in, is_moved, moves_no_untagged_item }
-import ../definitions/refusal_grounds { has_unhiding_fault, names_unhiding_fault }
+import ../definitions/refusal_grounds { names_unhiding_fault }
 import ../definitions/restored_records { History }
 import ../definitions/retagged_copies { has_every_tag }
 import ../definitions/scopes { Scope }
 import ../definitions/sent_places { SentPlace }
 import ../definitions/trees { member_in, weight_of }
 import ../locations { Location }
-import ../refusals { Reason, Refused }
+import ../refusals { Refused }
 import ../restore/transfers { Entry }
 
 // If a copy has no namesake even when each member counts as added, it has none.
@@ -41,6 +41,36 @@ proof fn keyed_entries_have_tags(
   claim not is_entry_in(entry, value, scope, location, tag_name)
 }
 
+// `shown` and `returned` are the entries of the two copies.
+pub proof fn moved_items_were_removed(
+  edited: Tree,
+  place: SentPlace,
+  shown: [Entry],
+  returned: [Entry],
+) {
+  require place.sent is some(sent) and every entry: Entry {
+    shown.has(entry) == is_entry_in(entry, sent, place.scope, place.location, place.tag_name)
+  }
+
+  require every entry: Entry {
+    returned.has(entry) == is_entry_in(entry, edited, place.scope, place.location, place.tag_name)
+  }
+
+  claim every entry: Entry {
+    if is_moved(entry, edited, place) {
+      any removed in shown {
+        removed.key == entry.key
+          and removed.may_omit
+          and every kept in returned { kept.tag != removed.tag }
+      }
+    }
+  }
+
+  prove every kept in returned {
+    is_entry_in(kept, edited, place.scope, place.location, place.tag_name)
+  }
+}
+
 pub proof fn only_blanks_are_lost(edited: Tree?, history: History) {
   decreases weight_of(edited)
   claim has_empty_object(history.sent) or loses_no_blank(edited, history)
@@ -65,11 +95,5 @@ pub proof fn member_faults_count(part: Part, name: Str, member: Part) {
   require part.member(name) == member
   claim every refusal: Refused {
     if names_unhiding_fault(refusal, member) { names_unhiding_fault(refusal, part) }
-  }
-
-  prove every reason: Reason {
-    every at: Location {
-      if has_unhiding_fault(member, reason, at) { has_unhiding_fault(part, reason, at) }
-    }
   }
 }

@@ -71,7 +71,10 @@ pub proof fn is_restored_exactly(sent: OutgoingCopy, original: Tree, rules: [Rul
   claim every reason: Reason {
     every at: Location { not has_fault(sent.tree, history, reason, at) }
   } by {
+    // There's a step for each of restoring's checks, in their order.
     has_no_unhiding_fault(part, original, view, reason, at)
+
+    // An item can only seem to have moved if it has no tag.
     about_faults.tagged_copy_moves_no_item(sent.tree, history.sent_place())
     no_name_is_added(sent.tree, history.sent_place(), at)
     no_blank_is_lost(sent.tree, history)
@@ -80,6 +83,7 @@ pub proof fn is_restored_exactly(sent: OutgoingCopy, original: Tree, rules: [Rul
         every found: Writing { not is_stray(found, saved, sent.tree, history) }
       }
     } by {
+      // What's saved is the original, so any text in it that looks like a mark is real.
       saves_the_original(part, original, view, saved)
       no_mark_is_stray(saved, history)
     }

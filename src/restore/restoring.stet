@@ -40,12 +40,9 @@ pub fn restore(edited: Tree, sent: OutgoingCopy, original: Tree, rules: [Rule]) 
   prove history.sent_place() == SentPlace.at_top(sent, rules)
 
   // 1. One walk through the edit puts the hidden values back, and stops at the first of these:
-  //    - As it enters a list, a `duplicate_item`, and then an `untagged_item` while another has
-  //    gone.
-  //    - At each member in turn, the tag of a `foreign_item`, or an omitted name:
-  //    `forbidden_field`.
-  //    - As it leaves a value, a changed field that's bound there: `stale_secret` or
-  //    `locked_field`.
+  //    - Entering a list: a `duplicate_item`, and then an `untagged_item` while another has gone.
+  //    - At each member: the tag of a `foreign_item`, or an omitted name, a `forbidden_field`.
+  //    - Leaving a value: a bound field that has changed, for a `stale_secret` or `locked_field`.
   restored = unhiding.unhide(edited, sent, original, rules)
 
   // 2. An `untagged_item` that has come from another list. This is before the checks below, since

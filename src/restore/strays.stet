@@ -47,7 +47,6 @@ pub fn refuse_any(restored: Tree, edited: Tree, sent: OutgoingCopy, original: Tr
   if not real.is_empty() { real = real.intersection(lookalikes_in(sent.tree, digits)) }
   search = Search { digits, real, tag_name: sent.tag_name }
   search.check(restored, edited, :top, proof_only(history)) catch stray {
-    prove is_stray(stray, restored, edited, history)
     fail refused(:misplaced_placeholder, stray.location)
   }
 }

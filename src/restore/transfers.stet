@@ -35,34 +35,7 @@ pub fn refuse_any(edited: Tree, sent: OutgoingCopy, rules: [Rule]) fails Refused
   returned = entries_in(edited, cursor, sent.tag_name)
   shown = entries_in(sent.tree, cursor, sent.tag_name)
   removed_keys = keys_removed(shown, returned)
-  prove every entry: Entry {
-    returned.has(entry) == is_entry_in(entry, edited, place.scope, place.location, place.tag_name)
-  }
-
-  prove every entry: Entry {
-    shown.has(entry) == is_entry_in(entry, sent.tree, place.scope, place.location, place.tag_name)
-  }
-
-  prove every kept in returned {
-    is_entry_in(kept, edited, place.scope, place.location, place.tag_name)
-  }
-
-  prove every entry: Entry {
-    if is_moved(entry, edited, place) {
-      any removed in shown {
-        removed.key == entry.key
-          and removed.may_omit
-          and every kept in returned { kept.tag != removed.tag }
-      }
-    }
-  }
-
-  prove every entry: Entry {
-    if is_moved(entry, edited, place) {
-      returned.has(entry) and entry.tag is none and entry.key is some(key) and removed_keys.has(key)
-    }
-  }
-
+  proof about_faults.moved_items_were_removed(edited, place, shown, returned)
   for entry in returned {
     if entry.tag is none and entry.key is some(key) and removed_keys.has(key) {
       prove is_moved(entry, edited, place)
