@@ -8,7 +8,9 @@ pub fn Location.member(self, name: Str) -> Location {
   :inside(Frozen.of(Child { parent: self, step: name }))
 }
 
-pub fn Location.item(self, index: Int) -> Location { @member("{index}") }
+pub fn Location.item(self, index: Int) -> Location {
+  :inside(Frozen.of(Child { parent: self, step: "{index}" }))
+}
 
 // Returns the location as a JSON Pointer (RFC 6901), such as /servers/2/password.
 pub fn Location.pointer(self) -> Text {

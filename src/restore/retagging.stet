@@ -66,6 +66,12 @@ fn retag_value(edited: Tree, place: Place, lost_tag: read Tree?) -> Tree {
   proved require lost_tag is none or edited.member_named(place.tag_name) is none
   claim is_retagged(result, edited, identity_at(place, lost_tag))
 
+  if lost_tag is none and not place.cursor.may_reach(:key) {
+    proof about_tags.no_tag_is_needed_beyond_keys(edited, place.cursor.scope, place.tag_name)
+    proof about_tags.tagged_copy_needs_no_key(edited, identity_at(place, none))
+    return edited
+  }
+
   match edited {
     :null | :bool(_) | :number(_) | :text(_) => edited
     :list(list) => retag_items(list, place)
