@@ -168,7 +168,7 @@ The claims don't rule out a panic. These rules are **checked on every call,** wh
 - No two items of a list are sent with the same tag or placeholder. That would take a collision in 96 bits of SHA-256.
 - A merge saves no new text with either end of a placeholder, and takes no two items of one side's list for the same earlier one. Any edit that would do so has been refused by then.
 
-The tests compare generated edits with slow models. They also send 100,000 items (5 to 8 MB) and 10,000 levels of nesting through the built package. Restoring that many items takes about a second, and merging them two or three, with or without tags. A fault at their end is found in one to four seconds.
+The tests compare generated edits with slow models. They also send 100,000 items (5 to 8 MB) and 10,000 levels of nesting through the built package. Restoring that many items takes about a second, and merging them about two, with or without tags. A fault at their end is found in one to three seconds.
 
 ## Finer rules and limits
 ### Paths
